@@ -1,0 +1,55 @@
+// One sliver of iron, and the rule of friction. Only `slide` can change where a filing lies.
+import ./paper { Vector }
+
+// A filing that's already moving feels only this share of the friction.
+const sliding_share = 0.7
+
+// A filing that moves fewer millimeters than this in a step has come to rest.
+const slowest_slide = 0.002
+
+// `at` is the filing's middle, and `heading` points from its south tip to its north tip. `grain`
+// is a number from 0 to 1 that makes it a little different from the others.
+pub type Filing {
+  pub readonly at: Vector,
+  pub heading: Vector,
+  pub readonly grain: F64,
+  pub readonly is_resting: Bool = true,
+}
+  // However hard it's pulled, a filing is never lost over the edge of the paper.
+  claim paper.holds(@at)
+
+// A filing at rest, or none if that place is off the paper.
+pub fn Filing.lying_at(at: Vector, heading: Vector, grain: F64 = 0.5) -> Filing? {
+  claim (result is not none) == paper.holds(at)
+  claim if result is some(filing) { filing.is_resting and identical(filing.at, at) }
+
+  if not paper.holds(at) { return none }
+  Filing { at, heading, grain }
+}
+
+pub fn Filing.half_length(self) -> F64 { 0.65 + @grain * 0.7 }
+
+pub fn Filing.north_tip(self) -> Vector { @at + @heading * @half_length() }
+
+pub fn Filing.south_tip(self) -> Vector { @at - @heading * @half_length() }
+
+// Moves the filing through one step. A sliver is too light to coast, so a force is measured by the
+// millimeters that it would move one in a step.
+pub fn Filing.slide(edit self, pull: Vector, friction: F64) {
+  spec beats_friction = pull.length() > friction
+  spec goal = old @at + pull * ((pull.length() - friction * sliding_share) / pull.length())
+
+  claim if old @is_resting and not beats_friction { identical(self, old self) }
+  claim if old @is_resting and beats_friction and paper.holds(goal) { identical(@at, goal) }
+
+  strength = pull.length()
+  drag = friction * sliding_share
+  grip = if @is_resting { friction } else { drag }
+  @is_resting = true
+  if not (strength > grip) { return }
+
+  next = @at + pull * ((strength - drag) / strength)
+  if not paper.holds(next) { return }
+  @at = next
+  @is_resting = strength - drag < slowest_slide
+}
