@@ -1,0 +1,80 @@
+// Which filings are joined tip to tail. Filings are known here only by their numbers.
+
+// The filing that's joined at each of one filing's tips.
+pub data Tips { north: Size? = none, south: Size? = none }
+
+pub type Links { pub readonly tips: List<Tips> }
+  // A link runs from one filing's north tip to another's south tip, and both ends know of it.
+  claim every i, own in @tips {
+    if own.north is some(j) { j != i and j < @tips.size and @tips[j].south == i }
+  }
+  claim every i, own in @tips {
+    if own.south is some(j) { j != i and j < @tips.size and @tips[j].north == i }
+  }
+
+// No two filings ever hang from the same tip.
+pub proof fn each_tip_holds_one_link(links: Links, one: Size, other: Size) {
+  require one < other < links.tips.size
+  claim links.tips[one].north is none or links.tips[one].north != links.tips[other].north
+  claim links.tips[one].south is none or links.tips[one].south != links.tips[other].south
+}
+
+pub fn Links.new() -> Links { Links { tips: [] } }
+
+pub fn Links.count(self) -> Int { @tips.count(own => own.north is not none) }
+
+// Adds a filing, with both of its tips free.
+pub fn Links.add(edit self) {
+  claim @tips == old @tips + [Tips {}]
+
+  @tips.push(Tips {})
+}
+
+// Joins the north tip of `behind` to the south tip of `ahead`, unless either is taken.
+pub fn Links.join(edit self, behind: Size, ahead: Size) {
+  require behind < @tips.size and ahead < @tips.size
+  spec are_free = (old @tips)[behind].north is none and (old @tips)[ahead].south is none
+
+  claim @tips.size == old @tips.size
+  claim if are_free and behind != ahead {
+    @tips[behind].north == ahead
+  } else {
+    identical(self, old self)
+  }
+
+  if behind == ahead or @tips[behind].north is not none or @tips[ahead].south is not none { return }
+  @tips[behind].north = ahead
+  @tips[ahead].south = behind
+}
+
+// Breaks the link at a filing's north tip, if it has one.
+pub fn Links.snap(edit self, behind: Size) {
+  require behind < @tips.size
+  claim @tips.size == old @tips.size and @tips[behind].north is none
+  claim every i, own in @tips { i == behind or own.north == (old @tips)[i].north }
+
+  ahead = @tips[behind].north else return
+  @tips[behind].north = none
+  @tips[ahead].south = none
+}
+
+// Breaks the links at both of a filing's tips.
+pub fn Links.release(edit self, filing: Size) {
+  require filing < @tips.size
+  claim @tips.size == old @tips.size and @tips[filing] == Tips {}
+
+  @snap(filing)
+  if @tips[filing].south is some(behind) { @snap(behind) }
+}
+
+// Takes a filing away. The last one takes over its number, and keeps its own links.
+pub fn Links.swap_remove(edit self, filing: Size) {
+  require filing < @tips.size
+  claim @tips.size == old @tips.size - 1
+
+  @release(filing)
+  moved = @tips[@tips.size - 1]
+  if moved.north is some(ahead) { @tips[ahead].south = filing }
+  if moved.south is some(behind) { @tips[behind].north = filing }
+  _ = @tips.swap_remove(filing)
+}
