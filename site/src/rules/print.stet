@@ -1,0 +1,15 @@
+// What fixative leaves behind: a mark for each filing that it caught, in the color of the spray.
+import ./filing { Filing }
+
+pub table Ink | label: Str | color: u32 {
+  indigo      | "Indigo"   | 0x2b50b8
+  rose        | "Rose"     | 0xe8386d
+  saffron     | "Saffron"  | 0xf2a20c
+  jade        | "Jade"     | 0x0f9d82
+  violet      | "Violet"   | 0x8a45c8
+}
+
+pub data Mark { filing: Filing, ink: Ink }
+
+// One sheet of paper, with its marks in the order that they were fixed.
+pub data Print { number: Int, marks: List<Mark> = [] }

@@ -1,0 +1,145 @@
+// All the iron in the classroom. Other modules can change it only through these methods, so the
+// rules here hold whatever they do.
+import ./filing { Filing }
+import ./links { Links }
+import ./paper { Vector }
+import ./print { Ink, Mark, Print }
+
+// `loose` has the filings that lie on the paper, and `links` knows them by their places in it.
+// `sheet` is the print on the bench, and `hung` has those that were put aside to dry.
+pub type Stock {
+  pub readonly starting_count: Size,
+  pub readonly in_shaker: Size,
+  pub readonly loose: List<Filing> = [],
+  pub readonly links: Links,
+  pub readonly sheet: Print = Print { number: 0 },
+  pub readonly hung: List<Print> = [],
+}
+  // No filing is ever made or lost.
+  claim @in_shaker + @loose.size + @sheet.marks.size + @hung.sum(mark_count) == @starting_count
+  claim @links.tips.size == @loose.size
+
+fn mark_count(print: Print) -> Size { print.marks.size }
+
+pub fn Stock.new(count: Size) -> Stock {
+  claim result.starting_count == count and result.in_shaker == count
+
+  Stock { starting_count: count, in_shaker: count, links: Links() }
+}
+
+// The figures that the page shows.
+pub data Tally { in_shaker: Int, on_paper: Int, in_prints: Int }
+
+pub fn Stock.tally(self) -> Tally {
+  claim result.in_shaker + result.on_paper + result.in_prints == @starting_count
+  claim result.in_shaker == @in_shaker and result.on_paper == @loose.size
+
+  in_prints = @sheet.marks.size + @hung.sum(mark_count)
+  Tally { in_shaker: @in_shaker, on_paper: @loose.size, in_prints }
+}
+
+// ## Between the shaker, the paper and the prints
+
+// Lays a filing from the shaker on the paper, unless the shaker is empty.
+pub fn Stock.sprinkle(edit self, filing: Filing) {
+  claim if old @in_shaker > 0 {
+    identical(@loose, old @loose + [filing])
+  } else {
+    identical(self, old self)
+  }
+
+  claim keeps_prints(old self, self)
+
+  if @in_shaker == 0 { return }
+  @in_shaker -= 1
+  @loose.push(filing)
+  @links.add()
+}
+
+// Puts a loose filing back in the shaker. Here and in `fix`, the last one takes over its place.
+pub fn Stock.put_back(edit self, index: Size) {
+  require index < @loose.size
+  claim @in_shaker == old @in_shaker + 1 and keeps_prints(old self, self)
+
+  _ = @loose.swap_remove(index)
+  @links.swap_remove(index)
+  @in_shaker += 1
+}
+
+// Turns a loose filing into a mark, just where it lies and on top of the marks already there.
+pub fn Stock.fix(edit self, index: Size, ink: Ink) {
+  require index < @loose.size
+  claim identical(@sheet.marks, old @sheet.marks + [Mark { filing: (old @loose)[index], ink }])
+  claim identical(@hung, old @hung) and @in_shaker == old @in_shaker
+  claim @starting_count == old @starting_count
+
+  @sheet.marks.push(Mark { filing: @loose.swap_remove(index), ink })
+  @links.swap_remove(index)
+}
+
+// Puts the print aside to dry, and lays a clean sheet under whatever is still loose.
+pub fn Stock.hang_sheet(edit self) {
+  claim identical(@hung, old @hung + [old @sheet]) and @sheet.marks.is_empty()
+  claim identical(self, Stock { ..old self, sheet: @sheet, hung: @hung })
+
+  clean = Print { number: @hung.size + 1 }
+  @hung.push(replace(edit @sheet, clean))
+}
+
+// Brings a hung print back to the bench, and hangs the sheet that was there in its place.
+pub fn Stock.swap_sheet(edit self, index: Size) {
+  require index < @hung.size
+  claim @hung.size == old @hung.size and identical(@sheet, (old @hung)[index])
+  claim every i, print in @hung {
+    identical(print, if i == index { old @sheet } else { (old @hung)[i] })
+  }
+
+  claim identical(self, Stock { ..old self, sheet: @sheet, hung: @hung })
+
+  swap(edit @sheet, edit @hung[index])
+}
+
+spec fn keeps_prints(before: Stock, after: Stock) -> Bool {
+  identical(before.sheet, after.sheet)
+    and identical(before.hung, after.hung)
+    and before.starting_count == after.starting_count
+}
+
+// ## On the paper
+
+// What acts on one filing during a step. `twist` turns it clockwise, in radians.
+pub data Forces { pull: Vector, twist: F64, friction: F64 }
+
+// This is the only way to move a loose filing from one place to another.
+pub fn Stock.slide(edit self, forces: [Forces]) {
+  require forces.size == @loose.size
+  claim @loose.size == forces.size and identical(self, Stock { ..old self, loose: @loose })
+  claim every i, before in old @loose {
+    if before.is_resting and not (forces[i].pull.length() > forces[i].friction) {
+      identical(@loose[i], before)
+    }
+  }
+
+  for i, edit filing in @loose { filing.slide(forces[i].pull, forces[i].friction) }
+}
+
+// Turns a filing about its middle.
+pub fn Stock.turn(edit self, index: Size, heading: Vector) {
+  require index < @loose.size
+  claim @loose.size == old @loose.size and identical(self, Stock { ..old self, loose: @loose })
+  claim every i, filing in @loose { identical(filing.at, (old @loose)[i].at) }
+
+  @loose[index].heading = heading
+}
+
+pub fn Stock.join(edit self, behind: Size, ahead: Size) {
+  claim identical(self, Stock { ..old self, links: @links })
+
+  @links.join(behind, ahead)
+}
+
+pub fn Stock.snap(edit self, behind: Size) {
+  claim identical(self, Stock { ..old self, links: @links })
+
+  @links.snap(behind)
+}
