@@ -1,0 +1,52 @@
+// The magnets' field where it meets the paper. A field of 1 is about what a pole gives at 30 mm.
+import vectors { Vec3, vec3 }
+import ../rules/paper { Vector, vector }
+import ./lattice { Spot }
+import ./magnet { Magnet, Pole }
+
+// How far the poles are under the paper.
+const depth = 8.0
+
+// The field of some poles at one place. Its z points up out of the paper.
+pub fn of_poles(poles: [Pole], at: Vector) -> Vec3<F64> {
+  var sum = vec3(0.0, 0.0, 0.0)
+  for pole in poles {
+    away = Vec3.of(at - pole.at, depth)
+    square = away.length_squared()
+    sum += away * (1000.0 * pole.strength / (square * square.sqrt()))
+  }
+
+  sum
+}
+
+// The field at each point of the lattice. It's worked out once when the magnets move, so that a
+// filing's cost doesn't depend on how many there are.
+pub type Field {
+  pub readonly magnets: List<Magnet>,
+  rightward: List<F64> = [],
+  downward: List<F64> = [],
+  strength: List<F64> = [],
+}
+
+pub fn Field.new(magnets: [Magnet]) -> Field {
+  poles = magnets.flat_map(one => one.poles())
+  var field = Field { magnets }
+  for point in 0..lattice.size {
+    here = of_poles(poles, lattice.place_of(point))
+    field.rightward.push(here.x)
+    field.downward.push(here.y)
+    field.strength.push(here.length())
+  }
+
+  field
+}
+
+// The part of the field that lies along the paper.
+pub inline fn Field.along(self, spot: Spot) -> Vector {
+  vector(spot.value(@rightward), spot.value(@downward))
+}
+
+pub inline fn Field.strength_at(self, spot: Spot) -> F64 { spot.value(@strength) }
+
+// Which way the field gets stronger, and how quickly.
+pub inline fn Field.rise(self, spot: Spot) -> Vector { spot.slope(@strength) }
