@@ -1,0 +1,39 @@
+import test_tabs { BrowserTab, TestColor, css, open_blank_tab, open_tab, wait }
+
+with test_tabs
+
+const canvas = css("canvas")
+
+// The canvas is 604 by 444, which is two pixels for each millimeter, with 11 mm of bench all round.
+fn open_bench() -> BrowserTab {
+  tab = open_blank_tab()
+  tab.add_gpu()
+  tab.resize(604, 444)
+  tab.visit("/")
+  wait(50ms)
+  tab
+}
+
+fn color_at(tab: BrowserTab, x: F64, y: F64) -> TestColor {
+  tab.color_at(canvas, (x + 11.0) * 2.0, (y + 11.0) * 2.0)
+}
+
+fn is_paper(color: TestColor) -> Bool {
+  color.r > 215 and color.g > 210 and 195 < color.b < color.r
+}
+
+fn is_wood(color: TestColor) -> Bool { 110 > color.r > color.g > color.b > 5 }
+
+fn is_red(color: TestColor) -> Bool { color.r > color.g + 35 and color.r > color.b + 35 }
+
+fn is_blue(color: TestColor) -> Bool { color.b > color.r + 25 and color.b > color.g + 15 }
+
+test "the paper lies on the bench, and the magnet's north and south show through it" {
+  tab = open_bench()
+  expect is_wood(color_at(tab, -5.0, 100.0)) and is_paper(color_at(tab, 5.0, 100.0))
+  expect is_red(color_at(tab, 170.0, 100.0)) and is_blue(color_at(tab, 110.0, 100.0))
+}
+
+test "a browser with no GPU is told so" {
+  expect open_tab("/").is_visible("This page needs a browser that has WebGPU.")
+}

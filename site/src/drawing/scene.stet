@@ -1,0 +1,19 @@
+// Draws a lesson, from the bench upward.
+import browser
+import graphics { Frame }
+import shading { black }
+import ../lesson { Lesson }
+import ./bench
+import ./camera { Camera }
+import ./magnets
+
+pub fn draw(lesson: Lesson, canvas: HTMLCanvasElement) {
+  frame = Frame(canvas)
+  camera = Camera.fitting(F32(frame.width), F32(frame.height))
+  frame.render_to_screen(black, (edit pass) => {
+    pass.camera = camera.frame()
+    bench.draw_wood(edit pass, camera)
+    bench.draw_paper(edit pass, camera)
+    magnets.draw(edit pass, camera, lesson.magnets)
+  })
+}

@@ -1,0 +1,28 @@
+// Distances to a few plain shapes, from which the shaders cut out what they draw.
+import shading { Vec2, saturate, vec2 }
+
+pub fn to_segment(at: Vec2, from: Vec2, to: Vec2) -> F32 {
+  along = saturate((at - from).dot(to - from) / max((to - from).length_squared(), 1e-6))
+  (at - from.mix(to, along)).length()
+}
+
+// Both letters are strokes that reach from a y of -1 to 1.
+pub fn to_letter_n(at: Vec2) -> F32 {
+  uprights = to_segment(vec2(at.x.abs(), at.y), vec2(0.7, -1), vec2(0.7, 1))
+  min(uprights, to_segment(at, vec2(-0.7, -1), vec2(0.7, 1)))
+}
+
+pub fn to_letter_s(at: Vec2) -> F32 {
+  narrowed = at * vec2(0.8, 1)
+  min(to_upper_curl(narrowed), to_upper_curl(narrowed * -1))
+}
+
+// The top half of an S is a circle that lacks its lower right part.
+fn to_upper_curl(at: Vec2) -> F32 {
+  from_center = at - vec2(0, -0.5)
+  if from_center.x > 0 and from_center.y > from_center.x * -0.3 {
+    return min(at.length(), (from_center - vec2(0.48, -0.14)).length())
+  }
+
+  (from_center.length() - 0.5).abs()
+}
