@@ -7,6 +7,7 @@ view Page() {
     <canvas
       role="img"
       aria-label="A sheet of paper on a bench, with magnets under it and iron filings on top"
+      on.click={session.tap()}
       on.mount={await session.run(element)}
     ></canvas>
     if session.has_gpu == false {

@@ -18,6 +18,17 @@ fn color_at(tab: BrowserTab, x: F64, y: F64) -> TestColor {
   tab.color_at(canvas, (x + 11.0) * 2.0, (y + 11.0) * 2.0)
 }
 
+// Whether any pixel in the 6 mm below a place has such a color. One pixel might be on a filing.
+fn shows(tab: BrowserTab, x: F64, y: F64, is_wanted: fn(TestColor) -> Bool) -> Bool {
+  for k in 0..12 {
+    if is_wanted(color_at(tab, x, y + F64(k) / 2.0)) { return true }
+  }
+
+  false
+}
+
+fn is_iron(color: TestColor) -> Bool { color.r < 150 and (color.r - color.b).abs() < 20 }
+
 fn is_paper(color: TestColor) -> Bool {
   color.r > 215 and color.g > 210 and 195 < color.b < color.r
 }
@@ -28,10 +39,11 @@ fn is_red(color: TestColor) -> Bool { color.r > color.g + 35 and color.r > color
 
 fn is_blue(color: TestColor) -> Bool { color.b > color.r + 25 and color.b > color.g + 15 }
 
-test "the paper lies on the bench, and the magnet's north and south show through it" {
+test "the paper lies on the bench, with a magnet showing through it and filings on top" {
   tab = open_bench()
-  expect is_wood(color_at(tab, -5.0, 100.0)) and is_paper(color_at(tab, 5.0, 100.0))
-  expect is_red(color_at(tab, 170.0, 100.0)) and is_blue(color_at(tab, 110.0, 100.0))
+  expect is_wood(color_at(tab, -5.0, 100.0)) and shows(tab, 5.0, 100.0, is_paper)
+  expect shows(tab, 165.0, 100.0, is_red) and shows(tab, 115.0, 100.0, is_blue)
+  expect shows(tab, 5.0, 100.0, is_iron)
 }
 
 test "a browser with no GPU is told so" {

@@ -1,9 +1,46 @@
-// Everything on the bench.
+// Everything on the bench, and what can be done with it.
+import math { tau }
+import random { Rng }
+import ./physics/field { Field }
 import ./physics/magnet { Magnet }
-import ./rules/paper
+import ./physics/motion { step_seconds }
+import ./physics/taps { Tap }
+import ./rules/filing { Filing }
+import ./rules/paper { Vector, vector }
+import ./rules/stock { Stock }
 
-pub type Lesson { pub magnets: List<Magnet> }
+pub const starting_count = 300_000
+
+pub type Lesson {
+  pub magnets: List<Magnet>,
+  pub readonly stock: Stock,
+  pub readonly field: Field,
+  pub readonly taps: List<Tap> = [],
+  chance: Rng,
+}
 
 pub fn Lesson.new() -> Lesson {
-  Lesson { magnets: [Magnet { shape: :bar, at: paper.center }] }
+  magnets: List<Magnet> = [Magnet { shape: :bar, at: paper.center }]
+  Lesson { magnets, stock: Stock(starting_count), field: Field(magnets), chance: random.new(1) }
+}
+
+// Sprinkles filings evenly over the whole sheet.
+pub fn Lesson.scatter(edit self, count: Int) {
+  for _ in 0..count {
+    @drop(vector(@chance.float() * paper.width, @chance.float() * paper.height))
+  }
+}
+
+// A filing that would miss the paper stays in the shaker.
+fn Lesson.drop(edit self, at: Vector) {
+  filing = Filing.lying_at(at, paper.direction(@chance.float() * tau), @chance.float()) else return
+  @stock.sprinkle(filing)
+}
+
+pub fn Lesson.tap(edit self, at: Vector) { @taps.push(Tap { at }) }
+
+pub fn Lesson.step(edit self) {
+  if @field.magnets != @magnets { @field = Field(@magnets) }
+  motion.step(edit @stock, @field, @taps)
+  taps.age(edit @taps, step_seconds)
 }

@@ -4,8 +4,11 @@ import gpu
 import graphics
 import ./drawing/scene
 import ./lesson { Lesson }
+import ./physics/motion { step_seconds }
+import ./rules/paper
 
 pub var has_gpu: Bool? = none
+var wants_tap = false
 
 // A browser may take its GPU away, as after a long sleep, and then have none for a while.
 task find_gpu {
@@ -20,11 +23,25 @@ task find_gpu {
   }
 }
 
+pub fn tap() { @wants_tap = true }
+
 pub fn run(canvas: HTMLCanvasElement) {
-  lesson = Lesson()
+  var lesson = Lesson(), unspent = step_seconds / 4.0
+  var last_frame = await Window.next_frame()
+  lesson.scatter(12_000)
   loop {
-    _ = await Window.next_frame()
+    now = await Window.next_frame()
+
+    // Steps are all the same length. A slow computer gets slow motion, and not ever longer frames.
+    unspent = min(unspent + (now - last_frame) / 1000.0, 2.25 * step_seconds)
+    last_frame = now
     if @has_gpu != true { continue }
+    if replace(edit @wants_tap, false) { lesson.tap(paper.center) }
+    while unspent >= step_seconds {
+      lesson.step()
+      unspent -= step_seconds
+    }
+
     graphics.resize_to_display(canvas)
     scene.draw(lesson, canvas)
   }

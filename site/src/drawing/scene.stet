@@ -6,6 +6,7 @@ import ../lesson { Lesson }
 import ./bench
 import ./camera { Camera }
 import ./magnets
+import ./slivers
 
 pub fn draw(lesson: Lesson, canvas: HTMLCanvasElement) {
   frame = Frame(canvas)
@@ -15,5 +16,6 @@ pub fn draw(lesson: Lesson, canvas: HTMLCanvasElement) {
     bench.draw_wood(edit pass, camera)
     bench.draw_paper(edit pass, camera)
     magnets.draw(edit pass, camera, lesson.magnets)
+    slivers.draw(edit pass, camera, slivers.of(lesson))
   })
 }

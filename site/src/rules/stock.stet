@@ -107,8 +107,8 @@ spec fn keeps_prints(before: Stock, after: Stock) -> Bool {
 
 // ## On the paper
 
-// What acts on one filing during a step. `twist` turns it clockwise, in radians.
-pub data Forces { pull: Vector, twist: F64, friction: F64 }
+// What acts on one filing during a step.
+pub data Forces { pull: Vector, friction: F64 }
 
 // This is the only way to move a loose filing from one place to another.
 pub fn Stock.slide(edit self, forces: [Forces]) {

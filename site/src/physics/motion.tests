@@ -1,0 +1,50 @@
+import ../rules/paper { vector }
+import ./magnet { Magnet }
+
+// Its north pole is at (175, 100), and the field at (140, 30) points left.
+const bar = Magnet { shape: :bar, at: paper.center }
+
+// Each filing is given as its x, its y and its angle.
+fn lay(filings: [(F64, F64, F64)]) -> Stock {
+  var stock = Stock(filings.size)
+  for (x, y, angle) in filings {
+    stock.sprinkle(
+      Filing.lying_at(vector(x, y), paper.direction(angle)) else panic("off the paper")
+    )
+  }
+
+  stock
+}
+
+// Lets two seconds pass, after a tap if there is one.
+fn settle(edit stock: Stock, magnets: [Magnet], is_tapped: Bool) {
+  field = Field(magnets)
+  var recent: List<Tap> = if is_tapped { [Tap { at: paper.center }] } else { [] }
+  for _ in 0..120 {
+    step(edit stock, field, recent)
+    taps.age(edit recent, step_seconds)
+  }
+}
+
+test "away from the poles, friction holds a filing until a tap lets it turn along the field" {
+  var stock = lay([(140.0, 30.0, 2.0)])
+  before = copy stock.loose
+  settle(edit stock, [bar], is_tapped: false)
+  expect stock.loose == before
+
+  settle(edit stock, [bar], is_tapped: true)
+  expect stock.loose[0].heading.x < -0.99 and stock.loose[0].is_resting
+}
+
+test "close to a pole, a filing turns and slides toward it without a tap" {
+  var stock = lay([(185.0, 100.0, 1.0)])
+  settle(edit stock, [bar], is_tapped: false)
+  expect stock.loose[0].at.x < 180.0 and stock.loose[0].heading.x.abs() > 0.99
+}
+
+test "with no magnet, a tap moves nothing" {
+  var stock = lay([(140.0, 30.0, 2.0), (141.0, 31.0, 0.5)])
+  before = copy stock.loose
+  settle(edit stock, [], is_tapped: true)
+  expect stock.loose == before
+}
