@@ -28,7 +28,7 @@ pub fn tap() { @wants_tap = true }
 pub fn run(canvas: HTMLCanvasElement) {
   var lesson = Lesson(), unspent = step_seconds / 4.0
   var last_frame = await Window.next_frame()
-  lesson.scatter(12_000)
+  lesson.scatter(16_000)
   loop {
     now = await Window.next_frame()
 

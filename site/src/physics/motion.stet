@@ -5,6 +5,7 @@ import ../rules/stock { Forces, Stock }
 import ./field { Field }
 import ./lattice
 import ./taps { Tap }
+import ./whiskers
 
 pub const step_seconds = 1.0 / 60.0
 
@@ -18,7 +19,7 @@ const attraction = 0.2
 const turning_grip = 4.0
 
 pub fn step(edit stock: Stock, field: Field, recent_taps: [Tap]) {
-  forces = stock.loose.map(filing => Forces {
+  var forces = stock.loose.map(filing => Forces {
     pull: field.rise(lattice.spot_at(filing.at)) * attraction,
     friction: friction_on(filing, taps.tremble_at(recent_taps, filing.at)),
   })
@@ -32,6 +33,10 @@ pub fn step(edit stock: Stock, field: Field, recent_taps: [Tap]) {
     )
   }
 
+  magnetism = stock.loose.map(
+    filing => whiskers.magnetism_in(field.along(lattice.spot_at(filing.at)).dot(filing.heading))
+  )
+  whiskers.interact(edit stock, magnetism, edit forces)
   stock.slide(forces)
 }
 

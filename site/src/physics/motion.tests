@@ -1,3 +1,4 @@
+import math { pi }
 import ../rules/paper { vector }
 import ./magnet { Magnet }
 
@@ -47,4 +48,36 @@ test "with no magnet, a tap moves nothing" {
   before = copy stock.loose
   settle(edit stock, [], is_tapped: true)
   expect stock.loose == before
+}
+
+test "a tap brings two filings together tip to tail, and links them" {
+  var stock = lay([(141.3, 50.0, 2.8), (138.7, 50.6, 0.3)])
+  settle(edit stock, [bar], is_tapped: false)
+  expect stock.links.count() == 0
+
+  settle(edit stock, [bar], is_tapped: true)
+  expect stock.links.tips[0].north == 1
+  expect (stock.loose[0].north_tip() - stock.loose[1].south_tip()).length() < 0.1
+}
+
+test "two filings that lie side by side push apart" {
+  var stock = lay([(140.0, 50.0, 0.0), (140.0, 50.5, 0.0)])
+  settle(edit stock, [bar], is_tapped: true)
+  expect stock.loose[1].at.y - stock.loose[0].at.y > 1.5 and stock.links.count() == 0
+}
+
+test "when the magnet goes, the links let go but the pattern stays" {
+  var stock = lay([(141.3, 50.0, 2.8), (138.7, 50.6, 0.3)])
+  settle(edit stock, [bar], is_tapped: true)
+  before = copy stock.loose
+  settle(edit stock, [], is_tapped: false)
+  expect stock.loose == before and stock.links.count() == 0
+}
+
+test "reversing the magnet reverses each filing's poles, and the link between them" {
+  var stock = lay([(141.3, 50.0, 2.8), (138.7, 50.6, 0.3)])
+  settle(edit stock, [bar], is_tapped: true)
+  settle(edit stock, [Magnet { ..bar, angle: pi }], is_tapped: false)
+  expect stock.loose.all(filing => filing.heading.x > 0.99)
+  expect stock.links.tips[1].north == 0 and stock.links.count() == 1
 }

@@ -1,0 +1,22 @@
+import random
+
+test "the cells find the same pairs as comparing every filing with every other" (seed: u32) {
+  // The patch is in a corner, and is sparse enough that no cell is a heap.
+  corner = each(paper.vector(0.0, 0.0), paper.vector(260.0, 180.0))
+  var chance = random.new(seed)
+  var filings = List.filled_by(100, k => {
+    offset = paper.vector(F64(k % 10) + chance.float(), F64(k / 10) + chance.float())
+    Filing.lying_at(corner + offset * 2.0, paper.direction(0.0)) else panic("off the paper")
+  })
+
+  chance.shuffle(edit filings)
+  var found = List<(Int, Int)>(), expected = List<(Int, Int)>()
+  each_pair(filings, (one, other) => found.push((one, other)))
+  for one in 0..filings.size {
+    for other in 0..one {
+      if (filings[one].at - filings[other].at).length() < reach { expected.push((one, other)) }
+    }
+  }
+
+  expect found.sorted() == expected
+}
