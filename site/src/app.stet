@@ -1,6 +1,9 @@
 // The page.
 import browser
+import site
 import ./session
+
+const config = site.Config { wasm: ["site/src/engine"] }
 
 view Page() {
   <main>

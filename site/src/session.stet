@@ -3,9 +3,8 @@ import browser
 import gpu
 import graphics
 import ./drawing/scene
-import ./lesson { Lesson }
+import ./engine
 import ./physics/motion { step_seconds }
-import ./rules/paper
 
 pub var has_gpu: Bool? = none
 var wants_tap = false
@@ -26,9 +25,8 @@ task find_gpu {
 pub fn tap() { @wants_tap = true }
 
 pub fn run(canvas: HTMLCanvasElement) {
-  var lesson = Lesson(), unspent = step_seconds / 4.0
+  var lesson = engine.start(), unspent = step_seconds / 4.0
   var last_frame = await Window.next_frame()
-  lesson.scatter(16_000)
   loop {
     now = await Window.next_frame()
 
@@ -36,13 +34,11 @@ pub fn run(canvas: HTMLCanvasElement) {
     unspent = min(unspent + (now - last_frame) / 1000.0, 2.25 * step_seconds)
     last_frame = now
     if @has_gpu != true { continue }
-    if replace(edit @wants_tap, false) { lesson.tap(paper.center) }
-    while unspent >= step_seconds {
-      lesson.step()
-      unspent -= step_seconds
-    }
+    if replace(edit @wants_tap, false) { engine.tap(edit lesson) }
+    steps = (unspent / step_seconds).to_int_clamped()
+    unspent -= F64(steps) * step_seconds
 
     graphics.resize_to_display(canvas)
-    scene.draw(lesson, canvas)
+    scene.draw(engine.advance(edit lesson, steps), canvas)
   }
 }

@@ -1,21 +1,22 @@
 // Draws a lesson, from the bench upward.
 import browser
+import gpu
 import graphics { Frame }
 import shading { black }
-import ../lesson { Lesson }
+import ../snapshot { Snapshot }
 import ./bench
 import ./camera { Camera }
 import ./magnets
 import ./slivers
 
-pub fn draw(lesson: Lesson, canvas: HTMLCanvasElement) {
+pub fn draw(snapshot: Snapshot, canvas: HTMLCanvasElement) {
   frame = Frame(canvas)
   camera = Camera.fitting(F32(frame.width), F32(frame.height))
   frame.render_to_screen(black, (edit pass) => {
     pass.camera = camera.frame()
     bench.draw_wood(edit pass, camera)
     bench.draw_paper(edit pass, camera)
-    magnets.draw(edit pass, camera, lesson.magnets)
-    slivers.draw(edit pass, camera, slivers.of(lesson))
+    magnets.draw(edit pass, camera, snapshot.magnets)
+    slivers.draw(edit pass, camera, gpu.Buffer.of(snapshot.slivers))
   })
 }
