@@ -1,5 +1,7 @@
 import random
 
+fn are_near(a: Filing, b: Filing) -> Bool { (a.at - b.at).length() < reach }
+
 test "the cells find the same pairs as comparing every filing with every other" (seed: u32) {
   // The patch is in a corner, and is sparse enough that no cell is a heap.
   corner = each(paper.vector(0.0, 0.0), paper.vector(260.0, 180.0))
@@ -11,10 +13,17 @@ test "the cells find the same pairs as comparing every filing with every other" 
 
   chance.shuffle(edit filings)
   var found = List<(Int, Int)>(), expected = List<(Int, Int)>()
-  each_pair(filings, (one, other) => found.push((one, other)))
+  cells = Cells(filings)
+  cells.each_run((rank, from, to) => {
+    one = cells.order[rank]
+    for other in cells.order[from..to] {
+      if are_near(filings[one], filings[other]) { found.push((max(one, other), min(one, other))) }
+    }
+  })
+
   for one in 0..filings.size {
     for other in 0..one {
-      if (filings[one].at - filings[other].at).length() < reach { expected.push((one, other)) }
+      if are_near(filings[one], filings[other]) { expected.push((one, other)) }
     }
   }
 

@@ -3,10 +3,15 @@
 import ../rules/filing { Filing }
 import ../rules/paper { Vector }
 import ../rules/stock { Forces, Stock }
-import ./neighbors
+import ./neighbors { Cells }
 
+// How hard one tip pulls on another, and from how far.
 const tip_strength = 0.07
 const tip_reach = 2.2
+
+// Two pairs of like tips repel. Counting them as a little less lets whiskers bundle together.
+const like_pairs = 1.7
+
 const link_stiffness = 0.2
 
 // Tips join when they're this close, and come apart when they're stretched to `snapping_gap`.
@@ -19,36 +24,61 @@ const least_magnetism = 0.15
 // How strongly a field magnetizes a filing, from 0 to 1. Iron soon saturates.
 pub fn magnetism_in(strength: F64) -> F64 { strength / (strength + 0.02) }
 
+// A filing as its neighbors feel it. `tip` goes from its middle to its north tip.
+data Dipole { at: Vector, tip: Vector, magnetism: F64 }
+
 // Adds the filings' pulls on each other to `forces`, and links the tips that touch.
 pub fn interact(edit stock: Stock, magnetism: [F64], edit forces: [Forces]) {
-  var touching = List<(Int, Int)>()
-  neighbors.each_pair(stock.loose, (one, other) => {
-    (a, b) = (stock.loose[one], stock.loose[other])
-    (behind, ahead) = if (b.at - a.at).dot(a.heading) > 0.0 { (one, other) } else { (other, one) }
-    if stock.links.tips[behind].north == ahead { return }
-
-    pull =
-      pull_between(stock.loose[behind], stock.loose[ahead]) * (magnetism[one] * magnetism[other])
-    forces[behind].pull += pull
-    forces[ahead].pull -= pull
-    if can_hold(stock.loose, magnetism, behind, ahead, joining_gap) {
-      touching.push((behind, ahead))
-    }
+  cells = Cells(stock.loose)
+  dipoles = cells.order.map(index => {
+    filing = stock.loose[index]
+    Dipole { at: filing.at, tip: filing.north_tip() - filing.at, magnetism: magnetism[index] }
   })
 
-  for (behind, ahead) in touching { stock.join(behind, ahead) }
+  (pulls, touching) = meet_neighbors(cells, dipoles)
+  for rank, index in cells.order { forces[index].pull += pulls[rank] }
+  for pair in touching {
+    (behind, ahead) = (cells.order[pair.0], cells.order[pair.1])
+    if stock.links.tips[behind].north is not none { continue }
+    if can_hold(stock.loose, magnetism, behind, ahead, joining_gap) { stock.join(behind, ahead) }
+  }
+
   strain_links(edit stock, magnetism, edit forces)
 }
 
-// The pull on a filing from one that's ahead of it. The nearer pair of unlike tips attract. Both
-// pairs of like tips repel, and they're about as far apart as the two middles.
-inline fn pull_between(behind: Filing, ahead: Filing) -> Vector {
-  tip_pull(ahead.south_tip() - behind.north_tip()) - tip_pull(ahead.at - behind.at) * 1.7
+// Returns the pull on each dipole, and the pairs whose tips touch, with the one behind first.
+fn meet_neighbors(cells: Cells, dipoles: [Dipole]) -> (List<Vector>, List<(Int, Int)>) {
+  var pulls = List.filled(dipoles.size, Vector.zero()), touching = List<(Int, Int)>()
+  cells.each_run((rank, from, to) => {
+    own = dipoles[rank]
+    var total = Vector.zero()
+    for near in from..to {
+      other = dipoles[near]
+      apart = other.at - own.at
+      side = (1.0).copysign(apart.dot(own.tip))
+      gap = apart - (own.tip + other.tip) * side
+
+      // The nearest unlike tips attract. Like tips are about as far apart as the two middles.
+      pull = (tip_pull(gap) - tip_pull(apart) * like_pairs) * (own.magnetism * other.magnetism)
+      total += pull
+      pulls[near] -= pull
+      if gap.length_squared() < joining_gap * joining_gap {
+        touching.push(if side > 0.0 { (rank, near) } else { (near, rank) })
+      }
+    }
+
+    pulls[rank] += total
+  })
+
+  (pulls, touching)
 }
 
 inline fn tip_pull(gap: Vector) -> Vector {
   square = gap.length_squared()
-  gap * (tip_strength * max(1.0 - square / (tip_reach * tip_reach), 0.0) / (square + 0.5))
+  fade = 1.0 - square * (1.0 / (tip_reach * tip_reach))
+
+  // This is max(fade, 0), without the branch that would slow the hottest loop in the program.
+  gap * ((fade + fade.abs()) * (tip_strength / 2.0) / (square + 0.5))
 }
 
 // A link is a spring that draws two tips together, until it snaps.
