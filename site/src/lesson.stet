@@ -4,7 +4,7 @@ import random { Rng }
 import ./physics/field { Field }
 import ./physics/magnet { Magnet }
 import ./physics/motion { step_seconds }
-import ./physics/taps { Tap }
+import ./physics/surface { Surface }
 import ./rules/filing { Filing }
 import ./rules/paper { Vector, vector }
 import ./rules/stock { Stock }
@@ -15,7 +15,8 @@ pub type Lesson {
   pub magnets: List<Magnet>,
   pub readonly stock: Stock,
   pub readonly field: Field,
-  pub readonly taps: List<Tap> = [],
+  pub readonly surface: Surface = Surface(),
+  pub readonly time: F64 = 0.0,
   chance: Rng,
 }
 
@@ -35,12 +36,19 @@ pub fn Lesson.scatter(edit self, count: Int) {
 fn Lesson.drop(edit self, at: Vector) {
   filing = Filing.lying_at(at, paper.direction(@chance.float() * tau), @chance.float()) else return
   @stock.sprinkle(filing)
+  @surface.disturb()
 }
 
-pub fn Lesson.tap(edit self, at: Vector) { @taps.push(Tap { at }) }
+pub fn Lesson.tap(edit self, at: Vector) { @surface.tap(at) }
 
 pub fn Lesson.step(edit self) {
-  if @field.magnets != @magnets { @field = Field(@magnets) }
-  motion.step(edit @stock, @field, @taps)
-  taps.age(edit @taps, step_seconds)
+  @time += step_seconds
+  if @field.magnets != @magnets {
+    @field = Field(@magnets)
+    @surface.disturb()
+  }
+
+  if @surface.has_settled() { return }
+  motion.step(edit @stock, @field, @surface)
+  @surface.age(step_seconds)
 }

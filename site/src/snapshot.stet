@@ -1,21 +1,35 @@
 // What the page needs to know about a lesson in order to draw one frame.
-import shading { Vec2, vec2 }
+import shading { Vec2, fract, smoothstep, vec2 }
 import ./lesson { Lesson }
+import ./physics/lattice
 import ./physics/magnet { Magnet }
+import ./physics/surface { Tap }
 import ./rules/filing { Filing }
 
-pub data Snapshot { magnets: List<Magnet>, slivers: List<Sliver> }
+pub data Snapshot { magnets: List<Magnet>, slivers: List<Sliver>, taps: List<Tap> }
 
 // A filing as the GPU takes it. The record is flat because thousands are copied for each frame.
-pub data Sliver { x: F32, y: F32, tip_x: F32, tip_y: F32, grain: F32 }
+pub data Sliver { x: F32, y: F32, tip_x: F32, tip_y: F32, grain: F32, height: F32 = 0 }
 
 pub fn Snapshot.of(lesson: Lesson) -> Snapshot {
-  Snapshot { magnets: lesson.magnets, slivers: lesson.stock.loose.map(sliver_of) }
+  Snapshot {
+    magnets: lesson.magnets,
+    slivers: lesson.stock.loose.map(filing => loose_sliver(filing, lesson)),
+    taps: lesson.surface.taps,
+  }
 }
 
 fn sliver_of(filing: Filing) -> Sliver {
   (at, tip) = (filing.at.to_f32(), (filing.north_tip() - filing.at).to_f32())
   Sliver { x: at.x, y: at.y, tip_x: tip.x, tip_y: tip.y, grain: F32(filing.grain) }
+}
+
+// A loose filing bounces while the paper trembles, and bristles up where the field is strong.
+fn loose_sliver(filing: Filing, lesson: Lesson) -> Sliver {
+  bounce = fract(F32(lesson.time * 6.0 + filing.grain * 50.0))
+  hop = F32(lesson.surface.tremble_at(filing.at)) * bounce * (1 - bounce) * 4
+  bristle = smoothstep(2, 9, F32(lesson.field.strength_at(lattice.spot_at(filing.at))))
+  Sliver { ..sliver_of(filing), height: hop + bristle * fract(F32(filing.grain * 19.0)) * 1.8 }
 }
 
 pub fn Sliver.middle(self) -> Vec2 { vec2(@x, @y) }

@@ -1,7 +1,8 @@
 // The wooden bench, and the sheet of paper that lies on it.
 import gpu
 import graphics { RenderPass }
-import shading { Quad, Rgb, Vec2, floor, fract, noise, rgb, sin, smoothstep, vec2 }
+import shading { Quad, Rgb, Vec2, exp, floor, fract, gray, noise, rgb, sin, smoothstep, vec2 }
+import ../physics/surface { Tap, ring_speed }
 import ./camera { Camera, paper_size }
 
 pub const paper_white = rgb(0.93, 0.89, 0.8)
@@ -26,6 +27,22 @@ pub fn draw_paper(edit pass: RenderPass, camera: Camera) {
     (pixel, _) => {
       at = camera.under(pixel)
       (paper_white * (lamplight(at) * tooth(at))).with_alpha(camera.coverage(outside_paper(at)))
+    },
+  )
+}
+
+data Ring { at: Vec2, radius: F32 }
+
+// A tap flexes the paper in a ring, whose slopes catch the light and fall into shade.
+pub fn draw_taps(edit pass: RenderPass, camera: Camera, taps: [Tap]) {
+  pass.draw_quads(
+    gpu.Buffer.of(taps.map(tap => Ring { at: tap.at.to_f32(), radius: F32(tap.age * ring_speed) })),
+    :multiply,
+    _ => camera.place(Quad.rectangle(paper_size / 2, paper_size, 0)),
+    (pixel, ring) => {
+      behind = max(ring.radius - (camera.under(pixel) - ring.at).length(), 0)
+      fading = exp(-behind / 34) * smoothstep(380, 0, ring.radius)
+      gray(1 - sin(behind * 0.13).powi(2) * fading * 0.36).opaque()
     },
   )
 }

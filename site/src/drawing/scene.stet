@@ -17,6 +17,7 @@ pub fn draw(snapshot: Snapshot, canvas: HTMLCanvasElement) {
     bench.draw_wood(edit pass, camera)
     bench.draw_paper(edit pass, camera)
     magnets.draw(edit pass, camera, snapshot.magnets)
+    bench.draw_taps(edit pass, camera, snapshot.taps)
     slivers.draw(edit pass, camera, gpu.Buffer.of(snapshot.slivers))
   })
 }

@@ -5,7 +5,7 @@ import ./lattice { Spot }
 import ./magnet { Magnet, Pole }
 
 // How far the poles are under the paper.
-const depth = 8.0
+const depth = 7.0
 
 // The field of some poles at one place. Its z points up out of the paper.
 pub fn of_poles(poles: [Pole], at: Vector) -> Vec3<F64> {

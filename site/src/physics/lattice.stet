@@ -42,6 +42,14 @@ pub inline fn Spot.slope(self, values: [F64]) -> Vector {
   vector(rightward, downward) / spacing
 }
 
+// Shares one unit among the four points around the spot, with the most going to the nearest.
+pub inline fn Spot.add_one(self, edit values: [F64]) {
+  values[@corner] += (1.0 - @across) * (1.0 - @down)
+  values[@corner + 1] += @across * (1.0 - @down)
+  values[@corner + columns] += (1.0 - @across) * @down
+  values[@corner + columns + 1] += @across * @down
+}
+
 inline fn mix(from: F64, to: F64, share: F64) -> F64 { from + (to - from) * share }
 
 test "a plane's height and slope are read back exactly, even in the far corner" {

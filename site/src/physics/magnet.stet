@@ -17,13 +17,14 @@ pub data Magnet { shape: Shape, at: Vector, angle: F64 = 0.0 }
 pub data Pole { at: Vector, strength: F64 }
 
 // A real pole isn't a point, so each north pole is spread over a few. The south mirrors it.
-const bar_north = [
-  Pole { at: vector(35.0, -5.0), strength: 0.39 },
-  Pole { at: vector(35.0, 5.0), strength: 0.39 },
-  Pole { at: vector(25.0, 0.0), strength: 0.22 },
+const bar_north: [Pole] = [
+  Pole { at: vector(36.0, -5.5), strength: 0.33 },
+  Pole { at: vector(36.0, 5.5), strength: 0.33 },
+  Pole { at: vector(27.0, -5.5), strength: 0.17 },
+  Pole { at: vector(27.0, 5.5), strength: 0.17 },
 ]
 
-const horseshoe_north = [
+const horseshoe_north: [Pole] = [
   Pole { at: vector(31.0, -24.0), strength: 0.52 },
   Pole { at: vector(22.0, -24.0), strength: 0.3 },
   Pole { at: vector(11.0, -24.0), strength: 0.18 },

@@ -1,4 +1,5 @@
 import math { pi }
+import ../rules/filing { Filing }
 import ../rules/paper { vector }
 import ./magnet { Magnet }
 
@@ -17,13 +18,14 @@ fn lay(filings: [(F64, F64, F64)]) -> Stock {
   stock
 }
 
-// Lets two seconds pass, after a tap if there is one.
+// Lets the filings settle, after a tap if there is one.
 fn settle(edit stock: Stock, magnets: [Magnet], is_tapped: Bool) {
   field = Field(magnets)
-  var recent: List<Tap> = if is_tapped { [Tap { at: paper.center }] } else { [] }
-  for _ in 0..120 {
-    step(edit stock, field, recent)
-    taps.age(edit recent, step_seconds)
+  var surface = Surface()
+  if is_tapped { surface.tap(paper.center) }
+  while not surface.has_settled() {
+    step(edit stock, field, surface)
+    surface.age(step_seconds)
   }
 }
 
@@ -80,4 +82,14 @@ test "reversing the magnet reverses each filing's poles, and the link between th
   settle(edit stock, [Magnet { ..bar, angle: pi }], is_tapped: false)
   expect stock.loose.all(filing => filing.heading.x > 0.99)
   expect stock.links.tips[1].north == 0 and stock.links.count() == 1
+}
+
+test "a heap on a pole spreads into a tuft, and then comes to rest" {
+  var stock =
+    lay(List.filled_by(300, k => (172.0 + F64(k % 17) * 0.2, 98.0 + F64(k / 17) * 0.2, F64(k))))
+  settle(edit stock, [bar], is_tapped: false)
+  distances = stock.loose.map(filing => (filing.at - vector(174.0, 100.0)).length())
+  expect distances.count(distance => distance > 4.0) > 150
+    and distances.all(distance => distance < 15.0)
+  expect stock.loose.all(filing => filing.is_resting)
 }

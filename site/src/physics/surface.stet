@@ -1,0 +1,57 @@
+// How firmly the paper holds the filings. A tap sends a ring of trembling out across it, which
+// frees them as it passes. Left alone, they bed into its fibers.
+import ../rules/filing { Filing }
+import ../rules/paper { Vector }
+
+const resting_friction = 0.07
+const trembling_friction = 0.0008
+
+// The ring spreads this many millimeters in a second, which is slow enough to watch.
+pub const ring_speed = 420.0
+const tremble_seconds = 0.9
+const tap_seconds = tremble_seconds + paper.width.hypot(paper.height) / ring_speed
+
+// Filings get a while to finish their slides. Then friction grows until it beats any pull.
+const free_seconds = 1.5
+const settling_seconds = 3.0
+
+pub data Tap { at: Vector, age: F64 = 0.0 }
+
+// `calm` is the seconds since anything disturbed the filings.
+pub type Surface { pub readonly taps: List<Tap> = [], calm: F64 = 0.0 }
+
+pub fn Surface.new() -> Surface { Surface {} }
+
+pub fn Surface.disturb(edit self) { @calm = 0.0 }
+
+// Nobody can tap more than a few times a second, though a key that's held down would.
+pub fn Surface.tap(edit self, at: Vector) {
+  if @taps.all(tap => tap.age > 0.15) { @taps.push(Tap { at }) }
+  @disturb()
+}
+
+pub fn Surface.age(edit self, seconds: F64) {
+  for edit tap in @taps { tap.age += seconds }
+  @taps.retain(tap => tap.age < tap_seconds)
+  if @taps.is_empty() { @calm += seconds }
+}
+
+pub fn Surface.has_settled(self) -> Bool { @calm > settling_seconds }
+
+// How hard the paper is trembling at a place, from 0 to 1.
+pub fn Surface.tremble_at(self, at: Vector) -> F64 {
+  var most = 0.0
+  for tap in @taps {
+    progress = (tap.age - (at - tap.at).length() / ring_speed) / tremble_seconds
+    if progress >= 0.0 { most = max(most, 1.0 - progress * progress * progress) }
+  }
+
+  most
+}
+
+// A trembling filing is mostly in the air, so it feels hardly any friction.
+pub fn Surface.friction_on(self, filing: Filing) -> F64 {
+  contact = 1.0 - @tremble_at(filing.at)
+  bedding = 1.0 + 6.0 * max(@calm - free_seconds, 0.0).powi(2)
+  (trembling_friction + resting_friction * contact * contact * bedding) * (0.7 + filing.grain * 0.6)
+}

@@ -1,0 +1,22 @@
+test "the trembling reaches near places first, and has died everywhere before the tap is dropped" {
+  (near, far) = (paper.vector(10.0, 0.0), paper.vector(280.0, 200.0))
+  var surface = Surface()
+  surface.tap(Vector.zero())
+  surface.age(0.1)
+  expect surface.tremble_at(near) > 0.9 and surface.tremble_at(far) == 0.0
+  surface.age(0.9)
+  expect surface.tremble_at(near) == 0.0 and surface.tremble_at(far) > 0.9
+  surface.age(0.715)
+  expect surface.taps.size == 1 and surface.tremble_at(far) < 0.02
+  surface.age(0.01)
+  expect surface.taps.is_empty()
+}
+
+test "a tap wakes paper that has settled, and two at once count as one" {
+  var surface = Surface()
+  surface.age(4.0)
+  expect surface.has_settled()
+  surface.tap(paper.center)
+  surface.tap(paper.center)
+  expect not surface.has_settled() and surface.taps.size == 1
+}
