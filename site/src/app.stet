@@ -5,12 +5,23 @@ import ./session
 
 const config = site.Config { wasm: ["site/src/engine"] }
 
+// How far a magnet turns for each pixel that the wheel would scroll.
+const wheel_radians = 0.0025
+
 view Page() {
   <main>
     <canvas
       role="img"
       aria-label="A sheet of paper on a bench, with magnets under it and iron filings on top"
-      on.click={session.tap()}
+      on.pointerdown={
+        if event.button == 0 { session.send(:press(event.id, session.place_of(event))) }
+      }
+      on.pointermove={session.send(:move(event.id, session.place_of(event)))}
+      on.pointerup={session.send(:lift(event.id))}
+      on.pointercancel={session.send(:lift(event.id))}
+      on.wheel.prevent={session.send(
+        :turn_magnet(session.place_of(event), event.dy * wheel_radians)
+      )}
       on.mount={await session.run(element)}
     ></canvas>
     if session.has_gpu == false {

@@ -10,7 +10,9 @@ fn open_bench() -> BrowserTab {
   tab.add_gpu()
   tab.resize(604, 444)
   tab.visit("/")
-  wait(50ms)
+  tab.set_frame_rate(30)
+  tab.set_gpu_drawing(false)
+  run_for(tab, 70ms)
   tab
 }
 
@@ -40,6 +42,7 @@ fn is_red(color: TestColor) -> Bool { color.r > color.g + 35 and color.r > color
 fn is_blue(color: TestColor) -> Bool { color.b > color.r + 25 and color.b > color.g + 15 }
 
 test "the paper lies on the bench, with a magnet showing through it and filings on top" {
+  set_time_limit(180s)
   tab = open_bench()
   expect is_wood(color_at(tab, -5.0, 100.0)) and shows(tab, 5.0, 100.0, is_paper)
   expect shows(tab, 165.0, 100.0, is_red) and shows(tab, 115.0, 100.0, is_blue)
@@ -48,4 +51,36 @@ test "the paper lies on the bench, with a magnet showing through it and filings 
 
 test "a browser with no GPU is told so" {
   expect open_tab("/").is_visible("This page needs a browser that has WebGPU.")
+}
+
+fn press_at(tab: BrowserTab, x: F64, y: F64) {
+  move_to(tab, x, y)
+  tab.pointer_down()
+}
+
+fn move_to(tab: BrowserTab, x: F64, y: F64) {
+  tab.point_at(canvas, (x + 11.0) * 2.0, (y + 11.0) * 2.0)
+}
+
+// Lets time pass without drawing, which is slow in a test, and then draws a frame.
+fn run_for(tab: BrowserTab, time: Duration) {
+  wait(time)
+  tab.set_gpu_drawing(true)
+  wait(34ms)
+  tab.set_gpu_drawing(false)
+}
+
+test "a magnet can be dragged until it sticks out on the bench, and turned by the wheel" {
+  set_time_limit(180s)
+  tab = open_bench()
+  press_at(tab, 140.0, 100.0)
+  move_to(tab, 25.0, 40.0)
+  tab.pointer_up()
+  run_for(tab, 0s)
+  expect is_blue(color_at(tab, -7.0, 40.0)) and shows(tab, 50.0, 37.0, is_red)
+  expect not shows(tab, 165.0, 100.0, is_red)
+
+  tab.scroll_by(canvas, 0.0, 1257.0)
+  run_for(tab, 0s)
+  expect is_red(color_at(tab, -7.0, 40.0))
 }

@@ -41,6 +41,12 @@ fn Lesson.drop(edit self, at: Vector) {
 
 pub fn Lesson.tap(edit self, at: Vector) { @surface.tap(at) }
 
+pub fn Lesson.turn_magnet(edit self, near: Vector, angle: F64) {
+  distances = @magnets.map(one => one.distance_to(near))
+  nearest = distances.find_where(distance => distances.all(other => distance <= other)) else return
+  @magnets[nearest].angle += angle
+}
+
 pub fn Lesson.step(edit self) {
   @time += step_seconds
   if @field.magnets != @magnets {

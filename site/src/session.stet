@@ -2,12 +2,18 @@
 import browser
 import gpu
 import graphics
+import ./classroom { Command }
+import ./drawing/camera { Camera }
 import ./drawing/scene
 import ./engine
 import ./physics/motion { step_seconds }
+import ./rules/paper { Vector, vector }
 
 pub var has_gpu: Bool? = none
-var wants_tap = false
+var camera = Camera.fitting(1, 1)
+
+// What people have done since the last frame.
+var waiting: List<Command> = []
 
 // A browser may take its GPU away, as after a long sleep, and then have none for a while.
 task find_gpu {
@@ -22,10 +28,18 @@ task find_gpu {
   }
 }
 
-pub fn tap() { @wants_tap = true }
+pub fn send(command: Command) {
+  if @has_gpu == true { @waiting.push(command) }
+}
+
+// The place on the bench that's under a pointer.
+pub fn place_of(event: PointerEvent) -> Vector {
+  uv = vector(event.x / max(event.width, 1.0), event.y / max(event.height, 1.0))
+  @camera.under_pointer(uv.to_f32()).to_f64()
+}
 
 pub fn run(canvas: HTMLCanvasElement) {
-  var lesson = engine.start(), unspent = step_seconds / 4.0
+  var running = engine.start(), unspent = step_seconds / 4.0
   var last_frame = await Window.next_frame()
   loop {
     now = await Window.next_frame()
@@ -34,11 +48,12 @@ pub fn run(canvas: HTMLCanvasElement) {
     unspent = min(unspent + (now - last_frame) / 1000.0, 2.25 * step_seconds)
     last_frame = now
     if @has_gpu != true { continue }
-    if replace(edit @wants_tap, false) { engine.tap(edit lesson) }
     steps = (unspent / step_seconds).to_int_clamped()
     unspent -= F64(steps) * step_seconds
 
+    snapshot = engine.advance(edit running, replace(edit @waiting, []), steps)
     graphics.resize_to_display(canvas)
-    scene.draw(engine.advance(edit lesson, steps), canvas)
+    @camera = Camera.fitting(F32(canvas.width), F32(canvas.height))
+    scene.draw(snapshot, @camera, canvas)
   }
 }

@@ -9,9 +9,8 @@ import ./camera { Camera }
 import ./magnets
 import ./slivers
 
-pub fn draw(snapshot: Snapshot, canvas: HTMLCanvasElement) {
+pub fn draw(snapshot: Snapshot, camera: Camera, canvas: HTMLCanvasElement) {
   frame = Frame(canvas)
-  camera = Camera.fitting(F32(frame.width), F32(frame.height))
   frame.render_to_screen(black, (edit pass) => {
     pass.camera = camera.frame()
     bench.draw_wood(edit pass, camera)

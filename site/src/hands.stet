@@ -1,0 +1,65 @@
+// The pupils' hands. Each pointer that's down is one, so several pupils can share a touch screen.
+import ./lesson { Lesson }
+import ./physics/magnet { Magnet }
+import ./rules/paper { Vector }
+
+// A press this close to a magnet takes hold of it.
+const grip_margin = 4.0
+
+// A magnet that's held farther than this along its length swings round to follow the hand.
+const swinging_grip = 22.0
+
+// `grip` is where the magnet is held, in its own frame.
+pub type Job = carry(magnet: Int, grip: Vector)
+
+pub data Hand { id: Int, at: Vector, job: Job }
+
+pub type Hands { pub readonly all: List<Hand> = [] }
+
+pub fn Hands.new() -> Hands { Hands {} }
+
+// The magnet that a press at this place would take hold of. Later ones lie on top.
+pub fn magnet_at(magnets: [Magnet], at: Vector) -> Int? {
+  magnets.find_last_where(one => one.distance_to(at) < grip_margin)
+}
+
+// A bare hand takes hold of a magnet if there's one under it, and otherwise taps the paper.
+pub fn Hands.press(edit self, edit lesson: Lesson, id: Int, at: Vector) {
+  @all.retain(hand => hand.id != id)
+  if magnet_at(lesson.magnets, at) is some(index) {
+    if @is_carrying(index) { return }
+    @all.push(Hand { id, at, job: :carry(index, lesson.magnets[index].to_local(at)) })
+  } else if paper.holds(at) {
+    lesson.tap(at)
+  }
+}
+
+pub fn Hands.move(edit self, edit lesson: Lesson, id: Int, at: Vector) {
+  edit hand = @all[@all.find_where(one => one.id == id) else return]
+  hand.at = at
+  if hand.job is :carry(index, grip) { drag(edit lesson.magnets[index], grip, at) }
+}
+
+// A magnet that's let go with its middle off the paper is put away.
+pub fn Hands.lift(edit self, edit lesson: Lesson, id: Int) {
+  lifted = @all.remove(@all.find_where(hand => hand.id == id) else return)
+  if lifted.job is :carry(gone, _) and not paper.holds(lesson.magnets[gone].at) {
+    _ = lesson.magnets.remove(gone)
+    for edit hand in @all {
+      if hand.job is :carry(index, grip) and index > gone { hand.job = :carry(index - 1, grip) }
+    }
+  }
+}
+
+fn Hands.is_carrying(self, wanted: Int) -> Bool {
+  @all.any(hand => hand.job is :carry(index, _) and index == wanted)
+}
+
+fn drag(edit held: Magnet, grip: Vector, to: Vector) {
+  if grip.x.abs() > swinging_grip {
+    toward = held.to_local(to)
+    held.angle += grip.cross(toward).atan2(grip.dot(toward))
+  }
+
+  held.at += to - held.to_paper(grip)
+}
