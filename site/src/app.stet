@@ -1,6 +1,7 @@
 // The page.
 import browser
 import site
+import ./panel { Panel }
 import ./session
 
 const config = site.Config { wasm: ["site/src/engine"] }
@@ -9,8 +10,11 @@ const config = site.Config { wasm: ["site/src/engine"] }
 const wheel_radians = 0.0025
 
 view Page() {
-  <main>
+  <main class="dark">
+    <Panel/>
     <canvas
+      class.with-hand={session.status.tool == :hand}
+      class.over-magnet={session.status.is_over_magnet}
       role="img"
       aria-label="A sheet of paper on a bench, with magnets under it and iron filings on top"
       on.pointerdown={
@@ -19,13 +23,15 @@ view Page() {
       on.pointermove={session.send(:move(event.id, session.place_of(event)))}
       on.pointerup={session.send(:lift(event.id))}
       on.pointercancel={session.send(:lift(event.id))}
+      on.pointerleave={session.send(:leave)}
       on.wheel.prevent={session.send(
         :turn_magnet(session.place_of(event), event.dy * wheel_radians)
       )}
       on.mount={await session.run(element)}
     ></canvas>
+    <p class="caption" role="status">{session.status.caption}</p>
     if session.has_gpu == false {
-      <p role="alert">"This page needs a browser that has WebGPU."</p>
+      <p class="no-gpu" role="alert">"This page needs a browser that has WebGPU."</p>
     }
   </main>
 }

@@ -8,7 +8,7 @@ const canvas = css("canvas")
 fn open_bench() -> BrowserTab {
   tab = open_blank_tab()
   tab.add_gpu()
-  tab.resize(604, 444)
+  tab.resize(868, 492)
   tab.visit("/")
   tab.set_frame_rate(30)
   tab.set_gpu_drawing(false)
@@ -83,4 +83,18 @@ test "a magnet can be dragged until it sticks out on the bench, and turned by th
   tab.scroll_by(canvas, 0.0, 1257.0)
   run_for(tab, 0s)
   expect is_red(color_at(tab, -7.0, 40.0))
+}
+
+fn figures(tab: BrowserTab) -> List<Text> { tab.texts(css(".figures dd")) }
+
+test "the shaker is drawn over the paper, and the figures follow the filings out of it" {
+  set_time_limit(180s)
+  tab = open_bench()
+  expect figures(tab) == ["285,000", "15,000", "0", "300,000"]
+  tab.click("Shaker")
+  press_at(tab, 40.0, 170.0)
+  run_for(tab, 2s)
+  expect figures(tab) == ["282,000", "18,000", "0", "300,000"]
+  expect tab.has_text(css(".caption"), "The paper can't hold any more.")
+  expect not shows(tab, 70.0, 142.0, is_paper)
 }

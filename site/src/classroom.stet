@@ -2,11 +2,14 @@
 import ./hands { Hands }
 import ./lesson { Lesson }
 import ./rules/paper { Vector }
+import ./tools { Tool }
 
 pub type Command =
   | press(pointer: Int, at: Vector)
   | move(pointer: Int, at: Vector)
   | lift(pointer: Int)
+  | leave
+  | pick_up(Tool)
   | turn_magnet(near: Vector, angle: F64)
 
 pub type Classroom { pub readonly lesson: Lesson = Lesson(), pub readonly hands: Hands = Hands() }
@@ -22,8 +25,13 @@ pub fn Classroom.obey(edit self, command: Command) {
     :press(pointer, at) => @hands.press(edit @lesson, pointer, at)
     :move(pointer, at) => @hands.move(edit @lesson, pointer, at)
     :lift(pointer) => @hands.lift(edit @lesson, pointer)
+    :leave => @hands.hover = none
+    :pick_up(tool) => @hands.tool = tool
     :turn_magnet(near, angle) => @lesson.turn_magnet(near, angle)
   }
 }
 
-pub fn Classroom.step(edit self) { @lesson.step() }
+pub fn Classroom.step(edit self) {
+  for held in @hands.held() { @lesson.use_tool(held) }
+  @lesson.step()
+}

@@ -11,5 +11,5 @@ export fn start() -> Engine { Engine { room: Classroom(scattered: 15_000) } }
 export fn advance(edit engine: Engine, commands: List<Command>, steps: Int) -> Snapshot {
   for command in commands { engine.room.obey(command) }
   for _ in 0..steps { engine.room.step() }
-  Snapshot.of(engine.room.lesson)
+  Snapshot.of(engine.room)
 }

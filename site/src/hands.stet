@@ -2,6 +2,7 @@
 import ./lesson { Lesson }
 import ./physics/magnet { Magnet }
 import ./rules/paper { Vector }
+import ./tools { Held, Tool }
 
 // A press this close to a magnet takes hold of it.
 const grip_margin = 4.0
@@ -10,11 +11,12 @@ const grip_margin = 4.0
 const swinging_grip = 22.0
 
 // `grip` is where the magnet is held, in its own frame.
-pub type Job = carry(magnet: Int, grip: Vector)
+type Job = carry(magnet: Int, grip: Vector) | work(Tool)
 
-pub data Hand { id: Int, at: Vector, job: Job }
+data Hand { id: Int, at: Vector, job: Job }
 
-pub type Hands { pub readonly all: List<Hand> = [] }
+// `tool` is what the next press will use, and `hover` is where a pointer was last seen.
+pub type Hands { all: List<Hand> = [], pub tool: Tool = :hand, pub hover: Vector? = none }
 
 pub fn Hands.new() -> Hands { Hands {} }
 
@@ -26,7 +28,9 @@ pub fn magnet_at(magnets: [Magnet], at: Vector) -> Int? {
 // A bare hand takes hold of a magnet if there's one under it, and otherwise taps the paper.
 pub fn Hands.press(edit self, edit lesson: Lesson, id: Int, at: Vector) {
   @all.retain(hand => hand.id != id)
-  if magnet_at(lesson.magnets, at) is some(index) {
+  if @tool != :hand {
+    @all.push(Hand { id, at, job: :work(@tool) })
+  } else if magnet_at(lesson.magnets, at) is some(index) {
     if @is_carrying(index) { return }
     @all.push(Hand { id, at, job: :carry(index, lesson.magnets[index].to_local(at)) })
   } else if paper.holds(at) {
@@ -35,6 +39,7 @@ pub fn Hands.press(edit self, edit lesson: Lesson, id: Int, at: Vector) {
 }
 
 pub fn Hands.move(edit self, edit lesson: Lesson, id: Int, at: Vector) {
+  @hover = at
   edit hand = @all[@all.find_where(one => one.id == id) else return]
   hand.at = at
   if hand.job is :carry(index, grip) { drag(edit lesson.magnets[index], grip, at) }
@@ -49,6 +54,15 @@ pub fn Hands.lift(edit self, edit lesson: Lesson, id: Int) {
       if hand.job is :carry(index, grip) and index > gone { hand.job = :carry(index - 1, grip) }
     }
   }
+}
+
+// The tools that are at work, or else the one that's waiting under the pointer.
+pub fn Hands.held(self) -> List<Held> {
+  if @all.is_empty() and @tool != :hand and @hover is some(at) {
+    return [Held { tool: @tool, at, is_working: false }]
+  }
+
+  @all.filter_map(hand => if hand.job is :work(tool) { Held { tool, at: hand.at } } else { none })
 }
 
 fn Hands.is_carrying(self, wanted: Int) -> Bool {

@@ -8,8 +8,14 @@ import ./physics/surface { Surface }
 import ./rules/filing { Filing }
 import ./rules/paper { Vector, vector }
 import ./rules/stock { Stock }
+import ./tools { Held, Tool }
 
 pub const starting_count = 300_000
+
+// More loose filings than this would hide the pattern, and slow the page.
+pub const paper_capacity = 18_000
+
+const sprinkled_per_step = 36
 
 pub type Lesson {
   pub magnets: List<Magnet>,
@@ -32,8 +38,29 @@ pub fn Lesson.scatter(edit self, count: Int) {
   }
 }
 
+pub fn Lesson.can_sprinkle(self) -> Bool {
+  @stock.in_shaker > 0 and @stock.loose.size < paper_capacity
+}
+
+pub fn Lesson.can_use(self, tool: Tool) -> Bool { tool != :shaker or @can_sprinkle() }
+
+// Uses a tool for one step.
+pub fn Lesson.use_tool(edit self, held: Held) {
+  if not held.is_working { return }
+  if held.tool == :shaker { @shake_over(held.at, held.tool.radius) }
+}
+
+// Filings fall thickest under the shaker, and thin out toward the edge of its reach.
+fn Lesson.shake_over(edit self, at: Vector, radius: F64) {
+  for _ in 0..sprinkled_per_step {
+    distance = (1.0 - @chance.float().sqrt()).sqrt() * radius
+    @drop(at + paper.direction(@chance.float() * tau) * distance)
+  }
+}
+
 // A filing that would miss the paper stays in the shaker.
 fn Lesson.drop(edit self, at: Vector) {
+  if not @can_sprinkle() { return }
   filing = Filing.lying_at(at, paper.direction(@chance.float() * tau), @chance.float()) else return
   @stock.sprinkle(filing)
   @surface.disturb()

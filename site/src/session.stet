@@ -8,8 +8,10 @@ import ./drawing/scene
 import ./engine
 import ./physics/motion { step_seconds }
 import ./rules/paper { Vector, vector }
+import ./status { Status }
 
 pub var has_gpu: Bool? = none
+pub var status = Status {}
 var camera = Camera.fitting(1, 1)
 
 // What people have done since the last frame.
@@ -52,6 +54,7 @@ pub fn run(canvas: HTMLCanvasElement) {
     unspent -= F64(steps) * step_seconds
 
     snapshot = engine.advance(edit running, replace(edit @waiting, []), steps)
+    if @status != snapshot.status { @status = snapshot.status }
     graphics.resize_to_display(canvas)
     @camera = Camera.fitting(F32(canvas.width), F32(canvas.height))
     scene.draw(snapshot, @camera, canvas)

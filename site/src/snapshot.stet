@@ -1,21 +1,36 @@
 // What the page needs to know about a lesson in order to draw one frame.
 import shading { Vec2, fract, smoothstep, vec2 }
+import ./classroom { Classroom }
 import ./lesson { Lesson }
 import ./physics/lattice
 import ./physics/magnet { Magnet }
 import ./physics/surface { Tap }
 import ./rules/filing { Filing }
+import ./status { Status }
+import ./tools { Held }
 
-pub data Snapshot { magnets: List<Magnet>, slivers: List<Sliver>, taps: List<Tap> }
+pub data Snapshot {
+  magnets: List<Magnet>,
+  slivers: List<Sliver>,
+  taps: List<Tap>,
+  held: List<Held>,
+  time: F64,
+  status: Status,
+}
 
 // A filing as the GPU takes it. The record is flat because thousands are copied for each frame.
 pub data Sliver { x: F32, y: F32, tip_x: F32, tip_y: F32, grain: F32, height: F32 = 0 }
 
-pub fn Snapshot.of(lesson: Lesson) -> Snapshot {
+pub fn Snapshot.of(room: Classroom) -> Snapshot {
+  lesson = room.lesson
   Snapshot {
     magnets: lesson.magnets,
     slivers: lesson.stock.loose.map(filing => loose_sliver(filing, lesson)),
     taps: lesson.surface.taps,
+    held: room.hands.held()
+      .map(held => Held { ..held, is_working: held.is_working and lesson.can_use(held.tool) }),
+    time: lesson.time,
+    status: Status.of(room),
   }
 }
 

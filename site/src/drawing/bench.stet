@@ -4,6 +4,7 @@ import graphics { RenderPass }
 import shading { Quad, Rgb, Vec2, exp, floor, fract, gray, noise, rgb, sin, smoothstep, vec2 }
 import ../physics/surface { Tap, ring_speed }
 import ./camera { Camera, paper_size }
+import ./shapes
 
 pub const paper_white = rgb(0.93, 0.89, 0.8)
 const dark_wood = rgb(0.035, 0.017, 0.009)
@@ -48,10 +49,7 @@ pub fn draw_taps(edit pass: RenderPass, camera: Camera, taps: [Tap]) {
 }
 
 // How far a place is beyond the paper's edge. It's negative on the paper.
-pub fn outside_paper(at: Vec2) -> F32 {
-  past = (at - paper_size / 2).abs() - paper_size / 2
-  past.max(Vec2.zero()).length() + min(max(past.x, past.y), 0)
-}
+pub fn outside_paper(at: Vec2) -> F32 { shapes.to_box(at - paper_size / 2, paper_size / 2, 0) }
 
 // A pool of light, which is brightest near the middle of the paper.
 fn lamplight(at: Vec2) -> F32 { 1.03 / (1 + (at - vec2(125, 90)).length_squared() / 170_000) }

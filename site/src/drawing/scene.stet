@@ -7,6 +7,7 @@ import ../snapshot { Snapshot }
 import ./bench
 import ./camera { Camera }
 import ./magnets
+import ./props
 import ./slivers
 
 pub fn draw(snapshot: Snapshot, camera: Camera, canvas: HTMLCanvasElement) {
@@ -18,5 +19,6 @@ pub fn draw(snapshot: Snapshot, camera: Camera, canvas: HTMLCanvasElement) {
     magnets.draw(edit pass, camera, snapshot.magnets)
     bench.draw_taps(edit pass, camera, snapshot.taps)
     slivers.draw(edit pass, camera, gpu.Buffer.of(snapshot.slivers))
+    props.draw(edit pass, camera, snapshot)
   })
 }

@@ -6,6 +6,12 @@ pub fn to_segment(at: Vec2, from: Vec2, to: Vec2) -> F32 {
   (at - from.mix(to, along)).length()
 }
 
+// A box around the origin, with its corners rounded.
+pub fn to_box(at: Vec2, half_size: Vec2, rounding: F32) -> F32 {
+  past = at.abs() - half_size + rounding
+  past.max(Vec2.zero()).length() + min(max(past.x, past.y), 0) - rounding
+}
+
 // Both letters are strokes that reach from a y of -1 to 1.
 pub fn to_letter_n(at: Vec2) -> F32 {
   uprights = to_segment(vec2(at.x.abs(), at.y), vec2(0.7, -1), vec2(0.7, 1))

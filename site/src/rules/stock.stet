@@ -30,6 +30,8 @@ pub fn Stock.new(count: Size) -> Stock {
 // The figures that the page shows.
 pub data Tally { in_shaker: Int, on_paper: Int, in_prints: Int }
 
+pub fn Tally.total(self) -> Int { @in_shaker + @on_paper + @in_prints }
+
 pub fn Stock.tally(self) -> Tally {
   claim result.in_shaker + result.on_paper + result.in_prints == @starting_count
   claim result.in_shaker == @in_shaker and result.on_paper == @loose.size

@@ -1,0 +1,48 @@
+// The controls beside the bench.
+import icons { Icon }
+import ./session
+import ./tools { Tool }
+
+pub view Panel() {
+  <aside>
+    <h1>"Filings on Paper"</h1>
+    <Tools/>
+    <Figures/>
+  </aside>
+}
+
+view Tools() {
+  <section aria-label="Tools">
+    <div class="tools">
+      <ToolButton tool={:hand}><Icon name={icons.hand}/>"Hand"</ToolButton>
+      <ToolButton tool={:shaker}><Icon name={icons.grip}/>"Shaker"</ToolButton>
+    </div>
+  </section>
+}
+
+view ToolButton(tool: Tool, children: view()) {
+  <button aria-pressed={session.status.tool == tool} on.click={session.send(:pick_up(tool))}>
+    children()
+  </button>
+}
+
+view Figures() {
+  live tally = session.status.tally
+
+  <section class="figures">
+    <h2>"Where the filings are"</h2>
+    <div class="shares" aria-hidden="true">
+      <span class="in-shaker" style.flex-grow="{@tally.in_shaker}"></span>
+      <span class="on-paper" style.flex-grow="{@tally.on_paper}"></span>
+      <span class="in-prints" style.flex-grow="{@tally.in_prints}"></span>
+    </div>
+    <dl>
+      <div class="in-shaker"><dt>"In the shaker"</dt><dd>{@tally.in_shaker.with_commas()}</dd></div>
+      <div class="on-paper"><dt>"On the paper"</dt><dd>{@tally.on_paper.with_commas()}</dd></div>
+      <div class="in-prints">
+        <dt>"Fixed in prints"</dt><dd>{@tally.in_prints.with_commas()}</dd>
+      </div>
+      <div class="total"><dt>"Altogether"</dt><dd>{@tally.total().with_commas()}</dd></div>
+    </dl>
+  </section>
+}

@@ -1,0 +1,34 @@
+// What the page says in words and figures.
+import ./classroom { Classroom }
+import ./hands
+import ./lesson
+import ./rules/stock { Tally }
+import ./tools { Tool }
+
+pub data Status {
+  tally: Tally = Tally { in_shaker: lesson.starting_count, on_paper: 0, in_prints: 0 },
+  tool: Tool = :hand,
+  caption: Text = "",
+  is_over_magnet: Bool = false,
+}
+
+pub fn Status.of(room: Classroom) -> Status {
+  Status {
+    tally: room.lesson.stock.tally(),
+    tool: room.hands.tool,
+    caption: caption_for(room),
+    is_over_magnet: room.hands.hover is some(at)
+      and hands.magnet_at(room.lesson.magnets, at) is not none,
+  }
+}
+
+fn caption_for(room: Classroom) -> Text {
+  match room.hands.tool {
+    :hand => "Drag a magnet, or swing it by its end. Then tap the bare paper to free the filings."
+    :shaker if room.lesson.stock.in_shaker == 0 =>
+      "The shaker is empty. Pour some filings back, or start over."
+    :shaker if not room.lesson.can_sprinkle() =>
+      "The paper can't hold any more. Spray these filings, or pour them back."
+    :shaker => "Hold the shaker over the paper to sprinkle iron filings."
+  }
+}
