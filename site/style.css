@@ -57,7 +57,11 @@ aside button { min-width: 0; padding-inline: 4px; font-size: 13px; }
 
 .tools { display: grid; grid-template-columns: repeat(4, 1fr); gap: 6px; }
 .tools button { flex-direction: column; gap: 3px; height: 54px; font-size: 12px; }
-.tools button[aria-pressed="true"] { border-color: var(--primary); color: var(--primary-text); }
+.tools button[aria-pressed="true"] { box-shadow: inset 0 0 0 1px var(--primary); color: var(--primary-text); }
+
+.inks { display: flex; justify-content: space-around; padding-top: 5px; }
+.inks button { width: 26px; height: 26px; min-height: 0; border-radius: 50%; }
+.inks button[aria-pressed="true"] { box-shadow: 0 0 0 2px var(--background), 0 0 0 4px var(--foreground); }
 
 /* The figures */
 

@@ -20,10 +20,10 @@ fn color_at(tab: BrowserTab, x: F64, y: F64) -> TestColor {
   tab.color_at(canvas, (x + 11.0) * 2.0, (y + 11.0) * 2.0)
 }
 
-// Whether any pixel in the 6 mm below a place has such a color. One pixel might be on a filing.
+// Whether a patch 6 mm across has such a color anywhere. One pixel might hit or miss a filing.
 fn shows(tab: BrowserTab, x: F64, y: F64, is_wanted: fn(TestColor) -> Bool) -> Bool {
-  for k in 0..12 {
-    if is_wanted(color_at(tab, x, y + F64(k) / 2.0)) { return true }
+  for k in 0..49 {
+    if is_wanted(color_at(tab, x + F64(k % 7 - 3), y + F64(k / 7 - 3))) { return true }
   }
 
   false
@@ -97,4 +97,23 @@ test "the shaker is drawn over the paper, and the figures follow the filings out
   expect figures(tab) == ["282,000", "18,000", "0", "300,000"]
   expect tab.has_text(css(".caption"), "The paper can't hold any more.")
   expect not shows(tab, 70.0, 142.0, is_paper)
+}
+
+fn is_jade(color: TestColor) -> Bool { color.g > color.r + 40 and color.g > color.b }
+
+test "the spray prints in its color, and the print is still there after the GPU is lost" {
+  set_time_limit(180s)
+  tab = open_bench()
+  tab.click("Jade")
+  press_at(tab, 40.0, 170.0)
+  run_for(tab, 200ms)
+  expect is_jade(color_at(tab, 82.0, 133.0))
+  tab.pointer_up()
+  tab.click("Hand")
+  run_for(tab, 0s)
+  expect shows(tab, 40.0, 167.0, is_jade) and not shows(tab, 40.0, 30.0, is_jade)
+
+  tab.lose_gpu(missing_for: 1s)
+  run_for(tab, 2100ms)
+  expect shows(tab, 40.0, 167.0, is_jade)
 }

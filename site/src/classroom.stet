@@ -2,6 +2,7 @@
 import ./hands { Hands }
 import ./lesson { Lesson }
 import ./rules/paper { Vector }
+import ./rules/print { Ink }
 import ./tools { Tool }
 
 pub type Command =
@@ -10,6 +11,7 @@ pub type Command =
   | lift(pointer: Int)
   | leave
   | pick_up(Tool)
+  | choose_ink(Ink)
   | turn_magnet(near: Vector, angle: F64)
 
 pub type Classroom { pub readonly lesson: Lesson = Lesson(), pub readonly hands: Hands = Hands() }
@@ -27,6 +29,7 @@ pub fn Classroom.obey(edit self, command: Command) {
     :lift(pointer) => @hands.lift(edit @lesson, pointer)
     :leave => @hands.hover = none
     :pick_up(tool) => @hands.tool = tool
+    :choose_ink(ink) => (@hands.tool, @hands.ink) = (:spray, ink)
     :turn_magnet(near, angle) => @lesson.turn_magnet(near, angle)
   }
 }

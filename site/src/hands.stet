@@ -2,6 +2,7 @@
 import ./lesson { Lesson }
 import ./physics/magnet { Magnet }
 import ./rules/paper { Vector }
+import ./rules/print { Ink }
 import ./tools { Held, Tool }
 
 // A press this close to a magnet takes hold of it.
@@ -16,7 +17,12 @@ type Job = carry(magnet: Int, grip: Vector) | work(Tool)
 data Hand { id: Int, at: Vector, job: Job }
 
 // `tool` is what the next press will use, and `hover` is where a pointer was last seen.
-pub type Hands { all: List<Hand> = [], pub tool: Tool = :hand, pub hover: Vector? = none }
+pub type Hands {
+  all: List<Hand> = [],
+  pub tool: Tool = :hand,
+  pub ink: Ink = :indigo,
+  pub hover: Vector? = none,
+}
 
 pub fn Hands.new() -> Hands { Hands {} }
 
@@ -59,10 +65,14 @@ pub fn Hands.lift(edit self, edit lesson: Lesson, id: Int) {
 // The tools that are at work, or else the one that's waiting under the pointer.
 pub fn Hands.held(self) -> List<Held> {
   if @all.is_empty() and @tool != :hand and @hover is some(at) {
-    return [Held { tool: @tool, at, is_working: false }]
+    return [Held { tool: @tool, at, ink: @ink, is_working: false }]
   }
 
-  @all.filter_map(hand => if hand.job is :work(tool) { Held { tool, at: hand.at } } else { none })
+  @all.filter_map(hand => if hand.job is :work(tool) {
+    Held { tool, at: hand.at, ink: @ink }
+  } else {
+    none
+  })
 }
 
 fn Hands.is_carrying(self, wanted: Int) -> Bool {

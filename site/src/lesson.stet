@@ -7,6 +7,7 @@ import ./physics/motion { step_seconds }
 import ./physics/surface { Surface }
 import ./rules/filing { Filing }
 import ./rules/paper { Vector, vector }
+import ./rules/print { Ink }
 import ./rules/stock { Stock }
 import ./tools { Held, Tool }
 
@@ -48,6 +49,7 @@ pub fn Lesson.can_use(self, tool: Tool) -> Bool { tool != :shaker or @can_sprink
 pub fn Lesson.use_tool(edit self, held: Held) {
   if not held.is_working { return }
   if held.tool == :shaker { @shake_over(held.at, held.tool.radius) }
+  if held.tool == :spray { @spray_over(held.at, held.tool.radius, held.ink) }
 }
 
 // Filings fall thickest under the shaker, and thin out toward the edge of its reach.
@@ -64,6 +66,14 @@ fn Lesson.drop(edit self, at: Vector) {
   filing = Filing.lying_at(at, paper.direction(@chance.float() * tau), @chance.float()) else return
   @stock.sprinkle(filing)
   @surface.disturb()
+}
+
+// The spray fixes all that's near its middle at once, and takes longer toward its edge.
+fn Lesson.spray_over(edit self, at: Vector, radius: F64, ink: Ink) {
+  for index in reverse 0..@stock.loose.size {
+    nearness = 1.0 - (@stock.loose[index].at - at).length_squared() / (radius * radius)
+    if nearness > 0.0 and @chance.float() < nearness * nearness * 2.0 { @stock.fix(index, ink) }
+  }
 }
 
 pub fn Lesson.tap(edit self, at: Vector) { @surface.tap(at) }

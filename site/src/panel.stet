@@ -1,5 +1,6 @@
 // The controls beside the bench.
 import icons { Icon }
+import ./rules/print { Ink }
 import ./session
 import ./tools { Tool }
 
@@ -16,6 +17,10 @@ view Tools() {
     <div class="tools">
       <ToolButton tool={:hand}><Icon name={icons.hand}/>"Hand"</ToolButton>
       <ToolButton tool={:shaker}><Icon name={icons.grip}/>"Shaker"</ToolButton>
+      <ToolButton tool={:spray}><Icon name={icons.spray_can}/>"Spray"</ToolButton>
+    </div>
+    <div class="inks" role="group" aria-label="Color of the spray">
+      for ink in Ink.all { <InkButton ink={ink}/> }
     </div>
   </section>
 }
@@ -24,6 +29,16 @@ view ToolButton(tool: Tool, children: view()) {
   <button aria-pressed={session.status.tool == tool} on.click={session.send(:pick_up(tool))}>
     children()
   </button>
+}
+
+view InkButton(ink: Ink) {
+  <button
+    class="plain"
+    aria-label={ink.label}
+    aria-pressed={session.status.ink == ink}
+    style.background-color="rgb({ink.color >> 16} {(ink.color >> 8) & 255} {ink.color & 255})"
+    on.click={session.send(:choose_ink(ink))}
+  ></button>
 }
 
 view Figures() {

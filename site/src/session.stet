@@ -4,8 +4,8 @@ import gpu
 import graphics
 import ./classroom { Command }
 import ./drawing/camera { Camera }
-import ./drawing/scene
-import ./engine
+import ./drawing/scene { Scene }
+import ./engine { Engine }
 import ./physics/motion { step_seconds }
 import ./rules/paper { Vector, vector }
 import ./status { Status }
@@ -40,23 +40,36 @@ pub fn place_of(event: PointerEvent) -> Vector {
   @camera.under_pointer(uv.to_f32()).to_f64()
 }
 
+// The lesson outlives the GPU, so nobody's prints are lost with it.
 pub fn run(canvas: HTMLCanvasElement) {
-  var running = engine.start(), unspent = step_seconds / 4.0
+  var running = engine.start()
+  loop {
+    await until @has_gpu == true
+    await play(edit running, canvas)
+  }
+}
+
+fn play(edit running: Engine, canvas: HTMLCanvasElement) {
+  var scene = Scene(), unspent = step_seconds / 4.0
   var last_frame = await Window.next_frame()
   loop {
     now = await Window.next_frame()
+    if @has_gpu != true { return }
 
     // Steps are all the same length. A slow computer gets slow motion, and not ever longer frames.
     unspent = min(unspent + (now - last_frame) / 1000.0, 2.25 * step_seconds)
     last_frame = now
-    if @has_gpu != true { continue }
     steps = (unspent / step_seconds).to_int_clamped()
     unspent -= F64(steps) * step_seconds
-
-    snapshot = engine.advance(edit running, replace(edit @waiting, []), steps)
-    if @status != snapshot.status { @status = snapshot.status }
-    graphics.resize_to_display(canvas)
-    @camera = Camera.fitting(F32(canvas.width), F32(canvas.height))
-    scene.draw(snapshot, @camera, canvas)
+    show_frame(edit running, edit scene, steps, canvas)
   }
+}
+
+fn show_frame(edit running: Engine, edit scene: Scene, steps: Int, canvas: HTMLCanvasElement) {
+  snapshot = engine.advance(edit running, replace(edit @waiting, []), steps)
+  if @status != snapshot.status { @status = snapshot.status }
+  graphics.resize_to_display(canvas)
+  @camera = Camera.fitting(F32(canvas.width), F32(canvas.height))
+  scene.catch_up(snapshot, running)
+  scene.draw(snapshot, @camera, canvas)
 }

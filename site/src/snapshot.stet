@@ -6,12 +6,14 @@ import ./physics/lattice
 import ./physics/magnet { Magnet }
 import ./physics/surface { Tap }
 import ./rules/filing { Filing }
+import ./rules/print { Print }
 import ./status { Status }
 import ./tools { Held }
 
 pub data Snapshot {
   magnets: List<Magnet>,
   slivers: List<Sliver>,
+  sheet: PrintSummary,
   taps: List<Tap>,
   held: List<Held>,
   time: F64,
@@ -21,11 +23,15 @@ pub data Snapshot {
 // A filing as the GPU takes it. The record is flat because thousands are copied for each frame.
 pub data Sliver { x: F32, y: F32, tip_x: F32, tip_y: F32, grain: F32, height: F32 = 0 }
 
+// A print's marks aren't in a snapshot. The page asks for those that it hasn't drawn yet.
+pub data PrintSummary { number: Int, mark_count: Int }
+
 pub fn Snapshot.of(room: Classroom) -> Snapshot {
   lesson = room.lesson
   Snapshot {
     magnets: lesson.magnets,
     slivers: lesson.stock.loose.map(filing => loose_sliver(filing, lesson)),
+    sheet: summary_of(lesson.stock.sheet),
     taps: lesson.surface.taps,
     held: room.hands.held()
       .map(held => Held { ..held, is_working: held.is_working and lesson.can_use(held.tool) }),
@@ -34,7 +40,11 @@ pub fn Snapshot.of(room: Classroom) -> Snapshot {
   }
 }
 
-fn sliver_of(filing: Filing) -> Sliver {
+fn summary_of(print: Print) -> PrintSummary {
+  PrintSummary { number: print.number, mark_count: print.marks.size }
+}
+
+pub fn Sliver.of(filing: Filing) -> Sliver {
   (at, tip) = (filing.at.to_f32(), (filing.north_tip() - filing.at).to_f32())
   Sliver { x: at.x, y: at.y, tip_x: tip.x, tip_y: tip.y, grain: F32(filing.grain) }
 }
@@ -44,7 +54,7 @@ fn loose_sliver(filing: Filing, lesson: Lesson) -> Sliver {
   bounce = fract(F32(lesson.time * 6.0 + filing.grain * 50.0))
   hop = F32(lesson.surface.tremble_at(filing.at)) * bounce * (1 - bounce) * 4
   bristle = smoothstep(2, 9, F32(lesson.field.strength_at(lattice.spot_at(filing.at))))
-  Sliver { ..sliver_of(filing), height: hop + bristle * fract(F32(filing.grain * 19.0)) * 1.8 }
+  Sliver { ..Sliver.of(filing), height: hop + bristle * fract(F32(filing.grain * 19.0)) * 1.8 }
 }
 
 pub fn Sliver.middle(self) -> Vec2 { vec2(@x, @y) }

@@ -2,12 +2,14 @@
 import ./classroom { Classroom }
 import ./hands
 import ./lesson
+import ./rules/print { Ink }
 import ./rules/stock { Tally }
 import ./tools { Tool }
 
 pub data Status {
   tally: Tally = Tally { in_shaker: lesson.starting_count, on_paper: 0, in_prints: 0 },
   tool: Tool = :hand,
+  ink: Ink = :indigo,
   caption: Text = "",
   is_over_magnet: Bool = false,
 }
@@ -16,6 +18,7 @@ pub fn Status.of(room: Classroom) -> Status {
   Status {
     tally: room.lesson.stock.tally(),
     tool: room.hands.tool,
+    ink: room.hands.ink,
     caption: caption_for(room),
     is_over_magnet: room.hands.hover is some(at)
       and hands.magnet_at(room.lesson.magnets, at) is not none,
@@ -30,5 +33,6 @@ fn caption_for(room: Classroom) -> Text {
     :shaker if not room.lesson.can_sprinkle() =>
       "The paper can't hold any more. Spray these filings, or pour them back."
     :shaker => "Hold the shaker over the paper to sprinkle iron filings."
+    :spray => "Fixative prints the filings for good. Then sprinkle more, for another color on top."
   }
 }

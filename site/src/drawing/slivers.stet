@@ -18,7 +18,7 @@ pub fn draw(edit pass: RenderPass, camera: Camera, slivers: gpu.Buffer<Sliver>) 
   )
 }
 
-pub fn quad_around(sliver: Sliver, margin: F32) -> Quad {
+fn quad_around(sliver: Sliver, margin: F32) -> Quad {
   Quad.stroke(sliver.middle() - sliver.to_tip(), sliver.middle() + sliver.to_tip(), margin)
 }
 

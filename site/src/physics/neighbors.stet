@@ -3,18 +3,18 @@ import ../rules/filing { Filing }
 import ../rules/paper
 
 // Filings whose middles are closer than this are in the same cell, or in cells that touch.
-const reach = 3.8
+pub const reach = 3.8
 
 // In a heap, a filing meets only this many from each row of cells, so heaps can't slow the page.
 const most_from_a_row = 30
 
 // There's an empty border, so that every filing's cell has eight around it.
-const columns = (paper.width / reach).to_int_clamped() + 3
-const rows = (paper.height / reach).to_int_clamped() + 3
+pub const columns = (paper.width / reach).to_int_clamped() + 3
+pub const rows = (paper.height / reach).to_int_clamped() + 3
 
 // `order` has the filings' indexes, cell by cell. A filing's place in it is its rank, and `starts`
 // has the rank at which each cell begins.
-pub type Cells { pub readonly order: List<Int>, starts: List<Int> }
+pub type Cells { pub readonly order: List<Int>, pub readonly starts: List<Int> }
 
 pub fn Cells.new(filings: [Filing]) -> Cells {
   var starts = List.filled(columns * rows + 1, 0), order = List.filled(filings.size, 0)

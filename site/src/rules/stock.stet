@@ -40,6 +40,11 @@ pub fn Stock.tally(self) -> Tally {
   Tally { in_shaker: @in_shaker, on_paper: @loose.size, in_prints }
 }
 
+pub fn Stock.print(self, number: Int) -> read Print {
+  if @sheet.number == number { return @sheet }
+  @hung[@hung.find_where(print => print.number == number) else panic("there's no such print")]
+}
+
 // ## Between the shaker, the paper and the prints
 
 // Lays a filing from the shaker on the paper, unless the shaker is empty.
