@@ -55,6 +55,7 @@ aside {
 aside section { display: grid; gap: 7px; }
 aside button { min-width: 0; padding-inline: 4px; font-size: 13px; }
 
+.pairs { display: grid; grid-template-columns: 1fr 1fr; gap: 6px; }
 .tools { display: grid; grid-template-columns: repeat(4, 1fr); gap: 6px; }
 .tools button { flex-direction: column; gap: 3px; height: 54px; font-size: 12px; }
 .tools button[aria-pressed="true"] { box-shadow: inset 0 0 0 1px var(--primary); color: var(--primary-text); }

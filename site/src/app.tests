@@ -117,3 +117,24 @@ test "the spray prints in its color, and the print is still there after the GPU 
   run_for(tab, 2100ms)
   expect shows(tab, 40.0, 167.0, is_jade)
 }
+
+test "the buttons pour the filings back, and sprinkle and spray the whole sheet" {
+  set_time_limit(300s)
+  tab = open_bench()
+  tab.click("Pour back")
+  run_for(tab, 2100ms)
+  expect figures(tab) == ["300,000", "0", "0", "300,000"] and tab.is_disabled("Spray all")
+  expect not shows(tab, 5.0, 100.0, is_iron)
+
+  // The ring has spread about 50 mm by now, and shades the paper just inside that.
+  tab.click("Tap the paper")
+  run_for(tab, 100ms)
+  expect color_at(tab, 140.0, 61.0).r < color_at(tab, 140.0, 20.0).r - 10
+
+  tab.click("Sprinkle all")
+  wait(5100ms)
+  sprinkled = figures(tab)[1]
+  tab.click("Spray all")
+  wait(5100ms)
+  expect sprinkled.size == 6 and figures(tab)[1..] == ["0", sprinkled, "300,000"]
+}

@@ -17,7 +17,7 @@ test "the shaker sprinkles around where it's held, and only while it's pressed" 
   room.obey(:move(1, vector(200.0, 40.0)))
   run_for(edit room, 10)
   expect room.lesson.stock.loose.size == 360
-  expect room.lesson.stock.loose.all(filing => (filing.at - vector(40.0, 40.0)).length() < 23.0)
+  expect room.lesson.stock.loose.all(filing => (filing.at - vector(40.0, 40.0)).length() < 25.0)
 }
 
 test "nothing is spilled on the bench" {
@@ -31,7 +31,10 @@ test "the spray fixes only what it reaches, and no magnet or tap moves a mark af
   hold(edit room, :shaker, vector(40.0, 40.0), 2)
   hold(edit room, :shaker, vector(240.0, 40.0), 1)
   room.obey(:choose_ink(:jade))
-  hold(edit room, :spray, vector(40.0, 40.0), 60)
+  for k in 0..6 {
+    hold(edit room, :spray, vector(40.0, 40.0) + paper.direction(F64(k)) * 14.0, 10)
+  }
+
   marks = copy room.lesson.stock.sheet.marks
   expect marks.size == 72 and marks.all(mark => mark.ink == :jade and mark.filing.at.x < 70.0)
 
@@ -41,4 +44,46 @@ test "the spray fixes only what it reaches, and no magnet or tap moves a mark af
   room.obey(:press(2, vector(9.0, 9.0)))
   run_for(edit room, 60)
   expect room.lesson.stock.sheet.marks == marks
+}
+
+// Runs a sweep's tool without moving the filings, which would make these tests slow.
+fn sweep_quickly(edit room: Classroom, tool: Tool) {
+  room.obey(:sweep(tool))
+  while room.held() is [held] {
+    room.lesson.use_tool(copy held)
+    if edit room.sweep is some(sweep) { sweep.step() }
+  }
+}
+
+test "a sweep of the shaker covers the sheet evenly, and a sweep of the spray misses nothing" {
+  var room = Classroom()
+  sweep_quickly(edit room, :shaker)
+  for patch in 0..35 {
+    middle = vector(F64(patch % 7), F64(patch / 7)) * 40.0 + 20.0
+    count = room.lesson.stock.loose.count(filing => (filing.at - middle).max_abs_component() < 20.0)
+    expect 310 < count < 530
+  }
+
+  sweep_quickly(edit room, :spray)
+  expect room.lesson.stock.loose.is_empty()
+}
+
+test "pouring returns every loose filing to the shaker, even from a pole or the far edge" {
+  var room = Classroom()
+  hold(edit room, :shaker, vector(105.0, 100.0), 10)
+  hold(edit room, :shaker, vector(0.0, 0.0), 10)
+  room.obey(:pour_back)
+  run_for(edit room, 125)
+  expect room.lesson.stock.in_shaker == 300_000 and room.lesson.surface.slope == 0.0
+}
+
+test "a filing that a magnet presses against the edge can still be poured back" {
+  var room = Classroom()
+  room.lesson.magnets[0].at = vector(140.0, -6.0)
+  hold(edit room, :shaker, vector(105.0, 0.0), 30)
+  room.obey(:tap(vector(105.0, 0.0)))
+  run_for(edit room, 60)
+  room.obey(:pour_back)
+  run_for(edit room, 125)
+  expect room.lesson.stock.loose.is_empty()
 }

@@ -16,7 +16,8 @@ pub const starting_count = 300_000
 // More loose filings than this would hide the pattern, and slow the page.
 pub const paper_capacity = 18_000
 
-const sprinkled_per_step = 36
+// In a step, the shaker drops this many filings for each millimeter of its radius.
+const sprinkling_rate = 1.5
 
 pub type Lesson {
   pub magnets: List<Magnet>,
@@ -48,13 +49,13 @@ pub fn Lesson.can_use(self, tool: Tool) -> Bool { tool != :shaker or @can_sprink
 // Uses a tool for one step.
 pub fn Lesson.use_tool(edit self, held: Held) {
   if not held.is_working { return }
-  if held.tool == :shaker { @shake_over(held.at, held.tool.radius) }
-  if held.tool == :spray { @spray_over(held.at, held.tool.radius, held.ink) }
+  if held.tool == :shaker { @shake_over(held.at, held.radius) }
+  if held.tool == :spray { @spray_over(held.at, held.radius, held.ink) }
 }
 
 // Filings fall thickest under the shaker, and thin out toward the edge of its reach.
 fn Lesson.shake_over(edit self, at: Vector, radius: F64) {
-  for _ in 0..sprinkled_per_step {
+  for _ in 0..(radius * sprinkling_rate).to_int_clamped() {
     distance = (1.0 - @chance.float().sqrt()).sqrt() * radius
     @drop(at + paper.direction(@chance.float() * tau) * distance)
   }
@@ -78,6 +79,8 @@ fn Lesson.spray_over(edit self, at: Vector, radius: F64, ink: Ink) {
 
 pub fn Lesson.tap(edit self, at: Vector) { @surface.tap(at) }
 
+pub fn Lesson.pour_back(edit self) { @surface.tip() }
+
 pub fn Lesson.turn_magnet(edit self, near: Vector, angle: F64) {
   distances = @magnets.map(one => one.distance_to(near))
   nearest = distances.find_where(distance => distances.all(other => distance <= other)) else return
@@ -92,6 +95,15 @@ pub fn Lesson.step(edit self) {
   }
 
   if @surface.has_settled() { return }
+  if @surface.slope > 0.0 { @catch_at_edge() }
   motion.step(edit @stock, @field, @surface)
   @surface.age(step_seconds)
+}
+
+// The shaker catches each filing that could reach the paper's low edge in this step.
+fn Lesson.catch_at_edge(edit self) {
+  brink = paper.width - @surface.slope * 2.0 - 1.0
+  for index in reverse 0..@stock.loose.size {
+    if @stock.loose[index].at.x > brink { @stock.put_back(index) }
+  }
 }

@@ -1,5 +1,6 @@
 // The controls beside the bench.
 import icons { Icon }
+import ./rules/paper
 import ./rules/print { Ink }
 import ./session
 import ./tools { Tool }
@@ -8,6 +9,7 @@ pub view Panel() {
   <aside>
     <h1>"Filings on Paper"</h1>
     <Tools/>
+    <WholeSheet/>
     <Figures/>
   </aside>
 }
@@ -39,6 +41,22 @@ view InkButton(ink: Ink) {
     style.background-color="rgb({ink.color >> 16} {(ink.color >> 8) & 255} {ink.color & 255})"
     on.click={session.send(:choose_ink(ink))}
   ></button>
+}
+
+view WholeSheet() {
+  live is_bare = session.status.tally.on_paper == 0
+
+  <section>
+    <h2>"The whole sheet"</h2>
+    <button class="primary" on.click={session.send(:tap(paper.center))}>"Tap the paper"</button>
+    <div class="pairs">
+      <button disabled={not session.status.can_sprinkle} on.click={session.send(:sweep(:shaker))}>
+        "Sprinkle all"
+      </button>
+      <button disabled={@is_bare} on.click={session.send(:sweep(:spray))}>"Spray all"</button>
+      <button disabled={@is_bare} on.click={session.send(:pour_back)}>"Pour back"</button>
+    </div>
+  </section>
 }
 
 view Figures() {

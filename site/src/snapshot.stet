@@ -33,7 +33,7 @@ pub fn Snapshot.of(room: Classroom) -> Snapshot {
     slivers: lesson.stock.loose.map(filing => loose_sliver(filing, lesson)),
     sheet: summary_of(lesson.stock.sheet),
     taps: lesson.surface.taps,
-    held: room.hands.held()
+    held: room.held()
       .map(held => Held { ..held, is_working: held.is_working and lesson.can_use(held.tool) }),
     time: lesson.time,
     status: Status.of(room),

@@ -11,6 +11,7 @@ pub data Status {
   tool: Tool = :hand,
   ink: Ink = :indigo,
   caption: Text = "",
+  can_sprinkle: Bool = true,
   is_over_magnet: Bool = false,
 }
 
@@ -20,6 +21,7 @@ pub fn Status.of(room: Classroom) -> Status {
     tool: room.hands.tool,
     ink: room.hands.ink,
     caption: caption_for(room),
+    can_sprinkle: room.lesson.can_sprinkle(),
     is_over_magnet: room.hands.hover is some(at)
       and hands.magnet_at(room.lesson.magnets, at) is not none,
   }

@@ -2,12 +2,7 @@
 import ./rules/paper { Vector }
 import ./rules/print { Ink }
 
-// `radius` is how much of the paper a tool covers.
-pub table Tool | radius: F64 {
-  hand         | 0.0
-  spray        | 26.0
-  shaker       | 22.0
-}
+pub type Tool = hand | shaker | spray
 
-// A tool that's over a place on the paper. It only does anything while it `is_working`.
-pub data Held { tool: Tool, at: Vector, ink: Ink, is_working: Bool = true }
+// A tool that covers a circle of the paper. It only does anything while it `is_working`.
+pub data Held { tool: Tool, at: Vector, ink: Ink, radius: F64 = 24.0, is_working: Bool = true }

@@ -15,7 +15,7 @@ const steel = rgb(0.42, 0.44, 0.48)
 
 // `target` is the place on the paper that it's aimed at, and `axis` runs from its mouth to its
 // base.
-data Prop { tool: Tool, target: Vec2, mouth: Vec2, axis: Vec2, ink: Rgb }
+data Prop { tool: Tool, target: Vec2, radius: F32, mouth: Vec2, axis: Vec2, ink: Rgb }
 
 // Something small on its way from a prop's mouth to the paper.
 data Speck { quad: Quad, color: Rgba }
@@ -56,6 +56,7 @@ fn Prop.of(held: Held, time: F64, camera: Camera) -> Prop {
     tool: held.tool,
     target: held.at.to_f32(),
     mouth: held.at.to_f32() + axis * (20 + shake * 1.5),
+    radius: F32(held.radius),
     axis,
     ink: srgb(held.ink.color),
   }
@@ -64,7 +65,7 @@ fn Prop.of(held: Held, time: F64, camera: Camera) -> Prop {
 fn Prop.speck(self, number: Int, time: F64) -> Speck {
   trips = time * 3.5 + random(number)
   (progress, seed) = (F32(trips - trips.floor()), (trips.to_int_clamped() * 1000 + number) * 2)
-  landing = @target + direction(random(seed) * tau) * (sqrt(random(seed + 1)) * F32(@tool.radius))
+  landing = @target + direction(random(seed) * tau) * (sqrt(random(seed + 1)) * @radius)
   at = @mouth.mix(landing, progress)
   if @tool == :spray {
     // Most specks are fine droplets, and the rest are puffs of mist.

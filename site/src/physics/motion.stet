@@ -12,7 +12,7 @@ pub const step_seconds = 1.0 / 60.0
 // How hard a filing is drawn toward a stronger field.
 const attraction = 0.22
 
-// No pull is stronger than this, so that a filing can't jump past its neighbors in one step.
+// On flat paper no pull is stronger than this, so a filing can't jump past its neighbors.
 const strongest_pull = 0.6
 
 // A torque has to be this many times the friction to turn a filing, with a little to spare.
@@ -34,7 +34,13 @@ pub fn step(edit stock: Stock, field: Field, surface: Surface) {
 
   whiskers.interact(edit stock, magnetism, edit forces)
   heaps.spread(stock.loose, edit forces)
-  for edit force in forces { force.pull = limited(force.pull) }
+
+  // Tipping the paper also lifts it away from the magnets.
+  nearness = max(1.0 - surface.slope, 0.0)
+  for index, edit force in forces {
+    force.pull = limited(force.pull) * nearness + surface.weight_of(stock.loose[index])
+  }
+
   stock.slide(forces)
 }
 

@@ -15,10 +15,19 @@ const tap_seconds = tremble_seconds + paper.width.hypot(paper.height) / ring_spe
 const free_seconds = 1.5
 const settling_seconds = 3.0
 
+// Paper that's tipped gets steadily steeper for two seconds, and is then laid flat again.
+const tipping_rate = 3.5
+const steepest = 7.0
+
 pub data Tap { at: Vector, age: F64 = 0.0 }
 
-// `calm` is the seconds since anything disturbed the filings.
-pub type Surface { pub readonly taps: List<Tap> = [], calm: F64 = 0.0 }
+// `slope` is how hard gravity pulls toward the right edge, while the paper is tipped to pour the
+// filings off. `calm` is the seconds since anything disturbed them.
+pub type Surface {
+  pub readonly taps: List<Tap> = [],
+  pub readonly slope: F64 = 0.0,
+  calm: F64 = 0.0,
+}
 
 pub fn Surface.new() -> Surface { Surface {} }
 
@@ -30,10 +39,16 @@ pub fn Surface.tap(edit self, at: Vector) {
   @disturb()
 }
 
+pub fn Surface.tip(edit self) {
+  @slope = max(@slope, 0.01)
+  @disturb()
+}
+
 pub fn Surface.age(edit self, seconds: F64) {
   for edit tap in @taps { tap.age += seconds }
   @taps.retain(tap => tap.age < tap_seconds)
-  if @taps.is_empty() { @calm += seconds }
+  @slope = if 0.0 < @slope < steepest { @slope + tipping_rate * seconds } else { 0.0 }
+  if @taps.is_empty() and @slope == 0.0 { @calm += seconds }
 }
 
 pub fn Surface.has_settled(self) -> Bool { @calm > settling_seconds }
@@ -54,4 +69,9 @@ pub fn Surface.friction_on(self, filing: Filing) -> F64 {
   contact = 1.0 - @tremble_at(filing.at)
   bedding = 1.0 + 6.0 * max(@calm - free_seconds, 0.0).powi(2)
   (trembling_friction + resting_friction * contact * contact * bedding) * (0.7 + filing.grain * 0.6)
+}
+
+// The larger filings slide down a slope up to twice as fast.
+pub fn Surface.weight_of(self, filing: Filing) -> Vector {
+  paper.vector(@slope * (1.0 + filing.grain), 0.0)
 }
