@@ -138,3 +138,13 @@ test "the buttons pour the filings back, and sprinkle and spray the whole sheet"
   wait(5100ms)
   expect sprinkled.size == 6 and figures(tab)[1..] == ["0", sprinkled, "300,000"]
 }
+
+test "the horseshoe glides in with its poles upward, and the caption explains it" {
+  set_time_limit(180s)
+  tab = open_bench()
+  tab.click("Horseshoe")
+  run_for(tab, 1500ms)
+  expect shows(tab, 116.0, 108.0, is_red) and shows(tab, 164.0, 108.0, is_blue)
+  expect shows(tab, 140.0, 120.0, is_paper) and shows(tab, 130.0, 150.0, is_red)
+  expect tab.has_text(css(".caption"), "Between a horseshoe's poles")
+}

@@ -1,6 +1,8 @@
 // The lesson and the people around it. Everything that they do arrives as a Command.
+import ./arrangements { Arrangement, Glide }
 import ./hands { Hands }
 import ./lesson { Lesson }
+import ./physics/magnet { Magnet, Shape }
 import ./rules/paper { Vector }
 import ./rules/print { Ink }
 import ./sweep { Sweep }
@@ -17,11 +19,15 @@ pub type Command =
   | tap(at: Vector)
   | sweep(Tool)
   | pour_back
+  | arrange(Arrangement)
+  | add_magnet(Shape)
+  | clear_magnets
 
 pub type Classroom {
   pub readonly lesson: Lesson = Lesson(),
   pub readonly hands: Hands = Hands(),
   sweep: Sweep? = none,
+  glide: Glide? = none,
 }
 
 pub fn Classroom.new(scattered: Int = 0) -> Classroom {
@@ -32,7 +38,7 @@ pub fn Classroom.new(scattered: Int = 0) -> Classroom {
 
 pub fn Classroom.obey(edit self, command: Command) {
   match command {
-    :press(pointer, at) => @hands.press(edit @lesson, pointer, at)
+    :press(pointer, at) => @press(pointer, at)
     :move(pointer, at) => @hands.move(edit @lesson, pointer, at)
     :lift(pointer) => @hands.lift(edit @lesson, pointer)
     :leave => @hands.hover = none
@@ -41,11 +47,38 @@ pub fn Classroom.obey(edit self, command: Command) {
     :turn_magnet(near, angle) => @lesson.turn_magnet(near, angle)
     :tap(at) => @lesson.tap(at)
     :sweep(tool) => @sweep = Sweep { tool, ink: @hands.ink }
+    :arrange(arrangement) => @glide_to(arrangement.magnets())
+    :clear_magnets => @glide_to([])
+    :add_magnet(shape) => {
+      while @glide is not none { @step_glide() }
+      @lesson.add_magnet(shape)
+    }
     :pour_back => {
       @sweep = none
       @lesson.pour_back()
     }
   }
+}
+
+// Catching a magnet in mid-glide stops them all, and any that aren't under the paper are put away.
+fn Classroom.press(edit self, pointer: Int, at: Vector) {
+  is_catching = @hands.tool == :hand and hands.magnet_at(@lesson.magnets, at) is not none
+  if is_catching and @glide is not none {
+    @glide = none
+    @lesson.magnets.retain(one => paper.holds(one.at))
+  }
+
+  @hands.press(edit @lesson, pointer, at)
+}
+
+fn Classroom.glide_to(edit self, goal: [Magnet]) {
+  @hands.let_go_of_magnets()
+  @glide = Glide(@lesson.magnets.filter(one => paper.holds(one.at)), goal)
+}
+
+fn Classroom.step_glide(edit self) {
+  if edit @glide is some(glide) { @lesson.magnets = glide.step() }
+  if @glide?.is_over() == true { @glide = none }
 }
 
 // Every tool that's over the paper.
@@ -54,6 +87,7 @@ pub fn Classroom.held(self) -> List<Held> {
 }
 
 pub fn Classroom.step(edit self) {
+  @step_glide()
   if edit @sweep is some(sweep) { sweep.step() }
   for held in @held() { @lesson.use_tool(held) }
   @lesson.step()

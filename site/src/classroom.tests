@@ -87,3 +87,21 @@ test "a filing that a magnet presses against the edge can still be poured back" 
   run_for(edit room, 125)
   expect room.lesson.stock.loose.is_empty()
 }
+
+test "magnets are added apart from each other, up to six" {
+  var room = Classroom()
+  for _ in 0..9 { room.obey(:add_magnet(:bar)) }
+  magnets = room.lesson.magnets
+  expect magnets.size == 6
+  expect magnets.all(one => magnets.count(other => other.distance_to(one.at) < 40.0) == 1)
+}
+
+test "a magnet that's caught as it glides stays in the hand" {
+  var room = Classroom()
+  room.obey(:arrange(:cross))
+  run_for(edit room, 3)
+  room.obey(:press(1, room.lesson.magnets[0].at))
+  room.obey(:move(1, vector(200.0, 50.0)))
+  run_for(edit room, 100)
+  expect room.lesson.magnets.map(one => one.at) == [vector(200.0, 50.0)]
+}

@@ -75,6 +75,8 @@ pub fn Hands.held(self) -> List<Held> {
   })
 }
 
+pub fn Hands.let_go_of_magnets(edit self) { @all.retain(hand => hand.job is :work(_)) }
+
 fn Hands.is_carrying(self, wanted: Int) -> Bool {
   @all.any(hand => hand.job is :carry(index, _) and index == wanted)
 }

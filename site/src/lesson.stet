@@ -2,7 +2,7 @@
 import math { tau }
 import random { Rng }
 import ./physics/field { Field }
-import ./physics/magnet { Magnet }
+import ./physics/magnet { Magnet, Shape }
 import ./physics/motion { step_seconds }
 import ./physics/surface { Surface }
 import ./rules/filing { Filing }
@@ -15,6 +15,8 @@ pub const starting_count = 300_000
 
 // More loose filings than this would hide the pattern, and slow the page.
 pub const paper_capacity = 18_000
+
+const most_magnets = 6
 
 // In a step, the shaker drops this many filings for each millimeter of its radius.
 const sprinkling_rate = 1.5
@@ -80,6 +82,19 @@ fn Lesson.spray_over(edit self, at: Vector, radius: F64, ink: Ink) {
 pub fn Lesson.tap(edit self, at: Vector) { @surface.tap(at) }
 
 pub fn Lesson.pour_back(edit self) { @surface.tip() }
+
+pub fn Lesson.can_add_magnet(self) -> Bool { @magnets.size < most_magnets }
+
+// A new magnet goes to whichever of nine places has the most room.
+pub fn Lesson.add_magnet(edit self, shape: Shape) {
+  if not @can_add_magnet() { return }
+  places =
+    List.filled_by(9, k => paper.center + vector(F64(k % 3 - 1) * 85.0, F64(k / 3 - 1) * 58.0))
+  roomiest = places.max_by(
+    at => @magnets.map(one => one.distance_to(at)).min() else -(at - paper.center).length()
+  )
+  @magnets.push(Magnet { shape, at: roomiest else paper.center })
+}
 
 pub fn Lesson.turn_magnet(edit self, near: Vector, angle: F64) {
   distances = @magnets.map(one => one.distance_to(near))

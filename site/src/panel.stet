@@ -1,5 +1,7 @@
 // The controls beside the bench.
 import icons { Icon }
+import ./arrangements { Arrangement }
+import ./physics/magnet { Shape }
 import ./rules/paper
 import ./rules/print { Ink }
 import ./session
@@ -10,6 +12,7 @@ pub view Panel() {
     <h1>"Filings on Paper"</h1>
     <Tools/>
     <WholeSheet/>
+    <Magnets/>
     <Figures/>
   </aside>
 }
@@ -57,6 +60,40 @@ view WholeSheet() {
       <button disabled={@is_bare} on.click={session.send(:pour_back)}>"Pour back"</button>
     </div>
   </section>
+}
+
+view Magnets() {
+  <section>
+    <h2>"Magnets"</h2>
+    <div class="triples">
+      for one in Arrangement.all {
+        <button
+          aria-pressed={session.status.arrangement == one}
+          on.click={session.send(:arrange(one))}
+        >
+          {one.label}
+        </button>
+      }
+    </div>
+    <div class="minor">
+      <AddMagnet shape={:bar}/>
+      <AddMagnet shape={:horseshoe}/>
+      <button class="ghost" aria-label="Clear the magnets" on.click={session.send(:clear_magnets)}>
+        <Icon name={icons.x}/>"clear"
+      </button>
+    </div>
+  </section>
+}
+
+view AddMagnet(shape: Shape) {
+  <button
+    class="ghost"
+    aria-label="Add a {shape.name}"
+    disabled={not session.status.can_add_magnet}
+    on.click={session.send(:add_magnet(shape))}
+  >
+    <Icon name={icons.plus}/>{shape.name}
+  </button>
 }
 
 view Figures() {

@@ -1,4 +1,5 @@
 // What the page says in words and figures.
+import ./arrangements { Arrangement }
 import ./classroom { Classroom }
 import ./hands
 import ./lesson
@@ -11,6 +12,8 @@ pub data Status {
   tool: Tool = :hand,
   ink: Ink = :indigo,
   caption: Text = "",
+  arrangement: Arrangement? = none,
+  can_add_magnet: Bool = true,
   can_sprinkle: Bool = true,
   is_over_magnet: Bool = false,
 }
@@ -21,14 +24,23 @@ pub fn Status.of(room: Classroom) -> Status {
     tool: room.hands.tool,
     ink: room.hands.ink,
     caption: caption_for(room),
+    arrangement: arrangement_in(room),
+    can_add_magnet: room.lesson.can_add_magnet(),
     can_sprinkle: room.lesson.can_sprinkle(),
     is_over_magnet: room.hands.hover is some(at)
       and hands.magnet_at(room.lesson.magnets, at) is not none,
   }
 }
 
+fn arrangement_in(room: Classroom) -> Arrangement? {
+  Arrangement.all.first_where(one => one.magnets() == room.lesson.magnets)
+}
+
 fn caption_for(room: Classroom) -> Text {
   match room.hands.tool {
+    :hand if room.lesson.stock.loose.is_empty() =>
+      "There are no loose filings on the paper. Sprinkle some from the shaker."
+    :hand if arrangement_in(room) is some(one) => "{one.moral} Tap the paper, or drag a magnet."
     :hand => "Drag a magnet, or swing it by its end. Then tap the bare paper to free the filings."
     :shaker if room.lesson.stock.in_shaker == 0 =>
       "The shaker is empty. Pour some filings back, or start over."

@@ -3,11 +3,7 @@
 import shading { Vec2, vec2 }
 import ../rules/paper { Vector, vector }
 
-// `reach` is how far the end of the magnet is from its middle.
-pub table Shape | label: Str  | reach: F64 {
-  bar           | "Bar"       | 40.0
-  horseshoe     | "Horseshoe" | 36.0
-}
+pub type Shape = bar | horseshoe
 
 // At an angle of zero, a bar has its north pole on the right. A horseshoe opens to the right, with
 // its north pole on top.
