@@ -148,3 +148,29 @@ test "the horseshoe glides in with its poles upward, and the caption explains it
   expect shows(tab, 140.0, 120.0, is_paper) and shows(tab, 130.0, 150.0, is_red)
   expect tab.has_text(css(".caption"), "Between a horseshoe's poles")
 }
+
+// With the shelf in view, the picture is 263 mm high and not 222. This gives the place in the
+// usual picture at which a place on the bench then appears.
+fn beside_shelf(x: F64, y: F64) -> (F64, F64) {
+  (140.0 + (x - 140.0) * 222.0 / 263.0, (y + 11.0) * 222.0 / 263.0 - 11.0)
+}
+
+fn has_jade_tinge(color: TestColor) -> Bool { color.g > color.r + 8 and color.g > 150 }
+
+test "a new sheet puts the print on the shelf, and a press brings it back" {
+  set_time_limit(300s)
+  tab = open_bench()
+  tab.click("Jade")
+  press_at(tab, 40.0, 170.0)
+  wait(200ms)
+  tab.pointer_up()
+  tab.click("Hand")
+  tab.click("New sheet")
+  run_for(tab, 1s)
+  ((x, y), (small_x, small_y)) = (beside_shelf(40.0, 170.0), beside_shelf(7.5, 237.5))
+  expect shows(tab, small_x, small_y, has_jade_tinge) and not shows(tab, x, y, has_jade_tinge)
+
+  press_at(tab, small_x, small_y)
+  run_for(tab, 0s)
+  expect shows(tab, x, y, is_jade) and not shows(tab, small_x, small_y, has_jade_tinge)
+}

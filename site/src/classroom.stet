@@ -19,6 +19,7 @@ pub type Command =
   | tap(at: Vector)
   | sweep(Tool)
   | pour_back
+  | new_sheet
   | arrange(Arrangement)
   | add_magnet(Shape)
   | clear_magnets
@@ -47,6 +48,7 @@ pub fn Classroom.obey(edit self, command: Command) {
     :turn_magnet(near, angle) => @lesson.turn_magnet(near, angle)
     :tap(at) => @lesson.tap(at)
     :sweep(tool) => @sweep = Sweep { tool, ink: @hands.ink }
+    :new_sheet => @lesson.hang_sheet()
     :arrange(arrangement) => @glide_to(arrangement.magnets())
     :clear_magnets => @glide_to([])
     :add_magnet(shape) => {

@@ -105,3 +105,16 @@ test "a magnet that's caught as it glides stays in the hand" {
   run_for(edit room, 100)
   expect room.lesson.magnets.map(one => one.at) == [vector(200.0, 50.0)]
 }
+
+test "a blank sheet isn't hung, and nor is one that the shelf has no room for" {
+  var room = Classroom()
+  room.obey(:new_sheet)
+  expect room.lesson.stock.hung.is_empty()
+  for _ in 0..21 {
+    hold(edit room, :shaker, vector(40.0, 40.0), 1)
+    hold(edit room, :spray, vector(40.0, 40.0), 1)
+    room.obey(:new_sheet)
+  }
+
+  expect room.lesson.stock.hung.size == 20 and not room.lesson.stock.sheet.marks.is_empty()
+}

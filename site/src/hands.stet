@@ -3,6 +3,7 @@ import ./lesson { Lesson }
 import ./physics/magnet { Magnet }
 import ./rules/paper { Vector }
 import ./rules/print { Ink }
+import ./shelf
 import ./tools { Held, Tool }
 
 // A press this close to a magnet takes hold of it.
@@ -34,7 +35,9 @@ pub fn magnet_at(magnets: [Magnet], at: Vector) -> Int? {
 // A bare hand takes hold of a magnet if there's one under it, and otherwise taps the paper.
 pub fn Hands.press(edit self, edit lesson: Lesson, id: Int, at: Vector) {
   @all.retain(hand => hand.id != id)
-  if @tool != :hand {
+  if shelf.print_at(at, lesson.stock.hung.size) is some(index) {
+    lesson.fetch_print(index)
+  } else if @tool != :hand {
     @all.push(Hand { id, at, job: :work(@tool) })
   } else if magnet_at(lesson.magnets, at) is some(index) {
     if @is_carrying(index) { return }

@@ -9,6 +9,7 @@ import ./rules/filing { Filing }
 import ./rules/paper { Vector, vector }
 import ./rules/print { Ink }
 import ./rules/stock { Stock }
+import ./shelf
 import ./tools { Held, Tool }
 
 pub const starting_count = 300_000
@@ -27,6 +28,7 @@ pub type Lesson {
   pub readonly field: Field,
   pub readonly surface: Surface = Surface(),
   pub readonly time: F64 = 0.0,
+  pub readonly last_hung_at: F64 = 0.0,
   chance: Rng,
 }
 
@@ -82,6 +84,18 @@ fn Lesson.spray_over(edit self, at: Vector, radius: F64, ink: Ink) {
 pub fn Lesson.tap(edit self, at: Vector) { @surface.tap(at) }
 
 pub fn Lesson.pour_back(edit self) { @surface.tip() }
+
+pub fn Lesson.can_hang(self) -> Bool {
+  not @stock.sheet.marks.is_empty() and @stock.hung.size < shelf.capacity
+}
+
+pub fn Lesson.hang_sheet(edit self) {
+  if not @can_hang() { return }
+  @stock.hang_sheet()
+  @last_hung_at = @time
+}
+
+pub fn Lesson.fetch_print(edit self, index: Int) { @stock.swap_sheet(index) }
 
 pub fn Lesson.can_add_magnet(self) -> Bool { @magnets.size < most_magnets }
 

@@ -58,6 +58,9 @@ view WholeSheet() {
       </button>
       <button disabled={@is_bare} on.click={session.send(:sweep(:spray))}>"Spray all"</button>
       <button disabled={@is_bare} on.click={session.send(:pour_back)}>"Pour back"</button>
+      <button disabled={not session.status.can_hang} on.click={session.send(:new_sheet)}>
+        "New sheet"
+      </button>
     </div>
   </section>
 }

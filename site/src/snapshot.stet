@@ -10,10 +10,13 @@ import ./rules/print { Print }
 import ./status { Status }
 import ./tools { Held }
 
+// `arrival` is how far the newest hung print has got on its way to the shelf, from 0 to 1.
 pub data Snapshot {
   magnets: List<Magnet>,
   slivers: List<Sliver>,
   sheet: PrintSummary,
+  hung: List<PrintSummary>,
+  arrival: F32,
   taps: List<Tap>,
   held: List<Held>,
   time: F64,
@@ -32,11 +35,22 @@ pub fn Snapshot.of(room: Classroom) -> Snapshot {
     magnets: lesson.magnets,
     slivers: lesson.stock.loose.map(filing => loose_sliver(filing, lesson)),
     sheet: summary_of(lesson.stock.sheet),
+    hung: lesson.stock.hung.map(summary_of),
+    arrival: smoothstep(0, 0.9, F32(lesson.time - lesson.last_hung_at)),
     taps: lesson.surface.taps,
     held: room.held()
       .map(held => Held { ..held, is_working: held.is_working and lesson.can_use(held.tool) }),
     time: lesson.time,
     status: Status.of(room),
+  }
+}
+
+// How much of the shelf should be in view. It slides in along with the first print.
+pub fn Snapshot.shelf_share(self) -> F32 {
+  match @hung.size {
+    0 => 0
+    1 => @arrival
+    else => 1
   }
 }
 

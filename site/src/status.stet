@@ -14,6 +14,7 @@ pub data Status {
   caption: Text = "",
   arrangement: Arrangement? = none,
   can_add_magnet: Bool = true,
+  can_hang: Bool = false,
   can_sprinkle: Bool = true,
   is_over_magnet: Bool = false,
 }
@@ -26,6 +27,7 @@ pub fn Status.of(room: Classroom) -> Status {
     caption: caption_for(room),
     arrangement: arrangement_in(room),
     can_add_magnet: room.lesson.can_add_magnet(),
+    can_hang: room.lesson.can_hang(),
     can_sprinkle: room.lesson.can_sprinkle(),
     is_over_magnet: room.hands.hover is some(at)
       and hands.magnet_at(room.lesson.magnets, at) is not none,

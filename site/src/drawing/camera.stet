@@ -3,6 +3,7 @@
 import graphics { Fragment }
 import shading { Camera2d, Quad, Vec2, smoothstep, vec2 }
 import ../rules/paper
+import ../shelf
 
 pub const paper_size = vec2(paper.width, paper.height)
 const margin: F32 = 11
@@ -11,12 +12,13 @@ const margin: F32 = 11
 // direction in the picture of the paper's x axis.
 pub data Camera { center: Vec2, size: Vec2, pixel: F32, turn: Vec2 }
 
-// Fits the paper in a picture of this many pixels.
-pub fn Camera.fitting(width: F32, height: F32) -> Camera {
+// Fits the paper, and some share of the shelf below it, in a picture of this many pixels.
+pub fn Camera.fitting(width: F32, height: F32, shelf_share: F32 = 0) -> Camera {
+  shown = paper_size + vec2(0, shelf_share * shelf.depth)
   turn = if height > width { vec2(0, 1) } else { vec2(1, 0) }
-  wanted = (paper_size + margin * 2).rotate(turn).abs()
+  wanted = (shown + margin * 2).rotate(turn).abs()
   pixel = max(wanted.x / width, wanted.y / height)
-  Camera { center: paper_size / 2, size: vec2(width, height) * pixel, pixel, turn }
+  Camera { center: shown / 2, size: vec2(width, height) * pixel, pixel, turn }
 }
 
 pub fn Camera.frame(self) -> Camera2d { Camera2d { top_left: @size * -0.5, size: @size } }

@@ -3,6 +3,7 @@
 import gpu
 import graphics { Extent, RenderPass, Sampler, Texture }
 import shading { Quad, Rgb, Vec2, fract, smoothstep, sqrt, vec2, white }
+import ../engine { Engine }
 import ../physics/neighbors { columns, reach, rows }
 import ../snapshot { PrintSummary }
 import ../stains { Stain, Stains }
@@ -25,8 +26,8 @@ pub fn Plate.new(width: Extent, height: Extent) -> Plate {
   }
 }
 
-// Brings the plate up to date with a print. `stains_after` gives all but its first so many marks.
-pub fn Plate.catch_up(edit self, print: PrintSummary, stains_after: fn(Int) -> Stains) {
+// Brings the plate up to date with a print.
+pub fn Plate.catch_up(edit self, print: PrintSummary, source: Engine) {
   var done = 0
   if @drawn is some(drawn) and drawn.number == print.number {
     done = drawn.mark_count
@@ -34,7 +35,7 @@ pub fn Plate.catch_up(edit self, print: PrintSummary, stains_after: fn(Int) -> S
     @texture.fill((_, _) => white.opaque())
   }
 
-  if done < print.mark_count { @soak_in(stains_after(done)) }
+  if done < print.mark_count { @soak_in(engine.stains_of(source, print.number, done)) }
   @drawn = print
 }
 
