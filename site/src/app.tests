@@ -174,3 +174,20 @@ test "a new sheet puts the print on the shelf, and a press brings it back" {
   run_for(tab, 0s)
   expect shows(tab, x, y, is_jade) and not shows(tab, small_x, small_y, has_jade_tinge)
 }
+
+fn is_gold(color: TestColor) -> Bool { color.r > 170 and color.g > 130 and color.b < color.g - 50 }
+
+test "the lens shows the filings' poles, and the links between them" {
+  set_time_limit(300s)
+  tab = open_bench()
+  tab.click("Tap the paper")
+  tab.click("Lens")
+  move_to(tab, 140.0, 50.0)
+  run_for(tab, 1200ms)
+  expect is_gold(color_at(tab, 172.0, 18.0))
+
+  seen =
+    List.filled_by(400, k => color_at(tab, 120.0 + F64(k % 20) * 2.0, 30.0 + F64(k / 20) * 2.0))
+  expect seen.any(is_red) and seen.any(is_blue) and seen.any(is_gold)
+  expect tab.has_text(css(".caption"), "Each filing is a tiny magnet")
+}

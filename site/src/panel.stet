@@ -23,6 +23,7 @@ view Tools() {
       <ToolButton tool={:hand}><Icon name={icons.hand}/>"Hand"</ToolButton>
       <ToolButton tool={:shaker}><Icon name={icons.grip}/>"Shaker"</ToolButton>
       <ToolButton tool={:spray}><Icon name={icons.spray_can}/>"Spray"</ToolButton>
+      <ToolButton tool={:lens}><Icon name={icons.search}/>"Lens"</ToolButton>
     </div>
     <div class="inks" role="group" aria-label="Color of the spray">
       for ink in Ink.all { <InkButton ink={ink}/> }

@@ -5,7 +5,9 @@ import ./lesson { Lesson }
 import ./physics/lattice
 import ./physics/magnet { Magnet }
 import ./physics/surface { Tap }
+import ./physics/whiskers
 import ./rules/filing { Filing }
+import ./rules/paper { Vector }
 import ./rules/print { Print }
 import ./status { Status }
 import ./tools { Held }
@@ -19,6 +21,7 @@ pub data Snapshot {
   arrival: F32,
   taps: List<Tap>,
   held: List<Held>,
+  lens: Lens?,
   time: F64,
   status: Status,
 }
@@ -28,6 +31,14 @@ pub data Sliver { x: F32, y: F32, tip_x: F32, tip_y: F32, grain: F32, height: F3
 
 // A print's marks aren't in a snapshot. The page asks for those that it hasn't drawn yet.
 pub data PrintSummary { number: Int, mark_count: Int }
+
+// The lens shows a circle of the paper that has this radius.
+pub const lens_field = 9.0
+
+pub data Lens { at: Vector, close_ups: List<CloseUp> }
+
+// `is_linked` is about its north tip.
+pub data CloseUp { sliver: Sliver, magnetism: F32, is_linked: Bool }
 
 pub fn Snapshot.of(room: Classroom) -> Snapshot {
   lesson = room.lesson
@@ -40,6 +51,9 @@ pub fn Snapshot.of(room: Classroom) -> Snapshot {
     taps: lesson.surface.taps,
     held: room.held()
       .map(held => Held { ..held, is_working: held.is_working and lesson.can_use(held.tool) }),
+    lens: room.held()
+      .first_where(held => held.tool == :lens)
+      .map(held => lens_over(held.at, lesson)),
     time: lesson.time,
     status: Status.of(room),
   }
@@ -52,6 +66,24 @@ pub fn Snapshot.shelf_share(self) -> F32 {
     1 => @arrival
     else => 1
   }
+}
+
+fn lens_over(at: Vector, lesson: Lesson) -> Lens {
+  var close_ups = List<CloseUp>()
+  for index, filing in lesson.stock.loose {
+    if (filing.at - at).length() > lens_field + 3.0 { continue }
+    close_ups.push(CloseUp {
+      sliver: loose_sliver(filing, lesson),
+      magnetism: F32(
+        whiskers.magnetism_in(
+          lesson.field.along(lattice.spot_at(filing.at)).dot(filing.heading).abs()
+        )
+      ),
+      is_linked: lesson.stock.links.tips[index].north is not none,
+    })
+  }
+
+  Lens { at, close_ups }
 }
 
 fn summary_of(print: Print) -> PrintSummary {

@@ -49,6 +49,8 @@ fn caption_for(room: Classroom) -> Text {
     :shaker if not room.lesson.can_sprinkle() =>
       "The paper can't hold any more. Spray these filings, or pour them back."
     :shaker => "Hold the shaker over the paper to sprinkle iron filings."
+    :lens =>
+      "Each filing is a tiny magnet, with a red north and a blue south. Gold beads mark the links."
     :spray => "Fixative prints the filings for good. Then sprinkle more, for another color on top."
   }
 }

@@ -1,13 +1,14 @@
 // Draws a lesson, from the bench upward.
 import browser
 import gpu
-import graphics { Frame }
+import graphics { Frame, RenderPass, Texture }
 import shading { black }
 import ../engine { Engine }
 import ../snapshot { Snapshot }
 import ./bench
 import ./camera { Camera }
 import ./gallery
+import ./lens
 import ./magnets
 import ./prints { Plate }
 import ./props
@@ -26,15 +27,32 @@ pub fn Scene.catch_up(edit self, snapshot: Snapshot, source: Engine) {
 }
 
 pub fn Scene.draw(self, snapshot: Snapshot, camera: Camera, canvas: HTMLCanvasElement) {
-  Frame(canvas).render_to_screen(black, (edit pass) => {
-    pass.camera = camera.frame()
-    bench.draw_wood(edit pass, camera)
-    bench.draw_paper(edit pass, camera)
-    magnets.draw(edit pass, camera, snapshot.magnets)
-    prints.draw(edit pass, camera, @sheet)
-    bench.draw_taps(edit pass, camera, snapshot.taps)
+  var frame = Frame(canvas), magnified: Texture? = none
+  if snapshot.lens is some(glass) {
+    (size, close) = (lens.picture_size(camera), lens.camera_for(glass, camera))
+    magnified = frame.render_to_texture(size, size, black.opaque(), (edit pass) => {
+      @draw_sheet(edit pass, close, snapshot)
+      lens.draw_close_ups(edit pass, close, glass)
+    })
+  }
+
+  frame.render_to_screen(black, (edit pass) => {
+    @draw_sheet(edit pass, camera, snapshot)
     slivers.draw(edit pass, camera, gpu.Buffer.of(snapshot.slivers))
     gallery.draw(edit pass, camera, @hung, snapshot.arrival)
     props.draw(edit pass, camera, snapshot)
+    if snapshot.lens is some(glass) and magnified is some(picture) {
+      lens.draw_glass(edit pass, camera, glass, picture)
+    }
   })
+}
+
+// Draws all that lies under the loose filings.
+fn Scene.draw_sheet(self, edit pass: RenderPass, camera: Camera, snapshot: Snapshot) {
+  pass.camera = camera.frame()
+  bench.draw_wood(edit pass, camera)
+  bench.draw_paper(edit pass, camera)
+  magnets.draw(edit pass, camera, snapshot.magnets)
+  prints.draw(edit pass, camera, @sheet)
+  bench.draw_taps(edit pass, camera, snapshot.taps)
 }
