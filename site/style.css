@@ -58,6 +58,7 @@ aside button { min-width: 0; padding-inline: 4px; font-size: 13px; }
 .pairs { display: grid; grid-template-columns: 1fr 1fr; gap: 6px; }
 .triples { display: grid; grid-template-columns: 1fr 1.15fr 1fr; gap: 6px; }
 .minor { display: flex; justify-content: space-between; }
+.extras { margin-top: auto; }
 .tools { display: grid; grid-template-columns: repeat(4, 1fr); gap: 6px; }
 .tools button { flex-direction: column; gap: 3px; height: 54px; font-size: 12px; }
 :is(.tools, .triples) button[aria-pressed="true"] { box-shadow: inset 0 0 0 1px var(--primary); color: var(--primary-text); }

@@ -5,14 +5,20 @@ with test_tabs
 const canvas = css("canvas")
 
 // The canvas is 604 by 444, which is two pixels for each millimeter, with 11 mm of bench all round.
-fn open_bench() -> BrowserTab {
+fn open_with_teacher() -> BrowserTab {
   tab = open_blank_tab()
   tab.add_gpu()
   tab.resize(868, 492)
   tab.visit("/")
   tab.set_frame_rate(30)
   tab.set_gpu_drawing(false)
-  run_for(tab, 70ms)
+  wait(100ms)
+  tab
+}
+
+fn open_bench() -> BrowserTab {
+  tab = open_with_teacher()
+  tab.click("Hand")
   tab
 }
 
@@ -44,6 +50,7 @@ fn is_blue(color: TestColor) -> Bool { color.b > color.r + 25 and color.b > colo
 test "the paper lies on the bench, with a magnet showing through it and filings on top" {
   set_time_limit(180s)
   tab = open_bench()
+  run_for(tab, 0s)
   expect is_wood(color_at(tab, -5.0, 100.0)) and shows(tab, 5.0, 100.0, is_paper)
   expect shows(tab, 165.0, 100.0, is_red) and shows(tab, 115.0, 100.0, is_blue)
   expect shows(tab, 5.0, 100.0, is_iron)
@@ -190,4 +197,21 @@ test "the lens shows the filings' poles, and the links between them" {
     List.filled_by(400, k => color_at(tab, 120.0 + F64(k % 20) * 2.0, 30.0 + F64(k / 20) * 2.0))
   expect seen.any(is_red) and seen.any(is_blue) and seen.any(is_gold)
   expect tab.has_text(css(".caption"), "Each filing is a tiny magnet")
+}
+
+test "the teacher goes on past a hovering pointer, and stands back at a press" {
+  set_time_limit(300s)
+  tab = open_with_teacher()
+  expect tab.has_text(css(".caption"), "Each tap frees the filings")
+  move_to(tab, 20.0, 20.0)
+  wait(6600ms)
+  expect tab.has_text(css(".caption"), "tip to tail") and tab.is_visible("Let me try")
+
+  tab.pointer_down()
+  wait(70ms)
+  expect tab.has_text(css(".caption"), "drag a magnet")
+  tab.pointer_up()
+  tab.click("Watch the teacher")
+  wait(100ms)
+  expect tab.has_text(css(".caption"), "Friction holds the rest")
 }

@@ -6,6 +6,7 @@ import ./physics/magnet { Magnet, Shape }
 import ./rules/paper { Vector }
 import ./rules/print { Ink }
 import ./sweep { Sweep }
+import ./teacher { Teacher }
 import ./tools { Held, Tool }
 
 pub type Command =
@@ -23,31 +24,52 @@ pub type Command =
   | arrange(Arrangement)
   | add_magnet(Shape)
   | clear_magnets
+  | demonstrate
 
 pub type Classroom {
   pub readonly lesson: Lesson = Lesson(),
   pub readonly hands: Hands = Hands(),
+  pub readonly teacher: Teacher? = none,
   sweep: Sweep? = none,
   glide: Glide? = none,
 }
 
-pub fn Classroom.new(scattered: Int = 0) -> Classroom {
+// A bare sheet, over one bar.
+pub fn Classroom.new() -> Classroom { Classroom {} }
+
+// The first screen, on which the filings have already found their pattern.
+pub fn Classroom.prepared(has_teacher: Bool) -> Classroom {
   var room = Classroom {}
-  room.lesson.scatter(scattered)
+  room.lesson.scatter(15_000)
+  room.lesson.tap(paper.center)
+  for _ in 0..64 { room.step() }
+  if has_teacher { room.teacher = Teacher.opening() }
   room
 }
 
+// Does what a pupil asks. The teacher stands back for anything more than a passing pointer.
 pub fn Classroom.obey(edit self, command: Command) {
+  is_passing = command is :move(_, _) | :lift(_) | :leave
+  if not is_passing and @teacher is not none {
+    @teacher = none
+    if @sweep?.tool == Tool.spray { @sweep = none }
+  }
+
+  @carry_out(command)
+}
+
+fn Classroom.carry_out(edit self, command: Command) {
   match command {
     :press(pointer, at) => @press(pointer, at)
     :move(pointer, at) => @hands.move(edit @lesson, pointer, at)
     :lift(pointer) => @hands.lift(edit @lesson, pointer)
     :leave => @hands.hover = none
     :pick_up(tool) => @hands.tool = tool
-    :choose_ink(ink) => (@hands.tool, @hands.ink) = (:spray, ink)
+    :choose_ink(ink) => @hands.ink = ink
     :turn_magnet(near, angle) => @lesson.turn_magnet(near, angle)
     :tap(at) => @lesson.tap(at)
     :sweep(tool) => @sweep = Sweep { tool, ink: @hands.ink }
+    :demonstrate => (@teacher, @hands.tool) = (Teacher.taking_over(), :hand)
     :new_sheet => @lesson.hang_sheet()
     :arrange(arrangement) => @glide_to(arrangement.magnets())
     :clear_magnets => @glide_to([])
@@ -85,10 +107,12 @@ fn Classroom.step_glide(edit self) {
 
 // Every tool that's over the paper.
 pub fn Classroom.held(self) -> List<Held> {
-  if @sweep?.held() is some(swept) { @hands.held() + [swept] } else { @hands.held() }
+  @hands.held() + [@sweep?.held(), @teacher?.held()].filter_map(held => held)
 }
 
 pub fn Classroom.step(edit self) {
+  cued = if edit @teacher is some(teacher) { teacher.step(@lesson) } else { none }
+  if cued is some(command) { @carry_out(command) }
   @step_glide()
   if edit @sweep is some(sweep) { sweep.step() }
   for held in @held() { @lesson.use_tool(held) }

@@ -7,7 +7,7 @@ import ./stains { Stains }
 // It's unique so that the classroom stays in the Wasm, and isn't copied at each call.
 pub unique type Engine { room: Classroom }
 
-export fn start() -> Engine { Engine { room: Classroom(scattered: 15_000) } }
+export fn start(has_teacher: Bool) -> Engine { Engine { room: Classroom.prepared(has_teacher) } }
 
 export fn advance(edit engine: Engine, commands: List<Command>, steps: Int) -> Snapshot {
   for command in commands { engine.room.obey(command) }

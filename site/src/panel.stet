@@ -14,6 +14,7 @@ pub view Panel() {
     <WholeSheet/>
     <Magnets/>
     <Figures/>
+    <Extras/>
   </aside>
 }
 
@@ -43,7 +44,10 @@ view InkButton(ink: Ink) {
     aria-label={ink.label}
     aria-pressed={session.status.ink == ink}
     style.background-color="rgb({ink.color >> 16} {(ink.color >> 8) & 255} {ink.color & 255})"
-    on.click={session.send(:choose_ink(ink))}
+    on.click={
+      session.send(:choose_ink(ink))
+      session.send(:pick_up(:spray))
+    }
   ></button>
 }
 
@@ -118,5 +122,19 @@ view Figures() {
       </div>
       <div class="total"><dt>"Altogether"</dt><dd>{@tally.total().with_commas()}</dd></div>
     </dl>
+  </section>
+}
+
+view Extras() {
+  <section class="extras">
+    if session.status.has_teacher {
+      <button on.click={session.send(:pick_up(:hand))}>
+        <Icon name={icons.pause}/>"Let me try"
+      </button>
+    } else {
+      <button on.click={session.send(:demonstrate)}>
+        <Icon name={icons.play}/>"Watch the teacher"
+      </button>
+    }
   </section>
 }

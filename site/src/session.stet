@@ -42,7 +42,8 @@ pub fn place_of(event: PointerEvent) -> Vector {
 
 // The lesson outlives the GPU, so nobody's prints are lost with it.
 pub fn run(canvas: HTMLCanvasElement) {
-  var running = engine.start()
+  var running =
+    engine.start(has_teacher: not Window.matches_media("(prefers-reduced-motion: reduce)"))
   loop {
     await until @has_gpu == true
     await play(edit running, canvas)

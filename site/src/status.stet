@@ -15,6 +15,7 @@ pub data Status {
   arrangement: Arrangement? = none,
   can_add_magnet: Bool = true,
   can_hang: Bool = false,
+  has_teacher: Bool = false,
   can_sprinkle: Bool = true,
   is_over_magnet: Bool = false,
 }
@@ -28,6 +29,7 @@ pub fn Status.of(room: Classroom) -> Status {
     arrangement: arrangement_in(room),
     can_add_magnet: room.lesson.can_add_magnet(),
     can_hang: room.lesson.can_hang(),
+    has_teacher: room.teacher is not none,
     can_sprinkle: room.lesson.can_sprinkle(),
     is_over_magnet: room.hands.hover is some(at)
       and hands.magnet_at(room.lesson.magnets, at) is not none,
@@ -39,6 +41,7 @@ fn arrangement_in(room: Classroom) -> Arrangement? {
 }
 
 fn caption_for(room: Classroom) -> Text {
+  if room.teacher is some(teacher) { return teacher.words }
   match room.hands.tool {
     :hand if room.lesson.stock.loose.is_empty() =>
       "There are no loose filings on the paper. Sprinkle some from the shaker."
