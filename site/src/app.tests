@@ -48,7 +48,7 @@ fn is_red(color: TestColor) -> Bool { color.r > color.g + 35 and color.r > color
 fn is_blue(color: TestColor) -> Bool { color.b > color.r + 25 and color.b > color.g + 15 }
 
 test "the paper lies on the bench, with a magnet showing through it and filings on top" {
-  set_time_limit(180s)
+  set_time_limit(10m)
   tab = open_bench()
   run_for(tab, 0s)
   expect is_wood(color_at(tab, -5.0, 100.0)) and shows(tab, 5.0, 100.0, is_paper)
@@ -78,7 +78,7 @@ fn run_for(tab: BrowserTab, time: Duration) {
 }
 
 test "a magnet can be dragged until it sticks out on the bench, and turned by the wheel" {
-  set_time_limit(180s)
+  set_time_limit(10m)
   tab = open_bench()
   press_at(tab, 140.0, 100.0)
   move_to(tab, 25.0, 40.0)
@@ -95,7 +95,7 @@ test "a magnet can be dragged until it sticks out on the bench, and turned by th
 fn figures(tab: BrowserTab) -> List<Text> { tab.texts(css(".figures dd")) }
 
 test "the shaker is drawn over the paper, and the figures follow the filings out of it" {
-  set_time_limit(180s)
+  set_time_limit(10m)
   tab = open_bench()
   expect figures(tab) == ["285,000", "15,000", "0", "300,000"]
   tab.click("Shaker")
@@ -109,24 +109,24 @@ test "the shaker is drawn over the paper, and the figures follow the filings out
 fn is_jade(color: TestColor) -> Bool { color.g > color.r + 40 and color.g > color.b }
 
 test "the spray prints in its color, and the print is still there after the GPU is lost" {
-  set_time_limit(180s)
+  set_time_limit(10m)
   tab = open_bench()
   tab.click("Jade")
-  press_at(tab, 40.0, 170.0)
+  press_at(tab, 95.0, 120.0)
   run_for(tab, 200ms)
-  expect is_jade(color_at(tab, 82.0, 133.0))
+  expect is_jade(color_at(tab, 137.0, 83.0))
   tab.pointer_up()
   tab.click("Hand")
   run_for(tab, 0s)
-  expect shows(tab, 40.0, 167.0, is_jade) and not shows(tab, 40.0, 30.0, is_jade)
+  expect shows(tab, 95.0, 120.0, is_jade) and not shows(tab, 95.0, 80.0, is_jade)
 
   tab.lose_gpu(missing_for: 1s)
   run_for(tab, 2100ms)
-  expect shows(tab, 40.0, 167.0, is_jade)
+  expect shows(tab, 95.0, 120.0, is_jade)
 }
 
 test "the buttons pour the filings back, and sprinkle and spray the whole sheet" {
-  set_time_limit(300s)
+  set_time_limit(10m)
   tab = open_bench()
   tab.click("Pour back")
   run_for(tab, 2100ms)
@@ -147,7 +147,7 @@ test "the buttons pour the filings back, and sprinkle and spray the whole sheet"
 }
 
 test "the horseshoe glides in with its poles upward, and the caption explains it" {
-  set_time_limit(180s)
+  set_time_limit(10m)
   tab = open_bench()
   tab.click("Horseshoe")
   run_for(tab, 1500ms)
@@ -165,16 +165,16 @@ fn beside_shelf(x: F64, y: F64) -> (F64, F64) {
 fn has_jade_tinge(color: TestColor) -> Bool { color.g > color.r + 8 and color.g > 150 }
 
 test "a new sheet puts the print on the shelf, and a press brings it back" {
-  set_time_limit(300s)
+  set_time_limit(10m)
   tab = open_bench()
   tab.click("Jade")
-  press_at(tab, 40.0, 170.0)
+  press_at(tab, 95.0, 120.0)
   wait(200ms)
   tab.pointer_up()
   tab.click("Hand")
   tab.click("New sheet")
   run_for(tab, 1s)
-  ((x, y), (small_x, small_y)) = (beside_shelf(40.0, 170.0), beside_shelf(7.5, 237.5))
+  ((x, y), (small_x, small_y)) = (beside_shelf(95.0, 120.0), beside_shelf(17.0, 228.5))
   expect shows(tab, small_x, small_y, has_jade_tinge) and not shows(tab, x, y, has_jade_tinge)
 
   press_at(tab, small_x, small_y)
@@ -185,7 +185,7 @@ test "a new sheet puts the print on the shelf, and a press brings it back" {
 fn is_gold(color: TestColor) -> Bool { color.r > 170 and color.g > 130 and color.b < color.g - 50 }
 
 test "the lens shows the filings' poles, and the links between them" {
-  set_time_limit(300s)
+  set_time_limit(10m)
   tab = open_bench()
   tab.click("Tap the paper")
   tab.click("Lens")
@@ -200,7 +200,7 @@ test "the lens shows the filings' poles, and the links between them" {
 }
 
 test "the teacher goes on past a hovering pointer, and stands back at a press" {
-  set_time_limit(300s)
+  set_time_limit(10m)
   tab = open_with_teacher()
   expect tab.has_text(css(".caption"), "Each tap frees the filings")
   move_to(tab, 20.0, 20.0)

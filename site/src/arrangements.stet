@@ -31,6 +31,15 @@ pub fn Arrangement.magnets(self) -> List<Magnet> {
   }
 }
 
+// The same magnets, turned together about the middle of the paper.
+pub fn Arrangement.turned(self, angle: F64) -> List<Magnet> {
+  @magnets().map(one => Magnet {
+    shape: one.shape,
+    at: paper.center + (one.at - paper.center).rotate(paper.direction(angle)),
+    angle: one.angle + angle,
+  })
+}
+
 // These two are placed from the middle of the paper.
 fn bar(x: F64, y: F64, angle: F64) -> Magnet {
   Magnet { shape: :bar, at: paper.center + vector(x, y), angle }

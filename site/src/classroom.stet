@@ -1,5 +1,5 @@
 // The lesson and the people around it. Everything that they do arrives as a Command.
-import ./arrangements { Arrangement, Glide }
+import ./arrangements { Glide }
 import ./hands { Hands }
 import ./lesson { Lesson }
 import ./physics/magnet { Magnet, Shape }
@@ -21,9 +21,8 @@ pub type Command =
   | sweep(Tool)
   | pour_back
   | new_sheet
-  | arrange(Arrangement)
+  | arrange(List<Magnet>)
   | add_magnet(Shape)
-  | clear_magnets
   | demonstrate
 
 pub type Classroom {
@@ -71,8 +70,7 @@ fn Classroom.carry_out(edit self, command: Command) {
     :sweep(tool) => @sweep = Sweep { tool, ink: @hands.ink }
     :demonstrate => (@teacher, @hands.tool) = (Teacher.taking_over(), :hand)
     :new_sheet => @lesson.hang_sheet()
-    :arrange(arrangement) => @glide_to(arrangement.magnets())
-    :clear_magnets => @glide_to([])
+    :arrange(magnets) => @glide_to(magnets)
     :add_magnet(shape) => {
       while @glide is not none { @step_glide() }
       @lesson.add_magnet(shape)

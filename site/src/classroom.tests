@@ -1,3 +1,4 @@
+import ./arrangements { Arrangement }
 import ./rules/paper { vector }
 
 fn run_for(edit room: Classroom, steps: Int) {
@@ -98,7 +99,7 @@ test "magnets are added apart from each other, up to six" {
 
 test "a magnet that's caught as it glides stays in the hand" {
   var room = Classroom()
-  room.obey(:arrange(:cross))
+  room.obey(:arrange(Arrangement.cross.magnets()))
   run_for(edit room, 3)
   room.obey(:press(1, room.lesson.magnets[0].at))
   room.obey(:move(1, vector(200.0, 50.0)))

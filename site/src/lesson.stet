@@ -2,6 +2,7 @@
 import math { tau }
 import random { Rng }
 import ./physics/field { Field }
+import ./physics/lattice
 import ./physics/magnet { Magnet, Shape }
 import ./physics/motion { step_seconds }
 import ./physics/surface { Surface }
@@ -77,8 +78,16 @@ fn Lesson.drop(edit self, at: Vector) {
 fn Lesson.spray_over(edit self, at: Vector, radius: F64, ink: Ink) {
   for index in reverse 0..@stock.loose.size {
     nearness = 1.0 - (@stock.loose[index].at - at).length_squared() / (radius * radius)
-    if nearness > 0.0 and @chance.float() < nearness * nearness * 2.0 { @stock.fix(index, ink) }
+    if nearness > 0.0 and @chance.float() < nearness * nearness * 2.0 {
+      @stock.fix(index, ink, @wetness_at(@stock.loose[index].at))
+    }
   }
+}
+
+// Filings bristle up in a strong field and catch more ink, so a print fades as the field does.
+fn Lesson.wetness_at(self, at: Vector) -> F64 {
+  strength = @field.strength_at(lattice.spot_at(at))
+  strength / (strength + 0.2)
 }
 
 pub fn Lesson.tap(edit self, at: Vector) { @surface.tap(at) }

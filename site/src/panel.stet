@@ -77,7 +77,7 @@ view Magnets() {
       for one in Arrangement.all {
         <button
           aria-pressed={session.status.arrangement == one}
-          on.click={session.send(:arrange(one))}
+          on.click={session.send(:arrange(one.magnets()))}
         >
           {one.label}
         </button>
@@ -86,7 +86,7 @@ view Magnets() {
     <div class="minor">
       <AddMagnet shape={:bar}/>
       <AddMagnet shape={:horseshoe}/>
-      <button class="ghost" aria-label="Clear the magnets" on.click={session.send(:clear_magnets)}>
+      <button class="ghost" aria-label="Clear the magnets" on.click={session.send(:arrange([]))}>
         <Icon name={icons.x}/>"clear"
       </button>
     </div>

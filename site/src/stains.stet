@@ -4,7 +4,7 @@ import ./physics/neighbors { Cells }
 import ./rules/print { Mark }
 import ./snapshot { Sliver }
 
-pub data Stain { sliver: Sliver, color: Rgb }
+pub data Stain { sliver: Sliver, color: Rgb, wetness: F32 }
 
 // `starts` says where each of the paper's cells begins in `all`.
 pub data Stains { all: List<Stain>, starts: List<u32> }
@@ -15,6 +15,7 @@ pub fn Stains.of(marks: [Mark]) -> Stains {
     all: cells.order.map(index => Stain {
       sliver: Sliver.of(marks[index].filing),
       color: srgb(marks[index].ink.color),
+      wetness: F32(marks[index].wetness),
     }),
     starts: cells.starts.map(start => u32(start)),
   }

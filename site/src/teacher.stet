@@ -2,6 +2,7 @@
 import ./arrangements { Arrangement }
 import ./classroom { Command }
 import ./lesson { Lesson }
+import ./physics/magnet { Magnet }
 import ./physics/motion { step_seconds }
 import ./rules/paper { vector }
 import ./rules/print { Ink }
@@ -11,18 +12,20 @@ import ./tools { Held }
 // With fewer filings than this in the shaker, the teacher stops printing and leaves the rest.
 const left_for_pupils = 130_000
 
+data Round { arrangement: Arrangement, angle: F64, ink: Ink }
+
 // Each two rounds share a sheet, so their patterns and colors are chosen to go well together.
-const rounds: [(Arrangement, Ink)] = [
-  (:attract, :rose),
-  (:horseshoe, :indigo),
-  (:repel, :saffron),
-  (:bar, :jade),
-  (:ring, :jade),
-  (:cross, :violet),
-  (:horseshoe, :saffron),
-  (:repel, :rose),
-  (:cross, :saffron),
-  (:ring, :indigo),
+const rounds: [Round] = [
+  Round { arrangement: :attract, angle: 0.5, ink: :rose },
+  Round { arrangement: :repel, angle: -0.5, ink: :indigo },
+  Round { arrangement: :cross, angle: 0.0, ink: :saffron },
+  Round { arrangement: :horseshoe, angle: 0.0, ink: :jade },
+  Round { arrangement: :repel, angle: 0.0, ink: :jade },
+  Round { arrangement: :ring, angle: 1.57, ink: :violet },
+  Round { arrangement: :attract, angle: -0.45, ink: :saffron },
+  Round { arrangement: :bar, angle: 1.12, ink: :rose },
+  Round { arrangement: :cross, angle: 0.3, ink: :indigo },
+  Round { arrangement: :horseshoe, angle: 1.87, ink: :rose },
 ]
 
 // Something to do, how long to wait afterward, and what to say meanwhile.
@@ -82,25 +85,25 @@ pub fn Teacher.held(self) -> Held? {
 }
 
 fn plan_round(round: Int, lesson: Lesson) -> List<Cue> {
-  (arrangement, ink) = rounds[round]
+  Round { arrangement, angle, ink } = rounds[round]
   is_top_layer = round % 2 == 1
   may_print = lesson.stock.in_shaker > left_for_pupils and lesson.stock.hung.size < shelf.capacity
-  var cues = setting_up(arrangement, is_bare: lesson.stock.loose.size < 8000)
+  var cues = setting_up(arrangement.turned(angle), is_bare: lesson.stock.loose.size < 8000)
   cues += tapping(arrangement.moral)
   cues += if may_print { printing(ink, is_top_layer) } else { pouring() }
   if is_top_layer and (may_print or lesson.can_hang()) { cues += hanging() }
   cues
 }
 
-fn setting_up(arrangement: Arrangement, is_bare: Bool) -> List<Cue> {
+fn setting_up(magnets: [Magnet], is_bare: Bool) -> List<Cue> {
   if not is_bare {
     words = "Only the filings near a pole follow it. Friction holds the rest until the next tap."
-    return [Cue { command: :arrange(arrangement), seconds: 5.0, words }]
+    return [Cue { command: :arrange(magnets), seconds: 5.0, words }]
   }
 
   [
     Cue {
-      command: :arrange(arrangement),
+      command: :arrange(magnets),
       seconds: 1.5,
       words: "Fresh filings lie every which way, and friction holds them where they fall.",
     },
@@ -132,7 +135,7 @@ fn pouring() -> List<Cue> {
 
 fn hanging() -> List<Cue> {
   [
-    Cue { command: :clear_magnets, seconds: 4.5, words: "The magnets go, and the print stays." },
+    Cue { command: :arrange([]), seconds: 4.5, words: "The magnets go, and the print stays." },
     Cue { command: :new_sheet, seconds: 1.0 },
   ]
 }

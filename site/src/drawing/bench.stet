@@ -43,7 +43,7 @@ pub fn draw_taps(edit pass: RenderPass, camera: Camera, taps: [Tap]) {
     (pixel, ring) => {
       behind = max(ring.radius - (camera.under(pixel) - ring.at).length(), 0)
       fading = exp(-behind / 34) * smoothstep(380, 0, ring.radius)
-      gray(1 - sin(behind * 0.13).powi(2) * fading * 0.36).opaque()
+      gray(1 - sin(behind * 0.13).powi(2) * fading * 0.24).opaque()
     },
   )
 }

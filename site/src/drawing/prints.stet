@@ -2,7 +2,7 @@
 // paper.
 import gpu
 import graphics { Extent, RenderPass, Sampler, Texture }
-import shading { Quad, Rgb, Vec2, fract, smoothstep, sqrt, vec2, white }
+import shading { Quad, Rgb, Vec2, smoothstep, sqrt, vec2, white }
 import ../engine { Engine }
 import ../physics/neighbors { columns, reach, rows }
 import ../snapshot { PrintSummary }
@@ -74,10 +74,10 @@ fn tint_at(at: Vec2, all: [Stain], starts: [u32], texel: F32) -> Rgb {
 
 // Ink is clear, so where two colors cross they make a third.
 fn tint_of(stain: Stain, at: Vec2, texel: F32) -> Rgb {
-  outside = slivers.distance_to(stain.sliver, at) - 0.07
-  core =
-    smoothstep(texel * 0.7, texel * -0.7, outside) * (0.84 + fract(stain.sliver.grain * 53) * 0.16)
-  white.mix(stain.color.map(sqrt), max(core, smoothstep(bleed, -0.5, outside) * 0.06))
+  outside = slivers.distance_to(stain.sliver, at) - stain.wetness * 0.1
+  core = smoothstep(texel * 0.7, texel * -0.7, outside) * (0.24 + stain.wetness * 0.72)
+  halo = smoothstep(bleed, -0.5, outside) * (0.015 + stain.wetness * stain.wetness * 0.13)
+  white.mix(stain.color.map(sqrt), max(core, halo))
 }
 
 pub fn draw(edit pass: RenderPass, camera: Camera, plate: Plate) {

@@ -57,6 +57,6 @@ fn turned(heading: Vector, along: Vector, friction: F64) -> Vector {
   if spare < least_torque { return forward }
 
   // Dividing by the field keeps a filing over a pole from swinging past it.
-  swing = spare.copysign(torque) / (0.6 + 2.5 * along.length())
+  swing = spare.copysign(torque) / (0.35 + 2.5 * along.length())
   (forward + forward.perpendicular() * swing).normalize_or_zero()
 }

@@ -9,7 +9,8 @@ pub table Ink | label: Str | color: u32 {
   violet      | "Violet"   | 0x8a45c8
 }
 
-pub data Mark { filing: Filing, ink: Ink }
+// `wetness` is how much ink the filing caught, from 0 to 1.
+pub data Mark { filing: Filing, ink: Ink, wetness: F64 }
 
 // One sheet of paper, with its marks in the order that they were fixed.
 pub data Print { number: Int, marks: List<Mark> = [] }

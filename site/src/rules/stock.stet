@@ -74,13 +74,16 @@ pub fn Stock.put_back(edit self, index: Size) {
 }
 
 // Turns a loose filing into a mark, just where it lies and on top of the marks already there.
-pub fn Stock.fix(edit self, index: Size, ink: Ink) {
+pub fn Stock.fix(edit self, index: Size, ink: Ink, wetness: F64) {
   require index < @loose.size
-  claim identical(@sheet.marks, old @sheet.marks + [Mark { filing: (old @loose)[index], ink }])
+  claim identical(
+    @sheet.marks,
+    old @sheet.marks + [Mark { filing: (old @loose)[index], ink, wetness }],
+  )
   claim identical(@hung, old @hung) and @in_shaker == old @in_shaker
   claim @starting_count == old @starting_count
 
-  @sheet.marks.push(Mark { filing: @loose.swap_remove(index), ink })
+  @sheet.marks.push(Mark { filing: @loose.swap_remove(index), ink, wetness })
   @links.swap_remove(index)
 }
 

@@ -17,17 +17,17 @@ test "an empty shaker sprinkles nothing" {
 
 test "the tally counts the hung prints as well as the one on the bench" {
   var stock = sprinkled_at([1.0, 2.0, 3.0, 4.0, 5.0])
-  stock.fix(0, :rose)
-  stock.fix(0, :rose)
+  stock.fix(0, :rose, 1.0)
+  stock.fix(0, :rose, 1.0)
   stock.hang_sheet()
-  stock.fix(0, :jade)
+  stock.fix(0, :jade, 1.0)
   stock.put_back(0)
   expect stock.tally() == Tally { in_shaker: 6, on_paper: 1, in_prints: 3 }
 }
 
 test "a print comes back to the bench as it was hung, and each sheet has its own number" {
   var stock = sprinkled_at([1.0, 2.0])
-  stock.fix(1, :rose)
+  stock.fix(1, :rose, 1.0)
   stock.hang_sheet()
   stock.swap_sheet(0)
   expect stock.sheet.marks.map(mark => (mark.filing.at.x, mark.ink)) == [(2.0, Ink.rose)]
@@ -39,7 +39,7 @@ test "a print comes back to the bench as it was hung, and each sheet has its own
 test "links stay with their filings when another is taken away" {
   var stock = sprinkled_at([1.0, 2.0, 3.0])
   stock.join(1, 2)
-  stock.fix(0, :jade)
+  stock.fix(0, :jade, 1.0)
   ahead = stock.links.tips[1].north else panic("the link was lost")
   expect stock.loose[ahead].at.x == 3.0
 }
