@@ -1,4 +1,4 @@
-import test_tabs { BrowserTab, TestColor, css, open_blank_tab, open_tab, wait }
+import test_tabs { BrowserTab, TestColor, becomes_true, css, open_blank_tab, open_tab, wait }
 
 with test_tabs
 
@@ -214,4 +214,25 @@ test "the teacher goes on past a hovering pointer, and stands back at a press" {
   tab.click("Watch the teacher")
   wait(100ms)
   expect tab.has_text(css(".caption"), "Friction holds the rest")
+}
+
+test "starting over asks first, and a picture of the sheet can be saved" {
+  set_time_limit(10m)
+  tab = open_bench()
+  tab.click("Start over")
+  tab.click("Cancel")
+  wait(100ms)
+  expect figures(tab) == ["285,000", "15,000", "0", "300,000"]
+  tab.click("Start over")
+  tab.click("New lesson")
+  wait(200ms)
+  expect figures(tab) == ["300,000", "0", "0", "300,000"]
+
+  tab.set_gpu_drawing(true)
+  tab.click("Save")
+  expect becomes_true(1s, () => tab.downloads().size == 1)
+
+  // A blank picture would compress to far less.
+  expect tab.downloads()[0].name == "filings-on-paper.png"
+    and tab.downloads()[0].body.size > 300_000
 }

@@ -9,6 +9,8 @@ pub unique type Engine { room: Classroom }
 
 export fn start(has_teacher: Bool) -> Engine { Engine { room: Classroom.prepared(has_teacher) } }
 
+export fn start_bare() -> Engine { Engine { room: Classroom() } }
+
 export fn advance(edit engine: Engine, commands: List<Command>, steps: Int) -> Snapshot {
   for command in commands { engine.room.obey(command) }
   for _ in 0..steps { engine.room.step() }

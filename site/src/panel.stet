@@ -1,5 +1,6 @@
 // The controls beside the bench.
 import icons { Icon }
+import widgets/dialog
 import ./arrangements { Arrangement }
 import ./physics/magnet { Shape }
 import ./rules/paper
@@ -126,15 +127,35 @@ view Figures() {
 }
 
 view Extras() {
+  live is_watching = session.status.has_teacher
+
   <section class="extras">
-    if session.status.has_teacher {
-      <button on.click={session.send(:pick_up(:hand))}>
-        <Icon name={icons.pause}/>"Let me try"
+    <button on.click={session.send(if @is_watching { :pick_up(:hand) } else { :demonstrate })}>
+      <Icon name={if @is_watching { icons.pause } else { icons.play }}/>
+      if @is_watching { "Let me try" } else { "Watch the teacher" }
+    </button>
+    <div class="minor">
+      <button class="ghost" on.click={session.save_picture()}>
+        <Icon name={icons.download}/>"Save"
       </button>
-    } else {
-      <button on.click={session.send(:demonstrate)}>
-        <Icon name={icons.play}/>"Watch the teacher"
+      <button class="ghost" on.click={ask_to_start_over()}>
+        <Icon name={icons.rotate_ccw}/>"Start over"
       </button>
-    }
+    </div>
+    <dialog.ConfirmDialog/>
   </section>
+}
+
+action ask_to_start_over() {
+  skip if running
+
+  detail = "You get a full shaker and a clean sheet, and your prints are thrown away."
+  if await dialog.confirm(
+    "Start a new lesson?",
+    detail: detail,
+    accept: "New lesson",
+    is_destructive: true,
+  ) {
+    session.start_over()
+  }
 }

@@ -16,6 +16,8 @@ var camera = Camera.fitting(1, 1)
 
 // What people have done since the last frame.
 var waiting: List<Command> = []
+var wants_picture = false
+var wants_fresh_start = false
 
 // A browser may take its GPU away, as after a long sleep, and then have none for a while.
 task find_gpu {
@@ -34,6 +36,10 @@ pub fn send(command: Command) {
   if @has_gpu == true { @waiting.push(command) }
 }
 
+pub fn save_picture() { @wants_picture = true }
+
+pub fn start_over() { @wants_fresh_start = true }
+
 // The place on the bench that's under a pointer.
 pub fn place_of(event: PointerEvent) -> Vector {
   uv = vector(event.x / max(event.width, 1.0), event.y / max(event.height, 1.0))
@@ -46,6 +52,7 @@ pub fn run(canvas: HTMLCanvasElement) {
     engine.start(has_teacher: not Window.matches_media("(prefers-reduced-motion: reduce)"))
   loop {
     await until @has_gpu == true
+    if replace(edit @wants_fresh_start, false) { running = engine.start_bare() }
     await play(edit running, canvas)
   }
 }
@@ -55,7 +62,7 @@ fn play(edit running: Engine, canvas: HTMLCanvasElement) {
   var last_frame = await Window.next_frame()
   loop {
     now = await Window.next_frame()
-    if @has_gpu != true { return }
+    if @has_gpu != true or @wants_fresh_start { return }
 
     // Steps are all the same length. A slow computer gets slow motion, and not ever longer frames.
     unspent = min(unspent + (now - last_frame) / 1000.0, 2.25 * step_seconds)
@@ -73,4 +80,15 @@ fn show_frame(edit running: Engine, edit scene: Scene, steps: Int, canvas: HTMLC
   @camera = Camera.fitting(F32(canvas.width), F32(canvas.height), snapshot.shelf_share())
   scene.catch_up(snapshot, running)
   scene.draw(snapshot, @camera, canvas)
+  if replace(edit @wants_picture, false) { download(scene.portrait(snapshot)) }
+}
+
+action download(picture: graphics.Texture) {
+  skip if running
+
+  bytes = Uint8ClampedArray(Uint32Array(await picture.read()).buffer)
+  canvas = OffscreenCanvas(picture.width, picture.height)
+  pen = canvas.get_context("2d") else return
+  pen.put_image_data(ImageData(bytes, picture.width), 0, 0)
+  Files.download(File([await canvas.convert_to_blob()], "filings-on-paper.png"))
 }

@@ -2,11 +2,11 @@
 import browser
 import gpu
 import graphics { Frame, RenderPass, Texture }
-import shading { black }
+import shading { black, vec2 }
 import ../engine { Engine }
 import ../snapshot { Snapshot }
 import ./bench
-import ./camera { Camera }
+import ./camera { Camera, paper_size }
 import ./gallery
 import ./lens
 import ./magnets
@@ -44,6 +44,24 @@ pub fn Scene.draw(self, snapshot: Snapshot, camera: Camera, canvas: HTMLCanvasEl
     if snapshot.lens is some(glass) and magnified is some(picture) {
       lens.draw_glass(edit pass, camera, glass, picture)
     }
+  })
+}
+
+// A picture to keep, of the sheet without the bench or the magnets.
+pub fn Scene.portrait(self, snapshot: Snapshot) -> Texture {
+  (width, height) = (@sheet.texture.width, @sheet.texture.height)
+  camera = Camera {
+    center: paper_size / 2,
+    size: paper_size,
+    pixel: paper_size.x / F32(width),
+    turn: vec2(1, 0),
+  }
+
+  graphics.create_texture_by_drawing(width, height, bench.paper_white.opaque(), (edit pass) => {
+    pass.camera = camera.frame()
+    bench.draw_paper(edit pass, camera)
+    prints.draw(edit pass, camera, @sheet)
+    slivers.draw(edit pass, camera, gpu.Buffer.of(snapshot.slivers))
   })
 }
 
