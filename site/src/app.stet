@@ -1,6 +1,7 @@
 // The page.
 import browser
 import site
+import ./keys
 import ./panel { Panel }
 import ./session
 
@@ -10,7 +11,7 @@ const config = site.Config { wasm: ["site/src/engine"] }
 const wheel_radians = 0.0025
 
 view Page() {
-  <main class="dark">
+  <main class="dark" on.keydown={keys.press(event)}>
     <Panel/>
     <canvas
       class.with-hand={session.status.tool == :hand}

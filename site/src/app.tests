@@ -236,3 +236,18 @@ test "starting over asks first, and a picture of the sheet can be saved" {
   expect tab.downloads()[0].name == "filings-on-paper.png"
     and tab.downloads()[0].body.size > 300_000
 }
+
+test "on a phone the paper stands upright, and the arrow keys still go by the screen" {
+  set_time_limit(10m)
+  tab = open_bench()
+  tab.resize(444, 880)
+  tab.press("p")
+  wait(2100ms)
+  for _ in 0..10 { tab.press("right") }
+  run_for(tab, 0s)
+  expect is_blue(tab.color_at(canvas, 302.0, 242.0)) and is_red(tab.color_at(canvas, 302.0, 362.0))
+  expect is_paper(tab.color_at(canvas, 222.0, 242.0))
+
+  tab.click("Keys")
+  expect tab.is_visible("Slide it right")
+}

@@ -17,6 +17,8 @@ pub type Command =
   | pick_up(Tool)
   | choose_ink(Ink)
   | turn_magnet(near: Vector, angle: F64)
+  | nudge(offset: Vector, angle: F64)
+  | next_magnet
   | tap(at: Vector)
   | sweep(Tool)
   | pour_back
@@ -66,6 +68,11 @@ fn Classroom.carry_out(edit self, command: Command) {
     :pick_up(tool) => @hands.tool = tool
     :choose_ink(ink) => @hands.ink = ink
     :turn_magnet(near, angle) => @lesson.turn_magnet(near, angle)
+    :nudge(offset, angle) => @lesson.nudge_magnet(offset, angle)
+    :next_magnet => {
+      @hands.let_go_of_magnets()
+      @lesson.bring_up_next_magnet()
+    }
     :tap(at) => @lesson.tap(at)
     :sweep(tool) => @sweep = Sweep { tool, ink: @hands.ink }
     :demonstrate => (@teacher, @hands.tool) = (Teacher.taking_over(), :hand)

@@ -119,3 +119,12 @@ test "a blank sheet isn't hung, and nor is one that the shelf has no room for" {
 
   expect room.lesson.stock.hung.size == 20 and not room.lesson.stock.sheet.marks.is_empty()
 }
+
+test "the keys move one magnet at a time, and keep it under the paper" {
+  var room = Classroom()
+  room.lesson.magnets = Arrangement.attract.magnets()
+  room.obey(:nudge(vector(4.0, 0.0), 0.0))
+  room.obey(:next_magnet)
+  room.obey(:nudge(vector(-99.0, 0.0), 0.5))
+  expect room.lesson.magnets.map(one => (one.at.x, one.angle)) == [(208.0, 0.0), (76.0, 0.5)]
+}

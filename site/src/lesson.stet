@@ -125,6 +125,18 @@ pub fn Lesson.turn_magnet(edit self, near: Vector, angle: F64) {
   @magnets[nearest].angle += angle
 }
 
+// The keyboard moves the magnet that's on top, and can't push it off the paper.
+pub fn Lesson.nudge_magnet(edit self, offset: Vector, angle: F64) {
+  if @magnets.is_empty() { return }
+  edit top = @magnets[@magnets.size - 1]
+  top.angle += angle
+  if paper.holds(top.at + offset) { top.at += offset }
+}
+
+pub fn Lesson.bring_up_next_magnet(edit self) {
+  if not @magnets.is_empty() { @magnets.push(@magnets.remove(0)) }
+}
+
 pub fn Lesson.step(edit self) {
   @time += step_seconds
   if @field.magnets != @magnets {

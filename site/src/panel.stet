@@ -2,6 +2,7 @@
 import icons { Icon }
 import widgets/dialog
 import ./arrangements { Arrangement }
+import ./keys { KeysButton }
 import ./physics/magnet { Shape }
 import ./rules/paper
 import ./rules/print { Ink }
@@ -138,6 +139,7 @@ view Extras() {
       <button class="ghost" on.click={session.save_picture()}>
         <Icon name={icons.download}/>"Save"
       </button>
+      <KeysButton/>
       <button class="ghost" on.click={ask_to_start_over()}>
         <Icon name={icons.rotate_ccw}/>"Start over"
       </button>

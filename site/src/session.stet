@@ -46,6 +46,9 @@ pub fn place_of(event: PointerEvent) -> Vector {
   @camera.under_pointer(uv.to_f32()).to_f64()
 }
 
+// The direction on the bench that looks like this one on the screen.
+pub fn direction_of(on_screen: Vector) -> Vector { @camera.to_bench(on_screen.to_f32()).to_f64() }
+
 // The lesson outlives the GPU, so nobody's prints are lost with it.
 pub fn run(canvas: HTMLCanvasElement) {
   var running =
@@ -77,7 +80,8 @@ fn show_frame(edit running: Engine, edit scene: Scene, steps: Int, canvas: HTMLC
   snapshot = engine.advance(edit running, replace(edit @waiting, []), steps)
   if @status != snapshot.status { @status = snapshot.status }
   graphics.resize_to_display(canvas)
-  @camera = Camera.fitting(F32(canvas.width), F32(canvas.height), snapshot.shelf_share())
+  fitted = Camera.fitting(F32(canvas.width), F32(canvas.height), snapshot.shelf_share())
+  if @camera != fitted { @camera = fitted }
   scene.catch_up(snapshot, running)
   scene.draw(snapshot, @camera, canvas)
   if replace(edit @wants_picture, false) { download(scene.portrait(snapshot)) }
