@@ -3,6 +3,7 @@ import ./arrangements { Glide }
 import ./hands { Hands }
 import ./lesson { Lesson }
 import ./physics/magnet { Magnet, Shape }
+import ./placing
 import ./rules/paper { Vector }
 import ./rules/print { Ink }
 import ./sweep { Sweep }
@@ -67,11 +68,11 @@ fn Classroom.carry_out(edit self, command: Command) {
     :leave => @hands.hover = none
     :pick_up(tool) => @hands.tool = tool
     :choose_ink(ink) => @hands.ink = ink
-    :turn_magnet(near, angle) => @lesson.turn_magnet(near, angle)
-    :nudge(offset, angle) => @lesson.nudge_magnet(offset, angle)
+    :turn_magnet(near, angle) => placing.turn_nearest(edit @lesson.magnets, near, angle)
+    :nudge(offset, angle) => placing.nudge_top(edit @lesson.magnets, offset, angle)
     :next_magnet => {
       @hands.let_go_of_magnets()
-      @lesson.bring_up_next_magnet()
+      placing.bring_up_next(edit @lesson.magnets)
     }
     :tap(at) => @lesson.tap(at)
     :sweep(tool) => @sweep = Sweep { tool, ink: @hands.ink }
@@ -80,7 +81,7 @@ fn Classroom.carry_out(edit self, command: Command) {
     :arrange(magnets) => @glide_to(magnets)
     :add_magnet(shape) => {
       while @glide is not none { @step_glide() }
-      @lesson.add_magnet(shape)
+      placing.add(edit @lesson.magnets, shape)
     }
     :pour_back => {
       @sweep = none

@@ -3,7 +3,7 @@ import math { tau }
 import random { Rng }
 import ./physics/field { Field }
 import ./physics/lattice
-import ./physics/magnet { Magnet, Shape }
+import ./physics/magnet { Magnet }
 import ./physics/motion { step_seconds }
 import ./physics/surface { Surface }
 import ./rules/filing { Filing }
@@ -16,9 +16,7 @@ import ./tools { Held, Tool }
 pub const starting_count = 300_000
 
 // More loose filings than this would hide the pattern, and slow the page.
-pub const paper_capacity = 18_000
-
-const most_magnets = 6
+const paper_capacity = 18_000
 
 // In a step, the shaker drops this many filings for each millimeter of its radius.
 const sprinkling_rate = 1.5
@@ -37,6 +35,8 @@ pub fn Lesson.new() -> Lesson {
   magnets: List<Magnet> = [Magnet { shape: :bar, at: paper.center }]
   Lesson { magnets, stock: Stock(starting_count), field: Field(magnets), chance: random.new(1) }
 }
+
+// ## The shaker and the spray
 
 // Sprinkles filings evenly over the whole sheet.
 pub fn Lesson.scatter(edit self, count: Int) {
@@ -90,6 +90,8 @@ fn Lesson.wetness_at(self, at: Vector) -> F64 {
   strength / (strength + 0.2)
 }
 
+// ## The sheet
+
 pub fn Lesson.tap(edit self, at: Vector) { @surface.tap(at) }
 
 pub fn Lesson.pour_back(edit self) { @surface.tip() }
@@ -106,36 +108,7 @@ pub fn Lesson.hang_sheet(edit self) {
 
 pub fn Lesson.fetch_print(edit self, index: Int) { @stock.swap_sheet(index) }
 
-pub fn Lesson.can_add_magnet(self) -> Bool { @magnets.size < most_magnets }
-
-// A new magnet goes to whichever of nine places has the most room.
-pub fn Lesson.add_magnet(edit self, shape: Shape) {
-  if not @can_add_magnet() { return }
-  places =
-    List.filled_by(9, k => paper.center + vector(F64(k % 3 - 1) * 85.0, F64(k / 3 - 1) * 58.0))
-  roomiest = places.max_by(
-    at => @magnets.map(one => one.distance_to(at)).min() else -(at - paper.center).length()
-  )
-  @magnets.push(Magnet { shape, at: roomiest else paper.center })
-}
-
-pub fn Lesson.turn_magnet(edit self, near: Vector, angle: F64) {
-  distances = @magnets.map(one => one.distance_to(near))
-  nearest = distances.find_where(distance => distances.all(other => distance <= other)) else return
-  @magnets[nearest].angle += angle
-}
-
-// The keyboard moves the magnet that's on top, and can't push it off the paper.
-pub fn Lesson.nudge_magnet(edit self, offset: Vector, angle: F64) {
-  if @magnets.is_empty() { return }
-  edit top = @magnets[@magnets.size - 1]
-  top.angle += angle
-  if paper.holds(top.at + offset) { top.at += offset }
-}
-
-pub fn Lesson.bring_up_next_magnet(edit self) {
-  if not @magnets.is_empty() { @magnets.push(@magnets.remove(0)) }
-}
+// ## Time
 
 pub fn Lesson.step(edit self) {
   @time += step_seconds

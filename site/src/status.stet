@@ -3,6 +3,7 @@ import ./arrangements { Arrangement }
 import ./classroom { Classroom }
 import ./hands
 import ./lesson
+import ./placing
 import ./rules/print { Ink }
 import ./rules/stock { Tally }
 import ./tools { Tool }
@@ -27,7 +28,7 @@ pub fn Status.of(room: Classroom) -> Status {
     ink: room.hands.ink,
     caption: caption_for(room),
     arrangement: arrangement_in(room),
-    can_add_magnet: room.lesson.can_add_magnet(),
+    can_add_magnet: placing.has_room(room.lesson.magnets),
     can_hang: room.lesson.can_hang(),
     has_teacher: room.teacher is not none,
     can_sprinkle: room.lesson.can_sprinkle(),
