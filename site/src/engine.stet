@@ -17,7 +17,7 @@ export fn advance(edit engine: Engine, commands: List<Command>, steps: Int) -> S
   Snapshot.of(engine.room)
 }
 
-// The marks of the print that has this number, leaving out the first `skipped`.
-export fn stains_of(engine: Engine, number: Int, skipped: Int) -> Stains {
-  Stains.of(engine.room.lesson.stock.print(number).marks[skipped..])
+// A range of the marks in the print that has this number.
+export fn stains_of(engine: Engine, number: Int, from: Int, to: Int) -> Stains {
+  Stains.of(engine.room.lesson.stock.print(number).marks[from..to])
 }

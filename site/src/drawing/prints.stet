@@ -13,6 +13,9 @@ import ./slivers
 // The ink bleeds this far around a filing. With the filing's own size, that's still within `reach`.
 const bleed: F32 = 1.7
 
+// A print with many layers comes back over several frames, so that no one loop stalls the GPU.
+const most_marks_in_a_frame = 32_000
+
 // A picture of a print, which has the marks that `drawn` counts. A loop can't read the texture that
 // it writes, so new marks go by way of `spare`. Both hold the square roots of the tints, which
 // keeps thin lines from fading when the picture is shrunk.
@@ -35,8 +38,9 @@ pub fn Plate.catch_up(edit self, print: PrintSummary, source: Engine) {
     @texture.fill((_, _) => white.opaque())
   }
 
-  if done < print.mark_count { @soak_in(engine.stains_of(source, print.number, done)) }
-  @drawn = print
+  goal = min(print.mark_count, done + most_marks_in_a_frame)
+  if done < goal { @soak_in(engine.stains_of(source, print.number, done, goal)) }
+  @drawn = PrintSummary { ..print, mark_count: goal }
 }
 
 fn Plate.soak_in(self, fresh: Stains) {
