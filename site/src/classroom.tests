@@ -128,3 +128,46 @@ test "the keys move one magnet at a time, and keep it under the paper" {
   room.obey(:nudge(vector(-99.0, 0.0), 0.5))
   expect room.lesson.magnets.map(one => (one.at.x, one.angle)) == [(208.0, 0.0), (76.0, 0.5)]
 }
+
+// Three pupils press and drag at places on or near the paper, and push the buttons too.
+type Antic =
+  | press(pupil: u8, x: u8, y: u8)
+  | grab(pupil: u8, magnet: u8)
+  | move(pupil: u8, x: u8, y: u8)
+  | lift(pupil: u8)
+  | pick_up(Tool)
+  | arrange(Arrangement)
+  | button(u8)
+
+const buttons: [Command] = [
+  :sweep(:shaker), :sweep(:spray), :pour_back, :new_sheet, :add_magnet(:horseshoe), :next_magnet,
+  :demonstrate,
+]
+
+fn command_for(antic: Antic, magnets: [Magnet]) -> Command {
+  match antic {
+    :press(pupil, x, y) => :press(pupil % 3, vector(F64(x), F64(y)) * 1.2 - 10.0)
+    :grab(pupil, index) => :press(pupil % 3, magnets.get(index % 4)?.at else paper.center)
+    :move(pupil, x, y) => :move(pupil % 3, vector(F64(x), F64(y)) * 1.2 - 10.0)
+    :lift(pupil) => :lift(pupil % 3)
+    :pick_up(tool) => :pick_up(tool)
+    :arrange(arrangement) => :arrange(arrangement.magnets())
+    :button(index) => buttons[Int(index) % buttons.size]
+  }
+}
+
+test "whatever three pupils do at once, the filings stay whole and the prints only grow" (
+  antics: [Antic; 24],
+) {
+  set_time_limit(120s)
+  var room = Classroom()
+  room.lesson.scatter(100)
+  for antic in antics {
+    printed = room.lesson.stock.tally().in_prints
+    room.obey(command_for(antic, room.lesson.magnets))
+    room.step()
+    stock = room.lesson.stock
+    expect stock.tally().total() == 300_000 and stock.tally().in_prints >= printed
+    expect stock.loose.all(filing => filing.heading.length().is_near(1.0, 1e-9))
+  }
+}

@@ -41,6 +41,9 @@ pub fn Filing.slide(edit self, pull: Vector, friction: F64) {
 
   claim if old @is_resting and not beats_friction { identical(self, old self) }
   claim if old @is_resting and beats_friction and paper.holds(goal) { identical(@at, goal) }
+  claim if not old @is_resting and not (pull.length() > friction * sliding_share) {
+    @is_resting and identical(@at, old @at)
+  }
 
   strength = pull.length()
   drag = friction * sliding_share

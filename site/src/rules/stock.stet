@@ -66,6 +66,7 @@ pub fn Stock.sprinkle(edit self, filing: Filing) {
 // Puts a loose filing back in the shaker. Here and in `fix`, the last one takes over its place.
 pub fn Stock.put_back(edit self, index: Size) {
   require index < @loose.size
+  claim has_lost_only(old @loose, @loose, index)
   claim @in_shaker == old @in_shaker + 1 and keeps_prints(old self, self)
 
   _ = @loose.swap_remove(index)
@@ -81,7 +82,7 @@ pub fn Stock.fix(edit self, index: Size, ink: Ink, wetness: F64) {
     old @sheet.marks + [Mark { filing: (old @loose)[index], ink, wetness }],
   )
   claim identical(@hung, old @hung) and @in_shaker == old @in_shaker
-  claim @starting_count == old @starting_count
+  claim @starting_count == old @starting_count and has_lost_only(old @loose, @loose, index)
 
   @sheet.marks.push(Mark { filing: @loose.swap_remove(index), ink, wetness })
   @links.swap_remove(index)
@@ -107,6 +108,13 @@ pub fn Stock.swap_sheet(edit self, index: Size) {
   claim identical(self, Stock { ..old self, sheet: @sheet, hung: @hung })
 
   swap(edit @sheet, edit @hung[index])
+}
+
+// One filing has gone, and the others lie just as they did.
+spec fn has_lost_only(before: [Filing], after: [Filing], gone: Int) -> Bool {
+  after.size == before.size - 1 and every i, filing in after {
+    identical(filing, before[if i == gone { after.size } else { i }])
+  }
 }
 
 spec fn keeps_prints(before: Stock, after: Stock) -> Bool {
@@ -137,7 +145,9 @@ pub fn Stock.slide(edit self, forces: [Forces]) {
 pub fn Stock.turn(edit self, index: Size, heading: Vector) {
   require index < @loose.size
   claim @loose.size == old @loose.size and identical(self, Stock { ..old self, loose: @loose })
-  claim every i, filing in @loose { identical(filing.at, (old @loose)[i].at) }
+  claim every i, filing in @loose {
+    identical(filing.at, (old @loose)[i].at) and filing.is_resting == (old @loose)[i].is_resting
+  }
 
   @loose[index].heading = heading
 }
