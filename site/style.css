@@ -53,7 +53,7 @@ aside {
 }
 
 aside section { display: grid; gap: 7px; }
-aside button { min-width: 0; padding-inline: 4px; font-size: 13px; }
+aside button:where(:not(dialog *)) { min-width: 0; padding-inline: 4px; font-size: 13px; }
 
 .pairs { display: grid; grid-template-columns: 1fr 1fr; gap: 6px; }
 .triples { display: grid; grid-template-columns: 1fr 1.15fr 1fr; gap: 6px; }
