@@ -133,6 +133,9 @@ test "the buttons pour the filings back, and sprinkle and spray the whole sheet"
   expect figures(tab) == ["300,000", "0", "0", "300,000"] and tab.is_disabled("Spray all")
   expect not shows(tab, 5.0, 100.0, is_iron)
 
+  // At this place in a letter, an N has its left upright and an S has a gap.
+  expect is_paper(color_at(tab, 151.0, 100.5)) and is_blue(color_at(tab, 123.0, 100.5))
+
   // The ring has spread about 50 mm by now, and shades the paper just inside that.
   tab.click("Tap the paper")
   run_for(tab, 100ms)
@@ -193,9 +196,14 @@ test "the lens shows the filings' poles, and the links between them" {
   run_for(tab, 1200ms)
   expect is_gold(color_at(tab, 172.0, 18.0))
 
-  seen =
-    List.filled_by(400, k => color_at(tab, 120.0 + F64(k % 20) * 2.0, 30.0 + F64(k / 20) * 2.0))
-  expect seen.any(is_red) and seen.any(is_blue) and seen.any(is_gold)
+  // The field here runs to the left, so a bead has a north tip on its right and a south on its
+  // left.
+  places = List.filled_by(900, k => (125.0 + F64(k % 30), 35.0 + F64(k / 30)))
+  beads = places.filter(((x, y)) => is_gold(color_at(tab, x, y)))
+  expect beads.count(((x, y)) => is_red(color_at(tab, x + 2.0, y)))
+    > beads.count(((x, y)) => is_red(color_at(tab, x - 2.0, y)))
+  expect beads.count(((x, y)) => is_blue(color_at(tab, x - 2.0, y)))
+    > beads.count(((x, y)) => is_blue(color_at(tab, x + 2.0, y)))
   expect tab.has_text(css(".caption"), "Each filing is a tiny magnet")
 }
 
@@ -250,4 +258,25 @@ test "on a phone the paper stands upright, and the arrow keys still go by the sc
 
   tab.click("Keys")
   expect tab.is_visible("Slide it right")
+}
+
+// How much the brightness goes up and down along some short lines near a place.
+fn roughness(tab: BrowserTab, x: F64, y: F64, rightward: F64, downward: F64) -> Int {
+  var total = 0
+  for k in 0..100 {
+    (from_x, from_y) = (x + F64(k % 10), y + F64(k / 10))
+    total += (
+      color_at(tab, from_x, from_y).r - color_at(tab, from_x + rightward, from_y + downward).r
+    ).abs()
+  }
+
+  total
+}
+
+test "on the first screen, the whiskers are drawn along the field" {
+  set_time_limit(10m)
+  tab = open_bench()
+  run_for(tab, 0s)
+  expect roughness(tab, 135.0, 50.0, 1.0, 0.0) * 2 < roughness(tab, 135.0, 50.0, 0.0, 1.0)
+  expect roughness(tab, 210.0, 60.0, 0.5, -0.5) * 2 < roughness(tab, 210.0, 60.0, 0.5, 0.5)
 }
