@@ -10,7 +10,7 @@ import ./shelf
 import ./tools { Held }
 
 // With fewer filings than this in the shaker, the teacher stops printing and leaves the rest.
-const left_for_pupils = 130_000
+const left_for_pupils = 160_000
 
 data Round { arrangement: Arrangement, angle: F64, ink: Ink }
 

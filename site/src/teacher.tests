@@ -8,7 +8,7 @@ test "two rounds go on one sheet, which is then hung" {
 test "when the shaker runs low, the teacher pours the filings back and prints no more" {
   set_time_limit(120s)
   var lesson = Lesson()
-  while lesson.stock.in_shaker > 130_000 {
+  while lesson.stock.in_shaker > 160_000 {
     lesson.scatter(1000)
     lesson.use_tool(Held { tool: :spray, at: paper.center, ink: :rose, radius: 1000.0 })
   }
