@@ -1,5 +1,7 @@
 import ./arrangements { Arrangement }
 import ./rules/paper { vector }
+import ./rules/stock { Tally }
+import ./shelf
 
 fn run_for(edit room: Classroom, steps: Int) {
   for _ in 0..steps { room.step() }
@@ -118,6 +120,85 @@ test "a blank sheet isn't hung, and nor is one that the shelf has no room for" {
   }
 
   expect room.lesson.stock.hung.size == 20 and not room.lesson.stock.sheet.marks.is_empty()
+}
+
+fn press_print(edit room: Classroom, index: Int) {
+  left_edge = shelf.place_of(index, room.lesson.stock.hung.size) - vector(22.0, 0.0)
+  room.obey(:press(1, left_edge))
+  room.obey(:lift(1))
+}
+
+test "looking at a print twenty-five times leaves it alone on the shelf" {
+  set_time_limit(120s)
+  var room = Classroom.prepared(has_teacher: true)
+  sweep_quickly(edit room, :spray)
+  marks = copy room.lesson.stock.sheet.marks
+  room.obey(:new_sheet)
+  for _ in 0..25 {
+    press_print(edit room, 0)
+    expect room.lesson.stock.hung.size == 0 and room.lesson.stock.sheet.marks == marks
+    room.obey(:new_sheet)
+    expect room.lesson.stock.hung.size == 1 and room.lesson.stock.sheet.marks.is_empty()
+  }
+
+  expect room.lesson.stock.tally() == Tally { in_shaker: 285_000, on_paper: 0, in_prints: 15_000 }
+  hang_small_prints(edit room, [:jade])
+  expect shelved_inks(room) == [:indigo, :jade]
+}
+
+fn make_small_print(edit room: Classroom, ink: Ink) {
+  room.obey(:choose_ink(ink))
+  hold(edit room, :shaker, vector(40.0, 40.0), 1)
+  hold(edit room, :spray, vector(40.0, 40.0), 1)
+}
+
+fn hang_small_prints(edit room: Classroom, inks: [Ink]) {
+  for ink in inks {
+    make_small_print(edit room, ink)
+    room.obey(:new_sheet)
+  }
+}
+
+// The ink of each hung print's first mark.
+fn shelved_inks(room: Classroom) -> List<Ink> {
+  room.lesson.stock.hung.map(print => print.marks.first()?.ink else panic("a blank sheet hangs"))
+}
+
+test "prints close up when one is fetched to a clean bench, and change places with a marked sheet" {
+  var room = Classroom()
+  hang_small_prints(edit room, [:rose, :jade, :violet])
+  press_print(edit room, 0)
+  expect shelved_inks(room) == [:jade, :violet]
+  press_print(edit room, 1)
+  expect shelved_inks(room) == [:jade, :rose] and room.lesson.stock.sheet.marks[0].ink == :violet
+  room.obey(:new_sheet)
+  hang_small_prints(edit room, [:saffron])
+  expect shelved_inks(room) == [:jade, :rose, :violet, :saffron]
+}
+
+test "a print changes places with the one on the bench even when the shelf is full" {
+  var room = Classroom()
+  hang_small_prints(edit room, [Ink.rose; 20])
+  make_small_print(edit room, :jade)
+  before = copy room.lesson.stock
+  room.obey(:new_sheet)
+  press_print(edit room, 4)
+  expect room.lesson.stock.sheet == before.hung[4]
+  expect room.lesson.stock.hung == before.hung[..4] + [before.sheet] + before.hung[5..]
+}
+
+test "a print from a full shelf can be hung again, and no loose filing moves meanwhile" {
+  var room = Classroom()
+  hang_small_prints(edit room, [Ink.rose; 20])
+  hold(edit room, :shaker, vector(105.0, 80.0), 3)
+  run_for(edit room, 200)
+  loose = copy room.lesson.stock.loose
+  press_print(edit room, 7)
+  run_for(edit room, 10)
+  expect room.lesson.stock.hung.size == 19 and room.lesson.stock.loose == loose
+  room.obey(:new_sheet)
+  run_for(edit room, 10)
+  expect room.lesson.stock.hung.size == 20 and room.lesson.stock.loose == loose
 }
 
 test "the keys move one magnet at a time, and keep it under the paper" {
