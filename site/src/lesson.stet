@@ -10,7 +10,6 @@ import ./rules/filing { Filing }
 import ./rules/paper { Vector, vector }
 import ./rules/print { Ink }
 import ./rules/stock { Stock }
-import ./shelf
 import ./tools { Held, Tool }
 
 pub const starting_count = 300_000
@@ -96,12 +95,8 @@ pub fn Lesson.tap(edit self, at: Vector) { @surface.tap(at) }
 
 pub fn Lesson.pour_back(edit self) { @surface.tip() }
 
-pub fn Lesson.can_hang(self) -> Bool {
-  not @stock.sheet.marks.is_empty() and @stock.hung.size < shelf.capacity
-}
-
 pub fn Lesson.hang_sheet(edit self) {
-  if not @can_hang() { return }
+  if not @stock.can_hang() { return }
   @stock.hang_sheet()
   @last_hung_at = @time
 }

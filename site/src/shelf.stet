@@ -1,7 +1,6 @@
 // Where finished prints dry, in a row below the paper.
 import ./rules/paper { Vector, vector }
-
-pub const capacity = 20
+import ./rules/stock { shelf_capacity }
 
 // A print on the shelf is shown at this share of its size, and the row takes this much of the
 // bench.
@@ -27,6 +26,6 @@ expect print_at(vector(25.0, 225.0), 2) == 0 and print_at(vector(80.0, 225.0), 2
 expect print_at(vector(140.0, 225.0), 2) is none and print_at(vector(25.0, 203.0), 2) is none
 
 test "every print on a full shelf can be picked by its left edge" {
-  index = each(0..capacity)
-  expect print_at(place_of(index, capacity) - vector(22.0, 0.0), capacity) == index
+  index = each(0..shelf_capacity)
+  expect print_at(place_of(index, shelf_capacity) - vector(22.0, 0.0), shelf_capacity) == index
 }

@@ -29,7 +29,7 @@ pub fn Status.of(room: Classroom) -> Status {
     caption: caption_for(room),
     arrangement: arrangement_in(room),
     can_add_magnet: placing.has_room(room.lesson.magnets),
-    can_hang: room.lesson.can_hang(),
+    can_hang: room.lesson.stock.can_hang(),
     has_teacher: room.teacher is not none,
     can_sprinkle: room.lesson.can_sprinkle(),
     is_over_magnet: room.hands.hover is some(at)

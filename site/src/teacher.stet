@@ -6,7 +6,7 @@ import ./physics/magnet { Magnet }
 import ./physics/motion { step_seconds }
 import ./rules/paper { vector }
 import ./rules/print { Ink }
-import ./shelf
+import ./rules/stock { shelf_capacity }
 import ./tools { Held }
 
 // With fewer filings than this in the shaker, the teacher stops printing and leaves the rest.
@@ -87,11 +87,11 @@ pub fn Teacher.held(self) -> Held? {
 fn plan_round(round: Int, lesson: Lesson) -> List<Cue> {
   Round { arrangement, angle, ink } = rounds[round]
   is_top_layer = round % 2 == 1
-  may_print = lesson.stock.in_shaker > left_for_pupils and lesson.stock.hung.size < shelf.capacity
+  may_print = lesson.stock.in_shaker > left_for_pupils and lesson.stock.hung.size < shelf_capacity
   var cues = setting_up(arrangement.turned(angle), is_bare: lesson.stock.loose.size < 8000)
   cues += tapping(arrangement.moral)
   cues += if may_print { printing(ink, is_top_layer) } else { pouring() }
-  if is_top_layer and (may_print or lesson.can_hang()) { cues += hanging() }
+  if is_top_layer and (may_print or lesson.stock.can_hang()) { cues += hanging() }
   cues
 }
 

@@ -5,6 +5,8 @@ import ./links { Links }
 import ./paper { Vector }
 import ./print { Ink, Mark, Print }
 
+pub const shelf_capacity = 20
+
 // `loose` has the filings that lie on the paper, and `links` knows them by their places in it.
 // `sheet` is the print on the bench, and `hung` has those that were put aside to dry.
 pub type Stock {
@@ -18,6 +20,9 @@ pub type Stock {
   // No filing is ever made or lost.
   claim @in_shaker + @loose.size + @sheet.marks.size + @hung.sum(mark_count) == @starting_count
   claim @links.tips.size == @loose.size
+  // The shelf never has a blank sheet on it, or more than twenty prints.
+  claim every print in @hung { not print.marks.is_empty() }
+  claim @hung.size <= 20
 
 fn mark_count(print: Print) -> Size { print.marks.size }
 
@@ -88,8 +93,13 @@ pub fn Stock.fix(edit self, index: Size, ink: Ink, wetness: F64) {
   @links.swap_remove(index)
 }
 
+// ## Between the bench and the shelf
+
+pub fn Stock.can_hang(self) -> Bool { not @sheet.marks.is_empty() and @hung.size < shelf_capacity }
+
 // Puts the print aside to dry, and lays a clean sheet under whatever is still loose.
 pub fn Stock.hang_sheet(edit self) {
+  proved require @can_hang()
   claim identical(@hung, old @hung + [old @sheet]) and @sheet.marks.is_empty()
   claim identical(self, Stock { ..old self, sheet: @sheet, hung: @hung })
 
