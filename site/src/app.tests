@@ -167,6 +167,12 @@ fn beside_shelf(x: F64, y: F64) -> (F64, F64) {
 
 fn has_jade_tinge(color: TestColor) -> Bool { color.g > color.r + 8 and color.g > 150 }
 
+// Whether the paper's right edge is where it lies with the whole shelf in view.
+fn has_room_for_shelf(tab: BrowserTab) -> Bool {
+  (x, y) = beside_shelf(280.0, 20.0)
+  shows(tab, x - 4.0, y, is_paper) and not shows(tab, x + 4.0, y, is_paper)
+}
+
 test "a new sheet puts the print on the shelf, and a press brings it back" {
   set_time_limit(10m)
   tab = open_bench()
@@ -181,8 +187,113 @@ test "a new sheet puts the print on the shelf, and a press brings it back" {
   expect shows(tab, small_x, small_y, has_jade_tinge) and not shows(tab, x, y, has_jade_tinge)
 
   press_at(tab, small_x, small_y)
+  tab.pointer_up()
   run_for(tab, 0s)
   expect shows(tab, x, y, is_jade) and not shows(tab, small_x, small_y, has_jade_tinge)
+  expect is_wood(color_at(tab, small_x, small_y)) and has_room_for_shelf(tab)
+  run_for(tab, 1s)
+  expect has_room_for_shelf(tab)
+
+  tab.click("New sheet")
+  run_for(tab, 400ms)
+  expect has_room_for_shelf(tab)
+  run_for(tab, 600ms)
+  expect shows(tab, small_x, small_y, has_jade_tinge) and not shows(tab, x, y, has_jade_tinge)
+}
+
+// Each ink has a place of its own on the sheet, so a print's picture tells which print it is.
+const spots: [(Str, F64, F64)] = [
+  ("Rose", 85.0, 78.0),
+  ("Jade", 195.0, 78.0),
+  ("Violet", 85.0, 122.0),
+  ("Saffron", 195.0, 122.0),
+]
+
+fn open_bare_bench() -> BrowserTab {
+  tab = open_bench()
+  tab.click("Start over")
+  tab.click("New lesson")
+  wait(200ms)
+  tab
+}
+
+// Sprinkles filings on one place, and sprays them.
+fn print_spot(tab: BrowserTab, ink: Str, at: (F64, F64), time: Duration) {
+  for tool in ["Shaker", ink] {
+    tab.click(tool)
+    press_at(tab, at.0, at.1)
+    wait(time)
+    tab.pointer_up()
+  }
+
+  tab.click("Hand")
+}
+
+// Where a place on a hung print appears, while five or fewer hang.
+fn on_shelf(index: Int, x: F64, y: F64) -> (F64, F64) {
+  beside_shelf(F64(index) * 57.4 + x * 0.18, 207.0 + y * 0.18)
+}
+
+fn press_print(tab: BrowserTab, index: Int) {
+  (x, y) = on_shelf(index, 140.0, 100.0)
+  press_at(tab, x, y)
+  tab.pointer_up()
+}
+
+fn is_inked(color: TestColor) -> Bool {
+  brightest = max(color.r, max(color.g, color.b))
+  brightest > 120 and brightest - min(color.r, min(color.g, color.b)) > 45
+}
+
+fn spots_seen(tab: BrowserTab, place_of: fn(F64, F64) -> (F64, F64)) -> Text {
+  var seen = ""
+  for spot in spots {
+    (x, y) = place_of(spot.1, spot.2)
+    if shows(tab, x, y, is_inked) { seen.add(spot.0) }
+  }
+
+  seen
+}
+
+// The spots that show on the bench, and then in each of the first four places on the shelf.
+fn prints_seen(tab: BrowserTab) -> List<Text> {
+  var seen: List<Text> = [spots_seen(tab, beside_shelf)]
+  for index in 0..4 { seen.push(spots_seen(tab, (x, y) => on_shelf(index, x, y))) }
+  seen
+}
+
+test "each print keeps its own picture as it goes between the shelf and the bench" {
+  set_time_limit(10m)
+  tab = open_bare_bench()
+  for index, spot in spots[..3] {
+    (ink, x, y) = spot
+    print_spot(tab, ink, if index == 0 { (x, y) } else { beside_shelf(x, y) }, 300ms)
+    tab.click("New sheet")
+    wait(1s)
+  }
+
+  press_print(tab, 0)
+  run_for(tab, 0s)
+  expect prints_seen(tab) == ["Rose", "Jade", "Violet", "", ""]
+  (x, y) = on_shelf(2, 140.0, 100.0)
+  expect is_wood(color_at(tab, x, y))
+
+  press_print(tab, 1)
+  run_for(tab, 0s)
+  expect prints_seen(tab) == ["Violet", "Jade", "Rose", "", ""]
+
+  tab.click("New sheet")
+  print_spot(tab, "Saffron", beside_shelf(spots[3].1, spots[3].2), 300ms)
+  tab.click("New sheet")
+  run_for(tab, 1s)
+  expect prints_seen(tab) == ["", "Jade", "Rose", "Violet", "Saffron"]
+
+  for ink in ["Jade", "Rose", "Violet", "Saffron"] {
+    press_print(tab, 0)
+    run_for(tab, 1s)
+    expect spots_seen(tab, beside_shelf) == ink
+    tab.click("New sheet")
+  }
 }
 
 fn is_gold(color: TestColor) -> Bool { color.r > 170 and color.g > 130 and color.b < color.g - 50 }

@@ -2,6 +2,7 @@ import ./arrangements { Arrangement }
 import ./rules/paper { vector }
 import ./rules/stock { Tally }
 import ./shelf
+import ./snapshot { Snapshot }
 
 fn run_for(edit room: Classroom, steps: Int) {
   for _ in 0..steps { room.step() }
@@ -199,6 +200,16 @@ test "a print from a full shelf can be hung again, and no loose filing moves mea
   room.obey(:new_sheet)
   run_for(edit room, 10)
   expect room.lesson.stock.hung.size == 20 and room.lesson.stock.loose == loose
+}
+
+test "fetching a print on its way to the shelf sets no other one flying" {
+  var room = Classroom()
+  hang_small_prints(edit room, [:rose, :jade, :violet])
+  press_print(edit room, 0)
+  expect Snapshot.of(room).arrival == 0
+  room.obey(:new_sheet)
+  press_print(edit room, 2)
+  expect Snapshot.of(room).arrival == 1
 }
 
 test "the keys move one magnet at a time, and keep it under the paper" {

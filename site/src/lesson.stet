@@ -20,13 +20,17 @@ const paper_capacity = 18_000
 // In a step, the shaker drops this many filings for each millimeter of its radius.
 const sprinkling_rate = 1.5
 
+// Which print was hung, and at what time.
+pub data Hanging { number: Int, time: F64 }
+
 pub type Lesson {
   pub magnets: List<Magnet>,
   pub readonly stock: Stock,
   pub readonly field: Field,
   pub readonly surface: Surface = Surface(),
   pub readonly time: F64 = 0.0,
-  pub readonly last_hung_at: F64 = 0.0,
+  pub readonly first_hung_at: F64? = none,
+  pub readonly last_hung: Hanging? = none,
   chance: Rng,
 }
 
@@ -97,11 +101,12 @@ pub fn Lesson.pour_back(edit self) { @surface.tip() }
 
 pub fn Lesson.hang_sheet(edit self) {
   if not @stock.can_hang() { return }
+  if @first_hung_at is none { @first_hung_at = @time }
+  @last_hung = Hanging { number: @stock.sheet.number, time: @time }
   @stock.hang_sheet()
-  @last_hung_at = @time
 }
 
-pub fn Lesson.fetch_print(edit self, index: Int) { @stock.swap_sheet(index) }
+pub fn Lesson.fetch_print(edit self, index: Int) { @stock.fetch_print(index) }
 
 // ## Time
 

@@ -80,7 +80,7 @@ fn show_frame(edit running: Engine, edit scene: Scene, steps: Int, canvas: HTMLC
   snapshot = engine.advance(edit running, replace(edit @waiting, []), steps)
   if @status != snapshot.status { @status = snapshot.status }
   graphics.resize_to_display(canvas)
-  fitted = Camera.fitting(F32(canvas.width), F32(canvas.height), snapshot.shelf_share())
+  fitted = Camera.fitting(F32(canvas.width), F32(canvas.height), snapshot.shelf_share)
   if @camera != fitted { @camera = fitted }
   scene.catch_up(snapshot, running)
   scene.draw(snapshot, @camera, canvas)

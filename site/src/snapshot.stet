@@ -12,13 +12,15 @@ import ./rules/print { Print }
 import ./status { Status }
 import ./tools { Held }
 
-// `arrival` is how far the newest hung print has got on its way to the shelf, from 0 to 1.
+// `arrival` is how far the last hung print has got on its way to the shelf, and `shelf_share` is how
+// much of the shelf is in view. Both go from 0 to 1.
 pub data Snapshot {
   magnets: List<Magnet>,
   slivers: List<Sliver>,
   sheet: PrintSummary,
   hung: List<PrintSummary>,
   arrival: F32,
+  shelf_share: F32,
   taps: List<Tap>,
   held: List<Held>,
   lens: Lens?,
@@ -47,7 +49,8 @@ pub fn Snapshot.of(room: Classroom) -> Snapshot {
     slivers: lesson.stock.loose.map(filing => loose_sliver(filing, lesson)),
     sheet: summary_of(lesson.stock.sheet),
     hung: lesson.stock.hung.map(summary_of),
-    arrival: smoothstep(0, 0.9, F32(lesson.time - lesson.last_hung_at)),
+    arrival: arrival_in(lesson),
+    shelf_share: shelf_share_in(lesson),
     taps: lesson.surface.taps,
     held: room.held()
       .map(held => Held { ..held, is_working: held.is_working and lesson.can_use(held.tool) }),
@@ -59,14 +62,20 @@ pub fn Snapshot.of(room: Classroom) -> Snapshot {
   }
 }
 
-// How much of the shelf should be in view. It slides in along with the first print.
-pub fn Snapshot.shelf_share(self) -> F32 {
-  match @hung.size {
-    0 => 0
-    1 => @arrival
-    else => 1
-  }
+// The shelf slides in along with the first print. It then stays, even when it's empty, so that the
+// paper doesn't jump.
+fn shelf_share_in(lesson: Lesson) -> F32 {
+  if lesson.first_hung_at is some(time) { flight_progress(lesson.time - time) } else { 0 }
 }
+
+// If a print is fetched back on its way, the one that's then last in the row stays where it hangs.
+fn arrival_in(lesson: Lesson) -> F32 {
+  hanging = lesson.last_hung else return 1
+  if lesson.stock.hung.last()?.number != hanging.number { return 1 }
+  flight_progress(lesson.time - hanging.time)
+}
+
+fn flight_progress(seconds: F64) -> F32 { smoothstep(0, 0.9, F32(seconds)) }
 
 fn lens_over(at: Vector, lesson: Lesson) -> Lens {
   var close_ups = List<CloseUp>()

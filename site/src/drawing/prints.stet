@@ -29,6 +29,8 @@ pub fn Plate.new(width: Extent, height: Extent) -> Plate {
   }
 }
 
+pub fn Plate.is_of(self, print: PrintSummary) -> Bool { @drawn?.number == print.number }
+
 // Brings the plate up to date with a print.
 pub fn Plate.catch_up(edit self, print: PrintSummary, source: Engine) {
   var done = 0

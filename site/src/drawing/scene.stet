@@ -22,8 +22,15 @@ pub fn Scene.new() -> Scene { Scene { sheet: Plate(1960, 1400) } }
 
 pub fn Scene.catch_up(edit self, snapshot: Snapshot, source: Engine) {
   @sheet.catch_up(snapshot.sheet, source)
-  while @hung.size < snapshot.hung.size { @hung.push(Plate(560, 400)) }
-  for index, edit plate in @hung { plate.catch_up(snapshot.hung[index], source) }
+
+  // A print keeps its plate when the row closes up, so that it needn't be drawn again.
+  var plates = replace(edit @hung, [])
+  for print in snapshot.hung {
+    found = plates.find_where(plate => plate.is_of(print))
+    var plate = if found is some(index) { plates.remove(index) } else { Plate(560, 400) }
+    plate.catch_up(print, source)
+    @hung.push(plate)
+  }
 }
 
 pub fn Scene.draw(self, snapshot: Snapshot, camera: Camera, canvas: HTMLCanvasElement) {

@@ -16,6 +16,7 @@ pub type Stock {
   pub readonly links: Links,
   pub readonly sheet: Print = Print { number: 0 },
   pub readonly hung: List<Print> = [],
+  newest_number: Int = 0,
 }
   // No filing is ever made or lost.
   claim @in_shaker + @loose.size + @sheet.marks.size + @hung.sum(mark_count) == @starting_count
@@ -23,6 +24,13 @@ pub type Stock {
   // The shelf never has a blank sheet on it, or more than twenty prints.
   claim every print in @hung { not print.marks.is_empty() }
   claim @hung.size <= 20
+  // The page knows a print by its number, so no two sheets share one.
+  claim @sheet.number <= @newest_number
+  claim every i, print in @hung {
+    print.number <= @newest_number
+      and print.number != @sheet.number
+      and every earlier in 0..i { @hung[earlier].number != print.number }
+  }
 
 fn mark_count(print: Print) -> Size { print.marks.size }
 
@@ -101,23 +109,43 @@ pub fn Stock.can_hang(self) -> Bool { not @sheet.marks.is_empty() and @hung.size
 pub fn Stock.hang_sheet(edit self) {
   proved require @can_hang()
   claim identical(@hung, old @hung + [old @sheet]) and @sheet.marks.is_empty()
-  claim identical(self, Stock { ..old self, sheet: @sheet, hung: @hung })
+  claim only_moves_prints(old self, self)
 
-  clean = Print { number: @hung.size + 1 }
-  @hung.push(replace(edit @sheet, clean))
+  @newest_number += 1
+  @hung.push(replace(edit @sheet, Print { number: @newest_number }))
 }
 
-// Brings a hung print back to the bench, and hangs the sheet that was there in its place.
-pub fn Stock.swap_sheet(edit self, index: Size) {
+// Brings a hung print back to the bench. A print that was there takes its place on the shelf, but
+// a blank sheet is thrown away, and the other prints close up.
+pub fn Stock.fetch_print(edit self, index: Size) {
   require index < @hung.size
-  claim @hung.size == old @hung.size and identical(@sheet, (old @hung)[index])
-  claim every i, print in @hung {
-    identical(print, if i == index { old @sheet } else { (old @hung)[i] })
+  claim identical(@sheet, (old @hung)[index])
+  claim if old @sheet.marks.is_empty() {
+    identical(@hung, (old @hung)[..index] + (old @hung)[index + 1..])
+  } else {
+    identical(@hung, (old @hung)[..index] + [old @sheet] + (old @hung)[index + 1..])
   }
 
-  claim identical(self, Stock { ..old self, sheet: @sheet, hung: @hung })
+  claim only_moves_prints(old self, self)
 
-  swap(edit @sheet, edit @hung[index])
+  if @sheet.marks.is_empty() {
+    @sheet = @hung.remove(index)
+  } else {
+    swap(edit @sheet, edit @hung[index])
+  }
+}
+
+// No print is lost or copied, no mark changes, and the shaker and the loose filings are untouched.
+spec fn only_moves_prints(before: Stock, after: Stock) -> Bool {
+  is_permutation(prints_in(before), prints_in(after))
+    and identical(before.loose, after.loose)
+    and identical(before.links, after.links)
+    and before.in_shaker == after.in_shaker
+    and before.starting_count == after.starting_count
+}
+
+spec fn prints_in(stock: Stock) -> [Print] {
+  if stock.sheet.marks.is_empty() { stock.hung } else { stock.hung + [stock.sheet] }
 }
 
 // One filing has gone, and the others lie just as they did.

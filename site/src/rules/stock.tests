@@ -29,11 +29,11 @@ test "a print comes back to the bench as it was hung, and each sheet has its own
   var stock = sprinkled_at([1.0, 2.0])
   stock.fix(1, :rose, 1.0)
   stock.hang_sheet()
-  stock.swap_sheet(0)
+  stock.fetch_print(0)
   expect stock.sheet.marks.map(mark => (mark.filing.at.x, mark.ink)) == [(2.0, Ink.rose)]
 
   stock.hang_sheet()
-  expect stock.hung.map(print => print.number) == [1, 0] and stock.sheet.number == 2
+  expect stock.hung.map(print => print.number) == [0] and stock.sheet.number == 2
 }
 
 test "links stay with their filings when another is taken away" {
