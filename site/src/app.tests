@@ -296,6 +296,31 @@ test "each print keeps its own picture as it goes between the shelf and the benc
   }
 }
 
+test "the page says that the shelf is full just while a print has nowhere to hang" {
+  set_time_limit(10m)
+  tab = open_bare_bench()
+  notice = "The shelf is full, so this print can't be hung."
+  for _ in 0..20 {
+    print_spot(tab, "Jade", (85.0, 78.0), 34ms)
+    expect not tab.is_visible(notice)
+    tab.click("New sheet")
+  }
+
+  wait(34ms)
+  expect not tab.is_visible(notice)
+  print_spot(tab, "Rose", (85.0, 78.0), 34ms)
+  expect tab.is_visible(notice) and tab.is_disabled("New sheet")
+  for button in ["Hand", "Shaker", "Lens", "Watch the teacher"] {
+    tab.click(button)
+    wait(34ms)
+    expect tab.is_visible(notice)
+  }
+
+  // On a phone, it can be seen without scrolling the panel.
+  tab.resize(390, 800)
+  expect tab.bounding_box(css("p", text: notice)).overlaps(tab.bounding_box(canvas))
+}
+
 fn is_gold(color: TestColor) -> Bool { color.r > 170 and color.g > 130 and color.b < color.g - 50 }
 
 test "the lens shows the filings' poles, and the links between them" {
