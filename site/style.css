@@ -41,6 +41,18 @@ h2 {
 
 .no-gpu { grid-area: bench; place-self: center; }
 
+/* It lies over the edge of the bench, so that the paper needn't move to make room. */
+.shelf-full {
+  grid-area: bench;
+  place-self: end center;
+  margin: 0;
+  padding: 1px 12px;
+  border-radius: var(--radius) var(--radius) 0 0;
+  background: var(--background);
+  color: var(--primary-text);
+  pointer-events: none;
+}
+
 /* The panel */
 
 aside {

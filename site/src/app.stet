@@ -31,6 +31,9 @@ view Page() {
       on.mount={await session.run(element)}
     ></canvas>
     <p class="caption" role="status">{session.status.caption}</p>
+    if session.status.has_nowhere_to_hang {
+      <p class="shelf-full" role="alert">"The shelf is full, so this print can't be hung."</p>
+    }
     if session.has_gpu == false {
       <p class="no-gpu" role="alert">"This page needs a browser that has WebGPU."</p>
     }

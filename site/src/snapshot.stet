@@ -12,8 +12,8 @@ import ./rules/print { Print }
 import ./status { Status }
 import ./tools { Held }
 
-// `arrival` is how far the last hung print has got on its way to the shelf, and `shelf_share` is how
-// much of the shelf is in view. Both go from 0 to 1.
+// `arrival` is how far the last hung print has got on its way to the shelf, and `shelf_share` is
+// how much of the shelf is in view. Both go from 0 to 1.
 pub data Snapshot {
   magnets: List<Magnet>,
   slivers: List<Sliver>,

@@ -16,6 +16,7 @@ pub data Status {
   arrangement: Arrangement? = none,
   can_add_magnet: Bool = true,
   can_hang: Bool = false,
+  has_nowhere_to_hang: Bool = false,
   has_teacher: Bool = false,
   can_sprinkle: Bool = true,
   is_over_magnet: Bool = false,
@@ -30,6 +31,8 @@ pub fn Status.of(room: Classroom) -> Status {
     arrangement: arrangement_in(room),
     can_add_magnet: placing.has_room(room.lesson.magnets),
     can_hang: room.lesson.stock.can_hang(),
+    has_nowhere_to_hang: not room.lesson.stock.sheet.marks.is_empty()
+      and not room.lesson.stock.can_hang(),
     has_teacher: room.teacher is not none,
     can_sprinkle: room.lesson.can_sprinkle(),
     is_over_magnet: room.hands.hover is some(at)
