@@ -1,4 +1,5 @@
 import ./arrangements { Arrangement }
+import ./rules/filing { Filing }
 import ./rules/paper { vector }
 import ./rules/stock { Tally }
 import ./shelf
@@ -70,6 +71,46 @@ test "a sweep of the shaker covers the sheet evenly, and a sweep of the spray mi
 
   sweep_quickly(edit room, :spray)
   expect room.lesson.stock.loose.is_empty()
+}
+
+// Each of four equal bands, down the sheet and across it, has from 20% to 30% of the filings.
+fn expect_even(filings: [Filing]) {
+  for band in 0..4 {
+    down = filings.count(filing => (filing.at.y / 50.0).to_int_clamped(0, 3) == band)
+    across = filings.count(filing => (filing.at.x / 70.0).to_int_clamped(0, 3) == band)
+    expect filings.size * 2 <= down * 10 <= filings.size * 3
+    expect filings.size * 2 <= across * 10 <= filings.size * 3
+  }
+}
+
+test "on the first screen, a sweep of the shaker spreads the 3,000 that fit over the whole sheet" {
+  set_time_limit(5m)
+  var room = Classroom.prepared(has_teacher: true)
+  room.obey(:sweep(:shaker))
+  while not room.held().is_empty() { room.step() }
+  expect 17_700 <= room.lesson.stock.loose.size <= 18_000
+  expect_even(room.lesson.stock.loose[15_000..])
+}
+
+// A bare sheet, after all but this many filings have gone into a print.
+fn with_shaker_down_to(count: Int) -> Classroom {
+  var room = Classroom()
+  while room.lesson.stock.in_shaker > count {
+    room.lesson.scatter(min(room.lesson.stock.in_shaker - count, 1000))
+    room.lesson.use_tool(Held { tool: :spray, at: paper.center, ink: :rose, radius: 1000.0 })
+  }
+
+  room.obey(:new_sheet)
+  room
+}
+
+test "a sweep spreads the shaker's last 6,000 filings over the whole sheet" {
+  set_time_limit(5m)
+  var room = with_shaker_down_to(6000)
+  room.obey(:sweep(:shaker))
+  while not room.held().is_empty() { room.step() }
+  expect 5400 <= room.lesson.stock.loose.size <= 6000
+  expect_even(room.lesson.stock.loose)
 }
 
 test "pouring returns every loose filing to the shaker, even from a pole or the far edge" {
