@@ -73,13 +73,15 @@ test "a sweep of the shaker covers the sheet evenly, and a sweep of the spray mi
   expect room.lesson.stock.loose.is_empty()
 }
 
-// Each of four equal bands, down the sheet and across it, has from 20% to 30% of the filings.
-fn expect_even(filings: [Filing]) {
+// Each of four equal bands, down the sheet and across it, has from 20% to 30% of the filings, give
+// or take `spare` filings.
+fn expect_even(filings: [Filing], spare: Int = 0) {
   for band in 0..4 {
     down = filings.count(filing => (filing.at.y / 50.0).to_int_clamped(0, 3) == band)
     across = filings.count(filing => (filing.at.x / 70.0).to_int_clamped(0, 3) == band)
-    expect filings.size * 2 <= down * 10 <= filings.size * 3
-    expect filings.size * 2 <= across * 10 <= filings.size * 3
+    for count in [down, across] {
+      expect filings.size * 2 <= (count + spare) * 10 and (count - spare) * 10 <= filings.size * 3
+    }
   }
 }
 
@@ -111,6 +113,45 @@ test "a sweep spreads the shaker's last 6,000 filings over the whole sheet" {
   while not room.held().is_empty() { room.step() }
   expect 5400 <= room.lesson.stock.loose.size <= 6000
   expect_even(room.lesson.stock.loose)
+}
+
+// Sweeps a sheet on which only `limit` more filings can fall. A full sprinkling is over 14,500, and
+// a mere handful can't be shared out exactly.
+fn expect_even_sweep(edit room: Classroom, limit: Int) {
+  before = room.lesson.stock.loose.size
+  sweep_quickly(edit room, :shaker)
+  fallen = room.lesson.stock.loose[before..]
+  expect min((limit * 9).ceil_div(10), 14_500) <= fallen.size <= limit
+  expect_even(fallen, spare: if limit < 1000 { 10 } else { 0 })
+}
+
+type Limit = Int where 0 <= it <= 18_000
+
+test "a sweep spreads whatever the paper has room for over the whole sheet" (limit: Limit) {
+  set_time_limit(5m)
+  var room = Classroom()
+  room.lesson.scatter(18_000 - limit)
+  expect_even_sweep(edit room, limit)
+}
+
+test "a sweep spreads whatever is left in the shaker over the whole sheet" {
+  set_time_limit(5m)
+  (left, on_paper) = (each(1, 9, 500, 12_000), each(0, 9000))
+  var room = with_shaker_down_to(left + on_paper)
+  room.lesson.scatter(on_paper)
+  expect_even_sweep(edit room, min(left, 18_000 - on_paper))
+}
+
+test "a sweep still reaches the bottom when a pupil's shaker takes some of its room" {
+  set_time_limit(5m)
+  var room = with_shaker_down_to(3000)
+  room.obey(:sweep(:shaker))
+  run_for(edit room, 10)
+  hold(edit room, :shaker, vector(140.0, 25.0), 40)
+  while not room.held().is_empty() { room.step() }
+
+  // The pupil has dropped 1,440 at the top, which leaves 1,560 for the sweep.
+  expect 312 <= room.lesson.stock.loose.count(filing => filing.at.y >= 150.0) <= 468
 }
 
 test "pouring returns every loose filing to the shaker, even from a pole or the far edge" {
