@@ -75,7 +75,7 @@ fn Classroom.carry_out(edit self, command: Command) {
       placing.bring_up_next(edit @lesson.magnets)
     }
     :tap(at) => @lesson.tap(at)
-    :sweep(tool) => @sweep = Sweep { tool, ink: @hands.ink }
+    :sweep(tool) => @sweep = Sweep(tool, @hands.ink)
     :demonstrate => (@teacher, @hands.tool) = (Teacher.taking_over(), :hand)
     :new_sheet => @lesson.hang_sheet()
     :arrange(magnets) => @glide_to(magnets)
@@ -120,7 +120,7 @@ pub fn Classroom.step(edit self) {
   cued = if edit @teacher is some(teacher) { teacher.step(@lesson) } else { none }
   if cued is some(command) { @carry_out(command) }
   @step_glide()
-  if edit @sweep is some(sweep) { sweep.step() }
-  for held in @held() { @lesson.use_tool(held) }
+  for held in @hands.held() { @lesson.use_tool(held) }
+  if edit @sweep is some(sweep) { sweep.step(edit @lesson) }
   @lesson.step()
 }

@@ -54,9 +54,8 @@ test "the spray fixes only what it reaches, and no magnet or tap moves a mark af
 // Runs a sweep's tool without moving the filings, which would make these tests slow.
 fn sweep_quickly(edit room: Classroom, tool: Tool) {
   room.obey(:sweep(tool))
-  while room.held() is [held] {
-    room.lesson.use_tool(copy held)
-    if edit room.sweep is some(sweep) { sweep.step() }
+  while not room.held().is_empty() {
+    if edit room.sweep is some(sweep) { sweep.step(edit room.lesson) }
   }
 }
 
@@ -152,6 +151,17 @@ test "a sweep still reaches the bottom when a pupil's shaker takes some of its r
 
   // The pupil has dropped 1,440 at the top, which leaves 1,560 for the sweep.
   expect 312 <= room.lesson.stock.loose.count(filing => filing.at.y >= 150.0) <= 468
+}
+
+test "a sweep gets no thicker when the spray makes more room on the way" {
+  set_time_limit(5m)
+  var room = Classroom()
+  room.lesson.scatter(15_000)
+  room.obey(:sweep(:shaker))
+  run_for(edit room, 20)
+  room.lesson.use_tool(Held { tool: :spray, at: paper.center, ink: :rose, radius: 1000.0 })
+  while not room.held().is_empty() { room.step() }
+  expect 600 <= room.lesson.stock.loose.count(filing => filing.at.y >= 150.0) <= 900
 }
 
 test "pouring returns every loose filing to the shaker, even from a pole or the far edge" {

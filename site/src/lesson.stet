@@ -44,35 +44,48 @@ pub fn Lesson.new() -> Lesson {
 // Sprinkles filings evenly over the whole sheet.
 pub fn Lesson.scatter(edit self, count: Int) {
   for _ in 0..count {
-    @drop(vector(@chance.float() * paper.width, @chance.float() * paper.height))
+    at = vector(@chance.float() * paper.width, @chance.float() * paper.height)
+    if @random_filing(at) is some(filing) { @drop(filing) }
   }
 }
 
-pub fn Lesson.can_sprinkle(self) -> Bool {
-  @stock.in_shaker > 0 and @stock.loose.size < paper_capacity
+// How many more filings can fall before the paper is full or the shaker is empty.
+pub fn Lesson.sprinkling_limit(self) -> Int {
+  min(@stock.in_shaker, paper_capacity - @stock.loose.size)
 }
+
+pub fn Lesson.can_sprinkle(self) -> Bool { @sprinkling_limit() > 0 }
 
 pub fn Lesson.can_use(self, tool: Tool) -> Bool { tool != :shaker or @can_sprinkle() }
 
 // Uses a tool for one step.
 pub fn Lesson.use_tool(edit self, held: Held) {
   if not held.is_working { return }
-  if held.tool == :shaker { @shake_over(held.at, held.radius) }
   if held.tool == :spray { @spray_over(held.at, held.radius, held.ink) }
-}
-
-// Filings fall thickest under the shaker, and thin out toward the edge of its reach.
-fn Lesson.shake_over(edit self, at: Vector, radius: F64) {
-  for _ in 0..(radius * sprinkling_rate).to_int_clamped() {
-    distance = (1.0 - @chance.float().sqrt()).sqrt() * radius
-    @drop(at + paper.direction(@chance.float() * tau) * distance)
+  if held.tool == :shaker {
+    for filing in @shakeful(held.at, held.radius) { @drop(filing) }
   }
 }
 
-// A filing that would miss the paper stays in the shaker.
-fn Lesson.drop(edit self, at: Vector) {
+// The filings that one step's shake would land on the paper. They're thickest under the shaker, and
+// thin out toward the edge of its reach. Any that would miss the paper stay in the shaker.
+pub fn Lesson.shakeful(edit self, at: Vector, radius: F64) -> List<Filing> {
+  var filings = List<Filing>()
+  for _ in 0..(radius * sprinkling_rate).to_int_clamped() {
+    distance = (1.0 - @chance.float().sqrt()).sqrt() * radius
+    landing = at + paper.direction(@chance.float() * tau) * distance
+    if @random_filing(landing) is some(filing) { filings.push(filing) }
+  }
+
+  filings
+}
+
+fn Lesson.random_filing(edit self, at: Vector) -> Filing? {
+  Filing.lying_at(at, paper.direction(@chance.float() * tau), @chance.float())
+}
+
+pub fn Lesson.drop(edit self, filing: Filing) {
   if not @can_sprinkle() { return }
-  filing = Filing.lying_at(at, paper.direction(@chance.float() * tau), @chance.float()) else return
   @stock.sprinkle(filing)
   @surface.disturb()
 }

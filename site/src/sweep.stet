@@ -1,4 +1,5 @@
 // A tool that's carried to and fro over the whole sheet, from top to bottom.
+import ./lesson { Lesson }
 import ./physics/motion { step_seconds }
 import ./rules/paper { Vector, vector }
 import ./rules/print { Ink }
@@ -15,9 +16,45 @@ const corners: [Vector] = [
   vector(-20.0, 125.0), vector(300.0, 125.0), vector(300.0, 176.0), vector(-20.0, 176.0),
 ]
 
-pub data Sweep { tool: Tool, ink: Ink, traveled: F64 = 0.0 }
+// With room and filings enough, a sweep of the shaker lands this many, to within one in a hundred.
+const full_sprinkling = 14_700
 
-pub fn Sweep.step(edit self) { @traveled += speed * step_seconds }
+// Thins out a sprinkling, so that it lasts to the end of the sweep. `coming` counts down a full
+// sprinkling, of which a `share` may fall, and `owed` carries over the fraction of a filing.
+data Ration { coming: Int = full_sprinkling, share: F64 = 1.0, owed: F64 = 0.0 }
+
+// Whether the next filing falls, if only `limit` more can. The share never grows, since room that's
+// made during a sweep would then all be filled at the bottom of the sheet.
+fn Ration.lets_fall(edit self, limit: Int) -> Bool {
+  @share = min(@share, (F64(limit) - @owed) / F64(max(@coming, 1)))
+  @coming -= 1
+  @owed += @share
+  if @owed < 0.5 { return false }
+  @owed -= 1.0
+  true
+}
+
+pub type Sweep {
+  pub readonly tool: Tool,
+  ink: Ink,
+  traveled: F64 = 0.0,
+  ration: Ration = Ration {},
+}
+
+pub fn Sweep.new(tool: Tool, ink: Ink) -> Sweep { Sweep { tool, ink } }
+
+// Carries the tool on by a step, and uses it there.
+pub fn Sweep.step(edit self, edit lesson: Lesson) {
+  @traveled += speed * step_seconds
+  held = @held() else return
+  if held.tool == :shaker {
+    for filing in lesson.shakeful(held.at, held.radius) {
+      if @ration.lets_fall(lesson.sprinkling_limit()) { lesson.drop(filing) }
+    }
+  } else {
+    lesson.use_tool(held)
+  }
+}
 
 // The tool where it has got to, or none once it has finished.
 pub fn Sweep.held(self) -> Held? {
