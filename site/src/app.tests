@@ -1,4 +1,5 @@
 import test_tabs { BrowserTab, TestColor, becomes_true, css, open_blank_tab, open_tab, wait }
+import ./rules/paper { Vector, vector }
 
 with test_tabs
 
@@ -415,4 +416,95 @@ test "on the first screen, the whiskers are drawn along the field" {
   run_for(tab, 0s)
   expect roughness(tab, 135.0, 50.0, 1.0, 0.0) * 2 < roughness(tab, 135.0, 50.0, 0.0, 1.0)
   expect roughness(tab, 210.0, 60.0, 0.5, -0.5) * 2 < roughness(tab, 210.0, 60.0, 0.5, 0.5)
+}
+
+// Places on a letter's strokes, and in the gaps beside them. A letter goes from a y of -1 to 1, and
+// looks the same upside down, so only half of them are listed.
+data Letter { name: Text, strokes: List<Vector>, gaps: List<Vector> }
+
+const letters: [Letter] = [
+  Letter {
+    name: "N",
+    strokes: [
+      vector(0.0, 0.0), vector(0.35, 0.5), vector(0.7, 0.9), vector(0.7, 0.0), vector(0.7, -0.9),
+    ],
+    gaps: [vector(0.3, -0.45), vector(1.1, 0.0)],
+  },
+  Letter {
+    name: "S",
+    strokes: [vector(0.0, 0.0), vector(0.62, 0.5), vector(0.0, 1.0), vector(-0.44, 0.85)],
+    gaps: [vector(0.0, 0.6), vector(0.6, -0.25)],
+  },
+]
+
+fn brightness(color: TestColor) -> Int { (color.r * 3 + color.g * 6 + color.b) / 10 }
+
+// Whether all of a letter's strokes stand out from all of its gaps, by brightness alone. `middle`
+// and `half_height` are in pixels.
+fn stands_out(tab: BrowserTab, letter: Letter, middle: Vector, half_height: F64) -> Bool {
+  var dimmest_stroke = 255, brightest_gap = 0
+  for side in [half_height, -half_height] {
+    for at in letter.strokes.map(place => middle + place * side) {
+      dimmest_stroke = min(dimmest_stroke, brightness(tab.color_at(canvas, at.x, at.y)))
+    }
+
+    for at in letter.gaps.map(place => middle + place * side) {
+      brightest_gap = max(brightest_gap, brightness(tab.color_at(canvas, at.x, at.y)))
+    }
+  }
+
+  dimmest_stroke > brightest_gap + 80
+}
+
+// The upright letter, from 8 to 12 mm high, that can be read at a place on the paper.
+fn letter_at(tab: BrowserTab, at: Vector) -> Text {
+  (box, offset) = (tab.bounding_box(canvas), at - paper.center)
+  scale = min(max(box.width, box.height) / 302.0, min(box.width, box.height) / 222.0)
+  turned = if box.height > box.width { vector(-offset.y, offset.x) } else { offset }
+  middle = vector(box.width, box.height) / 2.0 + turned * scale
+  for letter in letters {
+    for half_height in [4.0, 5.0, 6.0] {
+      if stands_out(tab, letter, middle, half_height * scale) { return letter.name }
+    }
+  }
+
+  "unreadable"
+}
+
+// Reads a magnet's letters in a large window and on a phone.
+fn expect_letters(tab: BrowserTab, north: Vector, south: Vector) {
+  for window in [(1100, 700), (390, 800)] {
+    tab.resize(window.0, window.1)
+    run_for(tab, 0s)
+    expect [letter_at(tab, north), letter_at(tab, south)] == ["N", "S"]
+  }
+
+  tab.resize(868, 492)
+  run_for(tab, 0s)
+}
+
+test "the bar's letters can be read on the first screen" {
+  set_time_limit(10m)
+  tab = open_bench()
+  expect_letters(tab, vector(154.0, 100.0), vector(126.0, 100.0))
+  for x in [104.0, 113.0, 167.0, 176.0] { expect shows(tab, x, 100.0, is_iron) }
+}
+
+test "the horseshoe's letters can be read through a rose print and a full sprinkling" {
+  set_time_limit(10m)
+  tab = open_bench()
+  for step in [
+    ("Repel", 1500ms), ("Tap the paper", 1s), ("Rose", 0s), ("Hand", 0s), ("Spray all", 5100ms),
+    ("Horseshoe", 1500ms), ("Sprinkle all", 5100ms), ("Tap the paper", 1s), ("Tap the paper", 1s),
+  ] {
+    tab.click(step.0)
+    wait(step.1)
+  }
+
+  expect_letters(tab, vector(116.0, 123.0), vector(164.0, 123.0))
+
+  // The tufts still show, and the rest of the magnet is a pale shape with filings on top.
+  expect shows(tab, 116.0, 90.0, is_iron) and shows(tab, 164.0, 90.0, is_iron)
+  expect shows(tab, 150.0, 150.0, color => is_blue(color) and brightness(color) > 170)
+  expect shows(tab, 150.0, 150.0, is_iron)
 }
