@@ -1,5 +1,6 @@
 import test_tabs { BrowserTab, TestColor, becomes_true, css, open_blank_tab, open_tab, wait }
 import ./rules/paper { Vector, vector }
+import ./rules/print { Ink }
 
 with test_tabs
 
@@ -507,4 +508,31 @@ test "the horseshoe's letters can be read through a rose print and a full sprink
   expect shows(tab, 116.0, 90.0, is_iron) and shows(tab, 164.0, 90.0, is_iron)
   expect shows(tab, 150.0, 150.0, color => is_blue(color) and brightness(color) > 170)
   expect shows(tab, 150.0, 150.0, is_iron)
+}
+
+test "no depth of ink or of filings buries either magnet's letters" {
+  set_time_limit(10m)
+  (arrangement, north, south) = each(
+    ("One bar", vector(154.0, 100.0), vector(126.0, 100.0)),
+    ("Horseshoe", vector(116.0, 123.0), vector(164.0, 123.0)),
+  )
+  tab = open_bare_bench()
+  tab.click(arrangement)
+  wait(1500ms)
+
+  // Each layer is about three times as thick as a full sprinkling.
+  for ink in Ink.all {
+    for at in [north, south] { print_spot(tab, ink.label, (at.x, at.y), 300ms) }
+    expect_letters(tab, north, south)
+  }
+
+  tab.click("Shaker")
+  for at in [north, south] {
+    press_at(tab, at.x, at.y)
+    wait(1s)
+    tab.pointer_up()
+  }
+
+  tab.click("Hand")
+  expect_letters(tab, north, south)
 }
