@@ -136,7 +136,7 @@ test "the buttons pour the filings back, and sprinkle and spray the whole sheet"
   expect not shows(tab, 5.0, 100.0, is_iron)
 
   // At this place in a letter, an N has its left upright and an S has a gap.
-  expect is_paper(color_at(tab, 151.0, 100.5)) and is_blue(color_at(tab, 123.0, 100.5))
+  expect is_paper(color_at(tab, 150.5, 100.5)) and is_blue(color_at(tab, 122.5, 100.5))
 
   // The ring has spread about 50 mm by now, and shades the paper just inside that.
   tab.click("Tap the paper")

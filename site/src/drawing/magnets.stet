@@ -13,25 +13,44 @@ pub const south_blue = rgb(0.03, 0.17, 0.62)
 
 data Body { shape: Shape, at: Vec2, facing: Vec2 }
 
-pub fn draw(edit pass: RenderPass, camera: Camera, magnets: [Magnet]) {
-  bodies = magnets.map(one => Body {
-    shape: one.shape,
-    at: one.at.to_f32(),
-    facing: paper.direction(one.angle).to_f32(),
-  })
+fn Body.of(magnet: Magnet) -> Body {
+  Body {
+    shape: magnet.shape,
+    at: magnet.at.to_f32(),
+    facing: paper.direction(magnet.angle).to_f32(),
+  }
+}
 
+fn Body.quad(self) -> Quad {
+  Quad { center: @at, across: @facing * 50, down: @facing.perpendicular() * 42 }
+}
+
+pub fn draw(edit pass: RenderPass, camera: Camera, magnets: [Magnet]) {
   pass.draw_quads(
-    gpu.Buffer.of(bodies),
+    gpu.Buffer.of(magnets.map(Body.of)),
     :alpha,
-    body => camera.place(Quad {
-      center: body.at,
-      across: body.facing * 50,
-      down: body.facing.perpendicular() * 42,
-    }),
+    body => camera.place(body.quad()),
     (pixel, body) => {
       at = camera.under(pixel)
       covered = camera.coverage(bench.outside_paper(at))
       body.in_the_open(at, camera).mix(body.through_paper(at, camera), covered)
+    },
+  )
+}
+
+// Draws the letters that are under the paper again, over the ink and iron that would bury them.
+// Each is pale with a dark rim, so that it can be read on anything, and by anyone who can't go by
+// color.
+pub fn draw_letters(edit pass: RenderPass, camera: Camera, magnets: [Magnet]) {
+  pass.draw_quads(
+    gpu.Buffer.of(magnets.map(Body.of)),
+    :alpha,
+    body => camera.place(body.quad()),
+    (pixel, body) => {
+      at = camera.under(pixel)
+      outside = body.to_letters(at, camera)
+      color = (body.paint(at, 1) * 0.3).mix(bench.paper_white, camera.coverage(outside))
+      color.with_alpha(smoothstep(3, 1, outside) * camera.coverage(bench.outside_paper(at)))
     },
   )
 }
@@ -64,7 +83,7 @@ fn Body.paint(self, at: Vec2, blur: F32) -> Rgb {
   south_blue.mix(north_red, smoothstep(-blur, blur, northward))
 }
 
-// The letters stand back from the poles, where filings would bury them, and always stay upright.
+// The letters stand back from the poles, so as not to hide the tufts, and always stay upright.
 fn Body.to_letters(self, at: Vec2, camera: Camera) -> F32 {
   (north, south) = if @shape == :bar {
     (vec2(14, 0), vec2(-14, 0))
@@ -72,8 +91,8 @@ fn Body.to_letters(self, at: Vec2, camera: Camera) -> F32 {
     (vec2(-3, -24), vec2(-3, 24))
   }
 
-  half_height: F32 = 4
+  half_height: F32 = 5
   from_north = (at - @at - north.rotate(@facing)).rotate(camera.turn) / half_height
   from_south = (at - @at - south.rotate(@facing)).rotate(camera.turn) / half_height
-  min(shapes.to_letter_n(from_north), shapes.to_letter_s(from_south)) * half_height - 0.8
+  min(shapes.to_letter_n(from_north), shapes.to_letter_s(from_south)) * half_height - 0.9
 }

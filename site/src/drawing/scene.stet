@@ -46,6 +46,7 @@ pub fn Scene.draw(self, snapshot: Snapshot, camera: Camera, canvas: HTMLCanvasEl
   frame.render_to_screen(black, (edit pass) => {
     @draw_sheet(edit pass, camera, snapshot)
     slivers.draw(edit pass, camera, gpu.Buffer.of(snapshot.slivers))
+    magnets.draw_letters(edit pass, camera, snapshot.magnets)
     gallery.draw(edit pass, camera, @hung, snapshot.arrival)
     props.draw(edit pass, camera, snapshot)
     if snapshot.lens is some(glass) and magnified is some(picture) {
