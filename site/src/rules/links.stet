@@ -33,14 +33,7 @@ pub fn Links.add(edit self) {
 // Joins the north tip of `behind` to the south tip of `ahead`, unless either is taken.
 pub fn Links.join(edit self, behind: Size, ahead: Size) {
   require behind < @tips.size and ahead < @tips.size
-  spec are_free = (old @tips)[behind].north is none and (old @tips)[ahead].south is none
-
-  claim @tips.size == old @tips.size
-  claim if are_free and behind != ahead {
-    @tips[behind].north == ahead
-  } else {
-    identical(self, old self)
-  }
+  claim joins_only(old self, self, behind, ahead)
 
   if behind == ahead or @tips[behind].north is not none or @tips[ahead].south is not none { return }
   @tips[behind].north = ahead
@@ -50,8 +43,7 @@ pub fn Links.join(edit self, behind: Size, ahead: Size) {
 // Breaks the link at a filing's north tip, if it has one.
 pub fn Links.snap(edit self, behind: Size) {
   require behind < @tips.size
-  claim @tips.size == old @tips.size and @tips[behind].north is none
-  claim every i, own in @tips { i == behind or own.north == (old @tips)[i].north }
+  claim changes_only(old self, self, behind, none)
 
   ahead = @tips[behind].north else return
   @tips[behind].north = none
@@ -62,6 +54,9 @@ pub fn Links.snap(edit self, behind: Size) {
 pub fn Links.release(edit self, filing: Size) {
   require filing < @tips.size
   claim @tips.size == old @tips.size and @tips[filing] == Tips {}
+  claim every i, own in old @tips {
+    i == filing or @tips[i].north == if own.north == filing { none } else { own.north }
+  }
 
   @snap(filing)
   if @tips[filing].south is some(behind) { @snap(behind) }
@@ -70,11 +65,48 @@ pub fn Links.release(edit self, filing: Size) {
 // Takes a filing away. The last one takes over its number, and keeps its own links.
 pub fn Links.swap_remove(edit self, filing: Size) {
   require filing < @tips.size
-  claim @tips.size == old @tips.size - 1
+  claim unlinks_only(old self, self, filing)
 
   @release(filing)
   moved = @tips[@tips.size - 1]
   if moved.north is some(ahead) { @tips[ahead].south = filing }
   if moved.south is some(behind) { @tips[behind].north = filing }
   _ = @tips.swap_remove(filing)
+}
+
+// ## What each change does to the links
+// These speak only of north tips, since every link has one and its south end has to agree.
+
+// The north tip of `behind` now holds `ahead`, and every other link is as it was.
+pub spec fn changes_only(before: Links, after: Links, behind: Int, ahead: Size?) -> Bool {
+  after.tips.size == before.tips.size and every i, own in after.tips {
+    own.north == if i == behind { ahead } else { before.tips[i].north }
+  }
+}
+
+// Two filings are joined if both of those tips were free, and otherwise nothing changes.
+pub spec fn joins_only(before: Links, after: Links, behind: Size, ahead: Size) -> Bool {
+  require behind < before.tips.size and ahead < before.tips.size
+
+  if behind != ahead and before.tips[behind].north is none and before.tips[ahead].south is none {
+    changes_only(before, after, behind, ahead)
+  } else {
+    identical(after, before)
+  }
+}
+
+// One filing has gone, and the last has its number. Every link between two of the others is still
+// there, and there's no new one.
+pub spec fn unlinks_only(before: Links, after: Links, gone: Size) -> Bool {
+  last = before.tips.size - 1
+  after.tips.size == last and every i, own in after.tips {
+    held = before.tips[if i == gone { last } else { i }].north
+    if held == gone {
+      own.north is none
+    } else if held == last {
+      own.north == gone
+    } else {
+      own.north == held
+    }
+  }
 }

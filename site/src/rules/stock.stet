@@ -1,7 +1,7 @@
 // All the iron in the classroom. Other modules can change it only through these methods, so the
 // rules here hold whatever they do.
 import ./filing { Filing }
-import ./links { Links }
+import ./links { Links, Tips, changes_only, joins_only, unlinks_only }
 import ./paper { Vector }
 import ./print { Ink, Mark, Print }
 
@@ -63,7 +63,7 @@ pub fn Stock.print(self, number: Int) -> read Print {
 // Lays a filing from the shaker on the paper, unless the shaker is empty.
 pub fn Stock.sprinkle(edit self, filing: Filing) {
   claim if old @in_shaker > 0 {
-    identical(@loose, old @loose + [filing])
+    identical(@loose, old @loose + [filing]) and @links.tips == old @links.tips + [Tips {}]
   } else {
     identical(self, old self)
   }
@@ -79,7 +79,7 @@ pub fn Stock.sprinkle(edit self, filing: Filing) {
 // Puts a loose filing back in the shaker. Here and in `fix`, the last one takes over its place.
 pub fn Stock.put_back(edit self, index: Size) {
   require index < @loose.size
-  claim has_lost_only(old @loose, @loose, index)
+  claim has_lost_only(old @loose, @loose, index) and unlinks_only(old @links, @links, index)
   claim @in_shaker == old @in_shaker + 1 and keeps_prints(old self, self)
 
   _ = @loose.swap_remove(index)
@@ -96,6 +96,7 @@ pub fn Stock.fix(edit self, index: Size, ink: Ink, wetness: F64) {
   )
   claim identical(@hung, old @hung) and @in_shaker == old @in_shaker
   claim @starting_count == old @starting_count and has_lost_only(old @loose, @loose, index)
+  claim unlinks_only(old @links, @links, index)
 
   @sheet.marks.push(Mark { filing: @loose.swap_remove(index), ink, wetness })
   @links.swap_remove(index)
@@ -187,17 +188,24 @@ pub fn Stock.turn(edit self, index: Size, heading: Vector) {
     identical(filing.at, (old @loose)[i].at) and filing.is_resting == (old @loose)[i].is_resting
   }
 
+  claim identical(@loose[index].heading, heading)
+  claim identical(@loose[index].grain, (old @loose)[index].grain)
+  claim every i, filing in @loose { i == index or identical(filing, (old @loose)[i]) }
+
   @loose[index].heading = heading
 }
 
 pub fn Stock.join(edit self, behind: Size, ahead: Size) {
+  require behind < @links.tips.size and ahead < @links.tips.size
   claim identical(self, Stock { ..old self, links: @links })
+  claim joins_only(old @links, @links, behind, ahead)
 
   @links.join(behind, ahead)
 }
 
 pub fn Stock.snap(edit self, behind: Size) {
   claim identical(self, Stock { ..old self, links: @links })
+  claim changes_only(old @links, @links, behind, none)
 
   @links.snap(behind)
 }
