@@ -12,6 +12,11 @@ export fn start(has_teacher: Bool) -> Engine { Engine { room: Classroom.prepared
 export fn start_bare() -> Engine { Engine { room: Classroom() } }
 
 export fn advance(edit engine: Engine, commands: List<Command>, steps: Int) -> Snapshot {
+  // The page is given figures that add up, and a sliver to draw for each filing on the paper.
+  claim result.status.tally.in_shaker + result.slivers.size + result.status.tally.in_prints
+    == 300_000
+  claim result.slivers.size == result.status.tally.on_paper <= 18_000
+
   for command in commands { engine.room.obey(command) }
   for _ in 0..steps { engine.room.step() }
   Snapshot.of(engine.room)

@@ -33,6 +33,9 @@ pub type Lesson {
   pub readonly last_hung: Hanging? = none,
   chance: Rng,
 }
+  // The figures are written out, so that a slip in a constant can't carry the claim with it.
+  claim @stock.starting_count == 300_000
+  claim @stock.loose.size <= 18_000
 
 pub fn Lesson.new() -> Lesson {
   magnets: List<Magnet> = [Magnet { shape: :bar, at: paper.center }]
@@ -85,6 +88,12 @@ fn Lesson.random_filing(edit self, at: Vector) -> Filing? {
 }
 
 pub fn Lesson.drop(edit self, filing: Filing) {
+  claim if old @stock.in_shaker > 0 and old @stock.loose.size < 18_000 {
+    identical(@stock.loose, old @stock.loose + [filing])
+  } else {
+    identical(self, old self)
+  }
+
   if not @can_sprinkle() { return }
   @stock.sprinkle(filing)
   @surface.disturb()
@@ -113,6 +122,12 @@ pub fn Lesson.tap(edit self, at: Vector) { @surface.tap(at) }
 pub fn Lesson.pour_back(edit self) { @surface.tip() }
 
 pub fn Lesson.hang_sheet(edit self) {
+  claim if old @stock.sheet.marks.size > 0 and old @stock.hung.size < 20 {
+    identical(@stock.hung, old @stock.hung + [old @stock.sheet]) and @stock.sheet.marks.is_empty()
+  } else {
+    identical(self, old self)
+  }
+
   if not @stock.can_hang() { return }
   if @first_hung_at is none { @first_hung_at = @time }
   @last_hung = Hanging { number: @stock.sheet.number, time: @time }

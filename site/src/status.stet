@@ -23,6 +23,13 @@ pub data Status {
 }
 
 pub fn Status.of(room: Classroom) -> Status {
+  spec stock = room.lesson.stock
+
+  claim result.tally.in_shaker + result.tally.on_paper + result.tally.in_prints == 300_000
+  claim result.tally.in_shaker == stock.in_shaker and result.tally.on_paper == stock.loose.size
+  claim result.can_hang == (stock.sheet.marks.size > 0 and stock.hung.size < 20)
+  claim result.has_nowhere_to_hang == (stock.sheet.marks.size > 0 and stock.hung.size == 20)
+
   Status {
     tally: room.lesson.stock.tally(),
     tool: room.hands.tool,
