@@ -6,6 +6,7 @@ import ./physics/magnet { Magnet, Shape }
 import ./placing
 import ./rules/paper { Vector }
 import ./rules/print { Ink }
+import ./rules/stock { keeps_marks }
 import ./sweep { Sweep }
 import ./teacher { Teacher }
 import ./tools { Held, Tool }
@@ -35,6 +36,7 @@ pub type Classroom {
   sweep: Sweep? = none,
   glide: Glide? = none,
 }
+  claim every method { keeps_marks(old @lesson.stock, @lesson.stock) }
 
 // A bare sheet, over one bar.
 pub fn Classroom.new() -> Classroom { Classroom {} }

@@ -1,6 +1,7 @@
 // The door between the page and the lesson. All that's behind it runs as Wasm, which moves the
 // filings several times faster than JavaScript does.
 import ./classroom { Classroom, Command }
+import ./rules/stock { keeps_marks }
 import ./snapshot { Snapshot }
 import ./stains { Stains }
 
@@ -16,6 +17,7 @@ export fn advance(edit engine: Engine, commands: List<Command>, steps: Int) -> S
   claim result.status.tally.in_shaker + result.slivers.size + result.status.tally.in_prints
     == 300_000
   claim result.slivers.size == result.status.tally.on_paper <= 18_000
+  claim keeps_marks(old engine.room.lesson.stock, engine.room.lesson.stock)
 
   for command in commands { engine.room.obey(command) }
   for _ in 0..steps { engine.room.step() }

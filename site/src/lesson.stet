@@ -9,7 +9,7 @@ import ./physics/surface { Surface }
 import ./rules/filing { Filing }
 import ./rules/paper { Vector, vector }
 import ./rules/print { Ink }
-import ./rules/stock { Stock }
+import ./rules/stock { Stock, keeps_marks }
 import ./tools { Held, Tool }
 
 pub const starting_count = 300_000
@@ -36,6 +36,7 @@ pub type Lesson {
   // The figures are written out, so that a slip in a constant can't carry the claim with it.
   claim @stock.starting_count == 300_000
   claim @stock.loose.size <= 18_000
+  claim every method { keeps_marks(old @stock, @stock) }
 
 pub fn Lesson.new() -> Lesson {
   magnets: List<Magnet> = [Magnet { shape: :bar, at: paper.center }]

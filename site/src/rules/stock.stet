@@ -137,7 +137,7 @@ pub fn Stock.fetch_print(edit self, index: Size) {
 }
 
 // No print is lost or copied, no mark changes, and the shaker and the loose filings are untouched.
-spec fn only_moves_prints(before: Stock, after: Stock) -> Bool {
+pub spec fn only_moves_prints(before: Stock, after: Stock) -> Bool {
   is_permutation(prints_in(before), prints_in(after))
     and identical(before.loose, after.loose)
     and identical(before.links, after.links)
@@ -149,6 +149,24 @@ spec fn prints_in(stock: Stock) -> [Print] {
   if stock.sheet.marks.is_empty() { stock.hung } else { stock.hung + [stock.sheet] }
 }
 
+// Every print is still there, on the bench or the shelf, with all of its marks. Any new ones are on
+// top.
+pub spec fn keeps_marks(before: Stock, after: Stock) -> Bool {
+  still_has(after, before.sheet) and every print in before.hung { still_has(after, print) }
+}
+
+spec fn still_has(stock: Stock, print: Print) -> Bool {
+  print.marks.is_empty()
+    or grew_from(stock.sheet, print)
+    or any hung in stock.hung { grew_from(hung, print) }
+}
+
+spec fn grew_from(later: Print, earlier: Print) -> Bool {
+  later.number == earlier.number
+    and later.marks.size >= earlier.marks.size
+    and every i, mark in earlier.marks { identical(later.marks[i], mark) }
+}
+
 // One filing has gone, and the others lie just as they did.
 spec fn has_lost_only(before: [Filing], after: [Filing], gone: Int) -> Bool {
   after.size == before.size - 1 and every i, filing in after {
@@ -156,7 +174,7 @@ spec fn has_lost_only(before: [Filing], after: [Filing], gone: Int) -> Bool {
   }
 }
 
-spec fn keeps_prints(before: Stock, after: Stock) -> Bool {
+pub spec fn keeps_prints(before: Stock, after: Stock) -> Bool {
   identical(before.sheet, after.sheet)
     and identical(before.hung, after.hung)
     and before.starting_count == after.starting_count
