@@ -1,6 +1,6 @@
 // One step in the life of the loose filings. The forces are tuned by eye, and not measured.
 import ../rules/paper { Vector }
-import ../rules/stock { Forces, Stock }
+import ../rules/stock { Forces, Stock, all_obey_friction, keeps_prints }
 import ./field { Field }
 import ./heaps
 import ./lattice
@@ -20,6 +20,27 @@ const turning_grip = 4.0
 const least_torque = 0.0003
 
 pub fn step(edit stock: Stock, field: Field, surface: Surface) {
+  claim all_obey_friction(old stock.loose, stock.loose, forces_on(old stock, field, surface))
+  claim keeps_prints(old stock, stock)
+
+  forces = magnetize(edit stock, field, surface)
+  stock.slide(forces)
+}
+
+// The pull and the friction that each loose filing is about to feel.
+pub spec fn forces_on(stock: Stock, field: Field, surface: Surface) -> [Forces] {
+  var magnetized = stock
+  forces = magnetize(edit magnetized, field, surface)
+  forces
+}
+
+// Turns and links the filings where they lie, and returns what then acts on each.
+fn magnetize(edit stock: Stock, field: Field, surface: Surface) -> List<Forces> {
+  claim stock.loose.size == old stock.loose.size and keeps_prints(old stock, stock)
+  claim every i, before in old stock.loose {
+    identical(stock.loose[i].at, before.at) and stock.loose[i].is_resting == before.is_resting
+  }
+
   var forces = List<Forces>(), magnetism = List<F64>()
   for index in 0..stock.loose.size {
     filing = copy stock.loose[index]
@@ -41,7 +62,7 @@ pub fn step(edit stock: Stock, field: Field, surface: Surface) {
     force.pull = limited(force.pull) * nearness + surface.weight_of(stock.loose[index])
   }
 
-  stock.slide(forces)
+  forces
 }
 
 fn limited(pull: Vector) -> Vector {

@@ -45,6 +45,9 @@ pub fn Filing.slide(edit self, pull: Vector, friction: F64) {
     @is_resting and identical(@at, old @at)
   }
 
+  claim obeys_friction(old self, self, pull, friction)
+  claim identical(@heading, old @heading) and identical(@grain, old @grain)
+
   strength = pull.length()
   drag = friction * sliding_share
   grip = if @is_resting { friction } else { drag }
@@ -55,4 +58,17 @@ pub fn Filing.slide(edit self, pull: Vector, friction: F64) {
   if not paper.holds(next) { return }
   @at = next
   @is_resting = strength - drag < slowest_slide
+}
+
+// A filing slides just when the pull beats the paper's grip on it, and wouldn't take it over the
+// edge. It's then resting unless it went at least 0.002 mm.
+pub spec fn obeys_friction(before: Filing, after: Filing, pull: Vector, friction: F64) -> Bool {
+  grip = if before.is_resting { friction } else { friction * 0.7 }
+  distance = pull.length() - friction * 0.7
+  goal = before.at + pull * (distance / pull.length())
+  if pull.length() > grip and paper.holds(goal) {
+    identical(after.at, goal) and after.is_resting == (distance < 0.002)
+  } else {
+    identical(after.at, before.at) and after.is_resting
+  }
 }

@@ -27,6 +27,15 @@ test "it takes less to keep a filing sliding than to start it" {
   expect filing.at.x.is_near(11.2, 1e-9) and filing.is_resting
 }
 
+test "a filing that hardly slides is resting, and needs the full pull to start again" {
+  var filing = filing_at(10.0, 10.0)
+  filing.slide(vector(1.7, 0.0), 1.0)
+  filing.slide(vector(0.701, 0.0), 1.0)
+  expect filing.at.x.is_near(11.001, 1e-9) and filing.is_resting
+  filing.slide(vector(0.9, 0.0), 1.0)
+  expect filing.at.x.is_near(11.001, 1e-9)
+}
+
 test "a filing stops short of the edge" {
   var filing = filing_at(1.0, 10.0)
   filing.slide(vector(-5.0, 0.0), 0.0)

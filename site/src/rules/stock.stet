@@ -1,6 +1,6 @@
 // All the iron in the classroom. Other modules can change it only through these methods, so the
 // rules here hold whatever they do.
-import ./filing { Filing }
+import ./filing { Filing, obeys_friction }
 import ./links { Links, Tips, changes_only, joins_only, unlinks_only }
 import ./paper { Vector }
 import ./print { Ink, Mark, Print }
@@ -195,7 +195,16 @@ pub fn Stock.slide(edit self, forces: [Forces]) {
     }
   }
 
+  claim all_obey_friction(old @loose, @loose, forces)
+
   for i, edit filing in @loose { filing.slide(forces[i].pull, forces[i].friction) }
+}
+
+// Each filing has stayed or slid, as its own forces say.
+pub spec fn all_obey_friction(before: [Filing], after: [Filing], forces: [Forces]) -> Bool {
+  after.size == before.size and forces.size == before.size and every i, filing in before {
+    obeys_friction(filing, after[i], forces[i].pull, forces[i].friction)
+  }
 }
 
 // Turns a filing about its middle.
