@@ -6,7 +6,7 @@ import ./physics/magnet { Magnet, Shape }
 import ./placing
 import ./rules/paper { Vector }
 import ./rules/print { Ink }
-import ./rules/stock { keeps_marks }
+import ./rules/stock { keeps_marks, moves_none, only_moves_prints }
 import ./sweep { Sweep }
 import ./teacher { Teacher }
 import ./tools { Held, Tool }
@@ -53,6 +53,8 @@ pub fn Classroom.prepared(has_teacher: Bool) -> Classroom {
 
 // Does what a pupil asks. The teacher stands back for anything more than a passing pointer.
 pub fn Classroom.obey(edit self, command: Command) {
+  claim only_moves_prints(old @lesson.stock, @lesson.stock)
+
   is_passing = command is :move(_, _) | :lift(_) | :leave
   if not is_passing and @teacher is not none {
     @teacher = none
@@ -63,6 +65,8 @@ pub fn Classroom.obey(edit self, command: Command) {
 }
 
 fn Classroom.carry_out(edit self, command: Command) {
+  claim only_moves_prints(old @lesson.stock, @lesson.stock)
+
   match command {
     :press(pointer, at) => @press(pointer, at)
     :move(pointer, at) => @hands.move(edit @lesson, pointer, at)
@@ -94,6 +98,8 @@ fn Classroom.carry_out(edit self, command: Command) {
 
 // Catching a magnet in mid-glide stops them all, and any that aren't under the paper are put away.
 fn Classroom.press(edit self, pointer: Int, at: Vector) {
+  claim only_moves_prints(old @lesson.stock, @lesson.stock)
+
   is_catching = @hands.tool == :hand and hands.magnet_at(@lesson.magnets, at) is not none
   if is_catching and @glide is not none {
     @glide = none
@@ -119,6 +125,11 @@ pub fn Classroom.held(self) -> List<Held> {
 }
 
 pub fn Classroom.step(edit self) {
+  // The teacher and the tools move no filing. One step of the lesson does, and nothing follows it.
+  claim before Lesson.step(lesson) { moves_none(old @lesson.stock, lesson.stock) }
+  claim Lesson.step.calls.size == 1
+  claim every Lesson.step(lesson) returned _ { identical(@lesson, lesson) }
+
   cued = if edit @teacher is some(teacher) { teacher.step(@lesson) } else { none }
   if cued is some(command) { @carry_out(command) }
   @step_glide()

@@ -9,7 +9,7 @@ import ./physics/surface { Surface }
 import ./rules/filing { Filing }
 import ./rules/paper { Vector, vector }
 import ./rules/print { Ink }
-import ./rules/stock { Stock, keeps_marks }
+import ./rules/stock { Stock, all_obey_friction, is_among, keeps_marks, keeps_prints, moves_none }
 import ./tools { Held, Tool }
 
 pub const starting_count = 300_000
@@ -37,6 +37,7 @@ pub type Lesson {
   claim @stock.starting_count == 300_000
   claim @stock.loose.size <= 18_000
   claim every method { keeps_marks(old @stock, @stock) }
+  claim every pub method except [step] { moves_none(old @stock, @stock) }
 
 pub fn Lesson.new() -> Lesson {
   magnets: List<Magnet> = [Magnet { shape: :bar, at: paper.center }]
@@ -140,16 +141,42 @@ pub fn Lesson.fetch_print(edit self, index: Int) { @stock.fetch_print(index) }
 // ## Time
 
 pub fn Lesson.step(edit self) {
+  spec begun = (old self).with_step_begun()
+
+  claim if begun.surface.has_settled() {
+    identical(@stock, old @stock)
+  } else {
+    forces = motion.forces_on(begun.stock, begun.field, begun.surface)
+    all_obey_friction(begun.stock.loose, @stock.loose, forces)
+  }
+
+  claim keeps_prints(old @stock, @stock)
+
+  @begin_step()
+  if @surface.has_settled() { return }
+  motion.step(edit @stock, @field, @surface)
+  @surface.age(step_seconds)
+}
+
+spec fn Lesson.with_step_begun(self) -> Lesson {
+  var begun = self
+  begun.begin_step()
+  begun
+}
+
+// Does the part of a step that comes before any filing moves.
+fn Lesson.begin_step(edit self) {
+  claim every filing in @stock.loose { is_among(filing, old @stock.loose) }
+  claim old @surface.slope > 0.0 or identical(@stock, old @stock)
+  claim if old @field.magnets == old @magnets { identical(@surface, old @surface) }
+
   @time += step_seconds
   if @field.magnets != @magnets {
     @field = Field(@magnets)
     @surface.disturb()
   }
 
-  if @surface.has_settled() { return }
   if @surface.slope > 0.0 { @catch_at_edge() }
-  motion.step(edit @stock, @field, @surface)
-  @surface.age(step_seconds)
 }
 
 // The shaker catches each filing that could reach the paper's low edge in this step.

@@ -28,6 +28,8 @@ pub type Surface {
   pub readonly slope: F64 = 0.0,
   calm: F64 = 0.0,
 }
+  // Paper never settles while it's tipped, which would leave it so for good.
+  claim if @slope > 0.0 { @calm == 0.0 }
 
 pub fn Surface.new() -> Surface { Surface {} }
 
@@ -40,8 +42,8 @@ pub fn Surface.tap(edit self, at: Vector) {
 }
 
 pub fn Surface.tip(edit self) {
-  @slope = max(@slope, 0.01)
   @disturb()
+  @slope = max(@slope, 0.01)
 }
 
 pub fn Surface.age(edit self, seconds: F64) {

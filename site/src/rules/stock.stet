@@ -167,6 +167,18 @@ spec fn grew_from(later: Print, earlier: Print) -> Bool {
     and every i, mark in earlier.marks { identical(later.marks[i], mark) }
 }
 
+// Each filing that was loose is just as it was, though it may have been fixed there.
+pub spec fn moves_none(before: Stock, after: Stock) -> Bool {
+  every filing in before.loose {
+    is_among(filing, after.loose)
+      or any mark in after.sheet.marks { identical(mark.filing, filing) }
+  }
+}
+
+pub spec fn is_among(filing: Filing, filings: [Filing]) -> Bool {
+  any other in filings { identical(other, filing) }
+}
+
 // One filing has gone, and the others lie just as they did.
 spec fn has_lost_only(before: [Filing], after: [Filing], gone: Int) -> Bool {
   after.size == before.size - 1 and every i, filing in after {
