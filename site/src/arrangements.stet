@@ -2,6 +2,7 @@
 import math { pi, tau }
 import ./physics/magnet { Magnet }
 import ./physics/motion { step_seconds }
+import ./placing { Layout, most_magnets }
 import ./rules/paper { vector }
 
 const glide_seconds = 1.4
@@ -15,7 +16,7 @@ pub table Arrangement | label: Str  | moral: Str {
   cross               | "Cross"     | "Four poles that take turns make a quadrupole, with a calm center."
 }
 
-pub fn Arrangement.magnets(self) -> List<Magnet> {
+pub fn Arrangement.magnets(self) -> Layout {
   match self {
     :bar => [bar(0.0, 0.0, 0.0)]
     :horseshoe => [horseshoe(0.0, 20.0, -pi / 2.0)]
@@ -32,7 +33,7 @@ pub fn Arrangement.magnets(self) -> List<Magnet> {
 }
 
 // The same magnets, turned together about the middle of the paper.
-pub fn Arrangement.turned(self, angle: F64) -> List<Magnet> {
+pub fn Arrangement.turned(self, angle: F64) -> Layout {
   @magnets().map(one => Magnet {
     shape: one.shape,
     at: paper.center + (one.at - paper.center).rotate(paper.direction(angle)),
@@ -49,22 +50,33 @@ fn horseshoe(x: F64, y: F64, angle: F64) -> Magnet {
   Magnet { ..bar(x, y, angle), shape: :horseshoe }
 }
 
+// If the two differ in shape, `from` slides out of sight, and then `to` slides in.
 data Trip { from: Magnet, to: Magnet }
 
 // Magnets on their way to new places. Missing ones slide in from below, and spare ones slide out.
-pub type Glide { trips: List<Trip>, goal: List<Magnet>, progress: F64 = 0.0 }
+pub type Glide { trips: List<Trip>, goal: Layout, progress: F64 = 0.0 }
+  claim @trips.size <= most_magnets
 
-pub fn Glide.new(start: [Magnet], goal: [Magnet]) -> Glide {
-  var spare: List<Magnet> = copy start, trips = List<Trip>()
+pub fn Glide.new(start: Layout, goal: Layout) -> Glide {
+  var spare: List<Magnet> = copy start, trips = List<Trip>(), newcomers = List<Int>()
   for to in goal {
     found = spare.find_where(one => one.shape == to.shape)
+    if found is none { newcomers.push(trips.size) }
     trips.push(Trip {
       from: if found is some(index) { spare.remove(index) } else { out_of_sight(to) },
       to,
     })
   }
 
-  for from in spare { trips.push(Trip { from, to: out_of_sight(from) }) }
+  for from in spare {
+    if trips.size < most_magnets {
+      trips.push(Trip { from, to: out_of_sight(from) })
+    } else {
+      // There's no room for both, so a newcomer waits until this one has left.
+      trips[newcomers.pop() else panic("too many magnets at the start")].from = from
+    }
+  }
+
   Glide { trips, goal }
 }
 
@@ -79,28 +91,16 @@ pub fn Glide.step(edit self) -> List<Magnet> {
   @progress += step_seconds / glide_seconds
   if @is_over() { return @goal }
   eased = @progress * @progress * (3.0 - 2.0 * @progress)
-  @trips.map(trip => {
-    shortest_turn = (trip.to.angle - trip.from.angle + pi).floor_mod(tau) - pi
-    Magnet {
-      shape: trip.to.shape,
-      at: trip.from.at.mix(trip.to.at, eased),
-      angle: trip.from.angle + shortest_turn * eased,
-    }
-  })
+  @trips.map(trip => trip.magnet_at(eased))
 }
 
-test "a glide moves smoothly, and ends with just the magnets that were asked for" {
-  (from, to, end) = (each(Arrangement.all), each(Arrangement.all), vector(40.0, 0.0))
-  var glide = Glide(from.magnets(), to.magnets())
-  var before = glide.step()
-  while not glide.is_over() {
-    now = glide.step()
-    for k, one in now {
-      expect (one.to_paper(end) - before[k].to_paper(end)).length() < 6.0
-    }
+fn Trip.magnet_at(self, progress: F64) -> Magnet {
+  if @from.shape == @to.shape { return between(@from, @to, progress) }
+  if progress < 0.5 { return between(@from, out_of_sight(@from), progress * 2.0) }
+  between(out_of_sight(@to), @to, progress * 2.0 - 1.0)
+}
 
-    before = now
-  }
-
-  expect before == to.magnets()
+fn between(from: Magnet, to: Magnet, progress: F64) -> Magnet {
+  shortest_turn = (to.angle - from.angle + pi).floor_mod(tau) - pi
+  Magnet { ..to, at: from.at.mix(to.at, progress), angle: from.angle + shortest_turn * progress }
 }

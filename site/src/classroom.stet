@@ -2,8 +2,8 @@
 import ./arrangements { Glide }
 import ./hands { Hands }
 import ./lesson { Lesson }
-import ./physics/magnet { Magnet, Shape }
-import ./placing
+import ./physics/magnet { Shape }
+import ./placing { Layout }
 import ./rules/paper { Vector }
 import ./rules/print { Ink }
 import ./rules/stock { keeps_marks, moves_none, only_moves_prints }
@@ -25,7 +25,7 @@ pub type Command =
   | sweep(Tool)
   | pour_back
   | new_sheet
-  | arrange(List<Magnet>)
+  | arrange(Layout)
   | add_magnet(Shape)
   | demonstrate
 
@@ -36,6 +36,7 @@ pub type Classroom {
   sweep: Sweep? = none,
   glide: Glide? = none,
 }
+  claim @lesson.magnets.size <= 6
   claim every method { keeps_marks(old @lesson.stock, @lesson.stock) }
 
 // A bare sheet, over one bar.
@@ -109,7 +110,7 @@ fn Classroom.press(edit self, pointer: Int, at: Vector) {
   @hands.press(edit @lesson, pointer, at)
 }
 
-fn Classroom.glide_to(edit self, goal: [Magnet]) {
+fn Classroom.glide_to(edit self, goal: Layout) {
   @hands.let_go_of_magnets()
   @glide = Glide(@lesson.magnets.filter(one => paper.holds(one.at)), goal)
 }

@@ -1,4 +1,5 @@
 import ./arrangements { Arrangement }
+import ./physics/magnet { Magnet }
 import ./rules/filing { Filing }
 import ./rules/paper { vector }
 import ./rules/stock { Tally }
@@ -200,6 +201,22 @@ test "a magnet that's caught as it glides stays in the hand" {
   room.obey(:move(1, vector(200.0, 50.0)))
   run_for(edit room, 100)
   expect room.lesson.magnets.map(one => one.at) == [vector(200.0, 50.0)]
+}
+
+test "catching a glide can't leave more than six magnets under the paper" {
+  var room = Classroom()
+  room.obey(:arrange([]))
+  for _ in 0..6 {
+    room.obey(:add_magnet(:horseshoe))
+    for _ in 0..50 { room.obey(:nudge(vector(0.0, -4.0), 0.0)) }
+  }
+
+  // By then two bars could have come in, and no horseshoe would yet have left.
+  room.obey(:arrange(Arrangement.cross.magnets()))
+  run_for(edit room, 42)
+  room.obey(:press(1, room.lesson.magnets[5].poles()[0].at))
+  expect room.glide is none
+  expect room.lesson.magnets.size <= 6
 }
 
 test "a blank sheet isn't hung, and nor is one that the shelf has no room for" {

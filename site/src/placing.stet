@@ -2,12 +2,21 @@
 import ./physics/magnet { Magnet, Shape }
 import ./rules/paper { Vector, vector }
 
-const most_magnets = 6
+pub const most_magnets = 6
+
+// Magnets that can all be on the bench at once.
+pub type Layout = List<Magnet> where it.size <= most_magnets
 
 pub fn has_room(magnets: [Magnet]) -> Bool { magnets.size < most_magnets }
 
 // The first magnet goes in the middle, and a later one in the emptiest of nine places.
 pub fn add(edit magnets: List<Magnet>, shape: Shape) {
+  claim if old magnets.size < 6 {
+    magnets.size == old magnets.size + 1 and magnets[magnets.size - 1].shape == shape
+  } else {
+    identical(magnets, old magnets)
+  }
+
   if not has_room(magnets) { return }
   var at = paper.center
   for k in 0..9 {

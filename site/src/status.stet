@@ -29,6 +29,7 @@ pub fn Status.of(room: Classroom) -> Status {
   claim result.tally.in_shaker == stock.in_shaker and result.tally.on_paper == stock.loose.size
   claim result.can_hang == (stock.sheet.marks.size > 0 and stock.hung.size < 20)
   claim result.has_nowhere_to_hang == (stock.sheet.marks.size > 0 and stock.hung.size == 20)
+  claim result.can_add_magnet == (room.lesson.magnets.size < 6)
 
   Status {
     tally: room.lesson.stock.tally(),

@@ -2,8 +2,8 @@
 import ./arrangements { Arrangement }
 import ./classroom { Command }
 import ./lesson { Lesson }
-import ./physics/magnet { Magnet }
 import ./physics/motion { step_seconds }
+import ./placing { Layout }
 import ./rules/paper { vector }
 import ./rules/print { Ink }
 import ./rules/stock { shelf_capacity }
@@ -95,7 +95,7 @@ fn plan_round(round: Int, lesson: Lesson) -> List<Cue> {
   cues
 }
 
-fn setting_up(magnets: [Magnet], is_bare: Bool) -> List<Cue> {
+fn setting_up(magnets: Layout, is_bare: Bool) -> List<Cue> {
   if not is_bare {
     words = "Only the filings near a pole follow it. Friction holds the rest until the next tap."
     return [Cue { command: :arrange(magnets), seconds: 5.0, words }]
