@@ -185,6 +185,33 @@ test "a filing that a magnet presses against the edge can still be poured back" 
   expect room.lesson.stock.loose.is_empty()
 }
 
+// Taps the paper, which has to stir the filings, and to leave them all resting three seconds later.
+fn expect_still_after_tap(edit room: Classroom, at: Vector) {
+  untapped = copy room.lesson.stock.loose
+  room.obey(:tap(at))
+  run_for(edit room, 180)
+  still = copy room.lesson.stock
+  expect still.loose != untapped and still.loose.count(filing => not filing.is_resting) == 0
+  run_for(edit room, 120)
+  expect room.lesson.stock == still
+}
+
+test "on the first screen, the filings are still within three seconds of a tap" {
+  set_time_limit(5m)
+  var room = Classroom.prepared(has_teacher: false)
+  expect_still_after_tap(edit room, each(paper.center, vector(0.0, 0.0)))
+}
+
+test "18,000 filings heaped on a pole are still within three seconds of a tap" {
+  set_time_limit(5m)
+  var room = Classroom()
+  while room.lesson.can_sprinkle() {
+    room.lesson.use_tool(Held { tool: :shaker, at: vector(175.0, 100.0), ink: :rose })
+  }
+
+  expect_still_after_tap(edit room, paper.center)
+}
+
 test "magnets are added apart from each other, up to six" {
   var room = Classroom()
   for _ in 0..9 { room.obey(:add_magnet(:bar)) }

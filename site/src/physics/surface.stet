@@ -47,13 +47,20 @@ pub fn Surface.tip(edit self) {
 }
 
 pub fn Surface.age(edit self, seconds: F64) {
+  // The time to settle counts from the tap itself, and not from the end of its trembling.
+  claim if old @slope == 0.0 { identical(@calm, old @calm + seconds) }
+
   for edit tap in @taps { tap.age += seconds }
   @taps.retain(tap => tap.age < tap_seconds)
   @slope = if 0.0 < @slope < steepest { @slope + tipping_rate * seconds } else { 0.0 }
-  if @taps.is_empty() and @slope == 0.0 { @calm += seconds }
+  if @slope == 0.0 { @calm += seconds }
 }
 
-pub fn Surface.has_settled(self) -> Bool { @calm > settling_seconds }
+pub fn Surface.has_settled(self) -> Bool {
+  claim result == (@calm > 3.0)
+
+  @calm > settling_seconds
+}
 
 // How hard the paper is trembling at a place, from 0 to 1.
 pub fn Surface.tremble_at(self, at: Vector) -> F64 {

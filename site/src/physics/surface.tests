@@ -20,3 +20,17 @@ test "a tap wakes paper that has settled, and two at once count as one" {
   surface.tap(paper.center)
   expect not surface.has_settled() and surface.taps.size == 1
 }
+
+test "a tap frees a filing in the farthest corner before friction begins to grow" {
+  far = Filing.lying_at(paper.vector(280.0, 200.0), paper.direction(0.0))
+    else panic("off the paper")
+  var surface = Surface(), free_steps = 0
+  usual = surface.friction_on(far)
+  surface.tap(Vector.zero())
+  while not surface.has_settled() {
+    if surface.friction_on(far) < usual / 2.0 { free_steps += 1 }
+    surface.age(1.0 / 60.0)
+  }
+
+  expect 42 <= free_steps <= 54 and surface.friction_on(far) > usual * 10.0
+}
