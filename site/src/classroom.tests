@@ -399,3 +399,144 @@ test "whatever three pupils do at once, the filings stay whole and the prints on
     expect stock.loose.all(filing => filing.heading.length().is_near(1.0, 1e-9))
   }
 }
+
+// ## Long lessons
+
+// The longer pauses outlast a tap, a pour and a sweep.
+table Pause | steps: Int {
+  instant   | 0
+  blink     | 1
+  moment    | 12
+  short     | 42
+  long      | 125
+  longest   | 300
+}
+
+type Deed =
+  | antic(Antic)
+  | use_tool(pupil: u8, tool: Tool)
+  | press_print(u8)
+  | nudge(x: i8, y: i8)
+  | wheel(x: u8, clicks: i8)
+  | tap
+
+data Turn { deed: Deed, pause: Pause }
+
+fn perform(edit room: Classroom, deed: Deed) {
+  hung = room.lesson.stock.hung.size
+  match deed {
+    :antic(antic) => room.obey(command_for(antic, room.lesson.magnets))
+    :use_tool(pupil, tool) => {
+      room.obey(:pick_up(tool))
+      room.obey(:press(pupil % 3, vector(90.0 + F64(pupil % 3) * 20.0, 80.0)))
+    }
+    :press_print(index) => if hung > 0 { press_print(edit room, Int(index) % hung) }
+    :nudge(x, y) => room.obey(:nudge(vector(F64(x), F64(y)), 0.0))
+    :wheel(x, clicks) => room.obey(:turn_magnet(vector(F64(x), 100.0), F64(clicks) * 0.25))
+    :tap => room.obey(:tap(paper.center))
+  }
+}
+
+type Milestone = sweep_over | pour_over | tap_over | full_paper | empty_shaker | full_shelf
+
+// Watches a lesson, and notes how far it gets. A pour is `clean` if nobody sprinkles during it.
+data Watch { reached: Set<Milestone> = Set(), is_pour_clean: Bool = true }
+
+fn Watch.step(edit self, edit room: Classroom) {
+  was_sweeping = room.sweep?.held() is not none
+  was_pouring = room.lesson.surface.slope > 0.0
+  was_trembling = not room.lesson.surface.taps.is_empty()
+  before = room.lesson.stock.tally()
+  room.step()
+
+  (stock, surface) = (room.lesson.stock, room.lesson.surface)
+  at_work = room.held().filter(held => held.is_working).map(held => held.tool)
+  is_pouring = was_pouring or surface.slope > 0.0
+  expect stock.in_shaker >= before.in_shaker or at_work.has(:shaker)
+  expect stock.in_shaker <= before.in_shaker or is_pouring
+  expect stock.tally().in_prints == before.in_prints or at_work.has(:spray)
+
+  @is_pour_clean = (@is_pour_clean or not was_pouring) and not at_work.has(:shaker)
+  if was_pouring and surface.slope == 0.0 and @is_pour_clean {
+    expect stock.loose.size == 0
+    @reached.add(:pour_over)
+  }
+
+  if was_sweeping and room.sweep is some(sweep) and sweep.held() is none {
+    @reached.add(:sweep_over)
+  }
+
+  if was_trembling and surface.taps.is_empty() { @reached.add(:tap_over) }
+  if at_work.has(:shaker) and stock.loose.size == 18_000 { @reached.add(:full_paper) }
+  if at_work.has(:shaker) and stock.in_shaker == 0 { @reached.add(:empty_shaker) }
+  if stock.hung.size == 20 and not stock.sheet.marks.is_empty() { @reached.add(:full_shelf) }
+}
+
+// The pupils take their turns and then leave, and the bench has to come to rest.
+fn Watch.play(edit self, edit room: Classroom, turns: [Turn]) {
+  for turn in turns {
+    perform(edit room, turn.deed)
+    for _ in 0..turn.pause.steps { @step(edit room) }
+    snapshot = Snapshot.of(room)
+    expect snapshot.status.tally.total() == 300_000 and snapshot.magnets.size <= 6
+    expect room.lesson.stock.loose.all(filing => filing.heading.length().is_near(1.0, 1e-9))
+  }
+
+  for pupil in 0..3 { room.obey(:lift(pupil)) }
+  room.obey(:pick_up(:hand))
+
+  // A sweep has up to five seconds to go, and the filings then have three.
+  for _ in 0..480 { @step(edit room) }
+  lesson = room.lesson
+  expect room.held().is_empty() and room.glide is none
+  expect lesson.surface.taps.is_empty() and lesson.surface.has_settled()
+  expect lesson.stock.loose.count(filing => not filing.is_resting) == 0
+  expect lesson.magnets.all(one => paper.holds(one.at))
+}
+
+// Nineteen prints hang, and the last 200 or so filings are shared by the paper and the shaker.
+fn late_in_the_lesson() -> Classroom {
+  var room = with_shaker_down_to(850)
+  hang_small_prints(edit room, [Ink.jade; 18])
+  room.lesson.scatter(100)
+  room
+}
+
+test "whatever three pupils do with the last filings, the bench comes to rest" (turns: [Turn; 24]) {
+  set_time_limit(10m)
+  var room = late_in_the_lesson(), watch = Watch {}
+  watch.play(edit room, turns)
+}
+
+// Drawn turns needn't get far, and would be too slow on a full paper. These reach every limit, with
+// each thing started while others are under way.
+const busy_turns: [(Deed, Pause)] = [
+  (:use_tool(0, :shaker), :moment),
+  (:antic(:arrange(:cross)), :moment),
+  (:tap, :moment),
+  (:use_tool(1, :spray), :moment),
+  (:antic(:pick_up(:hand)), :instant),
+  (:antic(:grab(2, 0)), :blink),
+  (:antic(:move(2, 90, 70)), :short),
+  (button_for(:new_sheet), :moment),
+  (:press_print(3), :blink),
+  (button_for(:sweep(:shaker)), :long),
+  (button_for(:new_sheet), :long),
+  (:antic(:lift(0)), :long),
+  (:tap, :moment),
+  (button_for(:sweep(:spray)), :short),
+  (button_for(:pour_back), :long),
+]
+
+fn button_for(command: Command) -> Deed {
+  :antic(:button(u8(buttons.find(command) else panic("there's no such button"))))
+}
+
+test "three pupils fill the paper and the shelf, empty the shaker, and see everything through" {
+  set_time_limit(10m)
+  var room = with_shaker_down_to(19_500), watch = Watch {}
+  hang_small_prints(edit room, [Ink.jade; 18])
+  room.lesson.scatter(17_700)
+  watch.play(edit room, busy_turns.map(((deed, pause)) => Turn { deed, pause }))
+  expect Milestone.all.filter(one => not watch.reached.has(one)) == []
+}
