@@ -78,7 +78,7 @@ fn Classroom.carry_out(edit self, command: Command) {
     :turn_magnet(near, angle) => placing.turn_nearest(edit @lesson.magnets, near, angle)
     :nudge(offset, angle) => placing.nudge_top(edit @lesson.magnets, offset, angle)
     :next_magnet => {
-      @hands.let_go_of_magnets()
+      @hands.let_go_of_magnets(edit @lesson)
       placing.bring_up_next(edit @lesson.magnets)
     }
     :tap(at) => @lesson.tap(at)
@@ -111,7 +111,7 @@ fn Classroom.press(edit self, pointer: Int, at: Vector) {
 }
 
 fn Classroom.glide_to(edit self, goal: Layout) {
-  @hands.let_go_of_magnets()
+  @hands.let_go_of_magnets(edit @lesson)
   @glide = Glide(@lesson.magnets.filter(one => paper.holds(one.at)), goal)
 }
 

@@ -230,6 +230,14 @@ test "a magnet that's caught as it glides stays in the hand" {
   expect room.lesson.magnets.map(one => one.at) == [vector(200.0, 50.0)]
 }
 
+test "a magnet that's dragged off the paper is put away, however the hand comes to let go" {
+  var room = Classroom()
+  room.obey(:press(1, paper.center))
+  room.obey(:move(1, vector(140.0, 238.0)))
+  room.obey(each(Command.lift(1), :next_magnet, :press(1, paper.center), :arrange([])))
+  expect room.lesson.magnets == []
+}
+
 test "catching a glide can't leave more than six magnets under the paper" {
   var room = Classroom()
   room.obey(:arrange([]))
@@ -415,6 +423,7 @@ table Pause | steps: Int {
 type Deed =
   | antic(Antic)
   | use_tool(pupil: u8, tool: Tool)
+  | drag(pupil: u8, magnet: u8, x: i8, y: i8)
   | press_print(u8)
   | nudge(x: i8, y: i8)
   | wheel(x: u8, clicks: i8)
@@ -429,6 +438,14 @@ fn perform(edit room: Classroom, deed: Deed) {
     :use_tool(pupil, tool) => {
       room.obey(:pick_up(tool))
       room.obey(:press(pupil % 3, vector(90.0 + F64(pupil % 3) * 20.0, 80.0)))
+    }
+    :drag(pupil, index, x, y) => {
+      magnets = room.lesson.magnets
+      if magnets.is_empty() { return }
+      grip = magnets[Int(index) % magnets.size].poles()[0].at
+      room.obey(:pick_up(:hand))
+      room.obey(:press(pupil % 3, grip))
+      room.obey(:move(pupil % 3, paper.center + vector(F64(x), F64(y)) * 2.0))
     }
     :press_print(index) => if hung > 0 { press_print(edit room, Int(index) % hung) }
     :nudge(x, y) => room.obey(:nudge(vector(F64(x), F64(y)), 0.0))

@@ -34,7 +34,7 @@ pub fn magnet_at(magnets: [Magnet], at: Vector) -> Int? {
 
 // A bare hand takes hold of a magnet if there's one under it, and otherwise taps the paper.
 pub fn Hands.press(edit self, edit lesson: Lesson, id: Int, at: Vector) {
-  @all.retain(hand => hand.id != id)
+  @lift(edit lesson, id)
   if shelf.print_at(at, lesson.stock.hung.size) is some(index) {
     lesson.fetch_print(index)
   } else if @tool != :hand {
@@ -78,7 +78,11 @@ pub fn Hands.held(self) -> List<Held> {
   })
 }
 
-pub fn Hands.let_go_of_magnets(edit self) { @all.retain(hand => hand.job is :work(_)) }
+pub fn Hands.let_go_of_magnets(edit self, edit lesson: Lesson) {
+  claim lesson.magnets.size <= old lesson.magnets.size
+
+  for hand in @all.filter(one => one.job is :carry(_, _)) { @lift(edit lesson, hand.id) }
+}
 
 fn Hands.is_carrying(self, wanted: Int) -> Bool {
   @all.any(hand => hand.job is :carry(index, _) and index == wanted)
