@@ -1,4 +1,5 @@
 import test_tabs { BrowserTab, TestColor, becomes_true, css, open_blank_tab, open_tab, wait }
+import ./pictures { Picture }
 import ./rules/paper { Vector, vector }
 import ./rules/print { Ink }
 
@@ -381,6 +382,88 @@ test "starting over asks first, and a picture of the sheet can be saved" {
   // A blank picture would compress to far less.
   expect tab.downloads()[0].name == "filings-on-paper.png"
     and tab.downloads()[0].body.size > 300_000
+}
+
+fn saved_picture(tab: BrowserTab) -> Picture {
+  count = tab.downloads().size
+  tab.set_gpu_drawing(true)
+  tab.click("Save")
+  expect becomes_true(3s, () => tab.downloads().size == count + 1)
+  tab.set_gpu_drawing(false)
+  pictures.read_png(tab.downloads()[count].body)
+}
+
+// The places on the paper, a millimeter apart, where a saved picture has such a color.
+fn places_in(picture: Picture, is_wanted: fn(TestColor) -> Bool) -> List<Vector> {
+  var places = List<Vector>()
+  for y in 0..200 {
+    for x in 0..280 {
+      if is_wanted(picture.color_at(x * 7 + 3, y * 7 + 3)) {
+        places.push(vector(F64(x), F64(y)) + 0.5)
+      }
+    }
+  }
+
+  places
+}
+
+// A tool reaches 24 mm, and a filing and its ink a little farther.
+fn is_in_patch(at: Vector, middle: Vector) -> Bool { (at - middle).length() < 27.0 }
+
+// The color is in one patch around this place, and nowhere else.
+fn expect_patch(picture: Picture, middle: Vector, is_wanted: fn(TestColor) -> Bool) {
+  places = places_in(picture, is_wanted)
+  expect places.size > 30 and places.filter(at => not is_in_patch(at, middle)) == []
+}
+
+fn is_bare(color: TestColor) -> Bool { color.a == 255 and color.r >= color.g > color.b > 185 }
+
+test "a saved picture has the sheet's inks and loose filings in their places, and nothing else" {
+  set_time_limit(10m)
+  (rose, jade, loose) = (vector(85.0, 78.0), vector(195.0, 78.0), vector(50.0, 160.0))
+  tab = open_bare_bench()
+  print_spot(tab, "Saffron", (195.0, 122.0), 300ms)
+  tab.click("New sheet")
+  wait(1s)
+  print_spot(tab, "Rose", beside_shelf(rose.x, rose.y), 300ms)
+  print_spot(tab, "Jade", beside_shelf(jade.x, jade.y), 300ms)
+
+  // The spray misses a few at its edge, so those go back first.
+  tab.click("Pour back")
+  wait(2100ms)
+  tab.click("Shaker")
+  (x, y) = beside_shelf(loose.x, loose.y)
+  press_at(tab, x, y)
+  wait(300ms)
+  tab.pointer_up()
+
+  picture = saved_picture(tab)
+  expect (picture.width, picture.height) == (1960, 1400)
+  expect_patch(picture, rose, is_red)
+  expect_patch(picture, jade, is_jade)
+  expect_patch(picture, loose, is_iron)
+
+  // So there's no bench, magnet or letter, and nothing of the print on the shelf.
+  marked = places_in(picture, color => not is_bare(color))
+  expect marked.filter(at => not [rose, jade, loose].any(one => is_in_patch(at, one))) == []
+}
+
+test "a picture that's asked for while the GPU is away has the top layer of a thick print" {
+  set_time_limit(10m)
+  tab = open_bare_bench()
+  for finger in 1..=10 {
+    tab.click(if finger < 10 { "Shaker" } else { "Rose" })
+    tab.finger_down(canvas, 192.0, 178.0, finger: finger)
+  }
+
+  wait(1800ms)
+  for finger in 1..=10 { tab.finger_up(finger: finger) }
+
+  // That's more than is drawn again in one frame.
+  expect (figures(tab)[2].replace(",", "").to_int() else 0) > 32_000
+  print_spot(tab, "Jade", (195.0, 78.0), 300ms)
+  tab.lose_gpu(missing_for: 1s)
+  expect_patch(saved_picture(tab), vector(195.0, 78.0), is_jade)
 }
 
 test "on a phone the paper stands upright, and the arrow keys still go by the screen" {

@@ -84,7 +84,10 @@ fn show_frame(edit running: Engine, edit scene: Scene, steps: Int, canvas: HTMLC
   if @camera != fitted { @camera = fitted }
   scene.catch_up(snapshot, running)
   scene.draw(snapshot, @camera, canvas)
-  if replace(edit @wants_picture, false) { download(scene.portrait(snapshot)) }
+  if @wants_picture and scene.has_whole_sheet(snapshot) {
+    @wants_picture = false
+    download(scene.portrait(snapshot))
+  }
 }
 
 action download(picture: graphics.Texture) {

@@ -31,6 +31,8 @@ pub fn Plate.new(width: Extent, height: Extent) -> Plate {
 
 pub fn Plate.is_of(self, print: PrintSummary) -> Bool { @drawn?.number == print.number }
 
+pub fn Plate.has_all_of(self, print: PrintSummary) -> Bool { @drawn == print }
+
 // Brings the plate up to date with a print.
 pub fn Plate.catch_up(edit self, print: PrintSummary, source: Engine) {
   var done = 0

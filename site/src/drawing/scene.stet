@@ -55,6 +55,9 @@ pub fn Scene.draw(self, snapshot: Snapshot, camera: Camera, canvas: HTMLCanvasEl
   })
 }
 
+// A thick print takes several frames to draw again, and till then it lacks its top layers.
+pub fn Scene.has_whole_sheet(self, snapshot: Snapshot) -> Bool { @sheet.has_all_of(snapshot.sheet) }
+
 // A picture to keep, of the sheet without the bench or the magnets.
 pub fn Scene.portrait(self, snapshot: Snapshot) -> Texture {
   (width, height) = (@sheet.texture.width, @sheet.texture.height)
