@@ -7,6 +7,9 @@ import ./session
 
 const config = site.Config { wasm: ["site/src/engine"] }
 
+// Starting over is the one way to lose a print, so only the action that asks first may do it.
+claim never uses session.start_over except [panel.ask_to_start_over]
+
 // How far a magnet turns for each pixel that the wheel would scroll.
 const wheel_radians = 0.0025
 

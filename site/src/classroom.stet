@@ -6,7 +6,7 @@ import ./physics/magnet { Shape }
 import ./placing { Layout }
 import ./rules/paper { Vector }
 import ./rules/print { Ink }
-import ./rules/stock { keeps_marks, moves_none, only_moves_prints }
+import ./rules/stock { keeps_marks, moves_none, only_moves_prints, works_in_place }
 import ./sweep { Sweep }
 import ./teacher { Teacher }
 import ./tools { Held, Tool }
@@ -134,7 +134,13 @@ pub fn Classroom.step(edit self) {
   cued = if edit @teacher is some(teacher) { teacher.step(@lesson) } else { none }
   if cued is some(command) { @carry_out(command) }
   @step_glide()
+  @use_tools()
+  @lesson.step()
+}
+
+fn Classroom.use_tools(edit self) {
+  claim works_in_place(old @lesson.stock, @lesson.stock)
+
   for held in @hands.held() { @lesson.use_tool(held) }
   if edit @sweep is some(sweep) { sweep.step(edit @lesson) }
-  @lesson.step()
 }

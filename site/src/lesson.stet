@@ -9,7 +9,9 @@ import ./physics/surface { Surface }
 import ./rules/filing { Filing }
 import ./rules/paper { Vector, vector }
 import ./rules/print { Ink }
-import ./rules/stock { Stock, all_obey_friction, is_among, keeps_marks, keeps_prints, moves_none }
+import ./rules/stock {
+  Stock, all_obey_friction, is_among, keeps_marks, keeps_prints, moves_none, works_in_place,
+}
 import ./tools { Held, Tool }
 
 pub const starting_count = 300_000
@@ -65,6 +67,8 @@ pub fn Lesson.can_use(self, tool: Tool) -> Bool { tool != :shaker or @can_sprink
 
 // Uses a tool for one step.
 pub fn Lesson.use_tool(edit self, held: Held) {
+  claim works_in_place(old @stock, @stock)
+
   if not held.is_working { return }
   if held.tool == :spray { @spray_over(held.at, held.radius, held.ink) }
   if held.tool == :shaker {

@@ -43,6 +43,17 @@ pub data Lens { at: Vector, close_ups: List<CloseUp> }
 pub data CloseUp { sliver: Sliver, magnetism: F32, is_linked: Bool }
 
 pub fn Snapshot.of(room: Classroom) -> Snapshot {
+  spec stock = room.lesson.stock
+
+  // Each loose filing is to be drawn where it lies, and each print with all of its marks.
+  claim result.slivers.size == stock.loose.size and every i, filing in stock.loose {
+    identical(result.slivers[i].x, F32(filing.at.x))
+      and identical(result.slivers[i].y, F32(filing.at.y))
+  }
+
+  claim describes(result.sheet, stock.sheet) and result.hung.size == stock.hung.size
+  claim every i, print in stock.hung { describes(result.hung[i], print) }
+
   lesson = room.lesson
   Snapshot {
     magnets: lesson.magnets,
@@ -60,6 +71,10 @@ pub fn Snapshot.of(room: Classroom) -> Snapshot {
     time: lesson.time,
     status: Status.of(room),
   }
+}
+
+spec fn describes(summary: PrintSummary, print: Print) -> Bool {
+  summary.number == print.number and summary.mark_count == print.marks.size
 }
 
 // The shelf slides in along with the first print. It then stays, even when it's empty, so that the

@@ -3,6 +3,7 @@ import ./lesson { Lesson }
 import ./physics/motion { step_seconds }
 import ./rules/paper { Vector, vector }
 import ./rules/print { Ink }
+import ./rules/stock { works_in_place }
 import ./tools { Held, Tool }
 
 const speed = 290.0
@@ -45,6 +46,8 @@ pub fn Sweep.new(tool: Tool, ink: Ink) -> Sweep { Sweep { tool, ink } }
 
 // Carries the tool on by a step, and uses it there.
 pub fn Sweep.step(edit self, edit lesson: Lesson) {
+  claim works_in_place(old lesson.stock, lesson.stock)
+
   @traveled += speed * step_seconds
   held = @held() else return
   if held.tool == :shaker {

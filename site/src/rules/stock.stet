@@ -54,6 +54,9 @@ pub fn Stock.tally(self) -> Tally {
 }
 
 pub fn Stock.print(self, number: Int) -> read Print {
+  claim result.number == number
+  claim identical(result, @sheet) or any print in @hung { identical(result, print) }
+
   if @sheet.number == number { return @sheet }
   @hung[@hung.find_where(print => print.number == number) else panic("there's no such print")]
 }
@@ -173,6 +176,12 @@ pub spec fn moves_none(before: Stock, after: Stock) -> Bool {
     is_among(filing, after.loose)
       or any mark in after.sheet.marks { identical(mark.filing, filing) }
   }
+}
+
+// This is all that a tool may do. The sheet stays on the bench, so it holds of several in a row
+// too.
+pub spec fn works_in_place(before: Stock, after: Stock) -> Bool {
+  moves_none(before, after) and grew_from(after.sheet, before.sheet)
 }
 
 pub spec fn is_among(filing: Filing, filings: [Filing]) -> Bool {
