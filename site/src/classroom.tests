@@ -185,6 +185,38 @@ test "a filing that a magnet presses against the edge can still be poured back" 
   expect room.lesson.stock.loose.is_empty()
 }
 
+test "on settled paper, a dragged magnet moves lone filings only if they're near it" {
+  var room = Classroom()
+  room.lesson.scatter(2000)
+  run_for(edit room, 200)
+  before = copy room.lesson.stock.loose
+  room.obey(:press(1, paper.center))
+  room.obey(:move(1, vector(60.0, 30.0)))
+  run_for(edit room, 200)
+
+  (magnet, after) = (room.lesson.magnets[0], room.lesson.stock.loose)
+  var moved = List<Vector>()
+  for index, filing in before {
+    if after[index].at != filing.at { moved.push(filing.at) }
+  }
+
+  for x in [25.0, 95.0] {
+    expect moved.count(at => (at - vector(x, 30.0)).length() < 15.0) > 15
+  }
+
+  // Farther off, only a neighbor can pull hard enough.
+  for at in moved.filter(place => magnet.distance_to(place) > 25.0) {
+    expect before.count(filing => (filing.at - at).length() < 3.8) >= 2
+  }
+}
+
+test "filings that are sprinkled beside a pole on settled paper are drawn to it" {
+  var room = Classroom()
+  run_for(edit room, 200)
+  hold(edit room, :shaker, vector(185.0, 100.0), 1)
+  expect room.lesson.stock.loose.any(filing => not filing.is_resting)
+}
+
 // Taps the paper, which has to stir the filings, and to leave them all resting three seconds later.
 fn expect_still_after_tap(edit room: Classroom, at: Vector) {
   untapped = copy room.lesson.stock.loose

@@ -93,3 +93,41 @@ test "a heap on a pole spreads into a tuft, and then comes to rest" {
     and distances.all(distance => distance < 15.0)
   expect stock.loose.all(filing => filing.is_resting)
 }
+
+// The bar's pull on a lone filing, worked out from its poles and without the lattice.
+fn plain_pull(at: Vector) -> Vector {
+  [left, right, up, down] = [
+    vector(-0.5, 0.0), vector(0.5, 0.0), vector(0.0, -0.5), vector(0.0, 0.5),
+  ].map(offset => field.of_poles(bar.poles(), at + offset).length()) else never
+  vector(right - left, down - up) * 0.22
+}
+
+test "all over the sheet, a lone filing slides just where the bar's pull beats its friction" {
+  (grain, friction) = each((0.0, 0.0496), (0.5, 0.0708), (1.0, 0.092))
+  var stock = Stock(56 * 40)
+  for k in 0..56 * 40 {
+    at = vector(F64(k % 56), F64(k / 56)) * 5.0 + 1.25
+    stock.sprinkle(Filing.lying_at(at, paper.direction(F64(k)), grain) else panic("off the paper"))
+  }
+
+  before = copy stock.loose
+  step(edit stock, Field([bar]), Surface())
+  expect stock.loose.count(filing => not filing.is_resting) > 30
+
+  for index, filing in before {
+    (pull, slid) = (plain_pull(filing.at), stock.loose[index].at - filing.at)
+
+    // The lattice rounds the field, most of all over a pole, so a close call may go either way.
+    margin = if bar.distance_to(filing.at) < 0.0 { 0.2 } else { 0.05 }
+    if pull.length() < friction * (1.0 - margin) { expect slid == Vector.zero() }
+    if pull.length() > friction * (1.0 + margin) {
+      expect slid.normalize_or_zero().dot(pull.normalize_or_zero()) > 0.99
+    }
+  }
+}
+
+test "six stacked magnets can't snatch a filing more than 0.6 mm in a step" {
+  var stock = lay([(182.0, 100.0, 0.0)])
+  step(edit stock, Field([bar; 6]), Surface())
+  expect 181.4 <= stock.loose[0].at.x < 181.5
+}

@@ -1,0 +1,63 @@
+import random
+import ../rules/paper { vector }
+
+// A patch of filings, close enough to touch but not heaped, that point roughly to the right.
+fn patch(edit chance: random.Rng) -> Stock {
+  var stock = Stock(100)
+  for k in 0..100 {
+    at = vector(F64(k % 10) + chance.float(), F64(k / 10) + chance.float()) * 1.6
+    heading = paper.direction(chance.float() * 1.6 - 0.8)
+    stock.sprinkle(Filing.lying_at(at, heading, chance.float()) else panic("off the paper"))
+  }
+
+  stock
+}
+
+fn pulls_in(edit stock: Stock, magnetism: [F64]) -> List<Vector> {
+  var forces = List.filled(stock.loose.size, Forces { pull: Vector.zero(), friction: 0.0 })
+  interact(edit stock, magnetism, edit forces)
+  forces.map(force => force.pull)
+}
+
+fn would_hold(stock: Stock, magnetism: [F64], behind: Int, ahead: Int, gap: F64) -> Bool {
+  (one, other) = (stock.loose[behind], stock.loose[ahead])
+  are_magnetized = magnetism[behind] > 0.15 and magnetism[ahead] > 0.15
+  are_aligned = one.heading.dot(other.heading) > 0.7
+  are_magnetized and are_aligned and (one.north_tip() - other.south_tip()).length() < gap
+}
+
+test "free tips join within 0.7 mm, and hold until they're 1.1 mm apart, bent or weak" (seed: u32) {
+  var chance = random.new(seed)
+  var stock = patch(edit chance)
+  for _ in 0..3 {
+    magnetism = List.filled_by(100, _ => chance.float())
+    before = copy stock.links.tips
+    _ = pulls_in(edit stock, magnetism)
+    tips = copy stock.links.tips
+    for behind in 0..100 {
+      for ahead in 0..100 {
+        is_linked = tips[behind].north == ahead
+        if before[behind].north == ahead {
+          expect is_linked == would_hold(stock, magnetism, behind, ahead, 1.1)
+        } else if would_hold(stock, magnetism, behind, ahead, 0.7) {
+          expect [before, tips].any(
+            all => all[behind].north is not none or all[ahead].south is not none
+          )
+        } else {
+          expect not is_linked
+        }
+      }
+    }
+
+    jolts = List.filled_by(100, _ => paper.direction(chance.float() * 6.3) * 0.4)
+    stock.slide(jolts.map(pull => Forces { pull, friction: 0.0 }))
+  }
+}
+
+test "filings pull each other equally, so a patch can't drag itself along" (seed: u32) {
+  var chance = random.new(seed)
+  var stock = patch(edit chance), total = Vector.zero()
+  pulls = pulls_in(edit stock, List.filled_by(100, _ => chance.float()))
+  for pull in pulls { total += pull }
+  expect total.length() < 1e-9 and pulls.any(pull => pull.length() > 0.01)
+}
