@@ -4,7 +4,7 @@ import ./rules/filing { Filing }
 import ./rules/paper { vector }
 import ./rules/stock { Tally }
 import ./shelf
-import ./snapshot { Snapshot }
+import ./snapshot { Sliver, Snapshot }
 
 fn run_for(edit room: Classroom, steps: Int) {
   for _ in 0..steps { room.step() }
@@ -386,6 +386,71 @@ test "fetching a print on its way to the shelf sets no other one flying" {
   room.obey(:new_sheet)
   press_print(edit room, 2)
   expect Snapshot.of(room).arrival == 1
+}
+
+test "the teacher never sprays a pupil's print, whether or not the shelf has room for it" {
+  set_time_limit(5m)
+  hung = each(18, 19, 20)
+  var room = Classroom()
+  hang_small_prints(edit room, List.filled(hung, Ink.rose))
+  make_small_print(edit room, :jade)
+  own = copy room.lesson.stock.sheet
+
+  // The teacher's first spray starts after nearly 14 seconds.
+  room.obey(:demonstrate)
+  run_for(edit room, 15 * 60)
+  expect room.lesson.stock.print(own.number) == own
+  expect room.held().any(held => held.tool == :spray) == (hung == 18)
+
+  // It stops as soon as a pupil joins in.
+  printed = room.lesson.stock.tally().in_prints
+  room.obey(:pick_up(:hand))
+  run_for(edit room, 10)
+  expect room.lesson.stock.tally().in_prints == printed
+}
+
+test "pouring back stops a sweep, and leaves the paper bare" {
+  var room = Classroom()
+  room.obey(:sweep(:shaker))
+  run_for(edit room, 20)
+  room.obey(:pour_back)
+  run_for(edit room, 125)
+  expect room.lesson.stock.in_shaker == 300_000
+}
+
+test "the ink is bolder at a pole than in a far corner" {
+  var room = Classroom()
+  for at in [vector(175.0, 100.0), vector(20.0, 20.0)] {
+    for tool in [Tool.shaker, :spray] { hold(edit room, tool, at, 2) }
+  }
+
+  marks = room.lesson.stock.sheet.marks
+  expect marks.size > 100
+  expect marks.all(mark => (mark.wetness > 0.5) == (mark.filing.at.x > 100.0))
+}
+
+test "the lens puts a bead on just the north tips that hold a link" {
+  set_time_limit(120s)
+  var room = Classroom.prepared(has_teacher: false)
+  room.obey(:pick_up(:lens))
+  room.obey(:move(1, vector(140.0, 50.0)))
+  (stock, lens) = (room.lesson.stock, Snapshot.of(room).lens else panic("there's no lens"))
+  expect 0 < lens.close_ups.count(one => one.is_linked) < lens.close_ups.size
+  for one in lens.close_ups {
+    index = stock.loose.find_where(filing => Sliver.of(filing).middle() == one.sliver.middle())
+      else panic("the lens shows a filing that isn't there")
+    expect one.is_linked == (stock.links.tips[index].north is not none)
+  }
+}
+
+test "a magnet that's added during a glide stays, and the wheel turns only the nearest" {
+  var room = Classroom()
+  room.obey(:arrange(Arrangement.attract.magnets()))
+  run_for(edit room, 10)
+  room.obey(:add_magnet(:horseshoe))
+  run_for(edit room, 100)
+  room.obey(:turn_magnet(vector(210.0, 100.0), 0.5))
+  expect room.lesson.magnets.map(one => one.angle) == [0.0, 0.5, 0.0]
 }
 
 test "the keys move one magnet at a time, and keep it under the paper" {

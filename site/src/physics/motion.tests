@@ -127,7 +127,9 @@ test "all over the sheet, a lone filing slides just where the bar's pull beats i
 }
 
 test "six stacked magnets can't snatch a filing more than 0.6 mm in a step" {
-  var stock = lay([(182.0, 100.0, 0.0)])
+  at = vector(174.0, 111.0)
+  expect plain_pull(at).length() * 6.0 > 0.7
+  var stock = lay([(at.x, at.y, 0.0)])
   step(edit stock, Field([bar; 6]), Surface())
-  expect 181.4 <= stock.loose[0].at.x < 181.5
+  expect 0.5 < (stock.loose[0].at - at).length() <= 0.6
 }

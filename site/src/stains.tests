@@ -1,0 +1,22 @@
+import ./rules/filing { Filing }
+import ./rules/paper { vector }
+import ./rules/print { Ink }
+
+test "each mark makes one stain, with its own place, ink and wetness" (dots: List<(u8, u8, Ink)>) {
+  var marks = List<Mark>()
+  for k, (x, y, ink) in dots {
+    filing = Filing.lying_at(vector(F64(x), F64(y) * 0.75), paper.direction(F64(k)))
+      else panic("off the paper")
+    marks.push(Mark { filing, ink, wetness: F64(k) / F64(dots.size) })
+  }
+
+  stains = Stains.of(marks).all
+  expect stains.size == marks.size
+  for Mark { filing, ink, wetness } in marks {
+    expect stains.has(Stain {
+      sliver: Sliver.of(filing),
+      color: srgb(ink.color),
+      wetness: F32(wetness),
+    })
+  }
+}
