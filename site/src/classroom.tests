@@ -165,6 +165,42 @@ test "a sweep gets no thicker when the spray makes more room on the way" {
   expect 600 <= room.lesson.stock.loose.count(filing => filing.at.y >= 150.0) <= 900
 }
 
+// Presses a button, and a while later another. Even a sweep that has to wait is over by the end.
+fn press_both(edit room: Classroom, first: Command, steps: Int, second: Command) {
+  room.obey(first)
+  run_for(edit room, steps)
+  room.obey(second)
+  run_for(edit room, 600 - steps)
+}
+
+fn fixed_filings(room: Classroom) -> List<Filing> {
+  room.lesson.stock.sheet.marks.map(mark => mark.filing)
+}
+
+test "Sprinkle all stays even when it's pressed again on the way" {
+  set_time_limit(5m)
+  var room = Classroom()
+  press_both(edit room, :sweep(:shaker), 90, :sweep(:shaker))
+  expect_even(room.lesson.stock.loose)
+}
+
+test "Sprinkle all doesn't cut off Spray all, and leave half a print" {
+  set_time_limit(5m)
+  var room = Classroom()
+  room.lesson.scatter(2000)
+  press_both(edit room, :sweep(:spray), 120, :sweep(:shaker))
+  expect fixed_filings(room).size == 2000 and room.lesson.stock.loose.size > 14_500
+}
+
+test "Sprinkle all covers the whole sheet when it's pressed during a pour" {
+  set_time_limit(5m)
+  var room = Classroom()
+  room.lesson.scatter(15_000)
+  press_both(edit room, :pour_back, 60, :sweep(:shaker))
+  expect room.lesson.stock.loose.size > 14_500
+  expect_even(room.lesson.stock.loose)
+}
+
 test "pouring returns every loose filing to the shaker, even from a pole or the far edge" {
   var room = Classroom()
   hold(edit room, :shaker, vector(105.0, 100.0), 10)
