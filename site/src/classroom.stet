@@ -68,6 +68,9 @@ pub fn Classroom.obey(edit self, command: Command) {
 fn Classroom.carry_out(edit self, command: Command) {
   claim only_moves_prints(old @lesson.stock, @lesson.stock)
 
+  // Only a pour stops a sweep, and nothing sets one back.
+  claim command is :pour_back or (old @sweep)?.held() is none or identical(@sweep, old @sweep)
+
   match command {
     :press(pointer, at) => @press(pointer, at)
     :move(pointer, at) => @hands.move(edit @lesson, pointer, at)

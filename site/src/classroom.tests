@@ -201,6 +201,18 @@ test "Sprinkle all covers the whole sheet when it's pressed during a pour" {
   expect_even(room.lesson.stock.loose)
 }
 
+test "the filings and the print are even, whichever sweep follows whichever button" {
+  set_time_limit(10m)
+  first = each(Command.sweep(:shaker), :sweep(:spray), :pour_back)
+  (steps, tool) = (each(30, 250), each(Tool.shaker, :spray))
+  var room = Classroom()
+  room.lesson.scatter(2000)
+  press_both(edit room, first, steps, :sweep(tool))
+  expect_even(room.lesson.stock.loose)
+  expect_even(fixed_filings(room))
+  expect room.lesson.stock.loose.is_empty() == (tool == :spray)
+}
+
 test "pouring returns every loose filing to the shaker, even from a pole or the far edge" {
   var room = Classroom()
   hold(edit room, :shaker, vector(105.0, 100.0), 10)
