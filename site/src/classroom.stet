@@ -29,11 +29,12 @@ pub type Command =
   | add_magnet(Shape)
   | demonstrate
 
+// The first of `sweeps` is at work, and any other is waiting for it to finish.
 pub type Classroom {
   pub readonly lesson: Lesson = Lesson(),
   pub readonly hands: Hands = Hands(),
   pub readonly teacher: Teacher? = none,
-  sweep: Sweep? = none,
+  sweeps: List<Sweep> = [],
   glide: Glide? = none,
 }
   claim @lesson.magnets.size <= 6
@@ -59,7 +60,7 @@ pub fn Classroom.obey(edit self, command: Command) {
   is_passing = command is :move(_, _) | :lift(_) | :leave
   if not is_passing and @teacher is not none {
     @teacher = none
-    if @sweep?.tool == Tool.spray { @sweep = none }
+    @sweeps.retain(sweep => sweep.tool != :spray)
   }
 
   @carry_out(command)
@@ -69,7 +70,9 @@ fn Classroom.carry_out(edit self, command: Command) {
   claim only_moves_prints(old @lesson.stock, @lesson.stock)
 
   // Only a pour stops a sweep, and nothing sets one back.
-  claim command is :pour_back or (old @sweep)?.held() is none or identical(@sweep, old @sweep)
+  claim command is :pour_back or every sweep in old @sweeps {
+    any kept in @sweeps { identical(kept, sweep) }
+  }
 
   match command {
     :press(pointer, at) => @press(pointer, at)
@@ -85,7 +88,9 @@ fn Classroom.carry_out(edit self, command: Command) {
       placing.bring_up_next(edit @lesson.magnets)
     }
     :tap(at) => @lesson.tap(at)
-    :sweep(tool) => @sweep = Sweep(tool, @hands.ink)
+    :sweep(tool) => if @sweeps.all(sweep => sweep.tool != tool) {
+      @sweeps.push(Sweep(tool, @hands.ink))
+    }
     :demonstrate => (@teacher, @hands.tool) = (Teacher.taking_over(), :hand)
     :new_sheet => @lesson.hang_sheet()
     :arrange(magnets) => @glide_to(magnets)
@@ -94,7 +99,7 @@ fn Classroom.carry_out(edit self, command: Command) {
       placing.add(edit @lesson.magnets, shape)
     }
     :pour_back => {
-      @sweep = none
+      @sweeps.clear()
       @lesson.pour_back()
     }
   }
@@ -125,7 +130,7 @@ fn Classroom.step_glide(edit self) {
 
 // Every tool that's over the paper.
 pub fn Classroom.held(self) -> List<Held> {
-  @hands.held() + [@sweep?.held(), @teacher?.held()].filter_map(held => held)
+  @hands.held() + [@sweeps.first()?.held(), @teacher?.held()].filter_map(held => held)
 }
 
 pub fn Classroom.step(edit self) {
@@ -145,5 +150,7 @@ fn Classroom.use_tools(edit self) {
   claim works_in_place(old @lesson.stock, @lesson.stock)
 
   for held in @hands.held() { @lesson.use_tool(held) }
-  if edit @sweep is some(sweep) { sweep.step(edit @lesson) }
+  if @sweeps.is_empty() { return }
+  @sweeps[0].step(edit @lesson)
+  if @sweeps[0].is_over() { _ = @sweeps.remove(0) }
 }

@@ -55,9 +55,7 @@ test "the spray fixes only what it reaches, and no magnet or tap moves a mark af
 // Runs a sweep's tool without moving the filings, which would make these tests slow.
 fn sweep_quickly(edit room: Classroom, tool: Tool) {
   room.obey(:sweep(tool))
-  while not room.held().is_empty() {
-    if edit room.sweep is some(sweep) { sweep.step(edit room.lesson) }
-  }
+  while not room.held().is_empty() { room.use_tools() }
 }
 
 test "a sweep of the shaker covers the sheet evenly, and a sweep of the spray misses nothing" {
@@ -605,7 +603,7 @@ type Milestone = sweep_over | pour_over | tap_over | full_paper | empty_shaker |
 data Watch { reached: Set<Milestone> = Set(), is_pour_clean: Bool = true }
 
 fn Watch.step(edit self, edit room: Classroom) {
-  was_sweeping = room.sweep?.held() is not none
+  sweep_count = room.sweeps.size
   was_pouring = room.lesson.surface.slope > 0.0
   was_trembling = not room.lesson.surface.taps.is_empty()
   before = room.lesson.stock.tally()
@@ -624,10 +622,7 @@ fn Watch.step(edit self, edit room: Classroom) {
     @reached.add(:pour_over)
   }
 
-  if was_sweeping and room.sweep is some(sweep) and sweep.held() is none {
-    @reached.add(:sweep_over)
-  }
-
+  if room.sweeps.size < sweep_count { @reached.add(:sweep_over) }
   if was_trembling and surface.taps.is_empty() { @reached.add(:tap_over) }
   if at_work.has(:shaker) and stock.loose.size == 18_000 { @reached.add(:full_paper) }
   if at_work.has(:shaker) and stock.in_shaker == 0 { @reached.add(:empty_shaker) }
@@ -647,7 +642,16 @@ fn Watch.play(edit self, edit room: Classroom, turns: [Turn]) {
   for pupil in 0..3 { room.obey(:lift(pupil)) }
   room.obey(:pick_up(:hand))
 
-  // A sweep has up to five seconds to go, and the filings then have three.
+  // A sweep may have to wait two seconds for a pour, and five for another sweep.
+  if room.lesson.surface.slope > 0.0 and not room.sweeps.is_empty() {
+    for _ in 0..120 { @step(edit room) }
+  }
+
+  if room.sweeps.size > 1 {
+    for _ in 0..300 { @step(edit room) }
+  }
+
+  // It then has up to five seconds to go, and the filings have three.
   for _ in 0..480 { @step(edit room) }
   lesson = room.lesson
   expect room.held().is_empty() and room.glide is none

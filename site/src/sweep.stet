@@ -44,10 +44,14 @@ pub type Sweep {
 
 pub fn Sweep.new(tool: Tool, ink: Ink) -> Sweep { Sweep { tool, ink } }
 
-// Carries the tool on by a step, and uses it there.
+pub fn Sweep.is_over(self) -> Bool { @held() is none }
+
+// Carries the tool on by a step, and uses it there. It waits for a pour to end, since that would
+// carry off the filings at the top of the sheet and leave those at the bottom.
 pub fn Sweep.step(edit self, edit lesson: Lesson) {
   claim works_in_place(old lesson.stock, lesson.stock)
 
+  if lesson.surface.slope > 0.0 { return }
   @traveled += speed * step_seconds
   held = @held() else return
   if held.tool == :shaker {
