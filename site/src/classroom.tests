@@ -455,6 +455,29 @@ test "the teacher never sprays a pupil's print, whether or not the shelf has roo
   expect room.lesson.stock.tally().in_prints == printed
 }
 
+test "a print that's fetched during Spray all isn't sprayed" {
+  var room = Classroom()
+  hang_small_prints(edit room, [:rose])
+  finished = copy room.lesson.stock.hung[0]
+  room.lesson.scatter(300)
+  room.obey(:sweep(:spray))
+  run_for(edit room, 60)
+  press_print(edit room, 0)
+  run_for(edit room, 240)
+  expect room.lesson.stock.sheet.marks.size == finished.marks.size
+}
+
+test "Spray all doesn't leave the rest of its pattern on a new sheet, or on the teacher's" {
+  (command, steps) = each((Command.new_sheet, 120), (:demonstrate, 120), (:demonstrate, 0))
+  var room = Classroom()
+  room.lesson.scatter(300)
+  room.obey(:sweep(:spray))
+  run_for(edit room, steps)
+  room.obey(command)
+  run_for(edit room, 60)
+  expect room.lesson.stock.sheet.marks.size == 0
+}
+
 test "pouring back stops a sweep, and leaves the paper bare" {
   var room = Classroom()
   room.obey(:sweep(:shaker))
