@@ -39,6 +39,14 @@ pub type Classroom {
 }
   claim @lesson.magnets.size <= 6
   claim every method { keeps_marks(old @lesson.stock, @lesson.stock) }
+  // Ink is for good, so a spray that was meant for one sheet never runs on over another.
+  claim every pub method {
+    @lesson.stock.sheet.number == old @lesson.stock.sheet.number or not @is_spraying()
+  }
+
+spec fn Classroom.is_spraying(self) -> Bool {
+  @hands.is_spraying() or any sweep in @sweeps { sweep.tool == :spray }
+}
 
 // A bare sheet, over one bar.
 pub fn Classroom.new() -> Classroom { Classroom {} }

@@ -84,6 +84,10 @@ pub fn Hands.let_go_of_magnets(edit self, edit lesson: Lesson) {
   for hand in @all.filter(one => one.job is :carry(_, _)) { @lift(edit lesson, hand.id) }
 }
 
+pub spec fn Hands.is_spraying(self) -> Bool {
+  any hand in @all { hand.job is :work(:spray) }
+}
+
 fn Hands.is_carrying(self, wanted: Int) -> Bool {
   @all.any(hand => hand.job is :carry(index, _) and index == wanted)
 }
