@@ -68,7 +68,7 @@ pub fn Classroom.obey(edit self, command: Command) {
   is_passing = command is :move(_, _) | :lift(_) | :leave
   if not is_passing and @teacher is not none {
     @teacher = none
-    @sweeps.retain(sweep => sweep.tool != :spray)
+    @stop_spraying()
   }
 
   @carry_out(command)
@@ -77,11 +77,14 @@ pub fn Classroom.obey(edit self, command: Command) {
 fn Classroom.carry_out(edit self, command: Command) {
   claim only_moves_prints(old @lesson.stock, @lesson.stock)
 
-  // Only a pour stops a sweep, and nothing sets one back.
+  // A sweep goes on from where it was, unless it has one of these reasons to stop.
   claim command is :pour_back or every sweep in old @sweeps {
-    any kept in @sweeps { identical(kept, sweep) }
+    stops_spray =
+      command is :demonstrate or @lesson.stock.sheet.number != old @lesson.stock.sheet.number
+    (sweep.tool == :spray and stops_spray) or any kept in @sweeps { identical(kept, sweep) }
   }
 
+  sheet_number = @lesson.stock.sheet.number
   match command {
     :press(pointer, at) => @press(pointer, at)
     :move(pointer, at) => @hands.move(edit @lesson, pointer, at)
@@ -111,6 +114,13 @@ fn Classroom.carry_out(edit self, command: Command) {
       @lesson.pour_back()
     }
   }
+
+  if command is :demonstrate or @lesson.stock.sheet.number != sheet_number { @stop_spraying() }
+}
+
+fn Classroom.stop_spraying(edit self) {
+  @sweeps.retain(sweep => sweep.tool != :spray)
+  @hands.stop_spraying()
 }
 
 // Catching a magnet in mid-glide stops them all, and any that aren't under the paper are put away.

@@ -84,6 +84,8 @@ pub fn Hands.let_go_of_magnets(edit self, edit lesson: Lesson) {
   for hand in @all.filter(one => one.job is :carry(_, _)) { @lift(edit lesson, hand.id) }
 }
 
+pub fn Hands.stop_spraying(edit self) { @all.retain(hand => hand.job is not :work(:spray)) }
+
 pub spec fn Hands.is_spraying(self) -> Bool {
   any hand in @all { hand.job is :work(:spray) }
 }
