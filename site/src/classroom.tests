@@ -308,6 +308,26 @@ test "a magnet that's caught as it glides stays in the hand" {
   expect room.lesson.magnets.map(one => one.at) == [vector(200.0, 50.0)]
 }
 
+test "fetching a print doesn't stop a magnet that's gliding under the shelf" {
+  var room = Classroom()
+  hang_small_prints(edit room, [:rose, :jade, :violet])
+  room.obey(:pick_up(:hand))
+  room.obey(:arrange(Arrangement.horseshoe.magnets()))
+  run_for(edit room, 50)
+  room.obey(:press(1, shelf.place_of(2, 3)))
+  run_for(edit room, 40)
+  expect room.lesson.magnets == Arrangement.horseshoe.magnets()
+}
+
+test "a magnet that's caught before its middle is under the paper stays in the hand" {
+  var room = Classroom()
+  room.obey(:arrange(Arrangement.horseshoe.magnets()))
+  run_for(edit room, 44)
+  room.obey(:press(1, room.lesson.magnets[0].poles()[0].at))
+  expect room.lesson.magnets.map(one => one.shape) == [Shape.horseshoe]
+  expect room.lesson.surface.taps.is_empty()
+}
+
 test "a magnet that's dragged off the paper is put away, however the hand comes to let go" {
   var room = Classroom()
   room.obey(:press(1, paper.center))
