@@ -328,6 +328,43 @@ test "a magnet that's caught before its middle is under the paper stays in the h
   expect room.lesson.surface.taps.is_empty()
 }
 
+type GlideStep = Int where 1 <= it <= 83
+
+test "a press on a gliding magnet takes hold of it, or fetches a print and lets it go on" (
+  from: Arrangement,
+  to: Arrangement,
+  steps: GlideStep,
+  choice: u8,
+  has_shelf: Bool,
+) {
+  set_time_limit(120s)
+  var room = Classroom()
+  hang_small_prints(edit room, if has_shelf { List.filled(5, Ink.rose) } else { [] })
+  room.lesson.magnets = from.magnets()
+  room.obey(:pick_up(:hand))
+  room.obey(:arrange(to.magnets()))
+  for _ in 0..steps { room.step_glide() }
+
+  (before, hung) = (copy room.lesson.magnets, room.lesson.stock.hung.size)
+  poles = before.flat_map(one => one.poles())
+  at = poles[Int(choice) % poles.size].at
+  room.obey(:press(1, at))
+  room.obey(:move(1, paper.center))
+  for _ in 0..90 { room.step_glide() }
+
+  magnets = room.lesson.magnets
+  expect room.lesson.surface.taps.is_empty()
+  if room.lesson.stock.hung.size < hung {
+    expect magnets == to.magnets()
+  } else {
+    // One has followed the hand, and those that were under the paper are where they were.
+    held = hands.magnet_at(before, at) else panic("a pole is outside its magnet")
+    others = (before[..held] + before[held + 1..]).filter(one => paper.holds(one.at))
+    expect magnets.size == others.size + 1 and others.all(one => magnets.has(one))
+    expect magnets.any(one => not others.has(one) and one.distance_to(paper.center) < 4.0)
+  }
+}
+
 test "a magnet that's dragged off the paper is put away, however the hand comes to let go" {
   var room = Classroom()
   room.obey(:press(1, paper.center))
