@@ -123,17 +123,15 @@ fn Classroom.stop_spraying(edit self) {
   @hands.stop_spraying()
 }
 
-// Catching a magnet in mid-glide stops them all, and any that aren't under the paper are put away.
+// Catching a magnet in mid-glide stops them all, and others that are off the paper are put away.
 fn Classroom.press(edit self, pointer: Int, at: Vector) {
   claim only_moves_prints(old @lesson.stock, @lesson.stock)
 
-  is_catching = @hands.tool == :hand and hands.magnet_at(@lesson.magnets, at) is not none
-  if is_catching and @glide is not none {
-    @glide = none
-    @lesson.magnets.retain(one => paper.holds(one.at))
-  }
-
   @hands.press(edit @lesson, pointer, at)
+  if @glide is not none and @hands.has_magnet() {
+    @glide = none
+    @hands.put_away_strays(edit @lesson)
+  }
 }
 
 fn Classroom.glide_to(edit self, goal: Layout) {

@@ -57,10 +57,16 @@ pub fn Hands.move(edit self, edit lesson: Lesson, id: Int, at: Vector) {
 // A magnet that's let go with its middle off the paper is put away.
 pub fn Hands.lift(edit self, edit lesson: Lesson, id: Int) {
   lifted = @all.remove(@all.find_where(hand => hand.id == id) else return)
-  if lifted.job is :carry(gone, _) and not paper.holds(lesson.magnets[gone].at) {
-    _ = lesson.magnets.remove(gone)
+  if lifted.job is :carry(_, _) { @put_away_strays(edit lesson) }
+}
+
+// Puts away each magnet that's off the paper, and isn't in a hand.
+pub fn Hands.put_away_strays(edit self, edit lesson: Lesson) {
+  for stray in reverse 0..lesson.magnets.size {
+    if paper.holds(lesson.magnets[stray].at) or @is_carrying(stray) { continue }
+    _ = lesson.magnets.remove(stray)
     for edit hand in @all {
-      if hand.job is :carry(index, grip) and index > gone { hand.job = :carry(index - 1, grip) }
+      if hand.job is :carry(index, grip) and index > stray { hand.job = :carry(index - 1, grip) }
     }
   }
 }
@@ -89,6 +95,8 @@ pub fn Hands.stop_spraying(edit self) { @all.retain(hand => hand.job is not :wor
 pub spec fn Hands.is_spraying(self) -> Bool {
   any hand in @all { hand.job is :work(:spray) }
 }
+
+pub fn Hands.has_magnet(self) -> Bool { @all.any(hand => hand.job is :carry(_, _)) }
 
 fn Hands.is_carrying(self, wanted: Int) -> Bool {
   @all.any(hand => hand.job is :carry(index, _) and index == wanted)
