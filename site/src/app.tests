@@ -466,6 +466,18 @@ test "a picture that's asked for while the GPU is away has the top layer of a th
   expect_patch(saved_picture(tab), vector(195.0, 78.0), is_jade)
 }
 
+test "a print is still there after the GPU goes and comes back behind a hidden tab" {
+  set_time_limit(10m)
+  tab = open_bare_bench()
+  print_spot(tab, "Jade", (95.0, 120.0), 300ms)
+  tab.hide()
+  tab.lose_gpu(missing_for: 1s)
+  wait(5s)
+  tab.show()
+  run_for(tab, 100ms)
+  expect shows(tab, 95.0, 120.0, is_jade)
+}
+
 test "on a phone the paper stands upright, and the arrow keys still go by the screen" {
   set_time_limit(10m)
   tab = open_bench()
