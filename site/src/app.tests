@@ -478,6 +478,32 @@ test "a print is still there after the GPU goes and comes back behind a hidden t
   expect shows(tab, 95.0, 120.0, is_jade)
 }
 
+test "the lesson goes on as it was, however much of the GPU's absence the tab is hidden for" {
+  set_time_limit(20m)
+  tab = open_bare_bench()
+  print_spot(tab, "Rose", (85.0, 78.0), 300ms)
+  tab.click("New sheet")
+  wait(1s)
+  print_spot(tab, "Jade", beside_shelf(195.0, 78.0), 300ms)
+  before = figures(tab)
+  for is_hidden_at_loss in [false, true] {
+    for is_hidden_at_return in [false, true] {
+      if is_hidden_at_loss { tab.hide() }
+      tab.lose_gpu(missing_for: 1s)
+      wait(500ms)
+      if is_hidden_at_return { tab.hide() } else { tab.show() }
+      wait(2s)
+      tab.show()
+      run_for(tab, 100ms)
+      expect prints_seen(tab) == ["Jade", "Rose", "", "", ""] and figures(tab) == before
+    }
+  }
+
+  press_print(tab, 0)
+  run_for(tab, 0s)
+  expect prints_seen(tab) == ["Rose", "Jade", "", "", ""]
+}
+
 test "on a phone the paper stands upright, and the arrow keys still go by the screen" {
   set_time_limit(10m)
   tab = open_bench()
