@@ -14,6 +14,9 @@ pub var has_gpu: Bool? = none
 pub var status = Status {}
 var camera = Camera.fitting(1, 1)
 
+// A hidden tab has no frames, so a GPU may go and another come between one frame and the next.
+var gpus_lost = 0
+
 // What people have done since the last frame.
 var waiting: List<Command> = []
 var wants_picture = false
@@ -26,6 +29,7 @@ task find_gpu {
     if @has_gpu == true {
       await gpu.lost()
       @has_gpu = none
+      @gpus_lost += 1
     }
 
     await sleep(2s)
@@ -61,11 +65,12 @@ pub fn run(canvas: HTMLCanvasElement) {
 }
 
 fn play(edit running: Engine, canvas: HTMLCanvasElement) {
+  lost_before = @gpus_lost
   var scene = Scene(), unspent = step_seconds / 4.0
   var last_frame = await Window.next_frame()
   loop {
     now = await Window.next_frame()
-    if @has_gpu != true or @wants_fresh_start { return }
+    if @gpus_lost != lost_before or @wants_fresh_start { return }
 
     // Steps are all the same length. A slow computer gets slow motion, and not ever longer frames.
     unspent = min(unspent + (now - last_frame) / 1000.0, 2.25 * step_seconds)
