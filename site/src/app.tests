@@ -504,6 +504,32 @@ test "the lesson goes on as it was, however much of the GPU's absence the tab is
   expect prints_seen(tab) == ["Rose", "Jade", "", "", ""]
 }
 
+test "a shaker that's let go while the GPU is away has stopped when it's back" {
+  set_time_limit(10m)
+  tab = open_bare_bench()
+  tab.click("Shaker")
+  tab.finger_down(canvas, 192.0, 178.0)
+  wait(100ms)
+  tab.lose_gpu(missing_for: 1s)
+  wait(100ms)
+  tab.finger_up()
+  before = figures(tab)
+  wait(3s)
+  expect figures(tab) == before
+}
+
+test "a picture that's asked for while the GPU is away isn't lost by starting over" {
+  set_time_limit(10m)
+  tab = open_bare_bench()
+  print_spot(tab, "Jade", (195.0, 78.0), 300ms)
+  tab.lose_gpu(missing_for: 1s)
+  tab.set_gpu_drawing(true)
+  for button in ["Save", "Start over", "New lesson"] { tab.click(button) }
+  expect becomes_true(3s, () => tab.downloads().size == 1)
+  expect_patch(pictures.read_png(tab.downloads()[0].body), vector(195.0, 78.0), is_jade)
+  expect becomes_true(1s, () => figures(tab) == ["300,000", "0", "0", "300,000"])
+}
+
 test "on a phone the paper stands upright, and the arrow keys still go by the screen" {
   set_time_limit(10m)
   tab = open_bench()
