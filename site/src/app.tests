@@ -530,6 +530,55 @@ test "a picture that's asked for while the GPU is away isn't lost by starting ov
   expect becomes_true(1s, () => figures(tab) == ["300,000", "0", "0", "300,000"])
 }
 
+test "whatever four fingers hold when the GPU goes, it's put down once they've let go" {
+  set_time_limit(10m)
+  tab = open_bare_bench()
+  holds = [
+    ("Hand", 140.0, 100.0), ("Shaker", 30.0, 60.0), ("Spray", 200.0, 180.0), ("Lens", 220.0, 50.0),
+  ]
+  for index, hold in holds {
+    (tool, x, y) = hold
+    tab.click(tool)
+    tab.finger_down(canvas, (x + 11.0) * 2.0, (y + 11.0) * 2.0, finger: index + 1)
+  }
+
+  tab.click("Hand")
+  run_for(tab, 0s)
+  expect tools_seen(tab) == ["shaker", "spray", "lens"]
+  tab.lose_gpu(missing_for: 1s)
+  wait(100ms)
+  for index, _ in holds { tab.finger_up(finger: index + 1) }
+  wait(3s)
+
+  press_at(tab, 140.0, 100.0)
+  move_to(tab, 25.0, 160.0)
+  run_for(tab, 0s)
+  expect tools_seen(tab) == [] and is_blue(color_at(tab, -7.0, 160.0))
+}
+
+// Which of the tools that those fingers hold cover the paper: the jar, the can and the lens's rim.
+fn tools_seen(tab: BrowserTab) -> List<Text> {
+  places: List<(Text, F64, F64)> = [
+    ("shaker", 60.0, 32.0), ("spray", 242.0, 143.0), ("lens", 252.0, 18.0),
+  ]
+  places.filter(((_, x, y)) => not is_paper(color_at(tab, x, y))).map(place => place.0)
+}
+
+test "a picture is of the sheet that Save was pressed for, whatever is pressed while it waits" {
+  set_time_limit(20m)
+  tab = open_bare_bench()
+  print_spot(tab, "Jade", (195.0, 78.0), 300ms)
+  presses: List<List<Text>> = [["New sheet"], ["Watch the teacher"], ["Start over", "New lesson"]]
+  for count, buttons in presses {
+    tab.lose_gpu(missing_for: 1s)
+    tab.set_gpu_drawing(true)
+    tab.click("Save")
+    for button in buttons { tab.click(button) }
+    expect becomes_true(3s, () => tab.downloads().size == count + 1)
+    expect_patch(pictures.read_png(tab.downloads()[count].body), vector(195.0, 78.0), is_jade)
+  }
+}
+
 test "on a phone the paper stands upright, and the arrow keys still go by the screen" {
   set_time_limit(10m)
   tab = open_bench()
