@@ -22,6 +22,9 @@ var waiting: List<Command> = []
 var wants_picture = false
 var wants_fresh_start = false
 
+// A picture that has been asked for is taken before its print is thrown away.
+live is_starting_over = @wants_fresh_start and not @wants_picture
+
 // A browser may take its GPU away, as after a long sleep, and then have none for a while.
 task find_gpu {
   loop {
@@ -36,8 +39,9 @@ task find_gpu {
   }
 }
 
+// While there's no GPU, nobody can see what they're doing, so all that they can do is let go.
 pub fn send(command: Command) {
-  if @has_gpu == true { @waiting.push(command) }
+  if @has_gpu == true or command is :lift(_) | :leave { @waiting.push(command) }
 }
 
 pub fn save_picture() { @wants_picture = true }
@@ -59,7 +63,11 @@ pub fn run(canvas: HTMLCanvasElement) {
     engine.start(has_teacher: not Window.matches_media("(prefers-reduced-motion: reduce)"))
   loop {
     await until @has_gpu == true
-    if replace(edit @wants_fresh_start, false) { running = engine.start_bare() }
+    if @is_starting_over {
+      @wants_fresh_start = false
+      running = engine.start_bare()
+    }
+
     await play(edit running, canvas)
   }
 }
@@ -70,7 +78,7 @@ fn play(edit running: Engine, canvas: HTMLCanvasElement) {
   var last_frame = await Window.next_frame()
   loop {
     now = await Window.next_frame()
-    if @gpus_lost != lost_before or @wants_fresh_start { return }
+    if @gpus_lost != lost_before or @is_starting_over { return }
 
     // Steps are all the same length. A slow computer gets slow motion, and not ever longer frames.
     unspent = min(unspent + (now - last_frame) / 1000.0, 2.25 * step_seconds)
