@@ -384,6 +384,22 @@ test "starting over asks first, and a picture of the sheet can be saved" {
     and tab.downloads()[0].body.size > 300_000
 }
 
+test "the browser asks before a reload just while there's a print, on the bench or the shelf" {
+  set_time_limit(10m)
+  tab = open_bare_bench()
+  tab.reload()
+  expect tab.browser_messages() == []
+  for count, button in ["Hand", "New sheet"] {
+    tab.set_gpu_drawing(false)
+    wait(100ms)
+    print_spot(tab, "Jade", (85.0, 78.0), 34ms)
+    tab.click(button)
+    wait(34ms)
+    tab.reload()
+    expect tab.browser_messages() == List.filled(count + 1, "Leave site?")
+  }
+}
+
 fn saved_picture(tab: BrowserTab) -> Picture {
   count = tab.downloads().size
   tab.set_gpu_drawing(true)
