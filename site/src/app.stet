@@ -1,5 +1,6 @@
 // The page.
 import browser
+import router
 import site
 import ./keys
 import ./panel { Panel }
@@ -7,8 +8,15 @@ import ./session
 
 const config = site.Config { wasm: ["site/src/engine"] }
 
-// Starting over is the one way to lose a print, so only the action that asks first may do it.
+// Starting over throws the prints away, so only the action that asks first may do it.
 claim never uses session.start_over except [panel.ask_to_start_over]
+
+// So does leaving the page.
+task ask_before_leaving {
+  run while session.status.tally.in_prints > 0
+
+  await router.ask_before_leaving("Leave the lesson? Your prints will be thrown away.")
+}
 
 // How far a magnet turns for each pixel that the wheel would scroll.
 const wheel_radians = 0.0025
