@@ -610,6 +610,24 @@ test "on a phone the paper stands upright, and the arrow keys still go by the sc
   expect tab.is_visible("Slide it right")
 }
 
+test "a pupil with only a keyboard can look through the lens, and fetch a print back" {
+  set_time_limit(10m)
+  tab = open_bench()
+  tab.press_in("Lens", "enter")
+  tab.press("shift+up")
+  run_for(tab, 0s)
+  expect is_gold(color_at(tab, 172.0, 64.0))
+
+  tab.press("f")
+  wait(500ms)
+  tab.press("n")
+  wait(34ms)
+  expect tab.is_disabled("New sheet")
+  tab.press_in("Fetch print 1", "enter")
+  wait(34ms)
+  expect not tab.is_disabled("New sheet")
+}
+
 // How much the brightness goes up and down along some short lines near a place.
 fn roughness(tab: BrowserTab, x: F64, y: F64, rightward: F64, downward: F64) -> Int {
   var total = 0
