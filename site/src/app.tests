@@ -2,6 +2,7 @@ import test_tabs { BrowserTab, TestColor, becomes_true, css, open_blank_tab, ope
 import ./pictures { Picture }
 import ./rules/paper { Vector, vector }
 import ./rules/print { Ink }
+import ./tools { Tool }
 
 with test_tabs
 
@@ -626,6 +627,55 @@ test "a pupil with only a keyboard can look through the lens, and fetch a print 
   tab.press_in("Fetch print 1", "enter")
   wait(34ms)
   expect not tab.is_disabled("New sheet")
+}
+
+// The keys move a tool 4 mm at a press, and it starts from the middle of the paper.
+fn aim_by_keys(tab: BrowserTab, direction: Str, presses: Int) {
+  for _ in 0..presses { tab.press("shift+{direction}") }
+}
+
+test "the keys alone can work each tool at a chosen place" {
+  set_time_limit(10m)
+  tab = open_with_teacher()
+  tab.press("p")
+  wait(2100ms)
+  aim_by_keys(tab, "left", 25)
+  aim_by_keys(tab, "down", 15)
+  for tool in Tool.all {
+    tab.press_in(css(".tools button:nth-child({Int(tool) + 1})"), "enter")
+    tab.press(if tool == :hand { "up" } else { "u" })
+    run_for(tab, 300ms)
+    expect match tool {
+      :hand => shows(tab, 165.0, 85.0, is_red)
+      :shaker => shows(tab, 35.0, 165.0, is_iron) and not shows(tab, 75.0, 165.0, is_iron)
+      :spray => shows(tab, 35.0, 165.0, is_blue)
+      :lens => is_gold(color_at(tab, 72.0, 128.0))
+    }
+  }
+
+  // The shaker and the spray each stopped by themselves.
+  tab.press_in("Shaker", "enter")
+  before = figures(tab)
+  wait(300ms)
+  expect figures(tab) == before and before[1] != "0" and before[2] != "0"
+}
+
+test "the keys alone can fetch the print from each place on the shelf" {
+  set_time_limit(20m)
+  tab = open_bare_bench()
+  for index, spot in spots[..3] {
+    (ink, x, y) = spot
+    print_spot(tab, ink, if index == 0 { (x, y) } else { beside_shelf(x, y) }, 300ms)
+    tab.press("n")
+    wait(1s)
+  }
+
+  // The first leaves the shelf, and each of the others changes places with the one before.
+  for (place, ink) in [(3, "Violet"), (1, "Rose"), (2, "Jade")] {
+    tab.press_in("Fetch print {place}", "enter")
+    run_for(tab, 0s)
+    expect spots_seen(tab, beside_shelf) == ink
+  }
 }
 
 // How much the brightness goes up and down along some short lines near a place.
