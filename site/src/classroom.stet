@@ -16,6 +16,8 @@ pub type Command =
   | move(pointer: Int, at: Vector)
   | lift(pointer: Int)
   | leave
+  | aim(offset: Vector)
+  | press_tool
   | pick_up(Tool)
   | choose_ink(Ink)
   | turn_magnet(near: Vector, angle: F64)
@@ -90,6 +92,8 @@ fn Classroom.carry_out(edit self, command: Command) {
     :move(pointer, at) => @hands.move(edit @lesson, pointer, at)
     :lift(pointer) => @hands.lift(edit @lesson, pointer)
     :leave => @hands.hover = none
+    :aim(offset) => @hands.aim(offset)
+    :press_tool => @hands.press_tool()
     :pick_up(tool) => @hands.tool = tool
     :choose_ink(ink) => @hands.ink = ink
     :turn_magnet(near, angle) => placing.turn_nearest(edit @lesson.magnets, near, angle)

@@ -649,6 +649,7 @@ type Deed =
   | drag(pupil: u8, magnet: u8, x: i8, y: i8)
   | press_print(u8)
   | nudge(x: i8, y: i8)
+  | use_keys(x: i8, y: i8)
   | wheel(x: u8, clicks: i8)
   | tap
 
@@ -672,6 +673,10 @@ fn perform(edit room: Classroom, deed: Deed) {
     }
     :press_print(index) => if hung > 0 { press_print(edit room, Int(index) % hung) }
     :nudge(x, y) => room.obey(:nudge(vector(F64(x), F64(y)), 0.0))
+    :use_keys(x, y) => {
+      room.obey(:aim(vector(F64(x), F64(y))))
+      room.obey(:press_tool)
+    }
     :wheel(x, clicks) => room.obey(:turn_magnet(vector(F64(x), 100.0), F64(clicks) * 0.25))
     :tap => room.obey(:tap(paper.center))
   }
@@ -719,7 +724,7 @@ fn Watch.play(edit self, edit room: Classroom, turns: [Turn]) {
     expect room.lesson.stock.loose.all(filing => filing.heading.length().is_near(1.0, 1e-9))
   }
 
-  for pupil in 0..3 { room.obey(:lift(pupil)) }
+  for pointer in [0, 1, 2, hands.keyboard] { room.obey(:lift(pointer)) }
   room.obey(:pick_up(:hand))
 
   // A sweep may have to wait two seconds for a pour, and five for another sweep.

@@ -1,7 +1,7 @@
 // The pupils' hands. Each pointer that's down is one, so several pupils can share a touch screen.
 import ./lesson { Lesson }
 import ./physics/magnet { Magnet }
-import ./rules/paper { Vector }
+import ./rules/paper { Vector, vector }
 import ./rules/print { Ink }
 import ./shelf
 import ./tools { Held, Tool }
@@ -11,6 +11,9 @@ const grip_margin = 4.0
 
 // A magnet that's held farther than this along its length swings round to follow the hand.
 const swinging_grip = 22.0
+
+// The keyboard's hand has a number that a browser gives to no pointer.
+pub const keyboard = -2
 
 // `grip` is where the magnet is held, in its own frame.
 type Job = carry(magnet: Int, grip: Vector) | work(Tool)
@@ -69,6 +72,23 @@ pub fn Hands.put_away_strays(edit self, edit lesson: Lesson) {
       if hand.job is :carry(index, grip) and index > stray { hand.job = :carry(index - 1, grip) }
     }
   }
+}
+
+// The keys move the tool on from where it was last seen, and keep it over the paper.
+pub fn Hands.aim(edit self, offset: Vector) {
+  wanted = (@hover else paper.center) + offset
+  at = vector(wanted.x.clamp(0.0, paper.width), wanted.y.clamp(0.0, paper.height))
+  @hover = at
+  for edit hand in @all {
+    if hand.id == keyboard { hand.at = at }
+  }
+}
+
+// Sets the tool to work there, until the keyboard's hand is lifted.
+pub fn Hands.press_tool(edit self) {
+  if @tool == :hand or @all.any(hand => hand.id == keyboard) { return }
+  @all.push(Hand { id: keyboard, at: paper.center, job: :work(@tool) })
+  @aim(Vector.zero())
 }
 
 // The tools that are at work, or else the one that's waiting under the pointer.

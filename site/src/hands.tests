@@ -28,6 +28,20 @@ test "a press on bare paper taps it there, and one on the bench does nothing" {
   expect after_dragging(vector(-9.0, 8.0), paper.center).surface.taps.is_empty()
 }
 
+test "the keys take a tool from under the pointer, carry it as it works, and keep it on the paper" {
+  var lesson = Lesson(), hands = Hands()
+  hands.move(edit lesson, 1, vector(20.0, 190.0))
+  hands.press_tool()
+  expect hands.held() == []
+
+  hands.tool = :spray
+  for _ in 0..2 { hands.press_tool() }
+  hands.aim(vector(-4.0, 30.0))
+  expect hands.held() == [Held { tool: :spray, at: vector(16.0, 200.0), ink: :indigo }]
+  hands.lift(edit lesson, keyboard)
+  expect hands.held().map(held => held.is_working) == [false]
+}
+
 test "one pupil keeps hold of a magnet while a second puts another away and a third grabs at it" {
   var lesson = Lesson(), hands = Hands()
   lesson.magnets.push(Magnet { shape: :bar, at: vector(140.0, 30.0) })

@@ -4,6 +4,7 @@ import math { pi }
 import widgets/dialog
 import widgets/shortcuts
 import ./classroom { Command }
+import ./hands
 import ./rules/paper { Vector, vector }
 import ./session
 
@@ -19,6 +20,11 @@ live all: List<shortcuts.Command<Command>> = [
   shortcut("down", "Slide it down", slide(0.0, 4.0)),
   shortcut("r", "Rotate it", :nudge(Vector.zero(), pi / 12.0)),
   shortcut("m", "Go on to the next magnet", :next_magnet),
+  shortcut("shift+left", "Move the shaker, spray or lens left", aim(-4.0, 0.0)),
+  shortcut("shift+right", "Move it right", aim(4.0, 0.0)),
+  shortcut("shift+up", "Move it up", aim(0.0, -4.0)),
+  shortcut("shift+down", "Move it down", aim(0.0, 4.0)),
+  shortcut("u", "Use it there", :press_tool),
 ]
 
 var listener = shortcuts.Listener()
@@ -30,8 +36,20 @@ fn shortcut(keys: shortcuts.Keys, label: Str, id: Command) -> shortcuts.Command<
 // The arrows go by the screen, even when the bench is turned to fit it.
 fn slide(x: F64, y: F64) -> Command { :nudge(session.direction_of(vector(x, y)), 0.0) }
 
+fn aim(x: F64, y: F64) -> Command { :aim(session.direction_of(vector(x, y))) }
+
 pub fn press(event: KeyEvent) {
-  if @listener.press(event, @all) is some(command) { session.send(command) }
+  command = @listener.press(event, @all) else return
+  session.send(command)
+  if command is :press_tool { lift_tool_soon() }
+}
+
+// A key that's let go in another window is never reported, so the tool stops by itself.
+action lift_tool_soon() {
+  restart if running
+
+  await sleep(200ms)
+  session.send(:lift(hands.keyboard))
 }
 
 pub view KeysButton() {
