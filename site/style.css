@@ -53,6 +53,20 @@ h2 {
   pointer-events: none;
 }
 
+.shelf-buttons {
+  grid-area: bench;
+  place-self: start center;
+  display: flex;
+  flex-wrap: wrap;
+  align-items: center;
+  gap: 6px;
+  padding: 6px 12px;
+  border-radius: 0 0 var(--radius) var(--radius);
+  background: var(--background);
+}
+
+.shelf-buttons:not(:focus-within) { opacity: 0; pointer-events: none; }
+
 /* The panel */
 
 aside {

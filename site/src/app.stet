@@ -2,7 +2,7 @@
 import browser
 import router
 import site
-import ./keys
+import ./keys { ShelfButtons }
 import ./panel { Panel }
 import ./session
 
@@ -41,6 +41,7 @@ view Page() {
       )}
       on.mount={await session.run(element)}
     ></canvas>
+    if session.status.hung_count > 0 { <ShelfButtons/> }
     <p class="caption" role="status">{session.status.caption}</p>
     if session.status.has_nowhere_to_hang {
       <p class="shelf-full" role="alert">"The shelf is full, so this print can't be hung."</p>

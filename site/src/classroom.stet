@@ -27,6 +27,7 @@ pub type Command =
   | sweep(Tool)
   | pour_back
   | new_sheet
+  | fetch_print(index: Size)
   | arrange(Layout)
   | add_magnet(Shape)
   | demonstrate
@@ -108,6 +109,8 @@ fn Classroom.carry_out(edit self, command: Command) {
     }
     :demonstrate => (@teacher, @hands.tool) = (Teacher.taking_over(), :hand)
     :new_sheet => @lesson.hang_sheet()
+    // The row may have closed up since the page last showed it.
+    :fetch_print(index) => if index < @lesson.stock.hung.size { @lesson.fetch_print(index) }
     :arrange(magnets) => @glide_to(magnets)
     :add_magnet(shape) => {
       while @glide is not none { @step_glide() }

@@ -456,6 +456,13 @@ test "prints close up when one is fetched to a clean bench, and change places wi
   expect shelved_inks(room) == [:jade, :rose, :violet, :saffron]
 }
 
+test "a second press of the last print's button does nothing once the row has closed up" {
+  var room = Classroom()
+  hang_small_prints(edit room, [:rose, :jade])
+  for _ in 0..2 { room.obey(:fetch_print(1)) }
+  expect shelved_inks(room) == [:rose] and room.lesson.stock.sheet.marks[0].ink == :jade
+}
+
 test "a print changes places with the one on the bench even when the shelf is full" {
   var room = Classroom()
   hang_small_prints(edit room, [Ink.rose; 20])

@@ -1,4 +1,4 @@
-// The keyboard's shortcuts, and the button that lists them.
+// The keyboard's shortcuts, the button that lists them, and its way to the shelf.
 import icons { Icon }
 import math { pi }
 import widgets/dialog
@@ -62,4 +62,16 @@ pub view KeysButton() {
       <button on.click={@is_open = false}>"Close"</button>
     </dialog.Dialog>
   }
+}
+
+// A pointer presses the prints themselves, so these show only while one has the focus.
+pub view ShelfButtons() {
+  <div class="shelf-buttons" role="group" aria-label="The shelf" tabindex="-1">
+    "Fetch print"
+    for index in 0..session.status.hung_count {
+      <button aria-label="Fetch print {index + 1}" on.click={session.send(:fetch_print(index))}>
+        "{index + 1}"
+      </button>
+    }
+  </div>
 }

@@ -15,6 +15,7 @@ pub data Status {
   caption: Text = "",
   arrangement: Arrangement? = none,
   can_add_magnet: Bool = true,
+  hung_count: Size = 0,
   can_hang: Bool = false,
   has_nowhere_to_hang: Bool = false,
   has_teacher: Bool = false,
@@ -38,6 +39,7 @@ pub fn Status.of(room: Classroom) -> Status {
     caption: caption_for(room),
     arrangement: arrangement_in(room),
     can_add_magnet: placing.has_room(room.lesson.magnets),
+    hung_count: room.lesson.stock.hung.size,
     can_hang: room.lesson.stock.can_hang(),
     has_nowhere_to_hang: not room.lesson.stock.sheet.marks.is_empty()
       and not room.lesson.stock.can_hang(),
