@@ -80,6 +80,8 @@ pub fn Classroom.obey(edit self, command: Command) {
 fn Classroom.carry_out(edit self, command: Command) {
   claim only_moves_prints(old @lesson.stock, @lesson.stock)
 
+  claim @lesson.stock.sheet.number == old @lesson.stock.sheet.number or not @is_spraying()
+
   // A sweep goes on from where it was, unless it has one of these reasons to stop.
   claim command is :pour_back or every sweep in old @sweeps {
     stops_spray =

@@ -69,7 +69,11 @@ pub view ShelfButtons() {
   <div class="shelf-buttons" role="group" aria-label="The shelf" tabindex="-1">
     "Fetch print"
     for index in 0..session.status.hung_count {
-      <button aria-label="Fetch print {index + 1}" on.click={session.send(:fetch_print(index))}>
+      <button
+        class="small"
+        aria-label="Fetch print {index + 1}"
+        on.click={session.send(:fetch_print(index))}
+      >
         "{index + 1}"
       </button>
     }
