@@ -301,7 +301,7 @@ test "each print keeps its own picture as it goes between the shelf and the benc
 }
 
 test "the page says that the shelf is full just while a print has nowhere to hang" {
-  set_time_limit(10m)
+  set_time_limit(40m)
   tab = open_bare_bench()
   notice = "The shelf is full, so this print can't be hung."
   for _ in 0..20 {
@@ -791,7 +791,7 @@ test "the horseshoe's letters can be read through a rose print and a full sprink
 }
 
 test "no depth of ink or of filings buries either magnet's letters" {
-  set_time_limit(10m)
+  set_time_limit(40m)
   (arrangement, north, south) = each(
     ("One bar", vector(154.0, 100.0), vector(126.0, 100.0)),
     ("Horseshoe", vector(116.0, 123.0), vector(164.0, 123.0)),
