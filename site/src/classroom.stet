@@ -67,6 +67,9 @@ pub fn Classroom.prepared(has_teacher: Bool) -> Classroom {
 // Does what a pupil asks. The teacher stands back for anything more than a passing pointer.
 pub fn Classroom.obey(edit self, command: Command) {
   claim only_moves_prints(old @lesson.stock, @lesson.stock)
+  claim every sweep in old @sweeps {
+    (sweep.tool == :spray and old @teacher is not none) or is_spared(sweep, command, old self, self)
+  }
 
   is_passing = command is :move(_, _) | :lift(_) | :leave
   if not is_passing and @teacher is not none {
@@ -79,15 +82,8 @@ pub fn Classroom.obey(edit self, command: Command) {
 
 fn Classroom.carry_out(edit self, command: Command) {
   claim only_moves_prints(old @lesson.stock, @lesson.stock)
-
   claim @lesson.stock.sheet.number == old @lesson.stock.sheet.number or not @is_spraying()
-
-  // A sweep goes on from where it was, unless it has one of these reasons to stop.
-  claim command is :pour_back or every sweep in old @sweeps {
-    stops_spray =
-      command is :demonstrate or @lesson.stock.sheet.number != old @lesson.stock.sheet.number
-    (sweep.tool == :spray and stops_spray) or any kept in @sweeps { identical(kept, sweep) }
-  }
+  claim every sweep in old @sweeps { is_spared(sweep, command, old self, self) }
 
   sheet_number = @lesson.stock.sheet.number
   match command {
@@ -125,6 +121,14 @@ fn Classroom.carry_out(edit self, command: Command) {
   }
 
   if command is :demonstrate or @lesson.stock.sheet.number != sheet_number { @stop_spraying() }
+}
+
+// A sweep goes on from where it was, unless a command gives it one of these reasons to stop.
+spec fn is_spared(sweep: Sweep, command: Command, before: Classroom, after: Classroom) -> Bool {
+  has_new_sheet = after.lesson.stock.sheet.number != before.lesson.stock.sheet.number
+  command is :pour_back
+    or (sweep.tool == :spray and (command is :demonstrate or has_new_sheet))
+    or any kept in after.sweeps { identical(kept, sweep) }
 }
 
 fn Classroom.stop_spraying(edit self) {
