@@ -65,6 +65,8 @@ pub fn Hands.lift(edit self, edit lesson: Lesson, id: Int) {
 
 // Puts away each magnet that's off the paper, and isn't in a hand.
 pub fn Hands.put_away_strays(edit self, edit lesson: Lesson) {
+  claim lesson.magnets.size <= old lesson.magnets.size
+
   for stray in reverse 0..lesson.magnets.size {
     if paper.holds(lesson.magnets[stray].at) or @is_carrying(stray) { continue }
     _ = lesson.magnets.remove(stray)
