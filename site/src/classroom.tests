@@ -263,15 +263,27 @@ test "filings that are sprinkled beside a pole on settled paper are drawn to it"
   expect room.lesson.stock.loose.any(filing => not filing.is_resting)
 }
 
+// The filings that have since slid or turned, as they lay before.
+fn stirred(before: [Filing], room: Classroom) -> List<Filing> {
+  var found = List<Filing>()
+  for index, filing in before {
+    now = room.lesson.stock.loose[index]
+    if now.at != filing.at or now.heading != filing.heading { found.push(filing) }
+  }
+
+  found
+}
+
 // Taps the paper, which has to stir the filings, and to leave them all resting three seconds later.
 fn expect_still_after_tap(edit room: Classroom, at: Vector) {
   untapped = copy room.lesson.stock.loose
   room.obey(:tap(at))
   run_for(edit room, 180)
   still = copy room.lesson.stock
-  expect still.loose != untapped and still.loose.count(filing => not filing.is_resting) == 0
+  expect stirred(untapped, room).size > 0
   run_for(edit room, 120)
-  expect room.lesson.stock == still
+  expect stirred(still.loose, room) == []
+  expect still.loose.count(filing => not filing.is_resting) == 0 and room.lesson.stock == still
 }
 
 test "on the first screen, the filings are still within three seconds of a tap" {
@@ -287,6 +299,14 @@ test "18,000 filings heaped on a pole are still within three seconds of a tap" {
     room.lesson.use_tool(Held { tool: :shaker, at: vector(175.0, 100.0), ink: :rose })
   }
 
+  expect_still_after_tap(edit room, paper.center)
+}
+
+test "over six stacked bars, no filing slides or turns after the 180th step from a tap" {
+  set_time_limit(5m)
+  var room = Classroom()
+  room.lesson.magnets = List.filled(6, Magnet { shape: :bar, at: paper.center })
+  if each(true, false) { room.lesson.scatter(15_000) } else { sweep_quickly(edit room, :shaker) }
   expect_still_after_tap(edit room, paper.center)
 }
 
