@@ -818,3 +818,75 @@ test "three pupils fill the paper and the shelf, empty the shaker, and see every
   watch.play(edit room, busy_turns.map(((deed, pause)) => Turn { deed, pause }))
   expect Milestone.all.filter(one => not watch.reached.has(one)) == []
 }
+
+// ## What may stir a filing
+
+data Place { x: u8, y: u8 }
+
+fn Place.on_paper(self) -> Vector { vector(F64(@x) * 1.09, F64(@y) * 0.78) }
+
+// Each tool is used for one step, so that there are filings left for later.
+type Act =
+  | shake(Place, Place)
+  | shake_by_keys(Place)
+  | spray(Place)
+  | tap(Place)
+  | nudge
+  | button(u8)
+
+fn commands_for(act: Act) -> List<Command> {
+  match act {
+    :shake(one, other) => [
+      :pick_up(:shaker), :press(0, one.on_paper()), :press(1, other.on_paper()),
+    ]
+    :shake_by_keys(place) => [:pick_up(:shaker), :move(0, place.on_paper()), :press_tool]
+    :spray(place) => [:pick_up(:spray), :press(0, place.on_paper())]
+    :tap(place) => [:tap(place.on_paper())]
+    :nudge => [:nudge(vector(4.0, 0.0), 0.0)]
+    :button(index) => [buttons[Int(index) % buttons.size]]
+  }
+}
+
+// A plain account of when the filings were last woken, kept from what can be seen on the bench.
+data Diary { magnets: List<Magnet>, now: Int = 0, sheet_woken: Int = 0 }
+
+// Takes a step, in which nothing may move that was last woken three seconds ago or more.
+fn Diary.step(edit self, edit room: Classroom, commands: [Command] = []) {
+  for command in commands { room.obey(command) }
+  (before, was_tipped) = (copy room.lesson.stock, room.lesson.surface.slope > 0.0)
+  room.step()
+
+  lesson = room.lesson
+  is_tapped =
+    commands.any(command => command is :tap(_)) or lesson.surface.taps.any(tap => tap.age < 0.02)
+  is_tipped = was_tipped or lesson.surface.slope > 0.0
+  is_sprinkled = lesson.stock.in_shaker < before.in_shaker
+  if is_tapped or is_tipped or is_sprinkled or lesson.magnets != @magnets { @sheet_woken = @now }
+  (@now, @magnets) = (@now + 1, lesson.magnets)
+
+  expect lesson.surface.has_settled() == (@now - @sheet_woken >= 180)
+  if @now - @sheet_woken > 180 and lesson.stock.loose.size == before.loose.size {
+    expect lesson.stock == before
+  }
+}
+
+fn expect_stillness(acts: [(Act, Pause)]) {
+  var room = with_shaker_down_to(1600), diary = Diary { magnets: room.lesson.magnets }
+  room.lesson.scatter(800)
+  diary.step(edit room, [:tap(paper.center)])
+  for _ in 0..180 { diary.step(edit room) }
+  for (act, pause) in acts {
+    diary.step(edit room, commands_for(act))
+    for pointer in [0, 1, hands.keyboard] { room.obey(:lift(pointer)) }
+    for _ in 0..pause.steps { diary.step(edit room) }
+  }
+
+  for _ in 0..181 { diary.step(edit room) }
+}
+
+test "whatever is done, a filing is awake for just three seconds after something wakes it" (
+  acts: [(Act, Pause); 6],
+) {
+  set_time_limit(10m)
+  expect_stillness(acts)
+}
