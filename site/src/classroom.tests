@@ -767,7 +767,7 @@ fn Watch.play(edit self, edit room: Classroom, turns: [Turn]) {
   for _ in 0..480 { @step(edit room) }
   lesson = room.lesson
   expect room.held().is_empty() and room.glide is none
-  expect lesson.surface.taps.is_empty() and lesson.surface.has_settled()
+  expect lesson.surface.taps.is_empty() and lesson.stock.has_settled()
   expect lesson.stock.loose.count(filing => not filing.is_resting) == 0
   expect lesson.magnets.all(one => paper.holds(one.at))
 }
@@ -853,26 +853,27 @@ data Diary { magnets: List<Magnet>, now: Int = 0, sheet_woken: Int = 0 }
 // Takes a step, in which nothing may move that was last woken three seconds ago or more.
 fn Diary.step(edit self, edit room: Classroom, commands: [Command] = []) {
   for command in commands { room.obey(command) }
-  (before, was_tipped) = (copy room.lesson.stock, room.lesson.surface.slope > 0.0)
+  (before, in_shaker) = (copy room.lesson.stock.loose, room.lesson.stock.in_shaker)
+  was_tipped = room.lesson.surface.slope > 0.0
   room.step()
 
   lesson = room.lesson
   is_tapped =
     commands.any(command => command is :tap(_)) or lesson.surface.taps.any(tap => tap.age < 0.02)
   is_tipped = was_tipped or lesson.surface.slope > 0.0
-  is_sprinkled = lesson.stock.in_shaker < before.in_shaker
+  is_sprinkled = lesson.stock.in_shaker < in_shaker
   if is_tapped or is_tipped or is_sprinkled or lesson.magnets != @magnets { @sheet_woken = @now }
   (@now, @magnets) = (@now + 1, lesson.magnets)
 
-  expect lesson.surface.has_settled() == (@now - @sheet_woken >= 180)
-  if @now - @sheet_woken > 180 and lesson.stock.loose.size == before.loose.size {
-    expect lesson.stock == before
+  expect lesson.stock.loose.all(filing => filing.has_settled() == (@now - @sheet_woken >= 180))
+  if @now - @sheet_woken > 180 and lesson.stock.loose.size == before.size {
+    expect lesson.stock.loose == before
   }
 }
 
 fn expect_stillness(acts: [(Act, Pause)]) {
-  var room = with_shaker_down_to(1600), diary = Diary { magnets: room.lesson.magnets }
-  room.lesson.scatter(800)
+  var room = with_shaker_down_to(700), diary = Diary { magnets: room.lesson.magnets }
+  room.lesson.scatter(300)
   diary.step(edit room, [:tap(paper.center)])
   for _ in 0..180 { diary.step(edit room) }
   for (act, pause) in acts {

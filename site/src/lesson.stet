@@ -10,7 +10,8 @@ import ./rules/filing { Filing }
 import ./rules/paper { Vector, vector }
 import ./rules/print { Ink }
 import ./rules/stock {
-  Stock, all_obey_friction, is_among, keeps_marks, keeps_prints, moves_none, works_in_place,
+  Stock, all_obey_friction, all_settle, is_among, keeps_marks, keeps_prints, moves_none, only_wakes,
+  works_in_place,
 }
 import ./tools { Held, Tool }
 
@@ -147,24 +148,25 @@ pub fn Lesson.fetch_print(edit self, index: Int) { @stock.fetch_print(index) }
 pub fn Lesson.step(edit self) {
   spec begun = (old self).with_step_begun()
 
-  claim if begun.surface.has_settled() {
-    identical(@stock, old @stock)
+  claim if begun.stock.has_settled() {
+    identical(@stock, begun.stock)
   } else {
     forces = motion.forces_on(begun.stock, begun.field, begun.surface)
     all_obey_friction(begun.stock.loose, @stock.loose, forces)
   }
 
-  claim keeps_prints(old @stock, @stock)
+  claim all_settle(begun.stock.loose, @stock.loose) and keeps_prints(old @stock, @stock)
 
   @begin_step()
-  if @surface.has_settled() { return }
-  motion.step(edit @stock, @field, @surface)
+  @wake_filings()
+  if not @stock.has_settled() { motion.step(edit @stock, @field, @surface) }
   @surface.age(step_seconds)
 }
 
 spec fn Lesson.with_step_begun(self) -> Lesson {
   var begun = self
   begun.begin_step()
+  begun.wake_filings()
   begun
 }
 
@@ -181,6 +183,15 @@ fn Lesson.begin_step(edit self) {
   }
 
   if @surface.slope > 0.0 { @catch_at_edge() }
+}
+
+fn Lesson.wake_filings(edit self) {
+  claim only_wakes(old @stock, @stock) and identical(self, Lesson { ..old self, stock: @stock })
+  claim if @surface.is_disturbed {
+    every filing in @stock.loose { filing.calm == 0 }
+  }
+
+  if @surface.is_disturbed { @stock.wake_all() }
 }
 
 // The shaker catches each filing that could reach the paper's low edge in this step.

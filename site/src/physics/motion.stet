@@ -1,6 +1,6 @@
 // One step in the life of the loose filings. The forces are tuned by eye, and not measured.
 import ../rules/paper { Vector }
-import ../rules/stock { Forces, Stock, all_obey_friction, keeps_prints }
+import ../rules/stock { Forces, Stock, all_obey_friction, all_settle, keeps_prints }
 import ./field { Field }
 import ./heaps
 import ./lattice
@@ -21,10 +21,11 @@ const least_torque = 0.0003
 
 pub fn step(edit stock: Stock, field: Field, surface: Surface) {
   claim all_obey_friction(old stock.loose, stock.loose, forces_on(old stock, field, surface))
-  claim keeps_prints(old stock, stock)
+  claim all_settle(old stock.loose, stock.loose) and keeps_prints(old stock, stock)
 
   forces = magnetize(edit stock, field, surface)
   stock.slide(forces)
+  stock.age()
 }
 
 // The pull and the friction that each loose filing is about to feel.
@@ -34,11 +35,17 @@ pub spec fn forces_on(stock: Stock, field: Field, surface: Surface) -> [Forces] 
   forces
 }
 
-// Turns and links the filings where they lie, and returns what then acts on each.
+// Turns and links the filings where they lie, and returns what then acts on each. One that has
+// settled doesn't turn, but it's still a magnet to its neighbors, whichever way round it lies.
 fn magnetize(edit stock: Stock, field: Field, surface: Surface) -> List<Forces> {
   claim stock.loose.size == old stock.loose.size and keeps_prints(old stock, stock)
   claim every i, before in old stock.loose {
     identical(stock.loose[i].at, before.at) and stock.loose[i].is_resting == before.is_resting
+  }
+
+  claim every i, before in old stock.loose {
+    stock.loose[i].calm == before.calm
+      and if before.has_settled() { identical(stock.loose[i], before) }
   }
 
   var forces = List<Forces>(), magnetism = List<F64>()
@@ -47,9 +54,8 @@ fn magnetize(edit stock: Stock, field: Field, surface: Surface) -> List<Forces> 
     spot = lattice.spot_at(filing.at)
     along = field.along(spot)
     friction = surface.friction_on(filing)
-    heading = turned(filing.heading, along, friction)
-    stock.turn(index, heading)
-    magnetism.push(whiskers.magnetism_in(along.dot(heading)))
+    if not filing.has_settled() { stock.turn(index, turned(filing.heading, along, friction)) }
+    magnetism.push(whiskers.magnetism_in(along.dot(stock.loose[index].heading).abs()))
     forces.push(Forces { pull: field.rise(spot) * attraction, friction })
   }
 

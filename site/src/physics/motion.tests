@@ -6,7 +6,7 @@ import ./magnet { Magnet }
 // Its north pole is at (175, 100), and the field at (140, 30) points left.
 const bar = Magnet { shape: :bar, at: paper.center }
 
-// Each filing is given as its x, its y and its angle.
+// Filings that have settled. Each is given as its x, its y and its angle.
 fn lay(filings: [(F64, F64, F64)]) -> Stock {
   var stock = Stock(filings.size)
   for (x, y, angle) in filings {
@@ -15,15 +15,17 @@ fn lay(filings: [(F64, F64, F64)]) -> Stock {
     )
   }
 
+  while not stock.has_settled() { stock.age() }
   stock
 }
 
-// Lets the filings settle, after a tap if there is one.
+// Wakes the filings and lets them settle again, after a tap if there is one.
 fn settle(edit stock: Stock, magnets: [Magnet], is_tapped: Bool) {
   field = Field(magnets)
   var surface = Surface()
   if is_tapped { surface.tap(paper.center) }
-  while not surface.has_settled() {
+  stock.wake_all()
+  while not stock.has_settled() {
     step(edit stock, field, surface)
     surface.age(step_seconds)
   }
@@ -130,6 +132,14 @@ test "six stacked magnets can't snatch a filing more than 0.6 mm in a step" {
   at = vector(174.0, 111.0)
   expect plain_pull(at).length() * 6.0 > 0.7
   var stock = lay([(at.x, at.y, 0.0)])
+  stock.wake_all()
   step(edit stock, Field([bar; 6]), Surface())
   expect 0.5 < (stock.loose[0].at - at).length() <= 0.6
+}
+
+test "a filing that has settled neither slides nor turns, even for six stacked magnets" {
+  var stock = lay([(174.0, 111.0, each(0.0, 4.0))])
+  before = copy stock
+  step(edit stock, Field([bar; 6]), Surface())
+  expect stock == before
 }

@@ -2,6 +2,7 @@
 // frees them as it passes. Left alone, they bed into its fibers.
 import ../rules/filing { Filing }
 import ../rules/paper { Vector }
+import ./motion { step_seconds }
 
 const resting_friction = 0.07
 const trembling_friction = 0.0008
@@ -13,7 +14,6 @@ const tap_seconds = tremble_seconds + paper.width.hypot(paper.height) / ring_spe
 
 // Filings get a while to finish their slides. Then friction grows until it beats any pull.
 const free_seconds = 1.5
-const settling_seconds = 3.0
 
 // Paper that's tipped gets steadily steeper for two seconds, and is then laid flat again.
 const tipping_rate = 3.5
@@ -22,18 +22,18 @@ const steepest = 7.0
 pub data Tap { at: Vector, age: F64 = 0.0 }
 
 // `slope` is how hard gravity pulls toward the right edge, while the paper is tipped to pour the
-// filings off. `calm` is the seconds since anything disturbed them.
+// filings off. `is_disturbed` says that the next step is to wake every filing on the sheet.
 pub type Surface {
   pub readonly taps: List<Tap> = [],
   pub readonly slope: F64 = 0.0,
-  calm: F64 = 0.0,
+  pub readonly is_disturbed: Bool = false,
 }
-  // Paper never settles while it's tipped, which would leave it so for good.
-  claim if @slope > 0.0 { @calm == 0.0 }
+  // No filing settles while the paper is tipped, which would leave it behind.
+  claim if @slope > 0.0 { @is_disturbed }
 
 pub fn Surface.new() -> Surface { Surface {} }
 
-pub fn Surface.disturb(edit self) { @calm = 0.0 }
+pub fn Surface.disturb(edit self) { @is_disturbed = true }
 
 // Nobody can tap more than a few times a second, though a key that's held down would.
 pub fn Surface.tap(edit self, at: Vector) {
@@ -48,18 +48,12 @@ pub fn Surface.tip(edit self) {
 
 pub fn Surface.age(edit self, seconds: F64) {
   // The time to settle counts from the tap itself, and not from the end of its trembling.
-  claim if old @slope == 0.0 { identical(@calm, old @calm + seconds) }
+  claim if old @slope == 0.0 { not @is_disturbed }
 
   for edit tap in @taps { tap.age += seconds }
   @taps.retain(tap => tap.age < tap_seconds)
   @slope = if 0.0 < @slope < steepest { @slope + tipping_rate * seconds } else { 0.0 }
-  if @slope == 0.0 { @calm += seconds }
-}
-
-pub fn Surface.has_settled(self) -> Bool {
-  claim result == (@calm > 3.0)
-
-  @calm > settling_seconds
+  @is_disturbed = @slope > 0.0
 }
 
 // How hard the paper is trembling at a place, from 0 to 1.
@@ -76,7 +70,7 @@ pub fn Surface.tremble_at(self, at: Vector) -> F64 {
 // A trembling filing is mostly in the air, so it feels hardly any friction.
 pub fn Surface.friction_on(self, filing: Filing) -> F64 {
   contact = 1.0 - @tremble_at(filing.at)
-  bedding = 1.0 + 6.0 * max(@calm - free_seconds, 0.0).powi(2)
+  bedding = 1.0 + 6.0 * max(F64(filing.calm) * step_seconds - free_seconds, 0.0).powi(2)
   (trembling_friction + resting_friction * contact * contact * bedding) * (0.7 + filing.grain * 0.6)
 }
 

@@ -12,24 +12,27 @@ test "the trembling reaches near places first, and has died everywhere before th
   expect surface.taps.is_empty()
 }
 
-test "a tap wakes paper that has settled, and two at once count as one" {
+test "a tap disturbs the paper for one step, and two at once count as one" {
   var surface = Surface()
   surface.age(4.0)
-  expect surface.has_settled()
+  expect not surface.is_disturbed
   surface.tap(paper.center)
   surface.tap(paper.center)
-  expect not surface.has_settled() and surface.taps.size == 1
+  expect surface.is_disturbed and surface.taps.size == 1
+  surface.age(step_seconds)
+  expect not surface.is_disturbed
 }
 
 test "a tap frees a filing in the farthest corner before friction begins to grow" {
-  far = Filing.lying_at(paper.vector(280.0, 200.0), paper.direction(0.0))
-    else panic("off the paper")
+  var far =
+    Filing.lying_at(paper.vector(280.0, 200.0), paper.direction(0.0)) else panic("off the paper")
   var surface = Surface(), free_steps = 0
   usual = surface.friction_on(far)
   surface.tap(Vector.zero())
-  while not surface.has_settled() {
+  while not far.has_settled() {
     if surface.friction_on(far) < usual / 2.0 { free_steps += 1 }
     surface.age(1.0 / 60.0)
+    far.age()
   }
 
   expect 42 <= free_steps <= 54 and surface.friction_on(far) > usual * 10.0

@@ -36,6 +36,19 @@ test "a filing that hardly slides is resting, and needs the full pull to start a
   expect filing.at.x.is_near(11.001, 1e-9)
 }
 
+test "a filing can slide for 180 steps, and is then at rest until it's woken" {
+  var filing = filing_at(10.0, 10.0)
+  for _ in 0..200 {
+    filing.slide(vector(1.7, 0.0), 1.0)
+    filing.age()
+  }
+
+  expect filing.at.x.is_near(190.0, 1e-9) and filing.is_resting
+  filing.wake(0)
+  filing.slide(vector(1.7, 0.0), 1.0)
+  expect filing.at.x.is_near(191.0, 1e-9)
+}
+
 test "a filing stops short of the edge" {
   var filing = filing_at(1.0, 10.0)
   filing.slide(vector(-5.0, 0.0), 0.0)

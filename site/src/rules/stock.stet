@@ -1,6 +1,6 @@
 // All the iron in the classroom. Other modules can change it only through these methods, so the
 // rules here hold whatever they do.
-import ./filing { Filing, obeys_friction }
+import ./filing { Calm, Filing, lies_as, obeys_friction }
 import ./links { Links, Tips, changes_only, joins_only, unlinks_only }
 import ./paper { Vector }
 import ./print { Ink, Mark, Print }
@@ -238,9 +238,51 @@ pub fn Stock.turn(edit self, index: Size, heading: Vector) {
 
   claim identical(@loose[index].heading, heading)
   claim identical(@loose[index].grain, (old @loose)[index].grain)
+  claim @loose[index].calm == (old @loose)[index].calm
   claim every i, filing in @loose { i == index or identical(filing, (old @loose)[i]) }
 
   @loose[index].heading = heading
+}
+
+pub fn Stock.has_settled(self) -> Bool { @loose.all(filing => filing.has_settled()) }
+
+pub fn Stock.wake(edit self, index: Size, calm: Calm) {
+  require index < @loose.size
+  claim only_wakes(old self, self) and @loose[index].calm == min((old @loose)[index].calm, calm)
+  claim every i, filing in @loose { i == index or identical(filing, (old @loose)[i]) }
+
+  @loose[index].wake(calm)
+}
+
+pub fn Stock.wake_all(edit self) {
+  claim only_wakes(old self, self) and every filing in @loose { filing.calm == 0 }
+
+  for edit filing in @loose { filing.wake(0) }
+}
+
+// Every filing lies as it did, and none is any nearer to settling.
+pub spec fn only_wakes(before: Stock, after: Stock) -> Bool {
+  identical(after, Stock { ..before, loose: after.loose })
+    and after.loose.size == before.loose.size
+    and every i, filing in after.loose {
+      lies_as(filing, before.loose[i]) and filing.calm <= before.loose[i].calm
+    }
+}
+
+// Takes each loose filing a step nearer to settling.
+pub fn Stock.age(edit self) {
+  for edit filing in @loose { filing.age() }
+}
+
+// A filing that had settled is just as it was, and each of the others is a step nearer to that.
+pub spec fn all_settle(before: [Filing], after: [Filing]) -> Bool {
+  after.size == before.size and every i, filing in before {
+    if filing.has_settled() {
+      identical(after[i], filing)
+    } else {
+      after[i].calm == filing.calm + 1
+    }
+  }
 }
 
 pub fn Stock.join(edit self, behind: Size, ahead: Size) {
