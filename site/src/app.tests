@@ -110,6 +110,27 @@ test "the shaker is drawn over the paper, and the figures follow the filings out
   expect not shows(tab, 70.0, 142.0, is_paper)
 }
 
+// The color at each millimeter of a square that's 30 mm across.
+fn patch_at(tab: BrowserTab, x: F64, y: F64) -> List<TestColor> {
+  List.filled_by(900, k => color_at(tab, x + F64(k % 30 - 15), y + F64(k / 30 - 15)))
+}
+
+test "a pinch in one corner shows there, and the tuft at a pole looks just as it did" {
+  set_time_limit(10m)
+  tab = open_bench()
+  run_for(tab, 3500ms)
+  (corner, tuft) = (patch_at(tab, 15.0, 15.0), patch_at(tab, 105.0, 100.0))
+  tab.click("Shaker")
+  press_at(tab, 5.0, 5.0)
+  wait(100ms)
+  tab.pointer_up()
+  tab.click("Hand")
+  run_for(tab, 1s)
+  is_corner_alike = patch_at(tab, 15.0, 15.0) == corner
+  is_tuft_alike = patch_at(tab, 105.0, 100.0) == tuft
+  expect is_tuft_alike and not is_corner_alike
+}
+
 fn is_jade(color: TestColor) -> Bool { color.g > color.r + 40 and color.g > color.b }
 
 test "the spray prints in its color, and the print is still there after the GPU is lost" {

@@ -1,6 +1,8 @@
 import ./arrangements { Arrangement }
+import ./physics/lattice
 import ./physics/magnet { Magnet }
 import ./rules/filing { Filing }
+import ./rules/links { Tips }
 import ./rules/paper { vector }
 import ./rules/stock { Tally }
 import ./shelf
@@ -820,6 +822,151 @@ test "three pupils fill the paper and the shelf, empty the shaker, and see every
 }
 
 // ## What may stir a filing
+
+const corner = vector(5.0, 5.0)
+const north_pole = vector(175.0, 100.0)
+const south_pole = vector(105.0, 100.0)
+
+// The first screen, without the teacher, after five seconds.
+fn at_rest() -> Classroom {
+  var room = Classroom.prepared(has_teacher: false)
+  run_for(edit room, 300)
+  room
+}
+
+fn is_near(filing: Filing, at: Vector, distance: F64) -> Bool {
+  (filing.at - at).length() <= distance
+}
+
+test "a pinch in one corner, or ten, or two seconds' worth, stirs nothing 60 mm away" {
+  set_time_limit(10m)
+  (times, steps) = each((1, 1), (10, 1), (1, 120))
+  var room = at_rest()
+  before = copy room.lesson.stock.loose
+  for _ in 0..times {
+    hold(edit room, :shaker, corner, steps)
+    run_for(edit room, 240)
+  }
+
+  expect room.lesson.stock.loose.size > 15_000
+  expect stirred(before, room).count(filing => not is_near(filing, corner, 60.0)) == 0
+}
+
+test "a pinch beside the north pole runs to it, and leaves the south pole's tuft alone" {
+  set_time_limit(5m)
+  var room = at_rest()
+  (before, at) = (copy room.lesson.stock.loose, vector(190.0, 100.0))
+  var shaken = copy room.lesson
+  fresh = shaken.shakeful(at, 24.0)
+  hold(edit room, :shaker, at, 1)
+  run_for(edit room, 240)
+
+  var drawn_in = 0
+  for index, filing in room.lesson.stock.loose[15_000..] {
+    expect filing.grain == fresh[index].grain
+    if is_near(filing, north_pole, (fresh[index].at - north_pole).length() - 1.0) { drawn_in += 1 }
+  }
+
+  expect fresh.size == 36 and drawn_in >= 10
+  expect stirred(before, room).count(filing => filing.at.x < 130.0) == 0
+}
+
+test "two shakers in opposite corners stir nothing between them" {
+  set_time_limit(5m)
+  var room = at_rest()
+  (before, opposite) = (copy room.lesson.stock.loose, vector(275.0, 195.0))
+  room.obey(:pick_up(:shaker))
+  room.obey(:press(2, opposite))
+  hold(edit room, :shaker, corner, 60)
+  room.obey(:lift(2))
+  run_for(edit room, 240)
+  for at in [corner, opposite] {
+    expect room.lesson.stock.loose[15_000..].any(filing => is_near(filing, at, 24.0))
+  }
+
+  expect stirred(before, room)
+    .all(one => is_near(one, corner, 60.0) or is_near(one, opposite, 60.0))
+}
+
+test "a shaker in one corner neither cuts a tap short nor draws it out" {
+  set_time_limit(5m)
+  var room = at_rest()
+  before = copy room.lesson.stock.loose
+  room.obey(:tap(paper.center))
+  var unshaken = copy room
+  run_for(edit unshaken, 180)
+  hold(edit room, :shaker, corner, 120)
+  run_for(edit room, 60)
+
+  (freed, usually_freed) = (stirred(before, room), stirred(before, unshaken))
+  for patch in 0..35 {
+    middle = vector(F64(patch % 7), F64(patch / 7)) * 40.0 + 20.0
+    count = freed.count(filing => is_near(filing, middle, 20.0))
+    expect count * 20 >= usually_freed.count(filing => is_near(filing, middle, 20.0)) * 19 > 0
+  }
+
+  still = copy room.lesson.stock.loose
+  run_for(edit room, 180)
+  expect stirred(still, room).count(filing => not is_near(filing, corner, 60.0)) == 0
+}
+
+test "after a pinch, a magnet's move and a pour still wake the whole sheet" {
+  set_time_limit(5m)
+  var room = at_rest()
+  hold(edit room, :shaker, corner, 1)
+  run_for(edit room, 240)
+  before = copy room.lesson.stock.loose
+  room.obey(:nudge(vector(4.0, 0.0), 0.0))
+  run_for(edit room, 180)
+  for pole in [north_pole, south_pole] {
+    var followers = 0
+    for index, filing in before {
+      has_followed = room.lesson.stock.loose[index].at.x > filing.at.x + 1.0
+      if has_followed and is_near(filing, pole, 15.0) { followers += 1 }
+    }
+
+    expect followers > 50
+  }
+
+  room.obey(:pour_back)
+  run_for(edit room, 125)
+  expect room.lesson.stock.tally() == Tally { in_shaker: 300_000, on_paper: 0, in_prints: 0 }
+}
+
+// The share of some filings that lie within 45 degrees of the field, which is half by chance.
+fn aligned_share(filings: [Filing], room: Classroom) -> F64 {
+  aligned = filings.count(filing => {
+    along = room.lesson.field.along(lattice.spot_at(filing.at))
+    along.dot(filing.heading).abs() > along.cross(filing.heading).abs()
+  })
+
+  F64(aligned) / F64(filings.size)
+}
+
+test "Sprinkle all leaves the filings every which way, and three taps make whiskers and tufts" {
+  set_time_limit(5m)
+  var room = Classroom()
+  room.obey(:sweep(:shaker))
+  run_for(edit room, 480)
+  far = room.lesson.stock.loose.filter(
+    filing => room.lesson.magnets[0].distance_to(filing.at) > 50.0
+  )
+  for band in 0..10 {
+    in_band = far.filter(filing => (filing.at.y / 20.0).to_int_clamped(0, 9) == band)
+    expect 0.44 < aligned_share(in_band, room) < 0.56
+  }
+
+  for steps in [90, 90, 180] {
+    room.obey(:tap(paper.center))
+    run_for(edit room, steps)
+  }
+
+  stock = room.lesson.stock
+  expect stock.links.tips.count(tips => tips != Tips {}) * 100 >= stock.loose.size * 95
+  for (pole, usual) in [(north_pole, 448), (south_pole, 443)] {
+    expect (stock.loose.count(filing => is_near(filing, pole, 15.0)) - usual).abs() * 10 <= usual
+  }
+}
 
 data Place { x: u8, y: u8 }
 
