@@ -4,7 +4,7 @@ import ./physics/magnet { Magnet }
 import ./rules/filing { Filing }
 import ./rules/links { Tips }
 import ./rules/paper { vector }
-import ./rules/stock { Tally }
+import ./rules/stock { Stock, Tally }
 import ./shelf
 import ./snapshot { Sliver, Snapshot }
 
@@ -994,13 +994,27 @@ fn commands_for(act: Act) -> List<Command> {
   }
 }
 
-// A plain account of when the filings were last woken, kept from what can be seen on the bench.
-data Diary { magnets: List<Magnet>, now: Int = 0, sheet_woken: Int = 0 }
+// `landed` is the step in which a filing fell, and `neared` is the last in which any fell within
+// 30 mm of it. `ahead` is the grain of the filing that's linked to its north tip.
+data Entry { filing: Filing, ahead: F64?, landed: Int, neared: Int }
 
-// Takes a step, in which nothing may move that was last woken three seconds ago or more.
+// A plain account of what may have woken each filing, kept from what can be seen on the bench. It
+// knows a filing by its grain.
+data Diary {
+  magnets: List<Magnet>,
+  now: Int = 0,
+  sheet_woken: Int = 0,
+  entries: Map<u64, Entry> = Map(),
+}
+
+// How many steps a filing has taken since the last thing that may have woken it.
+fn Diary.steps_alone(self, grain: F64) -> Int {
+  entry = @entries.get(grain.bits()) else panic("the diary has no such filing")
+  @now - max(@sheet_woken, entry.neared)
+}
+
 fn Diary.step(edit self, edit room: Classroom, commands: [Command] = []) {
   for command in commands { room.obey(command) }
-  (before, in_shaker) = (copy room.lesson.stock.loose, room.lesson.stock.in_shaker)
   was_tipped = room.lesson.surface.slope > 0.0
   room.step()
 
@@ -1008,13 +1022,41 @@ fn Diary.step(edit self, edit room: Classroom, commands: [Command] = []) {
   is_tapped =
     commands.any(command => command is :tap(_)) or lesson.surface.taps.any(tap => tap.age < 0.02)
   is_tipped = was_tipped or lesson.surface.slope > 0.0
-  is_sprinkled = lesson.stock.in_shaker < in_shaker
-  if is_tapped or is_tipped or is_sprinkled or lesson.magnets != @magnets { @sheet_woken = @now }
-  (@now, @magnets) = (@now + 1, lesson.magnets)
+  if is_tapped or is_tipped or lesson.magnets != @magnets { @sheet_woken = @now }
+  @magnets = lesson.magnets
+  @note_landings(lesson.stock.loose)
+  @now += 1
+  @expect_in_order(lesson.stock)
+}
 
-  expect lesson.stock.loose.all(filing => filing.has_settled() == (@now - @sheet_woken >= 180))
-  if @now - @sheet_woken > 180 and lesson.stock.loose.size == before.size {
-    expect lesson.stock.loose == before
+fn Diary.note_landings(edit self, loose: [Filing]) {
+  fresh = loose.filter(filing => not @entries.has(filing.grain.bits()))
+  if fresh.is_empty() { return }
+  for filing in fresh {
+    @entries[filing.grain.bits()] = Entry { filing, ahead: none, landed: @now, neared: @now }
+  }
+
+  for _, edit entry in @entries {
+    if fresh.any(filing => is_near(filing, entry.filing.at, 30.0)) { entry.neared = @now }
+  }
+}
+
+// A filing has 180 steps after it lands or the sheet is woken, and no more than 180 after others
+// land near it. It then lies as it is, and so does any link between two such filings.
+fn Diary.expect_in_order(edit self, stock: Stock) {
+  for index, filing in stock.loose {
+    entry = @entries.get(filing.grain.bits()) else never
+    ahead = stock.links.tips[index].north.map(other => stock.loose[other].grain)
+    if @now - max(@sheet_woken, entry.landed) < 180 { expect not filing.has_settled() }
+    if @steps_alone(filing.grain) >= 180 { expect filing.has_settled() }
+    if @steps_alone(filing.grain) > 180 { expect filing == entry.filing }
+    if @steps_alone(filing.grain) > 180 and ahead != entry.ahead {
+      for other in [ahead, entry.ahead].filter_map(grain => grain) {
+        expect @steps_alone(other) <= 180 or stock.loose.all(one => one.grain != other)
+      }
+    }
+
+    @entries[filing.grain.bits()] = Entry { ..entry, filing, ahead }
   }
 }
 
@@ -1032,7 +1074,7 @@ fn expect_stillness(acts: [(Act, Pause)]) {
   for _ in 0..181 { diary.step(edit room) }
 }
 
-test "whatever is done, a filing is awake for just three seconds after something wakes it" (
+test "whatever is done, only a tap, a pour, a magnet or a landing within 30 mm wakes a filing" (
   acts: [(Act, Pause); 6],
 ) {
   set_time_limit(10m)
