@@ -6,7 +6,8 @@ import ./physics/lattice
 import ./physics/magnet { Magnet }
 import ./physics/motion { step_seconds }
 import ./physics/surface { Surface }
-import ./rules/filing { Filing }
+import ./physics/waking { is_near_fresh }
+import ./rules/filing { Filing, settles }
 import ./rules/paper { Vector, vector }
 import ./rules/print { Ink }
 import ./rules/stock {
@@ -41,6 +42,8 @@ pub type Lesson {
   claim @stock.loose.size <= 18_000
   claim every method { keeps_marks(old @stock, @stock) }
   claim every pub method except [step] { moves_none(old @stock, @stock) }
+  // No tool wakes the whole sheet, or takes back the waking of a tap.
+  claim every pub method except [step, tap, pour_back] { identical(@surface, old @surface) }
 
 pub fn Lesson.new() -> Lesson {
   magnets: List<Magnet> = [Magnet { shape: :bar, at: paper.center }]
@@ -103,7 +106,6 @@ pub fn Lesson.drop(edit self, filing: Filing) {
 
   if not @can_sprinkle() { return }
   @stock.sprinkle(filing)
-  @surface.disturb()
 }
 
 // The spray fixes all that's near its middle at once, and takes longer toward its edge.
@@ -124,9 +126,17 @@ fn Lesson.wetness_at(self, at: Vector) -> F64 {
 
 // ## The sheet
 
-pub fn Lesson.tap(edit self, at: Vector) { @surface.tap(at) }
+pub fn Lesson.tap(edit self, at: Vector) {
+  claim @surface.is_disturbed
 
-pub fn Lesson.pour_back(edit self) { @surface.tip() }
+  @surface.tap(at)
+}
+
+pub fn Lesson.pour_back(edit self) {
+  claim @surface.is_disturbed
+
+  @surface.tip()
+}
 
 pub fn Lesson.hang_sheet(edit self) {
   claim if old @stock.sheet.marks.size > 0 and old @stock.hung.size < 20 {
@@ -147,6 +157,7 @@ pub fn Lesson.fetch_print(edit self, index: Int) { @stock.fetch_print(index) }
 
 pub fn Lesson.step(edit self) {
   spec begun = (old self).with_step_begun()
+  spec wakes_sheet = old @surface.is_disturbed or old @field.magnets != old @magnets
 
   claim if begun.stock.has_settled() {
     identical(@stock, begun.stock)
@@ -156,6 +167,22 @@ pub fn Lesson.step(edit self) {
   }
 
   claim all_settle(begun.stock.loose, @stock.loose) and keeps_prints(old @stock, @stock)
+
+  // A tap, a pour or a change of the magnets wakes every filing. Otherwise each goes on settling,
+  // or lies as it has settled, unless a fresh one has landed near it.
+  claim if wakes_sheet {
+    every filing in @stock.loose { filing.calm == 1 }
+  }
+
+  claim if not wakes_sheet {
+    @stock.loose.size == old @stock.loose.size and every i, filing in old @stock.loose {
+      is_near_fresh(filing, old @stock.loose) or settles(filing, @stock.loose[i])
+    }
+  }
+
+  // Neither kind of waking lingers into the next step, unless the paper is still tipped.
+  claim @surface.is_disturbed == (@surface.slope > 0.0)
+  claim every filing in @stock.loose { not filing.is_fresh() }
 
   @begin_step()
   @wake_filings()
@@ -191,7 +218,7 @@ fn Lesson.wake_filings(edit self) {
     every filing in @stock.loose { filing.calm == 0 }
   }
 
-  if @surface.is_disturbed { @stock.wake_all() }
+  if @surface.is_disturbed { @stock.wake_all() } else { waking.around_fresh(edit @stock) }
 }
 
 // The shaker catches each filing that could reach the paper's low edge in this step.

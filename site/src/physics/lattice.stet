@@ -23,6 +23,14 @@ pub inline fn spot_at(at: Vector) -> Spot {
   Spot { corner: row * columns + column, across: x - F64(column), down: y - F64(row) }
 }
 
+// Calls `visit` with the corner of each spot that's within a distance of a place, across and down.
+pub inline fn each_corner_around(at: Vector, distance: F64, visit: fn(Int)) {
+  (first, last) = (spot_at(at - distance).corner, spot_at(at + distance).corner)
+  for row in first / columns..=last / columns {
+    for column in first % columns..=last % columns { visit(row * columns + column) }
+  }
+}
+
 // Blends the values at the four points around the spot.
 pub inline fn Spot.value(self, values: [F64]) -> F64 {
   below = @corner + columns

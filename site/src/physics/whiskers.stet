@@ -40,6 +40,7 @@ pub fn interact(edit stock: Stock, magnetism: [F64], edit forces: [Forces]) {
   for pair in touching {
     (behind, ahead) = (cells.order[pair.0], cells.order[pair.1])
     if stock.links.tips[behind].north is not none { continue }
+    if have_settled(stock.loose, behind, ahead) { continue }
     if can_hold(stock.loose, magnetism, behind, ahead, joining_gap) { stock.join(behind, ahead) }
   }
 
@@ -85,6 +86,7 @@ inline fn tip_pull(gap: Vector) -> Vector {
 fn strain_links(edit stock: Stock, magnetism: [F64], edit forces: [Forces]) {
   for behind in 0..stock.loose.size {
     ahead = stock.links.tips[behind].north else continue
+    if have_settled(stock.loose, behind, ahead) { continue }
     if not can_hold(stock.loose, magnetism, behind, ahead, snapping_gap) {
       stock.snap(behind)
       continue
@@ -94,6 +96,11 @@ fn strain_links(edit stock: Stock, magnetism: [F64], edit forces: [Forces]) {
     forces[behind].pull += pull
     forces[ahead].pull -= pull
   }
+}
+
+// Two filings that have both settled stay joined or apart, whatever is awake elsewhere.
+inline fn have_settled(filings: [Filing], behind: Int, ahead: Int) -> Bool {
+  filings[behind].has_settled() and filings[ahead].has_settled()
 }
 
 // Two filings hold together if both are magnetized, they point much the same way, and their tips

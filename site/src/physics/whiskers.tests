@@ -61,3 +61,19 @@ test "filings pull each other equally, so a patch can't drag itself along" (seed
   for pull in pulls { total += pull }
   expect total.length() < 1e-9 and pulls.any(pull => pull.length() > 0.01)
 }
+
+test "filings that have settled neither join nor snap, until one of them is woken" {
+  var stock = Stock(4)
+  for x in [10.0, 12.1, 30.0, 34.0] {
+    stock.sprinkle(Filing.lying_at(vector(x, 9.0), vector(1.0, 0.0)) else panic("off the paper"))
+  }
+
+  stock.join(2, 3)
+  while not stock.has_settled() { stock.age() }
+  _ = pulls_in(edit stock, [1.0; 4])
+  expect stock.links.tips[0].north is none and stock.links.tips[2].north == 3
+
+  for index in each([0, 2], [1, 3]) { stock.wake(index, 0) }
+  _ = pulls_in(edit stock, [1.0; 4])
+  expect stock.links.tips[0].north == 1 and stock.links.tips[2].north is none
+}

@@ -44,6 +44,9 @@ pub fn Filing.north_tip(self) -> Vector { @at + @heading * @half_length() }
 
 pub fn Filing.south_tip(self) -> Vector { @at - @heading * @half_length() }
 
+// Between steps, this is so only of a filing that has landed since the last one.
+pub fn Filing.is_fresh(self) -> Bool { @calm == 0 }
+
 pub fn Filing.has_settled(self) -> Bool {
   claim result == (@calm == 180)
 
@@ -66,6 +69,11 @@ pub fn Filing.age(edit self) {
   if @has_settled() { return }
   @calm += 1
   if @calm == settling_steps { @is_resting = true }
+}
+
+// A filing that had settled is just as it was, and any other is a step nearer to settling.
+pub spec fn settles(before: Filing, after: Filing) -> Bool {
+  if before.has_settled() { identical(after, before) } else { after.calm == before.calm + 1 }
 }
 
 // The two differ only in how near they are to settling.

@@ -1,6 +1,6 @@
 // All the iron in the classroom. Other modules can change it only through these methods, so the
 // rules here hold whatever they do.
-import ./filing { Calm, Filing, lies_as, obeys_friction }
+import ./filing { Calm, Filing, lies_as, obeys_friction, settles }
 import ./links { Links, Tips, changes_only, joins_only, unlinks_only }
 import ./paper { Vector }
 import ./print { Ink, Mark, Print }
@@ -274,15 +274,8 @@ pub fn Stock.age(edit self) {
   for edit filing in @loose { filing.age() }
 }
 
-// A filing that had settled is just as it was, and each of the others is a step nearer to that.
 pub spec fn all_settle(before: [Filing], after: [Filing]) -> Bool {
-  after.size == before.size and every i, filing in before {
-    if filing.has_settled() {
-      identical(after[i], filing)
-    } else {
-      after[i].calm == filing.calm + 1
-    }
-  }
+  after.size == before.size and every i, filing in before { settles(filing, after[i]) }
 }
 
 pub fn Stock.join(edit self, behind: Size, ahead: Size) {
