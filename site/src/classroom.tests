@@ -933,6 +933,18 @@ test "after a pinch, a magnet's move and a pour still wake the whole sheet" {
   expect room.lesson.stock.tally() == Tally { in_shaker: 300_000, on_paper: 0, in_prints: 0 }
 }
 
+test "going on to the next magnet with the keys stirs nothing" {
+  set_time_limit(5m)
+  var room = Classroom()
+  room.lesson.magnets = Arrangement.attract.magnets()
+  room.lesson.scatter(15_000)
+  run_for(edit room, 180)
+  before = copy room.lesson.stock.loose
+  room.obey(:next_magnet)
+  run_for(edit room, 180)
+  expect stirred(before, room).size == 0
+}
+
 // The share of some filings that lie within 45 degrees of the field, which is half by chance.
 fn aligned_share(filings: [Filing], room: Classroom) -> F64 {
   aligned = filings.count(filing => {
