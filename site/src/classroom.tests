@@ -991,6 +991,7 @@ type Act =
   | spray(Place)
   | tap(Place)
   | nudge
+  | next_magnet
   | button(u8)
 
 fn commands_for(act: Act) -> List<Command> {
@@ -1002,6 +1003,7 @@ fn commands_for(act: Act) -> List<Command> {
     :spray(place) => [:pick_up(:spray), :press(0, place.on_paper())]
     :tap(place) => [:tap(place.on_paper())]
     :nudge => [:nudge(vector(4.0, 0.0), 0.0)]
+    :next_magnet => [:next_magnet]
     :button(index) => [buttons[Int(index) % buttons.size]]
   }
 }
@@ -1034,7 +1036,9 @@ fn Diary.step(edit self, edit room: Classroom, commands: [Command] = []) {
   is_tapped =
     commands.any(command => command is :tap(_)) or lesson.surface.taps.any(tap => tap.age < 0.02)
   is_tipped = was_tipped or lesson.surface.slope > 0.0
-  if is_tapped or is_tipped or lesson.magnets != @magnets { @sheet_woken = @now }
+  has_moved = lesson.magnets.size != @magnets.size
+    or (lesson.magnets + @magnets).any(one => lesson.magnets.has(one) != @magnets.has(one))
+  if is_tapped or is_tipped or has_moved { @sheet_woken = @now }
   @magnets = lesson.magnets
   @note_landings(lesson.stock.loose)
   @now += 1
@@ -1074,6 +1078,7 @@ fn Diary.expect_in_order(edit self, stock: Stock) {
 
 fn expect_stillness(acts: [(Act, Pause)]) {
   var room = with_shaker_down_to(700), diary = Diary { magnets: room.lesson.magnets }
+  room.lesson.magnets = Arrangement.attract.magnets()
   room.lesson.scatter(300)
   diary.step(edit room, [:tap(paper.center)])
   for _ in 0..180 { diary.step(edit room) }
