@@ -157,7 +157,7 @@ pub fn Lesson.fetch_print(edit self, index: Int) { @stock.fetch_print(index) }
 
 pub fn Lesson.step(edit self) {
   spec begun = (old self).with_step_begun()
-  spec wakes_sheet = old @surface.is_disturbed or old @field.magnets != old @magnets
+  spec wakes_sheet = old @surface.is_disturbed or not (old @field).is_of(old @magnets)
 
   claim if begun.stock.has_settled() {
     identical(@stock, begun.stock)
@@ -201,10 +201,10 @@ spec fn Lesson.with_step_begun(self) -> Lesson {
 fn Lesson.begin_step(edit self) {
   claim every filing in @stock.loose { is_among(filing, old @stock.loose) }
   claim old @surface.slope > 0.0 or identical(@stock, old @stock)
-  claim if old @field.magnets == old @magnets { identical(@surface, old @surface) }
+  claim if (old @field).is_of(old @magnets) { identical(@surface, old @surface) }
 
   @time += step_seconds
-  if @field.magnets != @magnets {
+  if not @field.is_of(@magnets) {
     @field = Field(@magnets)
     @surface.disturb()
   }

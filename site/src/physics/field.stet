@@ -22,7 +22,7 @@ pub fn of_poles(poles: [Pole], at: Vector) -> Vec3<F64> {
 // The field at each point of the lattice. It's worked out once when the magnets move, so that a
 // filing's cost doesn't depend on how many there are.
 pub type Field {
-  pub readonly magnets: List<Magnet>,
+  magnets: List<Magnet>,
   rightward: List<F64> = [],
   downward: List<F64> = [],
   strength: List<F64> = [],
@@ -39,6 +39,14 @@ pub fn Field.new(magnets: [Magnet]) -> Field {
   }
 
   field
+}
+
+// Whether these are the magnets that made the field. Which one lies on top makes no difference.
+pub fn Field.is_of(self, magnets: [Magnet]) -> Bool {
+  magnets.size == @magnets.size
+    and magnets.all(
+      one => magnets.count(other => other == one) == @magnets.count(other => other == one)
+    )
 }
 
 // The part of the field that lies along the paper.

@@ -33,6 +33,18 @@ test "the field gets stronger toward either pole" {
   expect Field([bar]).rise(lattice.spot_at(vector(80.0, 100.0))).x > 0.0
 }
 
+test "a field is of its own magnets in any order, and of no others" {
+  (turned, moved) = (Magnet { ..bar, angle: 0.1 }, Magnet { ..bar, at: vector(9.0, 9.0) })
+  field = Field([bar, bar, turned])
+  expect field.is_of([bar, bar, turned]) and field.is_of([turned, bar, bar])
+  for other in [bar, moved, Magnet { ..turned, shape: :horseshoe }] {
+    expect not field.is_of([bar, bar, other])
+  }
+
+  expect not field.is_of([bar, turned, turned])
+  expect not field.is_of([bar, bar]) and not field.is_of([bar, bar, turned, moved])
+}
+
 test "a magnet's poles lie inside it, and north balances south" (
   shape: magnet.Shape,
   degrees: u16,
