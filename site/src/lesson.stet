@@ -43,7 +43,9 @@ pub type Lesson {
   claim every method { keeps_marks(old @stock, @stock) }
   claim every pub method except [step] { moves_none(old @stock, @stock) }
   // No tool wakes the whole sheet, or takes back the waking of a tap.
-  claim every pub method except [step, tap, pour_back] { identical(@surface, old @surface) }
+  claim every pub method except [step, tap, pour_back] {
+    identical(@surface, old @surface) and identical(@field, old @field)
+  }
 
 pub fn Lesson.new() -> Lesson {
   magnets: List<Magnet> = [Magnet { shape: :bar, at: paper.center }]
@@ -180,8 +182,8 @@ pub fn Lesson.step(edit self) {
     }
   }
 
-  // Neither kind of waking lingers into the next step, unless the paper is still tipped.
-  claim @surface.is_disturbed == (@surface.slope > 0.0)
+  // Nothing that woke them lingers into the next step, unless the paper is still tipped.
+  claim @surface.is_disturbed == (@surface.slope > 0.0) and @field.is_of(@magnets)
   claim every filing in @stock.loose { not filing.is_fresh() }
 
   @begin_step()
