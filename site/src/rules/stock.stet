@@ -271,6 +271,12 @@ pub spec fn only_wakes(before: Stock, after: Stock) -> Bool {
 
 // Takes each loose filing a step nearer to settling.
 pub fn Stock.age(edit self) {
+  claim all_settle(old @loose, @loose) and identical(self, Stock { ..old self, loose: @loose })
+  claim every i, before in old @loose {
+    identical(@loose[i].at, before.at)
+      and @loose[i].is_resting == (before.is_resting or @loose[i].has_settled())
+  }
+
   for edit filing in @loose { filing.age() }
 }
 
