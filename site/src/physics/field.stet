@@ -7,6 +7,9 @@ import ./magnet { Magnet, Pole }
 // How far the poles are under the paper.
 const depth = 7.0
 
+// Along the paper, a weaker field than this can't turn a needle.
+const weakest = 0.01
+
 // The field of some poles at one place. Its z points up out of the paper.
 pub fn of_poles(poles: [Pole], at: Vector) -> Vec3<F64> {
   var sum = vec3(0.0, 0.0, 0.0)
@@ -19,6 +22,15 @@ pub fn of_poles(poles: [Pole], at: Vector) -> Vec3<F64> {
   sum
 }
 
+pub fn poles_of(magnets: [Magnet]) -> List<Pole> { magnets.flat_map(one => one.poles()) }
+
+// The way that a needle points at a place, or none where the field gives out. It's worked out from
+// the poles, since the lattice is too coarse for that close to one.
+pub fn direction_at(poles: [Pole], at: Vector) -> Vector? {
+  along = of_poles(poles, at).xy()
+  if along.length() >= weakest { along / along.length() } else { none }
+}
+
 // The field at each point of the lattice. It's worked out once when the magnets move, so that a
 // filing's cost doesn't depend on how many there are.
 pub type Field {
@@ -29,7 +41,7 @@ pub type Field {
 }
 
 pub fn Field.new(magnets: [Magnet]) -> Field {
-  poles = magnets.flat_map(one => one.poles())
+  poles = poles_of(magnets)
   var field = Field { magnets }
   for point in 0..lattice.size {
     here = of_poles(poles, lattice.place_of(point))
