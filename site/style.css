@@ -15,7 +15,7 @@ main {
 
 canvas { grid-area: bench; width: 100%; height: 100%; touch-action: none; cursor: crosshair; }
 canvas.with-hand { cursor: pointer; }
-canvas.with-hand.over-magnet { cursor: grab; }
+canvas.can-grab { cursor: grab; }
 
 h1, .caption { font-family: "Iowan Old Style", Palatino, Georgia, serif; }
 h1 { margin: 0; font-size: 22px; font-weight: 500; }
@@ -67,14 +67,19 @@ h2 {
 
 .shelf-buttons:not(:focus-within) { opacity: 0; pointer-events: none; }
 
+/* A notice lies over the caption. Presses go through it, in case it reaches up over the paper. */
+.toasts { --toasts-inset: auto 8px 2px 272px; width: auto; max-width: none; pointer-events: none; }
+.toast { width: 100%; max-width: none; pointer-events: none; }
+.toast button { pointer-events: auto; }
+
 /* The panel */
 
 aside {
   grid-area: panel;
   display: flex;
   flex-direction: column;
-  gap: 16px;
-  padding: 16px;
+  gap: 12px;
+  padding: 14px 16px;
   overflow-y: auto;
 }
 
@@ -85,8 +90,10 @@ aside button:where(:not(dialog *)) { min-width: 0; padding-inline: 4px; font-siz
 .triples { display: grid; grid-template-columns: 1fr 1.15fr 1fr; gap: 6px; }
 .minor { display: flex; justify-content: space-between; }
 .extras { margin-top: auto; }
-.tools { display: grid; grid-template-columns: repeat(4, 1fr); gap: 6px; }
-.tools button { flex-direction: column; gap: 3px; height: 54px; font-size: 12px; }
+.plotting { display: flex; gap: 6px; margin-top: 4px; }
+.plotting button { flex: auto; }
+.tools { display: flex; gap: 4px; }
+.tools button { flex: auto; flex-direction: column; gap: 3px; height: 50px; padding-inline: 0; font-size: 12px; }
 :is(.tools, .triples) button[aria-pressed="true"] { box-shadow: inset 0 0 0 1px var(--primary); color: var(--primary-text); }
 
 .inks { display: flex; justify-content: space-around; padding-top: 5px; }
@@ -110,7 +117,8 @@ aside button:where(:not(dialog *)) { min-width: 0; padding-inline: 4px; font-siz
 
 @media (orientation: portrait) {
   main { grid-template: "bench" minmax(0, 1fr) "caption" 48px "panel" 228px / minmax(0, 1fr); }
-  aside { gap: 12px; padding: 0 12px 12px; }
+  aside { padding: 0 12px 12px; }
+  .toasts { --toasts-inset: auto 8px 230px 8px; }
   h1 { order: 1; }
   .caption { font-size: 13px; }
 }

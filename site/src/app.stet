@@ -2,6 +2,7 @@
 import browser
 import router
 import site
+import widgets/toasts
 import ./keys { ShelfButtons }
 import ./panel { Panel }
 import ./session
@@ -26,7 +27,7 @@ view Page() {
     <Panel/>
     <canvas
       class.with-hand={session.status.tool == :hand}
-      class.over-magnet={session.status.is_over_magnet}
+      class.can-grab={session.status.can_grab}
       role="img"
       aria-label="A sheet of paper on a bench, with magnets under it and iron filings on top"
       on.pointerdown={
@@ -46,6 +47,7 @@ view Page() {
     if session.status.has_nowhere_to_hang {
       <p class="shelf-full" role="alert">"The shelf is full, so this print can't be hung."</p>
     }
+    <toasts.ToastList/>
     if session.has_gpu == false {
       <p class="no-gpu" role="alert">"This page needs a browser that has WebGPU."</p>
     }

@@ -671,6 +671,7 @@ test "the keys alone can work each tool at a chosen place" {
       :shaker => shows(tab, 35.0, 165.0, is_iron) and not shows(tab, 75.0, 165.0, is_iron)
       :spray => shows(tab, 35.0, 165.0, is_blue)
       :lens => is_gold(color_at(tab, 72.0, 128.0))
+      :compass => is_needle(color_at(tab, 41.5, 157.5))
     }
   }
 
@@ -836,4 +837,107 @@ test "no depth of ink or of filings buries either magnet's letters" {
 
   tab.click("Hand")
   expect_letters(tab, north, south)
+}
+
+// ## Compasses
+
+fn drag(tab: BrowserTab, from: Vector, to: Vector) {
+  press_at(tab, from.x, from.y)
+  move_to(tab, to.x, to.y)
+  tab.pointer_up()
+}
+
+fn set_down(tab: BrowserTab, places: [Vector]) {
+  tab.click("Compass")
+  for at in places { drag(tab, at, at) }
+}
+
+fn color_on(tab: BrowserTab, at: Vector) -> TestColor { color_at(tab, at.x, at.y) }
+
+fn is_needle(color: TestColor) -> Bool { is_red(color) and brightness(color) < 110 }
+
+// Reads a needle by brightness alone. It's dark from end to end, and wide at just the north one.
+fn points(tab: BrowserTab, middle: Vector, degrees_up: F64) -> Bool {
+  north = paper.direction(-degrees_up.to_radians())
+  dark = [vector(4.5, 0.0), vector(1.2, 1.5), vector(1.2, -1.5), vector(-4.5, 0.0)]
+  pale = [vector(-1.5, 2.0), vector(-1.5, -2.0), vector(5.0, 2.0), vector(5.0, -2.0)]
+  dark.all(at => brightness(color_on(tab, middle + at.rotate(north))) < 130)
+    and pale.all(at => brightness(color_on(tab, middle + at.rotate(north))) > 220)
+}
+
+fn has_no_direction(tab: BrowserTab, middle: Vector) -> Bool {
+  face = List.filled_by(24, k => color_on(tab, middle + paper.direction(F64(k)) * 4.5))
+  face.all(color => color.r == color.b and 140 < color.r < 180)
+}
+
+test "compasses show which way the field runs, follow the bar round, and go gray without it" {
+  set_time_limit(10m)
+  needles = [
+    (vector(140.0, 50.0), 180.0), (vector(220.0, 100.0), 0.0), (vector(60.0, 100.0), 0.0),
+    (vector(200.0, 60.0), 64.0), (vector(10.0, 10.0), -56.0),
+  ]
+  tab = open_bare_bench()
+  set_down(tab, needles.map(needle => needle.0))
+  run_for(tab, 1s)
+  expect tab.has_text(css(".caption"), "Press the paper to set a compass down")
+  for (at, degrees) in needles {
+    expect points(tab, at, degrees) and not points(tab, at, degrees + 180.0)
+  }
+
+  for _ in 0..12 { tab.press("r") }
+  run_for(tab, 1s)
+  for (at, degrees) in needles { expect points(tab, at, degrees + 180.0) }
+
+  tab.click("Clear the magnets")
+  run_for(tab, 1500ms)
+  for (at, _) in needles { expect has_no_direction(tab, at) }
+
+  tab.click("Put compasses away")
+  run_for(tab, 0s)
+  for (at, _) in needles { expect is_paper(color_on(tab, at + 3.0)) }
+}
+
+const twelve_places: List<Vector> =
+  List.filled_by(12, k => vector(F64(k % 6 + 1) * 40.0, if k < 6 { 30.0 } else { 170.0 }))
+
+fn compasses_seen(tab: BrowserTab, places: [Vector]) -> Int {
+  places.count(at => shows(tab, at.x, at.y, is_needle))
+}
+
+fn notices(tab: BrowserTab) -> Text { tab.texts(css(".toast")).join("|") }
+
+test "the page says why a thirteenth compass is refused, and Start over clears the twelve" {
+  set_time_limit(10m)
+  tab = open_bare_bench()
+  set_down(tab, twelve_places)
+  wait(100ms)
+  expect notices(tab) == ""
+  for _ in 0..2 {
+    set_down(tab, [vector(60.0, 100.0)])
+    run_for(tab, 100ms)
+    expect notices(tab).contains("All twelve compasses are out") and tab.count(css(".toast")) == 1
+  }
+
+  expect compasses_seen(tab, twelve_places) == 12 and is_paper(color_at(tab, 60.0, 100.0))
+  wait(6s)
+  expect notices(tab) == ""
+
+  tab.click("Start over")
+  tab.click("New lesson")
+  run_for(tab, 200ms)
+  expect compasses_seen(tab, twelve_places) == 0
+}
+
+test "the controls fit a window of 1100 by 700, and none is cut off on a phone" {
+  set_time_limit(10m)
+  tab = open_bench()
+  tab.resize(1100, 700)
+  (first, last) = (tab.bounding_box(css("h1")), tab.bounding_box("Start over"))
+  expect first.y >= 0.0 and last.y + last.height <= 700.0 - 14.0
+  for window in [(1100, 700), (390, 800)] {
+    tab.resize(window.0, window.1)
+    for target in [css("aside"), css(".tools button", text: "Compass"), css(".plotting")] {
+      expect not tab.overflows_horizontally(target)
+    }
+  }
 }

@@ -1,9 +1,11 @@
 // The lesson and the people around it. Everything that they do arrives as a Command.
 import ./arrangements { Glide }
+import ./compasses { Compasses }
 import ./hands { Hands }
 import ./lesson { Lesson }
 import ./physics/magnet { Shape }
 import ./placing { Layout }
+import ./refusals { Refusal }
 import ./rules/paper { Vector }
 import ./rules/print { Ink }
 import ./rules/stock { keeps_marks, moves_none, only_moves_prints, works_in_place }
@@ -30,12 +32,16 @@ pub type Command =
   | fetch_print(index: Size)
   | arrange(Layout)
   | add_magnet(Shape)
+  | put_away_compasses
   | demonstrate
 
-// The first of `sweeps` is at work, and any other is waiting for it to finish.
+// The first of `sweeps` is at work, and any other is waiting for it to finish. `refusal` is the
+// latest that the page hasn't yet been told of.
 pub type Classroom {
   pub readonly lesson: Lesson = Lesson(),
   pub readonly hands: Hands = Hands(),
+  pub readonly compasses: Compasses = Compasses(),
+  pub readonly refusal: Refusal? = none,
   pub readonly teacher: Teacher? = none,
   sweeps: List<Sweep> = [],
   glide: Glide? = none,
@@ -88,11 +94,14 @@ fn Classroom.carry_out(edit self, command: Command) {
   sheet_number = @lesson.stock.sheet.number
   match command {
     :press(pointer, at) => @press(pointer, at)
-    :move(pointer, at) => @hands.move(edit @lesson, pointer, at)
-    :lift(pointer) => @hands.lift(edit @lesson, pointer)
+    :move(pointer, at) => {
+      @hands.move(edit @lesson, pointer, at)
+      @compasses.drag(pointer, at)
+    }
+    :lift(pointer) => @lift(pointer)
     :leave => @hands.hover = none
     :aim(offset) => @hands.aim(offset)
-    :press_tool => @hands.press_tool()
+    :press_tool => @press_tool()
     :pick_up(tool) => @hands.tool = tool
     :choose_ink(ink) => @hands.ink = ink
     :turn_magnet(near, angle) => placing.turn_nearest(edit @lesson.magnets, near, angle)
@@ -105,6 +114,7 @@ fn Classroom.carry_out(edit self, command: Command) {
     :sweep(tool) => if @sweeps.all(sweep => sweep.tool != tool) {
       @sweeps.push(Sweep(tool, @hands.ink))
     }
+    :put_away_compasses => @compasses.put_away()
     :demonstrate => (@teacher, @hands.tool) = (Teacher.taking_over(), :hand)
     :new_sheet => @lesson.hang_sheet()
     // The row may have closed up since the page last showed it.
@@ -136,8 +146,40 @@ fn Classroom.stop_spraying(edit self) {
   @hands.stop_spraying()
 }
 
-// Catching a magnet in mid-glide stops them all, and others that are off the paper are put away.
+pub fn Classroom.forget_refusal(edit self) { @refusal = none }
+
+// Whether a press here is meant for a compass that's already down.
+pub fn Classroom.reaches_compass(self, at: Vector) -> Bool {
+  @hands.tool is :hand | :compass and @compasses.covers(at)
+}
+
+// A compass lies over everything else, so a press goes to that first.
 fn Classroom.press(edit self, pointer: Int, at: Vector) {
+  claim only_moves_prints(old @lesson.stock, @lesson.stock)
+
+  @lift(pointer)
+  if @hands.tool == :compass { @set_down_compass(at) }
+  if @reaches_compass(at) { @compasses.take_hold(pointer, at) } else { @press_bench(pointer, at) }
+}
+
+fn Classroom.lift(edit self, pointer: Int) {
+  @hands.lift(edit @lesson, pointer)
+  @compasses.let_go(pointer)
+}
+
+// The keys set a compass down where they're aimed, and don't keep hold of it.
+fn Classroom.press_tool(edit self) {
+  @hands.press_tool()
+  if @hands.tool == :compass and @hands.hover is some(at) { @set_down_compass(at) }
+}
+
+fn Classroom.set_down_compass(edit self, at: Vector) {
+  if not paper.holds(at) or @compasses.covers(at) { return }
+  if not @compasses.set_down(at) { @refusal = :no_compass_left }
+}
+
+// Catching a magnet in mid-glide stops them all, and others that are off the paper are put away.
+fn Classroom.press_bench(edit self, pointer: Int, at: Vector) {
   claim only_moves_prints(old @lesson.stock, @lesson.stock)
 
   @hands.press(edit @lesson, pointer, at)
@@ -171,6 +213,7 @@ pub fn Classroom.step(edit self) {
   cued = if edit @teacher is some(teacher) { teacher.step(@lesson) } else { none }
   if cued is some(command) { @carry_out(command) }
   @step_glide()
+  @compasses.swing(@lesson.magnets)
   @use_tools()
   @lesson.step()
 }

@@ -19,6 +19,7 @@ export fn advance(edit engine: Engine, commands: List<Command>, steps: Int) -> S
   claim result.slivers.size == result.status.tally.on_paper <= 18_000
   claim keeps_marks(old engine.room.lesson.stock, engine.room.lesson.stock)
 
+  engine.room.forget_refusal()
   for command in commands { engine.room.obey(command) }
   for _ in 0..steps { engine.room.step() }
   Snapshot.of(engine.room)

@@ -35,11 +35,14 @@ pub fn magnet_at(magnets: [Magnet], at: Vector) -> Int? {
   magnets.find_last_where(one => one.distance_to(at) < grip_margin)
 }
 
-// A bare hand takes hold of a magnet if there's one under it, and otherwise taps the paper.
+// A bare hand takes hold of a magnet if there's one under it, and otherwise taps the paper. The
+// classroom sees to the compasses.
 pub fn Hands.press(edit self, edit lesson: Lesson, id: Int, at: Vector) {
   @lift(edit lesson, id)
   if shelf.print_at(at, lesson.stock.hung.size) is some(index) {
     lesson.fetch_print(index)
+  } else if @tool == :compass {
+    return
   } else if @tool != :hand {
     @all.push(Hand { id, at, job: :work(@tool) })
   } else if magnet_at(lesson.magnets, at) is some(index) {
@@ -89,7 +92,10 @@ pub fn Hands.aim(edit self, offset: Vector) {
 // Sets the tool to work there, until the keyboard's hand is lifted.
 pub fn Hands.press_tool(edit self) {
   if @tool == :hand or @all.any(hand => hand.id == keyboard) { return }
-  @all.push(Hand { id: keyboard, at: paper.center, job: :work(@tool) })
+  if @tool != :compass {
+    @all.push(Hand { id: keyboard, at: paper.center, job: :work(@tool) })
+  }
+
   @aim(Vector.zero())
 }
 

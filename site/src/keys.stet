@@ -20,7 +20,7 @@ live all: List<shortcuts.Command<Command>> = [
   shortcut("down", "Slide it down", slide(0.0, 4.0)),
   shortcut("r", "Rotate it", :nudge(Vector.zero(), pi / 12.0)),
   shortcut("m", "Go on to the next magnet", :next_magnet),
-  shortcut("shift+left", "Move the shaker, spray or lens left", aim(-4.0, 0.0)),
+  shortcut("shift+left", "Move the shaker, spray, lens or compass left", aim(-4.0, 0.0)),
   shortcut("shift+right", "Move it right", aim(4.0, 0.0)),
   shortcut("shift+up", "Move it up", aim(0.0, -4.0)),
   shortcut("shift+down", "Move it down", aim(0.0, 4.0)),

@@ -27,9 +27,13 @@ view Tools() {
       <ToolButton tool={:shaker}><Icon name={icons.grip}/>"Shaker"</ToolButton>
       <ToolButton tool={:spray}><Icon name={icons.spray_can}/>"Spray"</ToolButton>
       <ToolButton tool={:lens}><Icon name={icons.search}/>"Lens"</ToolButton>
+      <ToolButton tool={:compass}><Icon name={icons.compass}/>"Compass"</ToolButton>
     </div>
     <div class="inks" role="group" aria-label="Color of the spray">
       for ink in Ink.all { <InkButton ink={ink}/> }
+    </div>
+    <div class="plotting">
+      <button on.click={session.send(:put_away_compasses)}>"Put compasses away"</button>
     </div>
   </section>
 }

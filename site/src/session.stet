@@ -2,13 +2,17 @@
 import browser
 import gpu
 import graphics
+import widgets/toasts
 import ./classroom { Command }
 import ./drawing/camera { Camera }
 import ./drawing/scene { Scene }
 import ./engine { Engine }
 import ./physics/motion { step_seconds }
+import ./refusals { Refusal }
 import ./rules/paper { Vector, vector }
 import ./status { Status }
+
+const notice_time = 5s
 
 pub var has_gpu: Bool? = none
 pub var status = Status {}
@@ -92,6 +96,7 @@ fn play(edit running: Engine, canvas: HTMLCanvasElement) {
 fn show_frame(edit running: Engine, edit scene: Scene, steps: Int, canvas: HTMLCanvasElement) {
   snapshot = engine.advance(edit running, replace(edit @waiting, []), steps)
   if @status != snapshot.status { @status = snapshot.status }
+  if snapshot.refusal is some(refusal) { explain(refusal) }
   graphics.resize_to_display(canvas)
   fitted = Camera.fitting(F32(canvas.width), F32(canvas.height), snapshot.shelf_share)
   if @camera != fitted { @camera = fitted }
@@ -101,6 +106,14 @@ fn show_frame(edit running: Engine, edit scene: Scene, steps: Int, canvas: HTMLC
     @wants_picture = false
     download(scene.portrait(snapshot))
   }
+}
+
+// A key that's held down is refused again and again, and one notice at a time is enough for that.
+action explain(refusal: Refusal) {
+  skip if running for refusal
+
+  toasts.show(refusal.words, duration: notice_time)
+  await sleep(notice_time)
 }
 
 action download(picture: graphics.Texture) {

@@ -1,11 +1,13 @@
 // What the page needs to know about a lesson in order to draw one frame.
 import shading { Vec2, fract, smoothstep, vec2 }
 import ./classroom { Classroom }
+import ./compasses { Compass }
 import ./lesson { Lesson }
 import ./physics/lattice
 import ./physics/magnet { Magnet }
 import ./physics/surface { Tap }
 import ./physics/whiskers
+import ./refusals { Refusal }
 import ./rules/filing { Filing }
 import ./rules/paper { Vector }
 import ./rules/print { Print }
@@ -13,7 +15,7 @@ import ./status { Status }
 import ./tools { Held }
 
 // `arrival` is how far the last hung print has got on its way to the shelf, and `shelf_share` is
-// how much of the shelf is in view. Both go from 0 to 1.
+// how much of the shelf is in view. Both go from 0 to 1. `sight` is where the Compass is aimed.
 pub data Snapshot {
   magnets: List<Magnet>,
   slivers: List<Sliver>,
@@ -24,6 +26,9 @@ pub data Snapshot {
   taps: List<Tap>,
   held: List<Held>,
   lens: Lens?,
+  dials: List<Dial>,
+  sight: Vector?,
+  refusal: Refusal?,
   time: F64,
   status: Status,
 }
@@ -33,6 +38,9 @@ pub data Sliver { x: F32, y: F32, tip_x: F32, tip_y: F32, grain: F32, height: F3
 
 // A print's marks aren't in a snapshot. The page asks for those that it hasn't drawn yet.
 pub data PrintSummary { number: Int, mark_count: Int }
+
+// A compass as the GPU takes it. `north` is the way that its needle points, if it has a direction.
+pub data Dial { at: Vec2, north: Vec2, has_direction: Bool }
 
 // The lens shows a circle of the paper that has this radius.
 pub const lens_field = 9.0
@@ -68,6 +76,10 @@ pub fn Snapshot.of(room: Classroom) -> Snapshot {
     lens: room.held()
       .first_where(held => held.tool == :lens)
       .map(held => lens_over(held.at, lesson)),
+    dials: room.compasses.all.map(compass => dial_of(compass, lesson.magnets)),
+    sight: room.held()
+      .first_where(held => held.tool == :compass and not room.compasses.is_any_held())?.at,
+    refusal: room.refusal,
     time: lesson.time,
     status: Status.of(room),
   }
@@ -108,6 +120,15 @@ fn lens_over(at: Vector, lesson: Lesson) -> Lens {
   }
 
   Lens { at, close_ups }
+}
+
+fn dial_of(compass: Compass, magnets: [Magnet]) -> Dial {
+  needle = compass.needle(magnets)
+  Dial {
+    at: compass.at.to_f32(),
+    north: (needle else Vector.zero()).to_f32(),
+    has_direction: needle is not none,
+  }
 }
 
 fn summary_of(print: Print) -> PrintSummary {

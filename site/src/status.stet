@@ -4,6 +4,7 @@ import ./classroom { Classroom }
 import ./hands
 import ./lesson
 import ./placing
+import ./rules/paper { Vector }
 import ./rules/print { Ink }
 import ./rules/stock { Tally }
 import ./tools { Tool }
@@ -20,7 +21,7 @@ pub data Status {
   has_nowhere_to_hang: Bool = false,
   has_teacher: Bool = false,
   can_sprinkle: Bool = true,
-  is_over_magnet: Bool = false,
+  can_grab: Bool = false,
 }
 
 pub fn Status.of(room: Classroom) -> Status {
@@ -45,9 +46,13 @@ pub fn Status.of(room: Classroom) -> Status {
       and not room.lesson.stock.can_hang(),
     has_teacher: room.teacher is not none,
     can_sprinkle: room.lesson.can_sprinkle(),
-    is_over_magnet: room.hands.hover is some(at)
-      and hands.magnet_at(room.lesson.magnets, at) is not none,
+    can_grab: room.hands.hover is some(at) and can_grab_at(at, room),
   }
+}
+
+fn can_grab_at(at: Vector, room: Classroom) -> Bool {
+  room.reaches_compass(at)
+    or (room.hands.tool == :hand and hands.magnet_at(room.lesson.magnets, at) is not none)
 }
 
 fn arrangement_in(room: Classroom) -> Arrangement? {
@@ -69,5 +74,7 @@ fn caption_for(room: Classroom) -> Text {
     :lens =>
       "Each filing is a tiny magnet, with a red north and a blue south. Gold beads mark the links."
     :spray => "Fixative prints the filings for good. Then sprinkle more, for another color on top."
+    :compass =>
+      "Press the paper to set a compass down, or drag one. Its arrow points along the field."
   }
 }

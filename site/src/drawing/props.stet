@@ -23,7 +23,7 @@ data Speck { quad: Quad, color: Rgba }
 pub fn draw(edit pass: RenderPass, camera: Camera, snapshot: Snapshot) {
   var props = List<Prop>(), specks = List<Speck>()
   for held in snapshot.held {
-    if held.tool == :lens { continue }
+    if held.tool is :lens | :compass { continue }
     prop = Prop.of(held, snapshot.time, camera)
     props.push(prop)
     if held.is_working {

@@ -7,6 +7,7 @@ import ../engine { Engine }
 import ../snapshot { Snapshot }
 import ./bench
 import ./camera { Camera, paper_size }
+import ./dials
 import ./gallery
 import ./lens
 import ./magnets
@@ -47,6 +48,7 @@ pub fn Scene.draw(self, snapshot: Snapshot, camera: Camera, canvas: HTMLCanvasEl
     @draw_sheet(edit pass, camera, snapshot)
     slivers.draw(edit pass, camera, gpu.Buffer.of(snapshot.slivers))
     magnets.draw_letters(edit pass, camera, snapshot.magnets)
+    dials.draw(edit pass, camera, snapshot)
     gallery.draw(edit pass, camera, @hung, snapshot.arrival)
     props.draw(edit pass, camera, snapshot)
     if snapshot.lens is some(glass) and magnified is some(picture) {

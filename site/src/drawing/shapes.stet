@@ -12,6 +12,12 @@ pub fn to_box(at: Vec2, half_size: Vec2, rounding: F32) -> F32 {
   past.max(Vec2.zero()).length() + min(max(past.x, past.y), 0) - rounding
 }
 
+// A triangle whose tip is at the origin, and which points along the x axis. It's exact only beside
+// its edges, which keeps its corners sharp.
+pub fn to_arrowhead(at: Vec2, length: F32, half_width: F32) -> F32 {
+  max(vec2(at.x, at.y.abs()).dot(vec2(half_width, length).normalize_or_zero()), -at.x - length)
+}
+
 // Both letters are strokes that reach from a y of -1 to 1.
 pub fn to_letter_n(at: Vec2) -> F32 {
   uprights = to_segment(vec2(at.x.abs(), at.y), vec2(0.7, -1), vec2(0.7, 1))
