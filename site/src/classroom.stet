@@ -32,6 +32,8 @@ pub type Command =
   | fetch_print(index: Size)
   | arrange(Layout)
   | add_magnet(Shape)
+  | set_down_compass
+  | take_away_compass
   | put_away_compasses
   | demonstrate
 
@@ -114,6 +116,11 @@ fn Classroom.carry_out(edit self, command: Command) {
     :sweep(tool) => if @sweeps.all(sweep => sweep.tool != tool) {
       @sweeps.push(Sweep(tool, @hands.ink))
     }
+    :set_down_compass => {
+      @hands.tool = :compass
+      @press_tool()
+    }
+    :take_away_compass => @compasses.take_away(@hands.aimed_at())
     :put_away_compasses => @compasses.put_away()
     :demonstrate => (@teacher, @hands.tool) = (Teacher.taking_over(), :hand)
     :new_sheet => @lesson.hang_sheet()
@@ -170,7 +177,7 @@ fn Classroom.lift(edit self, pointer: Int) {
 // The keys set a compass down where they're aimed, and don't keep hold of it.
 fn Classroom.press_tool(edit self) {
   @hands.press_tool()
-  if @hands.tool == :compass and @hands.hover is some(at) { @set_down_compass(at) }
+  if @hands.tool == :compass { @set_down_compass(@hands.aimed_at()) }
 }
 
 fn Classroom.set_down_compass(edit self, at: Vector) {

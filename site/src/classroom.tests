@@ -1187,3 +1187,15 @@ test "with the Compass in hand, a press on the shelf still fetches a print" {
   press_print(edit room, 0)
   expect room.lesson.stock.hung == [] and room.compasses.all == []
 }
+
+test "the keys set one compass down however long they're held, and take away just that one" {
+  var room = Classroom()
+  room.obey(:set_down_compass)
+  room.obey(:aim(vector(0.0, -40.0)))
+  for command in [Command.press_tool, :press_tool, :set_down_compass] { room.obey(command) }
+  room.obey(:aim(vector(4.0, 0.0)))
+  expect room.compasses.places() == [paper.center, vector(140.0, 60.0)]
+
+  for _ in 0..2 { room.obey(:take_away_compass) }
+  expect room.compasses.places() == [paper.center]
+}

@@ -67,6 +67,8 @@ pub fn Compasses.let_go(edit self, pointer: Int) {
   if paper.holds(@all[index].at) { @all[index].grip = none } else { _ = @all.remove(index) }
 }
 
+pub fn Compasses.take_away(edit self, at: Vector) { _ = @all.remove(@free_at(at) else return) }
+
 pub fn Compasses.put_away(edit self) { @all.clear() }
 
 // Turns each needle for one step, by the shorter way round.

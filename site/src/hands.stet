@@ -79,9 +79,11 @@ pub fn Hands.put_away_strays(edit self, edit lesson: Lesson) {
   }
 }
 
+pub fn Hands.aimed_at(self) -> Vector { @hover else paper.center }
+
 // The keys move the tool on from where it was last seen, and keep it over the paper.
 pub fn Hands.aim(edit self, offset: Vector) {
-  wanted = (@hover else paper.center) + offset
+  wanted = @aimed_at() + offset
   at = vector(wanted.x.clamp(0.0, paper.width), wanted.y.clamp(0.0, paper.height))
   @hover = at
   for edit hand in @all {
