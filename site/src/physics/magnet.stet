@@ -1,5 +1,6 @@
 // The magnets that lie under the paper. Their outlines are in F32s, because the shaders draw the
 // same shapes that a hand can take hold of.
+import math { pi }
 import shading { Vec2, vec2 }
 import ../rules/paper { Vector, vector }
 
@@ -57,6 +58,23 @@ pub fn Shape.outline(self, local: Vec2) -> F32 {
       corner_distance(vec2(local.x - 36, from_spine - 8))
     }
   }
+}
+
+// The places that a pencil goes by on its way round the magnet, and back to the first.
+pub fn Magnet.rim(self) -> List<Vector> {
+  var rim: List<Vector> = match @shape {
+    :bar => [vector(40.0, -10.0), vector(40.0, 10.0), vector(-40.0, 10.0), vector(-40.0, -10.0)]
+    :horseshoe => horseshoe_side(32.0) + horseshoe_side(16.0).reversed()
+  }
+
+  rim.push(rim[0])
+  rim.map(local => @to_paper(local))
+}
+
+// Along one leg, round the bend at this radius, and back along the other.
+fn horseshoe_side(radius: F64) -> List<Vector> {
+  bend = List.filled_by(33, k => paper.direction(pi * (0.5 + F64(k) / 32.0)) * radius)
+  [vector(36.0, radius)] + bend.map(at => at - vector(8.0, 0.0)) + [vector(36.0, -radius)]
 }
 
 // The distance to a slightly rounded corner, given how far a place is past each of its two sides.
