@@ -8,7 +8,9 @@ import ./placing { Layout }
 import ./refusals { Refusal }
 import ./rules/paper { Vector }
 import ./rules/print { Ink }
-import ./rules/stock { keeps_marks, moves_none, only_moves_prints, works_in_place }
+import ./rules/stock {
+  Stock, keeps_marks, moves_none, only_draws, only_moves_prints, works_in_place,
+}
 import ./sweep { Sweep }
 import ./teacher { Teacher }
 import ./tools { Held, Tool }
@@ -22,6 +24,7 @@ pub type Command =
   | press_tool
   | pick_up(Tool)
   | choose_ink(Ink)
+  | pick_up_ink(Ink)
   | turn_magnet(near: Vector, angle: F64)
   | nudge(offset: Vector, angle: F64)
   | next_magnet
@@ -35,6 +38,7 @@ pub type Command =
   | set_down_compass
   | take_away_compass
   | put_away_compasses
+  | trace
   | demonstrate
 
 // The first of `sweeps` is at work, and any other is waiting for it to finish. `refusal` is the
@@ -74,7 +78,7 @@ pub fn Classroom.prepared(has_teacher: Bool) -> Classroom {
 
 // Does what a pupil asks. The teacher stands back for anything more than a passing pointer.
 pub fn Classroom.obey(edit self, command: Command) {
-  claim only_moves_prints(old @lesson.stock, @lesson.stock)
+  claim is_all_it_may_do(command, old @lesson.stock, @lesson.stock)
   claim every sweep in old @sweeps {
     (sweep.tool == :spray and old @teacher is not none) or is_spared(sweep, command, old self, self)
   }
@@ -89,7 +93,7 @@ pub fn Classroom.obey(edit self, command: Command) {
 }
 
 fn Classroom.carry_out(edit self, command: Command) {
-  claim only_moves_prints(old @lesson.stock, @lesson.stock)
+  claim is_all_it_may_do(command, old @lesson.stock, @lesson.stock)
   claim @lesson.stock.sheet.number == old @lesson.stock.sheet.number or not @is_spraying()
   claim every sweep in old @sweeps { is_spared(sweep, command, old self, self) }
 
@@ -106,6 +110,11 @@ fn Classroom.carry_out(edit self, command: Command) {
     :press_tool => @press_tool()
     :pick_up(tool) => @hands.tool = tool
     :choose_ink(ink) => @hands.ink = ink
+    // The ink is the pencil's too, so someone who's plotting keeps the Compass.
+    :pick_up_ink(ink) => {
+      @hands.ink = ink
+      if @hands.tool != :compass { @hands.tool = :spray }
+    }
     :turn_magnet(near, angle) => placing.turn_nearest(edit @lesson.magnets, near, angle)
     :nudge(offset, angle) => placing.nudge_top(edit @lesson.magnets, offset, angle)
     :next_magnet => {
@@ -122,6 +131,7 @@ fn Classroom.carry_out(edit self, command: Command) {
     }
     :take_away_compass => @compasses.take_away(@hands.aimed_at())
     :put_away_compasses => @compasses.put_away()
+    :trace => if @trace() is some(refusal) { @refusal = refusal }
     :demonstrate => (@teacher, @hands.tool) = (Teacher.taking_over(), :hand)
     :new_sheet => @lesson.hang_sheet()
     // The row may have closed up since the page last showed it.
@@ -138,6 +148,10 @@ fn Classroom.carry_out(edit self, command: Command) {
   }
 
   if command is :demonstrate or @lesson.stock.sheet.number != sheet_number { @stop_spraying() }
+}
+
+spec fn is_all_it_may_do(command: Command, before: Stock, after: Stock) -> Bool {
+  if command is :trace { only_draws(before, after) } else { only_moves_prints(before, after) }
 }
 
 // A sweep goes on from where it was, unless a command gives it one of these reasons to stop.
@@ -183,6 +197,15 @@ fn Classroom.press_tool(edit self) {
 fn Classroom.set_down_compass(edit self, at: Vector) {
   if not paper.holds(at) or @compasses.covers(at) { return }
   if not @compasses.set_down(at) { @refusal = :no_compass_left }
+}
+
+// Returns the reason, if it draws nothing.
+fn Classroom.trace(edit self) -> Refusal? {
+  if @glide is not none { return :magnets_gliding }
+  if @lesson.magnets.is_empty() { return :no_magnets }
+  drawn = @lesson.stock.sheet.pencil.drawings.size
+  if not @lesson.trace(@compasses.places(), @hands.ink) { return :sheet_full }
+  if @lesson.stock.sheet.pencil.drawings.size == drawn { :nothing_new } else { none }
 }
 
 // Catching a magnet in mid-glide stops them all, and others that are off the paper are put away.

@@ -4,7 +4,8 @@ import ./physics/magnet { Magnet }
 import ./rules/filing { Filing }
 import ./rules/links { Tips }
 import ./rules/paper { vector }
-import ./rules/stock { Stock, Tally }
+import ./rules/pencil { Drawing }
+import ./rules/stock { Tally }
 import ./shelf
 import ./snapshot { Sliver, Snapshot }
 
@@ -1198,4 +1199,165 @@ test "the keys set one compass down however long they're held, and take away jus
 
   for _ in 0..2 { room.obey(:take_away_compass) }
   expect room.compasses.places() == [paper.center]
+}
+
+// ## Tracing
+
+fn drawings(room: Classroom) -> List<Drawing> { room.lesson.stock.sheet.pencil.drawings }
+
+// Presses Trace, and returns the reason that's given if nothing is drawn.
+fn press_trace(edit room: Classroom) -> Refusal? {
+  room.forget_refusal()
+  room.obey(:trace)
+  room.refusal
+}
+
+fn runs_between(line: Drawing, from: Vector, to: Vector, within: F64) -> Bool {
+  (line.path[0] - from).length() < within and (line.path[line.path.size - 1] - to).length() < within
+}
+
+test "Trace is refused while the magnets are being cleared, and once they've gone" {
+  var room = Classroom()
+  set_down(edit room, [vector(140.0, 50.0)])
+  room.obey(:arrange([]))
+  run_for(edit room, 40)
+  expect press_trace(edit room) == :magnets_gliding
+  run_for(edit room, 60)
+  expect press_trace(edit room) == :no_magnets and room.lesson.stock.sheet.is_blank()
+}
+
+test "Trace waits for Repel, and then draws both bars and a line out to each edge" {
+  var room = Classroom()
+  room.obey(:arrange(Arrangement.repel.magnets()))
+  expect press_trace(edit room) == :magnets_gliding and drawings(room) == []
+  run_for(edit room, 90)
+  set_down(edit room, [paper.center, vector(140.0, 60.0), vector(140.0, 140.0)])
+  expect press_trace(edit room) is none
+
+  [left, right, up, down] = drawings(room) else panic("there should be four drawings")
+  bars = Arrangement.repel.magnets()
+  expect left.subject == :outline(bars[0]) and right.subject == :outline(bars[1])
+  expect runs_between(up, paper.center, vector(140.0, 0.0), 1.0)
+  expect runs_between(down, paper.center, vector(140.0, 200.0), 1.0)
+  expect up.arrows.all(arrow => arrow.heading.y < -0.99) and not up.arrows.is_empty()
+  expect down.arrows.all(arrow => arrow.heading.y > 0.99) and not down.arrows.is_empty()
+}
+
+test "a second color adds only what's new, and the pencil stays with its sheet" {
+  var room = Classroom()
+  set_down(edit room, [vector(140.0, 50.0), vector(220.0, 100.0)])
+  room.obey(:pick_up_ink(:rose))
+  expect press_trace(edit room) is none
+  first = drawings(room)
+  expect first.map(drawing => drawing.ink) == [:rose, :rose, :rose]
+  expect runs_between(first[1], north_pole, south_pole, 3.0)
+  expect runs_between(first[2], north_pole, vector(280.0, 100.0), 3.0)
+
+  room.obey(:pick_up_ink(:jade))
+  expect press_trace(edit room) == :nothing_new and drawings(room) == first
+  drag(edit room, vector(140.0, 50.0), vector(140.0, 20.0))
+  expect press_trace(edit room) is none
+  all = drawings(room)
+  expect all.size == 4 and all[..3] == first and all[3].ink == :jade
+  expect all[3].path.min_by(at => at.y) == vector(140.0, 20.0)
+
+  room.obey(:arrange(Arrangement.horseshoe.magnets()))
+  run_for(edit room, 150)
+  room.obey(:new_sheet)
+  expect room.lesson.stock.hung[0].pencil.drawings == all and drawings(room) == []
+  expect room.lesson.stock.tally() == Tally { in_shaker: 300_000, on_paper: 0, in_prints: 0 }
+  expect room.compasses.places() == [vector(140.0, 20.0), vector(220.0, 100.0)]
+  press_print(edit room, 0)
+  expect drawings(room) == all
+}
+
+test "choosing an ink picks up the spray, unless the Compass is in hand" {
+  var room = Classroom()
+  tool = each(Tool.all)
+  room.obey(:pick_up(tool))
+  room.obey(:pick_up_ink(:jade))
+  expect room.hands.ink == :jade and room.hands.tool == if tool == :compass { tool } else { :spray }
+}
+
+test "no compass and no tracing changes any of the first screen's filings" {
+  set_time_limit(5m)
+  var room = at_rest()
+  before = copy room.lesson
+  set_down(edit room, twelve_places + [vector(60.0, 100.0)])
+  expect room.refusal == :no_compass_left
+  room.obey(:pick_up(:hand))
+  for to in [paper.center, vector(140.0, -20.0)] {
+    drag(edit room, room.compasses.places()[0], to)
+    run_for(edit room, 10)
+  }
+
+  expect room.lesson.magnets == before.magnets and room.compasses.all.size == 11
+  expect press_trace(edit room) is none and drawings(room).size == 12
+  room.obey(:put_away_compasses)
+  run_for(edit room, 240)
+  stock = room.lesson.stock
+  expect stock.loose == before.stock.loose and stock.links == before.stock.links
+  expect stock.tally() == before.stock.tally()
+}
+
+test "a sweep goes on just the same with compasses and a tracing in its way" {
+  set_time_limit(5m)
+  var room = Classroom()
+  room.lesson.scatter(500)
+  room.obey(:sweep(each(Tool.shaker, :spray)))
+  run_for(edit room, 20)
+  var plain = copy room
+  set_down(edit room, twelve_places)
+  expect press_trace(edit room) is none
+  run_for(edit room, 40)
+  run_for(edit plain, 40)
+  expect room.sweeps == plain.sweeps and room.lesson.stock.loose == plain.lesson.stock.loose
+  expect room.lesson.stock.sheet.marks == plain.lesson.stock.sheet.marks
+}
+
+test "a sheet takes sixty lines and outlines, and a new sheet has room for its own" {
+  var room = Classroom()
+  set_down(edit room, twelve_places)
+  for _ in 0..4 {
+    expect press_trace(edit room) is none
+    room.obey(:nudge(vector(4.0, 0.0), 0.0))
+  }
+
+  expect press_trace(edit room) == :sheet_full and drawings(room).size == 52
+  for at in twelve_places[..5] { drag(edit room, at, vector(-20.0, 30.0)) }
+  expect press_trace(edit room) is none and drawings(room).size == 60
+  room.obey(:new_sheet)
+  expect press_trace(edit room) is none and drawings(room).size == 8
+  expect room.lesson.stock.hung[0].pencil.drawings.size == 60
+}
+
+test "sheets with only pencil fill the shelf, and change places there like any prints" {
+  var room = Classroom()
+  for _ in 0..20 {
+    expect press_trace(edit room) is none and drawings(room).size == 1
+    room.obey(:new_sheet)
+  }
+
+  expect room.lesson.stock.hung.size == 20 and room.lesson.stock.tally().in_prints == 0
+  room.obey(:trace)
+  before = copy room.lesson.stock
+  room.obey(:new_sheet)
+  expect room.lesson.stock == before and Snapshot.of(room).status.has_nowhere_to_hang
+  press_print(edit room, 0)
+  expect room.lesson.stock.sheet == before.hung[0]
+  expect room.lesson.stock.hung == [before.sheet] + before.hung[1..]
+}
+
+test "the teacher neither sprays nor traces on a sheet that has only pencil, full shelf or not" {
+  set_time_limit(5m)
+  var room = Classroom()
+  hang_small_prints(edit room, List.filled(each(0, 20), Ink.rose))
+  set_down(edit room, twelve_places)
+  room.obey(:trace)
+  own = copy room.lesson.stock.sheet
+  room.obey(:demonstrate)
+  run_for(edit room, 15 * 60)
+  stock = room.lesson.stock
+  expect stock.print(own.number) == own and room.compasses.places() == twelve_places
+  expect (stock.hung + [stock.sheet]).sum(print => print.pencil.drawings.size) == 13
 }

@@ -140,9 +140,15 @@ pub fn Lesson.pour_back(edit self) {
   @surface.tip()
 }
 
+// Draws round the magnets, and along their field through each spot. Returns false if that won't
+// fit.
+pub fn Lesson.trace(edit self, spots: [Vector], ink: Ink) -> Bool {
+  @stock.trace(@magnets, spots, ink)
+}
+
 pub fn Lesson.hang_sheet(edit self) {
-  claim if old @stock.sheet.marks.size > 0 and old @stock.hung.size < 20 {
-    identical(@stock.hung, old @stock.hung + [old @stock.sheet]) and @stock.sheet.marks.is_empty()
+  claim if not old @stock.sheet.is_blank() and old @stock.hung.size < 20 {
+    identical(@stock.hung, old @stock.hung + [old @stock.sheet]) and @stock.sheet.is_blank()
   } else {
     identical(self, old self)
   }

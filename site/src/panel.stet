@@ -29,10 +29,11 @@ view Tools() {
       <ToolButton tool={:lens}><Icon name={icons.search}/>"Lens"</ToolButton>
       <ToolButton tool={:compass}><Icon name={icons.compass}/>"Compass"</ToolButton>
     </div>
-    <div class="inks" role="group" aria-label="Color of the spray">
+    <div class="inks" role="group" aria-label="Color of the spray and the pencil">
       for ink in Ink.all { <InkButton ink={ink}/> }
     </div>
     <div class="plotting">
+      <button on.click={session.send(:trace)}><Icon name={icons.pencil}/>"Trace"</button>
       <button on.click={session.send(:put_away_compasses)}>"Put compasses away"</button>
     </div>
   </section>
@@ -50,10 +51,7 @@ view InkButton(ink: Ink) {
     aria-label={ink.label}
     aria-pressed={session.status.ink == ink}
     style.background-color="rgb({ink.color >> 16} {(ink.color >> 8) & 255} {ink.color & 255})"
-    on.click={
-      session.send(:choose_ink(ink))
-      session.send(:pick_up(:spray))
-    }
+    on.click={session.send(:pick_up_ink(ink))}
   ></button>
 }
 

@@ -17,6 +17,7 @@ pub data Status {
   arrangement: Arrangement? = none,
   can_add_magnet: Bool = true,
   hung_count: Size = 0,
+  has_prints: Bool = false,
   can_hang: Bool = false,
   has_nowhere_to_hang: Bool = false,
   has_teacher: Bool = false,
@@ -29,8 +30,9 @@ pub fn Status.of(room: Classroom) -> Status {
 
   claim result.tally.in_shaker + result.tally.on_paper + result.tally.in_prints == 300_000
   claim result.tally.in_shaker == stock.in_shaker and result.tally.on_paper == stock.loose.size
-  claim result.can_hang == (stock.sheet.marks.size > 0 and stock.hung.size < 20)
-  claim result.has_nowhere_to_hang == (stock.sheet.marks.size > 0 and stock.hung.size == 20)
+  claim result.has_prints == (not stock.sheet.is_blank() or stock.hung.size > 0)
+  claim result.can_hang == (not stock.sheet.is_blank() and stock.hung.size < 20)
+  claim result.has_nowhere_to_hang == (not stock.sheet.is_blank() and stock.hung.size == 20)
   claim result.can_add_magnet == (room.lesson.magnets.size < 6)
 
   Status {
@@ -41,8 +43,9 @@ pub fn Status.of(room: Classroom) -> Status {
     arrangement: arrangement_in(room),
     can_add_magnet: placing.has_room(room.lesson.magnets),
     hung_count: room.lesson.stock.hung.size,
+    has_prints: not room.lesson.stock.sheet.is_blank() or not room.lesson.stock.hung.is_empty(),
     can_hang: room.lesson.stock.can_hang(),
-    has_nowhere_to_hang: not room.lesson.stock.sheet.marks.is_empty()
+    has_nowhere_to_hang: not room.lesson.stock.sheet.is_blank()
       and not room.lesson.stock.can_hang(),
     has_teacher: room.teacher is not none,
     can_sprinkle: room.lesson.can_sprinkle(),
@@ -74,7 +77,6 @@ fn caption_for(room: Classroom) -> Text {
     :lens =>
       "Each filing is a tiny magnet, with a red north and a blue south. Gold beads mark the links."
     :spray => "Fixative prints the filings for good. Then sprinkle more, for another color on top."
-    :compass =>
-      "Press the paper to set a compass down, or drag one. Its arrow points along the field."
+    :compass => "Press the paper to set a compass down. Its arrow points along the field, and Trace draws that line."
   }
 }

@@ -1,5 +1,6 @@
 // What fixative leaves behind: a mark for each filing that it caught, in the color of the spray.
 import ./filing { Filing }
+import ./pencil { Pencil }
 
 pub table Ink | label: Str | color: u32 {
   indigo      | "Indigo"   | 0x2b50b8
@@ -12,5 +13,12 @@ pub table Ink | label: Str | color: u32 {
 // `wetness` is how much ink the filing caught, from 0 to 1.
 pub data Mark { filing: Filing, ink: Ink, wetness: F64 }
 
-// One sheet of paper, with its marks in the order that they were fixed.
-pub data Print { number: Int, marks: List<Mark> = [] }
+// One sheet of paper, with its marks in the order that they were fixed, and whatever was traced on
+// it.
+pub data Print { number: Int, marks: List<Mark> = [], pencil: Pencil = Pencil() }
+
+pub fn Print.is_blank(self) -> Bool {
+  claim result == (@marks.size == 0 and @pencil.drawings.size == 0)
+
+  @marks.is_empty() and @pencil.drawings.is_empty()
+}

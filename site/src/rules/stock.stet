@@ -1,5 +1,6 @@
 // All the iron in the classroom. Other modules can change it only through these methods, so the
 // rules here hold whatever they do.
+import ../physics/magnet { Magnet }
 import ./filing { Calm, Filing, lies_as, obeys_friction, settles }
 import ./links { Links, Tips, changes_only, joins_only, unlinks_only }
 import ./paper { Vector }
@@ -22,7 +23,7 @@ pub type Stock {
   claim @in_shaker + @loose.size + @sheet.marks.size + @hung.sum(mark_count) == @starting_count
   claim @links.tips.size == @loose.size
   // The shelf never has a blank sheet on it, or more than twenty prints.
-  claim every print in @hung { not print.marks.is_empty() }
+  claim every print in @hung { not print.is_blank() }
   claim @hung.size <= 20
   // The page knows a print by its number, so no two sheets share one.
   claim @sheet.number <= @newest_number
@@ -99,20 +100,33 @@ pub fn Stock.fix(edit self, index: Size, ink: Ink, wetness: F64) {
   )
   claim identical(@hung, old @hung) and @in_shaker == old @in_shaker
   claim @starting_count == old @starting_count and has_lost_only(old @loose, @loose, index)
-  claim unlinks_only(old @links, @links, index)
+  claim unlinks_only(old @links, @links, index) and identical(@sheet.pencil, old @sheet.pencil)
 
   @sheet.marks.push(Mark { filing: @loose.swap_remove(index), ink, wetness })
   @links.swap_remove(index)
 }
 
+// Traces on the sheet that's on the bench. Returns false if it has no room for that.
+pub fn Stock.trace(edit self, magnets: [Magnet], spots: [Vector], ink: Ink) -> Bool {
+  claim only_draws(old self, self)
+
+  @sheet.pencil.trace(magnets, spots, ink)
+}
+
+// The sheet on the bench may have more pencil on it, and everything else is untouched.
+pub spec fn only_draws(before: Stock, after: Stock) -> Bool {
+  identical(after, Stock { ..before, sheet: Print { ..before.sheet, pencil: after.sheet.pencil } })
+    and grew_from(after.sheet, before.sheet)
+}
+
 // ## Between the bench and the shelf
 
-pub fn Stock.can_hang(self) -> Bool { not @sheet.marks.is_empty() and @hung.size < shelf_capacity }
+pub fn Stock.can_hang(self) -> Bool { not @sheet.is_blank() and @hung.size < shelf_capacity }
 
 // Puts the print aside to dry, and lays a clean sheet under whatever is still loose.
 pub fn Stock.hang_sheet(edit self) {
   proved require @can_hang()
-  claim identical(@hung, old @hung + [old @sheet]) and @sheet.marks.is_empty()
+  claim identical(@hung, old @hung + [old @sheet]) and @sheet.is_blank()
   claim only_moves_prints(old self, self)
 
   @newest_number += 1
@@ -124,7 +138,7 @@ pub fn Stock.hang_sheet(edit self) {
 pub fn Stock.fetch_print(edit self, index: Size) {
   require index < @hung.size
   claim identical(@sheet, (old @hung)[index])
-  claim if old @sheet.marks.is_empty() {
+  claim if old @sheet.is_blank() {
     identical(@hung, (old @hung)[..index] + (old @hung)[index + 1..])
   } else {
     identical(@hung, (old @hung)[..index] + [old @sheet] + (old @hung)[index + 1..])
@@ -132,14 +146,15 @@ pub fn Stock.fetch_print(edit self, index: Size) {
 
   claim only_moves_prints(old self, self)
 
-  if @sheet.marks.is_empty() {
+  if @sheet.is_blank() {
     @sheet = @hung.remove(index)
   } else {
     swap(edit @sheet, edit @hung[index])
   }
 }
 
-// No print is lost or copied, no mark changes, and the shaker and the loose filings are untouched.
+// No print is lost or copied, no mark or drawing changes, and the shaker and the loose filings are
+// untouched.
 pub spec fn only_moves_prints(before: Stock, after: Stock) -> Bool {
   is_permutation(prints_in(before), prints_in(after))
     and identical(before.loose, after.loose)
@@ -149,17 +164,17 @@ pub spec fn only_moves_prints(before: Stock, after: Stock) -> Bool {
 }
 
 spec fn prints_in(stock: Stock) -> [Print] {
-  if stock.sheet.marks.is_empty() { stock.hung } else { stock.hung + [stock.sheet] }
+  if stock.sheet.is_blank() { stock.hung } else { stock.hung + [stock.sheet] }
 }
 
-// Every print is still there, on the bench or the shelf, with all of its marks. Any new ones are on
-// top.
+// Every print is still there, on the bench or the shelf, with all of its marks and drawings. Any
+// new ones are on top.
 pub spec fn keeps_marks(before: Stock, after: Stock) -> Bool {
   still_has(after, before.sheet) and every print in before.hung { still_has(after, print) }
 }
 
 spec fn still_has(stock: Stock, print: Print) -> Bool {
-  print.marks.is_empty()
+  print.is_blank()
     or grew_from(stock.sheet, print)
     or any hung in stock.hung { grew_from(hung, print) }
 }
@@ -168,6 +183,8 @@ spec fn grew_from(later: Print, earlier: Print) -> Bool {
   later.number == earlier.number
     and later.marks.size >= earlier.marks.size
     and every i, mark in earlier.marks { identical(later.marks[i], mark) }
+    and later.pencil.drawings.size >= earlier.pencil.drawings.size
+    and every i, drawing in earlier.pencil.drawings { identical(later.pencil.drawings[i], drawing) }
 }
 
 // Each filing that was loose is just as it was, though it may have been fixed there.
