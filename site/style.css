@@ -71,6 +71,7 @@ h2 {
 .toasts { --toasts-inset: auto 8px 2px 272px; width: auto; max-width: none; pointer-events: none; }
 .toast { width: 100%; max-width: none; pointer-events: none; }
 .toast button { pointer-events: auto; }
+.toast button[aria-label="Dismiss"] { display: none; }
 
 /* The panel */
 

@@ -1,4 +1,7 @@
 import test_tabs { BrowserTab, TestColor, becomes_true, css, open_blank_tab, open_tab, wait }
+import ./arrangements { Arrangement }
+import ./physics/field
+import ./physics/lines
 import ./pictures { Picture }
 import ./rules/paper { Vector, vector }
 import ./rules/print { Ink }
@@ -939,5 +942,209 @@ test "the controls fit a window of 1100 by 700, and none is cut off on a phone" 
     for target in [css("aside"), css(".tools button", text: "Compass"), css(".plotting")] {
       expect not tab.overflows_horizontally(target)
     }
+  }
+}
+
+// ## Pencil
+
+// These are in the ink's own hue, but darker.
+fn is_rose_pencil(color: TestColor) -> Bool {
+  is_red(color) and color.b > color.g and color.r < 200
+}
+
+fn is_jade_pencil(color: TestColor) -> Bool { is_jade(color) and color.g < 140 }
+
+// What the pencil has to put at some places, and to leave bare at others.
+data Figure { drawn: List<Vector>, bare: List<Vector> }
+
+// The top of an arch over the bar, and each of its arrowheads, which are wide only at the back.
+fn arch_at(y: F64) -> List<Figure> {
+  (top, poles) = (vector(140.0, y), field.poles_of(Arrangement.bar.magnets()))
+  arrows = lines.arrows_on(poles, lines.path_through(poles, top))
+  expect arrows.size >= 2
+  [Figure { drawn: [top], bare: [top + vector(-4.0, -1.0)] }] + arrows.map(arrow => Figure {
+    drawn: [vector(-2.2, -1.0), vector(-2.2, 1.0), vector(2.0, 0.0)].map(
+      at => arrow.at + at.rotate(arrow.heading)
+    ),
+    bare: [vector(2.6, -1.3), vector(2.6, 1.3)].map(at => arrow.at + at.rotate(arrow.heading)),
+  })
+}
+
+const bar_outline = Figure {
+  drawn: [vector(140.0, 90.0), vector(140.0, 110.0), vector(100.0, 107.0), vector(180.0, 93.0)],
+  bare: [vector(140.0, 88.8), vector(140.0, 111.2)],
+}
+
+// A penciled letter is 8 mm high, and upright however the bench is turned.
+fn penciled(letter: Letter, at: Vector, turn: Vector = vector(1.0, 0.0)) -> Figure {
+  down = vector(turn.x, -turn.y) * 4.0
+  Figure {
+    drawn: letter.strokes.flat_map(place => [at + place.rotate(down), at - place.rotate(down)]),
+    bare: letter.gaps.flat_map(place => [at + place.rotate(down), at - place.rotate(down)]),
+  }
+}
+
+fn bar_with_letters(turn: Vector = vector(1.0, 0.0)) -> List<Figure> {
+  [
+    bar_outline,
+    penciled(letters[0], vector(167.5, 100.0), turn: turn),
+    penciled(letters[1], vector(112.5, 100.0), turn: turn),
+  ]
+}
+
+// The figure stands out from the paper round it, by brightness alone.
+fn expect_figure(figure: Figure, color_of: fn(Vector) -> TestColor) {
+  drawn = figure.drawn.map(at => brightness(color_of(at)))
+  bare = figure.bare.map(at => brightness(color_of(at)))
+  expect (drawn.max() else 255) + 50 < (bare.min() else 0)
+}
+
+fn saved_color(picture: Picture, at: Vector) -> TestColor {
+  picture.color_at((at.x * 7.0).to_int_clamped(), (at.y * 7.0).to_int_clamped())
+}
+
+test "pencil in two colors outlasts its magnet, hangs on the shelf and is saved without the compasses" {
+  set_time_limit(20m)
+  tab = open_bare_bench()
+  set_down(tab, [vector(140.0, 50.0), vector(220.0, 100.0)])
+  for button in ["Rose", "Trace", "Jade", "Trace"] { tab.click(button) }
+  run_for(tab, 0s)
+  expect is_rose_pencil(color_at(tab, 270.0, 100.0))
+    and notices(tab).contains("on this sheet already")
+  drag(tab, vector(140.0, 50.0), vector(140.0, 20.0))
+  for button in ["Trace", "Horseshoe"] { tab.click(button) }
+  run_for(tab, 2500ms)
+  expect points(tab, vector(140.0, 20.0), 0.0) and is_rose_pencil(color_at(tab, 140.0, 50.0))
+
+  tab.click("New sheet")
+  run_for(tab, 6s)
+  ((x, y), (small_x, small_y)) = (beside_shelf(260.0, 100.0), on_shelf(0, 260.0, 100.0))
+  expect shows(tab, small_x, small_y, is_red) and not shows(tab, x, y, is_red)
+  expect figures(tab) == ["300,000", "0", "0", "300,000"]
+  places = [beside_shelf(140.0, 20.0), beside_shelf(220.0, 100.0)]
+  expect compasses_seen(tab, places.map(at => vector(at.0, at.1))) == 2
+
+  press_print(tab, 0)
+  wait(34ms)
+  tab.lose_gpu(missing_for: 1s)
+  picture = saved_picture(tab)
+  for figure in bar_with_letters() + arch_at(50.0) + arch_at(20.0) {
+    expect_figure(figure, at => saved_color(picture, at))
+  }
+
+  for at in [vector(140.0, 90.0), vector(140.0, 50.0), vector(220.0, 100.0), vector(279.0, 100.0)] {
+    expect is_rose_pencil(saved_color(picture, at))
+  }
+
+  // The straight line's last arrow is wide on its left.
+  expect is_jade_pencil(saved_color(picture, vector(140.0, 20.0)))
+  expect is_rose_pencil(saved_color(picture, vector(251.6, 101.3)))
+  expect is_bare(saved_color(picture, vector(256.0, 101.3)))
+
+  // There's no horseshoe below the bar, and no compass beside either line.
+  marked = places_in(picture, color => not is_bare(color))
+  expect marked.filter(at => at.y > 111.0 or (at.x > 200.0 and (at.y - 100.0).abs() > 3.0)) == []
+  expect marked.filter(at => at.y < 17.0) == []
+}
+
+test "the browser asks before leaving a sheet that has only pencil, on the bench or the shelf" {
+  set_time_limit(10m)
+  tab = open_bare_bench()
+  set_down(tab, [paper.center])
+  wait(34ms)
+  tab.reload()
+  expect tab.browser_messages() == []
+  for count, button in ["Hand", "New sheet"] {
+    tab.set_gpu_drawing(false)
+    wait(100ms)
+    for pressed in ["Trace", button] {
+      tab.click(pressed)
+      wait(34ms)
+    }
+
+    expect figures(tab)[2] == "0"
+    tab.reload()
+    expect tab.browser_messages() == List.filled(count + 1, "Leave site?")
+  }
+}
+
+test "the page says why a tracing is refused" {
+  set_time_limit(10m)
+  tab = open_bare_bench()
+  set_down(tab, twelve_places)
+  for _ in 0..4 {
+    tab.click("Trace")
+    tab.press("right")
+  }
+
+  wait(34ms)
+  expect notices(tab) == ""
+  for (button, time, words) in [
+    ("Compass", 0s, "a sheet holds sixty"),
+    ("Repel", 0s, "still moving"),
+    ("Clear the magnets", 1500ms, "no magnets"),
+  ] {
+    tab.click(button)
+    wait(time)
+    tab.click("Trace")
+    wait(34ms)
+    expect notices(tab).contains(words)
+  }
+}
+
+test "twenty sheets with only an outline fill the shelf" {
+  set_time_limit(20m)
+  tab = open_bare_bench()
+  for _ in 0..21 {
+    expect not tab.is_visible(css(".shelf-full"))
+    tab.press("n")
+    tab.click("Trace")
+    wait(34ms)
+  }
+
+  expect tab.is_visible(css(".shelf-full")) and tab.is_disabled("New sheet")
+  expect tab.count(css(".shelf-buttons button")) == 20 and figures(tab)[2] == "0"
+}
+
+// Reads the arch and the outline in a large window and on a phone.
+fn expect_tracing(tab: BrowserTab) {
+  for window in [(1100, 700), (390, 800)] {
+    tab.resize(window.0, window.1)
+    run_for(tab, 0s)
+    box = tab.bounding_box(canvas)
+    scale = min(max(box.width, box.height) / 302.0, min(box.width, box.height) / 222.0)
+    turn = if box.height > box.width { vector(0.0, 1.0) } else { vector(1.0, 0.0) }
+    for figure in bar_with_letters(turn: turn) + arch_at(60.0) {
+      expect_figure(figure, at => {
+        pixel = vector(box.width, box.height) / 2.0 + (at - paper.center).rotate(turn) * scale
+        tab.color_at(canvas, pixel.x, pixel.y)
+      })
+    }
+  }
+}
+
+test "a tracing by the keys alone can be read among filings, and over a print in the same ink" {
+  set_time_limit(20m)
+  tab = open_bare_bench()
+  aim_by_keys(tab, "up", 10)
+  tab.press("c")
+  run_for(tab, 1s)
+  expect points(tab, vector(140.0, 60.0), 180.0)
+  for key in ["d", "x", "shift+up", "shift+up", "shift+up", "s"] { tab.press(key) }
+  wait(5100ms)
+  for _ in 0..3 {
+    tab.press("t")
+    wait(1s)
+  }
+
+  expect_tracing(tab)
+  tab.press("f")
+  wait(5100ms)
+  expect figures(tab)[1] == "0"
+  expect_tracing(tab)
+
+  tab.click("Keys")
+  for words in ["Set a compass down there", "Take away the compass there", "Trace in pencil"] {
+    expect tab.is_visible(words)
   }
 }

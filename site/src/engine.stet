@@ -4,6 +4,7 @@ import ./classroom { Classroom, Command }
 import ./rules/stock { keeps_marks }
 import ./snapshot { Snapshot }
 import ./stains { Stains }
+import ./strokes { Strokes }
 
 // It's unique so that the classroom stays in the Wasm, and isn't copied at each call.
 pub unique type Engine { room: Classroom }
@@ -28,4 +29,9 @@ export fn advance(edit engine: Engine, commands: List<Command>, steps: Int) -> S
 // A range of the marks in the print that has this number.
 export fn stains_of(engine: Engine, number: Int, from: Int, to: Int) -> Stains {
   Stains.of(engine.room.lesson.stock.print(number).marks[from..to])
+}
+
+// All the pencil on the print that has this number.
+export fn strokes_of(engine: Engine, number: Int) -> Strokes {
+  Strokes.of(engine.room.lesson.stock.print(number).pencil.drawings)
 }

@@ -27,7 +27,7 @@ live all: List<shortcuts.Command<Command>> = [
   shortcut("u", "Use it there", :press_tool),
   shortcut("c", "Set a compass down there", :set_down_compass),
   shortcut("x", "Take away the compass there", :take_away_compass),
-  shortcut("d", "Trace the magnets and the compasses' lines", :trace),
+  shortcut("d", "Trace in pencil", :trace),
 ]
 
 var listener = shortcuts.Listener()

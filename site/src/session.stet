@@ -12,8 +12,6 @@ import ./refusals { Refusal }
 import ./rules/paper { Vector, vector }
 import ./status { Status }
 
-const notice_time = 5s
-
 pub var has_gpu: Bool? = none
 pub var status = Status {}
 var camera = Camera.fitting(1, 1)
@@ -108,12 +106,11 @@ fn show_frame(edit running: Engine, edit scene: Scene, steps: Int, canvas: HTMLC
   }
 }
 
-// A key that's held down is refused again and again, and one notice at a time is enough for that.
+// Each notice takes the place of the last, so that a key that's held down doesn't pile them up.
 action explain(refusal: Refusal) {
-  skip if running for refusal
+  restart if running
 
-  toasts.show(refusal.words, duration: notice_time)
-  await sleep(notice_time)
+  _ = await toasts.show_with_button(refusal.words, "OK", duration: 5s)
 }
 
 action download(picture: graphics.Texture) {

@@ -36,8 +36,9 @@ pub data Snapshot {
 // A filing as the GPU takes it. The record is flat because thousands are copied for each frame.
 pub data Sliver { x: F32, y: F32, tip_x: F32, tip_y: F32, grain: F32, height: F32 = 0 }
 
-// A print's marks aren't in a snapshot. The page asks for those that it hasn't drawn yet.
-pub data PrintSummary { number: Int, mark_count: Int }
+// A print's marks and drawings aren't in a snapshot. The page asks for those that it hasn't drawn
+// yet.
+pub data PrintSummary { number: Int, mark_count: Int, drawing_count: Int }
 
 // A compass as the GPU takes it. `north` is the way that its needle points, if it has a direction.
 pub data Dial { at: Vec2, north: Vec2, has_direction: Bool }
@@ -53,7 +54,8 @@ pub data CloseUp { sliver: Sliver, magnetism: F32, is_linked: Bool }
 pub fn Snapshot.of(room: Classroom) -> Snapshot {
   spec stock = room.lesson.stock
 
-  // Each loose filing is to be drawn where it lies, and each print with all of its marks.
+  // Each loose filing is to be drawn where it lies, and each print with all of its marks and
+  // drawings.
   claim result.slivers.size == stock.loose.size and every i, filing in stock.loose {
     identical(result.slivers[i].x, F32(filing.at.x))
       and identical(result.slivers[i].y, F32(filing.at.y))
@@ -86,7 +88,9 @@ pub fn Snapshot.of(room: Classroom) -> Snapshot {
 }
 
 spec fn describes(summary: PrintSummary, print: Print) -> Bool {
-  summary.number == print.number and summary.mark_count == print.marks.size
+  summary.number == print.number
+    and summary.mark_count == print.marks.size
+    and summary.drawing_count == print.pencil.drawings.size
 }
 
 // The shelf slides in along with the first print. It then stays, even when it's empty, so that the
@@ -132,7 +136,11 @@ fn dial_of(compass: Compass, magnets: [Magnet]) -> Dial {
 }
 
 fn summary_of(print: Print) -> PrintSummary {
-  PrintSummary { number: print.number, mark_count: print.marks.size }
+  PrintSummary {
+    number: print.number,
+    mark_count: print.marks.size,
+    drawing_count: print.pencil.drawings.size,
+  }
 }
 
 pub fn Sliver.of(filing: Filing) -> Sliver {

@@ -51,6 +51,9 @@ pub fn draw_taps(edit pass: RenderPass, camera: Camera, taps: [Tap]) {
 // How far a place is beyond the paper's edge. It's negative on the paper.
 pub fn outside_paper(at: Vec2) -> F32 { shapes.to_box(at - paper_size / 2, paper_size / 2, 0) }
 
+// The color of bare paper, leaving out its tooth.
+pub fn lit_paper(at: Vec2) -> Rgb { paper_white * (lamplight(at) * 0.99) }
+
 // A pool of light, which is brightest near the middle of the paper.
 fn lamplight(at: Vec2) -> F32 { 1.03 / (1 + (at - vec2(125, 90)).length_squared() / 170_000) }
 

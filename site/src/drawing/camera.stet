@@ -1,7 +1,7 @@
 // Which part of the bench a picture shows. In a tall window the bench is turned a quarter, so that
 // the paper still fills it.
 import graphics { Fragment }
-import shading { Camera2d, Quad, Vec2, smoothstep, vec2 }
+import shading { Camera2d, Quad, Vec2, direction, smoothstep, vec2 }
 import ../rules/paper
 import ../shelf
 
@@ -22,6 +22,17 @@ pub fn Camera.fitting(width: F32, height: F32, shelf_share: F32 = 0) -> Camera {
 }
 
 pub fn Camera.frame(self) -> Camera2d { Camera2d { top_left: @size * -0.5, size: @size } }
+
+// The camera that puts the paper where a small copy of it lies, at this share of its size and
+// turned clockwise by `askew`.
+pub fn Camera.onto(self, middle: Vec2, scale: F32, askew: F32) -> Camera {
+  Camera {
+    center: paper_size / 2 - (middle - @center).rotate(direction(-askew)) / scale,
+    size: @size / scale,
+    pixel: @pixel / scale,
+    turn: @turn.rotate(direction(askew)),
+  }
+}
 
 // Where a quad on the bench goes in the picture.
 pub fn Camera.place(self, quad: Quad) -> Quad {

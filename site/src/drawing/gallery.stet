@@ -1,7 +1,7 @@
 // The finished prints. The newest one shrinks from the bench to its place on the shelf.
 import gpu
 import graphics { RenderPass, Texture }
-import shading { Quad, random, smoothstep }
+import shading { Quad, mix, random, smoothstep }
 import ../rules/paper
 import ../shelf
 import ./bench
@@ -16,9 +16,19 @@ pub fn draw(edit pass: RenderPass, camera: Camera, plates: [Plate], arrival: F32
   for index, plate in plates {
     progress = if index == plates.size - 1 { arrival } else { 1 }
     middle = paper.center.mix(shelf.place_of(index, plates.size), progress).to_f32()
-    size = paper_size.mix(paper_size * shelf.scale, progress)
+    scale = mix(1, shelf.scale, progress)
     askew = (random(index) - 0.5) * 0.09 * progress
-    draw_one(edit pass, camera, plate.texture, Quad.rectangle(middle, size * with_shadow, askew))
+    draw_one(
+      edit pass,
+      camera,
+      plate.texture,
+      Quad.rectangle(middle, paper_size * (scale * with_shadow), askew),
+    )
+
+    small = camera.onto(middle, scale, askew)
+    pass.camera = small.frame()
+    prints.draw_pencil(edit pass, small, plate)
+    pass.camera = camera.frame()
   }
 }
 

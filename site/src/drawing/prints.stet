@@ -9,6 +9,7 @@ import ../snapshot { PrintSummary }
 import ../stains { Stain, Stains }
 import ./camera { Camera, paper_size }
 import ./slivers
+import ./tracings { Tracing }
 
 // The ink bleeds this far around a filing. With the filing's own size, that's still within `reach`.
 const bleed: F32 = 1.7
@@ -18,8 +19,13 @@ const most_marks_in_a_frame = 32_000
 
 // A picture of a print, which has the marks that `drawn` counts. A loop can't read the texture that
 // it writes, so new marks go by way of `spare`. Both hold the square roots of the tints, which
-// keeps thin lines from fading when the picture is shrunk.
-pub type Plate { pub readonly texture: Texture, spare: Texture, drawn: PrintSummary? = none }
+// keeps thin lines from fading when the picture is shrunk. Pencil isn't a tint, so it's kept apart.
+pub type Plate {
+  pub readonly texture: Texture,
+  spare: Texture,
+  pub readonly tracing: Tracing? = none,
+  drawn: PrintSummary? = none,
+}
 
 pub fn Plate.new(width: Extent, height: Extent) -> Plate {
   sampler = Sampler { repeats: false, most_mipmaps: 2 }
@@ -35,6 +41,14 @@ pub fn Plate.has_all_of(self, print: PrintSummary) -> Bool { @drawn == print }
 
 // Brings the plate up to date with a print.
 pub fn Plate.catch_up(edit self, print: PrintSummary, source: Engine) {
+  if not @is_of(print) or @drawn?.drawing_count != print.drawing_count {
+    @tracing = if print.drawing_count > 0 {
+      Tracing(engine.strokes_of(source, print.number))
+    } else {
+      none
+    }
+  }
+
   var done = 0
   if @drawn is some(drawn) and drawn.number == print.number {
     done = drawn.mark_count
@@ -99,4 +113,8 @@ pub fn draw(edit pass: RenderPass, camera: Camera, plate: Plate) {
       .map(root => root * root)
       .opaque(),
   )
+}
+
+pub fn draw_pencil(edit pass: RenderPass, camera: Camera, plate: Plate) {
+  if plate.tracing is some(tracing) { tracings.draw(edit pass, camera, tracing) }
 }

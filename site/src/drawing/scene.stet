@@ -40,6 +40,7 @@ pub fn Scene.draw(self, snapshot: Snapshot, camera: Camera, canvas: HTMLCanvasEl
     (size, close) = (lens.picture_size(camera), lens.camera_for(glass, camera))
     magnified = frame.render_to_texture(size, size, black.opaque(), (edit pass) => {
       @draw_sheet(edit pass, close, snapshot)
+      prints.draw_pencil(edit pass, close, @sheet)
       lens.draw_close_ups(edit pass, close, glass)
     })
   }
@@ -47,6 +48,7 @@ pub fn Scene.draw(self, snapshot: Snapshot, camera: Camera, canvas: HTMLCanvasEl
   frame.render_to_screen(black, (edit pass) => {
     @draw_sheet(edit pass, camera, snapshot)
     slivers.draw(edit pass, camera, gpu.Buffer.of(snapshot.slivers))
+    prints.draw_pencil(edit pass, camera, @sheet)
     magnets.draw_letters(edit pass, camera, snapshot.magnets)
     dials.draw(edit pass, camera, snapshot)
     gallery.draw(edit pass, camera, @hung, snapshot.arrival)
@@ -60,7 +62,7 @@ pub fn Scene.draw(self, snapshot: Snapshot, camera: Camera, canvas: HTMLCanvasEl
 // A thick print takes several frames to draw again, and till then it lacks its top layers.
 pub fn Scene.has_whole_sheet(self, snapshot: Snapshot) -> Bool { @sheet.has_all_of(snapshot.sheet) }
 
-// A picture to keep, of the sheet without the bench or the magnets.
+// A picture to keep, of the sheet without the bench, the magnets or the compasses.
 pub fn Scene.portrait(self, snapshot: Snapshot) -> Texture {
   (width, height) = (@sheet.texture.width, @sheet.texture.height)
   camera = Camera {
@@ -75,6 +77,7 @@ pub fn Scene.portrait(self, snapshot: Snapshot) -> Texture {
     bench.draw_paper(edit pass, camera)
     prints.draw(edit pass, camera, @sheet)
     slivers.draw(edit pass, camera, gpu.Buffer.of(snapshot.slivers))
+    prints.draw_pencil(edit pass, camera, @sheet)
   })
 }
 

@@ -16,8 +16,8 @@ const least_agreement = 0.9987
 // couldn't hang the page.
 const most_strides = 10_000
 
-// The arrows on a line are about this far apart.
-const arrow_spacing = 45.0
+// The arrows on a line are at least this far apart.
+const arrow_spacing = 40.0
 
 pub data Arrow { at: Vector, heading: Vector }
 
@@ -66,7 +66,7 @@ pub fn arrows_on(poles: [Pole], path: [Vector]) -> List<Arrow> {
   }
 
   length = distances[path.size - 1]
-  count = (length / arrow_spacing).round().to_int_clamped(1)
+  count = (length / arrow_spacing).to_int_clamped(1)
 
   var arrows = List<Arrow>()
   for k in 0..count {

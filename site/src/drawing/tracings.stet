@@ -1,0 +1,88 @@
+// The pencil on a print. It has an edge of bare paper, so that it can be read among the filings and
+// over ink of its own color.
+import gpu
+import graphics { RenderPass }
+import shading { Quad, Rgb, Vec2, smoothstep, vec2 }
+import ../strokes { Letter, Stroke, Strokes }
+import ./bench
+import ./camera { Camera }
+import ./shapes
+
+const line_radius: F32 = 0.55
+const edge_width: F32 = 1.1
+const arrow_half_width: F32 = 2.3
+const letter_half_height: F32 = 4
+
+// It's kept on the GPU, so that only a new tracing costs the CPU anything.
+pub type Tracing { strokes: gpu.Buffer<Stroke>, letters: gpu.Buffer<Letter> }
+
+pub fn Tracing.new(strokes: Strokes) -> Tracing {
+  Tracing { strokes: gpu.Buffer.of(strokes.all), letters: gpu.Buffer.of(strokes.letters) }
+}
+
+// All the edges go down first, so that none of them breaks a line.
+pub fn draw(edit pass: RenderPass, camera: Camera, tracing: Tracing) {
+  pass.draw_quads(
+    tracing.strokes,
+    :alpha,
+    stroke => camera.place(quad_around(stroke, edge_width, camera)),
+    (pixel, stroke) => {
+      at = camera.under(pixel)
+      bench.lit_paper(at)
+        .with_alpha(edge_at(distance_to(stroke, at, camera)) * on_paper(at, camera))
+    },
+  )
+
+  pass.draw_quads(
+    tracing.strokes,
+    :alpha,
+    stroke => camera.place(quad_around(stroke, camera.pixel, camera)),
+    (pixel, stroke) => {
+      at = camera.under(pixel)
+      stroke.color.with_alpha(
+        camera.coverage(distance_to(stroke, at, camera)) * on_paper(at, camera)
+      )
+    },
+  )
+
+  pass.draw_quads(
+    tracing.letters,
+    :alpha,
+    letter => camera.place(Quad.square(letter.at, letter_half_height * 2)),
+    (pixel, letter) => {
+      at = camera.under(pixel)
+      outside = distance_to_letter(letter, at, camera)
+      color = bench.lit_paper(at).mix(letter.color, camera.coverage(outside))
+      color.with_alpha(edge_at(outside - 0.6) * on_paper(at, camera))
+    },
+  )
+}
+
+// A line is never thinner than a pixel, so that it still shows on the shelf.
+fn radius_for(camera: Camera) -> F32 { max(line_radius, camera.pixel * 0.6) }
+
+fn quad_around(stroke: Stroke, margin: F32, camera: Camera) -> Quad {
+  radius = if stroke.is_arrowhead { arrow_half_width + margin * 1.6 } else { radius_for(camera) }
+  Quad.stroke(stroke.from, stroke.to, radius + margin)
+}
+
+fn distance_to(stroke: Stroke, at: Vec2, camera: Camera) -> F32 {
+  if not stroke.is_arrowhead {
+    return shapes.to_segment(at, stroke.from, stroke.to) - radius_for(camera)
+  }
+
+  along = stroke.to - stroke.from
+  local = (at - stroke.to).rotate(vec2(along.x, -along.y) / along.length())
+  shapes.to_arrowhead(local, along.length(), arrow_half_width) - 0.2
+}
+
+// Letters stay upright when the bench is turned, since an N on its side would be a Z.
+fn distance_to_letter(letter: Letter, at: Vec2, camera: Camera) -> F32 {
+  local = (at - letter.at).rotate(camera.turn) / letter_half_height
+  to_spine = if letter.is_north { shapes.to_letter_n(local) } else { shapes.to_letter_s(local) }
+  to_spine * letter_half_height - radius_for(camera) * 1.15
+}
+
+fn edge_at(outside: F32) -> F32 { smoothstep(edge_width, edge_width - 0.5, outside) }
+
+fn on_paper(at: Vec2, camera: Camera) -> F32 { camera.coverage(bench.outside_paper(at)) }

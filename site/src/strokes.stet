@@ -1,0 +1,71 @@
+// The pencil on a print, as the few straight strokes and letters that the GPU draws.
+import shading { Rgb, Vec2, srgb }
+import ./physics/magnet { Magnet }
+import ./rules/paper { Vector, vector }
+import ./rules/pencil { Drawing }
+
+// A stroke strays less than this from its path, which is a fraction of a pixel even under the lens.
+const slack = 0.02
+
+const arrow_length = 6.0
+
+// Pencil is darker than its ink, so that it can be told from a print in the same color.
+const shade: F32 = 0.6
+
+// An arrowhead has its tip at `to`.
+pub data Stroke { from: Vec2, to: Vec2, color: Rgb, is_arrowhead: Bool = false }
+
+pub data Letter { at: Vec2, color: Rgb, is_north: Bool }
+
+pub data Strokes { all: List<Stroke> = [], letters: List<Letter> = [] }
+
+pub fn Strokes.of(drawings: [Drawing]) -> Strokes {
+  var strokes = Strokes {}
+  for drawing in drawings {
+    (color, corners) = (srgb(drawing.ink.color) * shade, corners_of(drawing.path))
+    for k in 1..corners.size {
+      strokes.all.push(Stroke { from: corners[k - 1].to_f32(), to: corners[k].to_f32(), color })
+    }
+
+    for arrow in drawing.arrows {
+      half = arrow.heading * (arrow_length / 2.0)
+      (from, to) = ((arrow.at - half).to_f32(), (arrow.at + half).to_f32())
+      strokes.all.push(Stroke { from, to, color, is_arrowhead: true })
+    }
+
+    if drawing.subject is :outline(magnet) { strokes.letters.extend(letters_on(magnet, color)) }
+  }
+
+  strokes
+}
+
+// Leaves out the places that a straight stroke would pass through anyway.
+fn corners_of(path: [Vector]) -> List<Vector> {
+  var corners: List<Vector> = [path[0]], start = 0
+  for end in 1..path.size {
+    if end + 1 == path.size or not is_straight(path[start..end + 2]) {
+      corners.push(path[end])
+      start = end
+    }
+  }
+
+  corners
+}
+
+fn is_straight(path: [Vector]) -> Bool {
+  along = (path[path.size - 1] - path[0]).normalize_or_zero()
+  path.all(at => (at - path[0]).cross(along).abs() < slack)
+}
+
+// They lie between the magnet's own letters and its poles, so that neither hides them.
+fn letters_on(magnet: Magnet, color: Rgb) -> List<Letter> {
+  (north, south) = match magnet.shape {
+    :bar => (vector(27.5, 0.0), vector(-27.5, 0.0))
+    :horseshoe => (vector(13.0, -24.0), vector(13.0, 24.0))
+  }
+
+  [
+    Letter { at: magnet.to_paper(north).to_f32(), color, is_north: true },
+    Letter { at: magnet.to_paper(south).to_f32(), color, is_north: false },
+  ]
+}
