@@ -1,10 +1,11 @@
 import ./arrangements { Arrangement }
+import ./physics/field
 import ./physics/lattice
 import ./physics/magnet { Magnet }
 import ./rules/filing { Filing }
 import ./rules/links { Tips }
 import ./rules/paper { vector }
-import ./rules/pencil { Drawing }
+import ./rules/pencil { Drawing, Subject }
 import ./rules/stock { Tally }
 import ./shelf
 import ./snapshot { Sliver, Snapshot }
@@ -630,7 +631,7 @@ type Antic =
 
 const buttons: [Command] = [
   :sweep(:shaker), :sweep(:spray), :pour_back, :new_sheet, :add_magnet(:horseshoe), :next_magnet,
-  :demonstrate,
+  :demonstrate, :trace,
 ]
 
 fn command_for(antic: Antic, magnets: [Magnet]) -> Command {
@@ -741,7 +742,7 @@ fn Watch.step(edit self, edit room: Classroom) {
   if was_trembling and surface.taps.is_empty() { @reached.add(:tap_over) }
   if at_work.has(:shaker) and stock.loose.size == 18_000 { @reached.add(:full_paper) }
   if at_work.has(:shaker) and stock.in_shaker == 0 { @reached.add(:empty_shaker) }
-  if stock.hung.size == 20 and not stock.sheet.marks.is_empty() { @reached.add(:full_shelf) }
+  if stock.hung.size == 20 and not stock.sheet.is_blank() { @reached.add(:full_shelf) }
 }
 
 // The pupils take their turns and then leave, and the bench has to come to rest.
@@ -1360,4 +1361,109 @@ test "the teacher neither sprays nor traces on a sheet that has only pencil, ful
   stock = room.lesson.stock
   expect stock.print(own.number) == own and room.compasses.places() == twelve_places
   expect (stock.hung + [stock.sheet]).sum(print => print.pencil.drawings.size) == 13
+}
+
+// The first five are about compasses and pencil. With few slides, a magnet often lies as it did.
+type Move =
+  | touch(pupil: u8, place: Place)
+  | carry(pupil: u8, x: i8, y: i8)
+  | let_go(pupil: u8)
+  | take_by_keys(Place)
+  | trace(Ink)
+  | slide(is_rightward: Bool)
+  | other(u8)
+
+const other_commands: [Command] = [
+  :next_magnet,
+  :new_sheet,
+  :fetch_print(0),
+  :tap(paper.center),
+  :sweep(:spray),
+  :arrange(Arrangement.attract.magnets()),
+]
+
+fn plotting_for(move: Move) -> List<Command> {
+  match move {
+    :touch(pupil, place) => [:press(pupil % 3, place.on_paper())]
+    :carry(pupil, x, y) => [:move(pupil % 3, paper.center + vector(F64(x), F64(y)) * 1.2)]
+    :let_go(pupil) => [:lift(pupil % 3)]
+    :take_by_keys(place) => [:move(9, place.on_paper()), :take_away_compass]
+    else => []
+  }
+}
+
+// What a drawing is of, to the nearest thousandth, and whichever magnet lies on top.
+fn name_of(subject: Subject) -> Text {
+  match subject {
+    :outline(one) => "{one.shape.name} {one.at.x.to_fixed(3)} {one.at.y.to_fixed(3)} {one.angle}"
+    :line(spot, magnets) => {
+      among = magnets.map(one => name_of(:outline(one))).sorted().join(", ")
+      "{spot.x.to_fixed(3)} {spot.y.to_fixed(3)} among {among}"
+    }
+  }
+}
+
+// A plain account of what Trace should add, from the ticket's words.
+fn names_to_add(room: Classroom) -> List<Text> {
+  magnets = room.lesson.magnets
+  var subjects = magnets.map(one => Subject.outline(one)), names = List<Text>()
+  for at in room.compasses.places() {
+    along = field.of_poles(magnets.flat_map(one => one.poles()), at).xy()
+    if paper.holds(at) and along.length() >= 0.01 { subjects.push(:line(at, magnets)) }
+  }
+
+  drawn = drawings(room).map(drawing => name_of(drawing.subject))
+  for name in subjects.map(name_of) {
+    if not (drawn + names).has(name) { names.push(name) }
+  }
+
+  if room.glide is not none or drawn.size + names.size > 60 { [] } else { names }
+}
+
+test "whatever three pupils plot, each sheet has just what was traced on it, and no filing feels it" (
+  moves: [(Move, Pause); 24],
+) {
+  set_time_limit(10m)
+  var room = Classroom()
+  room.lesson.magnets = Arrangement.attract.magnets()
+  room.lesson.scatter(40)
+  var plain = copy room, traced = Map<Int, List<Drawing>>()
+  set_down(edit room, twelve_places[..10])
+  for (move, pause) in moves {
+    for command in plotting_for(move) { room.obey(command) }
+    if move is :trace(ink) {
+      (before, wanted) = (drawings(room).size, names_to_add(room))
+      room.obey(:pick_up_ink(ink))
+      expect (press_trace(edit room) is none) == not wanted.is_empty()
+      added = drawings(room)[before..]
+      expect added.map(drawing => name_of(drawing.subject)) == wanted
+      expect added.all(drawing => drawing.ink == ink)
+      traced.get_or_insert(room.lesson.stock.sheet.number, []).extend(added)
+    }
+
+    shared: Command? = match move {
+      :slide(is_rightward) => Command.nudge(vector(if is_rightward { 4.0 } else { -4.0 }, 0.0), 0.0)
+      :other(index) => other_commands[Int(index) % other_commands.size]
+      else => none
+    }
+
+    // Pencil makes a sheet a print, and a change of sheet stops a spray, so they'd differ in that.
+    if shared is some(command) {
+      room.obey(command)
+      plain.obey(command)
+      if command is :new_sheet | :fetch_print(_) {
+        room.stop_spraying()
+        plain.stop_spraying()
+      }
+    }
+
+    run_for(edit room, pause.steps / 3)
+    run_for(edit plain, pause.steps / 3)
+    stock = room.lesson.stock
+    expect stock.loose == plain.lesson.stock.loose and stock.links == plain.lesson.stock.links
+    expect stock.tally() == plain.lesson.stock.tally()
+    for number, wanted in traced {
+      expect wanted.is_empty() or stock.print(number).pencil.drawings == wanted
+    }
+  }
 }
