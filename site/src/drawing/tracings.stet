@@ -2,7 +2,7 @@
 // over ink of its own color.
 import gpu
 import graphics { RenderPass }
-import shading { Quad, Rgb, Vec2, smoothstep, vec2 }
+import shading { Quad, Rgb, Vec2, Vec4, smoothstep, vec2 }
 import ../strokes { Letter, Stroke, Strokes }
 import ./bench
 import ./camera { Camera }
@@ -13,6 +13,8 @@ const edge_width: F32 = 1.1
 const arrow_half_width: F32 = 2.3
 const letter_half_height: F32 = 4
 
+const corner_sides = [vec2(-1, -1), vec2(1, -1), vec2(-1, 1), vec2(-1, 1), vec2(1, -1), vec2(1, 1)]
+
 // It's kept on the GPU, so that only a new tracing costs the CPU anything.
 pub type Tracing { strokes: gpu.Buffer<Stroke>, letters: gpu.Buffer<Letter> }
 
@@ -20,33 +22,48 @@ pub fn Tracing.new(strokes: Strokes) -> Tracing {
   Tracing { strokes: gpu.Buffer.of(strokes.all), letters: gpu.Buffer.of(strokes.letters) }
 }
 
-// All the edges go down first, so that none of them breaks a line.
+// All the edges go down first, so that none of them breaks a line. On the shelf they'd be too thin
+// to see.
 pub fn draw(edit pass: RenderPass, camera: Camera, tracing: Tracing) {
-  pass.draw_quads(
-    tracing.strokes,
+  if camera.pixel < edge_width { draw_edges(edit pass, camera, tracing.strokes) }
+  draw_strokes(edit pass, camera, tracing.strokes)
+  draw_letters(edit pass, camera, tracing.letters)
+}
+
+fn draw_edges(edit pass: RenderPass, camera: Camera, strokes: gpu.Buffer<Stroke>) {
+  pass.draw(
+    :triangles,
+    strokes.size * 6,
+    1,
     :alpha,
-    stroke => camera.place(quad_around(stroke, edge_width, camera)),
-    (pixel, stroke) => {
-      at = camera.under(pixel)
+    (number, _) => corner_of(strokes.items(), number, edge_width, camera),
+    (_, corner, _) => {
+      Corner { at, stroke } = corner
       bench.lit_paper(at)
         .with_alpha(edge_at(distance_to(stroke, at, camera)) * on_paper(at, camera))
     },
   )
+}
 
-  pass.draw_quads(
-    tracing.strokes,
+fn draw_strokes(edit pass: RenderPass, camera: Camera, strokes: gpu.Buffer<Stroke>) {
+  pass.draw(
+    :triangles,
+    strokes.size * 6,
+    1,
     :alpha,
-    stroke => camera.place(quad_around(stroke, camera.pixel, camera)),
-    (pixel, stroke) => {
-      at = camera.under(pixel)
+    (number, _) => corner_of(strokes.items(), number, camera.pixel, camera),
+    (_, corner, _) => {
+      Corner { at, stroke } = corner
       stroke.color.with_alpha(
         camera.coverage(distance_to(stroke, at, camera)) * on_paper(at, camera)
       )
     },
   )
+}
 
+fn draw_letters(edit pass: RenderPass, camera: Camera, letters: gpu.Buffer<Letter>) {
   pass.draw_quads(
-    tracing.letters,
+    letters,
     :alpha,
     letter => camera.place(Quad.square(letter.at, letter_half_height * 2)),
     (pixel, letter) => {
@@ -61,9 +78,17 @@ pub fn draw(edit pass: RenderPass, camera: Camera, tracing: Tracing) {
 // A line is never thinner than a pixel, so that it still shows on the shelf.
 fn radius_for(camera: Camera) -> F32 { max(line_radius, camera.pixel * 0.6) }
 
-fn quad_around(stroke: Stroke, margin: F32, camera: Camera) -> Quad {
+data Corner { at: Vec2, stroke: Stroke }
+
+// Each stroke is covered by two triangles. They all make one shape, which a GPU that's drawn in
+// software gets through several times faster than it does a quad for each.
+fn corner_of(strokes: [Stroke], number: Size, margin: F32, camera: Camera) -> (Vec4, Corner) {
+  stroke = strokes[number / 6]
   radius = if stroke.is_arrowhead { arrow_half_width + margin * 1.6 } else { radius_for(camera) }
-  Quad.stroke(stroke.from, stroke.to, radius + margin)
+  quad = Quad.stroke(stroke.from, stroke.to, radius + margin)
+  side = corner_sides[number % 6]
+  at = quad.center + quad.across * side.x + quad.down * side.y
+  (camera.frame().project((at - camera.center).rotate(camera.turn)), Corner { at, stroke })
 }
 
 fn distance_to(stroke: Stroke, at: Vec2, camera: Camera) -> F32 {
