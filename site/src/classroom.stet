@@ -7,6 +7,7 @@ import ./physics/magnet { Shape }
 import ./placing { Layout }
 import ./refusals { Refusal }
 import ./rules/paper { Vector }
+import ./rules/pencil { adds_only }
 import ./rules/print { Ink }
 import ./rules/stock {
   Stock, keeps_marks, moves_none, only_draws, only_moves_prints, works_in_place,
@@ -79,6 +80,25 @@ pub fn Classroom.prepared(has_teacher: Bool) -> Classroom {
 // Does what a pupil asks. The teacher stands back for anything more than a passing pointer.
 pub fn Classroom.obey(edit self, command: Command) {
   claim is_all_it_may_do(command, old @lesson.stock, @lesson.stock)
+  claim if is_plotting(command, old @hands.tool) { identical(@lesson.surface, old @lesson.surface) }
+  claim if is_plotting(command, old @hands.tool) and command is not :press(_, _) {
+    identical(@lesson.magnets, old @lesson.magnets)
+  }
+
+  claim if command is :trace {
+    adds_only(
+      old @lesson.stock.sheet.pencil,
+      @lesson.stock.sheet.pencil,
+      old @lesson.magnets,
+      old @compasses.places(),
+      old @hands.ink,
+    )
+  }
+
+  claim if command is :trace and (old @glide is not none or old @lesson.magnets.is_empty()) {
+    identical(@lesson, old @lesson) and @refusal is not none
+  }
+
   claim every sweep in old @sweeps {
     (sweep.tool == :spray and old @teacher is not none) or is_spared(sweep, command, old self, self)
   }
@@ -152,6 +172,11 @@ fn Classroom.carry_out(edit self, command: Command) {
 
 spec fn is_all_it_may_do(command: Command, before: Stock, after: Stock) -> Bool {
   if command is :trace { only_draws(before, after) } else { only_moves_prints(before, after) }
+}
+
+spec fn is_plotting(command: Command, tool: Tool) -> Bool {
+  command is :trace | :set_down_compass | :take_away_compass | :put_away_compasses
+    or (tool == :compass and command is :press(_, _) | :press_tool)
 }
 
 // A sweep goes on from where it was, unless a command gives it one of these reasons to stop.
@@ -238,6 +263,10 @@ pub fn Classroom.step(edit self) {
   // The teacher and the tools move no filing. One step of the lesson does, and nothing follows it.
   claim before Lesson.step(lesson) { moves_none(old @lesson.stock, lesson.stock) }
   claim Lesson.step.calls.size == 1
+
+  // Nor does the teacher trace, or touch a compass.
+  claim Lesson.trace never called
+  claim identical(@compasses.places(), old @compasses.places())
   claim every Lesson.step(lesson) returned _ { identical(@lesson, lesson) }
 
   cued = if edit @teacher is some(teacher) { teacher.step(@lesson) } else { none }

@@ -73,6 +73,8 @@ pub fn Compasses.put_away(edit self) { @all.clear() }
 
 // Turns each needle for one step, by the shorter way round.
 pub fn Compasses.swing(edit self, magnets: [Magnet]) {
+  claim identical(@places(), old @places())
+
   poles = field.poles_of(magnets)
   for edit compass in @all {
     goal = field.direction_at(poles, compass.at) else continue

@@ -9,10 +9,11 @@ import ./physics/surface { Surface }
 import ./physics/waking { is_near_fresh }
 import ./rules/filing { Filing, settles }
 import ./rules/paper { Vector, vector }
+import ./rules/pencil { adds_only }
 import ./rules/print { Ink }
 import ./rules/stock {
-  Stock, all_obey_friction, all_settle, is_among, keeps_marks, keeps_prints, moves_none, only_wakes,
-  works_in_place,
+  Stock, all_obey_friction, all_settle, is_among, keeps_marks, keeps_prints, moves_none, only_draws,
+  only_wakes, works_in_place,
 }
 import ./tools { Held, Tool }
 
@@ -143,6 +144,9 @@ pub fn Lesson.pour_back(edit self) {
 // Draws round the magnets, and along their field through each spot. Returns false if that won't
 // fit.
 pub fn Lesson.trace(edit self, spots: [Vector], ink: Ink) -> Bool {
+  claim only_draws(old @stock, @stock) and identical(@magnets, old @magnets)
+  claim adds_only(old @stock.sheet.pencil, @stock.sheet.pencil, @magnets, spots, ink)
+
   @stock.trace(@magnets, spots, ink)
 }
 

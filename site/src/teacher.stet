@@ -29,11 +29,17 @@ const rounds: [Round] = [
 ]
 
 // Something to do, how long to wait afterward, and what to say meanwhile.
-data Cue {
+type Cue {
   command: Command? = none,
   seconds: F64 = 0.0,
   words: Text? = none,
   uses_lens: Bool = false,
+}
+  claim if @command is some(command) { is_teachers(command) }
+
+// The teacher leaves the compasses alone, and never traces.
+pub spec fn is_teachers(command: Command) -> Bool {
+  command is :arrange(_) | :tap(_) | :sweep(_) | :choose_ink(_) | :pour_back | :new_sheet
 }
 
 // `waited` is the seconds since the `current` cue began.
@@ -66,6 +72,8 @@ pub fn Teacher.taking_over() -> Teacher { Teacher { coming: [Cue { command: :new
 
 // Returns what the teacher does in this step, if anything.
 pub fn Teacher.step(edit self, lesson: Lesson) -> Command? {
+  claim if result is some(command) { is_teachers(command) }
+
   @waited += step_seconds
   if @waited < @current.seconds { return none }
   if @coming.is_empty() {

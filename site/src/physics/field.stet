@@ -27,6 +27,14 @@ pub fn poles_of(magnets: [Magnet]) -> List<Pole> { magnets.flat_map(one => one.p
 // The way that a needle points at a place, or none where the field gives out. It's worked out from
 // the poles, since the lattice is too coarse for that close to one.
 pub fn direction_at(poles: [Pole], at: Vector) -> Vector? {
+  spec flow = of_poles(poles, at).xy()
+
+  claim (result is not none) == (flow.length() >= 0.01)
+  claim if result is some(north) { identical(north, flow / flow.length()) }
+
+  // A needle or an arrow that pointed against the field would teach the wrong thing.
+  claim if result is some(north) { not (north.dot(flow) < 0.0) }
+
   along = of_poles(poles, at).xy()
   if along.length() >= weakest { along / along.length() } else { none }
 }

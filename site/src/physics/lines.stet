@@ -21,11 +21,45 @@ const arrow_spacing = 40.0
 
 pub data Arrow { at: Vector, heading: Vector }
 
+// The path goes through the spot, and along the field all the way.
+pub spec fn is_line(poles: [Pole], spot: Vector, path: [Vector]) -> Bool {
+  (any at in path { identical(at, spot) })
+    and every k in 1..path.size { is_stretch(poles, path[k - 1], path[k]) }
+}
+
+// It's within 3 degrees of the needles at both of its ends.
+spec fn is_stretch(poles: [Pole], from: Vector, to: Vector) -> Bool {
+  opaque
+
+  is_along(poles, from, to - from) and is_along(poles, to, to - from)
+}
+
+spec fn is_along(poles: [Pole], at: Vector, way: Vector) -> Bool {
+  direction_at(poles, at) is some(north) and north.dot(way) > way.length() * 0.9987
+}
+
+// There's an arrow, and each one is on the path and points just as a needle would there.
+pub spec fn are_arrows(poles: [Pole], path: [Vector], arrows: [Arrow]) -> Bool {
+  arrows.size > 0 and every arrow in arrows {
+    (any at in path { identical(at, arrow.at) })
+      and identical(direction_at(poles, arrow.at), some(arrow.heading))
+  }
+}
+
 // The places that the line through `spot` goes by, in the order that a needle would point to them.
 pub fn path_through(poles: [Pole], spot: Vector) -> List<Vector> {
+  claim is_line(poles, spot, result)
+
   var path: List<Vector> = [spot]
-  for _ in 0..most_strides { path.insert(0, stride(poles, path[0], -1.0) else break) }
   for _ in 0..most_strides {
+    invariant is_line(poles, spot, path)
+
+    path.insert(0, stride(poles, path[0], -1.0) else break)
+  }
+
+  for _ in 0..most_strides {
+    invariant is_line(poles, spot, path)
+
     path.push(stride(poles, path[path.size - 1], 1.0) else break)
   }
 
@@ -35,6 +69,10 @@ pub fn path_through(poles: [Pole], spot: Vector) -> List<Vector> {
 // The next place on a line, or the one before if `sense` is negative. There's none at the paper's
 // edge, or where the field gives out.
 fn stride(poles: [Pole], from: Vector, sense: F64) -> Vector? {
+  claim if result is some(to) {
+    if sense > 0.0 { is_stretch(poles, from, to) } else { is_stretch(poles, to, from) }
+  }
+
   heading = try direction_at(poles, from)
   var length = longest_stride * sense
   for _ in 0..=halvings {
@@ -51,6 +89,8 @@ fn stride(poles: [Pole], from: Vector, sense: F64) -> Vector? {
 }
 
 fn follows(poles: [Pole], from: Vector, to: Vector) -> Bool {
+  claim result == is_stretch(poles, from, to)
+
   agrees(direction_at(poles, from), to - from) and agrees(direction_at(poles, to), to - from)
 }
 
@@ -60,6 +100,8 @@ fn agrees(needle: Vector?, way: Vector) -> Bool {
 
 // At least one arrow, and as many as fit. Each is in the middle of its own share of the path.
 pub fn arrows_on(poles: [Pole], path: [Vector]) -> List<Arrow> {
+  claim are_arrows(poles, path, result)
+
   var distances: List<F64> = [0.0]
   for k in 1..path.size {
     distances.push(distances[k - 1] + (path[k] - path[k - 1]).length())

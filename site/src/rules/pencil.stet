@@ -20,8 +20,14 @@ pub type Drawing {
   pub readonly path: List<Vector>,
   pub readonly arrows: List<Arrow> = [],
 }
+  claim if @subject is :line(spot, magnets) {
+    lines.is_line(field.poles_of(magnets), spot, @path)
+      and lines.are_arrows(field.poles_of(magnets), @path, @arrows)
+  }
 
 fn Drawing.of(subject: Subject, ink: Ink) -> Drawing {
+  claim identical(result.subject, subject) and result.ink == ink
+
   match subject {
     :outline(magnet) => Drawing { subject, ink, path: magnet.rim() }
     :line(spot, magnets) => {
@@ -35,20 +41,93 @@ fn Drawing.of(subject: Subject, ink: Ink) -> Drawing {
 // The drawings on one sheet, in the order that they were made.
 pub type Pencil { pub readonly drawings: List<Drawing> = [] }
   claim @drawings.size <= 60
+  // Nothing is drawn twice, whatever its color.
+  claim every i, drawing in @drawings {
+    every earlier in 0..i { not repeats(drawing.subject, @drawings[earlier].subject) }
+  }
 
 pub fn Pencil.new() -> Pencil { Pencil {} }
 
 // Draws round the magnets, and through each spot, apart from what the sheet already has. If that
 // wouldn't all fit, it draws nothing and returns false.
 pub fn Pencil.trace(edit self, magnets: [Magnet], spots: [Vector], ink: Ink) -> Bool {
+  claim adds_only(old self, self, magnets, spots, ink)
+  claim result == (old @drawings.size + (old self).missing(subjects_of(magnets, spots)).size <= 60)
+  claim if not result { identical(self, old self) }
+  claim if result {
+    every spot in spots {
+      not paper.holds(spot)
+        or field.direction_at(field.poles_of(magnets), spot) is none
+        or @has(:line(spot, magnets))
+    }
+  }
+
+  claim if result {
+    every one in magnets { not crosses_paper(one.rim()) or @has(:outline(one)) }
+  }
+
   fresh = @missing(subjects_of(magnets, spots))
   if @drawings.size + fresh.size > most_drawings { return false }
-  for subject in fresh { @drawings.push(Drawing.of(subject, ink)) }
+  @drawings += fresh.map(subject => Drawing.of(subject, ink))
+  prove every i, subject in fresh {
+    identical(@drawings[old @drawings.size + i].subject, subject)
+  }
+
+  prove every subject in subjects_of(magnets, spots) { @has(subject) }
   true
+}
+
+// What was drawn is unchanged. Anything new is in this ink, and is the outline of one of these
+// magnets, or a line of their field through one of these spots.
+pub spec fn adds_only(
+  before: Pencil,
+  after: Pencil,
+  magnets: [Magnet],
+  spots: [Vector],
+  ink: Ink,
+) -> Bool {
+  after.drawings.size >= before.drawings.size and every i, drawing in after.drawings {
+    if i < before.drawings.size {
+      identical(drawing, before.drawings[i])
+    } else {
+      drawing.ink == ink and is_of(drawing.subject, magnets, spots)
+    }
+  }
+}
+
+spec fn is_of(subject: Subject, magnets: [Magnet], spots: [Vector]) -> Bool {
+  match subject {
+    :outline(magnet) => any one in magnets { identical(one, magnet) }
+    :line(spot, among) => identical(among[..], magnets)
+      and any one in spots { identical(one, spot) }
+  }
+}
+
+spec fn Pencil.has(self, subject: Subject) -> Bool {
+  any drawing in @drawings { stands_for(drawing.subject, subject) }
+}
+
+spec fn stands_for(drawn: Subject, wanted: Subject) -> Bool {
+  identical(drawn, wanted) or repeats(wanted, drawn)
+}
+
+spec fn is_listed(subject: Subject, subjects: [Subject]) -> Bool {
+  any other in subjects { identical(other, subject) }
 }
 
 // A hand may be holding a compass, or the whole of a magnet, off the paper.
 fn subjects_of(magnets: [Magnet], spots: [Vector]) -> List<Subject> {
+  claim every subject in result { is_of(subject, magnets, spots) }
+  claim every one in magnets {
+    not crosses_paper(one.rim()) or is_listed(:outline(one), result)
+  }
+
+  claim every spot in spots {
+    not paper.holds(spot)
+      or field.direction_at(field.poles_of(magnets), spot) is none
+      or is_listed(:line(spot, magnets), result)
+  }
+
   poles = field.poles_of(magnets)
   live_spots =
     spots.filter(spot => paper.holds(spot) and field.direction_at(poles, spot) is not none)
@@ -68,13 +147,28 @@ fn crosses_paper(path: [Vector]) -> Bool {
 
 // Those that aren't on the sheet yet, without any repeats.
 fn Pencil.missing(self, wanted: [Subject]) -> List<Subject> {
+  claim are_missing(result, self, wanted)
+
   var fresh = List<Subject>()
-  for subject in wanted {
+  for done, subject in wanted {
+    invariant are_missing(fresh, self, wanted[..done])
+
     is_drawn = @drawings.any(drawing => repeats(subject, drawing.subject))
     if not is_drawn and not fresh.any(other => repeats(subject, other)) { fresh.push(subject) }
   }
 
   fresh
+}
+
+spec fn are_missing(fresh: [Subject], pencil: Pencil, wanted: [Subject]) -> Bool {
+  (every subject in wanted {
+    pencil.has(subject) or any one in fresh { stands_for(one, subject) }
+  })
+    and every i, subject in fresh {
+      is_listed(subject, wanted)
+        and (every drawing in pencil.drawings { not repeats(subject, drawing.subject) })
+        and every earlier in 0..i { not repeats(subject, fresh[earlier]) }
+    }
 }
 
 fn repeats(later: Subject, earlier: Subject) -> Bool {

@@ -4,6 +4,7 @@ import ../physics/magnet { Magnet }
 import ./filing { Calm, Filing, lies_as, obeys_friction, settles }
 import ./links { Links, Tips, changes_only, joins_only, unlinks_only }
 import ./paper { Vector }
+import ./pencil { adds_only }
 import ./print { Ink, Mark, Print }
 
 pub const shelf_capacity = 20
@@ -109,6 +110,7 @@ pub fn Stock.fix(edit self, index: Size, ink: Ink, wetness: F64) {
 // Traces on the sheet that's on the bench. Returns false if it has no room for that.
 pub fn Stock.trace(edit self, magnets: [Magnet], spots: [Vector], ink: Ink) -> Bool {
   claim only_draws(old self, self)
+  claim adds_only(old @sheet.pencil, @sheet.pencil, magnets, spots, ink)
 
   @sheet.pencil.trace(magnets, spots, ink)
 }
