@@ -263,11 +263,11 @@ pub fn Classroom.step(edit self) {
   // The teacher and the tools move no filing. One step of the lesson does, and nothing follows it.
   claim before Lesson.step(lesson) { moves_none(old @lesson.stock, lesson.stock) }
   claim Lesson.step.calls.size == 1
+  claim every Lesson.step(lesson) returned _ { identical(@lesson, lesson) }
 
-  // Nor does the teacher trace, or touch a compass.
+  // The teacher never traces, and leaves the compasses where they are.
   claim Lesson.trace never called
   claim identical(@compasses.places(), old @compasses.places())
-  claim every Lesson.step(lesson) returned _ { identical(@lesson, lesson) }
 
   cued = if edit @teacher is some(teacher) { teacher.step(@lesson) } else { none }
   if cued is some(command) { @carry_out(command) }

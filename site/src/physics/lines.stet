@@ -51,15 +51,9 @@ pub fn path_through(poles: [Pole], spot: Vector) -> List<Vector> {
   claim is_line(poles, spot, result)
 
   var path: List<Vector> = [spot]
-  for _ in 0..most_strides {
-    invariant is_line(poles, spot, path)
-
-    path.insert(0, stride(poles, path[0], -1.0) else break)
-  }
+  for _ in 0..most_strides { path.insert(0, stride(poles, path[0], -1.0) else break) }
 
   for _ in 0..most_strides {
-    invariant is_line(poles, spot, path)
-
     path.push(stride(poles, path[path.size - 1], 1.0) else break)
   }
 

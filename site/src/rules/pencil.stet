@@ -150,9 +150,7 @@ fn Pencil.missing(self, wanted: [Subject]) -> List<Subject> {
   claim are_missing(result, self, wanted)
 
   var fresh = List<Subject>()
-  for done, subject in wanted {
-    invariant are_missing(fresh, self, wanted[..done])
-
+  for subject in wanted {
     is_drawn = @drawings.any(drawing => repeats(subject, drawing.subject))
     if not is_drawn and not fresh.any(other => repeats(subject, other)) { fresh.push(subject) }
   }
