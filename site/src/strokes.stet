@@ -3,14 +3,12 @@ import shading { Rgb, Vec2, srgb }
 import ./physics/magnet { Magnet }
 import ./rules/paper { Vector, vector }
 import ./rules/pencil { Drawing }
+import ./rules/print { Ink }
 
 // A stroke strays less than this from its path, which is a fraction of a pixel even under the lens.
 const slack = 0.02
 
 const arrow_length = 6.0
-
-// Pencil is darker than its ink, so that it can be told from a print in the same color.
-const shade: F32 = 0.6
 
 // An arrowhead has its tip at `to`.
 pub data Stroke { from: Vec2, to: Vec2, color: Rgb, is_arrowhead: Bool = false }
@@ -22,7 +20,7 @@ pub data Strokes { all: List<Stroke> = [], letters: List<Letter> = [] }
 pub fn Strokes.of(drawings: [Drawing]) -> Strokes {
   var strokes = Strokes {}
   for drawing in drawings {
-    (color, corners) = (srgb(drawing.ink.color) * shade, corners_of(drawing.path))
+    (color, corners) = (color_of(drawing.ink), corners_of(drawing.path))
     for k in 1..corners.size {
       strokes.all.push(Stroke { from: corners[k - 1].to_f32(), to: corners[k].to_f32(), color })
     }
@@ -37,6 +35,13 @@ pub fn Strokes.of(drawings: [Drawing]) -> Strokes {
   }
 
   strokes
+}
+
+// Pencil is darker than its ink, so that it can be told from a print in the same color. A pale ink
+// is darkened most, or it would be lost on the paper.
+fn color_of(ink: Ink) -> Rgb {
+  color = srgb(ink.color)
+  color * min(0.6, 0.18 / (color.r * 0.21 + color.g * 0.72 + color.b * 0.07))
 }
 
 // Leaves out the places that a straight stroke would pass through anyway.

@@ -31,3 +31,10 @@ test "the strokes cover each path, the arrowheads point along the field, and eac
     expect (field.of_poles(poles, letter.at.to_f64()).z > 0.0) == letter.is_north
   }
 }
+
+test "each ink's pencil keeps its hue, and has under a quarter of the paper's brightness" {
+  ink = each(Ink.all)
+  (pencil, own) = (color_of(ink), srgb(ink.color))
+  expect pencil.r * 0.21 + pencil.g * 0.72 + pencil.b * 0.07 < 0.89 / 4
+  expect (pencil.r / own.r).is_near(pencil.g / own.g, 0.001)
+}
