@@ -101,6 +101,9 @@ aside button:where(:not(dialog *)) { min-width: 0; padding-inline: 4px; font-siz
 .inks button { width: 26px; height: 26px; min-height: 0; border-radius: 50%; }
 .inks button[aria-pressed="true"] { box-shadow: 0 0 0 2px var(--background), 0 0 0 4px var(--foreground); }
 
+/* The rows are close enough for all the keys to be listed in a window 700 pixels high. */
+dl.shortcuts > div { padding-block: 3px; }
+
 /* The figures */
 
 .in-shaker { --key: #7d8590; }

@@ -943,6 +943,11 @@ test "the controls fit a window of 1100 by 700, and none is cut off on a phone" 
       expect not tab.overflows_horizontally(target)
     }
   }
+
+  tab.resize(1100, 700)
+  tab.click("Keys")
+  (list, close) = (tab.bounding_box(css("dl.shortcuts")), tab.bounding_box("Close"))
+  expect list.y >= 20.0 and close.y + close.height <= 680.0
 }
 
 // ## Pencil
