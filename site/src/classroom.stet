@@ -10,7 +10,7 @@ import ./rules/paper { Vector }
 import ./rules/pencil { adds_only }
 import ./rules/print { Ink }
 import ./rules/stock {
-  Stock, keeps_marks, moves_none, only_draws, only_moves_prints, works_in_place,
+  Stock, keeps_marks, moves_none, only_draws, only_moves_prints, only_takes_home, works_in_place,
 }
 import ./sweep { Sweep }
 import ./teacher { Teacher }
@@ -33,6 +33,7 @@ pub type Command =
   | sweep(Tool)
   | pour_back
   | new_sheet
+  | take_home
   | fetch_print(index: Size)
   | arrange(Layout)
   | add_magnet(Shape)
@@ -54,7 +55,7 @@ pub type Classroom {
   glide: Glide? = none,
 }
   claim @lesson.magnets.size <= 6
-  claim every method { keeps_marks(old @lesson.stock, @lesson.stock) }
+  claim every method except [see_off] { keeps_marks(old @lesson.stock, @lesson.stock) }
   // Ink is for good, so a spray that was meant for one sheet never runs on over another.
   claim every pub method {
     @lesson.stock.sheet.number == old @lesson.stock.sheet.number or not @is_spraying()
@@ -154,6 +155,7 @@ fn Classroom.carry_out(edit self, command: Command) {
     :trace => if @trace() is some(refusal) { @refusal = refusal }
     :demonstrate => (@teacher, @hands.tool) = (Teacher.taking_over(), :hand)
     :new_sheet => @lesson.hang_sheet()
+    :take_home => @lesson.take_home()
     // The row may have closed up since the page last showed it.
     :fetch_print(index) => if index < @lesson.stock.hung.size { @lesson.fetch_print(index) }
     :arrange(magnets) => @glide_to(magnets)
@@ -171,7 +173,11 @@ fn Classroom.carry_out(edit self, command: Command) {
 }
 
 spec fn is_all_it_may_do(command: Command, before: Stock, after: Stock) -> Bool {
-  if command is :trace { only_draws(before, after) } else { only_moves_prints(before, after) }
+  match command {
+    :trace => only_draws(before, after)
+    :take_home => only_takes_home(before, after)
+    else => only_moves_prints(before, after)
+  }
 }
 
 spec fn is_plotting(command: Command, tool: Tool) -> Bool {
@@ -193,6 +199,8 @@ fn Classroom.stop_spraying(edit self) {
 }
 
 pub fn Classroom.forget_refusal(edit self) { @refusal = none }
+
+pub fn Classroom.see_off(edit self) { @lesson.see_off() }
 
 // Whether a press here is meant for a compass that's already down.
 pub fn Classroom.reaches_compass(self, at: Vector) -> Bool {

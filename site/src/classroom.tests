@@ -6,7 +6,8 @@ import ./rules/filing { Filing }
 import ./rules/links { Tips }
 import ./rules/paper { vector }
 import ./rules/pencil { Drawing, Subject }
-import ./rules/stock { Tally }
+import ./rules/print { Print }
+import ./rules/stock { Parcel, Tally }
 import ./shelf
 import ./snapshot { Sliver, Snapshot }
 
@@ -631,7 +632,7 @@ type Antic =
 
 const buttons: [Command] = [
   :sweep(:shaker), :sweep(:spray), :pour_back, :new_sheet, :add_magnet(:horseshoe), :next_magnet,
-  :demonstrate, :trace,
+  :demonstrate, :trace, :take_home,
 ]
 
 fn command_for(antic: Antic, magnets: [Magnet]) -> Command {
@@ -1465,5 +1466,138 @@ test "whatever three pupils plot, each sheet has just what was traced on it, and
     for number, wanted in traced {
       expect wanted.is_empty() or stock.print(number).pencil.drawings == wanted
     }
+  }
+}
+
+// ## Taking a print home
+
+fn prints_taken(room: Classroom) -> List<Print> {
+  room.lesson.stock.parcels.map(parcel => parcel.print)
+}
+
+test "a blank sheet isn't taken home, but a traced one is, and can then be traced afresh" {
+  var room = Classroom()
+  room.obey(:take_home)
+  expect room.lesson.stock == Classroom().lesson.stock
+
+  set_down(edit room, [vector(140.0, 50.0)])
+  room.obey(:trace)
+  traced = copy room.lesson.stock.sheet
+  for command in [Command.take_home, :take_home, :fetch_print(0)] { room.obey(command) }
+  run_for(edit room, 60)
+  expect prints_taken(room) == [traced] and room.lesson.stock.sheet.is_blank()
+  expect room.lesson.stock.hung == [] and Snapshot.of(room).shelf_share == 0
+  expect room.lesson.magnets == Arrangement.bar.magnets()
+  expect room.compasses.places() == [vector(140.0, 50.0)]
+  expect press_trace(edit room) is none and drawings(room) == traced.pencil.drawings
+}
+
+test "a print goes home past a full shelf, and one that's fetched and taken makes room there" {
+  var room = Classroom()
+  for _ in 0..20 {
+    for command in [Command.trace, :new_sheet] { room.obey(command) }
+  }
+
+  hung = copy room.lesson.stock.hung
+  for command in [Command.trace, :take_home] { room.obey(command) }
+  expect room.lesson.stock.hung == hung and room.lesson.stock.sheet.is_blank()
+  for command in [Command.fetch_print(0), :take_home] { room.obey(command) }
+  expect room.lesson.stock.hung == hung[1..] and prints_taken(room)[1..] == [hung[0]]
+  for command in [Command.trace, :new_sheet] { room.obey(command) }
+  expect room.lesson.stock.hung.size == 20
+}
+
+test "taking a print home changes none of the first screen's filings" {
+  set_time_limit(5m)
+  var room = at_rest()
+  before = copy room.lesson.stock
+  for command in [Command.trace, :take_home] { room.obey(command) }
+  run_for(edit room, 240)
+  stock = room.lesson.stock
+  expect stock.loose.size == 15_000 and stock.loose == before.loose and stock.links == before.links
+  expect stock.parcels.map(parcel => parcel.loose) == [before.loose]
+}
+
+test "Sprinkle all drops just the same filings when a print goes home on the way" {
+  set_time_limit(5m)
+  var room = Classroom()
+  room.obey(:sweep(:shaker))
+  run_for(edit room, 120)
+  var plain = copy room
+  for command in [Command.trace, :take_home] { room.obey(command) }
+  expect room.lesson.stock.parcels.size == 1
+  run_for(edit room, 190)
+  run_for(edit plain, 190)
+  expect room.sweeps == [] and room.lesson.stock.loose.size > 14_500
+  expect room.lesson.stock.loose == plain.lesson.stock.loose
+}
+
+test "no spray runs on over the clean sheet when its print goes home" {
+  var room = Classroom()
+  room.lesson.scatter(300)
+  room.obey(:pick_up(:spray))
+  room.obey(each(Command.sweep(:spray), :press(1, paper.center)))
+  run_for(edit room, 60)
+  room.obey(:take_home)
+  room.obey(:move(1, vector(40.0, 160.0)))
+  run_for(edit room, 240)
+  expect prints_taken(room).size == 1 and room.lesson.stock.sheet.is_blank()
+}
+
+test "the teacher takes no print home, even when the shelf is full" {
+  set_time_limit(5m)
+  var room = Classroom()
+  hang_small_prints(edit room, [Ink.rose; 20])
+  room.obey(:trace)
+  room.obey(:demonstrate)
+  run_for(edit room, 40 * 60)
+  expect prints_taken(room) == [] and drawings(room).size == 1
+}
+
+// The page sees a parcel off whenever it has made its picture, which may be much later.
+type Errand = take_home | see_off | trace | hang | fetch(u8) | deed(Deed)
+
+test "whatever three pupils do, each print that's taken leaves once and whole, and nothing feels it" (
+  errands: [(Errand, Pause); 24],
+) {
+  set_time_limit(10m)
+  var room = late_in_the_lesson(), owed = List<Parcel>(), gone = List<Print>()
+  for (errand, pause) in errands {
+    deed: Deed? = match errand {
+      :take_home => button_for(:take_home)
+      :trace => button_for(:trace)
+      :hang => button_for(:new_sheet)
+      :fetch(index) => Deed.press_print(index)
+      :deed(other) => other
+      :see_off => none
+    }
+
+    before = copy room
+    if deed is some(one) {
+      perform(edit room, one)
+    } else if not owed.is_empty() {
+      room.see_off()
+      _ = owed.remove(0)
+    }
+
+    (was, now) = (before.lesson.stock, copy room.lesson.stock)
+    if deed is :antic(antic) and command_for(antic, []) == :take_home {
+      if not was.sheet.is_blank() {
+        owed.push(Parcel { print: was.sheet, loose: was.loose })
+        gone.push(was.sheet)
+      }
+
+      expect now.sheet.is_blank() and now.hung == was.hung and now.tally() == was.tally()
+      expect now.loose == was.loose and now.links == was.links
+      expect room.lesson.surface == before.lesson.surface and room.compasses == before.compasses
+      expect room.lesson.magnets == before.lesson.magnets and room.glide == before.glide
+    }
+
+    run_for(edit room, pause.steps / 3)
+    stock = room.lesson.stock
+    here = stock.hung + [stock.sheet]
+    expect stock.parcels == owed
+    expect gone.all(print => here.all(other => other.number != print.number))
+    expect stock.tally().in_prints == (here + gone).sum(print => print.marks.size)
   }
 }

@@ -41,7 +41,7 @@ pub type Lesson {
   // The figures are written out, so that a slip in a constant can't carry the claim with it.
   claim @stock.starting_count == 300_000
   claim @stock.loose.size <= 18_000
-  claim every method { keeps_marks(old @stock, @stock) }
+  claim every method except [see_off] { keeps_marks(old @stock, @stock) }
   claim every pub method except [step] { moves_none(old @stock, @stock) }
   // No tool wakes the whole sheet, or takes back the waking of a tap.
   claim every pub method except [step, tap, pour_back] {
@@ -164,6 +164,10 @@ pub fn Lesson.hang_sheet(edit self) {
 }
 
 pub fn Lesson.fetch_print(edit self, index: Int) { @stock.fetch_print(index) }
+
+pub fn Lesson.take_home(edit self) { @stock.take_home() }
+
+pub fn Lesson.see_off(edit self) { @stock.see_off() }
 
 // ## Time
 

@@ -9,8 +9,14 @@ import ./print { Ink, Mark, Print }
 
 pub const shelf_capacity = 20
 
+// A print on its way home, with the loose filings that lay on it when it was taken, for its
+// picture.
+pub data Parcel { print: Print, loose: List<Filing> }
+
 // `loose` has the filings that lie on the paper, and `links` knows them by their places in it.
-// `sheet` is the print on the bench, and `hung` has those that were put aside to dry.
+// `sheet` is the print on the bench, and `hung` has those that were put aside to dry. A print
+// that's taken home waits in `parcels` for its picture, and after that only its marks' count is
+// kept.
 pub type Stock {
   pub readonly starting_count: Size,
   pub readonly in_shaker: Size,
@@ -18,10 +24,13 @@ pub type Stock {
   pub readonly links: Links,
   pub readonly sheet: Print = Print { number: 0 },
   pub readonly hung: List<Print> = [],
+  pub readonly parcels: List<Parcel> = [],
+  pub readonly marks_taken_home: Size = 0,
   newest_number: Int = 0,
 }
   // No filing is ever made or lost.
-  claim @in_shaker + @loose.size + @sheet.marks.size + @hung.sum(mark_count) == @starting_count
+  claim @in_shaker + @loose.size + @sheet.marks.size + @hung.sum(mark_count) + @marks_taken_home
+    == @starting_count
   claim @links.tips.size == @loose.size
   // The shelf never has a blank sheet on it, or more than twenty prints.
   claim every print in @hung { not print.is_blank() }
@@ -51,15 +60,21 @@ pub fn Stock.tally(self) -> Tally {
   claim result.in_shaker + result.on_paper + result.in_prints == @starting_count
   claim result.in_shaker == @in_shaker and result.on_paper == @loose.size
 
-  in_prints = @sheet.marks.size + @hung.sum(mark_count)
+  in_prints = @sheet.marks.size + @hung.sum(mark_count) + @marks_taken_home
   Tally { in_shaker: @in_shaker, on_paper: @loose.size, in_prints }
 }
 
 pub fn Stock.print(self, number: Int) -> read Print {
   claim result.number == number
-  claim identical(result, @sheet) or any print in @hung { identical(result, print) }
+  claim identical(result, @sheet)
+    or (any print in @hung { identical(result, print) })
+    or any parcel in @parcels { identical(result, parcel.print) }
 
   if @sheet.number == number { return @sheet }
+  if @parcels.find_where(parcel => parcel.print.number == number) is some(index) {
+    return @parcels[index].print
+  }
+
   @hung[@hung.find_where(print => print.number == number) else panic("there's no such print")]
 }
 
@@ -169,16 +184,20 @@ spec fn prints_in(stock: Stock) -> [Print] {
   if stock.sheet.is_blank() { stock.hung } else { stock.hung + [stock.sheet] }
 }
 
-// Every print is still there, on the bench or the shelf, with all of its marks and drawings. Any
-// new ones are on top.
+// Every print is still there, on the bench, on the shelf or in a parcel, with all of its marks and
+// drawings. Any new ones are on top. The parcels are unchanged, and any new ones come after them.
 pub spec fn keeps_marks(before: Stock, after: Stock) -> Bool {
-  still_has(after, before.sheet) and every print in before.hung { still_has(after, print) }
+  still_has(after, before.sheet)
+    and (every print in before.hung { still_has(after, print) })
+    and after.parcels.size >= before.parcels.size
+    and every i, parcel in before.parcels { identical(after.parcels[i], parcel) }
 }
 
 spec fn still_has(stock: Stock, print: Print) -> Bool {
   print.is_blank()
     or grew_from(stock.sheet, print)
-    or any hung in stock.hung { grew_from(hung, print) }
+    or (any hung in stock.hung { grew_from(hung, print) })
+    or any parcel in stock.parcels { grew_from(parcel.print, print) }
 }
 
 spec fn grew_from(later: Print, earlier: Print) -> Bool {
@@ -218,6 +237,47 @@ pub spec fn keeps_prints(before: Stock, after: Stock) -> Bool {
   identical(before.sheet, after.sheet)
     and identical(before.hung, after.hung)
     and before.starting_count == after.starting_count
+}
+
+// ## Going home
+
+// Wraps up the print on the bench, if there is one, and lays a clean sheet under whatever is loose.
+pub fn Stock.take_home(edit self) {
+  claim only_takes_home(old self, self)
+
+  if @sheet.is_blank() { return }
+  @newest_number += 1
+  @marks_taken_home += @sheet.marks.size
+  print = replace(edit @sheet, Print { number: @newest_number })
+  @parcels.push(Parcel { print, loose: @loose })
+}
+
+// A blank sheet stays. Any other becomes one more parcel, whole, and a different, blank sheet takes
+// its place. The shelf, the shaker and the loose filings are untouched.
+pub spec fn only_takes_home(before: Stock, after: Stock) -> Bool {
+  if before.sheet.is_blank() { return identical(after, before) }
+  identical(after.parcels, before.parcels + [Parcel { print: before.sheet, loose: before.loose }])
+    and after.sheet.is_blank()
+    and after.sheet.number != before.sheet.number
+    and identical(after.hung, before.hung)
+    and identical(after.loose, before.loose)
+    and identical(after.links, before.links)
+    and after.in_shaker == before.in_shaker
+    and after.starting_count == before.starting_count
+}
+
+// Lets the oldest parcel go, once its picture has been downloaded.
+pub fn Stock.see_off(edit self) {
+  require @parcels.size > 0
+  claim only_sees_off(old self, self)
+
+  _ = @parcels.remove(0)
+}
+
+pub spec fn only_sees_off(before: Stock, after: Stock) -> Bool {
+  before.parcels.size > 0
+    and identical(after.parcels[..], before.parcels[1..])
+    and identical(after, Stock { ..before, parcels: after.parcels })
 }
 
 // ## On the paper
