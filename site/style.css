@@ -91,8 +91,9 @@ aside button:where(:not(dialog *)) { min-width: 0; padding-inline: 4px; font-siz
 .triples { display: grid; grid-template-columns: 1fr 1.15fr 1fr; gap: 6px; }
 .minor { display: flex; justify-content: space-between; }
 .extras { margin-top: auto; }
-.plotting { display: flex; gap: 6px; margin-top: 4px; }
-.plotting button { flex: auto; }
+.plotting, .clearing { display: flex; gap: 6px; }
+.plotting { margin-top: 4px; }
+:is(.plotting, .clearing) button { flex: auto; }
 .tools { display: flex; gap: 4px; }
 .tools button { flex: auto; flex-direction: column; gap: 3px; height: 50px; padding-inline: 0; font-size: 12px; }
 :is(.tools, .triples) button[aria-pressed="true"] { box-shadow: inset 0 0 0 1px var(--primary); color: var(--primary-text); }

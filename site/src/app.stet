@@ -45,7 +45,9 @@ view Page() {
     if session.status.hung_count > 0 { <ShelfButtons/> }
     <p class="caption" role="status">{session.status.caption}</p>
     if session.status.has_nowhere_to_hang {
-      <p class="shelf-full" role="alert">"The shelf is full, so this print can't be hung."</p>
+      <p class="shelf-full" role="alert">
+        "The shelf is full. Press Take home to keep this print."
+      </p>
     }
     <toasts.ToastList/>
     if session.has_gpu == false {

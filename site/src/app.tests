@@ -327,7 +327,7 @@ test "each print keeps its own picture as it goes between the shelf and the benc
 test "the page says that the shelf is full just while a print has nowhere to hang" {
   set_time_limit(40m)
   tab = open_bare_bench()
-  notice = "The shelf is full, so this print can't be hung."
+  notice = "The shelf is full. Press Take home to keep this print."
   for _ in 0..20 {
     print_spot(tab, "Jade", (85.0, 78.0), 34ms)
     expect not tab.is_visible(notice)
@@ -939,7 +939,13 @@ test "the controls fit a window of 1100 by 700, and none is cut off on a phone" 
   expect first.y >= 0.0 and last.y + last.height <= 700.0 - 14.0
   for window in [(1100, 700), (390, 800)] {
     tab.resize(window.0, window.1)
-    for target in [css("aside"), css(".tools button", text: "Compass"), css(".plotting")] {
+    for target in [
+      css("aside"),
+      css(".tools button", text: "Compass"),
+      css(".plotting"),
+      css(".clearing"),
+      css(".clearing button", text: "Take home"),
+    ] {
       expect not tab.overflows_horizontally(target)
     }
   }
@@ -1152,4 +1158,159 @@ test "a tracing by the keys alone can be read among filings, and over a print in
   for words in ["Set a compass down there", "Take away the compass there", "Trace in pencil"] {
     expect tab.is_visible(words)
   }
+}
+
+// ## Taking a print home
+
+// Waits for this many downloads, and then a while longer in which no other may come. A picture is
+// empty unless the GPU was drawing when it was taken.
+fn expect_downloads(tab: BrowserTab, count: Int) {
+  expect becomes_true(3s, () => tab.downloads().size >= count)
+  tab.set_gpu_drawing(false)
+  wait(300ms)
+  expect tab.downloads().size == count
+}
+
+fn download(tab: BrowserTab, index: Int) -> Picture {
+  pictures.read_png(tab.downloads()[index].body)
+}
+
+fn taken_picture(tab: BrowserTab) -> Picture {
+  count = tab.downloads().size
+  tab.set_gpu_drawing(true)
+  tab.click("Take home")
+  expect_downloads(tab, count + 1)
+  download(tab, count)
+}
+
+fn press_keys(tab: BrowserTab, keys: Str) {
+  for key in keys.words() { tab.press(key) }
+}
+
+fn asks_before_leaving(tab: BrowserTab) -> Bool {
+  tab.reload()
+  tab.browser_messages() == ["Leave site?"]
+}
+
+fn hung_count(tab: BrowserTab) -> Int { tab.count(css(".shelf-buttons button")) }
+
+fn is_blue_pencil(color: TestColor) -> Bool { is_blue(color) and brightness(color) < 110 }
+
+test "Take home downloads a traced sheet and lays a clean one, with all else left where it was" {
+  set_time_limit(20m)
+  tab = open_bare_bench()
+  expect tab.is_disabled("Take home")
+  tab.press("h")
+  expect_downloads(tab, 0)
+
+  set_down(tab, [vector(140.0, 50.0)])
+  tab.click("Trace")
+  run_for(tab, 1s)
+  expect is_blue_pencil(color_at(tab, 140.0, 90.0))
+  picture = taken_picture(tab)
+  for figure in bar_with_letters() + arch_at(50.0) {
+    expect_figure(figure, at => saved_color(picture, at))
+  }
+
+  run_for(tab, 1s)
+  expect tab.is_disabled("Take home") and tab.is_disabled("New sheet") and hung_count(tab) == 0
+  expect not is_blue_pencil(color_at(tab, 140.0, 90.0)) and is_paper(color_at(tab, 278.0, 198.0))
+  expect letter_at(tab, vector(154.0, 100.0)) == "N" and points(tab, vector(140.0, 50.0), 180.0)
+
+  tab.click("Trace")
+  is_alike = taken_picture(tab) == picture
+  expect is_alike and notices(tab) == "" and not asks_before_leaving(tab)
+}
+
+test "the line about a full shelf suggests Take home, which makes room" {
+  set_time_limit(20m)
+  tab = open_bare_bench()
+  for _ in 0..20 { press_keys(tab, "d n") }
+  tab.click("Trace")
+  expect tab.has_text(css(".shelf-full"), "Take home")
+  tab.click("Take home")
+  wait(34ms)
+  expect not tab.is_visible(css(".shelf-full")) and tab.is_disabled("Take home")
+  expect hung_count(tab) == 20
+
+  tab.press_in("Fetch print 1", "enter")
+  wait(34ms)
+  tab.click("Take home")
+  wait(34ms)
+  expect hung_count(tab) == 19
+  tab.click("Trace")
+  tab.click("New sheet")
+  wait(100ms)
+  expect hung_count(tab) == 20 and tab.downloads().size == 2
+}
+
+test "a print that's fetched and taken home leaves the others on the shelf, in their order" {
+  set_time_limit(20m)
+  tab = open_bare_bench()
+  for arrangement in ["One bar", "Horseshoe", "Repel"] {
+    tab.click(arrangement)
+    wait(1500ms)
+    tab.click("Trace")
+    tab.click("New sheet")
+  }
+
+  wait(1s)
+  press_print(tab, 1)
+  wait(34ms)
+  picture = taken_picture(tab)
+  marked = places_in(picture, color => not is_bare(color))
+  expect is_blue_pencil(saved_color(picture, vector(140.0, 160.0)))
+  expect marked.filter(at => Arrangement.horseshoe.magnets()[0].distance_to(at) > 2.0) == []
+
+  // One bar's outline crosses the middle of its sheet, and Repel's lie to either side.
+  run_for(tab, 0s)
+  seen = List.filled_by(2, index => [140.0, 60.0].map(x => {
+    at = on_shelf(index, x, 90.0)
+    shows(tab, at.0, at.1, is_blue)
+  }))
+
+  expect seen == [[true, false], [false, true]] and hung_count(tab) == 2
+  expect asks_before_leaving(tab)
+}
+
+test "on a phone, Take home gives the very picture that Save does, and no filing stirs" {
+  set_time_limit(20m)
+  tab = open_bench()
+  print_spot(tab, "Jade", (60.0, 50.0), 100ms)
+  tab.click("Trace")
+  wait(3500ms)
+  (saved, before) = (saved_picture(tab), figures(tab))
+  tab.resize(390, 800)
+  picture = taken_picture(tab)
+  is_alike = picture == saved
+  expect is_alike and tab.downloads()[1].name == "filings-on-paper.png"
+  expect_figure(bar_outline, at => saved_color(picture, at))
+  expect places_in(picture, is_iron).size > 1000
+  expect figures(tab) == before and before[2] != "0" and before[3] == "300,000"
+
+  // Away from the print, the clean sheet's picture is the same four seconds later.
+  wait(4s)
+  later = saved_picture(tab)
+  is_still = later.bytes[1960 * 4 * 800..] == picture.bytes[1960 * 4 * 800..]
+  expect is_still and places_in(later, is_jade) == []
+}
+
+// The middle of the leftmost millimeter that's in a bar's outline.
+fn outline_begins_at(picture: Picture) -> F64? {
+  places_in(picture, is_blue_pencil).map(at => at.x).min()
+}
+
+test "by the keys alone, each print gives one picture, however fast they're pressed" {
+  set_time_limit(20m)
+  tab = open_bare_bench()
+  for (keys, count) in [("d h h", 1), ("d h right d h", 3)] {
+    tab.set_gpu_drawing(true)
+    press_keys(tab, keys)
+    expect_downloads(tab, count)
+  }
+
+  expect List.filled_by(3, index => outline_begins_at(download(tab, index)))
+    == [100.5, 100.5, 104.5]
+  tab.click("Keys")
+  expect tab.is_visible("Take the print home, as a picture")
 }

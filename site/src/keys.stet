@@ -14,6 +14,7 @@ live all: List<shortcuts.Command<Command>> = [
   shortcut("f", "Fix the whole sheet with the spray", :sweep(:spray)),
   shortcut("p", "Pour the loose filings back", :pour_back),
   shortcut("n", "Hang the print, and lay a new sheet", :new_sheet),
+  shortcut("h", "Take the print home, as a picture", :take_home),
   shortcut("left", "Slide a magnet left", slide(-4.0, 0.0)),
   shortcut("right", "Slide it right", slide(4.0, 0.0)),
   shortcut("up", "Slide it up", slide(0.0, -4.0)),

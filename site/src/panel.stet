@@ -66,9 +66,14 @@ view WholeSheet() {
         "Sprinkle all"
       </button>
       <button disabled={@is_bare} on.click={session.send(:sweep(:spray))}>"Spray all"</button>
+    </div>
+    <div class="clearing">
       <button disabled={@is_bare} on.click={session.send(:pour_back)}>"Pour back"</button>
       <button disabled={not session.status.can_hang} on.click={session.send(:new_sheet)}>
         "New sheet"
+      </button>
+      <button disabled={not session.status.can_take_home} on.click={session.send(:take_home)}>
+        "Take home"
       </button>
     </div>
   </section>

@@ -24,6 +24,9 @@ var waiting: List<Command> = []
 var wants_picture = false
 var wants_fresh_start = false
 
+// The oldest parcel's picture has been downloaded, and the lesson has yet to be told.
+var is_delivered = false
+
 // A picture that has been asked for is taken before its print is thrown away.
 live is_starting_over = @wants_fresh_start and not @wants_picture
 
@@ -33,6 +36,9 @@ task find_gpu {
     @has_gpu = await gpu.start()
     if @has_gpu == true {
       await gpu.lost()
+
+      // Its parcel is still in the lesson, so the next GPU makes the picture afresh.
+      deliver.stop()
       @has_gpu = none
       @gpus_lost += 1
     }
@@ -92,6 +98,7 @@ fn play(edit running: Engine, canvas: HTMLCanvasElement) {
 }
 
 fn show_frame(edit running: Engine, edit scene: Scene, steps: Int, canvas: HTMLCanvasElement) {
+  if replace(edit @is_delivered, false) { engine.see_off(edit running) }
   snapshot = engine.advance(edit running, replace(edit @waiting, []), steps)
   if @status != snapshot.status { @status = snapshot.status }
   if snapshot.refusal is some(refusal) { explain(refusal) }
@@ -102,7 +109,11 @@ fn show_frame(edit running: Engine, edit scene: Scene, steps: Int, canvas: HTMLC
   scene.draw(snapshot, @camera, canvas)
   if @wants_picture and scene.has_whole_sheet(snapshot) {
     @wants_picture = false
-    download(scene.portrait(snapshot))
+    save(scene.portrait(snapshot))
+  }
+
+  if not deliver.running and scene.leaving_portrait(snapshot, running) is some(picture) {
+    deliver(picture)
   }
 }
 
@@ -113,12 +124,25 @@ action explain(refusal: Refusal) {
   _ = await toasts.show_with_button(refusal.words, "OK", duration: 5s)
 }
 
-action download(picture: graphics.Texture) {
+action save(picture: graphics.Texture) {
   skip if running
 
+  if await file_of(picture) is some(file) { Files.download(file) }
+}
+
+// Nothing waits between the download and the note of it, so no parcel's picture is made twice.
+action deliver(picture: graphics.Texture) {
+  skip if running
+
+  file = await file_of(picture) else return
+  Files.download(file)
+  @is_delivered = true
+}
+
+fn file_of(picture: graphics.Texture) -> File? {
   bytes = Uint8ClampedArray(Uint32Array(await picture.read()).buffer)
   canvas = OffscreenCanvas(picture.width, picture.height)
-  pen = canvas.get_context("2d") else return
+  pen = try canvas.get_context("2d")
   pen.put_image_data(ImageData(bytes, picture.width), 0, 0)
-  Files.download(File([await canvas.convert_to_blob()], "filings-on-paper.png"))
+  File([await canvas.convert_to_blob()], "filings-on-paper.png")
 }

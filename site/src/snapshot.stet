@@ -16,11 +16,13 @@ import ./tools { Held }
 
 // `arrival` is how far the last hung print has got on its way to the shelf, and `shelf_share` is
 // how much of the shelf is in view. Both go from 0 to 1. `sight` is where the Compass is aimed.
+// `leaving` is the print in the oldest parcel.
 pub data Snapshot {
   magnets: List<Magnet>,
   slivers: List<Sliver>,
   sheet: PrintSummary,
   hung: List<PrintSummary>,
+  leaving: PrintSummary?,
   arrival: F32,
   shelf_share: F32,
   taps: List<Tap>,
@@ -63,6 +65,8 @@ pub fn Snapshot.of(room: Classroom) -> Snapshot {
 
   claim describes(result.sheet, stock.sheet) and result.hung.size == stock.hung.size
   claim every i, print in stock.hung { describes(result.hung[i], print) }
+  claim (result.leaving is none) == stock.parcels.is_empty()
+  claim if result.leaving is some(summary) { describes(summary, stock.parcels[0].print) }
 
   lesson = room.lesson
   Snapshot {
@@ -70,6 +74,11 @@ pub fn Snapshot.of(room: Classroom) -> Snapshot {
     slivers: lesson.stock.loose.map(filing => loose_sliver(filing, lesson)),
     sheet: summary_of(lesson.stock.sheet),
     hung: lesson.stock.hung.map(summary_of),
+    leaving: if lesson.stock.parcels.is_empty() {
+      none
+    } else {
+      summary_of(lesson.stock.parcels[0].print)
+    },
     arrival: arrival_in(lesson),
     shelf_share: shelf_share_in(lesson),
     taps: lesson.surface.taps,
@@ -149,7 +158,7 @@ pub fn Sliver.of(filing: Filing) -> Sliver {
 }
 
 // A loose filing bounces while the paper trembles, and bristles up where the field is strong.
-fn loose_sliver(filing: Filing, lesson: Lesson) -> Sliver {
+pub fn loose_sliver(filing: Filing, lesson: Lesson) -> Sliver {
   bounce = fract(F32(lesson.time * 6.0 + filing.grain * 50.0))
   hop = F32(lesson.surface.tremble_at(filing.at)) * bounce * (1 - bounce) * 4
   bristle = smoothstep(2, 9, F32(lesson.field.strength_at(lattice.spot_at(filing.at))))

@@ -4,7 +4,7 @@ import gpu
 import graphics { Frame, RenderPass, Texture }
 import shading { black, vec2 }
 import ../engine { Engine }
-import ../snapshot { Snapshot }
+import ../snapshot { PrintSummary, Sliver, Snapshot }
 import ./bench
 import ./camera { Camera, paper_size }
 import ./dials
@@ -16,12 +16,15 @@ import ./props
 import ./slivers
 
 // What stays on the GPU from frame to frame. It can all be made again from the lesson.
-pub type Scene { sheet: Plate, hung: List<Plate> = [] }
+pub type Scene { sheet: Plate, hung: List<Plate> = [], leaving: Plate? = none }
 
-// The plate has seven pixels for each millimeter of paper.
-pub fn Scene.new() -> Scene { Scene { sheet: Plate(1960, 1400) } }
+pub fn Scene.new() -> Scene { Scene { sheet: full_plate() } }
+
+// It has seven pixels for each millimeter of paper.
+fn full_plate() -> Plate { Plate(1960, 1400) }
 
 pub fn Scene.catch_up(edit self, snapshot: Snapshot, source: Engine) {
+  if snapshot.leaving is some(print) { @catch_up_leaving(print, source) } else { @leaving = none }
   @sheet.catch_up(snapshot.sheet, source)
 
   // A print keeps its plate when the row closes up, so that it needn't be drawn again.
@@ -32,6 +35,14 @@ pub fn Scene.catch_up(edit self, snapshot: Snapshot, source: Engine) {
     plate.catch_up(print, source)
     @hung.push(plate)
   }
+}
+
+// A print that goes home takes its plate along from the bench, if it's still there.
+fn Scene.catch_up_leaving(edit self, print: PrintSummary, source: Engine) {
+  if @sheet.is_of(print) { @leaving = replace(edit @sheet, full_plate()) }
+  var plate = @leaving.take() else full_plate()
+  plate.catch_up(print, source)
+  @leaving = plate
 }
 
 pub fn Scene.draw(self, snapshot: Snapshot, camera: Camera, canvas: HTMLCanvasElement) {
@@ -62,9 +73,18 @@ pub fn Scene.draw(self, snapshot: Snapshot, camera: Camera, canvas: HTMLCanvasEl
 // A thick print takes several frames to draw again, and till then it lacks its top layers.
 pub fn Scene.has_whole_sheet(self, snapshot: Snapshot) -> Bool { @sheet.has_all_of(snapshot.sheet) }
 
-// A picture to keep, of the sheet without the bench, the magnets or the compasses.
-pub fn Scene.portrait(self, snapshot: Snapshot) -> Texture {
-  (width, height) = (@sheet.texture.width, @sheet.texture.height)
+pub fn Scene.portrait(self, snapshot: Snapshot) -> Texture { portrait_of(@sheet, snapshot.slivers) }
+
+// The same picture of the print that's leaving, if there is one and it's all been drawn.
+pub fn Scene.leaving_portrait(self, snapshot: Snapshot, source: Engine) -> Texture? {
+  plate = try @leaving
+  if not plate.has_all_of(try snapshot.leaving) { return none }
+  portrait_of(plate, engine.parcel_slivers(source))
+}
+
+// A picture to keep, of a sheet without the bench, the magnets or the compasses.
+fn portrait_of(plate: Plate, loose: [Sliver]) -> Texture {
+  (width, height) = (plate.texture.width, plate.texture.height)
   camera = Camera {
     center: paper_size / 2,
     size: paper_size,
@@ -75,9 +95,9 @@ pub fn Scene.portrait(self, snapshot: Snapshot) -> Texture {
   graphics.create_texture_by_drawing(width, height, bench.paper_white.opaque(), (edit pass) => {
     pass.camera = camera.frame()
     bench.draw_paper(edit pass, camera)
-    prints.draw(edit pass, camera, @sheet)
-    slivers.draw(edit pass, camera, gpu.Buffer.of(snapshot.slivers))
-    prints.draw_pencil(edit pass, camera, @sheet)
+    prints.draw(edit pass, camera, plate)
+    slivers.draw(edit pass, camera, gpu.Buffer.of(loose))
+    prints.draw_pencil(edit pass, camera, plate)
   })
 }
 

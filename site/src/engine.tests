@@ -1,0 +1,20 @@
+import ./rules/paper { vector }
+
+// A page test draws a frame after each press, but a slow computer may not.
+test "prints that are taken within one frame leave one at a time, in their order" {
+  var running = start_bare()
+  _ = advance(edit running, [:pick_up(:shaker), :press(1, vector(40.0, 40.0))], 1)
+  commands: List<Command> = [
+    :trace, :take_home, :take_home, :nudge(vector(4.0, 0.0), 0.0), :trace, :take_home,
+  ]
+  _ = advance(edit running, commands, 1)
+  for left in [100.0, 104.0] {
+    // The shaker is still at work, but only its first step's filings are in the pictures.
+    print = advance(edit running, [], 1).leaving else panic("a picture is still owed")
+    expect strokes_of(running, print.number).all.map(stroke => F64(stroke.from.x)).min() == left
+    expect parcel_slivers(running).size == 36
+    see_off(edit running)
+  }
+
+  expect advance(edit running, [], 1).leaving is none
+}
