@@ -14,7 +14,7 @@ claim never uses session.start_over except [panel.ask_to_start_over]
 
 // So does leaving the page.
 task ask_before_leaving {
-  run while session.status.has_prints
+  run while session.has_prints_to_lose
 
   await router.ask_before_leaving("Leave the lesson? Your prints will be thrown away.")
 }

@@ -489,20 +489,24 @@ test "a saved picture has the sheet's inks and loose filings in their places, an
   expect marked.filter(at => not [rose, jade, loose].any(one => is_in_patch(at, one))) == []
 }
 
-test "a picture that's asked for while the GPU is away has the top layer of a thick print" {
-  set_time_limit(10m)
-  tab = open_bare_bench()
+// Makes a rose print with more marks than are drawn again in this many frames, and a jade top
+// layer.
+fn print_thickly(tab: BrowserTab, frames: Int) {
   for finger in 1..=10 {
     tab.click(if finger < 10 { "Shaker" } else { "Rose" })
     tab.finger_down(canvas, 192.0, 178.0, finger: finger)
   }
 
-  wait(1800ms)
+  wait(100ms + 1700ms * frames)
   for finger in 1..=10 { tab.finger_up(finger: finger) }
-
-  // That's more than is drawn again in one frame.
-  expect (figures(tab)[2].replace(",", "").to_int() else 0) > 32_000
+  expect (figures(tab)[2].replace(",", "").to_int() else 0) > 32_000 * frames
   print_spot(tab, "Jade", (195.0, 78.0), 300ms)
+}
+
+test "a picture that's asked for while the GPU is away has the top layer of a thick print" {
+  set_time_limit(10m)
+  tab = open_bare_bench()
+  print_thickly(tab, 1)
   tab.lose_gpu(missing_for: 1s)
   expect_patch(saved_picture(tab), vector(195.0, 78.0), is_jade)
 }
@@ -1313,4 +1317,73 @@ test "by the keys alone, each print gives one picture, however fast they're pres
     == [100.5, 100.5, 104.5]
   tab.click("Keys")
   expect tab.is_visible("Take the print home, as a picture")
+}
+
+// A test's tab draws three frames after each step, so it takes a very thick print to keep a picture
+// waiting. This one isn't whole until more than this many frames after it's fetched.
+fn fetch_thick_print(frames: Int) -> BrowserTab {
+  tab = open_bare_bench()
+  print_thickly(tab, frames)
+  tab.click("New sheet")
+  tab.set_gpu_drawing(true)
+  tab.press_in("Fetch print 1", "enter")
+  tab
+}
+
+fn expect_whole(picture: Picture) {
+  expect_patch(picture, vector(195.0, 78.0), is_jade)
+  expect not is_bare(saved_color(picture, vector(85.0, 78.0)))
+}
+
+test "a thick print's picture and the next come whole and in order, past a lost GPU and Start over" {
+  set_time_limit(60m)
+  tab = fetch_thick_print(8)
+  tab.press("h")
+  expect tab.is_disabled("Take home")
+  tab.lose_gpu(missing_for: 1s)
+  wait(2s)
+  press_keys(tab, "d h")
+  tab.lose_gpu(missing_for: 1s)
+  for button in ["Start over", "New lesson"] { tab.click(button) }
+  expect tab.downloads().size == 0
+
+  expect_downloads(tab, 2)
+  expect_whole(download(tab, 0))
+  traced = download(tab, 1)
+  expect_figure(bar_outline, at => saved_color(traced, at))
+  expect places_in(traced, is_jade).all(at => at.y > 88.0)
+  expect figures(tab) == ["300,000", "0", "0", "300,000"]
+}
+
+test "the browser asks before leaving while a thick print's picture is still owed" {
+  set_time_limit(60m)
+  tab = fetch_thick_print(6)
+  tab.press("h")
+  tab.lose_gpu(missing_for: 1s)
+  expect tab.is_disabled("Take home") and hung_count(tab) == 0 and tab.downloads().size == 0
+  expect asks_before_leaving(tab)
+}
+
+test "a Save that's waiting for a very thick print gets it, though it's then taken home" {
+  set_time_limit(60m)
+  tab = fetch_thick_print(9)
+  tab.click("Save")
+  tab.press("h")
+  expect tab.downloads().size == 0
+  expect_downloads(tab, 2)
+  for index in 0..2 { expect_whole(download(tab, index)) }
+  expect tab.is_disabled("Take home")
+}
+
+test "Take home does nothing while the GPU is away, and works again when it's back" {
+  set_time_limit(10m)
+  tab = open_bare_bench()
+  tab.click("Trace")
+  tab.lose_gpu(missing_for: 1s)
+  tab.click("Take home")
+  wait(2500ms)
+  expect tab.downloads().size == 0 and not tab.is_disabled("Take home")
+
+  tab.click("Take home")
+  expect tab.downloads().size == 1 and not asks_before_leaving(tab)
 }

@@ -1,6 +1,6 @@
 import ./rules/paper { vector }
 
-// A page test draws a frame after each press, but a slow computer may not.
+// A page test draws frames after each press, but a slow computer may not.
 test "prints that are taken within one frame leave one at a time, in their order" {
   var running = start_bare()
   _ = advance(edit running, [:pick_up(:shaker), :press(1, vector(40.0, 40.0))], 1)

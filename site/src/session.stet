@@ -24,11 +24,20 @@ var waiting: List<Command> = []
 var wants_picture = false
 var wants_fresh_start = false
 
+// A Take home that would empty the bench before Save has its picture, and all that's done after it.
+var held_up: List<Command> = []
+
 // The oldest parcel's picture has been downloaded, and the lesson has yet to be told.
 var is_delivered = false
 
+// A print hasn't gone home until its picture has been downloaded.
+pub live has_prints_to_lose = @status.has_prints or @status.parcel_count > Int(@is_delivered)
+
 // A picture that has been asked for is taken before its print is thrown away.
-live is_starting_over = @wants_fresh_start and not @wants_picture
+live is_starting_over = @wants_fresh_start
+  and not @wants_picture
+  and not @waiting.has(:take_home)
+  and @status.parcel_count == 0
 
 // A browser may take its GPU away, as after a long sleep, and then have none for a while.
 task find_gpu {
@@ -49,7 +58,12 @@ task find_gpu {
 
 // While there's no GPU, nobody can see what they're doing, so all that they can do is let go.
 pub fn send(command: Command) {
-  if @has_gpu == true or command is :lift(_) | :leave { @waiting.push(command) }
+  if @has_gpu != true and command is not :lift(_) | :leave { return }
+  if @wants_picture and (command is :take_home or not @held_up.is_empty()) {
+    @held_up.push(command)
+  } else {
+    @waiting.push(command)
+  }
 }
 
 pub fn save_picture() { @wants_picture = true }
@@ -109,6 +123,7 @@ fn show_frame(edit running: Engine, edit scene: Scene, steps: Int, canvas: HTMLC
   scene.draw(snapshot, @camera, canvas)
   if @wants_picture and scene.has_whole_sheet(snapshot) {
     @wants_picture = false
+    @waiting = replace(edit @held_up, [])
     save(scene.portrait(snapshot))
   }
 
