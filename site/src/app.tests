@@ -967,6 +967,8 @@ fn is_rose_pencil(color: TestColor) -> Bool {
   is_red(color) and color.b > color.g and color.r < 200
 }
 
+fn is_blue_pencil(color: TestColor) -> Bool { is_blue(color) and brightness(color) < 110 }
+
 fn is_jade_pencil(color: TestColor) -> Bool { is_jade(color) and color.g < 140 }
 
 // What the pencil has to put at some places, and to leave bare at others.
@@ -1121,19 +1123,31 @@ test "twenty sheets with only an outline fill the shelf" {
   expect tab.count(css(".shelf-buttons button")) == 20 and figures(tab)[2] == "0"
 }
 
+// Where the paper is in a window of any size, while the shelf is out of view.
+data View { middle: Vector, turn: Vector, scale: F64 }
+
+fn view_in(tab: BrowserTab, window: (Int, Int)) -> View {
+  tab.resize(window.0, window.1)
+  run_for(tab, 0s)
+  box = tab.bounding_box(canvas)
+  View {
+    middle: vector(box.width, box.height) / 2.0,
+    turn: if box.height > box.width { vector(0.0, 1.0) } else { vector(1.0, 0.0) },
+    scale: min(max(box.width, box.height) / 302.0, min(box.width, box.height) / 222.0),
+  }
+}
+
+fn View.color_at(self, tab: BrowserTab, at: Vector) -> TestColor {
+  pixel = @middle + (at - paper.center).rotate(@turn) * @scale
+  tab.color_at(canvas, pixel.x, pixel.y)
+}
+
 // Reads the arch and the outline in a large window and on a phone.
 fn expect_tracing(tab: BrowserTab) {
   for window in [(1100, 700), (390, 800)] {
-    tab.resize(window.0, window.1)
-    run_for(tab, 0s)
-    box = tab.bounding_box(canvas)
-    scale = min(max(box.width, box.height) / 302.0, min(box.width, box.height) / 222.0)
-    turn = if box.height > box.width { vector(0.0, 1.0) } else { vector(1.0, 0.0) }
-    for figure in bar_with_letters(turn: turn) + arch_at(60.0) {
-      expect_figure(figure, at => {
-        pixel = vector(box.width, box.height) / 2.0 + (at - paper.center).rotate(turn) * scale
-        tab.color_at(canvas, pixel.x, pixel.y)
-      })
+    seen = view_in(tab, window)
+    for figure in bar_with_letters(turn: seen.turn) + arch_at(60.0) {
+      expect_figure(figure, at => seen.color_at(tab, at))
     }
   }
 }
@@ -1152,6 +1166,8 @@ test "a tracing by the keys alone can be read among filings, and over a print in
     wait(1s)
   }
 
+  // The outline's letters show once the bar has left it.
+  for _ in 0..10 { tab.press("down") }
   expect_tracing(tab)
   tab.press("f")
   wait(5100ms)
@@ -1162,6 +1178,65 @@ test "a tracing by the keys alone can be read among filings, and over a print in
   for words in ["Set a compass down there", "Take away the compass there", "Trace in pencil"] {
     expect tab.is_visible(words)
   }
+}
+
+// Reads a magnet's letters, and those of its outline or their absence, in both sizes of window.
+fn expect_lettering(tab: BrowserTab, own: [Vector], traced: [Vector], is_in_outline: Bool) {
+  for window in [(1100, 700), (390, 800)] {
+    seen = view_in(tab, window)
+    expect own.map(at => letter_at(tab, at)) == ["N", "S"]
+    for index, at in traced {
+      figure = penciled(letters[index], at, turn: seen.turn)
+      if is_in_outline {
+        // Neither the pencil nor its pale edge is there, but only the magnet's own tint.
+        shades = (figure.drawn + figure.bare).map(place => brightness(seen.color_at(tab, place)))
+        expect shades.all(shade => 160 < shade < 215)
+      } else {
+        expect_figure(figure, place => seen.color_at(tab, place))
+      }
+    }
+  }
+
+  tab.resize(868, 492)
+}
+
+test "a magnet in its own outline shows one N and one S, and each has its own once they part" {
+  set_time_limit(20m)
+  tab = open_bare_bench()
+  for (arrangement, own, traced, slide) in [
+    (
+      "One bar",
+      [vector(154.0, 100.0), vector(126.0, 100.0)],
+      [vector(167.5, 100.0), vector(112.5, 100.0)],
+      vector(0.0, 40.0),
+    ),
+    (
+      "Horseshoe",
+      [vector(116.0, 123.0), vector(164.0, 123.0)],
+      [vector(116.0, 107.0), vector(164.0, 107.0)],
+      vector(-80.0, 0.0),
+    ),
+  ] {
+    tab.click(arrangement)
+    wait(1500ms)
+    tab.click("Trace")
+    expect_lettering(tab, own, traced, is_in_outline: true)
+    drag(tab, own[0], own[0] + slide)
+    expect_lettering(tab, own.map(at => at + slide), traced, is_in_outline: false)
+    tab.click("Take home")
+  }
+}
+
+test "the lens shows an outline's letter only once the magnet has left it" {
+  set_time_limit(10m)
+  tab = open_bare_bench()
+  for button in ["Trace", "Lens"] { tab.click(button) }
+  move_to(tab, 167.5, 100.0)
+  run_for(tab, 0s)
+  expect is_red(color_at(tab, 167.5, 100.0))
+  tab.press("down")
+  run_for(tab, 0s)
+  expect is_blue_pencil(color_at(tab, 167.5, 100.0))
 }
 
 // ## Taking a print home
@@ -1197,8 +1272,6 @@ fn asks_before_leaving(tab: BrowserTab) -> Bool {
 }
 
 fn hung_count(tab: BrowserTab) -> Int { tab.count(css(".shelf-buttons button")) }
-
-fn is_blue_pencil(color: TestColor) -> Bool { is_blue(color) and brightness(color) < 110 }
 
 test "Take home downloads a traced sheet and lays a clean one, with all else left where it was" {
   set_time_limit(20m)

@@ -10,12 +10,17 @@ const slack = 0.02
 
 const arrow_length = 6.0
 
+// A magnet is still in its outline when it's this far off, which is about the width of the line.
+const leeway = 1.0
+
 // An arrowhead has its tip at `to`.
 pub data Stroke { from: Vec2, to: Vec2, color: Rgb, is_arrowhead: Bool = false }
 
 pub data Letter { at: Vec2, color: Rgb, is_north: Bool }
 
-pub data Strokes { all: List<Stroke> = [], letters: List<Letter> = [] }
+pub data Outline { magnet: Magnet, color: Rgb }
+
+pub data Strokes { all: List<Stroke> = [], outlines: List<Outline> = [] }
 
 pub fn Strokes.of(drawings: [Drawing]) -> Strokes {
   var strokes = Strokes {}
@@ -31,7 +36,7 @@ pub fn Strokes.of(drawings: [Drawing]) -> Strokes {
       strokes.all.push(Stroke { from, to, color, is_arrowhead: true })
     }
 
-    if drawing.subject is :outline(magnet) { strokes.letters.extend(letters_on(magnet, color)) }
+    if drawing.subject is :outline(magnet) { strokes.outlines.push(Outline { magnet, color }) }
   }
 
   strokes
@@ -60,6 +65,15 @@ fn corners_of(path: [Vector]) -> List<Vector> {
 fn is_straight(path: [Vector]) -> Bool {
   along = (path[path.size - 1] - path[0]).normalize_or_zero()
   path.all(at => (at - path[0]).cross(along).abs() < slack)
+}
+
+// An outline has no letters while one of these magnets lies in it, since that shows its own.
+pub fn letters_of(outlines: [Outline], magnets: [Magnet]) -> List<Letter> {
+  outlines
+    .filter(
+      outline => not magnets.any(one => pencil.lie_alike(one, outline.magnet, within: leeway))
+    )
+    .flat_map(outline => letters_on(outline.magnet, outline.color))
 }
 
 // They lie between the magnet's own letters and its poles, so that neither hides them.

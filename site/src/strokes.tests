@@ -1,3 +1,4 @@
+import math { pi, tau }
 import ./arrangements { Arrangement }
 import ./drawing/shapes
 import ./physics/field
@@ -26,8 +27,9 @@ test "the strokes cover each path, the arrowheads point along the field, and eac
     expect (head.to - head.from).to_f64().dot(along) > 5.99
   }
 
-  expect strokes.letters.size == magnets.size * 2
-  for letter in strokes.letters {
+  letters = letters_of(strokes.outlines, [])
+  expect letters.size == magnets.size * 2 and letters_of(strokes.outlines, magnets) == []
+  for letter in letters {
     expect (field.of_poles(poles, letter.at.to_f64()).z > 0.0) == letter.is_north
   }
 }
@@ -37,4 +39,21 @@ test "each ink's pencil keeps its hue, and has under a quarter of the paper's br
   (pencil, own) = (color_of(ink), srgb(ink.color))
   expect pencil.r * 0.21 + pencil.g * 0.72 + pencil.b * 0.07 < 0.89 / 4
   expect (pencil.r / own.r).is_near(pencil.g / own.g, 0.001)
+}
+
+test "an outline's letters are hidden just while a magnet of its shape lies in it, the same way round" {
+  [left, right] = Arrangement.attract.magnets() else never
+  outlines = [left, right].map(magnet => Outline { magnet, color: color_of(:rose) })
+  (moved, is_inside) = each(
+    (left, true),
+    (Magnet { ..left, angle: tau }, true),
+    (Magnet { ..left, at: left.at + vector(0.0, 0.9) }, true),
+    (Magnet { ..left, at: left.at + vector(0.0, 1.1) }, false),
+    (Magnet { ..left, angle: pi / 12.0 }, false),
+    (Magnet { ..left, angle: pi }, false),
+    (Magnet { ..left, shape: :horseshoe }, false),
+    (right, false),
+  )
+  shown = letters_of(outlines, [right, moved]).map(letter => (letter.at.x, letter.is_north))
+  expect shown == if is_inside { [] } else { [(103.5, true), (48.5, false)] }
 }

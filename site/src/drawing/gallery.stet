@@ -27,7 +27,7 @@ pub fn draw(edit pass: RenderPass, camera: Camera, plates: [Plate], arrival: F32
 
     small = camera.onto(middle, scale, askew)
     pass.camera = small.frame()
-    prints.draw_pencil(edit pass, small, plate)
+    prints.draw_pencil(edit pass, small, plate, [])
     pass.camera = camera.frame()
   }
 }

@@ -4,6 +4,7 @@ import gpu
 import graphics { Extent, RenderPass, Sampler, Texture }
 import shading { Quad, Rgb, Vec2, smoothstep, sqrt, vec2, white }
 import ../engine { Engine }
+import ../physics/magnet { Magnet }
 import ../physics/neighbors { columns, reach, rows }
 import ../snapshot { PrintSummary }
 import ../stains { Stain, Stains }
@@ -115,6 +116,7 @@ pub fn draw(edit pass: RenderPass, camera: Camera, plate: Plate) {
   )
 }
 
-pub fn draw_pencil(edit pass: RenderPass, camera: Camera, plate: Plate) {
-  if plate.tracing is some(tracing) { tracings.draw(edit pass, camera, tracing) }
+// `magnets` are those that show through the sheet.
+pub fn draw_pencil(edit pass: RenderPass, camera: Camera, plate: Plate, magnets: [Magnet]) {
+  if plate.tracing is some(tracing) { tracings.draw(edit pass, camera, tracing, magnets) }
 }

@@ -51,7 +51,7 @@ pub fn Scene.draw(self, snapshot: Snapshot, camera: Camera, canvas: HTMLCanvasEl
     (size, close) = (lens.picture_size(camera), lens.camera_for(glass, camera))
     magnified = frame.render_to_texture(size, size, black.opaque(), (edit pass) => {
       @draw_sheet(edit pass, close, snapshot)
-      prints.draw_pencil(edit pass, close, @sheet)
+      prints.draw_pencil(edit pass, close, @sheet, snapshot.magnets)
       lens.draw_close_ups(edit pass, close, glass)
     })
   }
@@ -59,7 +59,7 @@ pub fn Scene.draw(self, snapshot: Snapshot, camera: Camera, canvas: HTMLCanvasEl
   frame.render_to_screen(black, (edit pass) => {
     @draw_sheet(edit pass, camera, snapshot)
     slivers.draw(edit pass, camera, gpu.Buffer.of(snapshot.slivers))
-    prints.draw_pencil(edit pass, camera, @sheet)
+    prints.draw_pencil(edit pass, camera, @sheet, snapshot.magnets)
     magnets.draw_letters(edit pass, camera, snapshot.magnets)
     dials.draw(edit pass, camera, snapshot)
     gallery.draw(edit pass, camera, @hung, snapshot.arrival)
@@ -97,7 +97,7 @@ fn portrait_of(plate: Plate, loose: [Sliver]) -> Texture {
     bench.draw_paper(edit pass, camera)
     prints.draw(edit pass, camera, plate)
     slivers.draw(edit pass, camera, gpu.Buffer.of(loose))
-    prints.draw_pencil(edit pass, camera, plate)
+    prints.draw_pencil(edit pass, camera, plate, [])
   })
 }
 

@@ -3,7 +3,8 @@
 import gpu
 import graphics { RenderPass }
 import shading { Quad, Rgb, Vec2, Vec4, smoothstep, vec2 }
-import ../strokes { Letter, Stroke, Strokes }
+import ../physics/magnet { Magnet }
+import ../strokes { Letter, Outline, Stroke, Strokes, letters_of }
 import ./bench
 import ./camera { Camera }
 import ./shapes
@@ -15,19 +16,32 @@ const letter_half_height: F32 = 4
 
 const corner_sides = [vec2(-1, -1), vec2(1, -1), vec2(-1, 1), vec2(-1, 1), vec2(1, -1), vec2(1, 1)]
 
-// It's kept on the GPU, so that only a new tracing costs the CPU anything.
-pub type Tracing { strokes: gpu.Buffer<Stroke>, letters: gpu.Buffer<Letter> }
+// It's kept on the GPU, so that a print on the shelf costs the CPU nothing. On the bench, the
+// letters depend on where the magnets lie.
+pub type Tracing {
+  strokes: gpu.Buffer<Stroke>,
+  letters: gpu.Buffer<Letter>,
+  outlines: List<Outline>,
+}
 
 pub fn Tracing.new(strokes: Strokes) -> Tracing {
-  Tracing { strokes: gpu.Buffer.of(strokes.all), letters: gpu.Buffer.of(strokes.letters) }
+  Tracing {
+    strokes: gpu.Buffer.of(strokes.all),
+    letters: gpu.Buffer.of(letters_of(strokes.outlines, [])),
+    outlines: strokes.outlines,
+  }
 }
 
 // All the edges go down first, so that none of them breaks a line. On the shelf they'd be too thin
 // to see.
-pub fn draw(edit pass: RenderPass, camera: Camera, tracing: Tracing) {
+pub fn draw(edit pass: RenderPass, camera: Camera, tracing: Tracing, magnets: [Magnet]) {
   if camera.pixel < edge_width { draw_edges(edit pass, camera, tracing.strokes) }
   draw_strokes(edit pass, camera, tracing.strokes)
-  draw_letters(edit pass, camera, tracing.letters)
+  if magnets.is_empty() {
+    draw_letters(edit pass, camera, tracing.letters)
+  } else {
+    draw_letters(edit pass, camera, gpu.Buffer.of(letters_of(tracing.outlines, magnets)))
+  }
 }
 
 fn draw_edges(edit pass: RenderPass, camera: Camera, strokes: gpu.Buffer<Stroke>) {

@@ -173,7 +173,7 @@ fn repeats(later: Subject, earlier: Subject) -> Bool {
   match later {
     :outline(magnet) => earlier is :outline(other) and lie_alike(magnet, other)
     :line(spot, magnets) => earlier is :line(other, others)
-      and are_together(spot, other)
+      and are_together(spot, other, hairs_breadth)
       and all_lie_alike(magnets, others)
   }
 }
@@ -187,11 +187,13 @@ fn all_lie_alike(magnets: [Magnet], others: [Magnet]) -> Bool {
     )
 }
 
-fn lie_alike(one: Magnet, other: Magnet) -> Bool {
+pub fn lie_alike(one: Magnet, other: Magnet, within: F64 = hairs_breadth) -> Bool {
   end = vector(40.0, 0.0)
   one.shape == other.shape
-    and are_together(one.at, other.at)
-    and are_together(one.to_paper(end), other.to_paper(end))
+    and are_together(one.at, other.at, within)
+    and are_together(one.to_paper(end), other.to_paper(end), within)
 }
 
-fn are_together(one: Vector, other: Vector) -> Bool { (one - other).length() <= hairs_breadth }
+fn are_together(one: Vector, other: Vector, within: F64) -> Bool {
+  (one - other).length() <= within
+}
