@@ -86,6 +86,15 @@ pub fn Classroom.obey(edit self, command: Command) {
     identical(@lesson.magnets, old @lesson.magnets)
   }
 
+  // Taking a print home gives the next step no reason to wake a filing.
+  claim if command is :take_home {
+    identical(@lesson.surface, old @lesson.surface)
+      and identical(@lesson.field, old @lesson.field)
+      and identical(@lesson.magnets, old @lesson.magnets)
+      and identical(@compasses, old @compasses)
+      and identical(@glide, old @glide)
+  }
+
   claim if command is :trace {
     adds_only(
       old @lesson.stock.sheet.pencil,
@@ -273,8 +282,9 @@ pub fn Classroom.step(edit self) {
   claim Lesson.step.calls.size == 1
   claim every Lesson.step(lesson) returned _ { identical(@lesson, lesson) }
 
-  // The teacher never traces, and leaves the compasses where they are.
+  // The teacher never traces or takes a print home, and leaves the compasses where they are.
   claim Lesson.trace never called
+  claim identical(@lesson.stock.parcels, old @lesson.stock.parcels)
   claim identical(@compasses.places(), old @compasses.places())
 
   cued = if edit @teacher is some(teacher) { teacher.step(@lesson) } else { none }

@@ -42,6 +42,7 @@ pub type Lesson {
   claim @stock.starting_count == 300_000
   claim @stock.loose.size <= 18_000
   claim every method except [see_off] { keeps_marks(old @stock, @stock) }
+  claim every method except [take_home, see_off] { identical(@stock.parcels, old @stock.parcels) }
   claim every pub method except [step] { moves_none(old @stock, @stock) }
   // No tool wakes the whole sheet, or takes back the waking of a tap.
   claim every pub method except [step, tap, pour_back] {

@@ -42,6 +42,15 @@ pub type Stock {
       and print.number != @sheet.number
       and every earlier in 0..i { @hung[earlier].number != print.number }
   }
+  // Nor does a parcel. So a print that's been taken is in just one, and on neither bench nor shelf.
+  claim every i, parcel in @parcels {
+    not parcel.print.is_blank()
+      and parcel.print.number <= @newest_number
+      and parcel.print.number != @sheet.number
+      and (every print in @hung { print.number != parcel.print.number })
+      and every earlier in 0..i { @parcels[earlier].print.number != parcel.print.number }
+  }
+  claim every method except [take_home, see_off] { identical(@parcels, old @parcels) }
 
 fn mark_count(print: Print) -> Size { print.marks.size }
 
@@ -174,6 +183,7 @@ pub fn Stock.fetch_print(edit self, index: Size) {
 // untouched.
 pub spec fn only_moves_prints(before: Stock, after: Stock) -> Bool {
   is_permutation(prints_in(before), prints_in(after))
+    and identical(before.parcels, after.parcels)
     and identical(before.loose, after.loose)
     and identical(before.links, after.links)
     and before.in_shaker == after.in_shaker
