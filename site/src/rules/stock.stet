@@ -50,7 +50,9 @@ pub type Stock {
       and (every print in @hung { print.number != parcel.print.number })
       and every earlier in 0..i { @parcels[earlier].print.number != parcel.print.number }
   }
-  claim every method except [take_home, see_off] { identical(@parcels, old @parcels) }
+  claim every method except [take_home, see_off] {
+    identical(@parcels, old @parcels) and @marks_taken_home == old @marks_taken_home
+  }
 
 fn mark_count(print: Print) -> Size { print.marks.size }
 
