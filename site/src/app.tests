@@ -1460,3 +1460,38 @@ test "Take home does nothing while the GPU is away, and works again when it's ba
   tab.click("Take home")
   expect tab.downloads().size == 1 and not asks_before_leaving(tab)
 }
+
+// ## Letting go
+
+// The page hears the button go down in the middle of the canvas, and never hears it come up.
+fn press_and_lose_release(tab: BrowserTab) {
+  move_to(tab, 140.0, 100.0)
+  tab.fire_event(canvas, "pointerdown")
+  wait(100ms)
+}
+
+test "once the mouse is seen with its button up, no tool works and nothing follows it" {
+  set_time_limit(20m)
+  is_by_way_of_panel = each(false, true)
+  tab = open_bench()
+
+  // The Hand takes the bar, and the second time the compass that then lies over it.
+  for tool in ["Rose", "Shaker", "Hand", "Compass", "Hand"] {
+    tab.click(tool)
+    press_and_lose_release(tab)
+    before = figures(tab)
+    if is_by_way_of_panel { tab.hover(css("h1")) } else { move_to(tab, 250.0, 60.0) }
+    wait(100ms)
+    move_to(tab, 250.0, 40.0)
+    wait(100ms)
+    expect figures(tab) == before and tab.attribute("One bar", "aria-pressed") == "true"
+  }
+
+  run_for(tab, 1s)
+  expect points(tab, paper.center, 180.0)
+  before = figures(tab)
+  tab.click("Rose")
+  press_at(tab, 250.0, 60.0)
+  wait(100ms)
+  expect figures(tab)[2] != before[2]
+}
