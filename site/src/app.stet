@@ -5,6 +5,7 @@ import site
 import widgets/toasts
 import ./keys { ShelfButtons }
 import ./panel { Panel }
+import ./pointers
 import ./session
 
 const config = site.Config { wasm: ["site/src/engine"] }
@@ -30,13 +31,11 @@ view Page() {
       class.can-grab={session.status.can_grab}
       role="img"
       aria-label="A sheet of paper on a bench, with magnets under it and iron filings on top"
-      on.pointerdown={
-        if event.button == 0 { session.send(:press(event.id, session.place_of(event))) }
-      }
-      on.pointermove={session.send(:move(event.id, session.place_of(event)))}
+      on.pointerdown={pointers.press(event)}
+      on.pointermove={pointers.move(event)}
       on.pointerup={session.send(:lift(event.id))}
       on.pointercancel={session.send(:lift(event.id))}
-      on.pointerleave={session.send(:leave)}
+      on.pointerleave={pointers.leave(event)}
       on.wheel.prevent={session.send(
         :turn_magnet(session.place_of(event), event.dy * wheel_radians)
       )}
