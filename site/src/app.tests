@@ -1495,3 +1495,44 @@ test "once the mouse is seen with its button up, no tool works and nothing follo
   wait(100ms)
   expect figures(tab)[2] != before[2]
 }
+
+fn keep_repeating(tab: BrowserTab, key: Str, time: Duration) {
+  for _ in 0..time.ms() / 100 {
+    tab.key_repeat(key)
+    wait(100ms)
+  }
+}
+
+// One traced print hangs, and the sheet on the bench is sprinkled all over.
+fn open_with_hung_outline() -> BrowserTab {
+  tab = open_bench()
+  for button in ["Trace", "New sheet", "Rose"] { tab.click(button) }
+  wait(1s)
+  tab
+}
+
+fn move_beside_shelf(tab: BrowserTab, x: F64, y: F64) {
+  at = beside_shelf(x, y)
+  move_to(tab, at.0, at.1)
+}
+
+test "a spray that's held with U leaves a fetched print alone, until U is pressed afresh" {
+  set_time_limit(20m)
+  tab = open_with_hung_outline()
+  move_beside_shelf(tab, 60.0, 60.0)
+  tab.key_down("u")
+  keep_repeating(tab, "u", 300ms)
+  sprayed = figures(tab)[2]
+  press_print(tab, 0)
+  keep_repeating(tab, "u", 1s)
+  move_beside_shelf(tab, 220.0, 60.0)
+  keep_repeating(tab, "u", 1s)
+  expect sprayed != "0" and figures(tab)[2] == sprayed
+
+  tab.key_up("u")
+  tab.press("u")
+  wait(300ms)
+  picture = saved_picture(tab)
+  expect is_blue_pencil(saved_color(picture, vector(140.0, 90.0)))
+  expect_patch(picture, vector(220.0, 60.0), is_red)
+}
