@@ -1536,3 +1536,64 @@ test "a spray that's held with U leaves a fetched print alone, until U is presse
   expect is_blue_pencil(saved_color(picture, vector(140.0, 90.0)))
   expect_patch(picture, vector(220.0, 60.0), is_red)
 }
+
+test "no key that's held down sprays the next sheet, however that comes to the bench" {
+  set_time_limit(20m)
+  key = each("u", "f")
+  tab = open_with_hung_outline()
+  changes: List<List<Text>> = [
+    ["Fetch print 1"],
+    ["New sheet"],
+    ["Take home"],
+    ["Watch the teacher"],
+    ["Start over", "New lesson"],
+  ]
+  for buttons in changes {
+    before = figures(tab)[2]
+    sprinkle_under_spray(tab)
+    tab.key_down(key)
+    keep_repeating(tab, key, 300ms)
+    expect figures(tab)[2] != before
+    for button in buttons { tab.press_in(button, "enter") }
+    wait(34ms)
+
+    before_next = figures(tab)[2]
+    sprinkle_under_spray(tab)
+    keep_repeating(tab, key, 300ms)
+    expect figures(tab)[2] == before_next
+    tab.key_up(key)
+  }
+}
+
+// Leaves the Spray over fresh filings, near where Spray all begins.
+fn sprinkle_under_spray(tab: BrowserTab) {
+  tab.click("Shaker")
+  press_at(tab, 50.0, 20.0)
+  wait(34ms)
+  tab.pointer_up()
+  tab.click("Rose")
+}
+
+test "a Shaker that's held with U carries on over the next sheet, and any tool stops as U comes up" {
+  set_time_limit(20m)
+  tab = open_bare_bench()
+  for tool in ["Shaker", "Rose"] {
+    tab.click(tool)
+    tab.key_down("u")
+    keep_repeating(tab, "u", 100ms)
+    if tool == "Shaker" {
+      for button in ["Trace", "New sheet"] { tab.click(button) }
+
+      // A key waits this long before it begins to repeat.
+      wait(500ms)
+      paused = figures(tab)
+      keep_repeating(tab, "u", 300ms)
+      expect figures(tab) != paused
+    }
+
+    tab.key_up("u")
+    before = figures(tab)
+    wait(300ms)
+    expect figures(tab) == before
+  }
+}
