@@ -24,7 +24,7 @@ task ask_before_leaving {
 const wheel_radians = 0.0025
 
 view Page() {
-  <main class="dark" on.keydown={keys.press(event)}>
+  <main class="dark" on.keydown={keys.press(event)} on.keyup={keys.release(event)}>
     <Panel/>
     <canvas
       class.with-hand={session.status.tool == :hand}

@@ -23,6 +23,7 @@ pub type Command =
   | leave
   | aim(offset: Vector)
   | press_tool
+  | repeat_tool
   | pick_up(Tool)
   | choose_ink(Ink)
   | pick_up_ink(Ink)
@@ -113,6 +114,9 @@ pub fn Classroom.obey(edit self, command: Command) {
     (sweep.tool == :spray and old @teacher is not none) or is_spared(sweep, command, old self, self)
   }
 
+  // Once spraying has stopped, only a fresh press starts it, and never a move or a key's repeat.
+  claim (old self).is_spraying() or asks_for_spray(command) or not @is_spraying()
+
   is_passing = command is :move(_, _) | :lift(_) | :leave
   if not is_passing and @teacher is not none {
     @teacher = none
@@ -137,7 +141,11 @@ fn Classroom.carry_out(edit self, command: Command) {
     :lift(pointer) => @lift(pointer)
     :leave => @hands.hover = none
     :aim(offset) => @hands.aim(offset)
-    :press_tool => @press_tool()
+    :press_tool => {
+      @hands.key_may_spray = true
+      @press_tool()
+    }
+    :repeat_tool => if @hands.tool != :spray or @hands.key_may_spray { @press_tool() }
     :pick_up(tool) => @hands.tool = tool
     :choose_ink(ink) => @hands.ink = ink
     // The ink is the pencil's too, so someone who's plotting keeps the Compass.
@@ -191,7 +199,11 @@ spec fn is_all_it_may_do(command: Command, before: Stock, after: Stock) -> Bool 
 
 spec fn is_plotting(command: Command, tool: Tool) -> Bool {
   command is :trace | :set_down_compass | :take_away_compass | :put_away_compasses
-    or (tool == :compass and command is :press(_, _) | :press_tool)
+    or (tool == :compass and command is :press(_, _) | :press_tool | :repeat_tool)
+}
+
+spec fn asks_for_spray(command: Command) -> Bool {
+  command is :press(_, _) | :press_tool | :sweep(:spray)
 }
 
 // A sweep goes on from where it was, unless a command gives it one of these reasons to stop.
@@ -281,6 +293,9 @@ pub fn Classroom.step(edit self) {
   claim before Lesson.step(lesson) { moves_none(old @lesson.stock, lesson.stock) }
   claim Lesson.step.calls.size == 1
   claim every Lesson.step(lesson) returned _ { identical(@lesson, lesson) }
+
+  // With no teacher, no spray starts by itself.
+  claim (old self).is_spraying() or old @teacher is not none or not @is_spraying()
 
   // The teacher never traces or takes a print home, and leaves the compasses where they are.
   claim Lesson.trace never called

@@ -682,6 +682,7 @@ type Deed =
   | press_print(u8)
   | nudge(x: i8, y: i8)
   | use_keys(x: i8, y: i8)
+  | repeat_key
   | wheel(x: u8, clicks: i8)
   | tap
 
@@ -709,6 +710,7 @@ fn perform(edit room: Classroom, deed: Deed) {
       room.obey(:aim(vector(F64(x), F64(y))))
       room.obey(:press_tool)
     }
+    :repeat_key => room.obey(:repeat_tool)
     :wheel(x, clicks) => room.obey(:turn_magnet(vector(F64(x), 100.0), F64(clicks) * 0.25))
     :tap => room.obey(:tap(paper.center))
   }

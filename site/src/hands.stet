@@ -21,11 +21,13 @@ type Job = carry(magnet: Int, grip: Vector) | work(Tool)
 data Hand { id: Int, at: Vector, job: Job }
 
 // `tool` is what the next press will use, and `hover` is where a pointer was last seen.
+// `key_may_spray` says that the tool's key has been pressed afresh since spraying was last stopped.
 pub type Hands {
   all: List<Hand> = [],
   pub tool: Tool = :hand,
   pub ink: Ink = :indigo,
   pub hover: Vector? = none,
+  pub key_may_spray: Bool = false,
 }
 
 pub fn Hands.new() -> Hands { Hands {} }
@@ -120,10 +122,14 @@ pub fn Hands.let_go_of_magnets(edit self, edit lesson: Lesson) {
   for hand in @all.filter(one => one.job is :carry(_, _)) { @lift(edit lesson, hand.id) }
 }
 
-pub fn Hands.stop_spraying(edit self) { @all.retain(hand => hand.job is not :work(:spray)) }
+pub fn Hands.stop_spraying(edit self) {
+  @all.retain(hand => hand.job is not :work(:spray))
+  @key_may_spray = false
+}
 
+// A spray is at work, or the key's next repeat could set it to work.
 pub spec fn Hands.is_spraying(self) -> Bool {
-  any hand in @all { hand.job is :work(:spray) }
+  @key_may_spray or any hand in @all { hand.job is :work(:spray) }
 }
 
 pub fn Hands.has_magnet(self) -> Bool { @all.any(hand => hand.job is :carry(_, _)) }

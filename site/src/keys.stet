@@ -33,6 +33,9 @@ live all: List<shortcuts.Command<Command>> = [
 
 var listener = shortcuts.Listener()
 
+// The code of the key that's working a tool, once that has begun to repeat.
+var held_key: Text? = none
+
 fn shortcut(keys: shortcuts.Keys, label: Str, id: Command) -> shortcuts.Command<Command> {
   shortcuts.Command { id, label, keys }
 }
@@ -42,10 +45,21 @@ fn slide(x: F64, y: F64) -> Command { :nudge(session.direction_of(vector(x, y)),
 
 fn aim(x: F64, y: F64) -> Command { :aim(session.direction_of(vector(x, y))) }
 
+// A repeat isn't a fresh press, so it starts no spray on a sheet that has come to the bench since.
 pub fn press(event: KeyEvent) {
   command = @listener.press(event, @all) else return
-  session.send(command)
-  if command is :press_tool { lift_tool_soon() }
+  if command is :press_tool {
+    session.send(if event.repeat { :repeat_tool } else { :press_tool })
+    @held_key = if event.repeat { event.code } else { none }
+    lift_tool_soon()
+  } else if not (event.repeat and command is :sweep(:spray)) {
+    session.send(command)
+  }
+}
+
+// A quick press is left to give its whole puff, since it may come and go between two steps.
+pub fn release(event: KeyEvent) {
+  if @held_key == event.code { session.send(:lift(hands.keyboard)) }
 }
 
 // A key that's let go in another window is never reported, so the tool stops by itself.
