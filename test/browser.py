@@ -83,6 +83,10 @@ class Tab:
             self.click(label)
             self.frames()
 
+    def type(self, key):
+        for kind in ["keyDown", "keyUp"]:
+            self.call("Input.dispatchKeyEvent", type=kind, key=key, code=f"Key{key.upper()}")
+
     def mouse(self, kind, x, y, buttons=0, button="left"):
         """The place is in millimeters on the paper, while the shelf is out of view."""
         self.post("Input.dispatchMouseEvent", type=kind, x=264 + (x + 11) * 2, y=(y + 11) * 2,
