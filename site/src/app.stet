@@ -20,6 +20,9 @@ task ask_before_leaving {
   await router.ask_before_leaving("Leave the lesson? Your prints will be thrown away.")
 }
 
+// Just one action downloads pictures. It takes them in turn, and begins again if the GPU is lost.
+claim never uses Files.download except [session.deliver]
+
 // How far a magnet turns for each pixel that the wheel would scroll.
 const wheel_radians = 0.0025
 
