@@ -21,6 +21,11 @@ GPUBuffer.prototype.mapAsync = async function (...args) {
   return read.apply(this, args);
 };
 
+window.late_frames = null;
+const on_frame = requestAnimationFrame;
+window.requestAnimationFrame = draw =>
+  on_frame(now => late_frames ? late_frames.push(draw) : draw(now));
+
 // A level bar's outline goes through the first place, and that of one that's turned by 15 degrees
 // through the second.
 window.outline_in = async file => {
@@ -42,6 +47,13 @@ def held_up(tab):
     tab.run("gate = Promise.withResolvers(); null")
     yield
     tab.run("gate.resolve(); gate = null")
+
+
+@contextlib.contextmanager
+def one_long_frame(tab):
+    tab.run("late_frames = []")
+    yield
+    tab.run("late_frames.forEach(draw => requestAnimationFrame(draw)); late_frames = null")
 
 
 def wait_for_read(tab):

@@ -10,7 +10,8 @@ import ./rules/paper { Vector }
 import ./rules/pencil { adds_only }
 import ./rules/print { Ink }
 import ./rules/stock {
-  Stock, keeps_marks, moves_none, only_draws, only_moves_prints, only_takes_home, works_in_place,
+  Stock, keeps_marks, moves_none, only_draws, only_moves_prints, only_saves, only_takes_home,
+  works_in_place,
 }
 import ./sweep { Sweep }
 import ./teacher { Teacher }
@@ -35,6 +36,7 @@ pub type Command =
   | pour_back
   | new_sheet
   | take_home
+  | save
   | fetch_print(index: Size)
   | arrange(Layout)
   | add_magnet(Shape)
@@ -79,7 +81,7 @@ pub fn Classroom.prepared(has_teacher: Bool) -> Classroom {
   room
 }
 
-// Does what a pupil asks. The teacher stands back for anything more than a passing pointer.
+// Does what a pupil asks. The teacher stands back for anything but a passing pointer or Save.
 pub fn Classroom.obey(edit self, command: Command) {
   claim is_all_it_may_do(command, old @lesson.stock, @lesson.stock)
   claim if is_plotting(command, old @hands.tool) { identical(@lesson.surface, old @lesson.surface) }
@@ -87,8 +89,8 @@ pub fn Classroom.obey(edit self, command: Command) {
     identical(@lesson.magnets, old @lesson.magnets)
   }
 
-  // Taking a print home gives the next step no reason to wake a filing.
-  claim if command is :take_home {
+  // Saving a print or taking it home gives the next step no reason to wake a filing.
+  claim if command is :take_home | :save {
     identical(@lesson.surface, old @lesson.surface)
       and identical(@lesson.field, old @lesson.field)
       and identical(@lesson.magnets, old @lesson.magnets)
@@ -117,7 +119,7 @@ pub fn Classroom.obey(edit self, command: Command) {
   // Once spraying has stopped, only a fresh press starts it, and never a move or a key's repeat.
   claim (old self).is_spraying() or asks_for_spray(command) or not @is_spraying()
 
-  is_passing = command is :move(_, _) | :lift(_) | :leave
+  is_passing = command is :move(_, _) | :lift(_) | :leave | :save
   if not is_passing and @teacher is not none {
     @teacher = none
     @stop_spraying()
@@ -173,6 +175,7 @@ fn Classroom.carry_out(edit self, command: Command) {
     :demonstrate => (@teacher, @hands.tool) = (Teacher.taking_over(), :hand)
     :new_sheet => @lesson.hang_sheet()
     :take_home => @lesson.take_home()
+    :save => @lesson.save()
     // The row may have closed up since the page last showed it.
     :fetch_print(index) => if index < @lesson.stock.hung.size { @lesson.fetch_print(index) }
     :arrange(magnets) => @glide_to(magnets)
@@ -193,6 +196,7 @@ spec fn is_all_it_may_do(command: Command, before: Stock, after: Stock) -> Bool 
   match command {
     :trace => only_draws(before, after)
     :take_home => only_takes_home(before, after)
+    :save => only_saves(before, after)
     else => only_moves_prints(before, after)
   }
 }
@@ -297,7 +301,7 @@ pub fn Classroom.step(edit self) {
   // With no teacher, no spray starts by itself.
   claim (old self).is_spraying() or old @teacher is not none or not @is_spraying()
 
-  // The teacher never traces or takes a print home, and leaves the compasses where they are.
+  // The teacher never traces, saves or takes a print home, and leaves the compasses where they are.
   claim Lesson.trace never called
   claim identical(@lesson.stock.parcels, old @lesson.stock.parcels)
   claim identical(@compasses.places(), old @compasses.places())

@@ -1556,10 +1556,33 @@ test "the teacher takes no print home, even when the shelf is full" {
   expect prints_taken(room) == [] and drawings(room).size == 1
 }
 
-// The page sees a parcel off whenever it has made its picture, which may be much later.
-type Errand = take_home | see_off | trace | hang | fetch(u8) | deed(Deed)
+test "Save leaves the teacher at work, and its sheet isn't sprayed on in the picture" {
+  var room = Classroom()
+  room.lesson.scatter(300)
+  room.obey(:sweep(:spray))
+  run_for(edit room, 60)
+  room.teacher = Teacher.opening()
+  marks = copy room.lesson.stock.sheet.marks
+  room.obey(:save)
+  run_for(edit room, 60)
+  room.obey(:save)
+  later = room.lesson.stock.sheet.marks
+  expect room.teacher is not none and 0 < marks.size < later.size
+  expect prints_taken(room).map(print => print.marks) == [marks, later]
+}
 
-test "whatever three pupils do, each print that's taken leaves once and whole, and nothing feels it" (
+// Save's copy has a number of its own, and this gives it its sheet's.
+fn as_pressed(parcel: Parcel) -> Parcel {
+  Parcel {
+    ..parcel,
+    print: Print { ..parcel.print, number: parcel.copy_of else parcel.print.number },
+  }
+}
+
+// The page sees a parcel off whenever it has made its picture, which may be much later.
+type Errand = take_home | save | see_off | trace | hang | fetch(u8) | deed(Deed)
+
+test "whatever three pupils do, each print that's taken or saved leaves once and whole, and nothing feels it" (
   errands: [(Errand, Pause); 24],
 ) {
   set_time_limit(10m)
@@ -1571,12 +1594,18 @@ test "whatever three pupils do, each print that's taken leaves once and whole, a
       :hang => button_for(:new_sheet)
       :fetch(index) => Deed.press_print(index)
       :deed(other) => other
-      :see_off => none
+      :save | :see_off => none
     }
 
     before = copy room
     if deed is some(one) {
       perform(edit room, one)
+    } else if errand is :save {
+      room.obey(:save)
+      kept = before.lesson.stock
+      if not owed.any(parcel => parcel.print == kept.sheet) {
+        owed.push(Parcel { print: kept.sheet, loose: kept.loose, copy_of: kept.sheet.number })
+      }
     } else if not owed.is_empty() {
       room.see_off()
       _ = owed.remove(0)
@@ -1598,7 +1627,7 @@ test "whatever three pupils do, each print that's taken leaves once and whole, a
     run_for(edit room, pause.steps / 3)
     stock = room.lesson.stock
     here = stock.hung + [stock.sheet]
-    expect stock.parcels == owed
+    expect stock.parcels.map(as_pressed) == owed
     expect gone.all(print => here.all(other => other.number != print.number))
     expect stock.tally().in_prints == (here + gone).sum(print => print.marks.size)
   }

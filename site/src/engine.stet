@@ -20,10 +20,17 @@ export fn advance(edit engine: Engine, commands: List<Command>, steps: Int) -> S
   claim result.slivers.size == result.status.tally.on_paper <= 18_000
   claim keeps_marks(old engine.room.lesson.stock, engine.room.lesson.stock)
 
-  engine.room.forget_refusal()
-  for command in commands { engine.room.obey(command) }
+  obey(edit engine, commands)
   for _ in 0..steps { engine.room.step() }
-  Snapshot.of(engine.room)
+  seen = Snapshot.of(engine.room)
+  engine.room.forget_refusal()
+  seen
+}
+
+export fn obey(edit engine: Engine, commands: List<Command>) {
+  claim keeps_marks(old engine.room.lesson.stock, engine.room.lesson.stock)
+
+  for command in commands { engine.room.obey(command) }
 }
 
 // A range of the marks in the print that has this number.

@@ -42,7 +42,9 @@ pub type Lesson {
   claim @stock.starting_count == 300_000
   claim @stock.loose.size <= 18_000
   claim every method except [see_off] { keeps_marks(old @stock, @stock) }
-  claim every method except [take_home, see_off] { identical(@stock.parcels, old @stock.parcels) }
+  claim every method except [take_home, save, see_off] {
+    identical(@stock.parcels, old @stock.parcels)
+  }
   claim every pub method except [step] { moves_none(old @stock, @stock) }
   // No tool wakes the whole sheet, or takes back the waking of a tap.
   claim every pub method except [step, tap, pour_back] {
@@ -167,6 +169,8 @@ pub fn Lesson.hang_sheet(edit self) {
 pub fn Lesson.fetch_print(edit self, index: Int) { @stock.fetch_print(index) }
 
 pub fn Lesson.take_home(edit self) { @stock.take_home() }
+
+pub fn Lesson.save(edit self) { @stock.save() }
 
 pub fn Lesson.see_off(edit self) { @stock.see_off() }
 

@@ -143,7 +143,7 @@ view Extras() {
       if @is_watching { "Let me try" } else { "Watch the teacher" }
     </button>
     <div class="minor">
-      <button class="ghost" on.click={session.save_picture()}>
+      <button class="ghost" on.click={session.send(:save)}>
         <Icon name={icons.download}/>"Save"
       </button>
       <KeysButton/>

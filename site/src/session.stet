@@ -21,22 +21,20 @@ var gpus_lost = 0
 
 // What people have done since the last frame.
 var waiting: List<Command> = []
-var wants_picture = false
 var wants_fresh_start = false
 
-// A Take home that would empty the bench before Save has its picture, and all that's done after it.
-var held_up: List<Command> = []
-
-// The oldest parcel's picture has been downloaded, and the lesson has yet to be told.
-var is_delivered = false
+// If the oldest parcel's picture has been downloaded since the last frame, this has what was done
+// before that. The lesson hears of things in order, since a Save is a repeat only while one is
+// owed.
+var before_delivery: List<Command>? = none
 
 // A print hasn't gone home until its picture has been downloaded.
-pub live has_prints_to_lose = @status.has_prints or @status.parcel_count > Int(@is_delivered)
+pub live has_prints_to_lose =
+  @status.has_prints or @status.parcel_count > Int(@before_delivery is not none)
 
 // A picture that has been asked for is taken before its print is thrown away.
 live is_starting_over = @wants_fresh_start
-  and not @wants_picture
-  and not @waiting.has(:take_home)
+  and not @waiting.any(command => command is :take_home | :save)
   and @status.parcel_count == 0
 
 // A browser may take its GPU away, as after a long sleep, and then have none for a while.
@@ -56,17 +54,10 @@ task find_gpu {
   }
 }
 
-// While there's no GPU, nobody can see what they're doing, so all that they can do is let go.
+// While there's no GPU, nobody can see what they're doing, so they can only let go or save.
 pub fn send(command: Command) {
-  if @has_gpu != true and command is not :lift(_) | :leave { return }
-  if @wants_picture and (command is :take_home or not @held_up.is_empty()) {
-    @held_up.push(command)
-  } else {
-    @waiting.push(command)
-  }
+  if @has_gpu == true or command is :lift(_) | :leave | :save { @waiting.push(command) }
 }
-
-pub fn save_picture() { @wants_picture = true }
 
 pub fn start_over() { @wants_fresh_start = true }
 
@@ -112,7 +103,11 @@ fn play(edit running: Engine, canvas: HTMLCanvasElement) {
 }
 
 fn show_frame(edit running: Engine, edit scene: Scene, steps: Int, canvas: HTMLCanvasElement) {
-  if replace(edit @is_delivered, false) { engine.see_off(edit running) }
+  if @before_delivery.take() is some(commands) {
+    engine.obey(edit running, commands)
+    engine.see_off(edit running)
+  }
+
   snapshot = engine.advance(edit running, replace(edit @waiting, []), steps)
   if @status != snapshot.status { @status = snapshot.status }
   if snapshot.refusal is some(refusal) { explain(refusal) }
@@ -121,12 +116,6 @@ fn show_frame(edit running: Engine, edit scene: Scene, steps: Int, canvas: HTMLC
   if @camera != fitted { @camera = fitted }
   scene.catch_up(snapshot, running)
   scene.draw(snapshot, @camera, canvas)
-  if @wants_picture and scene.has_whole_sheet(snapshot) {
-    @wants_picture = false
-    @waiting = replace(edit @held_up, [])
-    save(scene.portrait(snapshot))
-  }
-
   if not deliver.running and scene.leaving_portrait(snapshot, running) is some(picture) {
     deliver(picture)
   }
@@ -139,19 +128,13 @@ action explain(refusal: Refusal) {
   _ = await toasts.show_with_button(refusal.words, "OK", duration: 5s)
 }
 
-action save(picture: graphics.Texture) {
-  skip if running
-
-  if await file_of(picture) is some(file) { Files.download(file) }
-}
-
 // Nothing waits between the download and the note of it, so no parcel's picture is made twice.
 action deliver(picture: graphics.Texture) {
   skip if running
 
   file = await file_of(picture) else return
   Files.download(file)
-  @is_delivered = true
+  @before_delivery = replace(edit @waiting, [])
 }
 
 fn file_of(picture: graphics.Texture) -> File? {

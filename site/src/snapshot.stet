@@ -16,13 +16,14 @@ import ./tools { Held }
 
 // `arrival` is how far the last hung print has got on its way to the shelf, and `shelf_share` is
 // how much of the shelf is in view. Both go from 0 to 1. `sight` is where the Compass is aimed.
-// `leaving` is the print in the oldest parcel.
+// `leaving` is the print in the oldest parcel, and `copy_of` is the sheet that Save copied it from.
 pub data Snapshot {
   magnets: List<Magnet>,
   slivers: List<Sliver>,
   sheet: PrintSummary,
   hung: List<PrintSummary>,
   leaving: PrintSummary?,
+  copy_of: Int?,
   arrival: F32,
   shelf_share: F32,
   taps: List<Tap>,
@@ -79,6 +80,7 @@ pub fn Snapshot.of(room: Classroom) -> Snapshot {
     } else {
       summary_of(lesson.stock.parcels[0].print)
     },
+    copy_of: lesson.stock.parcels.first()?.copy_of,
     arrival: arrival_in(lesson),
     shelf_share: shelf_share_in(lesson),
     taps: lesson.surface.taps,

@@ -40,6 +40,17 @@ pub fn Plate.is_of(self, print: PrintSummary) -> Bool { @drawn?.number == print.
 
 pub fn Plate.has_all_of(self, print: PrintSummary) -> Bool { @drawn == print }
 
+// A start on Save's copy of a sheet, if this plate is of that sheet and has no later mark.
+pub fn Plate.copied_for(self, print: PrintSummary, original: Int) -> Plate? {
+  drawn = try @drawn
+  if drawn.number != original or drawn.mark_count > print.mark_count { return none }
+  texture = @texture
+  var plate = Plate(texture.width, texture.height)
+  plate.texture.fill((x, y) => texture.load(x, y))
+  plate.drawn = PrintSummary { ..drawn, number: print.number, drawing_count: 0 }
+  plate
+}
+
 // Brings the plate up to date with a print.
 pub fn Plate.catch_up(edit self, print: PrintSummary, source: Engine) {
   if not @is_of(print) or @drawn?.drawing_count != print.drawing_count {

@@ -4,7 +4,7 @@ import gpu
 import graphics { Frame, RenderPass, Texture }
 import shading { black, vec2 }
 import ../engine { Engine }
-import ../snapshot { PrintSummary, Sliver, Snapshot }
+import ../snapshot { Sliver, Snapshot }
 import ./bench
 import ./camera { Camera, paper_size }
 import ./dials
@@ -24,7 +24,7 @@ pub fn Scene.new() -> Scene { Scene { sheet: full_plate() } }
 fn full_plate() -> Plate { Plate(1960, 1400) }
 
 pub fn Scene.catch_up(edit self, snapshot: Snapshot, source: Engine) {
-  if snapshot.leaving is some(print) { @catch_up_leaving(print, source) } else { @leaving = none }
+  @catch_up_leaving(snapshot, source)
   @sheet.catch_up(snapshot.sheet, source)
 
   // A print keeps its plate when the row closes up, so that it needn't be drawn again.
@@ -37,9 +37,19 @@ pub fn Scene.catch_up(edit self, snapshot: Snapshot, source: Engine) {
   }
 }
 
-// A print that goes home takes its plate along from the bench, if it's still there.
-fn Scene.catch_up_leaving(edit self, print: PrintSummary, source: Engine) {
+// A print that goes home takes its plate along from the bench, if it's still there, and one that's
+// saved takes a copy.
+fn Scene.catch_up_leaving(edit self, snapshot: Snapshot, source: Engine) {
+  print = snapshot.leaving else {
+    @leaving = none
+    return
+  }
+
   if @sheet.is_of(print) { @leaving = replace(edit @sheet, full_plate()) }
+  if snapshot.copy_of is some(original) and @leaving?.is_of(print) != true {
+    @leaving = @sheet.copied_for(print, original)
+  }
+
   var plate = @leaving.take() else full_plate()
   plate.catch_up(print, source)
   @leaving = plate
@@ -70,12 +80,8 @@ pub fn Scene.draw(self, snapshot: Snapshot, camera: Camera, canvas: HTMLCanvasEl
   })
 }
 
-// A thick print takes several frames to draw again, and till then it lacks its top layers.
-pub fn Scene.has_whole_sheet(self, snapshot: Snapshot) -> Bool { @sheet.has_all_of(snapshot.sheet) }
-
-pub fn Scene.portrait(self, snapshot: Snapshot) -> Texture { portrait_of(@sheet, snapshot.slivers) }
-
-// The same picture of the print that's leaving, if there is one and it's all been drawn.
+// The picture of the print that's leaving, if there is one and it's all been drawn. A thick print
+// takes several frames to draw again, and till then it lacks its top layers.
 pub fn Scene.leaving_portrait(self, snapshot: Snapshot, source: Engine) -> Texture? {
   plate = try @leaving
   if not plate.has_all_of(try snapshot.leaving) { return none }

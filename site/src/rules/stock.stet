@@ -9,14 +9,14 @@ import ./print { Ink, Mark, Print }
 
 pub const shelf_capacity = 20
 
-// A print on its way home, with the loose filings that lay on it when it was taken, for its
-// picture.
-pub data Parcel { print: Print, loose: List<Filing> }
+// A print whose picture is owed, with the loose filings that lay on it at the press. It's on its
+// way home, or else Save made it as a `copy_of` the sheet that has that number.
+pub data Parcel { print: Print, loose: List<Filing>, copy_of: Int? = none }
 
 // `loose` has the filings that lie on the paper, and `links` knows them by their places in it.
 // `sheet` is the print on the bench, and `hung` has those that were put aside to dry. A print
 // that's taken home waits in `parcels` for its picture, and after that only its marks' count is
-// kept.
+// kept. Save's copies wait in the same line, and their marks aren't counted.
 pub type Stock {
   pub readonly starting_count: Size,
   pub readonly in_shaker: Size,
@@ -44,15 +44,14 @@ pub type Stock {
   }
   // Nor does a parcel. So a print that's been taken is in just one, and on neither bench nor shelf.
   claim every i, parcel in @parcels {
-    not parcel.print.is_blank()
+    (parcel.copy_of is not none or not parcel.print.is_blank())
       and parcel.print.number <= @newest_number
       and parcel.print.number != @sheet.number
       and (every print in @hung { print.number != parcel.print.number })
       and every earlier in 0..i { @parcels[earlier].print.number != parcel.print.number }
   }
-  claim every method except [take_home, see_off] {
-    identical(@parcels, old @parcels) and @marks_taken_home == old @marks_taken_home
-  }
+  claim every method except [take_home, save, see_off] { identical(@parcels, old @parcels) }
+  claim every method except [take_home] { @marks_taken_home == old @marks_taken_home }
 
 fn mark_count(print: Print) -> Size { print.marks.size }
 
@@ -251,7 +250,7 @@ pub spec fn keeps_prints(before: Stock, after: Stock) -> Bool {
     and before.starting_count == after.starting_count
 }
 
-// ## Going home
+// ## Pictures
 
 // Wraps up the print on the bench, if there is one, and lays a clean sheet under whatever is loose.
 pub fn Stock.take_home(edit self) {
@@ -276,6 +275,40 @@ pub spec fn only_takes_home(before: Stock, after: Stock) -> Bool {
     and identical(after.links, before.links)
     and after.in_shaker == before.in_shaker
     and after.starting_count == before.starting_count
+}
+
+// Wraps up a copy of the sheet on the bench, unless one just like it is still waiting. A print only
+// grows, so it's enough to count what's on it.
+pub fn Stock.save(edit self) {
+  claim only_saves(old self, self)
+
+  is_repeat = @parcels.any(
+    parcel => parcel.copy_of == @sheet.number
+      and parcel.print.marks.size == @sheet.marks.size
+      and parcel.print.pencil.drawings.size == @sheet.pencil.drawings.size
+  )
+  if is_repeat { return }
+  @newest_number += 1
+  print = Print { ..@sheet, number: @newest_number }
+  @parcels.push(Parcel { print, loose: @loose, copy_of: @sheet.number })
+}
+
+// If a Save of this sheet is owed, and no mark or pencil is new since, nothing changes. Otherwise
+// one more parcel has all that's on the sheet, and everything else is untouched.
+pub spec fn only_saves(before: Stock, after: Stock) -> Bool {
+  sheet = before.sheet
+  is_owed = any parcel in before.parcels {
+    parcel.copy_of == sheet.number
+      and parcel.print.marks.size == sheet.marks.size
+      and parcel.print.pencil.drawings.size == sheet.pencil.drawings.size
+  }
+
+  if is_owed { return identical(after, before) }
+  print = Print { ..sheet, number: after.newest_number }
+  identical(
+    after.parcels,
+    before.parcels + [Parcel { print, loose: before.loose, copy_of: sheet.number }],
+  ) and identical(after, Stock { ..before, parcels: after.parcels, newest_number: print.number })
 }
 
 // Lets the oldest parcel go, once its picture has been downloaded.
