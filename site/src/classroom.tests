@@ -225,6 +225,17 @@ test "pouring returns every loose filing to the shaker, even from a pole or the 
   expect room.lesson.stock.in_shaker == 300_000 and room.lesson.surface.slope == 0.0
 }
 
+test "a pinch that's sprinkled near the end of a pour goes back at the next press" {
+  set_time_limit(5m)
+  var room = Classroom.prepared(has_teacher: false)
+  room.obey(:pour_back)
+  run_for(edit room, 100)
+  hold(edit room, :shaker, vector(40.0, 100.0), 12)
+  room.obey(:pour_back)
+  run_for(edit room, 180)
+  expect room.lesson.stock.tally() == Tally { in_shaker: 300_000, on_paper: 0, in_prints: 0 }
+}
+
 test "a filing that a magnet presses against the edge can still be poured back" {
   var room = Classroom()
   room.lesson.magnets[0].at = vector(140.0, -6.0)
