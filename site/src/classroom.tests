@@ -1643,3 +1643,76 @@ test "whatever three pupils do, each print that's taken or saved leaves once and
     expect stock.tally().in_prints == (here + gone).sum(print => print.marks.size)
   }
 }
+
+// ## Pouring back
+
+// What's done for a step during a pour, or for many if a key or a tool is held down.
+type Meddling =
+  | pour
+  | hold_pour_key
+  | shake(Place)
+  | hold_spray(Place)
+  | spray_all
+  | tap(Place)
+  | arrange(Arrangement)
+
+// The step by which each filing has to be back in the shaker. It knows a filing by its grain.
+data Deadlines { now: Int = 0, all: Map<u64, Int> = Map() }
+
+fn Deadlines.pour(edit self, edit room: Classroom) {
+  room.obey(:pour_back)
+  for filing in room.lesson.stock.loose { _ = @all.get_or_insert(filing.grain.bits(), @now + 180) }
+}
+
+fn Deadlines.step(edit self, edit room: Classroom) {
+  room.step()
+  @now += 1
+  stock = room.lesson.stock
+  expect stock.loose.count(filing => (@all.get(filing.grain.bits()) else @now + 1) <= @now) == 0
+  expect stock.sheet.marks.count(mark => @all.has(mark.filing.grain.bits())) == 0
+}
+
+test "whatever else is done, each filing that's loose at Pour back is in the shaker in 180 steps" (
+  meddlings: [(Meddling, u8); 6],
+) {
+  set_time_limit(10m)
+  var room = Classroom(), deadlines = Deadlines {}
+  room.lesson.scatter(30)
+  deadlines.pour(edit room)
+  for (meddling, pause) in meddlings {
+    match meddling {
+      :pour | :hold_pour_key => deadlines.pour(edit room)
+      :shake(place) => {
+        for command in commands_for(:shake(place, Place { x: 0, y: 0 })) { room.obey(command) }
+        deadlines.step(edit room)
+        for pointer in [0, 1] { room.obey(:lift(pointer)) }
+      }
+      :hold_spray(place) => {
+        room.obey(:pick_up(:spray))
+        room.obey(:press(2, place.on_paper()))
+      }
+      :spray_all => room.obey(:sweep(:spray))
+      :tap(place) => room.obey(:tap(place.on_paper()))
+      :arrange(arrangement) => room.obey(:arrange(arrangement.magnets()))
+    }
+
+    for _ in 0..pause {
+      if meddling is :hold_pour_key { deadlines.pour(edit room) }
+      deadlines.step(edit room)
+    }
+  }
+
+  for _ in 0..180 { deadlines.step(edit room) }
+}
+
+test "a second Pour back takes every filing, at whichever step of the first it's pressed" {
+  set_time_limit(5m)
+  steps = each(0..=122)
+  var room = Classroom()
+  room.obey(:pour_back)
+  run_for(edit room, steps)
+  hold(edit room, :shaker, vector(0.0, 100.0), 1)
+  room.obey(:pour_back)
+  run_for(edit room, 180)
+  expect room.lesson.stock.in_shaker == 300_000
+}
