@@ -50,6 +50,12 @@ pub type Lesson {
   claim every pub method except [step, tap, pour_back] {
     identical(@surface, old @surface) and identical(@field, old @field)
   }
+  // While the paper is tipped, a filing can leave it only for the shaker.
+  claim every pub method {
+    if old @surface.slope > 0.0 {
+      @stock.in_shaker + @stock.loose.size == old @stock.in_shaker + old @stock.loose.size
+    }
+  }
 
 pub fn Lesson.new() -> Lesson {
   magnets: List<Magnet> = [Magnet { shape: :bar, at: paper.center }]
@@ -73,14 +79,21 @@ pub fn Lesson.sprinkling_limit(self) -> Int {
 
 pub fn Lesson.can_sprinkle(self) -> Bool { @sprinkling_limit() > 0 }
 
-pub fn Lesson.can_use(self, tool: Tool) -> Bool { tool != :shaker or @can_sprinkle() }
+// During a pour, the spray would catch filings on their way back to the shaker.
+pub fn Lesson.can_use(self, tool: Tool) -> Bool {
+  match tool {
+    :shaker => @can_sprinkle()
+    :spray => not (@surface.slope > 0.0)
+    else => true
+  }
+}
 
 // Uses a tool for one step.
 pub fn Lesson.use_tool(edit self, held: Held) {
   claim works_in_place(old @stock, @stock)
 
   if not held.is_working { return }
-  if held.tool == :spray { @spray_over(held.at, held.radius, held.ink) }
+  if held.tool == :spray and @can_use(:spray) { @spray_over(held.at, held.radius, held.ink) }
   if held.tool == :shaker {
     for filing in @shakeful(held.at, held.radius) { @drop(filing) }
   }

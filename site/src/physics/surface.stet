@@ -15,17 +15,21 @@ const tap_seconds = tremble_seconds + paper.width.hypot(paper.height) / ring_spe
 // Filings get a while to finish their slides. Then friction grows until it beats any pull.
 const free_seconds = 1.5
 
-// Paper that's tipped gets steadily steeper for two seconds, and is then laid flat again.
-const tipping_rate = 3.5
+// Paper that's tipped gets steadily steeper for two seconds. It's laid flat again two seconds after
+// the latest call for a pour.
+const pour_seconds = 2.0
 const steepest = 7.0
+const tipping_rate = steepest / pour_seconds
 
 pub data Tap { at: Vector, age: F64 = 0.0 }
 
 // `slope` is how hard gravity pulls toward the right edge, while the paper is tipped to pour the
-// filings off. `is_disturbed` says that the next step is to wake every filing on the sheet.
+// filings off, and `pour_left` is how many more seconds that has to last. `is_disturbed` says that
+// the next step is to wake every filing on the sheet.
 pub type Surface {
   pub readonly taps: List<Tap> = [],
   pub readonly slope: F64 = 0.0,
+  pub readonly pour_left: F64 = 0.0,
   pub readonly is_disturbed: Bool = false,
 }
   // No filing settles while the paper is tipped, which would leave it behind.
@@ -44,6 +48,7 @@ pub fn Surface.tap(edit self, at: Vector) {
 pub fn Surface.tip(edit self) {
   @disturb()
   @slope = max(@slope, 0.01)
+  @pour_left = pour_seconds
 }
 
 pub fn Surface.age(edit self, seconds: F64) {
@@ -52,7 +57,13 @@ pub fn Surface.age(edit self, seconds: F64) {
 
   for edit tap in @taps { tap.age += seconds }
   @taps.retain(tap => tap.age < tap_seconds)
-  @slope = if 0.0 < @slope < steepest { @slope + tipping_rate * seconds } else { 0.0 }
+  @pour_left = max(@pour_left - seconds, 0.0)
+  if 0.0 < @slope < steepest {
+    @slope += tipping_rate * seconds
+  } else if @pour_left == 0.0 {
+    @slope = 0.0
+  }
+
   @is_disturbed = @slope > 0.0
 }
 
