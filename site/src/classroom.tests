@@ -1716,3 +1716,27 @@ test "a second Pour back takes every filing, at whichever step of the first it's
   run_for(edit room, 180)
   expect room.lesson.stock.in_shaker == 300_000
 }
+
+// ## Captions
+
+fn caption_with(edit room: Classroom, tool: Tool) -> Text {
+  room.obey(:pick_up(tool))
+  Snapshot.of(room).status.caption
+}
+
+test "once every filing has gone home in a print, the Hand and the Shaker say so" {
+  set_time_limit(10m)
+  var room = Classroom()
+  expect caption_with(edit room, :hand)
+    == "There are no loose filings on the paper. Sprinkle some from the shaker."
+  while room.lesson.stock.tally().in_prints < 300_000 {
+    for tool in [Tool.shaker, :spray] { sweep_quickly(edit room, tool) }
+    room.obey(:take_home)
+    room.see_off()
+  }
+
+  for tool in [Tool.hand, :shaker] {
+    expect caption_with(edit room, tool)
+      == "All the filings are in prints. Use the compasses and Trace, or start over for more."
+  }
+}
