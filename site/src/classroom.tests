@@ -1740,3 +1740,16 @@ test "once every filing has gone home in a print, the Hand and the Shaker say so
       == "All the filings are in prints. Use the compasses and Trace, or start over for more."
   }
 }
+
+test "the Hand and the Shaker advise only what can be done, wherever the filings are" {
+  set_time_limit(10m)
+  (in_shaker, on_paper) = (each(0, 1), each(0, 1, 18_000))
+  var room = with_shaker_down_to(in_shaker + on_paper)
+  room.lesson.scatter(on_paper)
+  for tool in [Tool.hand, :shaker] {
+    words = caption_with(edit room, tool).lower_ascii()
+    if words.contains("sprinkle") { expect in_shaker > 0 and on_paper < 18_000 }
+    if ["pour", "spray", "tap"].any(deed => words.contains(deed)) { expect on_paper > 0 }
+    expect words.contains("all the filings are in prints") == (in_shaker + on_paper == 0)
+  }
+}
