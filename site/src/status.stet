@@ -71,6 +71,8 @@ fn arrangement_in(room: Classroom) -> Arrangement? {
 fn caption_for(room: Classroom) -> Text {
   if room.teacher is some(teacher) { return teacher.words }
   match room.hands.tool {
+    :hand | :shaker if room.lesson.stock.in_shaker == 0 and room.lesson.stock.loose.is_empty() =>
+      "All the filings are in prints. Use the compasses and Trace, or start over for more."
     :hand if room.lesson.stock.loose.is_empty() =>
       "There are no loose filings on the paper. Sprinkle some from the shaker."
     :hand if arrangement_in(room) is some(one) => "{one.moral} Tap the paper, or drag a magnet."
