@@ -1597,3 +1597,31 @@ test "a Shaker that's held with U carries on over the next sheet, and any tool s
     expect figures(tab) == before
   }
 }
+
+// ## Notices
+
+// The last sheet has been traced, and can't be hung.
+fn open_full_shelf() -> BrowserTab {
+  tab = open_bare_bench()
+  for _ in 0..20 { press_keys(tab, "d n") }
+  tab.click("Trace")
+  tab
+}
+
+fn expect_both_readable(tab: BrowserTab, window: (Int, Int)) {
+  tab.resize(window.0, window.1)
+  (notice, line) = (tab.bounding_box(css(".toast")), tab.bounding_box(css(".shelf-full")))
+  expect not notice.overlaps(line)
+  for box in [notice, line] {
+    expect box.x >= 0.0 and box.x + box.width <= F64(window.0)
+    expect box.y >= 0.0 and box.y + box.height <= F64(window.1)
+  }
+}
+
+test "on a phone, a notice and the line about a full shelf can both be read" {
+  set_time_limit(20m)
+  tab = open_full_shelf()
+  tab.click("Trace")
+  expect notices(tab).contains("That's all on this sheet already")
+  expect_both_readable(tab, (390, 800))
+}
