@@ -1625,3 +1625,24 @@ test "on a phone, a notice and the line about a full shelf can both be read" {
   expect notices(tab).contains("That's all on this sheet already")
   expect_both_readable(tab, (390, 800))
 }
+
+test "no notice covers the line about a full shelf, in a window of any shape" {
+  set_time_limit(20m)
+  tab = open_full_shelf()
+  for (button, time, words) in [
+    ("Hand", 0s, "on this sheet already"),
+    ("Repel", 0s, "still moving"),
+    ("Clear the magnets", 1500ms, "no magnets"),
+  ] {
+    tab.click(button)
+    wait(time)
+    tab.click("Trace")
+    expect notices(tab).contains(words)
+    for window in [
+      (320, 568), (568, 320), (390, 800), (800, 390), (768, 1024), (900, 600), (1001, 700),
+      (1100, 700),
+    ] {
+      expect_both_readable(tab, window)
+    }
+  }
+}
