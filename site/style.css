@@ -68,10 +68,15 @@ h2 {
 .shelf-buttons:not(:focus-within) { opacity: 0; pointer-events: none; }
 
 /* A notice lies over the caption. Presses go through it, in case it reaches up over the paper. */
-.toasts { --toasts-inset: auto 8px 2px 272px; width: auto; max-width: none; pointer-events: none; }
+.toasts { --toasts-left: 272px; --toasts-inset: auto 8px 2px var(--toasts-left); width: auto; max-width: none; pointer-events: none; }
 .toast { width: 100%; max-width: none; pointer-events: none; }
 .toast button { pointer-events: auto; }
 .toast button[aria-label="Dismiss"] { display: none; }
+
+/* Here it may take several lines and reach the one about a full shelf, so it goes to the top. */
+@media (max-width: 1000px) {
+  main:has(.shelf-full) .toasts { --toasts-inset: 8px 8px auto var(--toasts-left); }
+}
 
 /* The panel */
 
@@ -123,7 +128,7 @@ dl.shortcuts > div { padding-block: 3px; }
 @media (orientation: portrait) {
   main { grid-template: "bench" minmax(0, 1fr) "caption" 48px "panel" 228px / minmax(0, 1fr); }
   aside { padding: 0 12px 12px; }
-  .toasts { --toasts-inset: auto 8px 230px 8px; }
+  .toasts { --toasts-left: 8px; --toasts-inset: auto 8px 230px var(--toasts-left); }
   h1 { order: 1; }
   .caption { font-size: 13px; }
 }
