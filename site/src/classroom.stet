@@ -118,6 +118,14 @@ pub fn Classroom.obey(edit self, command: Command) {
 
   // Once spraying has stopped, only a fresh press starts it, and never a move or a key's repeat.
   claim (old self).is_spraying() or asks_for_spray(command) or not @is_spraying()
+  claim if command is :lift(pointer) { not @hands.is_down(pointer) }
+
+  // Each Pour back has its full two seconds, and never sets back a pour that's under way.
+  claim if command is :pour_back {
+    @lesson.surface.pour_left == 2.0
+      and @lesson.surface.slope > 0.0
+      and not (@lesson.surface.slope < old @lesson.surface.slope)
+  }
 
   is_passing = command is :move(_, _) | :lift(_) | :leave | :save
   if not is_passing and @teacher is not none {
@@ -131,6 +139,7 @@ pub fn Classroom.obey(edit self, command: Command) {
 fn Classroom.carry_out(edit self, command: Command) {
   claim is_all_it_may_do(command, old @lesson.stock, @lesson.stock)
   claim @lesson.stock.sheet.number == old @lesson.stock.sheet.number or not @is_spraying()
+  claim (old self).is_spraying() or asks_for_spray(command) or not @is_spraying()
   claim every sweep in old @sweeps { is_spared(sweep, command, old self, self) }
 
   sheet_number = @lesson.stock.sheet.number

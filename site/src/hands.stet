@@ -29,6 +29,10 @@ pub type Hands {
   pub hover: Vector? = none,
   pub key_may_spray: Bool = false,
 }
+  // A pointer has one hand at most, so lifting that leaves it holding nothing.
+  claim every i, hand in @all {
+    every earlier in 0..i { @all[earlier].id != hand.id }
+  }
 
 pub fn Hands.new() -> Hands { Hands {} }
 
@@ -64,12 +68,16 @@ pub fn Hands.move(edit self, edit lesson: Lesson, id: Int, at: Vector) {
 
 // A magnet that's let go with its middle off the paper is put away.
 pub fn Hands.lift(edit self, edit lesson: Lesson, id: Int) {
+  claim not @is_down(id)
+  claim (old self).is_spraying() or not @is_spraying()
+
   lifted = @all.remove(@all.find_where(hand => hand.id == id) else return)
   if lifted.job is :carry(_, _) { @put_away_strays(edit lesson) }
 }
 
 // Puts away each magnet that's off the paper, and isn't in a hand.
 pub fn Hands.put_away_strays(edit self, edit lesson: Lesson) {
+  claim (old self).is_spraying() or not @is_spraying()
   claim lesson.magnets.size <= old lesson.magnets.size
 
   for stray in reverse 0..lesson.magnets.size {
@@ -95,6 +103,8 @@ pub fn Hands.aim(edit self, offset: Vector) {
 
 // Sets the tool to work there, until the keyboard's hand is lifted.
 pub fn Hands.press_tool(edit self) {
+  claim (old self).is_spraying() or @tool == :spray or not @is_spraying()
+
   if @tool == :hand or @all.any(hand => hand.id == keyboard) { return }
   if @tool != :compass {
     @all.push(Hand { id: keyboard, at: paper.center, job: :work(@tool) })
@@ -117,6 +127,7 @@ pub fn Hands.held(self) -> List<Held> {
 }
 
 pub fn Hands.let_go_of_magnets(edit self, edit lesson: Lesson) {
+  claim (old self).is_spraying() or not @is_spraying()
   claim lesson.magnets.size <= old lesson.magnets.size
 
   for hand in @all.filter(one => one.job is :carry(_, _)) { @lift(edit lesson, hand.id) }
@@ -130,6 +141,10 @@ pub fn Hands.stop_spraying(edit self) {
 // A spray is at work, or the key's next repeat could set it to work.
 pub spec fn Hands.is_spraying(self) -> Bool {
   @key_may_spray or any hand in @all { hand.job is :work(:spray) }
+}
+
+pub spec fn Hands.is_down(self, id: Int) -> Bool {
+  any hand in @all { hand.id == id }
 }
 
 pub fn Hands.has_magnet(self) -> Bool { @all.any(hand => hand.job is :carry(_, _)) }

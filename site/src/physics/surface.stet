@@ -34,6 +34,7 @@ pub type Surface {
 }
   // No filing settles while the paper is tipped, which would leave it behind.
   claim if @slope > 0.0 { @is_disturbed }
+  claim @slope >= 0.0
 
 pub fn Surface.new() -> Surface { Surface {} }
 
@@ -52,8 +53,13 @@ pub fn Surface.tip(edit self) {
 }
 
 pub fn Surface.age(edit self, seconds: F64) {
+  proved require seconds >= 0.0
+
   // The time to settle counts from the tap itself, and not from the end of its trembling.
   claim if old @slope == 0.0 { not @is_disturbed }
+  claim if old @slope > 0.0 and seconds < old @pour_left {
+    @slope >= old @slope and @pour_left == old @pour_left - seconds
+  }
 
   for edit tap in @taps { tap.age += seconds }
   @taps.retain(tap => tap.age < tap_seconds)
