@@ -326,6 +326,9 @@ pub fn Classroom.step(edit self) {
 fn Classroom.use_tools(edit self) {
   claim works_in_place(old @lesson.stock, @lesson.stock)
   claim (old self).is_spraying() or not @is_spraying()
+  claim identical(@hands, old @hands) and every sweep in @sweeps {
+    any earlier in old @sweeps { earlier.tool == sweep.tool }
+  }
 
   for held in @hands.held() { @lesson.use_tool(held) }
   if @sweeps.is_empty() { return }

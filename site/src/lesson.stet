@@ -218,6 +218,12 @@ pub fn Lesson.step(edit self) {
   claim @surface.is_disturbed == (@surface.slope > 0.0) and @field.is_of(@magnets)
   claim every filing in @stock.loose { not filing.is_fresh() }
 
+  // A pour lasts until its time is up.
+  claim if old @surface.slope > 0.0 and old @surface.pour_left > step_seconds {
+    @surface.slope >= old @surface.slope
+      and @surface.pour_left == old @surface.pour_left - step_seconds
+  }
+
   @begin_step()
   @wake_filings()
   if not @stock.has_settled() { motion.step(edit @stock, @field, @surface) }
