@@ -1,5 +1,9 @@
 #!/usr/bin/env python3
 """Whatever comes between two Saves in one frame, each has the sheet that it was pressed for."""
+import pathlib
+import sys
+
+sys.path.append(str(pathlib.Path(__file__).parent.parent / "test"))
 from pictures import expect_pictures, open_lesson
 
 # A turned outline hangs, a level one is on the bench, and the bar is turned.
