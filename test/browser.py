@@ -103,8 +103,8 @@ class Tab:
 
 
 @contextlib.contextmanager
-def open_lesson(script=""):
-    """A new lesson, in a window that has two pixels for each millimeter. `script` runs first."""
+def open_first_screen(script=""):
+    """The page, in a window that has two pixels for each millimeter. `script` runs first."""
     handler = functools.partial(QuietHandler, directory=os.environ.get("SITE", "site/tmp/site"))
     server = http.server.ThreadingHTTPServer(("127.0.0.1", 0), handler)
     threading.Thread(target=server.serve_forever, daemon=True).start()
@@ -132,7 +132,6 @@ def open_lesson(script=""):
                      deviceScaleFactor=1, mobile=False)
             tab.call("Page.navigate", url=f"http://127.0.0.1:{server.server_port}/")
             wait_until(lambda: tab.figures()[1:2] == [15_000], "the first screen")
-            tab.start_over()
             yield tab
         finally:
             tab.post("Browser.close")
@@ -140,3 +139,11 @@ def open_lesson(script=""):
                 process.wait(20)
             process.kill()
             server.shutdown()
+
+
+@contextlib.contextmanager
+def open_lesson(script=""):
+    """The same, after Start over."""
+    with open_first_screen(script) as tab:
+        tab.start_over()
+        yield tab

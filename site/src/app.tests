@@ -12,8 +12,9 @@ with test_tabs
 const canvas = css("canvas")
 
 // The canvas is 604 by 444, which is two pixels for each millimeter, with 11 mm of bench all round.
-fn open_with_teacher() -> BrowserTab {
+fn open_first_screen(is_motion_reduced: Bool = false) -> BrowserTab {
   tab = open_blank_tab()
+  tab.set_reduced_motion(is_motion_reduced)
   tab.add_gpu()
   tab.resize(868, 492)
   tab.visit("/")
@@ -24,7 +25,7 @@ fn open_with_teacher() -> BrowserTab {
 }
 
 fn open_bench() -> BrowserTab {
-  tab = open_with_teacher()
+  tab = open_first_screen()
   tab.click("Hand")
   tab
 }
@@ -373,7 +374,7 @@ test "the lens shows the filings' poles, and the links between them" {
 
 test "the teacher goes on past a hovering pointer, and stands back at a press" {
   set_time_limit(10m)
-  tab = open_with_teacher()
+  tab = open_first_screen()
   expect tab.has_text(css(".caption"), "Each tap frees the filings")
   move_to(tab, 20.0, 20.0)
   wait(6600ms)
@@ -664,7 +665,7 @@ fn aim_by_keys(tab: BrowserTab, direction: Str, presses: Int) {
 
 test "the keys alone can work each tool at a chosen place" {
   set_time_limit(10m)
-  tab = open_with_teacher()
+  tab = open_first_screen()
   tab.press("p")
   wait(2100ms)
   aim_by_keys(tab, "left", 25)
@@ -1645,4 +1646,79 @@ test "no notice covers the line about a full shelf, in a window of any shape" {
       expect_both_readable(tab, window)
     }
   }
+}
+
+fn caption(tab: BrowserTab) -> Text { tab.texts(css(".caption")).join("|") }
+
+test "a browser that asks for reduced motion gets no teacher, then or later" {
+  set_time_limit(10m)
+  tab = open_first_screen(is_motion_reduced: true)
+  for time in [0s, 20s] {
+    wait(time)
+    expect tab.is_visible("Watch the teacher") and not tab.is_visible("Let me try")
+    expect caption(tab)
+      == "The field loops from a magnet's north pole round to its south. Tap the paper, or drag a magnet."
+    expect figures(tab) == ["285,000", "15,000", "0", "300,000"]
+  }
+}
+
+test "Let me try stops the teacher's spray partway, and gives the pupil the Hand" {
+  set_time_limit(10m)
+  tab = open_first_screen()
+  wait(25s)
+  tab.click("Let me try")
+  expect tab.attribute("Hand", "aria-pressed") == "true" and tab.is_visible("Watch the teacher")
+  expect caption(tab)
+    == "Drag a magnet, or swing it by its end. Then tap the bare paper to free the filings."
+
+  before = figures(tab)
+  expect before[1] != "0" and before[2] != "0"
+  wait(6s)
+  expect figures(tab) == before
+}
+
+test "Spray all keeps its ink to the end, though another is chosen on the way" {
+  set_time_limit(10m)
+  tab = open_first_screen()
+  for button in ["Rose", "Spray all"] { tab.click(button) }
+  wait(2500ms)
+  tab.click("Jade")
+  wait(2600ms)
+  expect figures(tab) == ["285,000", "0", "15,000", "300,000"]
+  picture = saved_picture(tab)
+  expect places_in(picture, is_red).count(at => at.y > 150.0) > 100
+  expect places_in(picture, is_jade) == []
+}
+
+test "the buttons add bars until there are six, and work again once one is dragged off the paper" {
+  set_time_limit(10m)
+  tab = open_bare_bench()
+  adders = ["Add a bar", "Add a horseshoe"]
+  for at in [
+    vector(55.0, 42.0), vector(225.0, 42.0), vector(55.0, 158.0), vector(225.0, 158.0),
+    vector(140.0, 42.0),
+  ] {
+    expect adders.all(button => tab.is_enabled(button))
+    tab.click("Add a bar")
+    run_for(tab, 0s)
+    expect [14.0, -14.0].map(x => letter_at(tab, at + vector(x, 0.0))) == ["N", "S"]
+  }
+
+  expect adders.all(button => tab.is_disabled(button))
+  drag(tab, vector(55.0, 42.0), vector(-8.0, 42.0))
+  run_for(tab, 0s)
+  expect is_wood(color_on(tab, vector(-8.0, 42.0))) and is_paper(color_on(tab, vector(80.0, 42.0)))
+  expect adders.all(button => tab.is_enabled(button))
+}
+
+test "a tap of U gives a fifth of a second's worth from the Shaker, and no more" {
+  set_time_limit(10m)
+  tab = open_bare_bench()
+  tab.click("Shaker")
+  tab.press("u")
+  wait(300ms)
+  puffed = figures(tab)
+  expect 432 - 72 <= (puffed[1].to_int() else 0) <= 432 + 72
+  wait(1s)
+  expect figures(tab) == puffed
 }

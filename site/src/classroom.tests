@@ -334,6 +334,18 @@ test "magnets are added apart from each other, up to six" {
   expect magnets.all(one => magnets.count(other => other.distance_to(one.at) < 40.0) == 1)
 }
 
+test "each new bar goes in the emptiest place, and one that's dragged off the paper is put away" {
+  var room = Classroom()
+  for _ in 0..5 { room.obey(:add_magnet(:bar)) }
+  added = [
+    vector(55.0, 42.0), vector(225.0, 42.0), vector(55.0, 158.0), vector(225.0, 158.0),
+    vector(140.0, 42.0),
+  ]
+  expect room.lesson.magnets[1..].map(one => one.at) == added
+  drag(edit room, added[0], vector(-8.0, 42.0))
+  expect room.lesson.magnets[1..].map(one => one.at) == added[1..]
+}
+
 test "a magnet that's caught as it glides stays in the hand" {
   var room = Classroom()
   room.obey(:arrange(Arrangement.cross.magnets()))
@@ -1715,6 +1727,19 @@ test "a second Pour back takes every filing, at whichever step of the first it's
   room.obey(:pour_back)
   run_for(edit room, 180)
   expect room.lesson.stock.in_shaker == 300_000
+}
+
+test "a Spray that's held through a pour fixes nothing, and then works with no new press" {
+  set_time_limit(5m)
+  var room = Classroom.prepared(has_teacher: false)
+  at = vector(140.0, 60.0)
+  for command in [Command.pour_back, :pick_up(:spray), :press(2, at)] { room.obey(command) }
+  run_for(edit room, 180)
+  expect room.lesson.stock.tally() == Tally { in_shaker: 300_000, on_paper: 0, in_prints: 0 }
+
+  hold(edit room, :shaker, at, 10)
+  tally = room.lesson.stock.tally()
+  expect tally.in_shaker == 300_000 - 360 and tally.in_prints > 180
 }
 
 // ## Captions

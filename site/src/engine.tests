@@ -18,3 +18,15 @@ test "prints that are taken within one frame leave one at a time, in their order
 
   expect advance(edit running, [], 1).leaving is none
 }
+
+test "a Save that repeats one that's owed adds no picture, even if more filings have fallen" {
+  set_time_limit(5m)
+  var running = start(has_teacher: false)
+  _ = advance(edit running, [:save, :pick_up(:shaker), :press(1, vector(40.0, 40.0))], 5)
+  expect advance(edit running, [:lift(1), :save], 0).status.parcel_count == 1
+  expect parcel_slivers(running).size == 15_000
+
+  see_off(edit running)
+  expect advance(edit running, [:save], 0).status.parcel_count == 1
+  expect parcel_slivers(running).size == 15_180
+}
