@@ -58,7 +58,7 @@ pub type Classroom {
   glide: Glide? = none,
 }
   claim @lesson.magnets.size <= 6
-  claim every method except [see_off] { keeps_marks(old @lesson.stock, @lesson.stock) }
+  claim every method except [finish_picture] { keeps_marks(old @lesson.stock, @lesson.stock) }
   // Ink is for good, so a spray that was meant for one sheet never runs on over another.
   claim every pub method {
     @lesson.stock.sheet.number == old @lesson.stock.sheet.number or not @is_spraying()
@@ -234,7 +234,7 @@ fn Classroom.stop_spraying(edit self) {
 
 pub fn Classroom.forget_refusal(edit self) { @refusal = none }
 
-pub fn Classroom.see_off(edit self) { @lesson.see_off() }
+pub fn Classroom.finish_picture(edit self) { @lesson.finish_picture() }
 
 // Whether a press here is meant for a compass that's already down.
 pub fn Classroom.reaches_compass(self, at: Vector) -> Bool {
@@ -312,7 +312,7 @@ pub fn Classroom.step(edit self) {
 
   // The teacher never traces, saves or takes a print home, and leaves the compasses where they are.
   claim Lesson.trace never called
-  claim identical(@lesson.stock.parcels, old @lesson.stock.parcels)
+  claim identical(@lesson.stock.owed, old @lesson.stock.owed)
   claim identical(@compasses.places(), old @compasses.places())
 
   cued = if edit @teacher is some(teacher) { teacher.step(@lesson) } else { none }

@@ -7,7 +7,7 @@ import ./rules/links { Tips }
 import ./rules/paper { vector }
 import ./rules/pencil { Drawing, Subject }
 import ./rules/print { Print }
-import ./rules/stock { Parcel, Tally }
+import ./rules/stock { OwedPicture, Tally }
 import ./shelf
 import ./snapshot { Sliver, Snapshot }
 
@@ -1496,8 +1496,8 @@ test "whatever three pupils plot, each sheet has just what was traced on it, and
 
 // ## Taking a print home
 
-fn prints_taken(room: Classroom) -> List<Print> {
-  room.lesson.stock.parcels.map(parcel => parcel.print)
+fn prints_owed(room: Classroom) -> List<Print> {
+  room.lesson.stock.owed.map(picture => picture.print)
 }
 
 test "a blank sheet isn't taken home, but a traced one is, and can then be traced afresh" {
@@ -1510,7 +1510,7 @@ test "a blank sheet isn't taken home, but a traced one is, and can then be trace
   traced = copy room.lesson.stock.sheet
   for command in [Command.take_home, :take_home, :fetch_print(0)] { room.obey(command) }
   run_for(edit room, 60)
-  expect prints_taken(room) == [traced] and room.lesson.stock.sheet.is_blank()
+  expect prints_owed(room) == [traced] and room.lesson.stock.sheet.is_blank()
   expect room.lesson.stock.hung == [] and Snapshot.of(room).shelf_share == 0
   expect room.lesson.magnets == Arrangement.bar.magnets()
   expect room.compasses.places() == [vector(140.0, 50.0)]
@@ -1527,7 +1527,7 @@ test "a print goes home past a full shelf, and one that's fetched and taken make
   for command in [Command.trace, :take_home] { room.obey(command) }
   expect room.lesson.stock.hung == hung and room.lesson.stock.sheet.is_blank()
   for command in [Command.fetch_print(0), :take_home] { room.obey(command) }
-  expect room.lesson.stock.hung == hung[1..] and prints_taken(room)[1..] == [hung[0]]
+  expect room.lesson.stock.hung == hung[1..] and prints_owed(room)[1..] == [hung[0]]
   for command in [Command.trace, :new_sheet] { room.obey(command) }
   expect room.lesson.stock.hung.size == 20
 }
@@ -1540,7 +1540,7 @@ test "taking a print home changes none of the first screen's filings" {
   run_for(edit room, 240)
   stock = room.lesson.stock
   expect stock.loose.size == 15_000 and stock.loose == before.loose and stock.links == before.links
-  expect stock.parcels.map(parcel => parcel.loose) == [before.loose]
+  expect stock.owed.map(picture => picture.loose) == [before.loose]
 }
 
 test "Sprinkle all drops just the same filings when a print goes home on the way" {
@@ -1550,7 +1550,7 @@ test "Sprinkle all drops just the same filings when a print goes home on the way
   run_for(edit room, 120)
   var plain = copy room
   for command in [Command.trace, :take_home] { room.obey(command) }
-  expect room.lesson.stock.parcels.size == 1
+  expect room.lesson.stock.owed.size == 1
   run_for(edit room, 190)
   run_for(edit plain, 190)
   expect room.sweeps == [] and room.lesson.stock.loose.size > 14_500
@@ -1566,7 +1566,7 @@ test "no spray runs on over the clean sheet when its print goes home" {
   room.obey(:take_home)
   room.obey(:move(1, vector(40.0, 160.0)))
   run_for(edit room, 240)
-  expect prints_taken(room).size == 1 and room.lesson.stock.sheet.is_blank()
+  expect prints_owed(room).size == 1 and room.lesson.stock.sheet.is_blank()
 }
 
 test "the teacher takes no print home, even when the shelf is full" {
@@ -1576,7 +1576,7 @@ test "the teacher takes no print home, even when the shelf is full" {
   room.obey(:trace)
   room.obey(:demonstrate)
   run_for(edit room, 40 * 60)
-  expect prints_taken(room) == [] and drawings(room).size == 1
+  expect prints_owed(room) == [] and drawings(room).size == 1
 }
 
 test "Save leaves the teacher at work, and its sheet isn't sprayed on in the picture" {
@@ -1591,25 +1591,23 @@ test "Save leaves the teacher at work, and its sheet isn't sprayed on in the pic
   room.obey(:save)
   later = room.lesson.stock.sheet.marks
   expect room.teacher is not none and 0 < marks.size < later.size
-  expect prints_taken(room).map(print => print.marks) == [marks, later]
+  expect prints_owed(room).map(print => print.marks) == [marks, later]
 }
 
 // Save's copy has a number of its own, and this gives it its sheet's.
-fn as_pressed(parcel: Parcel) -> Parcel {
-  Parcel {
-    ..parcel,
-    print: Print { ..parcel.print, number: parcel.copy_of else parcel.print.number },
-  }
+fn as_pressed(picture: OwedPicture) -> OwedPicture {
+  :saved(number) = picture.origin else return picture
+  OwedPicture { ..picture, print: Print { ..picture.print, number } }
 }
 
-// The page sees a parcel off whenever it has made its picture, which may be much later.
-type Errand = take_home | save | see_off | trace | hang | fetch(u8) | deed(Deed)
+// A picture is finished whenever the page has made it, which may be much later.
+type Errand = take_home | save | finish_picture | trace | hang | fetch(u8) | deed(Deed)
 
-test "whatever three pupils do, each print that's taken or saved leaves once and whole, and nothing feels it" (
+test "whatever three pupils do, each print that's taken or saved is owed once and whole, and nothing feels it" (
   errands: [(Errand, Pause); 24],
 ) {
   set_time_limit(10m)
-  var room = late_in_the_lesson(), owed = List<Parcel>(), gone = List<Print>()
+  var room = late_in_the_lesson(), owed = List<OwedPicture>(), gone = List<Print>()
   for (errand, pause) in errands {
     deed: Deed? = match errand {
       :take_home => button_for(:take_home)
@@ -1617,7 +1615,7 @@ test "whatever three pupils do, each print that's taken or saved leaves once and
       :hang => button_for(:new_sheet)
       :fetch(index) => Deed.press_print(index)
       :deed(other) => other
-      :save | :see_off => none
+      :save | :finish_picture => none
     }
 
     before = copy room
@@ -1626,18 +1624,22 @@ test "whatever three pupils do, each print that's taken or saved leaves once and
     } else if errand is :save {
       room.obey(:save)
       kept = before.lesson.stock
-      if not owed.any(parcel => parcel.print == kept.sheet) {
-        owed.push(Parcel { print: kept.sheet, loose: kept.loose, copy_of: kept.sheet.number })
+      if not owed.any(picture => picture.print == kept.sheet) {
+        owed.push(OwedPicture {
+          print: kept.sheet,
+          loose: kept.loose,
+          origin: :saved(kept.sheet.number),
+        })
       }
     } else if not owed.is_empty() {
-      room.see_off()
+      room.finish_picture()
       _ = owed.remove(0)
     }
 
     (was, now) = (before.lesson.stock, copy room.lesson.stock)
     if deed is :antic(antic) and command_for(antic, []) == :take_home {
       if not was.sheet.is_blank() {
-        owed.push(Parcel { print: was.sheet, loose: was.loose })
+        owed.push(OwedPicture { print: was.sheet, loose: was.loose, origin: :taken_home })
         gone.push(was.sheet)
       }
 
@@ -1650,7 +1652,7 @@ test "whatever three pupils do, each print that's taken or saved leaves once and
     run_for(edit room, pause.steps / 3)
     stock = room.lesson.stock
     here = stock.hung + [stock.sheet]
-    expect stock.parcels.map(as_pressed) == owed
+    expect stock.owed.map(as_pressed) == owed
     expect gone.all(print => here.all(other => other.number != print.number))
     expect stock.tally().in_prints == (here + gone).sum(print => print.marks.size)
   }
@@ -1757,7 +1759,7 @@ test "once every filing has gone home in a print, the Hand and the Shaker say so
   while room.lesson.stock.tally().in_prints < 300_000 {
     for tool in [Tool.shaker, :spray] { sweep_quickly(edit room, tool) }
     room.obey(:take_home)
-    room.see_off()
+    room.finish_picture()
   }
 
   for tool in [Tool.hand, :shaker] {

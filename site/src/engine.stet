@@ -1,7 +1,7 @@
 // The door between the page and the lesson. All that's behind it runs as Wasm, which moves the
 // filings several times faster than JavaScript does.
 import ./classroom { Classroom, Command }
-import ./rules/stock { keeps_marks, only_sees_off }
+import ./rules/stock { keeps_marks, only_finishes_picture }
 import ./snapshot { Sliver, Snapshot }
 import ./stains { Stains }
 import ./strokes { Strokes }
@@ -43,21 +43,21 @@ export fn strokes_of(engine: Engine, number: Int) -> Strokes {
   Strokes.of(engine.room.lesson.stock.print(number).pencil.drawings)
 }
 
-// The loose filings for the picture of the oldest parcel.
-export fn parcel_slivers(engine: Engine) -> List<Sliver> {
-  spec loose = engine.room.lesson.stock.parcels[0].loose
+// The loose filings for the next picture.
+export fn next_picture_slivers(engine: Engine) -> List<Sliver> {
+  spec loose = engine.room.lesson.stock.owed[0].loose
 
-  require engine.room.lesson.stock.parcels.size > 0
+  require engine.room.lesson.stock.owed.size > 0
   claim result.size == loose.size and every i, filing in loose {
     identical(result[i].x, F32(filing.at.x)) and identical(result[i].y, F32(filing.at.y))
   }
 
   lesson = engine.room.lesson
-  lesson.stock.parcels[0].loose.map(filing => snapshot.loose_sliver(filing, lesson))
+  lesson.stock.owed[0].loose.map(filing => snapshot.loose_sliver(filing, lesson))
 }
 
-export fn see_off(edit engine: Engine) {
-  claim only_sees_off(old engine.room.lesson.stock, engine.room.lesson.stock)
+export fn finish_picture(edit engine: Engine) {
+  claim only_finishes_picture(old engine.room.lesson.stock, engine.room.lesson.stock)
 
-  engine.room.see_off()
+  engine.room.finish_picture()
 }

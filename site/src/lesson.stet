@@ -41,9 +41,9 @@ pub type Lesson {
   // The figures are written out, so that a slip in a constant can't carry the claim with it.
   claim @stock.starting_count == 300_000
   claim @stock.loose.size <= 18_000
-  claim every method except [see_off] { keeps_marks(old @stock, @stock) }
-  claim every method except [take_home, save, see_off] {
-    identical(@stock.parcels, old @stock.parcels)
+  claim every method except [finish_picture] { keeps_marks(old @stock, @stock) }
+  claim every method except [take_home, save, finish_picture] {
+    identical(@stock.owed, old @stock.owed)
   }
   claim every pub method except [step] { moves_none(old @stock, @stock) }
   // No tool wakes the whole sheet, or takes back the waking of a tap.
@@ -185,7 +185,7 @@ pub fn Lesson.take_home(edit self) { @stock.take_home() }
 
 pub fn Lesson.save(edit self) { @stock.save() }
 
-pub fn Lesson.see_off(edit self) { @stock.see_off() }
+pub fn Lesson.finish_picture(edit self) { @stock.finish_picture() }
 
 // ## Time
 

@@ -23,19 +23,19 @@ var gpus_lost = 0
 var waiting: List<Command> = []
 var wants_fresh_start = false
 
-// If the oldest parcel's picture has been downloaded since the last frame, this has what was done
+// If the next picture has been downloaded since the last frame, this has what was done
 // before that. The lesson hears of things in order, since a Save is a repeat only while one is
 // owed.
 var before_delivery: List<Command>? = none
 
 // A print hasn't gone home until its picture has been downloaded.
 pub live has_prints_to_lose =
-  @status.has_prints or @status.parcel_count > Int(@before_delivery is not none)
+  @status.has_prints or @status.owed_count > Int(@before_delivery is not none)
 
 // A picture that has been asked for is taken before its print is thrown away.
 live is_starting_over = @wants_fresh_start
   and not @waiting.any(command => command is :take_home | :save)
-  and @status.parcel_count == 0
+  and @status.owed_count == 0
 
 // A browser may take its GPU away, as after a long sleep, and then have none for a while.
 task find_gpu {
@@ -44,7 +44,7 @@ task find_gpu {
     if @has_gpu == true {
       await gpu.lost()
 
-      // Its parcel is still in the lesson, so the next GPU makes the picture afresh.
+      // The picture is still owed, so the next GPU makes it afresh.
       deliver.stop()
       @has_gpu = none
       @gpus_lost += 1
@@ -105,7 +105,7 @@ fn play(edit running: Engine, canvas: HTMLCanvasElement) {
 fn show_frame(edit running: Engine, edit scene: Scene, steps: Int, canvas: HTMLCanvasElement) {
   if @before_delivery.take() is some(commands) {
     engine.obey(edit running, commands)
-    engine.see_off(edit running)
+    engine.finish_picture(edit running)
   }
 
   snapshot = engine.advance(edit running, replace(edit @waiting, []), steps)
@@ -116,7 +116,7 @@ fn show_frame(edit running: Engine, edit scene: Scene, steps: Int, canvas: HTMLC
   if @camera != fitted { @camera = fitted }
   scene.catch_up(snapshot, running)
   scene.draw(snapshot, @camera, canvas)
-  if not deliver.running and scene.leaving_portrait(snapshot, running) is some(picture) {
+  if not deliver.running and scene.next_picture(snapshot, running) is some(picture) {
     deliver(picture)
   }
 }
@@ -128,7 +128,7 @@ action explain(refusal: Refusal) {
   _ = await toasts.show_with_button(refusal.words, "OK", duration: 5s)
 }
 
-// Nothing waits between the download and the note of it, so no parcel's picture is made twice.
+// Nothing waits between the download and the note of it, so no picture is made twice.
 action deliver(picture: graphics.Texture) {
   skip if running
 

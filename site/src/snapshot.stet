@@ -11,19 +11,19 @@ import ./refusals { Refusal }
 import ./rules/filing { Filing }
 import ./rules/paper { Vector }
 import ./rules/print { Print }
+import ./rules/stock { Origin, OwedPicture }
 import ./status { Status }
 import ./tools { Held }
 
 // `arrival` is how far the last hung print has got on its way to the shelf, and `shelf_share` is
 // how much of the shelf is in view. Both go from 0 to 1. `sight` is where the Compass is aimed.
-// `leaving` is the print in the oldest parcel, and `copy_of` is the sheet that Save copied it from.
+// `next_picture` is the first of those that are owed.
 pub data Snapshot {
   magnets: List<Magnet>,
   slivers: List<Sliver>,
   sheet: PrintSummary,
   hung: List<PrintSummary>,
-  leaving: PrintSummary?,
-  copy_of: Int?,
+  next_picture: PictureSummary?,
   arrival: F32,
   shelf_share: F32,
   taps: List<Tap>,
@@ -42,6 +42,8 @@ pub data Sliver { x: F32, y: F32, tip_x: F32, tip_y: F32, grain: F32, height: F3
 // A print's marks and drawings aren't in a snapshot. The page asks for those that it hasn't drawn
 // yet.
 pub data PrintSummary { number: Int, mark_count: Int, drawing_count: Int }
+
+pub data PictureSummary { print: PrintSummary, origin: Origin }
 
 // A compass as the GPU takes it. `north` is the way that its needle points, if it has a direction.
 pub data Dial { at: Vec2, north: Vec2, has_direction: Bool }
@@ -66,8 +68,8 @@ pub fn Snapshot.of(room: Classroom) -> Snapshot {
 
   claim describes(result.sheet, stock.sheet) and result.hung.size == stock.hung.size
   claim every i, print in stock.hung { describes(result.hung[i], print) }
-  claim (result.leaving is none) == stock.parcels.is_empty()
-  claim if result.leaving is some(summary) { describes(summary, stock.parcels[0].print) }
+  claim (result.next_picture is none) == stock.owed.is_empty()
+  claim if result.next_picture is some(next) { describes(next.print, stock.owed[0].print) }
 
   lesson = room.lesson
   Snapshot {
@@ -75,12 +77,7 @@ pub fn Snapshot.of(room: Classroom) -> Snapshot {
     slivers: lesson.stock.loose.map(filing => loose_sliver(filing, lesson)),
     sheet: summary_of(lesson.stock.sheet),
     hung: lesson.stock.hung.map(summary_of),
-    leaving: if lesson.stock.parcels.is_empty() {
-      none
-    } else {
-      summary_of(lesson.stock.parcels[0].print)
-    },
-    copy_of: lesson.stock.parcels.first()?.copy_of,
+    next_picture: next_picture_in(lesson.stock.owed),
     arrival: arrival_in(lesson),
     shelf_share: shelf_share_in(lesson),
     taps: lesson.surface.taps,
@@ -152,6 +149,11 @@ fn summary_of(print: Print) -> PrintSummary {
     mark_count: print.marks.size,
     drawing_count: print.pencil.drawings.size,
   }
+}
+
+fn next_picture_in(owed: [OwedPicture]) -> PictureSummary? {
+  if owed.is_empty() { return none }
+  PictureSummary { print: summary_of(owed[0].print), origin: owed[0].origin }
 }
 
 pub fn Sliver.of(filing: Filing) -> Sliver {

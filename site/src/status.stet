@@ -17,7 +17,7 @@ pub data Status {
   arrangement: Arrangement? = none,
   can_add_magnet: Bool = true,
   hung_count: Size = 0,
-  parcel_count: Size = 0,
+  owed_count: Size = 0,
   has_prints: Bool = false,
   can_take_home: Bool = false,
   can_hang: Bool = false,
@@ -34,7 +34,7 @@ pub fn Status.of(room: Classroom) -> Status {
   claim result.tally.in_shaker == stock.in_shaker and result.tally.on_paper == stock.loose.size
   claim result.has_prints == (not stock.sheet.is_blank() or stock.hung.size > 0)
   claim result.can_take_home == not stock.sheet.is_blank()
-  claim result.parcel_count == stock.parcels.size
+  claim result.owed_count == stock.owed.size
   claim result.can_hang == (not stock.sheet.is_blank() and stock.hung.size < 20)
   claim result.has_nowhere_to_hang == (not stock.sheet.is_blank() and stock.hung.size == 20)
   claim result.can_add_magnet == (room.lesson.magnets.size < 6)
@@ -47,7 +47,7 @@ pub fn Status.of(room: Classroom) -> Status {
     arrangement: arrangement_in(room),
     can_add_magnet: placing.has_room(room.lesson.magnets),
     hung_count: room.lesson.stock.hung.size,
-    parcel_count: room.lesson.stock.parcels.size,
+    owed_count: room.lesson.stock.owed.size,
     has_prints: not room.lesson.stock.sheet.is_blank() or not room.lesson.stock.hung.is_empty(),
     can_take_home: not room.lesson.stock.sheet.is_blank(),
     can_hang: room.lesson.stock.can_hang(),

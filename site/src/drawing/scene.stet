@@ -4,7 +4,7 @@ import gpu
 import graphics { Frame, RenderPass, Texture }
 import shading { black, vec2 }
 import ../engine { Engine }
-import ../snapshot { Sliver, Snapshot }
+import ../snapshot { PictureSummary, Sliver, Snapshot }
 import ./bench
 import ./camera { Camera, paper_size }
 import ./dials
@@ -15,8 +15,9 @@ import ./prints { Plate }
 import ./props
 import ./slivers
 
-// What stays on the GPU from frame to frame. It can all be made again from the lesson.
-pub type Scene { sheet: Plate, hung: List<Plate> = [], leaving: Plate? = none }
+// What stays on the GPU from frame to frame. It can all be made again from the lesson. `owed` is
+// the plate for the next picture.
+pub type Scene { sheet: Plate, hung: List<Plate> = [], owed: Plate? = none }
 
 pub fn Scene.new() -> Scene { Scene { sheet: full_plate() } }
 
@@ -24,7 +25,7 @@ pub fn Scene.new() -> Scene { Scene { sheet: full_plate() } }
 fn full_plate() -> Plate { Plate(1960, 1400) }
 
 pub fn Scene.catch_up(edit self, snapshot: Snapshot, source: Engine) {
-  @catch_up_leaving(snapshot, source)
+  @catch_up_owed(snapshot, source)
   @sheet.catch_up(snapshot.sheet, source)
 
   // A print keeps its plate when the row closes up, so that it needn't be drawn again.
@@ -39,20 +40,20 @@ pub fn Scene.catch_up(edit self, snapshot: Snapshot, source: Engine) {
 
 // A print that goes home takes its plate along from the bench, if it's still there, and one that's
 // saved takes a copy.
-fn Scene.catch_up_leaving(edit self, snapshot: Snapshot, source: Engine) {
-  print = snapshot.leaving else {
-    @leaving = none
+fn Scene.catch_up_owed(edit self, snapshot: Snapshot, source: Engine) {
+  PictureSummary { print, origin } = snapshot.next_picture else {
+    @owed = none
     return
   }
 
-  if @sheet.is_of(print) { @leaving = replace(edit @sheet, full_plate()) }
-  if snapshot.copy_of is some(original) and @leaving?.is_of(print) != true {
-    @leaving = @sheet.copied_for(print, original)
+  if @sheet.is_of(print) { @owed = replace(edit @sheet, full_plate()) }
+  if origin is :saved(original) and @owed?.is_of(print) != true {
+    @owed = @sheet.copied_for(print, original)
   }
 
-  var plate = @leaving.take() else full_plate()
+  var plate = @owed.take() else full_plate()
   plate.catch_up(print, source)
-  @leaving = plate
+  @owed = plate
 }
 
 pub fn Scene.draw(self, snapshot: Snapshot, camera: Camera, canvas: HTMLCanvasElement) {
@@ -80,16 +81,16 @@ pub fn Scene.draw(self, snapshot: Snapshot, camera: Camera, canvas: HTMLCanvasEl
   })
 }
 
-// The picture of the print that's leaving, if there is one and it's all been drawn. A thick print
-// takes several frames to draw again, and till then it lacks its top layers.
-pub fn Scene.leaving_portrait(self, snapshot: Snapshot, source: Engine) -> Texture? {
-  plate = try @leaving
-  if not plate.has_all_of(try snapshot.leaving) { return none }
-  portrait_of(plate, engine.parcel_slivers(source))
+// The next picture, if one is owed and its print has all been drawn. A thick print takes
+// several frames to draw again, and till then it lacks its top layers.
+pub fn Scene.next_picture(self, snapshot: Snapshot, source: Engine) -> Texture? {
+  plate = try @owed
+  if not plate.has_all_of(try snapshot.next_picture?.print) { return none }
+  picture_of(plate, engine.next_picture_slivers(source))
 }
 
 // A picture to keep, of a sheet without the bench, the magnets or the compasses.
-fn portrait_of(plate: Plate, loose: [Sliver]) -> Texture {
+fn picture_of(plate: Plate, loose: [Sliver]) -> Texture {
   (width, height) = (plate.texture.width, plate.texture.height)
   camera = Camera {
     center: paper_size / 2,

@@ -9,14 +9,17 @@ import ./print { Ink, Mark, Print }
 
 pub const shelf_capacity = 20
 
-// A print whose picture is owed, with the loose filings that lay on it at the press. It's on its
-// way home, or else Save made it as a `copy_of` the sheet that has that number.
-pub data Parcel { print: Print, loose: List<Filing>, copy_of: Int? = none }
+// Take home hands over the print itself. Save makes a copy of the sheet that has this number.
+pub type Origin = taken_home | saved(sheet: Int)
+
+// A picture that has been asked for, and hasn't yet been downloaded. It's to show this print, under
+// the loose filings that lay on it at the press.
+pub data OwedPicture { print: Print, loose: List<Filing>, origin: Origin }
 
 // `loose` has the filings that lie on the paper, and `links` knows them by their places in it.
-// `sheet` is the print on the bench, and `hung` has those that were put aside to dry. A print
-// that's taken home waits in `parcels` for its picture, and after that only its marks' count is
-// kept. Save's copies wait in the same line, and their marks aren't counted.
+// `sheet` is the print on the bench, and `hung` has those that were put aside to dry. `owed` is the
+// line of pictures, oldest first. Its marks are counted elsewhere: in `marks_taken_home` for a
+// print that's taken home, and on the sheet itself for one that's saved.
 pub type Stock {
   pub readonly starting_count: Size,
   pub readonly in_shaker: Size,
@@ -24,7 +27,7 @@ pub type Stock {
   pub readonly links: Links,
   pub readonly sheet: Print = Print { number: 0 },
   pub readonly hung: List<Print> = [],
-  pub readonly parcels: List<Parcel> = [],
+  pub readonly owed: List<OwedPicture> = [],
   pub readonly marks_taken_home: Size = 0,
   newest_number: Int = 0,
 }
@@ -42,15 +45,16 @@ pub type Stock {
       and print.number != @sheet.number
       and every earlier in 0..i { @hung[earlier].number != print.number }
   }
-  // Nor does a parcel. So a print that's been taken is in just one, and on neither bench nor shelf.
-  claim every i, parcel in @parcels {
-    (parcel.copy_of is not none or not parcel.print.is_blank())
-      and parcel.print.number <= @newest_number
-      and parcel.print.number != @sheet.number
-      and (every print in @hung { print.number != parcel.print.number })
-      and every earlier in 0..i { @parcels[earlier].print.number != parcel.print.number }
+  // Nor does an owed picture. So a print that's been taken is in just one of those, and is on
+  // neither bench nor shelf.
+  claim every i, picture in @owed {
+    (picture.origin is :saved(_) or not picture.print.is_blank())
+      and picture.print.number <= @newest_number
+      and picture.print.number != @sheet.number
+      and (every print in @hung { print.number != picture.print.number })
+      and every earlier in 0..i { @owed[earlier].print.number != picture.print.number }
   }
-  claim every method except [take_home, save, see_off] { identical(@parcels, old @parcels) }
+  claim every method except [take_home, save, finish_picture] { identical(@owed, old @owed) }
   claim every method except [take_home] { @marks_taken_home == old @marks_taken_home }
 
 fn mark_count(print: Print) -> Size { print.marks.size }
@@ -78,11 +82,11 @@ pub fn Stock.print(self, number: Int) -> read Print {
   claim result.number == number
   claim identical(result, @sheet)
     or (any print in @hung { identical(result, print) })
-    or any parcel in @parcels { identical(result, parcel.print) }
+    or any picture in @owed { identical(result, picture.print) }
 
   if @sheet.number == number { return @sheet }
-  if @parcels.find_where(parcel => parcel.print.number == number) is some(index) {
-    return @parcels[index].print
+  if @owed.find_where(picture => picture.print.number == number) is some(index) {
+    return @owed[index].print
   }
 
   @hung[@hung.find_where(print => print.number == number) else panic("there's no such print")]
@@ -184,7 +188,7 @@ pub fn Stock.fetch_print(edit self, index: Size) {
 // untouched.
 pub spec fn only_moves_prints(before: Stock, after: Stock) -> Bool {
   is_permutation(prints_in(before), prints_in(after))
-    and identical(before.parcels, after.parcels)
+    and identical(before.owed, after.owed)
     and identical(before.loose, after.loose)
     and identical(before.links, after.links)
     and before.in_shaker == after.in_shaker
@@ -195,20 +199,21 @@ spec fn prints_in(stock: Stock) -> [Print] {
   if stock.sheet.is_blank() { stock.hung } else { stock.hung + [stock.sheet] }
 }
 
-// Every print is still there, on the bench, on the shelf or in a parcel, with all of its marks and
-// drawings. Any new ones are on top. The parcels are unchanged, and any new ones come after them.
+// Every print is still there, on the bench, on the shelf or in line, with all of its marks and
+// drawings. Any new ones are on top. The owed pictures are unchanged, and any new ones come after
+// them.
 pub spec fn keeps_marks(before: Stock, after: Stock) -> Bool {
   still_has(after, before.sheet)
     and (every print in before.hung { still_has(after, print) })
-    and after.parcels.size >= before.parcels.size
-    and every i, parcel in before.parcels { identical(after.parcels[i], parcel) }
+    and after.owed.size >= before.owed.size
+    and every i, picture in before.owed { identical(after.owed[i], picture) }
 }
 
 spec fn still_has(stock: Stock, print: Print) -> Bool {
   print.is_blank()
     or grew_from(stock.sheet, print)
     or (any hung in stock.hung { grew_from(hung, print) })
-    or any parcel in stock.parcels { grew_from(parcel.print, print) }
+    or any picture in stock.owed { grew_from(picture.print, print) }
 }
 
 spec fn grew_from(later: Print, earlier: Print) -> Bool {
@@ -252,7 +257,7 @@ pub spec fn keeps_prints(before: Stock, after: Stock) -> Bool {
 
 // ## Pictures
 
-// Wraps up the print on the bench, if there is one, and lays a clean sheet under whatever is loose.
+// Puts the print on the bench in line, if there is one, and lays a clean sheet under what's loose.
 pub fn Stock.take_home(edit self) {
   claim only_takes_home(old self, self)
 
@@ -260,14 +265,15 @@ pub fn Stock.take_home(edit self) {
   @newest_number += 1
   @marks_taken_home += @sheet.marks.size
   print = replace(edit @sheet, Print { number: @newest_number })
-  @parcels.push(Parcel { print, loose: @loose })
+  @owed.push(OwedPicture { print, loose: @loose, origin: :taken_home })
 }
 
-// A blank sheet stays. Any other becomes one more parcel, whole, and a different, blank sheet takes
-// its place. The shelf, the shaker and the loose filings are untouched.
+// A blank sheet stays. Any other goes to the end of the line, whole, and a different, blank sheet
+// takes its place. The shelf, the shaker and the loose filings are untouched.
 pub spec fn only_takes_home(before: Stock, after: Stock) -> Bool {
   if before.sheet.is_blank() { return identical(after, before) }
-  identical(after.parcels, before.parcels + [Parcel { print: before.sheet, loose: before.loose }])
+  picture = OwedPicture { print: before.sheet, loose: before.loose, origin: :taken_home }
+  identical(after.owed, before.owed + [picture])
     and after.sheet.is_blank()
     and after.sheet.number != before.sheet.number
     and identical(after.hung, before.hung)
@@ -277,52 +283,54 @@ pub spec fn only_takes_home(before: Stock, after: Stock) -> Bool {
     and after.starting_count == before.starting_count
 }
 
-// Wraps up a copy of the sheet on the bench, unless one just like it is still waiting. A print only
-// grows, so it's enough to count what's on it.
+// Puts a copy of the sheet on the bench in line, unless one just like it is still owed. A print
+// only grows, so it's enough to count what's on it.
 pub fn Stock.save(edit self) {
   claim only_saves(old self, self)
 
-  is_repeat = @parcels.any(
-    parcel => parcel.copy_of == @sheet.number
-      and parcel.print.marks.size == @sheet.marks.size
-      and parcel.print.pencil.drawings.size == @sheet.pencil.drawings.size
+  is_repeat = @owed.any(
+    picture => picture.origin == :saved(@sheet.number)
+      and picture.print.marks.size == @sheet.marks.size
+      and picture.print.pencil.drawings.size == @sheet.pencil.drawings.size
   )
   if is_repeat { return }
+
+  // The page asks for a print's marks by its number. The sheet may get more before the picture is
+  // made, so the copy needs a number of its own.
   @newest_number += 1
   print = Print { ..@sheet, number: @newest_number }
-  @parcels.push(Parcel { print, loose: @loose, copy_of: @sheet.number })
+  @owed.push(OwedPicture { print, loose: @loose, origin: :saved(@sheet.number) })
 }
 
 // If a Save of this sheet is owed, and no mark or pencil is new since, nothing changes. Otherwise
-// one more parcel has all that's on the sheet, and everything else is untouched.
+// one more picture is owed, of all that's on the sheet, and everything else is untouched.
 pub spec fn only_saves(before: Stock, after: Stock) -> Bool {
   sheet = before.sheet
-  is_owed = any parcel in before.parcels {
-    parcel.copy_of == sheet.number
-      and parcel.print.marks.size == sheet.marks.size
-      and parcel.print.pencil.drawings.size == sheet.pencil.drawings.size
+  is_owed = any picture in before.owed {
+    picture.origin == :saved(sheet.number)
+      and picture.print.marks.size == sheet.marks.size
+      and picture.print.pencil.drawings.size == sheet.pencil.drawings.size
   }
 
   if is_owed { return identical(after, before) }
   print = Print { ..sheet, number: after.newest_number }
-  identical(
-    after.parcels,
-    before.parcels + [Parcel { print, loose: before.loose, copy_of: sheet.number }],
-  ) and identical(after, Stock { ..before, parcels: after.parcels, newest_number: print.number })
+  picture = OwedPicture { print, loose: before.loose, origin: :saved(sheet.number) }
+  identical(after.owed, before.owed + [picture])
+    and identical(after, Stock { ..before, owed: after.owed, newest_number: print.number })
 }
 
-// Lets the oldest parcel go, once its picture has been downloaded.
-pub fn Stock.see_off(edit self) {
-  require @parcels.size > 0
-  claim only_sees_off(old self, self)
+// Takes the first picture out of line, once it has been downloaded.
+pub fn Stock.finish_picture(edit self) {
+  require @owed.size > 0
+  claim only_finishes_picture(old self, self)
 
-  _ = @parcels.remove(0)
+  _ = @owed.remove(0)
 }
 
-pub spec fn only_sees_off(before: Stock, after: Stock) -> Bool {
-  before.parcels.size > 0
-    and identical(after.parcels[..], before.parcels[1..])
-    and identical(after, Stock { ..before, parcels: after.parcels })
+pub spec fn only_finishes_picture(before: Stock, after: Stock) -> Bool {
+  before.owed.size > 0
+    and identical(after.owed[..], before.owed[1..])
+    and identical(after, Stock { ..before, owed: after.owed })
 }
 
 // ## On the paper

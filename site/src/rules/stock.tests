@@ -44,7 +44,7 @@ test "links stay with their filings when another is taken away" {
   expect stock.loose[ahead].at.x == 3.0
 }
 
-test "filings that go home are still counted in prints, before and after their parcel has left" {
+test "filings that go home are still counted in prints, before and after their picture has come" {
   var stock = sprinkled_at([1.0, 2.0, 3.0])
   for _ in 0..2 {
     stock.fix(0, :rose, 1.0)
@@ -53,10 +53,10 @@ test "filings that go home are still counted in prints, before and after their p
 
   for number in 0..2 {
     expect stock.tally() == Tally { in_shaker: 7, on_paper: 1, in_prints: 2 }
-    expect stock.parcels[0].print == stock.print(number)
-    expect stock.parcels[0].loose.size == 2 - number
-    stock.see_off()
+    expect stock.owed[0].print == stock.print(number)
+    expect stock.owed[0].loose.size == 2 - number
+    stock.finish_picture()
   }
 
-  expect stock.parcels == [] and stock.tally() == Tally { in_shaker: 7, on_paper: 1, in_prints: 2 }
+  expect stock.owed == [] and stock.tally() == Tally { in_shaker: 7, on_paper: 1, in_prints: 2 }
 }
