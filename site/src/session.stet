@@ -7,6 +7,7 @@ import ./classroom { Command }
 import ./drawing/camera { Camera }
 import ./drawing/scene { Scene }
 import ./engine { Engine }
+import ./inbox
 import ./physics/motion { step_seconds }
 import ./refusals { Refusal }
 import ./rules/paper { Vector, vector }
@@ -19,23 +20,14 @@ var camera = Camera.fitting(1, 1)
 // A hidden tab has no frames, so a GPU may go and another come between one frame and the next.
 var gpus_lost = 0
 
-// What people have done since the last frame.
-var waiting: List<Command> = []
 var wants_fresh_start = false
 
-// If the next picture has been downloaded since the last frame, this has what was done
-// before that. The lesson hears of things in order, since a Save is a repeat only while one is
-// owed.
-var before_delivery: List<Command>? = none
+// Leaving would lose the prints on the bench and the shelf, and any picture that's still owed.
+pub live has_prints_to_lose = @status.has_prints or @status.owed_count > inbox.download_count
 
-// A print hasn't gone home until its picture has been downloaded.
-pub live has_prints_to_lose =
-  @status.has_prints or @status.owed_count > Int(@before_delivery is not none)
-
-// A picture that has been asked for is taken before its print is thrown away.
-live is_starting_over = @wants_fresh_start
-  and not @waiting.any(command => command is :take_home | :save)
-  and @status.owed_count == 0
+// A picture that has been asked for is downloaded before its print is thrown away.
+live is_starting_over =
+  @wants_fresh_start and not inbox.asks_for_picture and @status.owed_count == 0
 
 // A browser may take its GPU away, as after a long sleep, and then have none for a while.
 task find_gpu {
@@ -56,7 +48,7 @@ task find_gpu {
 
 // While there's no GPU, nobody can see what they're doing, so they can only let go or save.
 pub fn send(command: Command) {
-  if @has_gpu == true or command is :lift(_) | :leave | :save { @waiting.push(command) }
+  if @has_gpu == true or command is :lift(_) | :leave | :save { inbox.add(command) }
 }
 
 pub fn start_over() { @wants_fresh_start = true }
@@ -103,12 +95,7 @@ fn play(edit running: Engine, canvas: HTMLCanvasElement) {
 }
 
 fn show_frame(edit running: Engine, edit scene: Scene, steps: Int, canvas: HTMLCanvasElement) {
-  if @before_delivery.take() is some(commands) {
-    engine.obey(edit running, commands)
-    engine.finish_picture(edit running)
-  }
-
-  snapshot = engine.advance(edit running, replace(edit @waiting, []), steps)
+  snapshot = inbox.advance(edit running, steps)
   if @status != snapshot.status { @status = snapshot.status }
   if snapshot.refusal is some(refusal) { explain(refusal) }
   graphics.resize_to_display(canvas)
@@ -134,7 +121,7 @@ action deliver(picture: graphics.Texture) {
 
   file = await file_of(picture) else return
   Files.download(file)
-  @before_delivery = replace(edit @waiting, [])
+  inbox.note_download()
 }
 
 fn file_of(picture: graphics.Texture) -> File? {
