@@ -3,6 +3,9 @@ import browser
 import router
 import site
 import widgets/toasts
+import ./device
+import ./downloads
+import ./inbox
 import ./keys { ShelfButtons }
 import ./panel { Panel }
 import ./pointers
@@ -21,7 +24,10 @@ task ask_before_leaving {
 }
 
 // Just one action downloads pictures. It takes them in turn, and begins again if the GPU is lost.
-claim never uses Files.download except [session.deliver]
+claim never uses Files.download except [downloads.download]
+
+// Nothing else can tell the lesson that a picture is no longer owed.
+claim never uses inbox.note_download except [downloads.download]
 
 // How far a magnet turns for each pixel that the wheel would scroll.
 const wheel_radians = 0.0025
@@ -52,7 +58,7 @@ view Page() {
       </p>
     }
     <toasts.ToastList/>
-    if session.has_gpu == false {
+    if device.has_gpu == false {
       <p class="no-gpu" role="alert">"This page needs a browser that has WebGPU."</p>
     }
   </main>

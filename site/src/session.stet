@@ -1,9 +1,10 @@
-// Runs a lesson on the page's canvas.
+// Runs a lesson on the page's canvas, a frame at a time.
 import browser
-import gpu
 import graphics
 import widgets/toasts
 import ./classroom { Command }
+import ./device
+import ./downloads
 import ./drawing/camera { Camera }
 import ./drawing/scene { Scene }
 import ./engine { Engine }
@@ -13,13 +14,8 @@ import ./refusals { Refusal }
 import ./rules/paper { Vector, vector }
 import ./status { Status }
 
-pub var has_gpu: Bool? = none
 pub var status = Status {}
 var camera = Camera.fitting(1, 1)
-
-// A hidden tab has no frames, so a GPU may go and another come between one frame and the next.
-var gpus_lost = 0
-
 var wants_fresh_start = false
 
 // Leaving would lose the prints on the bench and the shelf, and any picture that's still owed.
@@ -29,26 +25,9 @@ pub live has_prints_to_lose = @status.has_prints or @status.owed_count > inbox.d
 live is_starting_over =
   @wants_fresh_start and not inbox.asks_for_picture and @status.owed_count == 0
 
-// A browser may take its GPU away, as after a long sleep, and then have none for a while.
-task find_gpu {
-  loop {
-    @has_gpu = await gpu.start()
-    if @has_gpu == true {
-      await gpu.lost()
-
-      // The picture is still owed, so the next GPU makes it afresh.
-      deliver.stop()
-      @has_gpu = none
-      @gpus_lost += 1
-    }
-
-    await sleep(2s)
-  }
-}
-
 // While there's no GPU, nobody can see what they're doing, so they can only let go or save.
 pub fn send(command: Command) {
-  if @has_gpu == true or command is :lift(_) | :leave | :save { inbox.add(command) }
+  if device.has_gpu == true or command is :lift(_) | :leave | :save { inbox.add(command) }
 }
 
 pub fn start_over() { @wants_fresh_start = true }
@@ -67,7 +46,7 @@ pub fn run(canvas: HTMLCanvasElement) {
   var running =
     engine.start(has_teacher: not Window.matches_media("(prefers-reduced-motion: reduce)"))
   loop {
-    await until @has_gpu == true
+    await until device.has_gpu == true
     if @is_starting_over {
       @wants_fresh_start = false
       running = engine.start_bare()
@@ -78,12 +57,12 @@ pub fn run(canvas: HTMLCanvasElement) {
 }
 
 fn play(edit running: Engine, canvas: HTMLCanvasElement) {
-  lost_before = @gpus_lost
+  lost_before = device.gpus_lost
   var scene = Scene(), unspent = step_seconds / 4.0
   var last_frame = await Window.next_frame()
   loop {
     now = await Window.next_frame()
-    if @gpus_lost != lost_before or @is_starting_over { return }
+    if device.gpus_lost != lost_before or @is_starting_over { return }
 
     // Steps are all the same length. A slow computer gets slow motion, and not ever longer frames.
     unspent = min(unspent + (now - last_frame) / 1000.0, 2.25 * step_seconds)
@@ -103,8 +82,8 @@ fn show_frame(edit running: Engine, edit scene: Scene, steps: Int, canvas: HTMLC
   if @camera != fitted { @camera = fitted }
   scene.catch_up(snapshot, running)
   scene.draw(snapshot, @camera, canvas)
-  if not deliver.running and scene.next_picture(snapshot, running) is some(picture) {
-    deliver(picture)
+  if not downloads.download.running and scene.next_picture(snapshot, running) is some(picture) {
+    downloads.download(picture)
   }
 }
 
@@ -113,21 +92,4 @@ action explain(refusal: Refusal) {
   restart if running
 
   _ = await toasts.show_with_button(refusal.words, "OK", duration: 5s)
-}
-
-// Nothing waits between the download and the note of it, so no picture is made twice.
-action deliver(picture: graphics.Texture) {
-  skip if running
-
-  file = await file_of(picture) else return
-  Files.download(file)
-  inbox.note_download()
-}
-
-fn file_of(picture: graphics.Texture) -> File? {
-  bytes = Uint8ClampedArray(Uint32Array(await picture.read()).buffer)
-  canvas = OffscreenCanvas(picture.width, picture.height)
-  pen = try canvas.get_context("2d")
-  pen.put_image_data(ImageData(bytes, picture.width), 0, 0)
-  File([await canvas.convert_to_blob()], "filings-on-paper.png")
 }
