@@ -13,6 +13,7 @@ import ./rules/stock {
   Stock, keeps_marks, moves_none, only_draws, only_moves_prints, only_saves, only_takes_home,
   works_in_place,
 }
+import ./shelf
 import ./sweep { Sweep }
 import ./teacher { Teacher }
 import ./tools { Held, Tool }
@@ -40,14 +41,15 @@ pub type Command =
   | fetch_print(index: Size)
   | arrange(Layout)
   | add_magnet(Shape)
-  | set_down_compass
+  | use_compass
   | take_away_compass
   | put_away_compasses
   | trace
   | demonstrate
 
 // The first of `sweeps` is at work, and any other is waiting for it to finish. `refusal` is the
-// latest that the page hasn't yet been told of.
+// latest that the page hasn't yet been told of. `is_key_fresh` says that the key that works the
+// tools has been pressed afresh since spraying was last stopped, whichever tool was in hand then.
 pub type Classroom {
   pub readonly lesson: Lesson = Lesson(),
   pub readonly hands: Hands = Hands(),
@@ -56,17 +58,21 @@ pub type Classroom {
   pub readonly teacher: Teacher? = none,
   sweeps: List<Sweep> = [],
   glide: Glide? = none,
+  is_key_fresh: Bool = false,
 }
   claim @lesson.magnets.size <= 6
   claim every method except [finish_picture] { keeps_marks(old @lesson.stock, @lesson.stock) }
   // Ink is for good, so a spray that was meant for one sheet never runs on over another.
   claim every pub method {
-    @lesson.stock.sheet.number == old @lesson.stock.sheet.number or not @is_spraying()
+    @lesson.stock.sheet.number == old @lesson.stock.sheet.number or @has_stopped_spraying()
   }
 
 spec fn Classroom.is_spraying(self) -> Bool {
   @hands.is_spraying() or any sweep in @sweeps { sweep.tool == :spray }
 }
+
+// No spray is at work or waiting, and a key that's still held down can't start one.
+spec fn Classroom.has_stopped_spraying(self) -> Bool { not @is_spraying() and not @is_key_fresh }
 
 // A bare sheet, over one bar.
 pub fn Classroom.new() -> Classroom { Classroom {} }
@@ -116,8 +122,7 @@ pub fn Classroom.obey(edit self, command: Command) {
     (sweep.tool == :spray and old @teacher is not none) or is_spared(sweep, command, old self, self)
   }
 
-  // Once spraying has stopped, only a fresh press starts it, and never a move or a key's repeat.
-  claim (old self).is_spraying() or asks_for_spray(command) or not @is_spraying()
+  claim sprays_only_when_asked(command, old self, self)
   claim if command is :lift(pointer) { not @hands.is_down(pointer) }
 
   // Each Pour back has its full two seconds, and never sets back a pour that's under way.
@@ -138,8 +143,8 @@ pub fn Classroom.obey(edit self, command: Command) {
 
 fn Classroom.carry_out(edit self, command: Command) {
   claim is_all_it_may_do(command, old @lesson.stock, @lesson.stock)
-  claim @lesson.stock.sheet.number == old @lesson.stock.sheet.number or not @is_spraying()
-  claim (old self).is_spraying() or asks_for_spray(command) or not @is_spraying()
+  claim @lesson.stock.sheet.number == old @lesson.stock.sheet.number or @has_stopped_spraying()
+  claim sprays_only_when_asked(command, old self, self)
   claim every sweep in old @sweeps { is_spared(sweep, command, old self, self) }
 
   sheet_number = @lesson.stock.sheet.number
@@ -153,10 +158,10 @@ fn Classroom.carry_out(edit self, command: Command) {
     :leave => @hands.hover = none
     :aim(offset) => @hands.aim(offset)
     :press_tool => {
-      @hands.key_may_spray = true
+      @is_key_fresh = true
       @press_tool()
     }
-    :repeat_tool => if @hands.tool != :spray or @hands.key_may_spray { @press_tool() }
+    :repeat_tool => if @hands.tool != :spray or @is_key_fresh { @press_tool() }
     :pick_up(tool) => @hands.tool = tool
     :choose_ink(ink) => @hands.ink = ink
     // The ink is the pencil's too, so someone who's plotting keeps the Compass.
@@ -174,7 +179,7 @@ fn Classroom.carry_out(edit self, command: Command) {
     :sweep(tool) => if @sweeps.all(sweep => sweep.tool != tool) {
       @sweeps.push(Sweep(tool, @hands.ink))
     }
-    :set_down_compass => {
+    :use_compass => {
       @hands.tool = :compass
       @press_tool()
     }
@@ -211,12 +216,18 @@ spec fn is_all_it_may_do(command: Command, before: Stock, after: Stock) -> Bool 
 }
 
 spec fn is_plotting(command: Command, tool: Tool) -> Bool {
-  command is :trace | :set_down_compass | :take_away_compass | :put_away_compasses
+  command is :trace | :use_compass | :take_away_compass | :put_away_compasses
     or (tool == :compass and command is :press(_, _) | :press_tool | :repeat_tool)
 }
 
-spec fn asks_for_spray(command: Command) -> Bool {
-  command is :press(_, _) | :press_tool | :sweep(:spray)
+// Only Spray all, or a press with the Spray in hand, starts a spray. A key's repeat counts as one
+// only while the key is fresh, and nothing but pressing it makes it so.
+spec fn sprays_only_when_asked(command: Command, before: Classroom, after: Classroom) -> Bool {
+  is_press =
+    command is :press(_, _) | :press_tool or (command is :repeat_tool and before.is_key_fresh)
+  is_asked = command is :sweep(:spray) or (is_press and before.hands.tool == :spray)
+  (before.is_spraying() or is_asked or not after.is_spraying())
+    and (before.is_key_fresh or command is :press_tool or not after.is_key_fresh)
 }
 
 // A sweep goes on from where it was, unless a command gives it one of these reasons to stop.
@@ -230,6 +241,7 @@ spec fn is_spared(sweep: Sweep, command: Command, before: Classroom, after: Clas
 fn Classroom.stop_spraying(edit self) {
   @sweeps.retain(sweep => sweep.tool != :spray)
   @hands.stop_spraying()
+  @is_key_fresh = false
 }
 
 pub fn Classroom.forget_refusal(edit self) { @refusal = none }
@@ -246,8 +258,16 @@ fn Classroom.press(edit self, pointer: Int, at: Vector) {
   claim only_moves_prints(old @lesson.stock, @lesson.stock)
 
   @lift(pointer)
-  if @hands.tool == :compass { @set_down_compass(at) }
-  if @reaches_compass(at) { @compasses.take_hold(pointer, at) } else { @press_bench(pointer, at) }
+  if @reaches_compass(at) {
+    @compasses.take_hold(pointer, at)
+  } else if shelf.print_at(at, @lesson.stock.hung.size) is some(index) {
+    @lesson.fetch_print(index)
+  } else if @hands.tool == :compass {
+    @set_down_compass(at)
+    @compasses.take_hold(pointer, at)
+  } else {
+    @press_bench(pointer, at)
+  }
 }
 
 fn Classroom.lift(edit self, pointer: Int) {
@@ -257,8 +277,7 @@ fn Classroom.lift(edit self, pointer: Int) {
 
 // The keys set a compass down where they're aimed, and don't keep hold of it.
 fn Classroom.press_tool(edit self) {
-  @hands.press_tool()
-  if @hands.tool == :compass { @set_down_compass(@hands.aimed_at()) }
+  if @hands.tool == :compass { @set_down_compass(@hands.take_aim()) } else { @hands.press_tool() }
 }
 
 fn Classroom.set_down_compass(edit self, at: Vector) {
@@ -277,6 +296,7 @@ fn Classroom.trace(edit self) -> Refusal? {
 
 // Catching a magnet in mid-glide stops them all, and others that are off the paper are put away.
 fn Classroom.press_bench(edit self, pointer: Int, at: Vector) {
+  proved require @hands.tool != :compass
   claim only_moves_prints(old @lesson.stock, @lesson.stock)
 
   @hands.press(edit @lesson, pointer, at)
@@ -307,8 +327,9 @@ pub fn Classroom.step(edit self) {
   claim Lesson.step.calls.size == 1
   claim every Lesson.step(lesson) returned _ { identical(@lesson, lesson) }
 
-  // With no teacher, no spray starts by itself.
+  // With no teacher, no spray starts by itself. Nor does a held key ever become fresh again.
   claim (old self).is_spraying() or old @teacher is not none or not @is_spraying()
+  claim old @is_key_fresh or not @is_key_fresh
 
   // The teacher never traces, saves or takes a print home, and leaves the compasses where they are.
   claim Lesson.trace never called
@@ -326,6 +347,7 @@ pub fn Classroom.step(edit self) {
 fn Classroom.use_tools(edit self) {
   claim works_in_place(old @lesson.stock, @lesson.stock)
   claim (old self).is_spraying() or not @is_spraying()
+  claim @is_key_fresh == old @is_key_fresh
   claim identical(@hands, old @hands) and every sweep in @sweeps {
     any earlier in old @sweeps { earlier.tool == sweep.tool }
   }

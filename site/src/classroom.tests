@@ -590,6 +590,18 @@ test "Spray all doesn't leave the rest of its pattern on a new sheet, or on the 
   expect room.lesson.stock.sheet.marks.size == 0
 }
 
+test "a key that's pressed with any tool can go on to spray, until another sheet comes" {
+  var room = Classroom()
+  room.obey(:pick_up(each(Tool.all)))
+  for command in [Command.press_tool, :lift(hands.keyboard), :pick_up(:spray), :repeat_tool] {
+    room.obey(command)
+  }
+
+  expect room.held().map(held => (held.tool, held.is_working)) == [(Tool.spray, true)]
+  for command in [Command.trace, :new_sheet, :repeat_tool] { room.obey(command) }
+  expect room.held().map(held => held.is_working) == [false]
+}
+
 test "pouring back stops a sweep, and leaves the paper bare" {
   var room = Classroom()
   room.obey(:sweep(:shaker))
@@ -1218,14 +1230,21 @@ test "with the Compass in hand, a press on the shelf still fetches a print" {
 
 test "the keys set one compass down however long they're held, and take away just that one" {
   var room = Classroom()
-  room.obey(:set_down_compass)
+  room.obey(:use_compass)
   room.obey(:aim(vector(0.0, -40.0)))
-  for command in [Command.press_tool, :press_tool, :set_down_compass] { room.obey(command) }
+  for command in [Command.press_tool, :press_tool, :use_compass] { room.obey(command) }
   room.obey(:aim(vector(4.0, 0.0)))
   expect room.compasses.places() == [paper.center, vector(140.0, 60.0)]
 
   for _ in 0..2 { room.obey(:take_away_compass) }
   expect room.compasses.places() == [paper.center]
+}
+
+test "the keys set a compass down at the paper's edge when the pointer is out on the bench" {
+  var room = Classroom()
+  room.obey(:move(1, vector(-9.0, 60.0)))
+  room.obey(:use_compass)
+  expect room.compasses.places() == [vector(0.0, 60.0)] and room.hands.tool == :compass
 }
 
 // ## Tracing

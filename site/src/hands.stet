@@ -1,9 +1,9 @@
 // The pupils' hands. Each pointer that's down is one, so several pupils can share a touch screen.
+// They never work the Compass, since a compass is set down and left. The classroom sees to that.
 import ./lesson { Lesson }
 import ./physics/magnet { Magnet }
 import ./rules/paper { Vector, vector }
 import ./rules/print { Ink }
-import ./shelf
 import ./tools { Held, Tool }
 
 // A press this close to a magnet takes hold of it.
@@ -21,13 +21,11 @@ type Job = carry(magnet: Int, grip: Vector) | work(Tool)
 data Hand { id: Int, at: Vector, job: Job }
 
 // `tool` is what the next press will use, and `hover` is where a pointer was last seen.
-// `key_may_spray` says that the tool's key has been pressed afresh since spraying was last stopped.
 pub type Hands {
   all: List<Hand> = [],
   pub tool: Tool = :hand,
   pub ink: Ink = :indigo,
   pub hover: Vector? = none,
-  pub key_may_spray: Bool = false,
 }
   // A pointer has one hand at most, so lifting that leaves it holding nothing.
   claim every i, hand in @all {
@@ -41,15 +39,13 @@ pub fn magnet_at(magnets: [Magnet], at: Vector) -> Int? {
   magnets.find_last_where(one => one.distance_to(at) < grip_margin)
 }
 
-// A bare hand takes hold of a magnet if there's one under it, and otherwise taps the paper. The
-// classroom sees to the compasses.
+// Sets the tool to work. A bare hand takes hold of a magnet if there's one under it, and otherwise
+// taps the paper.
 pub fn Hands.press(edit self, edit lesson: Lesson, id: Int, at: Vector) {
+  proved require @tool != :compass
+
   @lift(edit lesson, id)
-  if shelf.print_at(at, lesson.stock.hung.size) is some(index) {
-    lesson.fetch_print(index)
-  } else if @tool == :compass {
-    return
-  } else if @tool != :hand {
+  if @tool != :hand {
     @all.push(Hand { id, at, job: :work(@tool) })
   } else if magnet_at(lesson.magnets, at) is some(index) {
     if @is_carrying(index) { return }
@@ -101,16 +97,21 @@ pub fn Hands.aim(edit self, offset: Vector) {
   }
 }
 
+// Where a key's press lands. A pointer may have left the aim on the bench, so it's first brought
+// onto the paper, unless that would move a tool that the keys are already working.
+pub fn Hands.take_aim(edit self) -> Vector {
+  if not @is_down(keyboard) { @aim(Vector.zero()) }
+  @aimed_at()
+}
+
 // Sets the tool to work there, until the keyboard's hand is lifted.
 pub fn Hands.press_tool(edit self) {
+  proved require @tool != :compass
   claim (old self).is_spraying() or @tool == :spray or not @is_spraying()
 
-  if @tool == :hand or @all.any(hand => hand.id == keyboard) { return }
-  if @tool != :compass {
-    @all.push(Hand { id: keyboard, at: paper.center, job: :work(@tool) })
-  }
-
-  @aim(Vector.zero())
+  if @tool == :hand or @is_down(keyboard) { return }
+  at = @take_aim()
+  @all.push(Hand { id: keyboard, at, job: :work(@tool) })
 }
 
 // The tools that are at work, or else the one that's waiting under the pointer.
@@ -133,18 +134,16 @@ pub fn Hands.let_go_of_magnets(edit self, edit lesson: Lesson) {
   for hand in @all.filter(one => one.job is :carry(_, _)) { @lift(edit lesson, hand.id) }
 }
 
-pub fn Hands.stop_spraying(edit self) {
-  @all.retain(hand => hand.job is not :work(:spray))
-  @key_may_spray = false
-}
+pub fn Hands.stop_spraying(edit self) { @all.retain(hand => hand.job is not :work(:spray)) }
 
-// A spray is at work, or the key's next repeat could set it to work.
 pub spec fn Hands.is_spraying(self) -> Bool {
-  @key_may_spray or any hand in @all { hand.job is :work(:spray) }
+  any hand in @all { hand.job is :work(:spray) }
 }
 
-pub spec fn Hands.is_down(self, id: Int) -> Bool {
-  any hand in @all { hand.id == id }
+pub fn Hands.is_down(self, id: Int) -> Bool {
+  claim result == any hand in @all { hand.id == id }
+
+  @all.any(hand => hand.id == id)
 }
 
 pub fn Hands.has_magnet(self) -> Bool { @all.any(hand => hand.job is :carry(_, _)) }

@@ -26,7 +26,7 @@ live all: List<shortcuts.Command<Command>> = [
   shortcut("shift+up", "Move it up", aim(0.0, -4.0)),
   shortcut("shift+down", "Move it down", aim(0.0, 4.0)),
   shortcut("u", "Use it there", :press_tool),
-  shortcut("c", "Set a compass down there", :set_down_compass),
+  shortcut("c", "Set a compass down there", :use_compass),
   shortcut("x", "Take away the compass there", :take_away_compass),
   shortcut("d", "Trace in pencil", :trace),
 ]
