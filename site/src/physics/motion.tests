@@ -1,5 +1,6 @@
 import math { pi }
 import ../rules/filing { Filing }
+import ../rules/links { link_count }
 import ../rules/paper { vector }
 import ./magnet { Magnet }
 
@@ -57,7 +58,7 @@ test "with no magnet, a tap moves nothing" {
 test "a tap brings two filings together tip to tail, and links them" {
   var stock = lay([(141.3, 50.0, 2.8), (138.7, 50.6, 0.3)])
   settle(edit stock, [bar], is_tapped: false)
-  expect stock.links.count() == 0
+  expect link_count(stock.links) == 0
 
   settle(edit stock, [bar], is_tapped: true)
   expect stock.links.tips[0].north == 1
@@ -67,7 +68,7 @@ test "a tap brings two filings together tip to tail, and links them" {
 test "two filings that lie side by side push apart" {
   var stock = lay([(140.0, 50.0, 0.0), (140.0, 50.5, 0.0)])
   settle(edit stock, [bar], is_tapped: true)
-  expect stock.loose[1].at.y - stock.loose[0].at.y > 1.5 and stock.links.count() == 0
+  expect stock.loose[1].at.y - stock.loose[0].at.y > 1.5 and link_count(stock.links) == 0
 }
 
 test "when the magnet goes, the links let go but the pattern stays" {
@@ -75,7 +76,7 @@ test "when the magnet goes, the links let go but the pattern stays" {
   settle(edit stock, [bar], is_tapped: true)
   before = copy stock.loose
   settle(edit stock, [], is_tapped: false)
-  expect stock.loose == before and stock.links.count() == 0
+  expect stock.loose == before and link_count(stock.links) == 0
 }
 
 test "reversing the magnet reverses each filing's poles, and the link between them" {
@@ -83,7 +84,7 @@ test "reversing the magnet reverses each filing's poles, and the link between th
   settle(edit stock, [bar], is_tapped: true)
   settle(edit stock, [Magnet { ..bar, angle: pi }], is_tapped: false)
   expect stock.loose.all(filing => filing.heading.x > 0.99)
-  expect stock.links.tips[1].north == 0 and stock.links.count() == 1
+  expect stock.links.tips[1].north == 0 and link_count(stock.links) == 1
 }
 
 test "a heap on a pole spreads into a tuft, and then comes to rest" {

@@ -21,8 +21,6 @@ pub proof fn each_tip_holds_one_link(links: Links, one: Size, other: Size) {
 
 pub fn Links.new() -> Links { Links { tips: [] } }
 
-pub fn Links.count(self) -> Int { @tips.count(own => own.north is not none) }
-
 // Adds a filing, with both of its tips free.
 pub fn Links.add(edit self) {
   claim @tips == old @tips + [Tips {}]

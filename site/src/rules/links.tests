@@ -14,13 +14,15 @@ fn pairs(links: Links) -> List<(Int, Int)> {
   found
 }
 
+pub fn link_count(links: Links) -> Int { links.tips.count(own => own.north is not none) }
+
 test "a tip that's taken refuses a second link, and a filing can't join itself" {
   var links = unlinked(3)
   links.join(0, 1)
   links.join(0, 2)
   links.join(2, 1)
   links.join(2, 2)
-  expect pairs(links) == [(0, 1)] and links.count() == 1
+  expect pairs(links) == [(0, 1)] and link_count(links) == 1
 }
 
 test "taking a filing out of a whisker leaves the rest of it joined" {
