@@ -10,8 +10,8 @@ import ./rules/paper { Vector }
 import ./rules/pencil { adds_only }
 import ./rules/print { Ink }
 import ./rules/stock {
-  Stock, keeps_marks, moves_none, only_draws, only_moves_prints, only_saves, only_takes_home,
-  works_in_place,
+  Stock, moves_none, only_draws, only_moves_prints, only_saves, only_takes_home, pictures_stay_owed,
+  prints_only_grow, works_in_place,
 }
 import ./shelf
 import ./sweep { Sweep }
@@ -61,7 +61,10 @@ pub type Classroom {
   is_key_fresh: Bool = false,
 }
   claim @lesson.magnets.size <= 6
-  claim every method except [finish_picture] { keeps_marks(old @lesson.stock, @lesson.stock) }
+  claim every method except [finish_picture] {
+    prints_only_grow(old @lesson.stock, @lesson.stock)
+      and pictures_stay_owed(old @lesson.stock, @lesson.stock)
+  }
   // Ink is for good, so a spray that was meant for one sheet never runs on over another.
   claim every pub method {
     @lesson.stock.sheet.number == old @lesson.stock.sheet.number or @has_stopped_spraying()

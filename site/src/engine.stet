@@ -1,7 +1,7 @@
 // The door between the page and the lesson. All that's behind it runs as Wasm, which moves the
 // filings several times faster than JavaScript does.
 import ./classroom { Classroom, Command }
-import ./rules/stock { keeps_marks, only_finishes_picture }
+import ./rules/stock { only_finishes_picture, pictures_stay_owed, prints_only_grow }
 import ./snapshot { Sliver, Snapshot }
 import ./stains { Stains }
 import ./strokes { Strokes }
@@ -18,7 +18,8 @@ export fn advance(edit engine: Engine, commands: List<Command>, steps: Int) -> S
   claim result.status.tally.in_shaker + result.slivers.size + result.status.tally.in_prints
     == 300_000
   claim result.slivers.size == result.status.tally.on_paper <= 18_000
-  claim keeps_marks(old engine.room.lesson.stock, engine.room.lesson.stock)
+  claim prints_only_grow(old engine.room.lesson.stock, engine.room.lesson.stock)
+  claim pictures_stay_owed(old engine.room.lesson.stock, engine.room.lesson.stock)
 
   obey(edit engine, commands)
   for _ in 0..steps { engine.room.step() }
@@ -28,7 +29,8 @@ export fn advance(edit engine: Engine, commands: List<Command>, steps: Int) -> S
 }
 
 export fn obey(edit engine: Engine, commands: List<Command>) {
-  claim keeps_marks(old engine.room.lesson.stock, engine.room.lesson.stock)
+  claim prints_only_grow(old engine.room.lesson.stock, engine.room.lesson.stock)
+  claim pictures_stay_owed(old engine.room.lesson.stock, engine.room.lesson.stock)
 
   for command in commands { engine.room.obey(command) }
 }

@@ -12,8 +12,8 @@ import ./rules/paper { Vector, vector }
 import ./rules/pencil { adds_only }
 import ./rules/print { Ink }
 import ./rules/stock {
-  Stock, all_obey_friction, all_settle, is_among, keeps_marks, keeps_prints, moves_none, only_draws,
-  only_wakes, works_in_place,
+  Stock, all_obey_friction, all_settle, is_among, leaves_prints_untouched, moves_none, only_draws,
+  only_wakes, pictures_stay_owed, prints_only_grow, works_in_place,
 }
 import ./tools { Held, Tool }
 
@@ -41,7 +41,9 @@ pub type Lesson {
   // The figures are written out, so that a slip in a constant can't carry the claim with it.
   claim @stock.starting_count == 300_000
   claim @stock.loose.size <= 18_000
-  claim every method except [finish_picture] { keeps_marks(old @stock, @stock) }
+  claim every method except [finish_picture] {
+    prints_only_grow(old @stock, @stock) and pictures_stay_owed(old @stock, @stock)
+  }
   claim every method except [take_home, save, finish_picture] {
     identical(@stock.owed, old @stock.owed)
   }
@@ -200,7 +202,7 @@ pub fn Lesson.step(edit self) {
     all_obey_friction(begun.stock.loose, @stock.loose, forces)
   }
 
-  claim all_settle(begun.stock.loose, @stock.loose) and keeps_prints(old @stock, @stock)
+  claim all_settle(begun.stock.loose, @stock.loose) and leaves_prints_untouched(old @stock, @stock)
 
   // A tap, a pour or a change of the magnets wakes every filing. Otherwise each goes on settling,
   // or lies as it has settled, unless a fresh one has landed near it.

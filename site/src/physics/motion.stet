@@ -1,6 +1,6 @@
 // One step in the life of the loose filings. The forces are tuned by eye, and not measured.
 import ../rules/paper { Vector }
-import ../rules/stock { Forces, Stock, all_obey_friction, all_settle, keeps_prints }
+import ../rules/stock { Forces, Stock, all_obey_friction, all_settle, leaves_prints_untouched }
 import ./field { Field }
 import ./heaps
 import ./lattice
@@ -21,7 +21,7 @@ const least_torque = 0.0003
 
 pub fn step(edit stock: Stock, field: Field, surface: Surface) {
   claim all_obey_friction(old stock.loose, stock.loose, forces_on(old stock, field, surface))
-  claim all_settle(old stock.loose, stock.loose) and keeps_prints(old stock, stock)
+  claim all_settle(old stock.loose, stock.loose) and leaves_prints_untouched(old stock, stock)
 
   forces = magnetize(edit stock, field, surface)
   stock.slide(forces)
@@ -38,7 +38,7 @@ pub spec fn forces_on(stock: Stock, field: Field, surface: Surface) -> [Forces] 
 // Turns and links the filings where they lie, and returns what then acts on each. One that has
 // settled doesn't turn, but it's still a magnet to its neighbors, whichever way round it lies.
 fn magnetize(edit stock: Stock, field: Field, surface: Surface) -> List<Forces> {
-  claim stock.loose.size == old stock.loose.size and keeps_prints(old stock, stock)
+  claim stock.loose.size == old stock.loose.size and leaves_prints_untouched(old stock, stock)
   claim every i, before in old stock.loose {
     identical(stock.loose[i].at, before.at) and stock.loose[i].is_resting == before.is_resting
   }

@@ -102,7 +102,7 @@ pub fn Stock.sprinkle(edit self, filing: Filing) {
     identical(self, old self)
   }
 
-  claim keeps_prints(old self, self)
+  claim leaves_prints_untouched(old self, self)
 
   if @in_shaker == 0 { return }
   @in_shaker -= 1
@@ -114,7 +114,7 @@ pub fn Stock.sprinkle(edit self, filing: Filing) {
 pub fn Stock.put_back(edit self, index: Size) {
   require index < @loose.size
   claim has_lost_only(old @loose, @loose, index) and unlinks_only(old @links, @links, index)
-  claim @in_shaker == old @in_shaker + 1 and keeps_prints(old self, self)
+  claim @in_shaker == old @in_shaker + 1 and leaves_prints_untouched(old self, self)
 
   _ = @loose.swap_remove(index)
   @links.swap_remove(index)
@@ -200,12 +200,14 @@ spec fn prints_in(stock: Stock) -> [Print] {
 }
 
 // Every print is still there, on the bench, on the shelf or in line, with all of its marks and
-// drawings. Any new ones are on top. The owed pictures are unchanged, and any new ones come after
-// them.
-pub spec fn keeps_marks(before: Stock, after: Stock) -> Bool {
-  still_has(after, before.sheet)
-    and (every print in before.hung { still_has(after, print) })
-    and after.owed.size >= before.owed.size
+// drawings. Any new ones are on top.
+pub spec fn prints_only_grow(before: Stock, after: Stock) -> Bool {
+  still_has(after, before.sheet) and every print in before.hung { still_has(after, print) }
+}
+
+// Each picture that was owed still is, unchanged and in its turn. Any new ones come after them.
+pub spec fn pictures_stay_owed(before: Stock, after: Stock) -> Bool {
+  after.owed.size >= before.owed.size
     and every i, picture in before.owed { identical(after.owed[i], picture) }
 }
 
@@ -249,7 +251,8 @@ spec fn has_lost_only(before: [Filing], after: [Filing], gone: Int) -> Bool {
   }
 }
 
-pub spec fn keeps_prints(before: Stock, after: Stock) -> Bool {
+// The sheet and the shelf are just as they were, with not a mark added.
+pub spec fn leaves_prints_untouched(before: Stock, after: Stock) -> Bool {
   identical(before.sheet, after.sheet)
     and identical(before.hung, after.hung)
     and before.starting_count == after.starting_count
