@@ -18,6 +18,8 @@ import ./sweep { Sweep }
 import ./teacher { Teacher }
 import ./tools { Held, Tool }
 
+part command_rules
+
 pub type Command =
   | press(pointer: Int, at: Vector)
   | move(pointer: Int, at: Vector)
@@ -61,6 +63,7 @@ pub type Classroom {
   is_key_fresh: Bool = false,
 }
   claim @lesson.magnets.size <= 6
+  // Prints are permanent, and a picture stays in line until the page says that it has come.
   claim every method except [finish_picture] {
     prints_only_grow(old @lesson.stock, @lesson.stock)
       and pictures_stay_owed(old @lesson.stock, @lesson.stock)
@@ -92,48 +95,15 @@ pub fn Classroom.prepared(has_teacher: Bool) -> Classroom {
 
 // Does what a pupil asks. The teacher stands back for anything but a passing pointer or Save.
 pub fn Classroom.obey(edit self, command: Command) {
-  claim is_all_it_may_do(command, old @lesson.stock, @lesson.stock)
-  claim if is_plotting(command, old @hands.tool) { identical(@lesson.surface, old @lesson.surface) }
-  claim if is_plotting(command, old @hands.tool) and command is not :press(_, _) {
-    identical(@lesson.magnets, old @lesson.magnets)
-  }
-
-  // Saving a print or taking it home gives the next step no reason to wake a filing.
-  claim if command is :take_home | :save {
-    identical(@lesson.surface, old @lesson.surface)
-      and identical(@lesson.field, old @lesson.field)
-      and identical(@lesson.magnets, old @lesson.magnets)
-      and identical(@compasses, old @compasses)
-      and identical(@glide, old @glide)
-  }
-
-  claim if command is :trace {
-    adds_only(
-      old @lesson.stock.sheet.pencil,
-      @lesson.stock.sheet.pencil,
-      old @lesson.magnets,
-      old @compasses.places(),
-      old @hands.ink,
-    )
-  }
-
-  claim if command is :trace and (old @glide is not none or old @lesson.magnets.is_empty()) {
-    identical(@lesson, old @lesson) and @refusal is not none
-  }
-
-  claim every sweep in old @sweeps {
-    (sweep.tool == :spray and old @teacher is not none) or is_spared(sweep, command, old self, self)
-  }
-
+  claim does_only_its_own_job(command, old @lesson.stock, @lesson.stock)
+  claim pictures_disturb_nothing(command, old self, self)
+  claim plotting_disturbs_nothing(command, old self, self)
+  claim traces_only_what_is_there(command, old self, self)
+  claim traces_only_still_magnets(command, old self, self)
   claim sprays_only_when_asked(command, old self, self)
-  claim if command is :lift(pointer) { not @hands.is_down(pointer) }
-
-  // Each Pour back has its full two seconds, and never sets back a pour that's under way.
-  claim if command is :pour_back {
-    @lesson.surface.pour_left == 2.0
-      and @lesson.surface.slope > 0.0
-      and not (@lesson.surface.slope < old @lesson.surface.slope)
-  }
+  claim spares_the_sweeps(command, old self, self)
+  claim lifting_lets_go(command, self)
+  claim gives_a_pour_its_time(command, old self, self)
 
   is_passing = command is :move(_, _) | :lift(_) | :leave | :save
   if not is_passing and @teacher is not none {
@@ -145,7 +115,9 @@ pub fn Classroom.obey(edit self, command: Command) {
 }
 
 fn Classroom.carry_out(edit self, command: Command) {
-  claim is_all_it_may_do(command, old @lesson.stock, @lesson.stock)
+  // The teacher's commands come here without passing through `obey`. So the rules about prints,
+  // sprays and sweeps are claimed again, and bind the teacher too.
+  claim does_only_its_own_job(command, old @lesson.stock, @lesson.stock)
   claim @lesson.stock.sheet.number == old @lesson.stock.sheet.number or @has_stopped_spraying()
   claim sprays_only_when_asked(command, old self, self)
   claim every sweep in old @sweeps { is_spared(sweep, command, old self, self) }
@@ -207,38 +179,6 @@ fn Classroom.carry_out(edit self, command: Command) {
   }
 
   if command is :demonstrate or @lesson.stock.sheet.number != sheet_number { @stop_spraying() }
-}
-
-spec fn is_all_it_may_do(command: Command, before: Stock, after: Stock) -> Bool {
-  match command {
-    :trace => only_draws(before, after)
-    :take_home => only_takes_home(before, after)
-    :save => only_saves(before, after)
-    else => only_moves_prints(before, after)
-  }
-}
-
-spec fn is_plotting(command: Command, tool: Tool) -> Bool {
-  command is :trace | :use_compass | :take_away_compass | :put_away_compasses
-    or (tool == :compass and command is :press(_, _) | :press_tool | :repeat_tool)
-}
-
-// Only Spray all, or a press with the Spray in hand, starts a spray. A key's repeat counts as one
-// only while the key is fresh, and nothing but pressing it makes it so.
-spec fn sprays_only_when_asked(command: Command, before: Classroom, after: Classroom) -> Bool {
-  is_press =
-    command is :press(_, _) | :press_tool or (command is :repeat_tool and before.is_key_fresh)
-  is_asked = command is :sweep(:spray) or (is_press and before.hands.tool == :spray)
-  (before.is_spraying() or is_asked or not after.is_spraying())
-    and (before.is_key_fresh or command is :press_tool or not after.is_key_fresh)
-}
-
-// A sweep goes on from where it was, unless a command gives it one of these reasons to stop.
-spec fn is_spared(sweep: Sweep, command: Command, before: Classroom, after: Classroom) -> Bool {
-  has_new_sheet = after.lesson.stock.sheet.number != before.lesson.stock.sheet.number
-  command is :pour_back
-    or (sweep.tool == :spray and (command is :demonstrate or has_new_sheet))
-    or any kept in after.sweeps { identical(kept, sweep) }
 }
 
 fn Classroom.stop_spraying(edit self) {
