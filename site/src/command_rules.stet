@@ -92,5 +92,5 @@ spec fn lifting_lets_go(command: Command, after: Classroom) -> Bool {
 spec fn gives_a_pour_its_time(command: Command, before: Classroom, after: Classroom) -> Bool {
   (was, now) = (before.lesson.surface, after.lesson.surface)
   command is not :pour_back
-    or (now.pour_left == 2.0 and now.slope > 0.0 and not (now.slope < was.slope))
+    or (now.pour_left == 2.0 and now.is_tipped() and not (now.slope < was.slope))
 }

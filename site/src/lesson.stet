@@ -54,7 +54,7 @@ pub type Lesson {
   }
   // While the paper is tipped, a filing can leave it only for the shaker.
   claim every pub method {
-    if old @surface.slope > 0.0 {
+    if old @surface.is_tipped() {
       @stock.in_shaker + @stock.loose.size == old @stock.in_shaker + old @stock.loose.size
     }
   }
@@ -85,7 +85,7 @@ pub fn Lesson.can_sprinkle(self) -> Bool { @sprinkling_limit() > 0 }
 pub fn Lesson.can_use(self, tool: Tool) -> Bool {
   match tool {
     :shaker => @can_sprinkle()
-    :spray => not (@surface.slope > 0.0)
+    :spray => not @surface.is_tipped()
     else => true
   }
 }
@@ -217,11 +217,11 @@ pub fn Lesson.step(edit self) {
   }
 
   // Nothing that woke them lingers into the next step, unless the paper is still tipped.
-  claim @surface.is_disturbed == (@surface.slope > 0.0) and @field.is_of(@magnets)
+  claim @surface.is_disturbed == @surface.is_tipped() and @field.is_of(@magnets)
   claim every filing in @stock.loose { not filing.is_fresh() }
 
   // A pour lasts until its time is up.
-  claim if old @surface.slope > 0.0 and old @surface.pour_left > step_seconds {
+  claim if old @surface.is_tipped() and old @surface.pour_left > step_seconds {
     @surface.slope >= old @surface.slope
       and @surface.pour_left == old @surface.pour_left - step_seconds
   }
@@ -242,7 +242,7 @@ spec fn Lesson.with_step_begun(self) -> Lesson {
 // Does the part of a step that comes before any filing moves.
 fn Lesson.begin_step(edit self) {
   claim every filing in @stock.loose { is_among(filing, old @stock.loose) }
-  claim old @surface.slope > 0.0 or identical(@stock, old @stock)
+  claim old @surface.is_tipped() or identical(@stock, old @stock)
   claim if (old @field).is_of(old @magnets) { identical(@surface, old @surface) }
 
   @time += step_seconds
@@ -251,7 +251,7 @@ fn Lesson.begin_step(edit self) {
     @surface.disturb()
   }
 
-  if @surface.slope > 0.0 { @catch_at_edge() }
+  if @surface.is_tipped() { @catch_at_edge() }
 }
 
 fn Lesson.wake_filings(edit self) {

@@ -51,7 +51,7 @@ pub fn Sweep.is_over(self) -> Bool { @held() is none }
 pub fn Sweep.step(edit self, edit lesson: Lesson) {
   claim works_in_place(old lesson.stock, lesson.stock)
 
-  if lesson.surface.slope > 0.0 { return }
+  if lesson.surface.is_tipped() { return }
   @traveled += speed * step_seconds
   held = @held() else return
   if held.tool == :shaker {

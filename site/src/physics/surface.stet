@@ -33,10 +33,14 @@ pub type Surface {
   pub readonly is_disturbed: Bool = false,
 }
   // No filing settles while the paper is tipped, which would leave it behind.
-  claim if @slope > 0.0 { @is_disturbed }
-  claim @slope >= 0.0
+  claim if @is_tipped() { @is_disturbed }
+  // It only ever slopes toward the right edge, and the least slope counts as tipped.
+  claim @slope >= 0.0 and @is_tipped() == (@slope != 0.0)
 
 pub fn Surface.new() -> Surface { Surface {} }
+
+// It's tipped from the start of a pour to its end.
+pub fn Surface.is_tipped(self) -> Bool { @slope > 0.0 }
 
 pub fn Surface.disturb(edit self) { @is_disturbed = true }
 
@@ -56,21 +60,26 @@ pub fn Surface.age(edit self, seconds: F64) {
   proved require seconds >= 0.0
 
   // The time to settle counts from the tap itself, and not from the end of its trembling.
-  claim if old @slope == 0.0 { not @is_disturbed }
-  claim if old @slope > 0.0 and seconds < old @pour_left {
+  claim if not old @is_tipped() { not @is_disturbed }
+  claim if old @is_tipped() and seconds < old @pour_left {
     @slope >= old @slope and @pour_left == old @pour_left - seconds
   }
 
   for edit tap in @taps { tap.age += seconds }
   @taps.retain(tap => tap.age < tap_seconds)
-  @pour_left = max(@pour_left - seconds, 0.0)
-  if 0.0 < @slope < steepest {
-    @slope += tipping_rate * seconds
-  } else if @pour_left == 0.0 {
-    @slope = 0.0
-  }
+  @go_on_pouring(seconds)
+  @is_disturbed = @is_tipped()
+}
 
-  @is_disturbed = @slope > 0.0
+// A pour has two clocks. The slope climbs from the first press, so that another never sets it back,
+// and `pour_left` runs from the latest, so that filings which fell since have time to slide off.
+// The paper is laid flat only when both are done.
+fn Surface.go_on_pouring(edit self, seconds: F64) {
+  proved require seconds >= 0.0
+
+  @pour_left = max(@pour_left - seconds, 0.0)
+  is_rising = @is_tipped() and @slope < steepest
+  if is_rising { @slope += tipping_rate * seconds } else if @pour_left == 0.0 { @slope = 0.0 }
 }
 
 // How hard the paper is trembling at a place, from 0 to 1.
