@@ -100,7 +100,7 @@ pub fn Hands.aim(edit self, offset: Vector) {
 // Where a key's press lands. A pointer may have left the aim on the bench, so it's first brought
 // onto the paper, unless that would move a tool that the keys are already working.
 pub fn Hands.take_aim(edit self) -> Vector {
-  if not @is_down(keyboard) { @aim(Vector.zero()) }
+  if not @is_key_at_work() { @aim(Vector.zero()) }
   @aimed_at()
 }
 
@@ -109,7 +109,7 @@ pub fn Hands.press_tool(edit self) {
   proved require @tool != :compass
   claim (old self).is_spraying() or @tool == :spray or not @is_spraying()
 
-  if @tool == :hand or @is_down(keyboard) { return }
+  if @tool == :hand or @is_key_at_work() { return }
   at = @take_aim()
   @all.push(Hand { id: keyboard, at, job: :work(@tool) })
 }
@@ -140,11 +140,11 @@ pub spec fn Hands.is_spraying(self) -> Bool {
   any hand in @all { hand.job is :work(:spray) }
 }
 
-pub fn Hands.is_down(self, id: Int) -> Bool {
-  claim result == any hand in @all { hand.id == id }
-
-  @all.any(hand => hand.id == id)
+pub spec fn Hands.is_down(self, id: Int) -> Bool {
+  any hand in @all { hand.id == id }
 }
+
+fn Hands.is_key_at_work(self) -> Bool { @all.any(hand => hand.id == keyboard) }
 
 pub fn Hands.has_magnet(self) -> Bool { @all.any(hand => hand.job is :carry(_, _)) }
 
