@@ -4,6 +4,7 @@ import graphics { Fragment }
 import shading { Camera2d, Quad, Vec2, direction, smoothstep, vec2 }
 import ../rules/paper
 import ../shelf
+import ./shapes
 
 pub const paper_size = vec2(paper.width, paper.height)
 const margin: F32 = 11
@@ -50,7 +51,7 @@ pub fn Camera.under(self, pixel: Fragment) -> Vec2 { @center + @to_bench(pixel.p
 pub fn Camera.under_pointer(self, uv: Vec2) -> Vec2 { @center + @to_bench((uv - 0.5) * @size) }
 
 // The direction on the bench that looks like this one in the picture.
-pub fn Camera.to_bench(self, offset: Vec2) -> Vec2 { offset.rotate(vec2(@turn.x, -@turn.y)) }
+pub fn Camera.to_bench(self, offset: Vec2) -> Vec2 { shapes.unrotate(offset, @turn) }
 
 // The lamp is at the picture's top left. This is where the shadow of a thing 1 mm high falls.
 pub fn Camera.shadow(self) -> Vec2 { @to_bench(vec2(0.55, 0.8)) }

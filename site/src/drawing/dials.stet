@@ -56,7 +56,7 @@ fn color_of(dial: Dial, offset: Vec2, camera: Camera) -> Rgba {
 }
 
 fn live_face(dial: Dial, offset: Vec2, camera: Camera) -> Rgb {
-  local = offset.rotate(vec2(dial.north.x, -dial.north.y))
+  local = shapes.unrotate(offset, dial.north)
   tail = shapes.to_segment(local, vec2(-5.6, 0), vec2(1, 0)) - 0.65
   head = shapes.to_arrowhead(local - vec2(6.6, 0), 6.4, 2.9)
   gray(0.97).mix(steel, camera.coverage(tail)).mix(north_red * 0.8, camera.coverage(head))

@@ -73,7 +73,7 @@ fn Body.through_paper(self, at: Vec2, camera: Camera) -> Rgba {
   @paint(at, 1).with_alpha(ghost * (1 - smoothstep(0.4, -0.4, @to_letters(at, camera)) * 0.9))
 }
 
-fn Body.to_local(self, at: Vec2) -> Vec2 { (at - @at).rotate(vec2(@facing.x, -@facing.y)) }
+fn Body.to_local(self, at: Vec2) -> Vec2 { shapes.unrotate(at - @at, @facing) }
 
 fn Body.distance_to(self, at: Vec2) -> F32 { @shape.outline(@to_local(at)) }
 

@@ -97,7 +97,7 @@ fn Prop.color_at(self, at: Vec2, camera: Camera, fullness: F32) -> Rgba {
 }
 
 // In a prop's own frame, x runs from its mouth to its base.
-fn Prop.to_local(self, at: Vec2) -> Vec2 { (at - @mouth).rotate(vec2(@axis.x, -@axis.y)) }
+fn Prop.to_local(self, at: Vec2) -> Vec2 { shapes.unrotate(at - @mouth, @axis) }
 
 fn Prop.outline(self, local: Vec2) -> F32 {
   if @tool == :spray { can_outline(local) } else { shaker_outline(local) }

@@ -1,6 +1,10 @@
 // Distances to a few plain shapes, from which the shaders cut out what they draw.
 import shading { Vec2, saturate, vec2 }
 
+// Undoes `offset.rotate(turn)`, where `turn` has length one. So it says where a place is to a shape
+// whose x axis points that way.
+pub inline fn unrotate(offset: Vec2, turn: Vec2) -> Vec2 { offset.rotate(vec2(turn.x, -turn.y)) }
+
 pub fn to_segment(at: Vec2, from: Vec2, to: Vec2) -> F32 {
   along = saturate((at - from).dot(to - from) / max((to - from).length_squared(), 1e-6))
   (at - from.mix(to, along)).length()
@@ -38,3 +42,5 @@ fn to_upper_curl(at: Vec2) -> F32 {
 
   (from_center.length() - 0.5).abs()
 }
+
+expect unrotate(vec2(3, 4).rotate(vec2(0, 1)), vec2(0, 1)) == vec2(3, 4)

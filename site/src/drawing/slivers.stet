@@ -4,6 +4,7 @@ import graphics { RenderPass }
 import shading { Quad, Rgba, Vec2, fract, rgb, saturate, sin, smoothstep, vec2 }
 import ../snapshot { Sliver }
 import ./camera { Camera }
+import ./shapes
 
 const iron = rgb(0.006, 0.006, 0.009)
 const rust = rgb(0.045, 0.024, 0.014)
@@ -43,7 +44,7 @@ fn color_of(sliver: Sliver, at: Vec2, camera: Camera) -> Rgba {
 // How far a place is outside a sliver. Each one tapers to its tips, and has a kink of its own.
 pub fn distance_to(sliver: Sliver, at: Vec2) -> F32 {
   half_length = sliver.to_tip().length()
-  local = (at - sliver.middle()).rotate(vec2(sliver.tip_x, -sliver.tip_y) / half_length)
+  local = shapes.unrotate(at - sliver.middle(), sliver.to_tip() / half_length)
   along = saturate(local.x.abs() / half_length)
   kink = (fract(sliver.grain * 113) - 0.5) * 0.42 * (1 - along)
   radius = (0.1 + fract(sliver.grain * 37).powi(2) * 0.17) * (1 - along * along * 0.7)

@@ -111,7 +111,7 @@ fn distance_to(stroke: Stroke, at: Vec2, camera: Camera) -> F32 {
   }
 
   along = stroke.to - stroke.from
-  local = (at - stroke.to).rotate(vec2(along.x, -along.y) / along.length())
+  local = shapes.unrotate(at - stroke.to, along / along.length())
   shapes.to_arrowhead(local, along.length(), arrow_half_width) - 0.2
 }
 
