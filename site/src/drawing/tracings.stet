@@ -35,8 +35,16 @@ pub fn Tracing.new(strokes: Strokes) -> Tracing {
 // All the edges go down first, so that none of them breaks a line. On the shelf they'd be too thin
 // to see.
 pub fn draw(edit pass: RenderPass, camera: Camera, tracing: Tracing, magnets: [Magnet]) {
-  if camera.pixel < edge_width { draw_edges(edit pass, camera, tracing.strokes) }
-  draw_strokes(edit pass, camera, tracing.strokes)
+  if camera.pixel < edge_width {
+    draw_strokes(edit pass, camera, tracing.strokes, edge_width, (_, at, outside) => {
+      (bench.lit_paper(at), edge_at(outside))
+    })
+  }
+
+  draw_strokes(edit pass, camera, tracing.strokes, camera.pixel, (stroke, _, outside) => {
+    (stroke.color, camera.coverage(outside))
+  })
+
   if magnets.is_empty() {
     draw_letters(edit pass, camera, tracing.letters)
   } else {
@@ -44,33 +52,25 @@ pub fn draw(edit pass: RenderPass, camera: Camera, tracing: Tracing, magnets: [M
   }
 }
 
-fn draw_edges(edit pass: RenderPass, camera: Camera, strokes: gpu.Buffer<Stroke>) {
+// Covers each stroke, and a margin round it. `paint` is given a stroke, a place, and how far the
+// place is outside the stroke. It returns a color and an opacity.
+fn draw_strokes(
+  edit pass: RenderPass,
+  camera: Camera,
+  strokes: gpu.Buffer<Stroke>,
+  margin: F32,
+  paint: fn(Stroke, Vec2, F32) -> (Rgb, F32),
+) {
   pass.draw(
     :triangles,
     strokes.size * 6,
     1,
     :alpha,
-    (number, _) => corner_of(strokes.items(), number, edge_width, camera),
+    (number, _) => corner_of(strokes.items(), number, margin, camera),
     (_, corner, _) => {
       Corner { at, stroke } = corner
-      bench.lit_paper(at)
-        .with_alpha(edge_at(distance_to(stroke, at, camera)) * on_paper(at, camera))
-    },
-  )
-}
-
-fn draw_strokes(edit pass: RenderPass, camera: Camera, strokes: gpu.Buffer<Stroke>) {
-  pass.draw(
-    :triangles,
-    strokes.size * 6,
-    1,
-    :alpha,
-    (number, _) => corner_of(strokes.items(), number, camera.pixel, camera),
-    (_, corner, _) => {
-      Corner { at, stroke } = corner
-      stroke.color.with_alpha(
-        camera.coverage(distance_to(stroke, at, camera)) * on_paper(at, camera)
-      )
+      (color, opacity) = paint(stroke, at, distance_to(stroke, at, camera))
+      color.with_alpha(opacity * on_paper(at, camera))
     },
   )
 }
