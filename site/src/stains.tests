@@ -1,12 +1,11 @@
-import ./rules/filing { Filing }
+import ./rules/filing { filing_at }
 import ./rules/paper { vector }
 import ./rules/print { Ink }
 
 test "each mark makes one stain, with its own place, ink and wetness" (dots: List<(u8, u8, Ink)>) {
   var marks = List<Mark>()
   for k, (x, y, ink) in dots {
-    filing = Filing.lying_at(vector(F64(x), F64(y) * 0.75), paper.direction(F64(k)))
-      else panic("off the paper")
+    filing = filing_at(vector(F64(x), F64(y) * 0.75), angle: F64(k))
     marks.push(Mark { filing, ink, wetness: F64(k) / F64(dots.size) })
   }
 

@@ -1,8 +1,9 @@
+import ../rules/filing { filing_at }
 import ../rules/paper { Vector, vector }
 
 // What a heap of this many does to one of its filings, a little to the right of a lattice point.
 fn forces_in_heap(count: Size) -> Forces {
-  filing = Filing.lying_at(vector(50.5, 50.0), vector(1.0, 0.0)) else panic("off the paper")
+  filing = filing_at(vector(50.5, 50.0))
   var forces = List.filled(count, Forces { pull: Vector.zero(), friction: 1.0 })
   spread(List.filled(count, filing), edit forces)
   forces[0]

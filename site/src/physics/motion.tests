@@ -1,5 +1,5 @@
 import math { pi }
-import ../rules/filing { Filing }
+import ../rules/filing { filing_at }
 import ../rules/links { link_count }
 import ../rules/paper { vector }
 import ./magnet { Magnet }
@@ -10,12 +10,7 @@ const bar = Magnet { shape: :bar, at: paper.center }
 // Filings that have settled. Each is given as its x, its y and its angle.
 fn lay(filings: [(F64, F64, F64)]) -> Stock {
   var stock = Stock(filings.size)
-  for (x, y, angle) in filings {
-    stock.sprinkle(
-      Filing.lying_at(vector(x, y), paper.direction(angle)) else panic("off the paper")
-    )
-  }
-
+  for (x, y, angle) in filings { stock.sprinkle(filing_at(vector(x, y), angle: angle)) }
   while not stock.has_settled() { stock.age() }
   stock
 }
@@ -110,7 +105,7 @@ test "all over the sheet, a lone filing slides just where the bar's pull beats i
   var stock = Stock(56 * 40)
   for k in 0..56 * 40 {
     at = vector(F64(k % 56), F64(k / 56)) * 5.0 + 1.25
-    stock.sprinkle(Filing.lying_at(at, paper.direction(F64(k)), grain) else panic("off the paper"))
+    stock.sprinkle(filing_at(at, angle: F64(k), grain: grain))
   }
 
   before = copy stock.loose

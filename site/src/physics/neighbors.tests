@@ -1,4 +1,5 @@
 import random
+import ../rules/filing { filing_at }
 
 fn are_near(a: Filing, b: Filing) -> Bool { (a.at - b.at).length() < reach }
 
@@ -8,7 +9,7 @@ test "the cells find the same pairs as comparing every filing with every other" 
   var chance = random.new(seed)
   var filings = List.filled_by(100, k => {
     offset = paper.vector(F64(k % 10) + chance.float(), F64(k / 10) + chance.float())
-    Filing.lying_at(corner + offset * 2.0, paper.direction(0.0)) else panic("off the paper")
+    filing_at(corner + offset * 2.0)
   })
 
   chance.shuffle(edit filings)

@@ -1,3 +1,5 @@
+import ../rules/filing { filing_at }
+
 test "the trembling reaches near places first, and has died everywhere before the tap is dropped" {
   (near, far) = (paper.vector(10.0, 0.0), paper.vector(280.0, 200.0))
   var surface = Surface()
@@ -24,8 +26,7 @@ test "a tap disturbs the paper for one step, and two at once count as one" {
 }
 
 test "a tap frees a filing in the farthest corner before friction begins to grow" {
-  var far =
-    Filing.lying_at(paper.vector(280.0, 200.0), paper.direction(0.0)) else panic("off the paper")
+  var far = filing_at(paper.vector(280.0, 200.0))
   var surface = Surface(), free_steps = 0
   usual = surface.friction_on(far)
   surface.tap(Vector.zero())

@@ -1,9 +1,6 @@
 import random
+import ../rules/filing { filing_at }
 import ../rules/paper { vector }
-
-fn drop_at(edit stock: Stock, at: Vector) {
-  stock.sprinkle(Filing.lying_at(at, vector(1.0, 0.0)) else panic("off the paper"))
-}
 
 // Somewhere on a patch that's 60 mm across.
 fn place_in(corner: Vector, edit chance: random.Rng) -> Vector {
@@ -18,10 +15,10 @@ test "a filing is woken the less the farther it is from a landing, and not at al
   corner = each(vector(0.0, 0.0), vector(220.0, 140.0))
   (count, calm) = (each(1, 12), each(40, 180))
   var chance = random.new(seed), stock = Stock(400)
-  for _ in 0..300 { drop_at(edit stock, place_in(corner, edit chance)) }
+  for _ in 0..300 { stock.sprinkle(filing_at(place_in(corner, edit chance))) }
   for _ in 0..calm { stock.age() }
   landings = List.filled_by(count, _ => place_in(corner, edit chance))
-  for at in landings { drop_at(edit stock, at) }
+  for at in landings { stock.sprinkle(filing_at(at)) }
   around_fresh(edit stock)
 
   // Of several landings, a filing feels the nearest to a point that may be 3.54 mm from it.

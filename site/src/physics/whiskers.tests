@@ -1,4 +1,5 @@
 import random
+import ../rules/filing { filing_at }
 import ../rules/paper { vector }
 
 // A patch of filings, close enough to touch but not heaped, that point roughly to the right.
@@ -6,8 +7,8 @@ fn patch(edit chance: random.Rng) -> Stock {
   var stock = Stock(100)
   for k in 0..100 {
     at = vector(F64(k % 10) + chance.float(), F64(k / 10) + chance.float()) * 1.6
-    heading = paper.direction(chance.float() * 1.6 - 0.8)
-    stock.sprinkle(Filing.lying_at(at, heading, chance.float()) else panic("off the paper"))
+    angle = chance.float() * 1.6 - 0.8
+    stock.sprinkle(filing_at(at, angle: angle, grain: chance.float()))
   }
 
   stock
@@ -64,10 +65,7 @@ test "filings pull each other equally, so a patch can't drag itself along" (seed
 
 test "filings that have settled neither join nor snap, until one of them is woken" {
   var stock = Stock(4)
-  for x in [10.0, 12.1, 30.0, 34.0] {
-    stock.sprinkle(Filing.lying_at(vector(x, 9.0), vector(1.0, 0.0)) else panic("off the paper"))
-  }
-
+  for x in [10.0, 12.1, 30.0, 34.0] { stock.sprinkle(filing_at(vector(x, 9.0))) }
   stock.join(2, 3)
   while not stock.has_settled() { stock.age() }
   _ = pulls_in(edit stock, [1.0; 4])

@@ -1,12 +1,10 @@
+import ./filing { filing_at }
 import ./paper { vector }
 
 // A stock of ten, with a filing sprinkled at each of these distances from the left edge.
 fn sprinkled_at(places: [F64], count: Size = 10) -> Stock {
   var stock = Stock(count)
-  for x in places {
-    stock.sprinkle(Filing.lying_at(vector(x, 9.0), vector(1.0, 0.0)) else panic("off the paper"))
-  }
-
+  for x in places { stock.sprinkle(filing_at(vector(x, 9.0))) }
   stock
 }
 
