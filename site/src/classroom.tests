@@ -655,8 +655,9 @@ test "the keys move one magnet at a time, and keep it under the paper" {
   expect room.lesson.magnets.map(one => (one.at.x, one.angle)) == [(208.0, 0.0), (76.0, 0.5)]
 }
 
-// Three pupils press and drag at places on or near the paper, and push the buttons too.
-type Antic =
+// One command, from any of three pupils. They press and drag at places on or near the paper, and
+// push the buttons too.
+type PupilCommand =
   | press(pupil: u8, x: u8, y: u8)
   | grab(pupil: u8, magnet: u8)
   | move(pupil: u8, x: u8, y: u8)
@@ -670,8 +671,8 @@ const buttons: [Command] = [
   :demonstrate, :trace, :take_home,
 ]
 
-fn command_for(antic: Antic, magnets: [Magnet]) -> Command {
-  match antic {
+fn command_for(drawn: PupilCommand, magnets: [Magnet]) -> Command {
+  match drawn {
     :press(pupil, x, y) => :press(pupil % 3, vector(F64(x), F64(y)) * 1.2 - 10.0)
     :grab(pupil, index) => :press(pupil % 3, magnets.get(index % 4)?.at else paper.center)
     :move(pupil, x, y) => :move(pupil % 3, vector(F64(x), F64(y)) * 1.2 - 10.0)
@@ -683,14 +684,14 @@ fn command_for(antic: Antic, magnets: [Magnet]) -> Command {
 }
 
 test "whatever three pupils do at once, the filings stay whole and the prints only grow" (
-  antics: [Antic; 24],
+  commands: [PupilCommand; 24],
 ) {
   set_time_limit(120s)
   var room = Classroom()
   room.lesson.scatter(100)
-  for antic in antics {
+  for drawn in commands {
     printed = room.lesson.stock.tally().in_prints
-    room.obey(command_for(antic, room.lesson.magnets))
+    room.obey(command_for(drawn, room.lesson.magnets))
     room.step()
     stock = room.lesson.stock
     expect stock.tally().total() == 300_000 and stock.tally().in_prints >= printed
@@ -710,8 +711,10 @@ table Pause | steps: Int {
   longest   | 300
 }
 
-type Deed =
-  | antic(Antic)
+// Anything that a pupil may do in a long lesson. Most take several commands, which would seldom be
+// drawn in a row.
+type PupilAction =
+  | command(PupilCommand)
   | use_tool(pupil: u8, tool: Tool)
   | drag(pupil: u8, magnet: u8, x: i8, y: i8)
   | press_print(u8)
@@ -721,12 +724,12 @@ type Deed =
   | wheel(x: u8, clicks: i8)
   | tap
 
-data Turn { deed: Deed, pause: Pause }
+data Turn { action: PupilAction, pause: Pause }
 
-fn perform(edit room: Classroom, deed: Deed) {
+fn perform(edit room: Classroom, action: PupilAction) {
   hung = room.lesson.stock.hung.size
-  match deed {
-    :antic(antic) => room.obey(command_for(antic, room.lesson.magnets))
+  match action {
+    :command(drawn) => room.obey(command_for(drawn, room.lesson.magnets))
     :use_tool(pupil, tool) => {
       room.obey(:pick_up(tool))
       room.obey(:press(pupil % 3, vector(90.0 + F64(pupil % 3) * 20.0, 80.0)))
@@ -786,7 +789,7 @@ fn Watch.step(edit self, edit room: Classroom) {
 // The pupils take their turns and then leave, and the bench has to come to rest.
 fn Watch.play(edit self, edit room: Classroom, turns: [Turn]) {
   for turn in turns {
-    perform(edit room, turn.deed)
+    perform(edit room, turn.action)
     for _ in 0..turn.pause.steps { @step(edit room) }
     snapshot = Snapshot.of(room)
     expect snapshot.status.tally.total() == 300_000 and snapshot.magnets.size <= 6
@@ -830,26 +833,26 @@ test "whatever three pupils do with the last filings, the bench comes to rest" (
 
 // Drawn turns needn't get far, and would be too slow on a full paper. These reach every limit, with
 // each thing started while others are under way.
-const busy_turns: [(Deed, Pause)] = [
+const busy_turns: [(PupilAction, Pause)] = [
   (:use_tool(0, :shaker), :moment),
-  (:antic(:arrange(:cross)), :moment),
+  (:command(:arrange(:cross)), :moment),
   (:tap, :moment),
   (:use_tool(1, :spray), :moment),
-  (:antic(:pick_up(:hand)), :instant),
-  (:antic(:grab(2, 0)), :blink),
-  (:antic(:move(2, 90, 70)), :short),
+  (:command(:pick_up(:hand)), :instant),
+  (:command(:grab(2, 0)), :blink),
+  (:command(:move(2, 90, 70)), :short),
   (button_for(:new_sheet), :moment),
   (:press_print(3), :blink),
   (button_for(:sweep(:shaker)), :long),
   (button_for(:new_sheet), :long),
-  (:antic(:lift(0)), :long),
+  (:command(:lift(0)), :long),
   (:tap, :moment),
   (button_for(:sweep(:spray)), :short),
   (button_for(:pour_back), :long),
 ]
 
-fn button_for(command: Command) -> Deed {
-  :antic(:button(u8(buttons.find(command) else panic("there's no such button"))))
+fn button_for(command: Command) -> PupilAction {
+  :command(:button(u8(buttons.find(command) else panic("there's no such button"))))
 }
 
 test "three pupils fill the paper and the shelf, empty the shaker, and see everything through" {
@@ -857,7 +860,7 @@ test "three pupils fill the paper and the shelf, empty the shaker, and see every
   var room = with_shaker_down_to(19_500), watch = Watch {}
   hang_small_prints(edit room, [Ink.jade; 18])
   room.lesson.scatter(17_700)
-  watch.play(edit room, busy_turns.map(((deed, pause)) => Turn { deed, pause }))
+  watch.play(edit room, busy_turns.map(((action, pause)) => Turn { action, pause }))
   expect Milestone.all.filter(one => not watch.reached.has(one)) == []
 }
 
@@ -1024,8 +1027,13 @@ data Place { x: u8, y: u8 }
 
 fn Place.on_paper(self) -> Vector { vector(F64(@x) * 1.09, F64(@y) * 0.78) }
 
-// Each tool is used for one step, so that there are filings left for later.
-type Act =
+fn two_shakers(one: Place, other: Place) -> List<Command> {
+  [:pick_up(:shaker), :press(0, one.on_paper()), :press(1, other.on_paper())]
+}
+
+// What may or may not wake a filing. Each tool is used for one step, so that there are filings left
+// for later.
+type WakingAction =
   | shake(Place, Place)
   | shake_by_keys(Place)
   | spray(Place)
@@ -1034,11 +1042,9 @@ type Act =
   | next_magnet
   | button(u8)
 
-fn commands_for(act: Act) -> List<Command> {
-  match act {
-    :shake(one, other) => [
-      :pick_up(:shaker), :press(0, one.on_paper()), :press(1, other.on_paper()),
-    ]
+fn commands_for(action: WakingAction) -> List<Command> {
+  match action {
+    :shake(one, other) => two_shakers(one, other)
     :shake_by_keys(place) => [:pick_up(:shaker), :move(0, place.on_paper()), :press_tool]
     :spray(place) => [:pick_up(:spray), :press(0, place.on_paper())]
     :tap(place) => [:tap(place.on_paper())]
@@ -1116,14 +1122,14 @@ fn Diary.expect_in_order(edit self, stock: Stock) {
   }
 }
 
-fn expect_stillness(acts: [(Act, Pause)]) {
+fn expect_stillness(actions: [(WakingAction, Pause)]) {
   var room = with_shaker_down_to(700), diary = Diary { magnets: room.lesson.magnets }
   room.lesson.magnets = Arrangement.attract.magnets()
   room.lesson.scatter(300)
   diary.step(edit room, [:tap(paper.center)])
   for _ in 0..180 { diary.step(edit room) }
-  for (act, pause) in acts {
-    diary.step(edit room, commands_for(act))
+  for (action, pause) in actions {
+    diary.step(edit room, commands_for(action))
     for pointer in [0, 1, hands.keyboard] { room.obey(:lift(pointer)) }
     for _ in 0..pause.steps { diary.step(edit room) }
   }
@@ -1132,10 +1138,10 @@ fn expect_stillness(acts: [(Act, Pause)]) {
 }
 
 test "whatever is done, only a tap, a pour, a magnet or a landing within 30 mm wakes a filing" (
-  acts: [(Act, Pause); 6],
+  actions: [(WakingAction, Pause); 6],
 ) {
   set_time_limit(10m)
-  expect_stillness(acts)
+  expect_stillness(actions)
 }
 
 // ## Compasses
@@ -1408,8 +1414,9 @@ test "the teacher neither sprays nor traces on a sheet that has only pencil, ful
   expect (stock.hung + [stock.sheet]).sum(print => print.pencil.drawings.size) == 13
 }
 
-// The first five are about compasses and pencil. With few slides, a magnet often lies as it did.
-type Move =
+// What's done while pupils plot. The first five are about compasses and pencil, and the others
+// change what there is to trace. With few slides, a magnet often lies as it did.
+type PlottingAction =
   | touch(pupil: u8, place: Place)
   | carry(pupil: u8, x: i8, y: i8)
   | let_go(pupil: u8)
@@ -1427,8 +1434,8 @@ const other_commands: [Command] = [
   :arrange(Arrangement.attract.magnets()),
 ]
 
-fn plotting_for(move: Move) -> List<Command> {
-  match move {
+fn plotting_for(action: PlottingAction) -> List<Command> {
+  match action {
     :touch(pupil, place) => [:press(pupil % 3, place.on_paper())]
     :carry(pupil, x, y) => [:move(pupil % 3, paper.center + vector(F64(x), F64(y)) * 1.2)]
     :let_go(pupil) => [:lift(pupil % 3)]
@@ -1448,7 +1455,9 @@ fn name_of(subject: Subject) -> Text {
   }
 }
 
-// A plain account of what Trace should add, from the ticket's words.
+// A plain account of what Trace should add: each magnet's outline, and the line of each compass
+// that has a direction. It leaves out any that's drawn already, and adds none if they won't all
+// fit.
 fn names_to_add(room: Classroom) -> List<Text> {
   magnets = room.lesson.magnets
   var subjects = magnets.map(one => Subject.outline(one)), names = List<Text>()
@@ -1466,7 +1475,7 @@ fn names_to_add(room: Classroom) -> List<Text> {
 }
 
 test "whatever three pupils plot, each sheet has just what was traced on it, and no filing feels it" (
-  moves: [(Move, Pause); 24],
+  actions: [(PlottingAction, Pause); 24],
 ) {
   set_time_limit(10m)
   var room = Classroom()
@@ -1474,9 +1483,9 @@ test "whatever three pupils plot, each sheet has just what was traced on it, and
   room.lesson.scatter(40)
   var plain = copy room, traced = Map<Int, List<Drawing>>()
   set_down(edit room, twelve_places[..10])
-  for (move, pause) in moves {
-    for command in plotting_for(move) { room.obey(command) }
-    if move is :trace(ink) {
+  for (action, pause) in actions {
+    for command in plotting_for(action) { room.obey(command) }
+    if action is :trace(ink) {
       (before, wanted) = (drawings(room).size, names_to_add(room))
       room.obey(:pick_up_ink(ink))
       expect (press_trace(edit room) is none) == not wanted.is_empty()
@@ -1486,7 +1495,7 @@ test "whatever three pupils plot, each sheet has just what was traced on it, and
       traced.get_or_insert(room.lesson.stock.sheet.number, []).extend(added)
     }
 
-    shared: Command? = match move {
+    shared: Command? = match action {
       :slide(is_rightward) => Command.nudge(vector(if is_rightward { 4.0 } else { -4.0 }, 0.0), 0.0)
       :other(index) => other_commands[Int(index) % other_commands.size]
       else => none
@@ -1619,28 +1628,37 @@ fn as_pressed(picture: OwedPicture) -> OwedPicture {
   OwedPicture { ..picture, print: Print { ..picture.print, number } }
 }
 
-// A picture is finished whenever the page has made it, which may be much later.
-type Errand = take_home | save | finish_picture | trace | hang | fetch(u8) | deed(Deed)
+// What's done while pictures are owed. A picture is finished whenever the page has made it, which
+// may be much later. `other` can take a print home or change the sheet too, but too seldom to keep
+// a line going.
+type PictureAction =
+  | take_home
+  | save
+  | finish_picture
+  | trace
+  | hang
+  | fetch(u8)
+  | other(PupilAction)
 
 test "whatever three pupils do, each print that's taken or saved is owed once and whole, and nothing feels it" (
-  errands: [(Errand, Pause); 24],
+  actions: [(PictureAction, Pause); 24],
 ) {
   set_time_limit(10m)
   var room = late_in_the_lesson(), owed = List<OwedPicture>(), gone = List<Print>()
-  for (errand, pause) in errands {
-    deed: Deed? = match errand {
+  for (action, pause) in actions {
+    usual: PupilAction? = match action {
       :take_home => button_for(:take_home)
       :trace => button_for(:trace)
       :hang => button_for(:new_sheet)
-      :fetch(index) => Deed.press_print(index)
-      :deed(other) => other
+      :fetch(index) => PupilAction.press_print(index)
+      :other(one) => one
       :save | :finish_picture => none
     }
 
     before = copy room
-    if deed is some(one) {
+    if usual is some(one) {
       perform(edit room, one)
-    } else if errand is :save {
+    } else if action is :save {
       room.obey(:save)
       kept = before.lesson.stock
       if not owed.any(picture => picture.print == kept.sheet) {
@@ -1656,7 +1674,7 @@ test "whatever three pupils do, each print that's taken or saved is owed once an
     }
 
     (was, now) = (before.lesson.stock, copy room.lesson.stock)
-    if deed is :antic(antic) and command_for(antic, []) == :take_home {
+    if usual is :command(drawn) and command_for(drawn, []) == :take_home {
       if not was.sheet.is_blank() {
         owed.push(OwedPicture { print: was.sheet, loose: was.loose, origin: :taken_home })
         gone.push(was.sheet)
@@ -1680,7 +1698,7 @@ test "whatever three pupils do, each print that's taken or saved is owed once an
 // ## Pouring back
 
 // What's done for a step during a pour, or for many if a key or a tool is held down.
-type Meddling =
+type PourAction =
   | pour
   | hold_pour_key
   | shake(Place)
@@ -1706,17 +1724,17 @@ fn Deadlines.step(edit self, edit room: Classroom) {
 }
 
 test "whatever else is done, each filing that's loose at Pour back is in the shaker in 180 steps" (
-  meddlings: [(Meddling, u8); 6],
+  actions: [(PourAction, u8); 6],
 ) {
   set_time_limit(10m)
   var room = Classroom(), deadlines = Deadlines {}
   room.lesson.scatter(30)
   deadlines.pour(edit room)
-  for (meddling, pause) in meddlings {
-    match meddling {
+  for (action, pause) in actions {
+    match action {
       :pour | :hold_pour_key => deadlines.pour(edit room)
       :shake(place) => {
-        for command in commands_for(:shake(place, Place { x: 0, y: 0 })) { room.obey(command) }
+        for command in two_shakers(place, Place { x: 0, y: 0 }) { room.obey(command) }
         deadlines.step(edit room)
         for pointer in [0, 1] { room.obey(:lift(pointer)) }
       }
@@ -1730,7 +1748,7 @@ test "whatever else is done, each filing that's loose at Pour back is in the sha
     }
 
     for _ in 0..pause {
-      if meddling is :hold_pour_key { deadlines.pour(edit room) }
+      if action is :hold_pour_key { deadlines.pour(edit room) }
       deadlines.step(edit room)
     }
   }
@@ -1795,7 +1813,7 @@ test "the Hand and the Shaker advise only what can be done, wherever the filings
   for tool in [Tool.hand, :shaker] {
     words = caption_with(edit room, tool).lower_ascii()
     if words.contains("sprinkle") { expect in_shaker > 0 and on_paper < 18_000 }
-    if ["pour", "spray", "tap"].any(deed => words.contains(deed)) { expect on_paper > 0 }
+    if ["pour", "spray", "tap"].any(verb => words.contains(verb)) { expect on_paper > 0 }
     expect words.contains("all the filings are in prints") == (in_shaker + on_paper == 0)
   }
 }
