@@ -11,6 +11,37 @@ import ./rules/stock { OwedPicture, Tally }
 import ./shelf
 import ./snapshot { Sliver, Snapshot }
 
+// ## Reaching inside
+// Only this file may touch a classroom's private parts, so the others go through these.
+
+fn scatter(edit room: Classroom, count: Int) { room.lesson.scatter(count) }
+
+fn use_tool(edit room: Classroom, held: Held) { room.lesson.use_tool(held) }
+
+// Puts the magnets there at once, with no glide.
+fn lay_magnets(edit room: Classroom, magnets: Layout) { room.lesson.magnets = magnets }
+
+// Unlike Watch the teacher, this stops no spray and hangs no print.
+fn bring_in_teacher(edit room: Classroom) { room.teacher = Teacher.opening() }
+
+fn stop_sprays(edit room: Classroom) { room.stop_spraying() }
+
+// Moves the magnets on, and nothing else.
+fn glide_for(edit room: Classroom, steps: Int) {
+  for _ in 0..steps { room.step_glide() }
+}
+
+fn glide_in(room: Classroom) -> Glide? { room.glide }
+
+fn sweeps_in(room: Classroom) -> List<Sweep> { room.sweeps }
+
+// ## Working the tools
+
+// One step of a spray that's wide enough to fix every loose filing.
+fn spray_everywhere(edit room: Classroom) {
+  use_tool(edit room, Held { tool: :spray, at: paper.center, ink: :rose, radius: 1000.0 })
+}
+
 fn run_for(edit room: Classroom, steps: Int) {
   for _ in 0..steps { room.step() }
 }
@@ -101,8 +132,8 @@ test "on the first screen, a sweep of the shaker spreads the 3,000 that fit over
 fn with_shaker_down_to(count: Int) -> Classroom {
   var room = Classroom()
   while room.lesson.stock.in_shaker > count {
-    room.lesson.scatter(min(room.lesson.stock.in_shaker - count, 1000))
-    room.lesson.use_tool(Held { tool: :spray, at: paper.center, ink: :rose, radius: 1000.0 })
+    scatter(edit room, min(room.lesson.stock.in_shaker - count, 1000))
+    spray_everywhere(edit room)
   }
 
   room.obey(:new_sheet)
@@ -133,7 +164,7 @@ type Limit = Int where 0 <= it <= 18_000
 test "a sweep spreads whatever the paper has room for over the whole sheet" (limit: Limit) {
   set_time_limit(5m)
   var room = Classroom()
-  room.lesson.scatter(18_000 - limit)
+  scatter(edit room, 18_000 - limit)
   expect_even_sweep(edit room, limit)
 }
 
@@ -141,7 +172,7 @@ test "a sweep spreads whatever is left in the shaker over the whole sheet" {
   set_time_limit(5m)
   (left, on_paper) = (each(1, 9, 500, 12_000), each(0, 9000))
   var room = with_shaker_down_to(left + on_paper)
-  room.lesson.scatter(on_paper)
+  scatter(edit room, on_paper)
   expect_even_sweep(edit room, min(left, 18_000 - on_paper))
 }
 
@@ -160,10 +191,10 @@ test "a sweep still reaches the bottom when a pupil's shaker takes some of its r
 test "a sweep gets no thicker when the spray makes more room on the way" {
   set_time_limit(5m)
   var room = Classroom()
-  room.lesson.scatter(15_000)
+  scatter(edit room, 15_000)
   room.obey(:sweep(:shaker))
   run_for(edit room, 20)
-  room.lesson.use_tool(Held { tool: :spray, at: paper.center, ink: :rose, radius: 1000.0 })
+  spray_everywhere(edit room)
   while not room.held().is_empty() { room.step() }
   expect 600 <= room.lesson.stock.loose.count(filing => filing.at.y >= 150.0) <= 900
 }
@@ -190,7 +221,7 @@ test "Sprinkle all stays even when it's pressed again on the way" {
 test "Sprinkle all doesn't cut off Spray all, and leave half a print" {
   set_time_limit(5m)
   var room = Classroom()
-  room.lesson.scatter(2000)
+  scatter(edit room, 2000)
   press_both(edit room, :sweep(:spray), 120, :sweep(:shaker))
   expect fixed_filings(room).size == 2000 and room.lesson.stock.loose.size > 14_500
 }
@@ -198,7 +229,7 @@ test "Sprinkle all doesn't cut off Spray all, and leave half a print" {
 test "Sprinkle all covers the whole sheet when it's pressed during a pour" {
   set_time_limit(5m)
   var room = Classroom()
-  room.lesson.scatter(15_000)
+  scatter(edit room, 15_000)
   press_both(edit room, :pour_back, 60, :sweep(:shaker))
   expect room.lesson.stock.loose.size > 14_500
   expect_even(room.lesson.stock.loose)
@@ -209,7 +240,7 @@ test "the filings and the print are even, whichever sweep follows whichever butt
   first = each(Command.sweep(:shaker), :sweep(:spray), :pour_back)
   (steps, tool) = (each(30, 250), each(Tool.shaker, :spray))
   var room = Classroom()
-  room.lesson.scatter(2000)
+  scatter(edit room, 2000)
   press_both(edit room, first, steps, :sweep(tool))
   expect_even(room.lesson.stock.loose)
   expect_even(fixed_filings(room))
@@ -238,7 +269,7 @@ test "a pinch that's sprinkled near the end of a pour goes back at the next pres
 
 test "a filing that a magnet presses against the edge can still be poured back" {
   var room = Classroom()
-  room.lesson.magnets[0].at = vector(140.0, -6.0)
+  lay_magnets(edit room, [Magnet { shape: :bar, at: vector(140.0, -6.0) }])
   hold(edit room, :shaker, vector(105.0, 0.0), 30)
   room.obey(:tap(vector(105.0, 0.0)))
   run_for(edit room, 60)
@@ -249,7 +280,7 @@ test "a filing that a magnet presses against the edge can still be poured back" 
 
 test "on settled paper, a dragged magnet moves lone filings only if they're near it" {
   var room = Classroom()
-  room.lesson.scatter(2000)
+  scatter(edit room, 2000)
   run_for(edit room, 200)
   before = copy room.lesson.stock.loose
   room.obey(:press(1, paper.center))
@@ -312,7 +343,7 @@ test "18,000 filings heaped on a pole are still within three seconds of a tap" {
   set_time_limit(5m)
   var room = Classroom()
   while room.lesson.can_sprinkle() {
-    room.lesson.use_tool(Held { tool: :shaker, at: vector(175.0, 100.0), ink: :rose })
+    use_tool(edit room, Held { tool: :shaker, at: vector(175.0, 100.0), ink: :rose })
   }
 
   expect_still_after_tap(edit room, paper.center)
@@ -321,8 +352,8 @@ test "18,000 filings heaped on a pole are still within three seconds of a tap" {
 test "over six stacked bars, no filing slides or turns after the 180th step from a tap" {
   set_time_limit(5m)
   var room = Classroom()
-  room.lesson.magnets = List.filled(6, Magnet { shape: :bar, at: paper.center })
-  if each(true, false) { room.lesson.scatter(15_000) } else { sweep_quickly(edit room, :shaker) }
+  lay_magnets(edit room, List.filled(6, Magnet { shape: :bar, at: paper.center }))
+  if each(true, false) { scatter(edit room, 15_000) } else { sweep_quickly(edit room, :shaker) }
   expect_still_after_tap(edit room, paper.center)
 }
 
@@ -388,17 +419,17 @@ test "a press on a gliding magnet takes hold of it, or fetches a print and lets 
   set_time_limit(120s)
   var room = Classroom()
   hang_small_prints(edit room, if has_shelf { List.filled(5, Ink.rose) } else { [] })
-  room.lesson.magnets = from.magnets()
+  lay_magnets(edit room, from.magnets())
   room.obey(:pick_up(:hand))
   room.obey(:arrange(to.magnets()))
-  for _ in 0..steps { room.step_glide() }
+  glide_for(edit room, steps)
 
   (before, hung) = (copy room.lesson.magnets, room.lesson.stock.hung.size)
   poles = before.flat_map(one => one.poles())
   at = poles[Int(choice) % poles.size].at
   room.obey(:press(1, at))
   room.obey(:move(1, paper.center))
-  for _ in 0..90 { room.step_glide() }
+  glide_for(edit room, 90)
 
   magnets = room.lesson.magnets
   expect room.lesson.surface.taps.is_empty()
@@ -433,7 +464,7 @@ test "catching a glide can't leave more than six magnets under the paper" {
   room.obey(:arrange(Arrangement.cross.magnets()))
   run_for(edit room, 42)
   room.obey(:press(1, room.lesson.magnets[5].poles()[0].at))
-  expect room.glide is none
+  expect glide_in(room) is none
   expect room.lesson.magnets.size <= 6
 }
 
@@ -571,7 +602,7 @@ test "a print that's fetched during Spray all isn't sprayed" {
   var room = Classroom()
   hang_small_prints(edit room, [:rose])
   finished = copy room.lesson.stock.hung[0]
-  room.lesson.scatter(300)
+  scatter(edit room, 300)
   room.obey(:sweep(:spray))
   run_for(edit room, 60)
   press_print(edit room, 0)
@@ -582,7 +613,7 @@ test "a print that's fetched during Spray all isn't sprayed" {
 test "Spray all doesn't leave the rest of its pattern on a new sheet, or on the teacher's" {
   (command, steps) = each((Command.new_sheet, 120), (:demonstrate, 120), (:demonstrate, 0))
   var room = Classroom()
-  room.lesson.scatter(300)
+  scatter(edit room, 300)
   room.obey(:sweep(:spray))
   run_for(edit room, steps)
   room.obey(command)
@@ -648,7 +679,7 @@ test "a magnet that's added during a glide stays, and the wheel turns only the n
 
 test "the keys move one magnet at a time, and keep it under the paper" {
   var room = Classroom()
-  room.lesson.magnets = Arrangement.attract.magnets()
+  lay_magnets(edit room, Arrangement.attract.magnets())
   room.obey(:nudge(vector(4.0, 0.0), 0.0))
   room.obey(:next_magnet)
   room.obey(:nudge(vector(-99.0, 0.0), 0.5))
@@ -688,7 +719,7 @@ test "whatever three pupils do at once, the filings stay whole and the prints on
 ) {
   set_time_limit(120s)
   var room = Classroom()
-  room.lesson.scatter(100)
+  scatter(edit room, 100)
   for drawn in commands {
     printed = room.lesson.stock.tally().in_prints
     room.obey(command_for(drawn, room.lesson.magnets))
@@ -760,7 +791,7 @@ type Milestone = sweep_over | pour_over | tap_over | full_paper | empty_shaker |
 data Watch { reached: Set<Milestone> = Set(), is_pour_clean: Bool = true }
 
 fn Watch.step(edit self, edit room: Classroom) {
-  sweep_count = room.sweeps.size
+  sweep_count = sweeps_in(room).size
   was_pouring = room.lesson.surface.slope > 0.0
   was_trembling = not room.lesson.surface.taps.is_empty()
   before = room.lesson.stock.tally()
@@ -779,7 +810,7 @@ fn Watch.step(edit self, edit room: Classroom) {
     @reached.add(:pour_over)
   }
 
-  if room.sweeps.size < sweep_count { @reached.add(:sweep_over) }
+  if sweeps_in(room).size < sweep_count { @reached.add(:sweep_over) }
   if was_trembling and surface.taps.is_empty() { @reached.add(:tap_over) }
   if at_work.has(:shaker) and stock.loose.size == 18_000 { @reached.add(:full_paper) }
   if at_work.has(:shaker) and stock.in_shaker == 0 { @reached.add(:empty_shaker) }
@@ -800,18 +831,18 @@ fn Watch.play(edit self, edit room: Classroom, turns: [Turn]) {
   room.obey(:pick_up(:hand))
 
   // A sweep may have to wait two seconds for a pour, and five for another sweep.
-  if room.lesson.surface.slope > 0.0 and not room.sweeps.is_empty() {
+  if room.lesson.surface.slope > 0.0 and not sweeps_in(room).is_empty() {
     for _ in 0..120 { @step(edit room) }
   }
 
-  if room.sweeps.size > 1 {
+  if sweeps_in(room).size > 1 {
     for _ in 0..300 { @step(edit room) }
   }
 
   // It then has up to five seconds to go, and the filings have three.
   for _ in 0..480 { @step(edit room) }
   lesson = room.lesson
-  expect room.held().is_empty() and room.glide is none
+  expect room.held().is_empty() and glide_in(room) is none
   expect lesson.surface.taps.is_empty() and lesson.stock.has_settled()
   expect lesson.stock.loose.count(filing => not filing.is_resting) == 0
   expect lesson.magnets.all(one => paper.holds(one.at))
@@ -821,7 +852,7 @@ fn Watch.play(edit self, edit room: Classroom, turns: [Turn]) {
 fn late_in_the_lesson() -> Classroom {
   var room = with_shaker_down_to(850)
   hang_small_prints(edit room, [Ink.jade; 18])
-  room.lesson.scatter(100)
+  scatter(edit room, 100)
   room
 }
 
@@ -859,7 +890,7 @@ test "three pupils fill the paper and the shelf, empty the shaker, and see every
   set_time_limit(10m)
   var room = with_shaker_down_to(19_500), watch = Watch {}
   hang_small_prints(edit room, [Ink.jade; 18])
-  room.lesson.scatter(17_700)
+  scatter(edit room, 17_700)
   watch.play(edit room, busy_turns.map(((action, pause)) => Turn { action, pause }))
   expect Milestone.all.filter(one => not watch.reached.has(one)) == []
 }
@@ -979,8 +1010,8 @@ test "after a pinch, a magnet's move and a pour still wake the whole sheet" {
 test "going on to the next magnet with the keys stirs nothing" {
   set_time_limit(5m)
   var room = Classroom()
-  room.lesson.magnets = Arrangement.attract.magnets()
-  room.lesson.scatter(15_000)
+  lay_magnets(edit room, Arrangement.attract.magnets())
+  scatter(edit room, 15_000)
   run_for(edit room, 180)
   before = copy room.lesson.stock.loose
   room.obey(:next_magnet)
@@ -1124,8 +1155,8 @@ fn Diary.expect_in_order(edit self, stock: Stock) {
 
 fn expect_stillness(actions: [(WakingAction, Pause)]) {
   var room = with_shaker_down_to(700), diary = Diary { magnets: room.lesson.magnets }
-  room.lesson.magnets = Arrangement.attract.magnets()
-  room.lesson.scatter(300)
+  lay_magnets(edit room, Arrangement.attract.magnets())
+  scatter(edit room, 300)
   diary.step(edit room, [:tap(paper.center)])
   for _ in 0..180 { diary.step(edit room) }
   for (action, pause) in actions {
@@ -1211,7 +1242,7 @@ test "compasses stay put through taps, pours, sprays, changes of sheet and the t
   set_time_limit(5m)
   var room = Classroom()
   set_down(edit room, twelve_places)
-  room.lesson.scatter(300)
+  scatter(edit room, 300)
   for command in [
     Command.tap(twelve_places[0]),
     :sweep(:spray),
@@ -1355,7 +1386,7 @@ test "no compass and no tracing changes any of the first screen's filings" {
 test "a sweep goes on just the same with compasses and a tracing in its way" {
   set_time_limit(5m)
   var room = Classroom()
-  room.lesson.scatter(500)
+  scatter(edit room, 500)
   room.obey(:sweep(each(Tool.shaker, :spray)))
   run_for(edit room, 20)
   var plain = copy room
@@ -1363,7 +1394,7 @@ test "a sweep goes on just the same with compasses and a tracing in its way" {
   expect press_trace(edit room) is none
   run_for(edit room, 40)
   run_for(edit plain, 40)
-  expect room.sweeps == plain.sweeps and room.lesson.stock.loose == plain.lesson.stock.loose
+  expect sweeps_in(room) == sweeps_in(plain) and room.lesson.stock.loose == plain.lesson.stock.loose
   expect room.lesson.stock.sheet.marks == plain.lesson.stock.sheet.marks
 }
 
@@ -1471,7 +1502,7 @@ fn names_to_add(room: Classroom) -> List<Text> {
     if not (drawn + names).has(name) { names.push(name) }
   }
 
-  if room.glide is not none or drawn.size + names.size > 60 { [] } else { names }
+  if glide_in(room) is not none or drawn.size + names.size > 60 { [] } else { names }
 }
 
 test "whatever three pupils plot, each sheet has just what was traced on it, and no filing feels it" (
@@ -1479,8 +1510,8 @@ test "whatever three pupils plot, each sheet has just what was traced on it, and
 ) {
   set_time_limit(10m)
   var room = Classroom()
-  room.lesson.magnets = Arrangement.attract.magnets()
-  room.lesson.scatter(40)
+  lay_magnets(edit room, Arrangement.attract.magnets())
+  scatter(edit room, 40)
   var plain = copy room, traced = Map<Int, List<Drawing>>()
   set_down(edit room, twelve_places[..10])
   for (action, pause) in actions {
@@ -1506,8 +1537,8 @@ test "whatever three pupils plot, each sheet has just what was traced on it, and
       room.obey(command)
       plain.obey(command)
       if command is :new_sheet | :fetch_print(_) {
-        room.stop_spraying()
-        plain.stop_spraying()
+        stop_sprays(edit room)
+        stop_sprays(edit plain)
       }
     }
 
@@ -1581,13 +1612,13 @@ test "Sprinkle all drops just the same filings when a print goes home on the way
   expect room.lesson.stock.owed.size == 1
   run_for(edit room, 190)
   run_for(edit plain, 190)
-  expect room.sweeps == [] and room.lesson.stock.loose.size > 14_500
+  expect sweeps_in(room) == [] and room.lesson.stock.loose.size > 14_500
   expect room.lesson.stock.loose == plain.lesson.stock.loose
 }
 
 test "no spray runs on over the clean sheet when its print goes home" {
   var room = Classroom()
-  room.lesson.scatter(300)
+  scatter(edit room, 300)
   room.obey(:pick_up(:spray))
   room.obey(each(Command.sweep(:spray), :press(1, paper.center)))
   run_for(edit room, 60)
@@ -1609,10 +1640,10 @@ test "the teacher takes no print home, even when the shelf is full" {
 
 test "Save leaves the teacher at work, and its sheet isn't sprayed on in the picture" {
   var room = Classroom()
-  room.lesson.scatter(300)
+  scatter(edit room, 300)
   room.obey(:sweep(:spray))
   run_for(edit room, 60)
-  room.teacher = Teacher.opening()
+  bring_in_teacher(edit room)
   marks = copy room.lesson.stock.sheet.marks
   room.obey(:save)
   run_for(edit room, 60)
@@ -1683,7 +1714,7 @@ test "whatever three pupils do, each print that's taken or saved is owed once an
       expect now.sheet.is_blank() and now.hung == was.hung and now.tally() == was.tally()
       expect now.loose == was.loose and now.links == was.links
       expect room.lesson.surface == before.lesson.surface and room.compasses == before.compasses
-      expect room.lesson.magnets == before.lesson.magnets and room.glide == before.glide
+      expect room.lesson.magnets == before.lesson.magnets and glide_in(room) == glide_in(before)
     }
 
     run_for(edit room, pause.steps / 3)
@@ -1728,7 +1759,7 @@ test "whatever else is done, each filing that's loose at Pour back is in the sha
 ) {
   set_time_limit(10m)
   var room = Classroom(), deadlines = Deadlines {}
-  room.lesson.scatter(30)
+  scatter(edit room, 30)
   deadlines.pour(edit room)
   for (action, pause) in actions {
     match action {
@@ -1809,7 +1840,7 @@ test "the Hand and the Shaker advise only what can be done, wherever the filings
   set_time_limit(10m)
   (in_shaker, on_paper) = (each(0, 1), each(0, 1, 18_000))
   var room = with_shaker_down_to(in_shaker + on_paper)
-  room.lesson.scatter(on_paper)
+  scatter(edit room, on_paper)
   for tool in [Tool.hand, :shaker] {
     words = caption_with(edit room, tool).lower_ascii()
     if words.contains("sprinkle") { expect in_shaker > 0 and on_paper < 18_000 }
