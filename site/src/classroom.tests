@@ -1,3 +1,4 @@
+// What the classroom's tests share. They're in tests/classroom, with a file for each subject.
 import ./arrangements { Arrangement }
 import ./physics/field
 import ./physics/lattice
@@ -8,50 +9,140 @@ import ./rules/paper { vector }
 import ./rules/pencil { Drawing, Subject }
 import ./rules/print { Print }
 import ./rules/stock { OwedPicture, Tally }
-import ./shelf
 import ./snapshot { Sliver, Snapshot }
+import ./tests/classroom/actions {
+  Pause, Place, PupilAction, PupilCommand, button_for, buttons, command_for, perform, two_shakers,
+}
 
 // ## Reaching inside
 // Only this file may touch a classroom's private parts, so the others go through these.
 
-fn scatter(edit room: Classroom, count: Int) { room.lesson.scatter(count) }
+pub fn scatter(edit room: Classroom, count: Int) { room.lesson.scatter(count) }
 
-fn use_tool(edit room: Classroom, held: Held) { room.lesson.use_tool(held) }
+pub fn use_tool(edit room: Classroom, held: Held) { room.lesson.use_tool(held) }
 
 // Puts the magnets there at once, with no glide.
-fn lay_magnets(edit room: Classroom, magnets: Layout) { room.lesson.magnets = magnets }
+pub fn lay_magnets(edit room: Classroom, magnets: Layout) { room.lesson.magnets = magnets }
 
 // Unlike Watch the teacher, this stops no spray and hangs no print.
-fn bring_in_teacher(edit room: Classroom) { room.teacher = Teacher.opening() }
+pub fn bring_in_teacher(edit room: Classroom) { room.teacher = Teacher.opening() }
 
-fn stop_sprays(edit room: Classroom) { room.stop_spraying() }
+pub fn stop_sprays(edit room: Classroom) { room.stop_spraying() }
 
 // Moves the magnets on, and nothing else.
-fn glide_for(edit room: Classroom, steps: Int) {
+pub fn glide_for(edit room: Classroom, steps: Int) {
   for _ in 0..steps { room.step_glide() }
 }
 
-fn glide_in(room: Classroom) -> Glide? { room.glide }
+pub fn glide_in(room: Classroom) -> Glide? { room.glide }
 
-fn sweeps_in(room: Classroom) -> List<Sweep> { room.sweeps }
+pub fn sweeps_in(room: Classroom) -> List<Sweep> { room.sweeps }
+
+// Runs a sweep's tool without moving the filings, which would make these tests slow.
+pub fn sweep_quickly(edit room: Classroom, tool: Tool) {
+  room.obey(:sweep(tool))
+  while not room.held().is_empty() { room.use_tools() }
+}
 
 // ## Working the tools
 
-// One step of a spray that's wide enough to fix every loose filing.
-fn spray_everywhere(edit room: Classroom) {
-  use_tool(edit room, Held { tool: :spray, at: paper.center, ink: :rose, radius: 1000.0 })
-}
-
-fn run_for(edit room: Classroom, steps: Int) {
+pub fn run_for(edit room: Classroom, steps: Int) {
   for _ in 0..steps { room.step() }
 }
 
-fn hold(edit room: Classroom, tool: Tool, at: Vector, steps: Int) {
+pub fn hold(edit room: Classroom, tool: Tool, at: Vector, steps: Int) {
   room.obey(:pick_up(tool))
   room.obey(:press(1, at))
   run_for(edit room, steps)
   room.obey(:lift(1))
 }
+
+pub fn drag(edit room: Classroom, from: Vector, to: Vector) {
+  for command in [Command.press(1, from), :move(1, to), :lift(1)] { room.obey(command) }
+}
+
+// One step of a spray that's wide enough to fix every loose filing.
+pub fn spray_everywhere(edit room: Classroom) {
+  use_tool(edit room, Held { tool: :spray, at: paper.center, ink: :rose, radius: 1000.0 })
+}
+
+// ## Prints
+
+pub fn make_small_print(edit room: Classroom, ink: Ink) {
+  room.obey(:choose_ink(ink))
+  hold(edit room, :shaker, vector(40.0, 40.0), 1)
+  hold(edit room, :spray, vector(40.0, 40.0), 1)
+}
+
+pub fn hang_small_prints(edit room: Classroom, inks: [Ink]) {
+  for ink in inks {
+    make_small_print(edit room, ink)
+    room.obey(:new_sheet)
+  }
+}
+
+pub fn press_print(edit room: Classroom, index: Int) {
+  left_edge = shelf.place_of(index, room.lesson.stock.hung.size) - vector(22.0, 0.0)
+  room.obey(:press(1, left_edge))
+  room.obey(:lift(1))
+}
+
+pub fn prints_owed(room: Classroom) -> List<Print> {
+  room.lesson.stock.owed.map(picture => picture.print)
+}
+
+// ## Compasses and pencil
+
+pub const north_pole = vector(175.0, 100.0)
+pub const south_pole = vector(105.0, 100.0)
+
+pub const twelve_places: List<Vector> =
+  List.filled_by(12, k => vector(F64(k % 6 + 1) * 40.0, if k < 6 { 30.0 } else { 170.0 }))
+
+pub fn set_down(edit room: Classroom, places: [Vector]) {
+  room.obey(:pick_up(:compass))
+  for at in places { drag(edit room, at, at) }
+}
+
+// Presses Trace, and returns the reason that's given if nothing is drawn.
+pub fn press_trace(edit room: Classroom) -> Refusal? {
+  room.forget_refusal()
+  room.obey(:trace)
+  room.refusal
+}
+
+pub fn drawings(room: Classroom) -> List<Drawing> { room.lesson.stock.sheet.pencil.drawings }
+
+// ## Rooms to start from
+
+// The first screen, without the teacher, after five seconds.
+pub fn at_rest() -> Classroom {
+  var room = Classroom.prepared(has_teacher: false)
+  run_for(edit room, 300)
+  room
+}
+
+// A bare sheet, after all but this many filings have gone into a print.
+pub fn with_shaker_down_to(count: Int) -> Classroom {
+  var room = Classroom()
+  while room.lesson.stock.in_shaker > count {
+    scatter(edit room, min(room.lesson.stock.in_shaker - count, 1000))
+    spray_everywhere(edit room)
+  }
+
+  room.obey(:new_sheet)
+  room
+}
+
+// Nineteen prints hang, and the last 200 or so filings are shared by the paper and the shaker.
+pub fn late_in_the_lesson() -> Classroom {
+  var room = with_shaker_down_to(850)
+  hang_small_prints(edit room, [Ink.jade; 18])
+  scatter(edit room, 100)
+  room
+}
+
+// ## Tests that have no file yet
 
 test "the shaker sprinkles around where it's held, and only while it's pressed" {
   var room = Classroom()
@@ -88,12 +179,6 @@ test "the spray fixes only what it reaches, and no magnet or tap moves a mark af
   expect room.lesson.stock.sheet.marks == marks
 }
 
-// Runs a sweep's tool without moving the filings, which would make these tests slow.
-fn sweep_quickly(edit room: Classroom, tool: Tool) {
-  room.obey(:sweep(tool))
-  while not room.held().is_empty() { room.use_tools() }
-}
-
 test "a sweep of the shaker covers the sheet evenly, and a sweep of the spray misses nothing" {
   var room = Classroom()
   sweep_quickly(edit room, :shaker)
@@ -126,18 +211,6 @@ test "on the first screen, a sweep of the shaker spreads the 3,000 that fit over
   while not room.held().is_empty() { room.step() }
   expect 17_700 <= room.lesson.stock.loose.size <= 18_000
   expect_even(room.lesson.stock.loose[15_000..])
-}
-
-// A bare sheet, after all but this many filings have gone into a print.
-fn with_shaker_down_to(count: Int) -> Classroom {
-  var room = Classroom()
-  while room.lesson.stock.in_shaker > count {
-    scatter(edit room, min(room.lesson.stock.in_shaker - count, 1000))
-    spray_everywhere(edit room)
-  }
-
-  room.obey(:new_sheet)
-  room
 }
 
 test "a sweep spreads the shaker's last 6,000 filings over the whole sheet" {
@@ -481,12 +554,6 @@ test "a blank sheet isn't hung, and nor is one that the shelf has no room for" {
   expect room.lesson.stock.hung.size == 20 and not room.lesson.stock.sheet.marks.is_empty()
 }
 
-fn press_print(edit room: Classroom, index: Int) {
-  left_edge = shelf.place_of(index, room.lesson.stock.hung.size) - vector(22.0, 0.0)
-  room.obey(:press(1, left_edge))
-  room.obey(:lift(1))
-}
-
 test "looking at a print twenty-five times leaves it alone on the shelf" {
   set_time_limit(120s)
   var room = Classroom.prepared(has_teacher: true)
@@ -503,19 +570,6 @@ test "looking at a print twenty-five times leaves it alone on the shelf" {
   expect room.lesson.stock.tally() == Tally { in_shaker: 285_000, on_paper: 0, in_prints: 15_000 }
   hang_small_prints(edit room, [:jade])
   expect shelved_inks(room) == [:indigo, :jade]
-}
-
-fn make_small_print(edit room: Classroom, ink: Ink) {
-  room.obey(:choose_ink(ink))
-  hold(edit room, :shaker, vector(40.0, 40.0), 1)
-  hold(edit room, :spray, vector(40.0, 40.0), 1)
-}
-
-fn hang_small_prints(edit room: Classroom, inks: [Ink]) {
-  for ink in inks {
-    make_small_print(edit room, ink)
-    room.obey(:new_sheet)
-  }
 }
 
 // The ink of each hung print's first mark.
@@ -686,34 +740,6 @@ test "the keys move one magnet at a time, and keep it under the paper" {
   expect room.lesson.magnets.map(one => (one.at.x, one.angle)) == [(208.0, 0.0), (76.0, 0.5)]
 }
 
-// One command, from any of three pupils. They press and drag at places on or near the paper, and
-// push the buttons too.
-type PupilCommand =
-  | press(pupil: u8, x: u8, y: u8)
-  | grab(pupil: u8, magnet: u8)
-  | move(pupil: u8, x: u8, y: u8)
-  | lift(pupil: u8)
-  | pick_up(Tool)
-  | arrange(Arrangement)
-  | button(u8)
-
-const buttons: [Command] = [
-  :sweep(:shaker), :sweep(:spray), :pour_back, :new_sheet, :add_magnet(:horseshoe), :next_magnet,
-  :demonstrate, :trace, :take_home,
-]
-
-fn command_for(drawn: PupilCommand, magnets: [Magnet]) -> Command {
-  match drawn {
-    :press(pupil, x, y) => :press(pupil % 3, vector(F64(x), F64(y)) * 1.2 - 10.0)
-    :grab(pupil, index) => :press(pupil % 3, magnets.get(index % 4)?.at else paper.center)
-    :move(pupil, x, y) => :move(pupil % 3, vector(F64(x), F64(y)) * 1.2 - 10.0)
-    :lift(pupil) => :lift(pupil % 3)
-    :pick_up(tool) => :pick_up(tool)
-    :arrange(arrangement) => :arrange(arrangement.magnets())
-    :button(index) => buttons[Int(index) % buttons.size]
-  }
-}
-
 test "whatever three pupils do at once, the filings stay whole and the prints only grow" (
   commands: [PupilCommand; 24],
 ) {
@@ -730,60 +756,7 @@ test "whatever three pupils do at once, the filings stay whole and the prints on
   }
 }
 
-// ## Long lessons
-
-// The longer pauses outlast a tap, a pour and a sweep.
-table Pause | steps: Int {
-  instant   | 0
-  blink     | 1
-  moment    | 12
-  short     | 42
-  long      | 125
-  longest   | 300
-}
-
-// Anything that a pupil may do in a long lesson. Most take several commands, which would seldom be
-// drawn in a row.
-type PupilAction =
-  | command(PupilCommand)
-  | use_tool(pupil: u8, tool: Tool)
-  | drag(pupil: u8, magnet: u8, x: i8, y: i8)
-  | press_print(u8)
-  | nudge(x: i8, y: i8)
-  | use_keys(x: i8, y: i8)
-  | repeat_key
-  | wheel(x: u8, clicks: i8)
-  | tap
-
 data Turn { action: PupilAction, pause: Pause }
-
-fn perform(edit room: Classroom, action: PupilAction) {
-  hung = room.lesson.stock.hung.size
-  match action {
-    :command(drawn) => room.obey(command_for(drawn, room.lesson.magnets))
-    :use_tool(pupil, tool) => {
-      room.obey(:pick_up(tool))
-      room.obey(:press(pupil % 3, vector(90.0 + F64(pupil % 3) * 20.0, 80.0)))
-    }
-    :drag(pupil, index, x, y) => {
-      magnets = room.lesson.magnets
-      if magnets.is_empty() { return }
-      grip = magnets[Int(index) % magnets.size].poles()[0].at
-      room.obey(:pick_up(:hand))
-      room.obey(:press(pupil % 3, grip))
-      room.obey(:move(pupil % 3, paper.center + vector(F64(x), F64(y)) * 2.0))
-    }
-    :press_print(index) => if hung > 0 { press_print(edit room, Int(index) % hung) }
-    :nudge(x, y) => room.obey(:nudge(vector(F64(x), F64(y)), 0.0))
-    :use_keys(x, y) => {
-      room.obey(:aim(vector(F64(x), F64(y))))
-      room.obey(:press_tool)
-    }
-    :repeat_key => room.obey(:repeat_tool)
-    :wheel(x, clicks) => room.obey(:turn_magnet(vector(F64(x), 100.0), F64(clicks) * 0.25))
-    :tap => room.obey(:tap(paper.center))
-  }
-}
 
 type Milestone = sweep_over | pour_over | tap_over | full_paper | empty_shaker | full_shelf
 
@@ -848,14 +821,6 @@ fn Watch.play(edit self, edit room: Classroom, turns: [Turn]) {
   expect lesson.magnets.all(one => paper.holds(one.at))
 }
 
-// Nineteen prints hang, and the last 200 or so filings are shared by the paper and the shaker.
-fn late_in_the_lesson() -> Classroom {
-  var room = with_shaker_down_to(850)
-  hang_small_prints(edit room, [Ink.jade; 18])
-  scatter(edit room, 100)
-  room
-}
-
 test "whatever three pupils do with the last filings, the bench comes to rest" (turns: [Turn; 24]) {
   set_time_limit(10m)
   var room = late_in_the_lesson(), watch = Watch {}
@@ -882,10 +847,6 @@ const busy_turns: [(PupilAction, Pause)] = [
   (button_for(:pour_back), :long),
 ]
 
-fn button_for(command: Command) -> PupilAction {
-  :command(:button(u8(buttons.find(command) else panic("there's no such button"))))
-}
-
 test "three pupils fill the paper and the shelf, empty the shaker, and see everything through" {
   set_time_limit(10m)
   var room = with_shaker_down_to(19_500), watch = Watch {}
@@ -895,18 +856,7 @@ test "three pupils fill the paper and the shelf, empty the shaker, and see every
   expect Milestone.all.filter(one => not watch.reached.has(one)) == []
 }
 
-// ## What may stir a filing
-
 const corner = vector(5.0, 5.0)
-const north_pole = vector(175.0, 100.0)
-const south_pole = vector(105.0, 100.0)
-
-// The first screen, without the teacher, after five seconds.
-fn at_rest() -> Classroom {
-  var room = Classroom.prepared(has_teacher: false)
-  run_for(edit room, 300)
-  room
-}
 
 fn is_near(filing: Filing, at: Vector, distance: F64) -> Bool {
   (filing.at - at).length() <= distance
@@ -1054,14 +1004,6 @@ test "Sprinkle all leaves the filings every which way, and three taps make whisk
   }
 }
 
-data Place { x: u8, y: u8 }
-
-fn Place.on_paper(self) -> Vector { vector(F64(@x) * 1.09, F64(@y) * 0.78) }
-
-fn two_shakers(one: Place, other: Place) -> List<Command> {
-  [:pick_up(:shaker), :press(0, one.on_paper()), :press(1, other.on_paper())]
-}
-
 // What may or may not wake a filing. Each tool is used for one step, so that there are filings left
 // for later.
 type WakingAction =
@@ -1175,20 +1117,6 @@ test "whatever is done, only a tap, a pour, a magnet or a landing within 30 mm w
   expect_stillness(actions)
 }
 
-// ## Compasses
-
-fn drag(edit room: Classroom, from: Vector, to: Vector) {
-  for command in [Command.press(1, from), :move(1, to), :lift(1)] { room.obey(command) }
-}
-
-fn set_down(edit room: Classroom, places: [Vector]) {
-  room.obey(:pick_up(:compass))
-  for at in places { drag(edit room, at, at) }
-}
-
-const twelve_places: List<Vector> =
-  List.filled_by(12, k => vector(F64(k % 6 + 1) * 40.0, if k < 6 { 30.0 } else { 170.0 }))
-
 test "a press on the paper sets a compass down, and one on the bench or on a compass doesn't" {
   var room = Classroom()
   set_down(edit room, [
@@ -1282,17 +1210,6 @@ test "the keys set a compass down at the paper's edge when the pointer is out on
   room.obey(:move(1, vector(-9.0, 60.0)))
   room.obey(:use_compass)
   expect room.compasses.places() == [vector(0.0, 60.0)] and room.hands.tool == :compass
-}
-
-// ## Tracing
-
-fn drawings(room: Classroom) -> List<Drawing> { room.lesson.stock.sheet.pencil.drawings }
-
-// Presses Trace, and returns the reason that's given if nothing is drawn.
-fn press_trace(edit room: Classroom) -> Refusal? {
-  room.forget_refusal()
-  room.obey(:trace)
-  room.refusal
 }
 
 fn runs_between(line: Drawing, from: Vector, to: Vector, within: F64) -> Bool {
@@ -1553,12 +1470,6 @@ test "whatever three pupils plot, each sheet has just what was traced on it, and
   }
 }
 
-// ## Taking a print home
-
-fn prints_owed(room: Classroom) -> List<Print> {
-  room.lesson.stock.owed.map(picture => picture.print)
-}
-
 test "a blank sheet isn't taken home, but a traced one is, and can then be traced afresh" {
   var room = Classroom()
   room.obey(:take_home)
@@ -1726,8 +1637,6 @@ test "whatever three pupils do, each print that's taken or saved is owed once an
   }
 }
 
-// ## Pouring back
-
 // What's done for a step during a pour, or for many if a key or a tool is held down.
 type PourAction =
   | pour
@@ -1811,8 +1720,6 @@ test "a Spray that's held through a pour fixes nothing, and then works with no n
   tally = room.lesson.stock.tally()
   expect tally.in_shaker == 300_000 - 360 and tally.in_prints > 180
 }
-
-// ## Captions
 
 fn caption_with(edit room: Classroom, tool: Tool) -> Text {
   room.obey(:pick_up(tool))
