@@ -1,5 +1,5 @@
-// What drawn lessons are made of. A test that needs some things to happen often has a kind of action
-// of its own, beside it.
+// What drawn lessons are made of. A test that needs some things to happen often has a kind of
+// action of its own, beside it.
 import ../../arrangements { Arrangement }
 import ../../classroom { Classroom, Command, press_print }
 import ../../physics/magnet { Magnet }
@@ -16,12 +16,12 @@ pub fn two_shakers(one: Place, other: Place) -> List<Command> {
 
 // The longer pauses outlast a tap, a pour and a sweep.
 pub table Pause | steps: Int {
-  instant   | 0
-  blink     | 1
-  moment    | 12
-  short     | 42
-  long      | 125
-  longest   | 300
+  instant       | 0
+  blink         | 1
+  moment        | 12
+  short         | 42
+  long          | 125
+  longest       | 300
 }
 
 pub const buttons: [Command] = [
