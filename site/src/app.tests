@@ -30,14 +30,19 @@ fn open_bench() -> BrowserTab {
   tab
 }
 
-fn color_at(tab: BrowserTab, x: F64, y: F64) -> TestColor {
-  tab.color_at(canvas, (x + 11.0) * 2.0, (y + 11.0) * 2.0)
+// Where a place on the paper is on that canvas, while the shelf is out of view.
+fn pixel_of(at: Vector) -> Vector { (at + 11.0) * 2.0 }
+
+fn color_at(tab: BrowserTab, at: Vector) -> TestColor { color_of_pixel(tab, pixel_of(at)) }
+
+fn color_of_pixel(tab: BrowserTab, pixel: Vector) -> TestColor {
+  tab.color_at(canvas, pixel.x, pixel.y)
 }
 
 // Whether a patch 6 mm across has such a color anywhere. One pixel might hit or miss a filing.
-fn shows(tab: BrowserTab, x: F64, y: F64, is_wanted: fn(TestColor) -> Bool) -> Bool {
+fn shows(tab: BrowserTab, at: Vector, is_wanted: fn(TestColor) -> Bool) -> Bool {
   for k in 0..49 {
-    if is_wanted(color_at(tab, x + F64(k % 7 - 3), y + F64(k / 7 - 3))) { return true }
+    if is_wanted(color_at(tab, at + vector(F64(k % 7 - 3), F64(k / 7 - 3)))) { return true }
   }
 
   false
@@ -59,22 +64,28 @@ test "the paper lies on the bench, with a magnet showing through it and filings 
   set_time_limit(10m)
   tab = open_bench()
   run_for(tab, 0s)
-  expect is_wood(color_at(tab, -5.0, 100.0)) and shows(tab, 5.0, 100.0, is_paper)
-  expect shows(tab, 165.0, 100.0, is_red) and shows(tab, 115.0, 100.0, is_blue)
-  expect shows(tab, 5.0, 100.0, is_iron)
+  expect is_wood(color_at(tab, vector(-5.0, 100.0))) and shows(tab, vector(5.0, 100.0), is_paper)
+  expect shows(tab, vector(165.0, 100.0), is_red) and shows(tab, vector(115.0, 100.0), is_blue)
+  expect shows(tab, vector(5.0, 100.0), is_iron)
 }
 
 test "a browser with no GPU is told so" {
   expect open_tab("/").is_visible("This page needs a browser that has WebGPU.")
 }
 
-fn press_at(tab: BrowserTab, x: F64, y: F64) {
-  move_to(tab, x, y)
+fn press_at(tab: BrowserTab, at: Vector) {
+  move_to(tab, at)
   tab.pointer_down()
 }
 
-fn move_to(tab: BrowserTab, x: F64, y: F64) {
-  tab.point_at(canvas, (x + 11.0) * 2.0, (y + 11.0) * 2.0)
+fn move_to(tab: BrowserTab, at: Vector) {
+  pixel = pixel_of(at)
+  tab.point_at(canvas, pixel.x, pixel.y)
+}
+
+fn touch_at(tab: BrowserTab, at: Vector, finger: Int = 1) {
+  pixel = pixel_of(at)
+  tab.finger_down(canvas, pixel.x, pixel.y, finger: finger)
 }
 
 // Lets time pass without drawing, which is slow in a test, and then draws a frame.
@@ -88,16 +99,16 @@ fn run_for(tab: BrowserTab, time: Duration) {
 test "a magnet can be dragged until it sticks out on the bench, and turned by the wheel" {
   set_time_limit(10m)
   tab = open_bench()
-  press_at(tab, 140.0, 100.0)
-  move_to(tab, 25.0, 40.0)
+  press_at(tab, vector(140.0, 100.0))
+  move_to(tab, vector(25.0, 40.0))
   tab.pointer_up()
   run_for(tab, 0s)
-  expect is_blue(color_at(tab, -7.0, 40.0)) and shows(tab, 50.0, 37.0, is_red)
-  expect not shows(tab, 165.0, 100.0, is_red)
+  expect is_blue(color_at(tab, vector(-7.0, 40.0))) and shows(tab, vector(50.0, 37.0), is_red)
+  expect not shows(tab, vector(165.0, 100.0), is_red)
 
   tab.scroll_by(canvas, 0.0, 1257.0)
   run_for(tab, 0s)
-  expect is_red(color_at(tab, -7.0, 40.0))
+  expect is_red(color_at(tab, vector(-7.0, 40.0)))
 }
 
 fn figures(tab: BrowserTab) -> List<Text> { tab.texts(css(".figures dd")) }
@@ -107,31 +118,31 @@ test "the shaker is drawn over the paper, and the figures follow the filings out
   tab = open_bench()
   expect figures(tab) == ["285,000", "15,000", "0", "300,000"]
   tab.click("Shaker")
-  press_at(tab, 40.0, 170.0)
+  press_at(tab, vector(40.0, 170.0))
   run_for(tab, 2s)
   expect figures(tab) == ["282,000", "18,000", "0", "300,000"]
   expect tab.has_text(css(".caption"), "The paper can't hold any more.")
-  expect not shows(tab, 70.0, 142.0, is_paper)
+  expect not shows(tab, vector(70.0, 142.0), is_paper)
 }
 
 // The color at each millimeter of a square that's 30 mm across.
-fn patch_at(tab: BrowserTab, x: F64, y: F64) -> List<TestColor> {
-  List.filled_by(900, k => color_at(tab, x + F64(k % 30 - 15), y + F64(k / 30 - 15)))
+fn patch_at(tab: BrowserTab, at: Vector) -> List<TestColor> {
+  List.filled_by(900, k => color_at(tab, at + vector(F64(k % 30 - 15), F64(k / 30 - 15))))
 }
 
 test "a pinch in one corner shows there, and the tuft at a pole looks just as it did" {
   set_time_limit(10m)
   tab = open_bench()
   run_for(tab, 3500ms)
-  (corner, tuft) = (patch_at(tab, 15.0, 15.0), patch_at(tab, 105.0, 100.0))
+  (corner, tuft) = (patch_at(tab, vector(15.0, 15.0)), patch_at(tab, vector(105.0, 100.0)))
   tab.click("Shaker")
-  press_at(tab, 5.0, 5.0)
+  press_at(tab, vector(5.0, 5.0))
   wait(100ms)
   tab.pointer_up()
   tab.click("Hand")
   run_for(tab, 1s)
-  is_corner_alike = patch_at(tab, 15.0, 15.0) == corner
-  is_tuft_alike = patch_at(tab, 105.0, 100.0) == tuft
+  is_corner_alike = patch_at(tab, vector(15.0, 15.0)) == corner
+  is_tuft_alike = patch_at(tab, vector(105.0, 100.0)) == tuft
   expect is_tuft_alike and not is_corner_alike
 }
 
@@ -141,17 +152,17 @@ test "the spray prints in its color, and the print is still there after the GPU 
   set_time_limit(10m)
   tab = open_bench()
   tab.click("Jade")
-  press_at(tab, 95.0, 120.0)
+  press_at(tab, vector(95.0, 120.0))
   run_for(tab, 200ms)
-  expect is_jade(color_at(tab, 137.0, 83.0))
+  expect is_jade(color_at(tab, vector(137.0, 83.0)))
   tab.pointer_up()
   tab.click("Hand")
   run_for(tab, 0s)
-  expect shows(tab, 95.0, 120.0, is_jade) and not shows(tab, 95.0, 80.0, is_jade)
+  expect shows(tab, vector(95.0, 120.0), is_jade) and not shows(tab, vector(95.0, 80.0), is_jade)
 
   tab.lose_gpu(missing_for: 1s)
   run_for(tab, 2100ms)
-  expect shows(tab, 95.0, 120.0, is_jade)
+  expect shows(tab, vector(95.0, 120.0), is_jade)
 }
 
 test "the buttons pour the filings back, and sprinkle and spray the whole sheet" {
@@ -160,15 +171,16 @@ test "the buttons pour the filings back, and sprinkle and spray the whole sheet"
   tab.click("Pour back")
   run_for(tab, 2100ms)
   expect figures(tab) == ["300,000", "0", "0", "300,000"] and tab.is_disabled("Spray all")
-  expect not shows(tab, 5.0, 100.0, is_iron)
+  expect not shows(tab, vector(5.0, 100.0), is_iron)
 
   // At this place in a letter, an N has its left upright and an S has a gap.
-  expect is_paper(color_at(tab, 150.5, 100.5)) and is_blue(color_at(tab, 122.5, 100.5))
+  expect is_paper(color_at(tab, vector(150.5, 100.5)))
+    and is_blue(color_at(tab, vector(122.5, 100.5)))
 
   // The ring has spread about 50 mm by now, and shades the paper just inside that.
   tab.click("Tap the paper")
   run_for(tab, 100ms)
-  expect color_at(tab, 140.0, 61.0).r < color_at(tab, 140.0, 20.0).r - 10
+  expect color_at(tab, vector(140.0, 61.0)).r < color_at(tab, vector(140.0, 20.0)).r - 10
 
   tab.click("Sprinkle all")
   wait(5100ms)
@@ -183,43 +195,43 @@ test "the horseshoe glides in with its poles upward, and the caption explains it
   tab = open_bench()
   tab.click("Horseshoe")
   run_for(tab, 1500ms)
-  expect shows(tab, 116.0, 108.0, is_red) and shows(tab, 164.0, 108.0, is_blue)
-  expect shows(tab, 140.0, 120.0, is_paper) and shows(tab, 130.0, 150.0, is_red)
+  expect shows(tab, vector(116.0, 108.0), is_red) and shows(tab, vector(164.0, 108.0), is_blue)
+  expect shows(tab, vector(140.0, 120.0), is_paper) and shows(tab, vector(130.0, 150.0), is_red)
   expect tab.has_text(css(".caption"), "Between a horseshoe's poles")
 }
 
 // With the shelf in view, the picture is 263 mm high and not 222. This gives the place in the
 // usual picture at which a place on the bench then appears.
-fn beside_shelf(x: F64, y: F64) -> (F64, F64) {
-  (140.0 + (x - 140.0) * 222.0 / 263.0, (y + 11.0) * 222.0 / 263.0 - 11.0)
+fn beside_shelf(at: Vector) -> Vector {
+  vector(140.0 + (at.x - 140.0) * 222.0 / 263.0, (at.y + 11.0) * 222.0 / 263.0 - 11.0)
 }
 
 fn has_jade_tinge(color: TestColor) -> Bool { color.g > color.r + 8 and color.g > 150 }
 
 // Whether the paper's right edge is where it lies with the whole shelf in view.
 fn has_room_for_shelf(tab: BrowserTab) -> Bool {
-  (x, y) = beside_shelf(280.0, 20.0)
-  shows(tab, x - 4.0, y, is_paper) and not shows(tab, x + 4.0, y, is_paper)
+  (edge, margin) = (beside_shelf(vector(280.0, 20.0)), vector(4.0, 0.0))
+  shows(tab, edge - margin, is_paper) and not shows(tab, edge + margin, is_paper)
 }
 
 test "a new sheet puts the print on the shelf, and a press brings it back" {
   set_time_limit(10m)
   tab = open_bench()
   tab.click("Jade")
-  press_at(tab, 95.0, 120.0)
+  press_at(tab, vector(95.0, 120.0))
   wait(200ms)
   tab.pointer_up()
   tab.click("Hand")
   tab.click("New sheet")
   run_for(tab, 1s)
-  ((x, y), (small_x, small_y)) = (beside_shelf(95.0, 120.0), beside_shelf(17.0, 228.5))
-  expect shows(tab, small_x, small_y, has_jade_tinge) and not shows(tab, x, y, has_jade_tinge)
+  (at, small) = (beside_shelf(vector(95.0, 120.0)), beside_shelf(vector(17.0, 228.5)))
+  expect shows(tab, small, has_jade_tinge) and not shows(tab, at, has_jade_tinge)
 
-  press_at(tab, small_x, small_y)
+  press_at(tab, small)
   tab.pointer_up()
   run_for(tab, 0s)
-  expect shows(tab, x, y, is_jade) and not shows(tab, small_x, small_y, has_jade_tinge)
-  expect is_wood(color_at(tab, small_x, small_y)) and has_room_for_shelf(tab)
+  expect shows(tab, at, is_jade) and not shows(tab, small, has_jade_tinge)
+  expect is_wood(color_at(tab, small)) and has_room_for_shelf(tab)
   run_for(tab, 1s)
   expect has_room_for_shelf(tab)
 
@@ -227,15 +239,15 @@ test "a new sheet puts the print on the shelf, and a press brings it back" {
   run_for(tab, 400ms)
   expect has_room_for_shelf(tab)
   run_for(tab, 600ms)
-  expect shows(tab, small_x, small_y, has_jade_tinge) and not shows(tab, x, y, has_jade_tinge)
+  expect shows(tab, small, has_jade_tinge) and not shows(tab, at, has_jade_tinge)
 }
 
 // Each ink has a place of its own on the sheet, so a print's picture tells which print it is.
-const spots: [(Str, F64, F64)] = [
-  ("Rose", 85.0, 78.0),
-  ("Jade", 195.0, 78.0),
-  ("Violet", 85.0, 122.0),
-  ("Saffron", 195.0, 122.0),
+const spots: [(Str, Vector)] = [
+  ("Rose", vector(85.0, 78.0)),
+  ("Jade", vector(195.0, 78.0)),
+  ("Violet", vector(85.0, 122.0)),
+  ("Saffron", vector(195.0, 122.0)),
 ]
 
 fn open_bare_bench() -> BrowserTab {
@@ -247,10 +259,10 @@ fn open_bare_bench() -> BrowserTab {
 }
 
 // Sprinkles filings on one place, and sprays them.
-fn print_spot(tab: BrowserTab, ink: Str, at: (F64, F64), time: Duration) {
+fn print_spot(tab: BrowserTab, ink: Str, at: Vector, time: Duration) {
   for tool in ["Shaker", ink] {
     tab.click(tool)
-    press_at(tab, at.0, at.1)
+    press_at(tab, at)
     wait(time)
     tab.pointer_up()
   }
@@ -259,13 +271,12 @@ fn print_spot(tab: BrowserTab, ink: Str, at: (F64, F64), time: Duration) {
 }
 
 // Where a place on a hung print appears, while five or fewer hang.
-fn on_shelf(index: Int, x: F64, y: F64) -> (F64, F64) {
-  beside_shelf(F64(index) * 57.4 + x * 0.18, 207.0 + y * 0.18)
+fn on_shelf(index: Int, at: Vector) -> Vector {
+  beside_shelf(vector(F64(index) * 57.4, 207.0) + at * 0.18)
 }
 
 fn press_print(tab: BrowserTab, index: Int) {
-  (x, y) = on_shelf(index, 140.0, 100.0)
-  press_at(tab, x, y)
+  press_at(tab, on_shelf(index, paper.center))
   tab.pointer_up()
 }
 
@@ -274,11 +285,10 @@ fn is_inked(color: TestColor) -> Bool {
   brightest > 120 and brightest - min(color.r, min(color.g, color.b)) > 45
 }
 
-fn spots_seen(tab: BrowserTab, place_of: fn(F64, F64) -> (F64, F64)) -> Text {
+fn spots_seen(tab: BrowserTab, place_of: fn(Vector) -> Vector) -> Text {
   var seen = ""
-  for spot in spots {
-    (x, y) = place_of(spot.1, spot.2)
-    if shows(tab, x, y, is_inked) { seen.add(spot.0) }
+  for (ink, at) in spots {
+    if shows(tab, place_of(at), is_inked) { seen.add(ink) }
   }
 
   seen
@@ -287,16 +297,15 @@ fn spots_seen(tab: BrowserTab, place_of: fn(F64, F64) -> (F64, F64)) -> Text {
 // The spots that show on the bench, and then in each of the first four places on the shelf.
 fn prints_seen(tab: BrowserTab) -> List<Text> {
   var seen: List<Text> = [spots_seen(tab, beside_shelf)]
-  for index in 0..4 { seen.push(spots_seen(tab, (x, y) => on_shelf(index, x, y))) }
+  for index in 0..4 { seen.push(spots_seen(tab, at => on_shelf(index, at))) }
   seen
 }
 
 test "each print keeps its own picture as it goes between the shelf and the bench" {
   set_time_limit(10m)
   tab = open_bare_bench()
-  for index, spot in spots[..3] {
-    (ink, x, y) = spot
-    print_spot(tab, ink, if index == 0 { (x, y) } else { beside_shelf(x, y) }, 300ms)
+  for index, (ink, at) in spots[..3] {
+    print_spot(tab, ink, if index == 0 { at } else { beside_shelf(at) }, 300ms)
     tab.click("New sheet")
     wait(1s)
   }
@@ -304,15 +313,14 @@ test "each print keeps its own picture as it goes between the shelf and the benc
   press_print(tab, 0)
   run_for(tab, 0s)
   expect prints_seen(tab) == ["Rose", "Jade", "Violet", "", ""]
-  (x, y) = on_shelf(2, 140.0, 100.0)
-  expect is_wood(color_at(tab, x, y))
+  expect is_wood(color_at(tab, on_shelf(2, paper.center)))
 
   press_print(tab, 1)
   run_for(tab, 0s)
   expect prints_seen(tab) == ["Violet", "Jade", "Rose", "", ""]
 
   tab.click("New sheet")
-  print_spot(tab, "Saffron", beside_shelf(spots[3].1, spots[3].2), 300ms)
+  print_spot(tab, "Saffron", beside_shelf(spots[3].1), 300ms)
   tab.click("New sheet")
   run_for(tab, 1s)
   expect prints_seen(tab) == ["", "Jade", "Rose", "Violet", "Saffron"]
@@ -330,14 +338,14 @@ test "the page says that the shelf is full just while a print has nowhere to han
   tab = open_bare_bench()
   notice = "The shelf is full. Press Take home to keep this print."
   for _ in 0..20 {
-    print_spot(tab, "Jade", (85.0, 78.0), 34ms)
+    print_spot(tab, "Jade", vector(85.0, 78.0), 34ms)
     expect not tab.is_visible(notice)
     tab.click("New sheet")
   }
 
   wait(34ms)
   expect not tab.is_visible(notice)
-  print_spot(tab, "Rose", (85.0, 78.0), 34ms)
+  print_spot(tab, "Rose", vector(85.0, 78.0), 34ms)
   expect tab.is_visible(notice) and tab.is_disabled("New sheet")
   for button in ["Hand", "Shaker", "Lens", "Watch the teacher"] {
     tab.click(button)
@@ -357,18 +365,19 @@ test "the lens shows the filings' poles, and the links between them" {
   tab = open_bench()
   tab.click("Tap the paper")
   tab.click("Lens")
-  move_to(tab, 140.0, 50.0)
+  move_to(tab, vector(140.0, 50.0))
   run_for(tab, 1200ms)
-  expect is_gold(color_at(tab, 172.0, 18.0))
+  expect is_gold(color_at(tab, vector(172.0, 18.0)))
 
   // The field here runs to the left, so a bead has a north tip on its right and a south on its
   // left.
-  places = List.filled_by(900, k => (125.0 + F64(k % 30), 35.0 + F64(k / 30)))
-  beads = places.filter(((x, y)) => is_gold(color_at(tab, x, y)))
-  expect beads.count(((x, y)) => is_red(color_at(tab, x + 2.0, y)))
-    > beads.count(((x, y)) => is_red(color_at(tab, x - 2.0, y)))
-  expect beads.count(((x, y)) => is_blue(color_at(tab, x - 2.0, y)))
-    > beads.count(((x, y)) => is_blue(color_at(tab, x + 2.0, y)))
+  places = List.filled_by(900, k => vector(125.0 + F64(k % 30), 35.0 + F64(k / 30)))
+  aside = vector(2.0, 0.0)
+  beads = places.filter(at => is_gold(color_at(tab, at)))
+  expect beads.count(at => is_red(color_at(tab, at + aside)))
+    > beads.count(at => is_red(color_at(tab, at - aside)))
+  expect beads.count(at => is_blue(color_at(tab, at - aside)))
+    > beads.count(at => is_blue(color_at(tab, at + aside)))
   expect tab.has_text(css(".caption"), "Each filing is a tiny magnet")
 }
 
@@ -376,7 +385,7 @@ test "the teacher goes on past a hovering pointer, and stands back at a press" {
   set_time_limit(10m)
   tab = open_first_screen()
   expect tab.has_text(css(".caption"), "Each tap frees the filings")
-  move_to(tab, 20.0, 20.0)
+  move_to(tab, vector(20.0, 20.0))
   wait(6600ms)
   expect tab.has_text(css(".caption"), "tip to tail") and tab.is_visible("Let me try")
 
@@ -418,7 +427,7 @@ test "the browser asks before a reload just while there's a print, on the bench 
   for count, button in ["Hand", "New sheet"] {
     tab.set_gpu_drawing(false)
     wait(100ms)
-    print_spot(tab, "Jade", (85.0, 78.0), 34ms)
+    print_spot(tab, "Jade", vector(85.0, 78.0), 34ms)
     tab.click(button)
     wait(34ms)
     tab.reload()
@@ -464,18 +473,17 @@ test "a saved picture has the sheet's inks and loose filings in their places, an
   set_time_limit(10m)
   (rose, jade, loose) = (vector(85.0, 78.0), vector(195.0, 78.0), vector(50.0, 160.0))
   tab = open_bare_bench()
-  print_spot(tab, "Saffron", (195.0, 122.0), 300ms)
+  print_spot(tab, "Saffron", vector(195.0, 122.0), 300ms)
   tab.click("New sheet")
   wait(1s)
-  print_spot(tab, "Rose", beside_shelf(rose.x, rose.y), 300ms)
-  print_spot(tab, "Jade", beside_shelf(jade.x, jade.y), 300ms)
+  print_spot(tab, "Rose", beside_shelf(rose), 300ms)
+  print_spot(tab, "Jade", beside_shelf(jade), 300ms)
 
   // The spray misses a few at its edge, so those go back first.
   tab.click("Pour back")
   wait(2100ms)
   tab.click("Shaker")
-  (x, y) = beside_shelf(loose.x, loose.y)
-  press_at(tab, x, y)
+  press_at(tab, beside_shelf(loose))
   wait(300ms)
   tab.pointer_up()
 
@@ -495,13 +503,13 @@ test "a saved picture has the sheet's inks and loose filings in their places, an
 fn print_thickly(tab: BrowserTab, frames: Int) {
   for finger in 1..=10 {
     tab.click(if finger < 10 { "Shaker" } else { "Rose" })
-    tab.finger_down(canvas, 192.0, 178.0, finger: finger)
+    touch_at(tab, vector(85.0, 78.0), finger: finger)
   }
 
   wait(100ms + 1700ms * frames)
   for finger in 1..=10 { tab.finger_up(finger: finger) }
   expect (figures(tab)[2].replace(",", "").to_int() else 0) > 32_000 * frames
-  print_spot(tab, "Jade", (195.0, 78.0), 300ms)
+  print_spot(tab, "Jade", vector(195.0, 78.0), 300ms)
 }
 
 test "a picture that's asked for while the GPU is away has the top layer of a thick print" {
@@ -515,22 +523,22 @@ test "a picture that's asked for while the GPU is away has the top layer of a th
 test "a print is still there after the GPU goes and comes back behind a hidden tab" {
   set_time_limit(10m)
   tab = open_bare_bench()
-  print_spot(tab, "Jade", (95.0, 120.0), 300ms)
+  print_spot(tab, "Jade", vector(95.0, 120.0), 300ms)
   tab.hide()
   tab.lose_gpu(missing_for: 1s)
   wait(5s)
   tab.show()
   run_for(tab, 100ms)
-  expect shows(tab, 95.0, 120.0, is_jade)
+  expect shows(tab, vector(95.0, 120.0), is_jade)
 }
 
 test "the lesson goes on as it was, however much of the GPU's absence the tab is hidden for" {
   set_time_limit(20m)
   tab = open_bare_bench()
-  print_spot(tab, "Rose", (85.0, 78.0), 300ms)
+  print_spot(tab, "Rose", vector(85.0, 78.0), 300ms)
   tab.click("New sheet")
   wait(1s)
-  print_spot(tab, "Jade", beside_shelf(195.0, 78.0), 300ms)
+  print_spot(tab, "Jade", beside_shelf(vector(195.0, 78.0)), 300ms)
   before = figures(tab)
   for is_hidden_at_loss in [false, true] {
     for is_hidden_at_return in [false, true] {
@@ -554,7 +562,7 @@ test "a shaker that's let go while the GPU is away has stopped when it's back" {
   set_time_limit(10m)
   tab = open_bare_bench()
   tab.click("Shaker")
-  tab.finger_down(canvas, 192.0, 178.0)
+  touch_at(tab, vector(85.0, 78.0))
   wait(100ms)
   tab.lose_gpu(missing_for: 1s)
   wait(100ms)
@@ -567,7 +575,7 @@ test "a shaker that's let go while the GPU is away has stopped when it's back" {
 test "a picture that's asked for while the GPU is away isn't lost by starting over" {
   set_time_limit(10m)
   tab = open_bare_bench()
-  print_spot(tab, "Jade", (195.0, 78.0), 300ms)
+  print_spot(tab, "Jade", vector(195.0, 78.0), 300ms)
   tab.lose_gpu(missing_for: 1s)
   tab.set_gpu_drawing(true)
   for button in ["Save", "Start over", "New lesson"] { tab.click(button) }
@@ -580,12 +588,14 @@ test "whatever four fingers hold when the GPU goes, it's put down once they've l
   set_time_limit(10m)
   tab = open_bare_bench()
   holds = [
-    ("Hand", 140.0, 100.0), ("Shaker", 30.0, 60.0), ("Spray", 200.0, 180.0), ("Lens", 220.0, 50.0),
+    ("Hand", vector(140.0, 100.0)),
+    ("Shaker", vector(30.0, 60.0)),
+    ("Spray", vector(200.0, 180.0)),
+    ("Lens", vector(220.0, 50.0)),
   ]
-  for index, hold in holds {
-    (tool, x, y) = hold
+  for index, (tool, at) in holds {
     tab.click(tool)
-    tab.finger_down(canvas, (x + 11.0) * 2.0, (y + 11.0) * 2.0, finger: index + 1)
+    touch_at(tab, at, finger: index + 1)
   }
 
   tab.click("Hand")
@@ -596,24 +606,24 @@ test "whatever four fingers hold when the GPU goes, it's put down once they've l
   for index, _ in holds { tab.finger_up(finger: index + 1) }
   wait(3s)
 
-  press_at(tab, 140.0, 100.0)
-  move_to(tab, 25.0, 160.0)
+  press_at(tab, vector(140.0, 100.0))
+  move_to(tab, vector(25.0, 160.0))
   run_for(tab, 0s)
-  expect tools_seen(tab) == [] and is_blue(color_at(tab, -7.0, 160.0))
+  expect tools_seen(tab) == [] and is_blue(color_at(tab, vector(-7.0, 160.0)))
 }
 
 // Which of the tools that those fingers hold cover the paper: the jar, the can and the lens's rim.
 fn tools_seen(tab: BrowserTab) -> List<Text> {
-  places: List<(Text, F64, F64)> = [
-    ("shaker", 60.0, 32.0), ("spray", 242.0, 143.0), ("lens", 252.0, 18.0),
+  places: List<(Text, Vector)> = [
+    ("shaker", vector(60.0, 32.0)), ("spray", vector(242.0, 143.0)), ("lens", vector(252.0, 18.0)),
   ]
-  places.filter(((_, x, y)) => not is_paper(color_at(tab, x, y))).map(place => place.0)
+  places.filter(((_, at)) => not is_paper(color_at(tab, at))).map(place => place.0)
 }
 
 test "a picture is of the sheet that Save was pressed for, whatever is pressed while it waits" {
   set_time_limit(20m)
   tab = open_bare_bench()
-  print_spot(tab, "Jade", (195.0, 78.0), 300ms)
+  print_spot(tab, "Jade", vector(195.0, 78.0), 300ms)
   presses: List<List<Text>> = [["New sheet"], ["Watch the teacher"], ["Start over", "New lesson"]]
   for count, buttons in presses {
     tab.lose_gpu(missing_for: 1s)
@@ -633,8 +643,9 @@ test "on a phone the paper stands upright, and the arrow keys still go by the sc
   wait(2100ms)
   for _ in 0..10 { tab.press("right") }
   run_for(tab, 0s)
-  expect is_blue(tab.color_at(canvas, 302.0, 242.0)) and is_red(tab.color_at(canvas, 302.0, 362.0))
-  expect is_paper(tab.color_at(canvas, 222.0, 242.0))
+  expect is_blue(color_of_pixel(tab, vector(302.0, 242.0)))
+    and is_red(color_of_pixel(tab, vector(302.0, 362.0)))
+  expect is_paper(color_of_pixel(tab, vector(222.0, 242.0)))
 
   tab.click("Keys")
   expect tab.is_visible("Slide it right")
@@ -646,7 +657,7 @@ test "a pupil with only a keyboard can look through the lens, and fetch a print 
   tab.press_in("Lens", "enter")
   tab.press("shift+up")
   run_for(tab, 0s)
-  expect is_gold(color_at(tab, 172.0, 64.0))
+  expect is_gold(color_at(tab, vector(172.0, 64.0)))
 
   tab.press("f")
   wait(500ms)
@@ -675,11 +686,12 @@ test "the keys alone can work each tool at a chosen place" {
     tab.press(if tool == :hand { "up" } else { "u" })
     run_for(tab, 300ms)
     expect match tool {
-      :hand => shows(tab, 165.0, 85.0, is_red)
-      :shaker => shows(tab, 35.0, 165.0, is_iron) and not shows(tab, 75.0, 165.0, is_iron)
-      :spray => shows(tab, 35.0, 165.0, is_blue)
-      :lens => is_gold(color_at(tab, 72.0, 128.0))
-      :compass => is_needle(color_at(tab, 41.5, 157.5))
+      :hand => shows(tab, vector(165.0, 85.0), is_red)
+      :shaker =>
+        shows(tab, vector(35.0, 165.0), is_iron) and not shows(tab, vector(75.0, 165.0), is_iron)
+      :spray => shows(tab, vector(35.0, 165.0), is_blue)
+      :lens => is_gold(color_at(tab, vector(72.0, 128.0)))
+      :compass => is_needle(color_at(tab, vector(41.5, 157.5)))
     }
   }
 
@@ -693,9 +705,8 @@ test "the keys alone can work each tool at a chosen place" {
 test "the keys alone can fetch the print from each place on the shelf" {
   set_time_limit(20m)
   tab = open_bare_bench()
-  for index, spot in spots[..3] {
-    (ink, x, y) = spot
-    print_spot(tab, ink, if index == 0 { (x, y) } else { beside_shelf(x, y) }, 300ms)
+  for index, (ink, at) in spots[..3] {
+    print_spot(tab, ink, if index == 0 { at } else { beside_shelf(at) }, 300ms)
     tab.press("n")
     wait(1s)
   }
@@ -709,13 +720,11 @@ test "the keys alone can fetch the print from each place on the shelf" {
 }
 
 // How much the brightness goes up and down along some short lines near a place.
-fn roughness(tab: BrowserTab, x: F64, y: F64, rightward: F64, downward: F64) -> Int {
+fn roughness(tab: BrowserTab, at: Vector, stride: Vector) -> Int {
   var total = 0
   for k in 0..100 {
-    (from_x, from_y) = (x + F64(k % 10), y + F64(k / 10))
-    total += (
-      color_at(tab, from_x, from_y).r - color_at(tab, from_x + rightward, from_y + downward).r
-    ).abs()
+    from = at + vector(F64(k % 10), F64(k / 10))
+    total += (color_at(tab, from).r - color_at(tab, from + stride).r).abs()
   }
 
   total
@@ -725,8 +734,12 @@ test "on the first screen, the whiskers are drawn along the field" {
   set_time_limit(10m)
   tab = open_bench()
   run_for(tab, 0s)
-  expect roughness(tab, 135.0, 50.0, 1.0, 0.0) * 2 < roughness(tab, 135.0, 50.0, 0.0, 1.0)
-  expect roughness(tab, 210.0, 60.0, 0.5, -0.5) * 2 < roughness(tab, 210.0, 60.0, 0.5, 0.5)
+  for (at, along, across) in [
+    (vector(135.0, 50.0), vector(1.0, 0.0), vector(0.0, 1.0)),
+    (vector(210.0, 60.0), vector(0.5, -0.5), vector(0.5, 0.5)),
+  ] {
+    expect roughness(tab, at, along) * 2 < roughness(tab, at, across)
+  }
 }
 
 // Places on a letter's strokes, and in the gaps beside them. A letter goes from a y of -1 to 1, and
@@ -756,11 +769,11 @@ fn stands_out(tab: BrowserTab, letter: Letter, middle: Vector, half_height: F64)
   var dimmest_stroke = 255, brightest_gap = 0
   for side in [half_height, -half_height] {
     for at in letter.strokes.map(place => middle + place * side) {
-      dimmest_stroke = min(dimmest_stroke, brightness(tab.color_at(canvas, at.x, at.y)))
+      dimmest_stroke = min(dimmest_stroke, brightness(color_of_pixel(tab, at)))
     }
 
     for at in letter.gaps.map(place => middle + place * side) {
-      brightest_gap = max(brightest_gap, brightness(tab.color_at(canvas, at.x, at.y)))
+      brightest_gap = max(brightest_gap, brightness(color_of_pixel(tab, at)))
     }
   }
 
@@ -798,7 +811,7 @@ test "the bar's letters can be read on the first screen" {
   set_time_limit(10m)
   tab = open_bench()
   expect_letters(tab, vector(154.0, 100.0), vector(126.0, 100.0))
-  for x in [104.0, 113.0, 167.0, 176.0] { expect shows(tab, x, 100.0, is_iron) }
+  for x in [104.0, 113.0, 167.0, 176.0] { expect shows(tab, vector(x, 100.0), is_iron) }
 }
 
 test "the horseshoe's letters can be read through a rose print and a full sprinkling" {
@@ -815,9 +828,9 @@ test "the horseshoe's letters can be read through a rose print and a full sprink
   expect_letters(tab, vector(116.0, 123.0), vector(164.0, 123.0))
 
   // The tufts still show, and the rest of the magnet is a pale shape with filings on top.
-  expect shows(tab, 116.0, 90.0, is_iron) and shows(tab, 164.0, 90.0, is_iron)
-  expect shows(tab, 150.0, 150.0, color => is_blue(color) and brightness(color) > 170)
-  expect shows(tab, 150.0, 150.0, is_iron)
+  expect shows(tab, vector(116.0, 90.0), is_iron) and shows(tab, vector(164.0, 90.0), is_iron)
+  expect shows(tab, vector(150.0, 150.0), color => is_blue(color) and brightness(color) > 170)
+  expect shows(tab, vector(150.0, 150.0), is_iron)
 }
 
 test "no depth of ink or of filings buries either magnet's letters" {
@@ -832,13 +845,13 @@ test "no depth of ink or of filings buries either magnet's letters" {
 
   // Each layer is about three times as thick as a full sprinkling.
   for ink in Ink.all {
-    for at in [north, south] { print_spot(tab, ink.label, (at.x, at.y), 300ms) }
+    for at in [north, south] { print_spot(tab, ink.label, at, 300ms) }
     expect_letters(tab, north, south)
   }
 
   tab.click("Shaker")
   for at in [north, south] {
-    press_at(tab, at.x, at.y)
+    press_at(tab, at)
     wait(1s)
     tab.pointer_up()
   }
@@ -850,8 +863,8 @@ test "no depth of ink or of filings buries either magnet's letters" {
 // ## Compasses
 
 fn drag(tab: BrowserTab, from: Vector, to: Vector) {
-  press_at(tab, from.x, from.y)
-  move_to(tab, to.x, to.y)
+  press_at(tab, from)
+  move_to(tab, to)
   tab.pointer_up()
 }
 
@@ -860,8 +873,6 @@ fn set_down(tab: BrowserTab, places: [Vector]) {
   for at in places { drag(tab, at, at) }
 }
 
-fn color_on(tab: BrowserTab, at: Vector) -> TestColor { color_at(tab, at.x, at.y) }
-
 fn is_needle(color: TestColor) -> Bool { is_red(color) and brightness(color) < 110 }
 
 // Reads a needle by brightness alone. It's dark from end to end, and wide at just the north one.
@@ -869,12 +880,12 @@ fn points(tab: BrowserTab, middle: Vector, degrees_up: F64) -> Bool {
   north = paper.direction(-degrees_up.to_radians())
   dark = [vector(4.5, 0.0), vector(1.2, 1.5), vector(1.2, -1.5), vector(-4.5, 0.0)]
   pale = [vector(-1.5, 2.0), vector(-1.5, -2.0), vector(5.0, 2.0), vector(5.0, -2.0)]
-  dark.all(at => brightness(color_on(tab, middle + at.rotate(north))) < 130)
-    and pale.all(at => brightness(color_on(tab, middle + at.rotate(north))) > 220)
+  dark.all(at => brightness(color_at(tab, middle + at.rotate(north))) < 130)
+    and pale.all(at => brightness(color_at(tab, middle + at.rotate(north))) > 220)
 }
 
 fn has_no_direction(tab: BrowserTab, middle: Vector) -> Bool {
-  face = List.filled_by(24, k => color_on(tab, middle + paper.direction(F64(k)) * 4.5))
+  face = List.filled_by(24, k => color_at(tab, middle + paper.direction(F64(k)) * 4.5))
   face.all(color => color.r == color.b and 140 < color.r < 180)
 }
 
@@ -902,14 +913,14 @@ test "compasses show which way the field runs, follow the bar round, and go gray
 
   tab.click("Put compasses away")
   run_for(tab, 0s)
-  for (at, _) in needles { expect is_paper(color_on(tab, at + 3.0)) }
+  for (at, _) in needles { expect is_paper(color_at(tab, at + 3.0)) }
 }
 
 const twelve_places: List<Vector> =
   List.filled_by(12, k => vector(F64(k % 6 + 1) * 40.0, if k < 6 { 30.0 } else { 170.0 }))
 
 fn compasses_seen(tab: BrowserTab, places: [Vector]) -> Int {
-  places.count(at => shows(tab, at.x, at.y, is_needle))
+  places.count(at => shows(tab, at, is_needle))
 }
 
 fn notices(tab: BrowserTab) -> Text { tab.texts(css(".toast")).join("|") }
@@ -926,7 +937,7 @@ test "the page says why a thirteenth compass is refused, and Start over clears t
     expect notices(tab).contains("All twelve compasses are out") and tab.count(css(".toast")) == 1
   }
 
-  expect compasses_seen(tab, twelve_places) == 12 and is_paper(color_at(tab, 60.0, 100.0))
+  expect compasses_seen(tab, twelve_places) == 12 and is_paper(color_at(tab, vector(60.0, 100.0)))
   wait(6s)
   expect notices(tab) == ""
 
@@ -1027,20 +1038,21 @@ test "pencil in two colors outlasts its magnet, hangs on the shelf and is saved 
   set_down(tab, [vector(140.0, 50.0), vector(220.0, 100.0)])
   for button in ["Rose", "Trace", "Jade", "Trace"] { tab.click(button) }
   run_for(tab, 0s)
-  expect is_rose_pencil(color_at(tab, 270.0, 100.0))
+  expect is_rose_pencil(color_at(tab, vector(270.0, 100.0)))
     and notices(tab).contains("on this sheet already")
   drag(tab, vector(140.0, 50.0), vector(140.0, 20.0))
   for button in ["Trace", "Horseshoe"] { tab.click(button) }
   run_for(tab, 2500ms)
-  expect points(tab, vector(140.0, 20.0), 0.0) and is_rose_pencil(color_at(tab, 140.0, 50.0))
+  expect points(tab, vector(140.0, 20.0), 0.0)
+    and is_rose_pencil(color_at(tab, vector(140.0, 50.0)))
 
   tab.click("New sheet")
   run_for(tab, 6s)
-  ((x, y), (small_x, small_y)) = (beside_shelf(260.0, 100.0), on_shelf(0, 260.0, 100.0))
-  expect shows(tab, small_x, small_y, is_red) and not shows(tab, x, y, is_red)
+  on_line = vector(260.0, 100.0)
+  expect shows(tab, on_shelf(0, on_line), is_red) and not shows(tab, beside_shelf(on_line), is_red)
   expect figures(tab) == ["300,000", "0", "0", "300,000"]
-  places = [beside_shelf(140.0, 20.0), beside_shelf(220.0, 100.0)]
-  expect compasses_seen(tab, places.map(at => vector(at.0, at.1))) == 2
+  places = [beside_shelf(vector(140.0, 20.0)), beside_shelf(vector(220.0, 100.0))]
+  expect compasses_seen(tab, places) == 2
 
   press_print(tab, 0)
   wait(34ms)
@@ -1139,8 +1151,7 @@ fn view_in(tab: BrowserTab, window: (Int, Int)) -> View {
 }
 
 fn View.color_at(self, tab: BrowserTab, at: Vector) -> TestColor {
-  pixel = @middle + (at - paper.center).rotate(@turn) * @scale
-  tab.color_at(canvas, pixel.x, pixel.y)
+  color_of_pixel(tab, @middle + (at - paper.center).rotate(@turn) * @scale)
 }
 
 // Reads the arch and the outline in a large window and on a phone.
@@ -1232,12 +1243,12 @@ test "the lens shows an outline's letter only once the magnet has left it" {
   set_time_limit(10m)
   tab = open_bare_bench()
   for button in ["Trace", "Lens"] { tab.click(button) }
-  move_to(tab, 167.5, 100.0)
+  move_to(tab, vector(167.5, 100.0))
   run_for(tab, 0s)
-  expect is_red(color_at(tab, 167.5, 100.0))
+  expect is_red(color_at(tab, vector(167.5, 100.0)))
   tab.press("down")
   run_for(tab, 0s)
-  expect is_blue_pencil(color_at(tab, 167.5, 100.0))
+  expect is_blue_pencil(color_at(tab, vector(167.5, 100.0)))
 }
 
 // ## Taking a print home
@@ -1284,7 +1295,7 @@ test "Take home downloads a traced sheet and lays a clean one, with all else lef
   set_down(tab, [vector(140.0, 50.0)])
   tab.click("Trace")
   run_for(tab, 1s)
-  expect is_blue_pencil(color_at(tab, 140.0, 90.0))
+  expect is_blue_pencil(color_at(tab, vector(140.0, 90.0)))
   picture = taken_picture(tab)
   for figure in bar_with_letters() + arch_at(50.0) {
     expect_figure(figure, at => saved_color(picture, at))
@@ -1292,7 +1303,8 @@ test "Take home downloads a traced sheet and lays a clean one, with all else lef
 
   run_for(tab, 1s)
   expect tab.is_disabled("Take home") and tab.is_disabled("New sheet") and hung_count(tab) == 0
-  expect not is_blue_pencil(color_at(tab, 140.0, 90.0)) and is_paper(color_at(tab, 278.0, 198.0))
+  expect not is_blue_pencil(color_at(tab, vector(140.0, 90.0)))
+    and is_paper(color_at(tab, vector(278.0, 198.0)))
   expect letter_at(tab, vector(154.0, 100.0)) == "N" and points(tab, vector(140.0, 50.0), 180.0)
 
   tab.click("Trace")
@@ -1342,11 +1354,10 @@ test "a print that's fetched and taken home leaves the others on the shelf, in t
 
   // One bar's outline crosses the middle of its sheet, and Repel's lie to either side.
   run_for(tab, 0s)
-  seen = List.filled_by(2, index => [140.0, 60.0].map(x => {
-    at = on_shelf(index, x, 90.0)
-    shows(tab, at.0, at.1, is_blue)
-  }))
-
+  seen = List.filled_by(
+    2,
+    index => [140.0, 60.0].map(x => shows(tab, on_shelf(index, vector(x, 90.0)), is_blue)),
+  )
   expect seen == [[true, false], [false, true]] and hung_count(tab) == 2
   expect asks_before_leaving(tab)
 }
@@ -1354,7 +1365,7 @@ test "a print that's fetched and taken home leaves the others on the shelf, in t
 test "on a phone, Take home gives the very picture that Save does, and no filing stirs" {
   set_time_limit(20m)
   tab = open_bench()
-  print_spot(tab, "Jade", (60.0, 50.0), 100ms)
+  print_spot(tab, "Jade", vector(60.0, 50.0), 100ms)
   tab.click("Trace")
   wait(3500ms)
   (saved, before) = (saved_picture(tab), figures(tab))
@@ -1466,7 +1477,7 @@ test "Take home does nothing while the GPU is away, and works again when it's ba
 
 // The page hears the button go down in the middle of the canvas, and never hears it come up.
 fn press_and_lose_release(tab: BrowserTab) {
-  move_to(tab, 140.0, 100.0)
+  move_to(tab, vector(140.0, 100.0))
   tab.fire_event(canvas, "pointerdown")
   wait(100ms)
 }
@@ -1481,9 +1492,9 @@ test "once the mouse is seen with its button up, no tool works and nothing follo
     tab.click(tool)
     press_and_lose_release(tab)
     before = figures(tab)
-    if is_by_way_of_panel { tab.hover(css("h1")) } else { move_to(tab, 250.0, 60.0) }
+    if is_by_way_of_panel { tab.hover(css("h1")) } else { move_to(tab, vector(250.0, 60.0)) }
     wait(100ms)
-    move_to(tab, 250.0, 40.0)
+    move_to(tab, vector(250.0, 40.0))
     wait(100ms)
     expect figures(tab) == before and tab.attribute("One bar", "aria-pressed") == "true"
   }
@@ -1492,7 +1503,7 @@ test "once the mouse is seen with its button up, no tool works and nothing follo
   expect points(tab, paper.center, 180.0)
   before = figures(tab)
   tab.click("Rose")
-  press_at(tab, 250.0, 60.0)
+  press_at(tab, vector(250.0, 60.0))
   wait(100ms)
   expect figures(tab)[2] != before[2]
 }
@@ -1512,21 +1523,16 @@ fn open_with_hung_outline() -> BrowserTab {
   tab
 }
 
-fn move_beside_shelf(tab: BrowserTab, x: F64, y: F64) {
-  at = beside_shelf(x, y)
-  move_to(tab, at.0, at.1)
-}
-
 test "a spray that's held with U leaves a fetched print alone, until U is pressed afresh" {
   set_time_limit(20m)
   tab = open_with_hung_outline()
-  move_beside_shelf(tab, 60.0, 60.0)
+  move_to(tab, beside_shelf(vector(60.0, 60.0)))
   tab.key_down("u")
   keep_repeating(tab, "u", 300ms)
   sprayed = figures(tab)[2]
   press_print(tab, 0)
   keep_repeating(tab, "u", 1s)
-  move_beside_shelf(tab, 220.0, 60.0)
+  move_to(tab, beside_shelf(vector(220.0, 60.0)))
   keep_repeating(tab, "u", 1s)
   expect sprayed != "0" and figures(tab)[2] == sprayed
 
@@ -1569,7 +1575,7 @@ test "no key that's held down sprays the next sheet, however that comes to the b
 // Leaves the Spray over fresh filings, near where Spray all begins.
 fn sprinkle_under_spray(tab: BrowserTab) {
   tab.click("Shaker")
-  press_at(tab, 50.0, 20.0)
+  press_at(tab, vector(50.0, 20.0))
   wait(34ms)
   tab.pointer_up()
   tab.click("Rose")
@@ -1707,7 +1713,7 @@ test "the buttons add bars until there are six, and work again once one is dragg
   expect adders.all(button => tab.is_disabled(button))
   drag(tab, vector(55.0, 42.0), vector(-8.0, 42.0))
   run_for(tab, 0s)
-  expect is_wood(color_on(tab, vector(-8.0, 42.0))) and is_paper(color_on(tab, vector(80.0, 42.0)))
+  expect is_wood(color_at(tab, vector(-8.0, 42.0))) and is_paper(color_at(tab, vector(80.0, 42.0)))
   expect adders.all(button => tab.is_enabled(button))
 }
 
