@@ -435,15 +435,6 @@ test "the browser asks before a reload just while there's a print, on the bench 
   }
 }
 
-fn saved_picture(tab: BrowserTab) -> Picture {
-  count = tab.downloads().size
-  tab.set_gpu_drawing(true)
-  tab.click("Save")
-  expect becomes_true(3s, () => tab.downloads().size == count + 1)
-  tab.set_gpu_drawing(false)
-  pictures.read_png(tab.downloads()[count].body)
-}
-
 // The places on the paper, a millimeter apart, where a saved picture has such a color.
 fn places_in(picture: Picture, is_wanted: fn(TestColor) -> Bool) -> List<Vector> {
   var places = List<Vector>()
@@ -487,7 +478,7 @@ test "a saved picture has the sheet's inks and loose filings in their places, an
   wait(300ms)
   tab.pointer_up()
 
-  picture = saved_picture(tab)
+  picture = picture_from(tab, "Save")
   expect (picture.width, picture.height) == (1960, 1400)
   expect_patch(picture, rose, is_red)
   expect_patch(picture, jade, is_jade)
@@ -517,7 +508,7 @@ test "a picture that's asked for while the GPU is away has the top layer of a th
   tab = open_bare_bench()
   print_thickly(tab, 1)
   tab.lose_gpu(missing_for: 1s)
-  expect_patch(saved_picture(tab), vector(195.0, 78.0), is_jade)
+  expect_patch(picture_from(tab, "Save"), vector(195.0, 78.0), is_jade)
 }
 
 test "a print is still there after the GPU goes and comes back behind a hidden tab" {
@@ -580,7 +571,7 @@ test "a picture that's asked for while the GPU is away isn't lost by starting ov
   tab.set_gpu_drawing(true)
   for button in ["Save", "Start over", "New lesson"] { tab.click(button) }
   expect becomes_true(3s, () => tab.downloads().size == 1)
-  expect_patch(pictures.read_png(tab.downloads()[0].body), vector(195.0, 78.0), is_jade)
+  expect_patch(download(tab, 0), vector(195.0, 78.0), is_jade)
   expect becomes_true(1s, () => figures(tab) == ["300,000", "0", "0", "300,000"])
 }
 
@@ -631,7 +622,7 @@ test "a picture is of the sheet that Save was pressed for, whatever is pressed w
     tab.click("Save")
     for button in buttons { tab.click(button) }
     expect becomes_true(3s, () => tab.downloads().size == count + 1)
-    expect_patch(pictures.read_png(tab.downloads()[count].body), vector(195.0, 78.0), is_jade)
+    expect_patch(download(tab, count), vector(195.0, 78.0), is_jade)
   }
 }
 
@@ -782,13 +773,10 @@ fn stands_out(tab: BrowserTab, letter: Letter, middle: Vector, half_height: F64)
 
 // The upright letter, from 8 to 12 mm high, that can be read at a place on the paper.
 fn letter_at(tab: BrowserTab, at: Vector) -> Text {
-  (box, offset) = (tab.bounding_box(canvas), at - paper.center)
-  scale = min(max(box.width, box.height) / 302.0, min(box.width, box.height) / 222.0)
-  turned = if box.height > box.width { vector(-offset.y, offset.x) } else { offset }
-  middle = vector(box.width, box.height) / 2.0 + turned * scale
+  seen = View.of(tab)
   for letter in letters {
     for half_height in [4.0, 5.0, 6.0] {
-      if stands_out(tab, letter, middle, half_height * scale) { return letter.name }
+      if stands_out(tab, letter, seen.pixel_of(at), half_height * seen.scale) { return letter.name }
     }
   }
 
@@ -1057,7 +1045,7 @@ test "pencil in two colors outlasts its magnet, hangs on the shelf and is saved 
   press_print(tab, 0)
   wait(34ms)
   tab.lose_gpu(missing_for: 1s)
-  picture = saved_picture(tab)
+  picture = picture_from(tab, "Save")
   for figure in bar_with_letters() + arch_at(50.0) + arch_at(20.0) {
     expect_figure(figure, at => saved_color(picture, at))
   }
@@ -1139,9 +1127,7 @@ test "twenty sheets with only an outline fill the shelf" {
 // Where the paper is in a window of any size, while the shelf is out of view.
 data View { middle: Vector, turn: Vector, scale: F64 }
 
-fn view_in(tab: BrowserTab, window: (Int, Int)) -> View {
-  tab.resize(window.0, window.1)
-  run_for(tab, 0s)
+fn View.of(tab: BrowserTab) -> View {
   box = tab.bounding_box(canvas)
   View {
     middle: vector(box.width, box.height) / 2.0,
@@ -1150,8 +1136,19 @@ fn view_in(tab: BrowserTab, window: (Int, Int)) -> View {
   }
 }
 
+fn View.pixel_of(self, at: Vector) -> Vector {
+  @middle + (at - paper.center).rotate(@turn) * @scale
+}
+
 fn View.color_at(self, tab: BrowserTab, at: Vector) -> TestColor {
-  color_of_pixel(tab, @middle + (at - paper.center).rotate(@turn) * @scale)
+  color_of_pixel(tab, @pixel_of(at))
+}
+
+// Resizes the window, and draws a frame in it.
+fn view_in(tab: BrowserTab, window: (Int, Int)) -> View {
+  tab.resize(window.0, window.1)
+  run_for(tab, 0s)
+  View.of(tab)
 }
 
 // Reads the arch and the outline in a large window and on a phone.
@@ -1266,10 +1263,11 @@ fn download(tab: BrowserTab, index: Int) -> Picture {
   pictures.read_png(tab.downloads()[index].body)
 }
 
-fn taken_picture(tab: BrowserTab) -> Picture {
+// Presses Save or Take home, which has to give just one picture.
+fn picture_from(tab: BrowserTab, button: Str) -> Picture {
   count = tab.downloads().size
   tab.set_gpu_drawing(true)
-  tab.click("Take home")
+  tab.click(button)
   expect_downloads(tab, count + 1)
   download(tab, count)
 }
@@ -1296,7 +1294,7 @@ test "Take home downloads a traced sheet and lays a clean one, with all else lef
   tab.click("Trace")
   run_for(tab, 1s)
   expect is_blue_pencil(color_at(tab, vector(140.0, 90.0)))
-  picture = taken_picture(tab)
+  picture = picture_from(tab, "Take home")
   for figure in bar_with_letters() + arch_at(50.0) {
     expect_figure(figure, at => saved_color(picture, at))
   }
@@ -1308,15 +1306,13 @@ test "Take home downloads a traced sheet and lays a clean one, with all else lef
   expect letter_at(tab, vector(154.0, 100.0)) == "N" and points(tab, vector(140.0, 50.0), 180.0)
 
   tab.click("Trace")
-  is_alike = taken_picture(tab) == picture
+  is_alike = picture_from(tab, "Take home") == picture
   expect is_alike and notices(tab) == "" and not asks_before_leaving(tab)
 }
 
 test "the line about a full shelf suggests Take home, which makes room" {
   set_time_limit(20m)
-  tab = open_bare_bench()
-  for _ in 0..20 { press_keys(tab, "d n") }
-  tab.click("Trace")
+  tab = open_full_shelf()
   expect tab.has_text(css(".shelf-full"), "Take home")
   tab.click("Take home")
   wait(34ms)
@@ -1347,7 +1343,7 @@ test "a print that's fetched and taken home leaves the others on the shelf, in t
   wait(1s)
   press_print(tab, 1)
   wait(34ms)
-  picture = taken_picture(tab)
+  picture = picture_from(tab, "Take home")
   marked = places_in(picture, color => not is_bare(color))
   expect is_blue_pencil(saved_color(picture, vector(140.0, 160.0)))
   expect marked.filter(at => Arrangement.horseshoe.magnets()[0].distance_to(at) > 2.0) == []
@@ -1368,9 +1364,9 @@ test "on a phone, Take home gives the very picture that Save does, and no filing
   print_spot(tab, "Jade", vector(60.0, 50.0), 100ms)
   tab.click("Trace")
   wait(3500ms)
-  (saved, before) = (saved_picture(tab), figures(tab))
+  (saved, before) = (picture_from(tab, "Save"), figures(tab))
   tab.resize(390, 800)
-  picture = taken_picture(tab)
+  picture = picture_from(tab, "Take home")
   is_alike = picture == saved
   expect is_alike and tab.downloads()[1].name == "filings-on-paper.png"
   expect_figure(bar_outline, at => saved_color(picture, at))
@@ -1379,7 +1375,7 @@ test "on a phone, Take home gives the very picture that Save does, and no filing
 
   // Away from the print, the clean sheet's picture is the same four seconds later.
   wait(4s)
-  later = saved_picture(tab)
+  later = picture_from(tab, "Save")
   is_still = later.bytes[1960 * 4 * 800..] == picture.bytes[1960 * 4 * 800..]
   expect is_still and places_in(later, is_jade) == []
 }
@@ -1539,7 +1535,7 @@ test "a spray that's held with U leaves a fetched print alone, until U is presse
   tab.key_up("u")
   tab.press("u")
   wait(300ms)
-  picture = saved_picture(tab)
+  picture = picture_from(tab, "Save")
   expect is_blue_pencil(saved_color(picture, vector(140.0, 90.0)))
   expect_patch(picture, vector(220.0, 60.0), is_red)
 }
@@ -1691,7 +1687,7 @@ test "Spray all keeps its ink to the end, though another is chosen on the way" {
   tab.click("Jade")
   wait(2600ms)
   expect figures(tab) == ["285,000", "0", "15,000", "300,000"]
-  picture = saved_picture(tab)
+  picture = picture_from(tab, "Save")
   expect places_in(picture, is_red).count(at => at.y > 150.0) > 100
   expect places_in(picture, is_jade) == []
 }
