@@ -1,64 +1,23 @@
-import test_tabs { BrowserTab, TestColor, becomes_true, css, open_blank_tab, open_tab, wait }
+// The first screen, and the page as a whole. tests/page has a file for each other subject.
+import test_tabs { BrowserTab, TestColor, becomes_true, css, open_tab, wait }
 import ./arrangements { Arrangement }
 import ./physics/field
 import ./physics/lines
-import ./pictures { Picture }
 import ./rules/paper { Vector, vector }
 import ./rules/print { Ink }
+import ./tests/page/helpers/colors {
+  brightness, is_bare, is_blue, is_blue_pencil, is_gold, is_inked, is_iron, is_jade, is_needle,
+  is_paper, is_red, is_wood,
+}
+import ./tests/page/helpers/png { Picture }
+import ./tests/page/helpers/window {
+  View, aim_by_keys, asks_before_leaving, canvas, color_at, color_of_pixel, drag, figures,
+  hung_count, move_to, notices, open_bare_bench, open_bench, open_first_screen, press_at,
+  press_keys, run_for, set_down, shows, touch_at, twelve_places, view_in,
+}
 import ./tools { Tool }
 
 with test_tabs
-
-const canvas = css("canvas")
-
-// The canvas is 604 by 444, which is two pixels for each millimeter, with 11 mm of bench all round.
-fn open_first_screen(is_motion_reduced: Bool = false) -> BrowserTab {
-  tab = open_blank_tab()
-  tab.set_reduced_motion(is_motion_reduced)
-  tab.add_gpu()
-  tab.resize(868, 492)
-  tab.visit("/")
-  tab.set_frame_rate(30)
-  tab.set_gpu_drawing(false)
-  wait(100ms)
-  tab
-}
-
-fn open_bench() -> BrowserTab {
-  tab = open_first_screen()
-  tab.click("Hand")
-  tab
-}
-
-// Where a place on the paper is on that canvas, while the shelf is out of view.
-fn pixel_of(at: Vector) -> Vector { (at + 11.0) * 2.0 }
-
-fn color_at(tab: BrowserTab, at: Vector) -> TestColor { color_of_pixel(tab, pixel_of(at)) }
-
-fn color_of_pixel(tab: BrowserTab, pixel: Vector) -> TestColor {
-  tab.color_at(canvas, pixel.x, pixel.y)
-}
-
-// Whether a patch 6 mm across has such a color anywhere. One pixel might hit or miss a filing.
-fn shows(tab: BrowserTab, at: Vector, is_wanted: fn(TestColor) -> Bool) -> Bool {
-  for k in 0..49 {
-    if is_wanted(color_at(tab, at + vector(F64(k % 7 - 3), F64(k / 7 - 3)))) { return true }
-  }
-
-  false
-}
-
-fn is_iron(color: TestColor) -> Bool { color.r < 150 and (color.r - color.b).abs() < 20 }
-
-fn is_paper(color: TestColor) -> Bool {
-  color.r > 215 and color.g > 210 and 195 < color.b < color.r
-}
-
-fn is_wood(color: TestColor) -> Bool { 110 > color.r > color.g > color.b > 5 }
-
-fn is_red(color: TestColor) -> Bool { color.r > color.g + 35 and color.r > color.b + 35 }
-
-fn is_blue(color: TestColor) -> Bool { color.b > color.r + 25 and color.b > color.g + 15 }
 
 test "the paper lies on the bench, with a magnet showing through it and filings on top" {
   set_time_limit(10m)
@@ -71,29 +30,6 @@ test "the paper lies on the bench, with a magnet showing through it and filings 
 
 test "a browser with no GPU is told so" {
   expect open_tab("/").is_visible("This page needs a browser that has WebGPU.")
-}
-
-fn press_at(tab: BrowserTab, at: Vector) {
-  move_to(tab, at)
-  tab.pointer_down()
-}
-
-fn move_to(tab: BrowserTab, at: Vector) {
-  pixel = pixel_of(at)
-  tab.point_at(canvas, pixel.x, pixel.y)
-}
-
-fn touch_at(tab: BrowserTab, at: Vector, finger: Int = 1) {
-  pixel = pixel_of(at)
-  tab.finger_down(canvas, pixel.x, pixel.y, finger: finger)
-}
-
-// Lets time pass without drawing, which is slow in a test, and then draws a frame.
-fn run_for(tab: BrowserTab, time: Duration) {
-  wait(time)
-  tab.set_gpu_drawing(true)
-  wait(34ms)
-  tab.set_gpu_drawing(false)
 }
 
 test "a magnet can be dragged until it sticks out on the bench, and turned by the wheel" {
@@ -110,8 +46,6 @@ test "a magnet can be dragged until it sticks out on the bench, and turned by th
   run_for(tab, 0s)
   expect is_red(color_at(tab, vector(-7.0, 40.0)))
 }
-
-fn figures(tab: BrowserTab) -> List<Text> { tab.texts(css(".figures dd")) }
 
 test "the shaker is drawn over the paper, and the figures follow the filings out of it" {
   set_time_limit(10m)
@@ -145,8 +79,6 @@ test "a pinch in one corner shows there, and the tuft at a pole looks just as it
   is_tuft_alike = patch_at(tab, vector(105.0, 100.0)) == tuft
   expect is_tuft_alike and not is_corner_alike
 }
-
-fn is_jade(color: TestColor) -> Bool { color.g > color.r + 40 and color.g > color.b }
 
 test "the spray prints in its color, and the print is still there after the GPU is lost" {
   set_time_limit(10m)
@@ -250,14 +182,6 @@ const spots: [(Str, Vector)] = [
   ("Saffron", vector(195.0, 122.0)),
 ]
 
-fn open_bare_bench() -> BrowserTab {
-  tab = open_bench()
-  tab.click("Start over")
-  tab.click("New lesson")
-  wait(200ms)
-  tab
-}
-
 // Sprinkles filings on one place, and sprays them.
 fn print_spot(tab: BrowserTab, ink: Str, at: Vector, time: Duration) {
   for tool in ["Shaker", ink] {
@@ -278,11 +202,6 @@ fn on_shelf(index: Int, at: Vector) -> Vector {
 fn press_print(tab: BrowserTab, index: Int) {
   press_at(tab, on_shelf(index, paper.center))
   tab.pointer_up()
-}
-
-fn is_inked(color: TestColor) -> Bool {
-  brightest = max(color.r, max(color.g, color.b))
-  brightest > 120 and brightest - min(color.r, min(color.g, color.b)) > 45
 }
 
 fn spots_seen(tab: BrowserTab, place_of: fn(Vector) -> Vector) -> Text {
@@ -357,8 +276,6 @@ test "the page says that the shelf is full just while a print has nowhere to han
   tab.resize(390, 800)
   expect tab.bounding_box(css("p", text: notice)).overlaps(tab.bounding_box(canvas))
 }
-
-fn is_gold(color: TestColor) -> Bool { color.r > 170 and color.g > 130 and color.b < color.g - 50 }
 
 test "the lens shows the filings' poles, and the links between them" {
   set_time_limit(10m)
@@ -457,8 +374,6 @@ fn expect_patch(picture: Picture, middle: Vector, is_wanted: fn(TestColor) -> Bo
   places = places_in(picture, is_wanted)
   expect places.size > 30 and places.filter(at => not is_in_patch(at, middle)) == []
 }
-
-fn is_bare(color: TestColor) -> Bool { color.a == 255 and color.r >= color.g > color.b > 185 }
 
 test "a saved picture has the sheet's inks and loose filings in their places, and nothing else" {
   set_time_limit(10m)
@@ -660,11 +575,6 @@ test "a pupil with only a keyboard can look through the lens, and fetch a print 
   expect not tab.is_disabled("New sheet")
 }
 
-// The keys move a tool 4 mm at a press, and it starts from the middle of the paper.
-fn aim_by_keys(tab: BrowserTab, direction: Str, presses: Int) {
-  for _ in 0..presses { tab.press("shift+{direction}") }
-}
-
 test "the keys alone can work each tool at a chosen place" {
   set_time_limit(10m)
   tab = open_first_screen()
@@ -751,8 +661,6 @@ const letters: [Letter] = [
     gaps: [vector(0.0, 0.6), vector(0.6, -0.25)],
   },
 ]
-
-fn brightness(color: TestColor) -> Int { (color.r * 3 + color.g * 6 + color.b) / 10 }
 
 // Whether all of a letter's strokes stand out from all of its gaps, by brightness alone. `middle`
 // and `half_height` are in pixels.
@@ -848,21 +756,6 @@ test "no depth of ink or of filings buries either magnet's letters" {
   expect_letters(tab, north, south)
 }
 
-// ## Compasses
-
-fn drag(tab: BrowserTab, from: Vector, to: Vector) {
-  press_at(tab, from)
-  move_to(tab, to)
-  tab.pointer_up()
-}
-
-fn set_down(tab: BrowserTab, places: [Vector]) {
-  tab.click("Compass")
-  for at in places { drag(tab, at, at) }
-}
-
-fn is_needle(color: TestColor) -> Bool { is_red(color) and brightness(color) < 110 }
-
 // Reads a needle by brightness alone. It's dark from end to end, and wide at just the north one.
 fn points(tab: BrowserTab, middle: Vector, degrees_up: F64) -> Bool {
   north = paper.direction(-degrees_up.to_radians())
@@ -904,14 +797,9 @@ test "compasses show which way the field runs, follow the bar round, and go gray
   for (at, _) in needles { expect is_paper(color_at(tab, at + 3.0)) }
 }
 
-const twelve_places: List<Vector> =
-  List.filled_by(12, k => vector(F64(k % 6 + 1) * 40.0, if k < 6 { 30.0 } else { 170.0 }))
-
 fn compasses_seen(tab: BrowserTab, places: [Vector]) -> Int {
   places.count(at => shows(tab, at, is_needle))
 }
-
-fn notices(tab: BrowserTab) -> Text { tab.texts(css(".toast")).join("|") }
 
 test "the page says why a thirteenth compass is refused, and Start over clears the twelve" {
   set_time_limit(10m)
@@ -960,14 +848,10 @@ test "the controls fit a window of 1100 by 700, and none is cut off on a phone" 
   expect list.y >= 20.0 and close.y + close.height <= 680.0
 }
 
-// ## Pencil
-
 // These are in the ink's own hue, but darker.
 fn is_rose_pencil(color: TestColor) -> Bool {
   is_red(color) and color.b > color.g and color.r < 200
 }
-
-fn is_blue_pencil(color: TestColor) -> Bool { is_blue(color) and brightness(color) < 110 }
 
 fn is_jade_pencil(color: TestColor) -> Bool { is_jade(color) and color.g < 140 }
 
@@ -1124,33 +1008,6 @@ test "twenty sheets with only an outline fill the shelf" {
   expect tab.count(css(".shelf-buttons button")) == 20 and figures(tab)[2] == "0"
 }
 
-// Where the paper is in a window of any size, while the shelf is out of view.
-data View { middle: Vector, turn: Vector, scale: F64 }
-
-fn View.of(tab: BrowserTab) -> View {
-  box = tab.bounding_box(canvas)
-  View {
-    middle: vector(box.width, box.height) / 2.0,
-    turn: if box.height > box.width { vector(0.0, 1.0) } else { vector(1.0, 0.0) },
-    scale: min(max(box.width, box.height) / 302.0, min(box.width, box.height) / 222.0),
-  }
-}
-
-fn View.pixel_of(self, at: Vector) -> Vector {
-  @middle + (at - paper.center).rotate(@turn) * @scale
-}
-
-fn View.color_at(self, tab: BrowserTab, at: Vector) -> TestColor {
-  color_of_pixel(tab, @pixel_of(at))
-}
-
-// Resizes the window, and draws a frame in it.
-fn view_in(tab: BrowserTab, window: (Int, Int)) -> View {
-  tab.resize(window.0, window.1)
-  run_for(tab, 0s)
-  View.of(tab)
-}
-
 // Reads the arch and the outline in a large window and on a phone.
 fn expect_tracing(tab: BrowserTab) {
   for window in [(1100, 700), (390, 800)] {
@@ -1248,8 +1105,6 @@ test "the lens shows an outline's letter only once the magnet has left it" {
   expect is_blue_pencil(color_at(tab, vector(167.5, 100.0)))
 }
 
-// ## Taking a print home
-
 // Waits for this many downloads, and then a while longer in which no other may come. A picture is
 // empty unless the GPU was drawing when it was taken.
 fn expect_downloads(tab: BrowserTab, count: Int) {
@@ -1259,9 +1114,7 @@ fn expect_downloads(tab: BrowserTab, count: Int) {
   expect tab.downloads().size == count
 }
 
-fn download(tab: BrowserTab, index: Int) -> Picture {
-  pictures.read_png(tab.downloads()[index].body)
-}
+fn download(tab: BrowserTab, index: Int) -> Picture { png.read_png(tab.downloads()[index].body) }
 
 // Presses Save or Take home, which has to give just one picture.
 fn picture_from(tab: BrowserTab, button: Str) -> Picture {
@@ -1271,17 +1124,6 @@ fn picture_from(tab: BrowserTab, button: Str) -> Picture {
   expect_downloads(tab, count + 1)
   download(tab, count)
 }
-
-fn press_keys(tab: BrowserTab, keys: Str) {
-  for key in keys.words() { tab.press(key) }
-}
-
-fn asks_before_leaving(tab: BrowserTab) -> Bool {
-  tab.reload()
-  tab.browser_messages() == ["Leave site?"]
-}
-
-fn hung_count(tab: BrowserTab) -> Int { tab.count(css(".shelf-buttons button")) }
 
 test "Take home downloads a traced sheet and lays a clean one, with all else left where it was" {
   set_time_limit(20m)
@@ -1469,8 +1311,6 @@ test "Take home does nothing while the GPU is away, and works again when it's ba
   expect tab.downloads().size == 1 and not asks_before_leaving(tab)
 }
 
-// ## Letting go
-
 // The page hears the button go down in the middle of the canvas, and never hears it come up.
 fn press_and_lose_release(tab: BrowserTab) {
   move_to(tab, vector(140.0, 100.0))
@@ -1600,8 +1440,6 @@ test "a Shaker that's held with U carries on over the next sheet, and any tool s
     expect figures(tab) == before
   }
 }
-
-// ## Notices
 
 // The last sheet has been traced, and can't be hung.
 fn open_full_shelf() -> BrowserTab {
