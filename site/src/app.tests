@@ -6,10 +6,17 @@ import ./physics/lines
 import ./rules/paper { Vector, vector }
 import ./rules/print { Ink }
 import ./tests/page/helpers/colors {
-  brightness, is_bare, is_blue, is_blue_pencil, is_gold, is_inked, is_iron, is_jade, is_needle,
-  is_paper, is_red, is_wood,
+  brightness, is_bare, is_blue, is_blue_pencil, is_gold, is_iron, is_jade, is_needle, is_paper,
+  is_red, is_wood,
+}
+import ./tests/page/helpers/downloaded {
+  download, expect_downloads, expect_patch, is_in_patch, picture_from, places_in, saved_color,
 }
 import ./tests/page/helpers/png { Picture }
+import ./tests/page/helpers/prints {
+  beside_shelf, fetch_thick_print, on_shelf, press_print, print_spot, print_thickly, prints_seen,
+  spots, spots_seen,
+}
 import ./tests/page/helpers/window {
   View, aim_by_keys, asks_before_leaving, canvas, color_at, color_of_pixel, drag, figures,
   hung_count, move_to, notices, open_bare_bench, open_bench, open_first_screen, press_at,
@@ -132,12 +139,6 @@ test "the horseshoe glides in with its poles upward, and the caption explains it
   expect tab.has_text(css(".caption"), "Between a horseshoe's poles")
 }
 
-// With the shelf in view, the picture is 263 mm high and not 222. This gives the place in the
-// usual picture at which a place on the bench then appears.
-fn beside_shelf(at: Vector) -> Vector {
-  vector(140.0 + (at.x - 140.0) * 222.0 / 263.0, (at.y + 11.0) * 222.0 / 263.0 - 11.0)
-}
-
 fn has_jade_tinge(color: TestColor) -> Bool { color.g > color.r + 8 and color.g > 150 }
 
 // Whether the paper's right edge is where it lies with the whole shelf in view.
@@ -172,52 +173,6 @@ test "a new sheet puts the print on the shelf, and a press brings it back" {
   expect has_room_for_shelf(tab)
   run_for(tab, 600ms)
   expect shows(tab, small, has_jade_tinge) and not shows(tab, at, has_jade_tinge)
-}
-
-// Each ink has a place of its own on the sheet, so a print's picture tells which print it is.
-const spots: [(Str, Vector)] = [
-  ("Rose", vector(85.0, 78.0)),
-  ("Jade", vector(195.0, 78.0)),
-  ("Violet", vector(85.0, 122.0)),
-  ("Saffron", vector(195.0, 122.0)),
-]
-
-// Sprinkles filings on one place, and sprays them.
-fn print_spot(tab: BrowserTab, ink: Str, at: Vector, time: Duration) {
-  for tool in ["Shaker", ink] {
-    tab.click(tool)
-    press_at(tab, at)
-    wait(time)
-    tab.pointer_up()
-  }
-
-  tab.click("Hand")
-}
-
-// Where a place on a hung print appears, while five or fewer hang.
-fn on_shelf(index: Int, at: Vector) -> Vector {
-  beside_shelf(vector(F64(index) * 57.4, 207.0) + at * 0.18)
-}
-
-fn press_print(tab: BrowserTab, index: Int) {
-  press_at(tab, on_shelf(index, paper.center))
-  tab.pointer_up()
-}
-
-fn spots_seen(tab: BrowserTab, place_of: fn(Vector) -> Vector) -> Text {
-  var seen = ""
-  for (ink, at) in spots {
-    if shows(tab, place_of(at), is_inked) { seen.add(ink) }
-  }
-
-  seen
-}
-
-// The spots that show on the bench, and then in each of the first four places on the shelf.
-fn prints_seen(tab: BrowserTab) -> List<Text> {
-  var seen: List<Text> = [spots_seen(tab, beside_shelf)]
-  for index in 0..4 { seen.push(spots_seen(tab, at => on_shelf(index, at))) }
-  seen
 }
 
 test "each print keeps its own picture as it goes between the shelf and the bench" {
@@ -352,29 +307,6 @@ test "the browser asks before a reload just while there's a print, on the bench 
   }
 }
 
-// The places on the paper, a millimeter apart, where a saved picture has such a color.
-fn places_in(picture: Picture, is_wanted: fn(TestColor) -> Bool) -> List<Vector> {
-  var places = List<Vector>()
-  for y in 0..200 {
-    for x in 0..280 {
-      if is_wanted(picture.color_at(x * 7 + 3, y * 7 + 3)) {
-        places.push(vector(F64(x), F64(y)) + 0.5)
-      }
-    }
-  }
-
-  places
-}
-
-// A tool reaches 24 mm, and a filing and its ink a little farther.
-fn is_in_patch(at: Vector, middle: Vector) -> Bool { (at - middle).length() < 27.0 }
-
-// The color is in one patch around this place, and nowhere else.
-fn expect_patch(picture: Picture, middle: Vector, is_wanted: fn(TestColor) -> Bool) {
-  places = places_in(picture, is_wanted)
-  expect places.size > 30 and places.filter(at => not is_in_patch(at, middle)) == []
-}
-
 test "a saved picture has the sheet's inks and loose filings in their places, and nothing else" {
   set_time_limit(10m)
   (rose, jade, loose) = (vector(85.0, 78.0), vector(195.0, 78.0), vector(50.0, 160.0))
@@ -402,20 +334,6 @@ test "a saved picture has the sheet's inks and loose filings in their places, an
   // So there's no bench, magnet or letter, and nothing of the print on the shelf.
   marked = places_in(picture, color => not is_bare(color))
   expect marked.filter(at => not [rose, jade, loose].any(one => is_in_patch(at, one))) == []
-}
-
-// Makes a rose print with more marks than are drawn again in this many frames, and a jade top
-// layer.
-fn print_thickly(tab: BrowserTab, frames: Int) {
-  for finger in 1..=10 {
-    tab.click(if finger < 10 { "Shaker" } else { "Rose" })
-    touch_at(tab, vector(85.0, 78.0), finger: finger)
-  }
-
-  wait(100ms + 1700ms * frames)
-  for finger in 1..=10 { tab.finger_up(finger: finger) }
-  expect (figures(tab)[2].replace(",", "").to_int() else 0) > 32_000 * frames
-  print_spot(tab, "Jade", vector(195.0, 78.0), 300ms)
 }
 
 test "a picture that's asked for while the GPU is away has the top layer of a thick print" {
@@ -900,10 +818,6 @@ fn expect_figure(figure: Figure, color_of: fn(Vector) -> TestColor) {
   expect (drawn.max() else 255) + 50 < (bare.min() else 0)
 }
 
-fn saved_color(picture: Picture, at: Vector) -> TestColor {
-  picture.color_at((at.x * 7.0).to_int_clamped(), (at.y * 7.0).to_int_clamped())
-}
-
 test "pencil in two colors outlasts its magnet, hangs on the shelf and is saved without the compasses" {
   set_time_limit(20m)
   tab = open_bare_bench()
@@ -1105,26 +1019,6 @@ test "the lens shows an outline's letter only once the magnet has left it" {
   expect is_blue_pencil(color_at(tab, vector(167.5, 100.0)))
 }
 
-// Waits for this many downloads, and then a while longer in which no other may come. A picture is
-// empty unless the GPU was drawing when it was taken.
-fn expect_downloads(tab: BrowserTab, count: Int) {
-  expect becomes_true(3s, () => tab.downloads().size >= count)
-  tab.set_gpu_drawing(false)
-  wait(300ms)
-  expect tab.downloads().size == count
-}
-
-fn download(tab: BrowserTab, index: Int) -> Picture { png.read_png(tab.downloads()[index].body) }
-
-// Presses Save or Take home, which has to give just one picture.
-fn picture_from(tab: BrowserTab, button: Str) -> Picture {
-  count = tab.downloads().size
-  tab.set_gpu_drawing(true)
-  tab.click(button)
-  expect_downloads(tab, count + 1)
-  download(tab, count)
-}
-
 test "Take home downloads a traced sheet and lays a clean one, with all else left where it was" {
   set_time_limit(20m)
   tab = open_bare_bench()
@@ -1240,17 +1134,6 @@ test "by the keys alone, each print gives one picture, however fast they're pres
     == [100.5, 100.5, 104.5]
   tab.click("Keys")
   expect tab.is_visible("Take the print home, as a picture")
-}
-
-// A test's tab draws three frames after each step, so it takes a very thick print to keep a picture
-// waiting. This one isn't whole until more than this many frames after it's fetched.
-fn fetch_thick_print(frames: Int) -> BrowserTab {
-  tab = open_bare_bench()
-  print_thickly(tab, frames)
-  tab.click("New sheet")
-  tab.set_gpu_drawing(true)
-  tab.press_in("Fetch print 1", "enter")
-  tab
 }
 
 fn expect_whole(picture: Picture) {
