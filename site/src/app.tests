@@ -1,8 +1,6 @@
 // The first screen, and the page as a whole. tests/page has a file for each other subject.
 import test_tabs { BrowserTab, TestColor, becomes_true, css, open_tab, wait }
 import ./arrangements { Arrangement }
-import ./physics/field
-import ./physics/lines
 import ./rules/paper { Vector, vector }
 import ./rules/print { Ink }
 import ./tests/page/helpers/colors {
@@ -17,10 +15,14 @@ import ./tests/page/helpers/prints {
   beside_shelf, fetch_thick_print, on_shelf, press_print, print_spot, print_thickly, prints_seen,
   spots, spots_seen,
 }
+import ./tests/page/helpers/reading {
+  arch_at, bar_outline, bar_with_letters, compasses_seen, expect_figure, letter_at, letters,
+  penciled, points,
+}
 import ./tests/page/helpers/window {
-  View, aim_by_keys, asks_before_leaving, canvas, color_at, color_of_pixel, drag, figures,
-  hung_count, move_to, notices, open_bare_bench, open_bench, open_first_screen, press_at,
-  press_keys, run_for, set_down, shows, touch_at, twelve_places, view_in,
+  aim_by_keys, asks_before_leaving, canvas, color_at, color_of_pixel, drag, figures, hung_count,
+  move_to, notices, open_bare_bench, open_bench, open_first_screen, press_at, press_keys, run_for,
+  set_down, shows, touch_at, twelve_places, view_in,
 }
 import ./tools { Tool }
 
@@ -561,54 +563,6 @@ test "on the first screen, the whiskers are drawn along the field" {
   }
 }
 
-// Places on a letter's strokes, and in the gaps beside them. A letter goes from a y of -1 to 1, and
-// looks the same upside down, so only half of them are listed.
-data Letter { name: Text, strokes: List<Vector>, gaps: List<Vector> }
-
-const letters: [Letter] = [
-  Letter {
-    name: "N",
-    strokes: [
-      vector(0.0, 0.0), vector(0.35, 0.5), vector(0.7, 0.9), vector(0.7, 0.0), vector(0.7, -0.9),
-    ],
-    gaps: [vector(0.3, -0.45), vector(1.1, 0.0)],
-  },
-  Letter {
-    name: "S",
-    strokes: [vector(0.0, 0.0), vector(0.62, 0.5), vector(0.0, 1.0), vector(-0.44, 0.85)],
-    gaps: [vector(0.0, 0.6), vector(0.6, -0.25)],
-  },
-]
-
-// Whether all of a letter's strokes stand out from all of its gaps, by brightness alone. `middle`
-// and `half_height` are in pixels.
-fn stands_out(tab: BrowserTab, letter: Letter, middle: Vector, half_height: F64) -> Bool {
-  var dimmest_stroke = 255, brightest_gap = 0
-  for side in [half_height, -half_height] {
-    for at in letter.strokes.map(place => middle + place * side) {
-      dimmest_stroke = min(dimmest_stroke, brightness(color_of_pixel(tab, at)))
-    }
-
-    for at in letter.gaps.map(place => middle + place * side) {
-      brightest_gap = max(brightest_gap, brightness(color_of_pixel(tab, at)))
-    }
-  }
-
-  dimmest_stroke > brightest_gap + 80
-}
-
-// The upright letter, from 8 to 12 mm high, that can be read at a place on the paper.
-fn letter_at(tab: BrowserTab, at: Vector) -> Text {
-  seen = View.of(tab)
-  for letter in letters {
-    for half_height in [4.0, 5.0, 6.0] {
-      if stands_out(tab, letter, seen.pixel_of(at), half_height * seen.scale) { return letter.name }
-    }
-  }
-
-  "unreadable"
-}
-
 // Reads a magnet's letters in a large window and on a phone.
 fn expect_letters(tab: BrowserTab, north: Vector, south: Vector) {
   for window in [(1100, 700), (390, 800)] {
@@ -674,15 +628,6 @@ test "no depth of ink or of filings buries either magnet's letters" {
   expect_letters(tab, north, south)
 }
 
-// Reads a needle by brightness alone. It's dark from end to end, and wide at just the north one.
-fn points(tab: BrowserTab, middle: Vector, degrees_up: F64) -> Bool {
-  north = paper.direction(-degrees_up.to_radians())
-  dark = [vector(4.5, 0.0), vector(1.2, 1.5), vector(1.2, -1.5), vector(-4.5, 0.0)]
-  pale = [vector(-1.5, 2.0), vector(-1.5, -2.0), vector(5.0, 2.0), vector(5.0, -2.0)]
-  dark.all(at => brightness(color_at(tab, middle + at.rotate(north))) < 130)
-    and pale.all(at => brightness(color_at(tab, middle + at.rotate(north))) > 220)
-}
-
 fn has_no_direction(tab: BrowserTab, middle: Vector) -> Bool {
   face = List.filled_by(24, k => color_at(tab, middle + paper.direction(F64(k)) * 4.5))
   face.all(color => color.r == color.b and 140 < color.r < 180)
@@ -713,10 +658,6 @@ test "compasses show which way the field runs, follow the bar round, and go gray
   tab.click("Put compasses away")
   run_for(tab, 0s)
   for (at, _) in needles { expect is_paper(color_at(tab, at + 3.0)) }
-}
-
-fn compasses_seen(tab: BrowserTab, places: [Vector]) -> Int {
-  places.count(at => shows(tab, at, is_needle))
 }
 
 test "the page says why a thirteenth compass is refused, and Start over clears the twelve" {
@@ -772,51 +713,6 @@ fn is_rose_pencil(color: TestColor) -> Bool {
 }
 
 fn is_jade_pencil(color: TestColor) -> Bool { is_jade(color) and color.g < 140 }
-
-// What the pencil has to put at some places, and to leave bare at others.
-data Figure { drawn: List<Vector>, bare: List<Vector> }
-
-// The top of an arch over the bar, and each of its arrowheads, which are wide only at the back.
-fn arch_at(y: F64) -> List<Figure> {
-  (top, poles) = (vector(140.0, y), field.poles_of(Arrangement.bar.magnets()))
-  arrows = lines.arrows_on(poles, lines.path_through(poles, top))
-  expect arrows.size >= 2
-  [Figure { drawn: [top], bare: [top + vector(-4.0, -1.0)] }] + arrows.map(arrow => Figure {
-    drawn: [vector(-2.2, -1.0), vector(-2.2, 1.0), vector(2.0, 0.0)].map(
-      at => arrow.at + at.rotate(arrow.heading)
-    ),
-    bare: [vector(2.6, -1.3), vector(2.6, 1.3)].map(at => arrow.at + at.rotate(arrow.heading)),
-  })
-}
-
-const bar_outline = Figure {
-  drawn: [vector(140.0, 90.0), vector(140.0, 110.0), vector(100.0, 107.0), vector(180.0, 93.0)],
-  bare: [vector(140.0, 88.8), vector(140.0, 111.2)],
-}
-
-// A penciled letter is 8 mm high, and upright however the bench is turned.
-fn penciled(letter: Letter, at: Vector, turn: Vector = vector(1.0, 0.0)) -> Figure {
-  down = vector(turn.x, -turn.y) * 4.0
-  Figure {
-    drawn: letter.strokes.flat_map(place => [at + place.rotate(down), at - place.rotate(down)]),
-    bare: letter.gaps.flat_map(place => [at + place.rotate(down), at - place.rotate(down)]),
-  }
-}
-
-fn bar_with_letters(turn: Vector = vector(1.0, 0.0)) -> List<Figure> {
-  [
-    bar_outline,
-    penciled(letters[0], vector(167.5, 100.0), turn: turn),
-    penciled(letters[1], vector(112.5, 100.0), turn: turn),
-  ]
-}
-
-// The figure stands out from the paper round it, by brightness alone.
-fn expect_figure(figure: Figure, color_of: fn(Vector) -> TestColor) {
-  drawn = figure.drawn.map(at => brightness(color_of(at)))
-  bare = figure.bare.map(at => brightness(color_of(at)))
-  expect (drawn.max() else 255) + 50 < (bare.min() else 0)
-}
 
 test "pencil in two colors outlasts its magnet, hangs on the shelf and is saved without the compasses" {
   set_time_limit(20m)
