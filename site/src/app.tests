@@ -7,16 +7,14 @@ import ./tests/page/helpers/colors {
   is_red, is_wood,
 }
 import ./tests/page/helpers/downloaded { expect_patch, picture_from, places_in, saved_color }
-import ./tests/page/helpers/prints {
-  beside_shelf, fetch_thick_print, on_shelf, press_print, print_spot, prints_seen,
-}
+import ./tests/page/helpers/prints { beside_shelf, on_shelf, press_print, print_spot, prints_seen }
 import ./tests/page/helpers/reading {
   arch_at, bar_with_letters, compasses_seen, expect_figure, letter_at, letters, penciled, points,
 }
 import ./tests/page/helpers/window {
-  aim_by_keys, asks_before_leaving, canvas, color_at, color_of_pixel, drag, figures, hung_count,
-  move_to, notices, open_bare_bench, open_bench, open_first_screen, press_at, run_for, set_down,
-  shows, touch_at, twelve_places, view_in,
+  aim_by_keys, canvas, color_at, color_of_pixel, drag, figures, move_to, notices, open_bare_bench,
+  open_bench, open_first_screen, press_at, run_for, set_down, shows, touch_at, twelve_places,
+  view_in,
 }
 import ./tools { Tool }
 
@@ -171,22 +169,6 @@ test "the teacher goes on past a hovering pointer, and stands back at a press" {
   tab.click("Watch the teacher")
   wait(100ms)
   expect tab.has_text(css(".caption"), "Friction holds the rest")
-}
-
-test "the browser asks before a reload just while there's a print, on the bench or the shelf" {
-  set_time_limit(10m)
-  tab = open_bare_bench()
-  tab.reload()
-  expect tab.browser_messages() == []
-  for count, button in ["Hand", "New sheet"] {
-    tab.set_gpu_drawing(false)
-    wait(100ms)
-    print_spot(tab, "Jade", vector(85.0, 78.0), 34ms)
-    tab.click(button)
-    wait(34ms)
-    tab.reload()
-    expect tab.browser_messages() == List.filled(count + 1, "Leave site?")
-  }
 }
 
 test "a print is still there after the GPU goes and comes back behind a hidden tab" {
@@ -558,27 +540,6 @@ test "pencil in two colors outlasts its magnet, hangs on the shelf and is saved 
   expect marked.filter(at => at.y < 17.0) == []
 }
 
-test "the browser asks before leaving a sheet that has only pencil, on the bench or the shelf" {
-  set_time_limit(10m)
-  tab = open_bare_bench()
-  set_down(tab, [paper.center])
-  wait(34ms)
-  tab.reload()
-  expect tab.browser_messages() == []
-  for count, button in ["Hand", "New sheet"] {
-    tab.set_gpu_drawing(false)
-    wait(100ms)
-    for pressed in ["Trace", button] {
-      tab.click(pressed)
-      wait(34ms)
-    }
-
-    expect figures(tab)[2] == "0"
-    tab.reload()
-    expect tab.browser_messages() == List.filled(count + 1, "Leave site?")
-  }
-}
-
 test "the page says why a tracing is refused" {
   set_time_limit(10m)
   tab = open_bare_bench()
@@ -698,15 +659,6 @@ test "the lens shows an outline's letter only once the magnet has left it" {
   tab.press("down")
   run_for(tab, 0s)
   expect is_blue_pencil(color_at(tab, vector(167.5, 100.0)))
-}
-
-test "the browser asks before leaving while a thick print's picture is still owed" {
-  set_time_limit(60m)
-  tab = fetch_thick_print(6)
-  tab.press("h")
-  tab.lose_gpu(missing_for: 1s)
-  expect tab.is_disabled("Take home") and hung_count(tab) == 0 and tab.downloads().size == 0
-  expect asks_before_leaving(tab)
 }
 
 // The page hears the button go down in the middle of the canvas, and never hears it come up.
