@@ -1,8 +1,11 @@
 // The first screen, and the page as a whole. tests/page has a file for each other subject.
-import test_tabs { BrowserTab, css, open_tab }
+import test_tabs { BrowserTab, css, open_tab, wait }
 import ./rules/paper { Vector, vector }
 import ./tests/page/helpers/colors { is_blue, is_iron, is_paper, is_red, is_wood }
-import ./tests/page/helpers/window { color_at, open_bench, run_for, shows }
+import ./tests/page/helpers/downloaded { picture_from, places_in }
+import ./tests/page/helpers/window {
+  color_at, figures, open_bench, open_first_screen, run_for, shows,
+}
 
 with test_tabs
 
@@ -36,6 +39,27 @@ test "on the first screen, the whiskers are drawn along the field" {
   ] {
     expect roughness(tab, at, along) * 2 < roughness(tab, at, across)
   }
+}
+
+test "README.md's first lesson gives its figures, and a rose print to take home" {
+  set_time_limit(10m)
+  tab = open_first_screen()
+  for button in ["Start over", "New lesson"] { tab.click(button) }
+  wait(200ms)
+  expect figures(tab) == ["300,000", "0", "0", "300,000"]
+  tab.click("Sprinkle all")
+  wait(5100ms)
+  expect figures(tab) == ["285,282", "14,718", "0", "300,000"]
+  for _ in 0..3 {
+    tab.click("Tap the paper")
+    wait(1s)
+  }
+
+  for button in ["Rose", "Spray all"] { tab.click(button) }
+  wait(5100ms)
+  expect figures(tab) == ["285,282", "0", "14,718", "300,000"]
+  expect places_in(picture_from(tab, "Take home"), is_red).size > 1000
+  expect tab.downloads()[0].name == "filings-on-paper.png" and tab.is_disabled("Take home")
 }
 
 test "a browser with no GPU is told so" {
